@@ -1,4 +1,5 @@
 // Domain names.
+import bytes { Bytes }
 import ./refusal { Refusal }
 
 // These limits are RFC 1035's.
@@ -11,7 +12,7 @@ const label_bytes = ascii_set("abcdefghijklmnopqrstuvwxyz0123456789-_")
 // a name sorts just before those under it.
 pub data Name { labels: List<Text> }
 
-pub Name is Ordered
+pub Name is Bytes, Ordered
 
 pub Name is Shown {
   fn text(self) -> Text { "{@labels.reversed().join(".")}." }

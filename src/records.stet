@@ -1,5 +1,6 @@
 // DNS records, and how a zone file writes them.
 import addr
+import bytes { Bytes }
 import ./names { Name }
 
 // How many seconds an answer may be remembered, which DNS calls its TTL. The limit is RFC 2181's.
@@ -32,6 +33,8 @@ pub fn Value.kind(self) -> Kind {
   }
 }
 
+pub Value is Bytes
+
 pub Value is Shown {
   fn text(self) -> Text {
     match self {
@@ -51,6 +54,8 @@ pub fn Record.kind(self) -> Kind { @value.kind() }
 
 // The records with one name and kind are a set, which resolvers fetch and remember together.
 pub fn Record.is_in_set(self, name: Name, kind: Kind) -> Bool { @kind() == kind and @name == name }
+
+pub Record is Bytes
 
 pub Record is Shown {
   fn text(self) -> Text { "{@name} {@lifetime} IN {@kind().title()} {@value}" }

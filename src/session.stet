@@ -4,6 +4,7 @@ import ./names
 import ./refusal { Refusal }
 import ./reply { Reply }
 import ./state { database }
+import ./zone_file
 
 pub fn run(line: Str) -> Reply {
   match line.words().list() {
@@ -14,7 +15,8 @@ pub fn run(line: Str) -> Reply {
 
 pub fn import_zone(domain: Str, file: Str) -> Reply {
   origin = names.parse_domain(domain)
-  database.change(rules.no_caller(), (state, _) => state.add(origin, file))
+  imported = zone_file.parse(origin, file)
+  database.change(rules.no_caller(), (state, _) => state.add(imported))
   Reply { summary: "imported {origin.plain()}" }
 }
 

@@ -1,0 +1,83 @@
+// Zones for the other tests.
+import ./names { Name }
+import ./zone { Zone }
+import ./zone_file
+
+pub fn origin() -> Name { Name { labels: ["com", "example"] } }
+
+pub fn name_of(word: Str) -> Name { names.parse(word, origin()) }
+
+// Lifetimes are an hour by default, and the lack of a record is remembered for 900 seconds.
+pub fn zone_of(lines: [Str]) -> Zone {
+  header = "$TTL 3600\n@ SOA ns.host.net. admin 1 2h 1h 2w 900\n@ NS ns.host.net.\n"
+  zone_file.parse(origin(), header + lines.join("\n"))
+}
+
+// Generated records use few names, so that they often meet.
+pub table Host | word: Str {
+  apex         | "@"
+  a            | "a"
+  b            | "b"
+  a_a          | "a.a"
+  b_a          | "b.a"
+  star         | "*"
+  star_a       | "*.a"
+}
+
+pub table Span | seconds: Int {
+  brief        | 60
+  usual        | 3_600
+  long         | 86_400
+}
+
+pub type Sketch =
+  | old_address
+  | new_address
+  | alias(Host)
+  | outside_alias
+  | mail(Host)
+  | outside_mail
+  | text
+  | delegation
+
+pub data Line { host: Host, span: Span, sketch: Sketch }
+
+pub fn Line.written(self) -> Text {
+  value: Text = match @sketch {
+    :old_address => "A 192.0.2.1"
+    :new_address => "A 198.51.100.7"
+    :alias(host) => "CNAME {host.word}"
+    :outside_alias => "CNAME site.host.net."
+    :mail(host) => "MX 10 {host.word}"
+    :outside_mail => "MX 20 mx.host.net."
+    :text => "TXT \"hello\""
+    :delegation => "NS ns.other.net."
+  }
+
+  "{@host.word} {@span.seconds} {value}"
+}
+
+// Returns the zone that comes of adding each line in turn, less those that are refused.
+pub fn generated(lines: [Line]) -> Zone {
+  var kept = "", built = zone_of([])
+  for line in lines {
+    built = zone_of([kept, line.written()]) catch _ { continue }
+    kept.add("{line.written()}\n")
+  }
+
+  built
+}
+
+// Returns every name of up to three labels, each of them a, b or one that no sample uses.
+pub fn nearby_names() -> List<Name> {
+  var found: List<Name> = [origin(), name_of("*"), name_of("*.a"), name_of("other.net.")]
+  for x in ["a", "b", "z"] {
+    found.push(name_of(x))
+    for y in ["a", "b", "z"] {
+      found.push(name_of("{y}.{x}"))
+      for z in ["a", "b", "z"] { found.push(name_of("{z}.{y}.{x}")) }
+    }
+  }
+
+  found
+}

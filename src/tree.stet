@@ -1,0 +1,72 @@
+// A zone's records by name, and which of them answer for a given name (RFC 1034 and RFC 4592).
+import ./names { Name }
+import ./records { Record }
+
+// A name exists if it or any name under it has a record, so some nodes are empty.
+pub data Tree { origin: Name, nodes: Map<Name, List<Record>> }
+
+pub fn Tree.new(origin: Name) -> Tree { Tree { origin, nodes: Map() } }
+
+// The record has to be within the origin.
+pub fn Tree.add(edit self, record: Record) {
+  @nodes.get_or_insert(record.name, []).push(record)
+  var name = copy record.name
+  while name != @origin {
+    name = name.parent() else panic("the record is within the origin")
+    if @nodes.has(name) { return }
+    @nodes[name] = []
+  }
+}
+
+// Where a name falls. Names in the same place get the same answers.
+pub type Place =
+  | at(Name)     // It exists.
+  | under(Name)  // It doesn't, and this is the nearest name above it that does.
+  | outside
+
+pub fn Tree.place(self, name: Name) -> Place {
+  if @nodes.has(name) { :at(name) } else { @place_under(name) }
+}
+
+// Returns the place of the unlisted names directly under this one.
+pub fn Tree.place_under(self, name: Name) -> Place {
+  if @nodes.has(name) { return :under(name) }
+  @place_under(name.parent() else return :outside)
+}
+
+// What answers for a place.
+pub type Source =
+  | node(Name)       // The records of this name, which may be a wildcard.
+  | delegated(Name)  // The other name servers that this name lists.
+  | missing
+  | outside
+
+pub fn Tree.source(self, place: Place) -> Source {
+  match place {
+    :outside => :outside
+    :at(name) | :under(name) if @delegation(name) is some(cut) => :delegated(cut)
+    :at(name) => :node(name)
+    :under(name) => if @nodes.has(name.wildcard()) { :node(name.wildcard()) } else { :missing }
+  }
+}
+
+// Returns the highest name, at or above this one and below the origin, that has NS records.
+fn Tree.delegation(self, name: Name) -> Name? {
+  var above = Name { labels: [] }
+  for depth, label in name.labels {
+    above.labels.push(label)
+    if depth < @origin.labels.size { continue }
+    if @records_at(above).any(record => record.value is :name_server(_)) { return above }
+  }
+
+  none
+}
+
+pub fn Tree.records_at(self, name: Name) -> [Record] { @nodes.get(name) else return [] }
+
+// Returns the name that a lookup of this one is sent on to.
+pub fn Tree.alias_target(self, name: Name) -> Name? {
+  :node(owner) = @source(@place(name)) else return none
+  :alias(target) = (try @records_at(owner).first()).value else return none
+  target
+}

@@ -1,0 +1,115 @@
+// A zone that keeps the rules on aliases. Drafts and stages are all Zones, and only Zone.new makes
+// one.
+import server/store
+import ./names { Name }
+import ./records { Kind, Lifetime, Record, Soa }
+import ./refusal { Refusal }
+import ./tree { Tree }
+
+// These quotas keep planning quick. Resolvers give up on long chains of aliases anyway.
+pub const max_records = 1_000
+const max_names = 2_000
+const max_aliases_in_a_row = 16
+
+table max_set_size(kind: Kind) -> Int {
+  :txt => 200
+  else => 20
+}
+
+pub type Zone { pub readonly soa: Soa, pub readonly tree: Tree }
+
+pub Zone is store.Row
+
+// Duplicates are dropped. A set's records share a lifetime (RFC 2181), so each gets the longest.
+pub fn Zone.new(origin: Name, take soa: Soa, listed: [Record]) -> Zone {
+  var lifetimes = Map<(Name, Kind), Lifetime>()
+  for record in listed {
+    check_position(origin, record)
+    edit longest = lifetimes.get_or_insert((record.name, record.kind()), record.lifetime)
+    longest = max(longest, record.lifetime)
+  }
+
+  var tidy = listed.sorted_by(record => (record.name, Int(record.kind()), "{record.value}"))
+  for edit record in tidy {
+    record.lifetime = lifetimes.get((record.name, record.kind())) else panic("each set was seen")
+  }
+
+  tidy.dedup()
+  if tidy.size > max_records { fail Refusal("a zone has at most {max_records} records") }
+
+  var built = Tree(origin)
+  for record in tidy {
+    built.add(record)
+    if built.nodes.size > max_names { fail Refusal("a zone has at most {max_names} names") }
+  }
+
+  check_sets(built)
+  check_aliases(built)
+  Zone { soa, tree: built }
+}
+
+fn check_position(origin: Name, record: Record) {
+  if not record.name.is_within(origin) { fail Refusal("{record.name} is outside {origin}") }
+  if record.name.is_wildcard() and record.kind() is :ns {
+    fail Refusal("a wildcard can't have NS records")
+  }
+}
+
+fn check_sets(built: Tree) {
+  if not built.records_at(built.origin).any(record => record.kind() is :ns) {
+    fail Refusal("{built.origin} needs an NS record, or no name server would load the zone")
+  }
+
+  for name, node in built.nodes {
+    for kind in Kind.all {
+      if node.count(record => record.kind() == kind) > max_set_size(kind) {
+        fail Refusal("{name} can have at most {max_set_size(kind)} {kind.title()} records")
+      }
+    }
+  }
+}
+
+fn check_aliases(built: Tree) {
+  for name, node in built.nodes {
+    for record in node {
+      :alias(target) = record.value else continue
+      if node.size > 1 {
+        fail Refusal("{name} can't be an alias and have another record too")
+      }
+
+      if not ends_within(built, target, max_aliases_in_a_row - 1) {
+        fail endless_alias(built, name, target)
+      }
+    }
+  }
+}
+
+// Returns whether a lookup of the name is sent on at most this many times.
+fn ends_within(built: Tree, name: Name, hops: Size) -> Bool {
+  target = built.alias_target(name) else return true
+  hops > 0 and ends_within(built, target, hops - 1)
+}
+
+fn endless_alias(built: Tree, name: Name, target: Name) -> Refusal {
+  var path: List<Name> = [name], next = copy target
+  while not path.has(next) {
+    path.push(next)
+    next = built.alias_target(next)
+      else return Refusal("{name} would start more than {max_aliases_in_a_row} aliases in a row")
+  }
+
+  Refusal("aliases would loop: {path.map(step => "{step}").join(" -> ")} -> {next}")
+}
+
+pub fn Zone.origin(self) -> read Name { @tree.origin }
+
+// Returns every record but the SOA, in order of name, kind and value.
+pub fn Zone.records(self) -> List<Record> { @tree.nodes.values().flat_map(node => node) }
+
+pub fn Zone.record_set(self, name: Name, kind: Kind) -> List<Record> {
+  @tree.records_at(name).filter(record => record.kind() == kind)
+}
+
+pub fn Zone.has(self, record: Record) -> Bool { @tree.records_at(record.name).has(record) }
+
+pub fn Zone.with_records(self, listed: [Record]) -> Zone { Zone(@origin(), @soa, listed) }
