@@ -29,6 +29,11 @@ fn Spelling.target(self, word: Str) -> Name {
   name
 }
 
+// A record may name its class, which can only be IN.
+pub fn skip_class(entry: [Text]) -> [Text] {
+  if entry is [word, ..] and word.equals_no_case_ascii("IN") { entry[1..] } else { entry }
+}
+
 pub fn parse_kind(word: Str) -> Kind {
   Kind.from_name(word.lower_ascii()) else {
     known = Kind.all.map(kind => kind.title()).join(", ")

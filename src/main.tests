@@ -1,4 +1,5 @@
 // These tests run the real main on a simulated network, disk and clock.
+import tasks
 import server/scenarios { checkpoint, power_loss, send_sigterm, start, write_bytes }
 
 with scenarios
@@ -88,5 +89,39 @@ test "a shutdown doesn't wait for an idle client" {
     send_sigterm()
     expect since.exit_codes() == [0]
     expect checkpoint().at - since.at < 1000
+  })
+}
+
+test "edits go to a draft, which survives a power loss and can be discarded" {
+  with_zone(() => {
+    live = send("a", "show live")
+    run_all("a", [`add @ TXT "hello; there"`])
+    power_loss()
+    start([])
+    log_in("b")
+    run_all("b", ["open example.com"])
+    expect send("b", "diff").starts_with(`  + example.com. 3600 IN TXT "hello; there"`)
+    expect send("b", "show live") == live
+    expect verdict("b", "show") == "OK 6 records in the draft"
+    expect verdict("b", "discard") == "OK the draft matches what's live"
+  })
+}
+
+test "after a failed open or import, edits don't land in the zone that was open" {
+  with_zone(() => {
+    expect verdict("a", each("open other.com", "open other..com", "open", "import other.com\n."))
+      .starts_with("ERR")
+    expect send("a", "remove @ MX") == "ERR no zone is open; use: open DOMAIN"
+  })
+}
+
+test "two designers can't make a loop by adding its halves at once" {
+  with_zone(() => {
+    log_in("b")
+    run_all("b", ["open example.com"])
+    halves = [("a", "add x CNAME y"), ("b", "add y CNAME x")]
+    replies = simulate(only: [], () => tasks.map(halves, ((who, line)) => verdict(who, line)))
+    expect replies.count(reply => reply.starts_with("OK")) == 1
+    expect replies.count(reply => reply.starts_with("ERR aliases would loop")) == 1
   })
 }

@@ -1,12 +1,14 @@
 // What the server saves.
 import server/saved_state
 import server/store
+import ./move { Move }
+import ./names { Name }
 import ./refusal { Refusal }
 import ./zone { Zone }
 
 const max_zones = 10_000
 
-pub type State { zones: store.Table<Text, Zone> = store.Table(max_rows: max_zones) }
+pub type State { moves: store.Table<Text, Move> = store.Table(max_rows: max_zones) }
 
 pub State is store.Tables
 
@@ -16,11 +18,24 @@ pub State is saved_state.Stored {
 
 pub const database = saved_state.Database<State>.new()
 
-pub fn State.domains(self) -> List<Text> { @zones.all().keys() }
+pub fn State.domains(self) -> List<Text> { @moves.all().keys() }
 
 pub fn State.add(edit self, imported: Zone) {
   key = imported.origin().plain()
-  if @zones.has(key) { fail Refusal("{key} is already here; use: open {key}") }
-  if @zones.size() >= max_zones { fail Refusal("the server holds at most {max_zones} zones") }
-  @zones.insert(key, imported)
+  if @moves.has(key) { fail Refusal("{key} is already here; use: open {key}") }
+  if @moves.size() >= max_zones { fail Refusal("the server holds at most {max_zones} zones") }
+  @moves.insert(key, Move(imported))
+}
+
+pub fn State.move_of(self, domain: Name) -> Move {
+  @moves.get(domain.plain()) else fail unknown(domain)
+}
+
+pub fn State.move_to_edit(edit self, domain: Name) -> edit Move fails Refusal {
+  edit found = @moves.get_to_edit(domain.plain()) else fail unknown(domain)
+  found
+}
+
+fn unknown(domain: Name) -> Refusal {
+  Refusal("{domain.plain()} isn't here; use: import {domain.plain()}")
 }

@@ -6,7 +6,7 @@ import server/config
 import server/listener
 import ./refusal { Refusal }
 import ./reply { Reply }
-import ./session
+import ./session { Session }
 
 const max_line_size = 8_192
 const max_paste_size = 1 << 20
@@ -18,13 +18,14 @@ pub fn handle_connection(edit connection: listener.Connection, tokens: config.To
   if not log_in(edit connection, tokens) { return }
 
   connection.idle_timeout = 1h  // She may sit out a short wait between two stages.
+  var session = Session()
   loop {
     connection.mark_idle()  // A shutdown doesn't wait for a connection that is between requests.
     line = connection.read_line(max_line_size).utf8_lossy()
     if line.is_blank() { continue }
     if line.trim().equals_no_case_ascii("quit") { return connection.send("OK bye\n") }
 
-    text = respond(edit connection, line).render() catch e {
+    text = respond(edit connection, edit session, line).render() catch e {
       match e {
         Refusal(refused) => "ERR {refused.reason}\n"
         listener.EndReason(reason) => fail reason
@@ -59,15 +60,16 @@ fn log_in(edit connection: listener.Connection, tokens: config.Tokens) -> Bool {
   outcome is :valid(_)
 }
 
-fn respond(edit connection: listener.Connection, line: Str) -> Reply {
+fn respond(edit connection: listener.Connection, edit session: Session, line: Str) -> Reply {
   lowered = line.lower_ascii()
   words = lowered.words().list()
+
+  // If one of these fails, the edits that follow it mustn't land in the previous client's zone.
+  if words is ["open" | "import", ..] { session = Session() }
   if words is not ["import", ..] { return session.run(line) }
 
   // The paste is read before anything is refused, so that its lines never run as commands.
-  file = read_paste(edit connection)
-  [_, domain] = words else fail Refusal("use: import DOMAIN")
-  session.import_zone(domain, file)
+  session.import_zone(words[1..], read_paste(edit connection))
 }
 
 fn read_paste(edit connection: listener.Connection) -> Text {

@@ -75,10 +75,10 @@ fn Reader.read_directive(edit self, directive: Str, arguments: [Text]) {
 }
 
 fn Reader.read_record(edit self, name: Name, entry: [Text]) {
-  var rest = skip_class(entry), stated: Lifetime? = none
+  var rest = fields.skip_class(entry), stated: Lifetime? = none
   if rest is [word, ..] and fields.looks_like_lifetime(word) {
     stated = fields.parse_lifetime(word)
-    rest = skip_class(rest[1..])
+    rest = fields.skip_class(rest[1..])
   }
 
   [kind, ..] = rest else fail Refusal("the record has no type")
@@ -93,10 +93,6 @@ fn Reader.read_record(edit self, name: Name, entry: [Text]) {
 
   value = fields.parse_value(fields.parse_kind(kind), rest[1..], @spelling)
   @found.push(Record { name, lifetime, value })
-}
-
-fn skip_class(entry: [Text]) -> [Text] {
-  if entry is [word, ..] and word.equals_no_case_ascii("IN") { entry[1..] } else { entry }
 }
 
 fn Reader.read_soa(edit self, name: Name, lifetime: Lifetime, values: [Text]) {
