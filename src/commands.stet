@@ -2,7 +2,7 @@
 import ./edits { Edit }
 import ./fields { Spelling }
 import ./names { Name }
-import ./records { Lifetime }
+import ./records { Kind, Lifetime }
 import ./refusal { Refusal }
 import ./words
 
@@ -15,6 +15,7 @@ table Verb | arguments: Str          | purpose: Str {
   set      | "NAME [TTL] TYPE VALUE" | "replace a name's records of one type"
   remove   | "NAME TYPE [VALUE]"     | "remove them, or just one"
   ttl      | "NAME TYPE TTL"         | "change their lifetime"
+  lookup   | "NAME [TYPE]"           | "try a lookup, live and in the draft"
   diff     | ""                      | "compare the draft with what's live"
   discard  | ""                      | "reset the draft to how the zone was before this move"
   help     | ""                      | "list the commands"
@@ -30,7 +31,7 @@ pub fn help_lines() -> List<Text> {
 pub type Command = help | zones | open(Name) | view(View) | change(Edit) | discard
 
 // A question about the open zone, which changes nothing.
-pub type View = draft | live | diff
+pub type View = draft | live | diff | lookup(Name, Kind)
 
 // Names are read relative to the origin of the open zone, if there is one.
 pub fn parse(line: Str, origin: Name?) -> Command {
@@ -44,6 +45,8 @@ pub fn parse(line: Str, origin: Name?) -> Command {
     (:show, []) => :view(:draft)
     (:show, [which]) if which.equals_no_case_ascii("live") => :view(:live)
     (:diff, []) => :view(:diff)
+    (:lookup, [name]) => :view(:lookup(typed_in(origin).name(name), :a))
+    (:lookup, [name, kind]) => :view(:lookup(typed_in(origin).name(name), fields.parse_kind(kind)))
     (:add | :set | :remove | :ttl, [name, ..]) => {
       spelling = typed_in(origin)
       :change(parse_edit(verb, spelling.name(name), parts[2..], spelling))

@@ -125,3 +125,17 @@ test "two designers can't make a loop by adding its halves at once" {
     expect replies.count(reply => reply.starts_with("ERR aliases would loop")) == 1
   })
 }
+
+test "a trial lookup shows each step, live and in the draft" {
+  with_zone(() => {
+    run_all("a", ["add * 5m CNAME www"])
+    expect send("a", "lookup blog.example.com").lines() == [
+      "  live   blog.example.com. doesn't exist (remembered for 30m)",
+      "  draft  blog.example.com. is an alias for www.example.com. (remembered for 5m, from *.example.com.)",
+      "  draft  www.example.com. is an alias for example.com. (remembered for 1d)",
+      "  draft  example.com. has A 192.0.2.1 (remembered for 1d)",
+      "OK the draft answers differently",
+    ]
+    expect verdict("a", "lookup @ MX") == "OK the draft answers the same"
+  })
+}

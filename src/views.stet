@@ -1,7 +1,11 @@
 // Words the answers to questions about a zone.
 import ./commands { View }
+import ./lookup
 import ./move { Move }
+import ./names { Name }
+import ./records { Kind }
 import ./reply { Reply }
+import ./wording
 import ./zone { Zone }
 
 pub fn answer(move: Move, view: View) -> Reply {
@@ -9,6 +13,7 @@ pub fn answer(move: Move, view: View) -> Reply {
     :draft => listing(move.draft, "in the draft")
     :live => listing(move.live, "live")
     :diff => Reply { lines: diff(move.live, move.draft), summary: draft_summary(move) }
+    :lookup(name, kind) => trial_lookup(move, name, kind)
   }
 }
 
@@ -27,4 +32,38 @@ pub fn diff(before: Zone, after: Zone) -> List<Text> {
 pub fn draft_summary(move: Move) -> Text {
   if move.is_finished() { return "the draft matches what's live" }
   "the draft has changes"
+}
+
+fn trial_lookup(move: Move, name: Name, kind: Kind) -> Reply {
+  (live, draft) = (lookup_steps(move.live, name, kind), lookup_steps(move.draft, name, kind))
+  Reply {
+    lines: live.map(step => "live   {step}") + draft.map(step => "draft  {step}"),
+    summary: if live == draft {
+      "the draft answers the same"
+    } else {
+      "the draft answers differently"
+    },
+  }
+}
+
+fn lookup_steps(served: Zone, name: Name, kind: Kind) -> List<Text> {
+  path = [name] + lookup.resolve(served, served.tree.place(name), kind).via
+  path.map(step => lookup_step(served, step, kind))
+}
+
+fn lookup_step(served: Zone, name: Name, kind: Kind) -> Text {
+  place = served.tree.place(name)
+  given = lookup.answer(served, place, kind)
+  finding: Text = match given.content {
+    :alias(target) => "is an alias for {target}"
+    :final(:found(values)) => "has {kind.title()} {wording.list(values)}"
+    :final(:no_records) => "has no {kind.title()} record"
+    :final(:no_name) => "doesn't exist"
+    :final(:delegated(servers)) => "is delegated to {wording.list(servers)}"
+    :final(:outside) => return "{name} is outside this zone"
+  }
+
+  var details = "remembered for {wording.span(given.lifetime)}"
+  if served.tree.source(place) is :node(owner) and owner != name { details.add(", from {owner}") }
+  "{name} {finding} ({details})"
 }

@@ -1,0 +1,60 @@
+// What a name server would answer from a zone. Nothing here asks the real DNS.
+import ./names { Name }
+import ./records { Kind, Lifetime, Record, Value }
+import ./tree { Place }
+import ./zone { Zone }
+
+pub type Outcome =
+  | found(List<Value>)
+  | no_records  // The name exists, but has no records of that kind.
+  | no_name
+  | delegated(List<Value>)  // These name servers have the answer.
+  | outside
+
+pub type Content = alias(Name) | final(Outcome)
+
+// One step of a lookup. A resolver remembers each step separately.
+pub data Answer { lifetime: Lifetime, content: Content }
+
+// Returns the set of records that an answer is made of, if there is one.
+pub fn answering_set(served: Zone, place: Place, kind: Kind) -> List<Record> {
+  match served.tree.source(place) {
+    :node(owner) => served.tree.records_at(owner)
+      .filter(record => record.kind() == kind or record.kind() is :cname)
+    :delegated(cut) => served.record_set(cut, :ns)
+    :missing | :outside => []
+  }
+}
+
+pub fn answer(served: Zone, place: Place, kind: Kind) -> Answer {
+  set = answering_set(served, place, kind)
+  values = set.map(record => record.value)
+  content: Content = match served.tree.source(place) {
+    :outside => return Answer { lifetime: 0, content: :final(:outside) }
+    :missing => :final(:no_name)
+    :delegated(_) => :final(:delegated(values))
+    :node(_) if values.is_empty() => :final(:no_records)
+    :node(_) if kind is not :cname and values[0] is :alias(target) => :alias(target)
+    :node(_) => :final(:found(values))
+  }
+
+  // The lack of a record is remembered too (RFC 2308).
+  lifetime = set.first()?.lifetime else min(served.soa.lifetime, served.soa.minimum)
+  Answer { lifetime, content }
+}
+
+// The end of a lookup, and the names that aliases sent it through.
+pub data Resolution { via: List<Name>, outcome: Outcome }
+
+pub fn resolve(served: Zone, place: Place, kind: Kind) -> Resolution {
+  var via = List<Name>(), here = copy place
+  loop {
+    match answer(served, here, kind).content {
+      :final(outcome) => return Resolution { via, outcome }
+      :alias(target) => {
+        here = served.tree.place(target)
+        via.push(target)
+      }
+    }
+  }
+}
