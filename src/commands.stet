@@ -16,6 +16,7 @@ table Verb | arguments: Str          | purpose: Str {
   remove   | "NAME TYPE [VALUE]"     | "remove them, or just one"
   ttl      | "NAME TYPE TTL"         | "change their lifetime"
   lookup   | "NAME [TYPE]"           | "try a lookup, live and in the draft"
+  mail     | "[NAME]"                | "show where mail goes, and how the draft changes that"
   diff     | ""                      | "compare the draft with what's live"
   discard  | ""                      | "reset the draft to how the zone was before this move"
   help     | ""                      | "list the commands"
@@ -31,7 +32,7 @@ pub fn help_lines() -> List<Text> {
 pub type Command = help | zones | open(Name) | view(View) | change(Edit) | discard
 
 // A question about the open zone, which changes nothing.
-pub type View = draft | live | diff | lookup(Name, Kind)
+pub type View = draft | live | diff | lookup(Name, Kind) | mail(Name?)
 
 // Names are read relative to the origin of the open zone, if there is one.
 pub fn parse(line: Str, origin: Name?) -> Command {
@@ -47,6 +48,8 @@ pub fn parse(line: Str, origin: Name?) -> Command {
     (:diff, []) => :view(:diff)
     (:lookup, [name]) => :view(:lookup(typed_in(origin).name(name), :a))
     (:lookup, [name, kind]) => :view(:lookup(typed_in(origin).name(name), fields.parse_kind(kind)))
+    (:mail, []) => :view(:mail(none))
+    (:mail, [name]) => :view(:mail(typed_in(origin).name(name)))
     (:add | :set | :remove | :ttl, [name, ..]) => {
       spelling = typed_in(origin)
       :change(parse_edit(verb, spelling.name(name), parts[2..], spelling))

@@ -139,3 +139,21 @@ test "a trial lookup shows each step, live and in the draft" {
     expect verdict("a", "lookup @ MX") == "OK the draft answers the same"
   })
 }
+
+test "an edit that takes mail along says so at once" {
+  with_zone(() => {
+    expect verdict("a", `add @ TXT "hello"`) == "OK the draft has changes; mail isn't affected"
+    expect verdict("a", "add blog A 192.0.2.9")
+      .ends_with("for 1 name, but not for example.com itself")
+    expect verdict("a", "set @ A 198.51.100.7").ends_with("MAIL CHANGES for example.com")
+    expect send("a", "mail").contains("the draft changes mail for example.com.\n")
+    expect send("a", "mail @").lines() == [
+      "  live   MX 10 mail.example.com. -> example.com. -> 192.0.2.1",
+      "  draft  MX 10 mail.example.com. -> example.com. -> 198.51.100.7",
+      "OK MAIL CHANGES for example.com",
+    ]
+
+    run_all("a", ["remove mail CNAME"])
+    expect send("a", "mail @").contains("draft  MX 10 mail.example.com. -> NO ADDRESS")
+  })
+}

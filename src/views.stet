@@ -1,6 +1,8 @@
 // Words the answers to questions about a zone.
 import ./commands { View }
 import ./lookup
+import ./mail
+import ./mail_report
 import ./move { Move }
 import ./names { Name }
 import ./records { Kind }
@@ -14,6 +16,8 @@ pub fn answer(move: Move, view: View) -> Reply {
     :live => listing(move.live, "live")
     :diff => Reply { lines: diff(move.live, move.draft), summary: draft_summary(move) }
     :lookup(name, kind) => trial_lookup(move, name, kind)
+    :mail(none) => all_mail(move)
+    :mail(some(name)) => mail_for(move, name)
   }
 }
 
@@ -31,7 +35,28 @@ pub fn diff(before: Zone, after: Zone) -> List<Text> {
 
 pub fn draft_summary(move: Move) -> Text {
   if move.is_finished() { return "the draft matches what's live" }
-  "the draft has changes"
+  mail_news = mail_report.headline(move.live.origin(), mail.changes(move.live, move.draft))
+  "the draft has changes; {mail_news}"
+}
+
+fn all_mail(move: Move) -> Reply {
+  origin = move.live.origin()
+  changes = mail.changes(move.live, move.draft)
+  current =
+    "mail for {origin} now goes to {mail_report.route_text(mail.route_for(move.live, origin))}"
+  Reply {
+    lines: [current]
+      + changes.flat_map(change => mail_report.change_lines("the draft changes mail", change)),
+    summary: mail_report.headline(origin, changes),
+  }
+}
+
+fn mail_for(move: Move, name: Name) -> Reply {
+  (live, draft) = (mail.route_for(move.live, name), mail.route_for(move.draft, name))
+  Reply {
+    lines: ["live   {mail_report.route_text(live)}", "draft  {mail_report.route_text(draft)}"],
+    summary: "{if live == draft { "mail isn't affected" } else { "MAIL CHANGES" }} for {name.plain()}",
+  }
 }
 
 fn trial_lookup(move: Move, name: Name, kind: Kind) -> Reply {

@@ -1,0 +1,59 @@
+// Where mail for a name goes (RFC 5321, section 5.1), and how that differs between two zones.
+import ./lookup { Resolution }
+import ./names { Name }
+import ./probes
+import ./records { Value }
+import ./tree { Place }
+import ./zone { Zone }
+
+pub data Addresses { v4: Resolution, v6: Resolution }
+
+pub data Exchanger { preference: u16, host: Name, addresses: Addresses }
+
+// A route includes the aliases on the way, since a sender may remember some steps and not others.
+pub type Route =
+  | exchangers(via: List<Name>, all: List<Exchanger>)
+  | fallback(Addresses)    // With no MX record, mail goes to the name's own address.
+  | elsewhere(Resolution)  // An alias or a delegation leaves it to another zone.
+  | nowhere
+
+pub fn route(served: Zone, place: Place) -> Route {
+  mx = lookup.resolve(served, place, :mx)
+  match mx.outcome {
+    :found(values) => :exchangers(mx.via, values.map(value => exchanger(served, value)))
+    :no_records => {
+      own = addresses(served, place)
+      if own.v4.outcome is :found(_) or own.v6.outcome is :found(_) {
+        :fallback(own)
+      } else {
+        :nowhere
+      }
+    }
+    :delegated(_) | :outside => :elsewhere(mx)
+    :no_name => :nowhere
+  }
+}
+
+fn exchanger(served: Zone, value: Value) -> Exchanger {
+  :mail(preference, host) = value else panic("an MX lookup finds MX records")
+  Exchanger { preference, host, addresses: addresses(served, served.tree.place(host)) }
+}
+
+fn addresses(served: Zone, place: Place) -> Addresses {
+  Addresses { v4: lookup.resolve(served, place, :a), v6: lookup.resolve(served, place, :aaaa) }
+}
+
+pub fn route_for(served: Zone, name: Name) -> Route { route(served, served.tree.place(name)) }
+
+// The names whose mail goes from the same old route to the same new one make one change.
+pub data Change { names: List<Name>, before: Route, after: Route }
+
+pub fn changes(before: Zone, after: Zone) -> List<Change> {
+  var groups = Map<(Route, Route), List<Name>>()
+  for probe in probes.between(before.tree, after.tree) {
+    routes = (route(before, probe.before), route(after, probe.after))
+    if routes.0 != routes.1 { groups.get_or_insert(routes, []).push_unique(probe.label) }
+  }
+
+  groups.map((routes, names) => Change { names, before: routes.0, after: routes.1 })
+}

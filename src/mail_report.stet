@@ -1,0 +1,59 @@
+// Words mail routes, and changes to them.
+import ./lookup { Outcome }
+import ./mail { Addresses, Change, Exchanger, Route }
+import ./names { Name }
+import ./wording
+
+// Says whether mail is affected. The domain's own mail is what a designer most wants to know about.
+pub fn headline(origin: Name, changes: [Change]) -> Text {
+  count = changes.sum(change => change.names.size)
+  if count == 0 { return "mail isn't affected" }
+  if changes.any(change => change.names.has(origin)) { return "MAIL CHANGES for {origin.plain()}" }
+  "MAIL CHANGES for {count.with_noun("name", "names")}, but not for {origin.plain()} itself"
+}
+
+pub fn change_lines(title: Str, change: Change) -> List<Text> {
+  [
+    "{title} for {wording.list(change.names)}",
+    "  from {route_text(change.before)}",
+    "  to   {route_text(change.after)}",
+  ]
+}
+
+pub fn route_text(route: Route) -> Text {
+  match route {
+    :exchangers(via, all) => path(via) + all.map(each => exchanger_text(each)).join("; ")
+    :fallback(own) => "its own address, as it has no MX: {addresses_text(own)}"
+    :elsewhere(mx) => path(mx.via) + outcome_text(mx.outcome)
+    :nowhere => "nowhere"
+  }
+}
+
+fn exchanger_text(exchanger: Exchanger) -> Text {
+  record = "MX {exchanger.preference} {exchanger.host}"
+  if exchanger.host.is_root() { return "{record} (takes no mail)" }  // RFC 7505
+  "{record} -> {addresses_text(exchanger.addresses)}"
+}
+
+// Both lookups follow the same aliases, and end alike unless one of them finds something.
+fn addresses_text(addresses: Addresses) -> Text {
+  (v4, v6) = (addresses.v4.outcome, addresses.v6.outcome)
+  ending = match (v4, v6) {
+    (:found(_), :found(_)) => "{outcome_text(v4)}, {outcome_text(v6)}"
+    (_, :found(_)) => outcome_text(v6)
+    else => outcome_text(v4)
+  }
+
+  path(addresses.v4.via) + ending
+}
+
+fn outcome_text(outcome: Outcome) -> Text {
+  match outcome {
+    :found(values) => wording.list(values)
+    :no_records | :no_name => "NO ADDRESS"
+    :delegated(servers) => "delegated to {wording.list(servers)}"
+    :outside => "outside this zone"
+  }
+}
+
+fn path(via: [Name]) -> Text { via.map(name => "{name} -> ").join("") }
