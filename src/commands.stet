@@ -19,6 +19,7 @@ table Verb | arguments: Str          | purpose: Str {
   mail     | "[NAME]"                | "show where mail goes, and how the draft changes that"
   diff     | ""                      | "compare the draft with what's live"
   discard  | ""                      | "reset the draft to how the zone was before this move"
+  plan     | ""                      | "show the stages from what's live to the draft"
   help     | ""                      | "list the commands"
   quit     | ""                      | "leave; the draft is kept"
 }
@@ -29,7 +30,7 @@ pub fn help_lines() -> List<Text> {
   Verb.all.map(verb => "{verb.usage().pad_end(28)}{verb.purpose}")
 }
 
-pub type Command = help | zones | open(Name) | view(View) | change(Edit) | discard
+pub type Command = help | zones | open(Name) | view(View) | change(Edit) | discard | plan
 
 // A question about the open zone, which changes nothing.
 pub type View = draft | live | diff | lookup(Name, Kind) | mail(Name?)
@@ -55,6 +56,7 @@ pub fn parse(line: Str, origin: Name?) -> Command {
       :change(parse_edit(verb, spelling.name(name), parts[2..], spelling))
     }
     (:discard, []) => :discard
+    (:plan, []) => :plan
     else => fail misuse(verb)
   }
 }

@@ -157,3 +157,30 @@ test "an edit that takes mail along says so at once" {
     expect send("a", "mail @").contains("draft  MX 10 mail.example.com. -> NO ADDRESS")
   })
 }
+
+test "a plan lists each stage's records, mail changes and wait" {
+  with_zone(() => {
+    expect send("a", "plan") == "OK the draft matches what's live"
+    run_all("a", ["set @ A 198.51.100.7"])
+    expect send("a", "plan").lines() == [
+      "  stage 1: shorten the lifetimes of the answers that will change",
+      "    - example.com. 86400 IN A 192.0.2.1",
+      "    + example.com. 300 IN A 192.0.2.1",
+      "    then wait 1d for old answers to expire",
+      "  stage 2: switch to the draft's answers",
+      "    - example.com. 300 IN A 192.0.2.1",
+      "    + example.com. 300 IN A 198.51.100.7",
+      "    mail change for example.com.",
+      "      from MX 10 mail.example.com. -> example.com. -> 192.0.2.1",
+      "      to   MX 10 mail.example.com. -> example.com. -> 198.51.100.7",
+      "    mail change for mail.example.com., www.example.com.",
+      "      from example.com. -> MX 10 mail.example.com. -> example.com. -> 192.0.2.1",
+      "      to   example.com. -> MX 10 mail.example.com. -> example.com. -> 198.51.100.7",
+      "    then wait 5m for old answers to expire",
+      "  stage 3: set the draft's lifetimes",
+      "    - example.com. 300 IN A 198.51.100.7",
+      "    + example.com. 86400 IN A 198.51.100.7",
+      "OK 3 stages and 1d5m of waiting; MAIL CHANGES for example.com",
+    ]
+  })
+}

@@ -4,6 +4,7 @@ import ./commands
 import ./edits
 import ./move { Move }
 import ./names { Name }
+import ./plan_report
 import ./refusal { Refusal }
 import ./reply { Reply }
 import ./state { database }
@@ -23,6 +24,7 @@ pub fn Session.run(edit self, line: Str) -> Reply {
     :view(view) => views.answer(database.state().move_of(@domain()), view)
     :change(change) => redraft(@domain(), move => edits.apply(move.draft, change))
     :discard => redraft(@domain(), move => move.start)
+    :plan => plan_report.describe(database.state().move_of(@domain()))
   }
 }
 

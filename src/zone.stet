@@ -2,7 +2,7 @@
 // one.
 import server/store
 import ./names { Name }
-import ./records { Kind, Lifetime, Record, Soa }
+import ./records { Kind, Lifetime, Record, Soa, Value }
 import ./refusal { Refusal }
 import ./tree { Tree }
 
@@ -108,6 +108,10 @@ pub fn Zone.records(self) -> List<Record> { @tree.nodes.values().flat_map(node =
 
 pub fn Zone.record_set(self, name: Name, kind: Kind) -> List<Record> {
   @tree.records_at(name).filter(record => record.kind() == kind)
+}
+
+pub fn Zone.values(self, name: Name, kind: Kind) -> List<Value> {
+  @record_set(name, kind).map(record => record.value)
 }
 
 pub fn Zone.has(self, record: Record) -> Bool { @tree.records_at(record.name).has(record) }
