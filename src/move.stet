@@ -1,11 +1,24 @@
-// One domain's way from the zone that's live to the designer's draft.
+// One domain's way from the zone that's live to the designer's draft. Other modules can't write a
+// Move's fields, so `advance` is the only way for the live zone to change.
 import server/store
+import ./expiry
+import ./mail
+import ./records { Lifetime }
 import ./zone { Zone }
+
+// Where the live zone's file stands.
+pub type Filing =
+  | imported  // No stage has been confirmed, so there's none.
+  | pending   // A stage is confirmed, but old answers may still be going out.
+  | written
 
 pub type Move {
   pub readonly start: Zone,  // What was live when it last matched the draft.
   pub readonly live: Zone,
   pub readonly draft: Zone,
+  pub readonly filing: Filing = :imported,
+  pub readonly wait: Lifetime = 0,  // How long the answers that the last stage replaced can linger.
+  pub readonly safe_at: Moment = Moment.epoch(),
 }
 
 pub Move is store.Row
@@ -19,4 +32,37 @@ pub fn Move.is_finished(self) -> Bool { @live.records() == @draft.records() }
 pub fn Move.set_draft(edit self, take draft: Zone) {
   @draft = draft
   if @is_finished() { @start = @live }
+}
+
+// Why a stage can't go out.
+pub type Obstacle = unwritten | too_early(until: Moment) | unconfirmed_mail
+
+pub fn Move.check_is_quiet(self, now: Moment) {
+  if @filing is :pending { fail Obstacle.unwritten }
+  if now < @safe_at { fail Obstacle.too_early(@safe_at) }
+}
+
+// Makes a stage live. Its wait only starts once its file is written.
+pub fn Move.advance(edit self, stage: Zone, confirmed: [mail.Change], now: Moment) {
+  @check_is_quiet(now)
+  if not mail.changes(@live, stage).all(change => confirmed.has(change)) {
+    fail Obstacle.unconfirmed_mail
+  }
+
+  @wait = expiry.wait(@live, stage)
+  @live = stage
+  @filing = :pending
+  if @is_finished() { @start = @live }
+}
+
+// Asks for the last stage's file to be written again. Returns false if there hasn't been a stage.
+pub fn Move.request_file(edit self) -> Bool {
+  if @filing is :imported { return false }
+  @filing = :pending
+  true
+}
+
+pub fn Move.mark_written(edit self, now: Moment) {
+  @filing = :written
+  @safe_at = max(@safe_at, now + Duration.from_seconds(@wait))  // The clock may have been set back.
 }
