@@ -20,6 +20,9 @@ table Verb | arguments: Str          | purpose: Str {
   diff     | ""                      | "compare the draft with what's live"
   discard  | ""                      | "reset the draft to how the zone was before this move"
   plan     | ""                      | "show the stages from what's live to the draft"
+  confirm  | "mail NUMBER | stage"   | "accept a mail change, or write the next stage"
+  write    | ""                      | "write the last stage again, and restart its wait"
+  status   | ""                      | "say when the next stage is safe"
   help     | ""                      | "list the commands"
   quit     | ""                      | "leave; the draft is kept"
 }
@@ -27,10 +30,21 @@ table Verb | arguments: Str          | purpose: Str {
 fn Verb.usage(self) -> Text { "{@name.trim_suffix("_")} {@arguments}".trim_end() }
 
 pub fn help_lines() -> List<Text> {
-  Verb.all.map(verb => "{verb.usage().pad_end(28)}{verb.purpose}")
+  Verb.all.map(verb => "{verb.usage().pad_end(30)}{verb.purpose}")
 }
 
-pub type Command = help | zones | open(Name) | view(View) | change(Edit) | discard | plan
+pub type Command =
+  | help
+  | zones
+  | open(Name)
+  | view(View)
+  | change(Edit)
+  | discard
+  | plan
+  | confirm_mail(Int)
+  | confirm_stage
+  | write
+  | status
 
 // A question about the open zone, which changes nothing.
 pub type View = draft | live | diff | lookup(Name, Kind) | mail(Name?)
@@ -57,6 +71,11 @@ pub fn parse(line: Str, origin: Name?) -> Command {
     }
     (:discard, []) => :discard
     (:plan, []) => :plan
+    (:confirm, [what, number]) if what.equals_no_case_ascii("mail") =>
+      :confirm_mail(number.to_int() else fail misuse(verb))
+    (:confirm, [what]) if what.equals_no_case_ascii("stage") => :confirm_stage
+    (:write, []) => :write
+    (:status, []) => :status
     else => fail misuse(verb)
   }
 }

@@ -1,25 +1,30 @@
-// TOKENS=name:token domain-move --port N [--data DIR]
+// TOKENS=name:token domain-move --port N [--data DIR] [--zones DIR]
 //
 // A console for drafting DNS changes and publishing them in safe stages. README.md has the
 // commands.
 import cli
+import io
 import net
 import tasks
 import server/config
 import server/listener
 import server/saved_state
+import ./publish
 import ./state { database }
 import ./talk
 
 data Options is cli.Cli {
-  port: net.Port,   // where to listen, on this machine
-  data: cli.File?,  // the folder for drafts and waits (data by default)
+  port: net.Port,    // where to listen, on this machine
+  data: cli.File?,   // the folder for drafts and waits (data by default)
+  zones: cli.File?,  // the folder for zone files (zones by default)
 }
 
 fn main() {
   options = cli.read<Options>("domain-move")
   tokens = config.tokens_from_env("TOKENS")
   data: Path = options.data?.path() else "data"
+  zones: Path = options.zones?.path() else "zones"
+  io.make_folders(zones)
   with saved_state.Store = database.open_in(data) {
     database.upkeep().run(() => {
       // Tokens travel in the clear, so only this machine may connect.
@@ -28,8 +33,9 @@ fn main() {
         options.port,
         talk.options,
         port => Console.line("listening on 127.0.0.1:{port}"),
-        connection => talk.handle_connection(edit connection, tokens),
+        connection => talk.handle_connection(edit connection, tokens, zones),
         talk.send_goodbye,
+        background: () => publish.resume(zones),
       )
       if not has_listened { tasks.quit(1) }
     })

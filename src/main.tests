@@ -1,6 +1,8 @@
 // These tests run the real main on a simulated network, disk and clock.
 import tasks
-import server/scenarios { checkpoint, power_loss, send_sigterm, start, write_bytes }
+import server/scenarios {
+  checkpoint, move_clock, power_loss, read_file, send_sigterm, start, wait, write_bytes,
+}
 
 with scenarios
 
@@ -160,7 +162,7 @@ test "an edit that takes mail along says so at once" {
 
 test "a plan lists each stage's records, mail changes and wait" {
   with_zone(() => {
-    expect send("a", "plan") == "OK the draft matches what's live"
+    expect send("a", "plan") == "OK no stage is left, and there's nothing to wait for"
     run_all("a", ["set @ A 198.51.100.7"])
     expect send("a", "plan").lines() == [
       "  stage 1: shorten the lifetimes of the answers that will change",
@@ -180,7 +182,125 @@ test "a plan lists each stage's records, mail changes and wait" {
       "  stage 3: set the draft's lifetimes",
       "    - example.com. 300 IN A 198.51.100.7",
       "    + example.com. 86400 IN A 198.51.100.7",
-      "OK 3 stages and 1d5m of waiting; MAIL CHANGES for example.com",
+      "  3 stages and 1d5m of waiting; MAIL CHANGES for example.com",
+      "OK the next stage is safe now; use: confirm stage",
     ]
+  })
+}
+
+fn zone_file() -> Text { read_file("zones/example.com.zone") else "" }
+
+// Takes a move that changes mail up to its switch, which the connection "a" has then been shown.
+fn reach_the_switch() {
+  run_all("a", ["set @ A 198.51.100.7", "plan", "confirm stage"])
+  move_clock(24h)
+  run_all("a", ["plan"])
+}
+
+test "a stage writes its file, and the old lifetime is waited out, even across a power loss" {
+  with_zone(() => {
+    run_all("a", ["set @ A 198.51.100.7"])
+    expect send("a", "confirm stage") == "ERR look at the next stage first; use: plan"
+    expect send("a", "write") == "ERR no stage has been confirmed; use: plan"
+    expect zone_file() == ""
+
+    run_all("a", ["plan"])
+    reply = verdict("a", "confirm stage")
+    expect reply.starts_with("OK the next stage is safe at ") and reply.ends_with("Z, in 1d")
+
+    power_loss()
+    start([])
+    expect zone_file().contains(" 42 7200 ")
+    expect zone_file().contains("\nexample.com. 300 IN A 192.0.2.1\n")
+    log_in("b")
+    run_all("b", ["open example.com", "plan"])
+    move_clock(24h - 1m)
+    expect send("b", "confirm stage").starts_with("ERR it's too early")
+    move_clock(1m)
+    expect send("b", "status") == "OK the next stage is safe now"
+  })
+}
+
+test "each mail change is confirmed by itself, and then the move ends at the draft" {
+  with_zone(() => {
+    reach_the_switch()
+    for number in [1, 2] {
+      expect send("a", "confirm stage")
+        == "ERR this stage changes where mail goes; use: confirm mail {number}"
+      expect not zone_file().contains("198.51.100.7")
+      run_all("a", ["confirm mail {number}", "confirm mail 1", "plan"])
+    }
+
+    for number in [0, 3] {
+      expect send("a", "confirm mail {number}") == "ERR the next stage has no mail change {number}"
+    }
+
+    expect verdict("a", "confirm stage").ends_with(", in 5m")
+    move_clock(5m)
+    run_all("a", ["plan"])
+    expect verdict("a", "confirm stage") == "OK no stage is left, and there's nothing to wait for"
+    expect zone_file().contains("\nexample.com. 86400 IN A 198.51.100.7\n")
+    expect verdict("a", "discard") == "OK the draft matches what's live"
+  })
+}
+
+test "confirmations don't carry over to a stage that someone has changed" {
+  with_zone(() => {
+    reach_the_switch()
+    run_all("a", ["confirm mail 1", "confirm mail 2"])
+    log_in("b")
+    run_all("b", ["open example.com", "set @ A 203.0.113.9"])
+    expect send("a", "confirm stage").starts_with("ERR the next stage is no longer the one")
+    expect verdict("a", "plan").ends_with("use: confirm mail 1")
+    expect send("a", "confirm stage").starts_with("ERR this stage changes where mail goes")
+  })
+}
+
+test "discarding after the switch plans the way back, whose mail changes need confirming too" {
+  with_zone(() => {
+    reach_the_switch()
+    run_all("a", ["confirm mail 1", "confirm mail 2", "confirm stage", "discard"])
+    plan = send("a", "plan")
+    expect plan.contains("+ example.com. 86400 IN A 192.0.2.1") and plan.ends_with("confirm mail 1")
+  })
+}
+
+test "write starts the wait again" {
+  with_zone(() => {
+    reach_the_switch()
+    file = zone_file()
+    expect verdict("a", "write").ends_with(", in 1d")
+    expect zone_file() == file
+  })
+}
+
+test "when two designers confirm at once, and a third rewrites, one stage goes out and stays" {
+  with_zone(() => {
+    run_all("a", ["ttl @ A 2d", "plan", "confirm stage", "ttl @ A 3d", "plan"])
+    for who in ["b", "c"] { run_all(who, ["login {token}", "open example.com", "plan"]) }
+    requests = [("c", "write"), ("a", "confirm stage"), ("b", "confirm stage")]
+    replies = simulate(only: [], () => tasks.map(requests, ((who, line)) => verdict(who, line)))
+    expect replies[0].starts_with("OK")
+    expect replies[1..].count(reply => reply.starts_with("OK")) == 1
+    expect zone_file().contains(" 43 7200 ") and zone_file().contains(" 259200 IN A ")
+  })
+}
+
+test "whatever fails, an acknowledged stage is kept, and no stage's file is without its wait" {
+  with_zone(() => {
+    run_all("a", ["set @ A 198.51.100.7", "plan"])
+    reply = simulate(() => verdict("a", "confirm stage"))
+
+    power_loss()
+    start([])
+    wait(1s)
+    run_all("b", ["login {token}", "open example.com"])
+    if zone_file() == "" {
+      expect not reply.starts_with("OK")
+      expect not send("b", "show live").contains(" 300 ")
+    } else {
+      expect zone_file().contains(" 300 IN A ") and zone_file().ends_with("CNAME example.com.\n")
+      expect send("b", "status").contains(", in 23h5")
+    }
   })
 }

@@ -4,14 +4,13 @@ import ./mail
 import ./mail_report
 import ./move { Move }
 import ./plan
-import ./reply { Reply }
 import ./views
 import ./wording
 import ./zone { Zone }
 
-pub fn describe(move: Move) -> Reply {
+pub fn describe(move: Move) -> List<Text> {
   stages = plan.stages(move.live, move.draft)
-  if stages.is_empty() { return Reply { summary: views.draft_summary(move) } }
+  if stages.is_empty() { return [] }
 
   var lines = List<Text>(), before = copy move.live, total = 0
   for index, stage in stages {
@@ -28,7 +27,7 @@ pub fn describe(move: Move) -> Reply {
 
   size = "{stages.size.with_noun("stage", "stages")} and {wording.span(total)} of waiting"
   mail_news = mail_report.headline(move.live.origin(), mail.changes(move.live, move.draft))
-  Reply { lines, summary: "{size}; {mail_news}" }
+  lines + ["{size}; {mail_news}"]
 }
 
 // Only the next stage's mail changes can be confirmed, so only they have numbers.

@@ -2,43 +2,60 @@
 import server/rules
 import ./commands
 import ./edits
+import ./mail_report
 import ./move { Move }
 import ./names { Name }
 import ./plan_report
+import ./publish
 import ./refusal { Refusal }
 import ./reply { Reply }
+import ./review { Review }
 import ./state { database }
+import ./timing
 import ./views
 import ./zone { Zone }
 import ./zone_file
 
-pub type Session { opened: Name? = none }
+pub type Session { opened: Name? = none, reviewing: Review? = none }
 
 pub fn Session.new() -> Session { Session {} }
 
-pub fn Session.run(edit self, line: Str) -> Reply {
+pub fn Session.run(edit self, line: Str, folder: Path) -> Reply {
   match commands.parse(line, @opened) {
     :help => Reply { lines: commands.help_lines(), summary: "@ is the domain itself" }
     :zones => list_zones()
     :open(domain) => @open(domain)
-    :view(view) => views.answer(database.state().move_of(@domain()), view)
+    :view(view) => views.answer(@move(), view)
     :change(change) => redraft(@domain(), move => edits.apply(move.draft, change))
     :discard => redraft(@domain(), move => move.start)
-    :plan => plan_report.describe(database.state().move_of(@domain()))
+    :plan => @show_plan()
+    :confirm_mail(number) => @confirm_mail(number)
+    :confirm_stage => @confirm_stage(folder)
+    :write => written(publish.write_again(folder, @domain()))
+    :status => Reply { summary: timing.status(@move(), Clock.now()) }
   }
 }
 
 fn Session.domain(self) -> Name { @opened else fail commands.no_open_zone() }
 
+fn Session.move(self) -> Move { database.state().move_of(@domain()) }
+
 fn Session.open(edit self, domain: Name) -> Reply {
   move = database.state().move_of(domain)
   @opened = domain
-  Reply { summary: "opened {domain.plain()}; {views.draft_summary(move)}" }
+  Reply {
+    lines: [timing.status(move, Clock.now())],
+    summary: "opened {domain.plain()}; {views.draft_summary(move)}",
+  }
 }
 
 pub fn Session.import_zone(edit self, arguments: [Str], file: Str) -> Reply {
   [domain] = arguments else fail Refusal("use: import DOMAIN")
   origin = names.parse_domain(domain)
+  if origin.plain().size > publish.max_domain_size {
+    fail Refusal("that domain is too long to name a file")
+  }
+
   imported = zone_file.parse(origin, file)
   database.change(rules.no_caller(), (state, _) => state.add(imported))
   @opened = origin
@@ -60,4 +77,37 @@ fn redraft(domain: Name, new_draft: pure fn(Move) -> Zone fails Refusal uses not
   })
 
   Reply { lines: views.diff(earlier, saved.draft), summary: views.draft_summary(saved) }
+}
+
+fn Session.show_plan(edit self) -> Reply {
+  move = @move()
+  @reviewing = review.of_next_stage(move, @reviewing)
+  var summary = timing.status(move, Clock.now())
+  if @reviewing is some(shown) { summary.add("; use: {shown.next_command()}") }
+  Reply { lines: plan_report.describe(move), summary }
+}
+
+fn Session.confirm_mail(edit self, number: Int) -> Reply {
+  edit shown = @reviewing else fail not_shown()
+  change = shown.confirm_mail(number)
+  Reply {
+    lines: mail_report.change_lines("mail change {number}", change),
+    summary: "confirmed; use: {shown.next_command()}",
+  }
+}
+
+fn Session.confirm_stage(edit self, folder: Path) -> Reply {
+  shown = @reviewing else fail not_shown()
+  published = publish.run(folder, @domain(), (move, now) => shown.confirm_stage(edit move, now))
+  @reviewing = none
+  written(published)
+}
+
+fn not_shown() -> Refusal { Refusal("look at the next stage first; use: plan") }
+
+fn written(move: Move) -> Reply {
+  Reply {
+    lines: ["wrote {publish.file_name(move.live.origin())}, with serial {move.live.soa.serial}"],
+    summary: timing.status(move, Clock.now()),
+  }
 }

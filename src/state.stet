@@ -20,6 +20,16 @@ pub const database = saved_state.Database<State>.new()
 
 pub fn State.domains(self) -> List<Text> { @moves.all().keys() }
 
+pub fn State.unwritten(self) -> List<Name> {
+  var domains = List<Name>()
+  for row in @moves.all() {
+    move = row.value()
+    if move.filing is :pending { domains.push(move.live.origin()) }
+  }
+
+  domains
+}
+
 pub fn State.add(edit self, imported: Zone) {
   key = imported.origin().plain()
   if @moves.has(key) { fail Refusal("{key} is already here; use: open {key}") }

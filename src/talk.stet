@@ -11,9 +11,16 @@ import ./session { Session }
 const max_line_size = 8_192
 const max_paste_size = 1 << 20
 
-pub const options: listener.Options = listener.Options { shutdown_timeout: 4s }
+pub const options: listener.Options = listener.Options {
+  shutdown_timeout: 4s,
+  memory_per_connection: 2 * max_paste_size,
+}
 
-pub fn handle_connection(edit connection: listener.Connection, tokens: config.Tokens) {
+pub fn handle_connection(
+  edit connection: listener.Connection,
+  tokens: config.Tokens,
+  folder: Path,
+) {
   connection.send("OK Domain Move Console; begin with: login TOKEN\n")
   if not log_in(edit connection, tokens) { return }
 
@@ -25,7 +32,7 @@ pub fn handle_connection(edit connection: listener.Connection, tokens: config.To
     if line.is_blank() { continue }
     if line.trim().equals_no_case_ascii("quit") { return connection.send("OK bye\n") }
 
-    text = respond(edit connection, edit session, line).render() catch e {
+    text = respond(edit connection, edit session, line, folder).render() catch e {
       match e {
         Refusal(refused) => "ERR {refused.reason}\n"
         listener.EndReason(reason) => fail reason
@@ -60,13 +67,18 @@ fn log_in(edit connection: listener.Connection, tokens: config.Tokens) -> Bool {
   outcome is :valid(_)
 }
 
-fn respond(edit connection: listener.Connection, edit session: Session, line: Str) -> Reply {
+fn respond(
+  edit connection: listener.Connection,
+  edit session: Session,
+  line: Str,
+  folder: Path,
+) -> Reply {
   lowered = line.lower_ascii()
   words = lowered.words().list()
 
   // If one of these fails, the edits that follow it mustn't land in the previous client's zone.
   if words is ["open" | "import", ..] { session = Session() }
-  if words is not ["import", ..] { return session.run(line) }
+  if words is not ["import", ..] { return session.run(line, folder) }
 
   // The paste is read before anything is refused, so that its lines never run as commands.
   session.import_zone(words[1..], read_paste(edit connection))

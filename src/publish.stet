@@ -1,0 +1,63 @@
+// Writes zone files. A stage is saved before its file is written, and its wait starts only after
+// that, so a crash at any point can lengthen a wait but never shorten it.
+import io
+import tasks
+import server/rules
+import server/slots
+import ./move { Move }
+import ./names { Name }
+import ./refusal { Refusal }
+import ./state { database }
+import ./timing
+import ./zone_file
+
+// With its suffix, a domain has to fit in a file's name.
+pub const max_domain_size = 250
+
+pub fn file_name(domain: Name) -> Text { "{domain.plain()}.zone" }
+
+// Saves what `prepare` does to the move, writes the live zone's file and starts the wait.
+pub fn run(
+  folder: Path,
+  domain: Name,
+  prepare: pure fn(edit Move, Moment) fails Refusal uses nothing,
+) -> Move {
+  // Without this lock, a slow write of one stage could land on top of the next.
+  published = slots.run_when_free(domain.plain(), () => 1, 30s, () => {
+    prepared = change(domain, prepare)
+    save_file(folder, prepared)
+    tasks.uncanceled(30s, () => change(domain, (move, now) => move.mark_written(now)))
+  })
+
+  published else fail Refusal("this zone's file is still being written; try again")
+}
+
+pub fn write_again(folder: Path, domain: Name) -> Move {
+  run(folder, domain, (move, _) => {
+    if not move.request_file() { fail Refusal("no stage has been confirmed; use: plan") }
+  })
+}
+
+// Finishes the stages that were cut off when the server last stopped.
+pub fn resume(folder: Path) {
+  for domain in database.state().unwritten() {
+    _ = write_again(folder, domain) catch _ {
+      Log.line("the zone file of {domain.plain()} is still to be written")
+    }
+  }
+}
+
+fn change(domain: Name, apply: pure fn(edit Move, Moment) fails Refusal uses nothing) -> Move {
+  database.change(rules.no_caller(), (state, tx) => {
+    edit move = state.move_to_edit(domain)
+    apply(edit move, tx.now)
+    copy move
+  })
+}
+
+fn save_file(folder: Path, move: Move) {
+  io.save("{folder}/{file_name(move.live.origin())}", zone_file.render(move.live)) catch failure {
+    Log.line("can't write a zone file: {failure}")
+    fail Refusal(timing.obstacle_text(:unwritten, Clock.now()))
+  }
+}
