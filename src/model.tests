@@ -68,3 +68,50 @@ pub fn delivery(listed: [Record], name: Name) -> List<Value> {
 
   if leads_somewhere { told } else { [] }
 }
+
+// Returns where a lookup can end if each step may come from any of these zones. A lookup that meets
+// a name twice ends in "loop".
+fn mixed_ends(zones: [List<Record>], path: [Name], kind: Kind) -> List<(Name, Response)> {
+  name = path[path.size - 1]
+  if path.count(step => step == name) > 1 { return [(name, Response { status: "loop" })] }
+
+  var ends = List<(Name, Response)>()
+  for listed in zones {
+    response = ask(listed, name, kind)
+    if response.values is [:alias(target)] {
+      for end in mixed_ends(zones, path + [target], kind) { ends.push_unique(end) }
+    } else {
+      ends.push_unique((name, response))
+    }
+  }
+
+  ends
+}
+
+pub fn may_loop(zones: [List<Record>], name: Name) -> Bool {
+  mixed_ends(zones, [name], :a).any(((_, response)) => response.status == "loop")
+}
+
+// Returns the addresses and outside names that a sender with such a mixed memory may try, and
+// "lost" if it may find none.
+pub fn destinations(zones: [List<Record>], domain: Name) -> Set<Text> {
+  var hosts = List<Name>(), found = Set<Text>()
+  for (name, response) in mixed_ends(zones, [domain], :mx) {
+    if response.values is not [:mail(_, _), ..] { hosts.push(name) }
+    for value in response.values {
+      if value is :mail(_, host) { hosts.push(host) }
+    }
+  }
+
+  for (name, response) in hosts.flat_map(host => mixed_ends(zones, [host], :a)) {
+    if response.status == "outside" {
+      found.add("{name}")
+    } else if response.values.is_empty() {
+      found.add("lost")
+    }
+
+    for value in response.values { found.add("{value}") }
+  }
+
+  found
+}

@@ -2,6 +2,7 @@
 // worked out afresh from those two, so the draft can be edited in the middle of a move.
 import ./expiry
 import ./names { Name }
+import ./ordering
 import ./records { Kind, Record, Soa }
 import ./zone { Zone }
 
@@ -10,6 +11,8 @@ const short_lifetime = 300
 
 pub table Purpose | title: Str {
   shorten         | "shorten the lifetimes of the answers that will change"
+  prepare         | "set up the hosts that mail is moving to"
+  reroute         | "switch, but keep the hosts that old mail routes or aliases still lead to"
   switch          | "switch to the draft's answers"
   settle          | "set the draft's lifetimes"
 }
@@ -27,8 +30,20 @@ pub fn stages(live: Zone, draft: Zone) -> List<Stage> {
 }
 
 pub fn next_stage(live: Zone, draft: Zone) -> Stage? {
+  order = ordering.between(live, draft)
   for purpose in Purpose.all {
-    candidate = successor(live, records_for(purpose, live, draft)) catch _ {
+    listed = match purpose {
+      :shorten => blend(live, draft, _ => false)
+      :prepare => blend(live, draft, record => locates(order.early, record, live, draft))
+      :reroute => blend(live, draft, record => not locates(order.late, record, live, draft))
+      :switch => blend(live, draft, _ => true)
+      :settle => draft.records()
+    }
+
+    if purpose is :reroute and listed == blend(live, draft, _ => true) { continue }
+    candidate = successor(live, listed) catch _ {
+      // A mixture may loop or be over a quota. Its changes then go out with a later stage's.
+      if purpose is :prepare | :reroute { continue }
       panic("it has the answers of one valid zone or the other")
     }
 
@@ -38,12 +53,11 @@ pub fn next_stage(live: Zone, draft: Zone) -> Stage? {
   none
 }
 
-fn records_for(purpose: Purpose, live: Zone, draft: Zone) -> List<Record> {
-  match purpose {
-    :shorten => blend(live, draft, _ => false)
-    :switch => blend(live, draft, _ => true)
-    :settle => draft.records()
-  }
+// Returns whether the record has to move with the address of one of these hosts. Where a name
+// becomes an alias, or stops being one, all of its records do.
+fn locates(hosts: Set<Name>, record: Record, live: Zone, draft: Zone) -> Bool {
+  hosts.has(record.name)
+    and (record.kind() is :a | :aaaa or differs(live, draft, record.name, :cname))
 }
 
 // Serial numbers wrap around (RFC 1982).

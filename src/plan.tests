@@ -1,4 +1,6 @@
-import ./samples { generated, Line, zone_of }
+import ./model
+import ./samples { generated, Line, nearby_names, origin, zone_of }
+import ./warnings
 
 // Returns each stage's purpose, and the wait after it.
 fn outline(live: [Str], draft: [Str]) -> Text {
@@ -48,5 +50,55 @@ test "any plan ends at the draft, and on the way has only the live and the draft
       (name, kind) = (record.name, record.kind())
       expect [live.values(name, kind), draft.values(name, kind)].has(stage.zone.values(name, kind))
     }
+  }
+}
+
+// Whether a resolver that mixes the two zones' answers never loops, and sends the domain's mail
+// only where one zone or the other would.
+fn is_safe_to_mix(before: Zone, after: Zone) -> Bool {
+  zones = [before.records(), after.records()]
+  intended =
+    model.destinations(zones[..1], origin()).union(model.destinations(zones[1..], origin()))
+  model.destinations(zones, origin()).all(destination => intended.has(destination))
+    and not nearby_names().any(name => model.may_loop(zones, name))
+}
+
+test "the usual moves that break mail if made at once are made safely" {
+  (old_site, new_site, old_mail) = ("@ A 192.0.2.1", "@ A 198.51.100.7", "a A 192.0.2.1")
+  (live, draft) = each(
+    (zone_of([old_site, "@ MX 1 @"]), zone_of([new_site, "@ MX 1 a", old_mail])),
+    (zone_of([old_site, "@ MX 1 a", "a CNAME @"]), zone_of([new_site, "@ MX 1 a", old_mail])),
+    (
+      zone_of([old_site, "@ MX 1 a", "* CNAME @"]),
+      zone_of([new_site, "@ MX 1 a", "* CNAME @", old_mail]),
+    ),
+    (zone_of([old_site]), zone_of([new_site, "@ MX 1 mx.host.net."])),
+    (zone_of(["@ MX 1 a", old_mail]), zone_of(["@ MX 1 mx.host.net."])),
+    (zone_of([old_mail, "b CNAME a"]), zone_of(["b A 192.0.2.1", "a CNAME b"])),
+  )
+  expect not is_safe_to_mix(live, draft)
+
+  var before = copy live
+  for stage in stages(live, draft) {
+    expect is_safe_to_mix(before, stage.zone)
+    expect warnings.for_stage(before, stage.zone) == []
+    before = stage.zone
+  }
+}
+
+test "a new mail host comes before its MX record, and the site moves after that" {
+  expect outline(["@ A 192.0.2.1", "@ MX 1 @"], ["@ A 192.0.2.2", "@ MX 1 a", "a A 192.0.2.1"])
+    == "shorten 3600, prepare 900, reroute 300, switch 300, settle 0"
+}
+
+test "any stage is safe to mix with the one before it, or else has a warning" (
+  both: List<Line>,
+  gone: List<Line>,
+  come: List<Line>,
+) {
+  var before = generated(both + gone)
+  for stage in stages(before, generated(both + come)) {
+    expect is_safe_to_mix(before, stage.zone) or warnings.for_stage(before, stage.zone) != []
+    before = stage.zone
   }
 }

@@ -5,6 +5,7 @@ import ./mail_report
 import ./move { Move }
 import ./plan
 import ./views
+import ./warnings
 import ./wording
 import ./zone { Zone }
 
@@ -25,6 +26,8 @@ pub fn describe(move: Move) -> List<Text> {
     before = stage.zone
   }
 
+  for warning in warnings.for_draft(move.live, move.draft) { lines.push("WARNING: {warning}") }
+
   size = "{stages.size.with_noun("stage", "stages")} and {wording.span(total)} of waiting"
   mail_news = mail_report.headline(move.live.origin(), mail.changes(move.live, move.draft))
   lines + ["{size}; {mail_news}"]
@@ -38,5 +41,5 @@ fn stage_lines(before: Zone, after: Zone, is_next: Bool) -> List<Text> {
     lines.append(mail_report.change_lines(title, change))
   }
 
-  lines
+  lines + warnings.for_stage(before, after).map(warning => "WARNING: {warning}")
 }

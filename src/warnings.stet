@@ -1,0 +1,73 @@
+// What a designer should know about a plan, besides where its mail goes.
+import ./lookup
+import ./mail { Exchanger }
+import ./names { Name }
+import ./ordering
+import ./records { Kind, Record, Value }
+import ./zone { Zone }
+
+pub fn for_draft(live: Zone, draft: Zone) -> List<Text> {
+  var found = List<Text>()
+  for domain in ordering.mail_domains(draft) {
+    :exchangers(_, all) = mail.route_for(draft, domain) else continue
+    for exchanger in all.filter(each => has_no_address(each)) {
+      found.push_unique("the mail host {exchanger.host} has no address in the draft")
+    }
+  }
+
+  for record in draft.records() {
+    :alias(target) = record.value else continue
+    if lookup.resolve(draft, draft.tree.place(target), :a).outcome is :no_name {
+      found.push("{record.name} is an alias for a name that doesn't exist in the draft")
+    }
+  }
+
+  for record in missing_from(draft, live) + missing_from(live, draft) {
+    if is_mail_setting(record) {
+      found.push_unique("a mail setting (SPF, DKIM, DMARC or the like) changes at {record.name}")
+    } else if record.is_in_set(live.origin(), :ns) {
+      found.push_unique(
+        "the name servers change; the waits don't cover the registrar's copy of them"
+      )
+    }
+  }
+
+  found
+}
+
+fn has_no_address(exchanger: Exchanger) -> Bool {
+  [exchanger.addresses.v4, exchanger.addresses.v6].all(
+    each => each.outcome is :no_name | :no_records
+  )
+}
+
+// Returns the other zone's records that this one has under no lifetime.
+fn missing_from(served: Zone, other: Zone) -> List<Record> {
+  other.records().filter(record => not served.values(record.name, record.kind()).has(record.value))
+}
+
+const mail_labels: List<Text> = [
+  "_dmarc", "_domainkey", "_mta-sts", "mta-sts", "autoconfig", "autodiscover", "_autodiscover",
+  "_imap", "_imaps", "_pop3", "_pop3s", "_submission", "_submissions",
+]
+
+fn is_mail_setting(record: Record) -> Bool {
+  if record.value is :strings(text) and text.lower_ascii().starts_with("\"v=spf1") { return true }
+  record.name.labels.any(label => mail_labels.has(label))
+}
+
+// The planner can't always keep changes apart, since every stage has to be a valid zone.
+pub fn for_stage(before: Zone, after: Zone) -> List<Text> {
+  order = ordering.between(before, after)
+  order.early.union(order.late)
+    .filter(name => location(before, name) != location(after, name))
+    .map(name => "{name} changes along with what leads to it, so it may misroute during the wait")
+}
+
+// Returns the addresses, or the alias, that a name answers with.
+fn location(served: Zone, name: Name) -> List<Value> {
+  place = served.tree.place(name)
+  [Kind.a, Kind.aaaa]
+    .flat_map(kind => lookup.answering_set(served, place, kind))
+    .map(record => record.value)
+}

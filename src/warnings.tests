@@ -1,0 +1,24 @@
+import ./samples { zone_of }
+
+fn warned(live: [Str], draft: [Str]) -> Text { for_draft(zone_of(live), zone_of(draft)).join("\n") }
+
+test "dead ends in the draft are pointed out" {
+  expect warned([], ["@ MX 1 mail"])
+    == "the mail host mail.example.com. has no address in the draft"
+  expect warned([], ["www CNAME wbe"]).starts_with("www.example.com. is an alias for a name that")
+  expect warned([], ["@ MX 1 a", "a AAAA ::1", "@ MX 2 mx.host.net.", "www CNAME a"]) == ""
+}
+
+test "changes to mail settings and name servers are pointed out, but not to their lifetimes" {
+  setting = each(`@ TXT "v=spf1 -all"`, `_dmarc TXT "v=DMARC1"`, "k._domainkey CNAME k.host.net.")
+  expect warned([setting], []).starts_with("a mail setting")
+  expect warned([setting], ["$TTL 60", setting, `@ TXT "hello"`]) == ""
+  expect warned([], ["@ NS ns.other.net."]).starts_with("the name servers change")
+}
+
+test "a stage that moves a host just as mail leaves it is pointed out" {
+  before = zone_of(["@ MX 1 @", "@ A 192.0.2.1"])
+  expect for_stage(before, zone_of(["@ MX 1 mx.host.net.", "@ A 192.0.2.2"])).size == 1
+  expect for_stage(before, zone_of(["@ MX 1 mx.host.net.", "@ A 192.0.2.1"])) == []
+  expect for_stage(zone_of([]), zone_of(["shop MX 1 mx.host.net."])) == []
+}
