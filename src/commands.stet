@@ -23,6 +23,7 @@ table Verb | arguments: Str          | purpose: Str {
   confirm  | "mail NUMBER | stage"   | "accept a mail change, or write the next stage"
   write    | ""                      | "write the last stage again, and restart its wait"
   status   | ""                      | "say when the next stage is safe"
+  forget   | "DOMAIN"                | "drop a zone and its draft, but leave its file"
   help     | ""                      | "list the commands"
   quit     | ""                      | "leave; the draft is kept"
 }
@@ -37,6 +38,7 @@ pub type Command =
   | help
   | zones
   | open(Name)
+  | forget(Name)
   | view(View)
   | change(Edit)
   | discard
@@ -58,6 +60,7 @@ pub fn parse(line: Str, origin: Name?) -> Command {
     (:help, []) => :help
     (:zones, []) => :zones
     (:open, [domain]) => :open(names.parse_domain(domain))
+    (:forget, [domain]) => :forget(names.parse_domain(domain))
     (:show, []) => :view(:draft)
     (:show, [which]) if which.equals_no_case_ascii("live") => :view(:live)
     (:diff, []) => :view(:diff)

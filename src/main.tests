@@ -304,3 +304,14 @@ test "whatever fails, an acknowledged stage is kept, and no stage's file is with
     }
   })
 }
+
+test "a zone can be forgotten, but not to escape a wait" {
+  with_zone(() => {
+    run_all("a", ["ttl @ A 60", "plan", "confirm stage"])
+    expect send("a", "forget example.com").starts_with("ERR it's too early")
+    move_clock(24h)
+    run_all("a", ["forget example.com"])
+    expect send("a", "zones") == "OK 0 zones"
+    run_all("a", ["import example.com\n{zone_file()}."])
+  })
+}

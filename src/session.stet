@@ -25,6 +25,7 @@ pub fn Session.run(edit self, line: Str, folder: Path) -> Reply {
     :help => Reply { lines: commands.help_lines(), summary: "@ is the domain itself" }
     :zones => list_zones()
     :open(domain) => @open(domain)
+    :forget(domain) => @forget(domain)
     :view(view) => views.answer(@move(), view)
     :change(change) => redraft(@domain(), move => edits.apply(move.draft, change))
     :discard => redraft(@domain(), move => move.start)
@@ -61,6 +62,12 @@ pub fn Session.import_zone(edit self, arguments: [Str], file: Str) -> Reply {
   @opened = origin
   count = imported.records().size.with_noun("record", "records")
   Reply { summary: "opened {origin.plain()}, with {count} taken as live" }
+}
+
+fn Session.forget(edit self, domain: Name) -> Reply {
+  database.change(rules.no_caller(), (state, tx) => state.forget(domain, tx.now))
+  if @opened == domain { self = Session() }
+  Reply { summary: "forgot {domain.plain()}" }
 }
 
 fn list_zones() -> Reply {

@@ -4,6 +4,7 @@ import server/store
 import ./move { Move }
 import ./names { Name }
 import ./refusal { Refusal }
+import ./timing
 import ./zone { Zone }
 
 const max_zones = 10_000
@@ -13,7 +14,16 @@ pub type State { moves: store.Table<Text, Move> = store.Table(max_rows: max_zone
 pub State is store.Tables
 
 pub State is saved_state.Stored {
-  fn rules(_before: State, _after: State, edit _tx: saved_state.Tx) {}
+  // This runs after every change, and nothing is saved if the rule is broken.
+  fn rules(before: State, after: State, edit tx: saved_state.Tx) {
+    waits_are_kept = after.moves.all_changes(before.moves, (_, was, now) => match (was, now) {
+      (some(earlier), some(later)) => later.safe_at >= earlier.safe_at
+      (some(earlier), none) => earlier.filing is not :pending and tx.now >= earlier.safe_at
+      (none, _) => true
+    })
+
+    tx.guard_rule("a wait is never cut short", waits_are_kept)
+  }
 }
 
 pub const database = saved_state.Database<State>.new()
@@ -35,6 +45,13 @@ pub fn State.add(edit self, imported: Zone) {
   if @moves.has(key) { fail Refusal("{key} is already here; use: open {key}") }
   if @moves.size() >= max_zones { fail Refusal("the server holds at most {max_zones} zones") }
   @moves.insert(key, Move(imported))
+}
+
+// A wait can't be escaped by forgetting the zone and importing it again.
+pub fn State.forget(edit self, domain: Name, now: Moment) {
+  move = @move_of(domain)
+  move.check_is_quiet(now) catch obstacle { fail Refusal(timing.obstacle_text(obstacle, now)) }
+  @moves.remove(domain.plain())
 }
 
 pub fn State.move_of(self, domain: Name) -> Move {
