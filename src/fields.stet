@@ -12,7 +12,7 @@ pub data Spelling { origin: Name, is_typed: Bool }
 
 pub fn Spelling.name(self, word: Str) -> Name {
   if @is_typed and word != "@" {
-    full = names.parse(word, Name { labels: [] })
+    full = names.parse(word, names.root())
     if full.is_within(@origin) { return full }
   }
 

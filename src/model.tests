@@ -20,10 +20,10 @@ pub fn ask(listed: [Record], asked: Name, kind: Kind) -> Response {
   if not ".{name}".ends_with(".example.com.") { return Response { status: "outside", lifetime: 0 } }
 
   cuts = listed.filter(record => {
-    record.kind() is :ns and record.name.labels.size > 2 and ".{name}".ends_with(".{record.name}")
+    record.kind() is :ns and record.name.labels().size > 2 and ".{name}".ends_with(".{record.name}")
   })
 
-  if cuts.min_by(record => record.name.labels.size) is some(top) {
+  if cuts.min_by(record => record.name.labels().size) is some(top) {
     return respond("referral", cuts.filter(record => record.name == top.name))
   }
 

@@ -8,59 +8,61 @@ const max_name_size = 253
 
 const label_bytes = ascii_set("abcdefghijklmnopqrstuvwxyz0123456789-_")
 
-// A full name, in lower case. Its labels run from the root down, as in com, example, www, so that
-// a name sorts just before those under it.
-pub data Name { labels: List<Text> }
+// A full name, in lower case. Its path has each label and a dot, from the root down, as in
+// "com.example.www.". So it begins with the paths of the names above it, and sorts after them.
+pub type Name { pub readonly path: Text }
 
 pub Name is Bytes, Ordered
 
 pub Name is Shown {
-  fn text(self) -> Text { "{@labels.reversed().join(".")}." }
+  fn text(self) -> Text { "{@plain()}." }
 }
 
-// The name as people write it, with no final dot.
-pub fn Name.plain(self) -> Text { @labels.reversed().join(".") }
+pub fn root() -> Name { Name { path: "" } }
 
-pub fn Name.is_root(self) -> Bool { @labels.is_empty() }
+// Returns the labels from the root down.
+pub fn Name.labels(self) -> List<Str> { @path.split('.').filter(label => not label.is_empty()) }
+
+// The name as people write it, with no final dot.
+pub fn Name.plain(self) -> Text { @labels().reversed().join(".") }
+
+pub fn Name.is_root(self) -> Bool { @path.is_empty() }
 
 pub fn Name.parent(self) -> Name? {
-  if @labels.is_empty() { return none }
-  Name { labels: copy @labels[..@labels.size - 1] }
+  (above, label) = (try @path.strip_suffix(".")).cut_last('.')
+  if label is none { root() } else { Name { path: above + "." } }
 }
 
 // A name is within itself.
-pub fn Name.is_within(self, other: Name) -> Bool {
-  @labels.size >= other.labels.size and @labels[..other.labels.size] == other.labels[..]
-}
+pub fn Name.is_within(self, other: Name) -> Bool { @path.starts_with(other.path) }
 
-pub fn Name.is_wildcard(self) -> Bool { @labels.last() is some(label) and label == "*" }
+pub fn Name.is_wildcard(self) -> Bool { @path.ends_with("*.") }
 
 // The wildcard directly under this name.
-pub fn Name.wildcard(self) -> Name { Name { labels: @labels + ["*"] } }
+pub fn Name.wildcard(self) -> Name { Name { path: @path + "*." } }
 
 // Reads a name as a zone file has it: `@` is the origin, and one with no final dot is under it.
 pub fn parse(text: Str, origin: Name) -> Name {
   if text == "@" { return origin }
-  if text == "." { return Name { labels: [] } }
+  if text == "." { return root() }
 
-  var labels: List<Text> = if text.ends_with(".") { [] } else { origin.labels }
+  var name = if text.ends_with(".") { root() } else { origin }
   lowered = text.trim_suffix(".").lower_ascii()
-  for position, label in reverse lowered.split('.').list() {
-    if not (is_label(label) or (position == 0 and label == "*")) {
+  for label in reverse lowered.split('.').list() {
+    if name.is_wildcard() or not (is_label(label) or label == "*") {
       fail Refusal("{text} isn't a valid name")
     }
 
-    labels.push(label)
+    name.path.add("{label}.")
   }
 
-  name = Name { labels }
   if name.plain().size > max_name_size { fail Refusal("{text} is too long for a name") }
   name
 }
 
 // Reads the name of a zone, with or without its final dot.
 pub fn parse_domain(text: Str) -> Name {
-  name = parse(text, Name { labels: [] })
+  name = parse(text, root())
   if name.is_root() or name.is_wildcard() { fail Refusal("{text} isn't a domain") }
   name
 }

@@ -3,7 +3,9 @@ import ./names { Name }
 import ./zone { Zone }
 import ./zone_file
 
-pub fn origin() -> Name { Name { labels: ["com", "example"] } }
+pub fn origin() -> Name {
+  names.parse_domain("example.com") catch _ { panic("it's valid") }
+}
 
 pub fn name_of(word: Str) -> Name { names.parse(word, origin()) }
 

@@ -1,4 +1,5 @@
 // Carries out the commands of a designer who has logged in.
+import cores
 import server/rules
 import ./commands
 import ./edits
@@ -26,7 +27,10 @@ pub fn Session.run(edit self, line: Str, folder: Path) -> Reply {
     :zones => list_zones()
     :open(domain) => @open(domain)
     :forget(domain) => @forget(domain)
-    :view(view) => views.answer(@move(), view)
+    :view(view) => {
+      move = @move()
+      worked_out(() => views.answer(move, view))
+    }
     :change(change) => redraft(@domain(), move => edits.apply(move.draft, change))
     :discard => redraft(@domain(), move => move.start)
     :plan => @show_plan()
@@ -46,7 +50,7 @@ fn Session.open(edit self, domain: Name) -> Reply {
   @opened = domain
   Reply {
     lines: [timing.status(move, Clock.now())],
-    summary: "opened {domain.plain()}; {views.draft_summary(move)}",
+    summary: "opened {domain.plain()}; {worked_out(() => views.draft_summary(move))}",
   }
 }
 
@@ -88,10 +92,12 @@ fn redraft(domain: Name, new_draft: pure fn(Move) -> Zone fails Refusal uses not
 
 fn Session.show_plan(edit self) -> Reply {
   move = @move()
-  @reviewing = review.of_next_stage(move, @reviewing)
+  (lines, next) =
+    worked_out(() => (plan_report.describe(move), review.of_next_stage(move, @reviewing)))
+  @reviewing = next
   var summary = timing.status(move, Clock.now())
   if @reviewing is some(shown) { summary.add("; use: {shown.next_command()}") }
-  Reply { lines: plan_report.describe(move), summary }
+  Reply { lines, summary }
 }
 
 fn Session.confirm_mail(edit self, number: Int) -> Reply {
@@ -108,6 +114,11 @@ fn Session.confirm_stage(edit self, folder: Path) -> Reply {
   published = publish.run(folder, @domain(), (move, now) => shown.confirm_stage(edit move, now))
   @reviewing = none
   written(published)
+}
+
+// Comparing two large zones takes long enough to hold up other connections.
+fn worked_out<T: Copy + Owned>(work: pure fn() -> T uses nothing) -> T {
+  cores.compute(work) else fail Refusal("the server is busy; try again")
 }
 
 fn not_shown() -> Refusal { Refusal("look at the next stage first; use: plan") }

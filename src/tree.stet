@@ -1,14 +1,38 @@
 // A zone's records by name, and which of them answer for a given name (RFC 1034 and RFC 4592).
+import bytes { Bytes }
 import ./names { Name }
 import ./records { Record }
 
-// A name exists if it or any name under it has a record, so some nodes are empty.
-pub data Tree { origin: Name, nodes: Map<Name, List<Record>> }
+pub type Tree {
+  pub readonly origin: Name,
 
-pub fn Tree.new(origin: Name) -> Tree { Tree { origin, nodes: Map() } }
+  // A name exists if it or any name under it has a record, so some nodes are empty.
+  pub readonly nodes: Map<Name, List<Record>> = Map(),
 
-// The record has to be within the origin.
-pub fn Tree.add(edit self, record: Record) {
+  // For each name that other servers answer for, the name whose NS records say so.
+  delegations: Map<Name, Name> = Map(),
+}
+
+pub Tree is Bytes
+
+// The records have to be within the origin.
+pub fn Tree.new(origin: Name, listed: [Record]) -> Tree {
+  var built = Tree { origin }
+  for record in listed { built.add(record) }
+
+  // Each name comes after its parent, so the highest delegation wins.
+  for name in built.nodes.keys().sorted() {
+    if name.parent() is some(above) and built.delegations.get(above) is some(cut) {
+      built.delegations[name] = cut
+    } else if name != origin and built.records_at(name).any(record => record.kind() is :ns) {
+      built.delegations[name] = name
+    }
+  }
+
+  built
+}
+
+fn Tree.add(edit self, record: Record) {
   @nodes.get_or_insert(record.name, []).push(record)
   var name = copy record.name
   while name != @origin {
@@ -44,22 +68,10 @@ pub type Source =
 pub fn Tree.source(self, place: Place) -> Source {
   match place {
     :outside => :outside
-    :at(name) | :under(name) if @delegation(name) is some(cut) => :delegated(cut)
+    :at(name) | :under(name) if @delegations.get(name) is some(cut) => :delegated(cut)
     :at(name) => :node(name)
     :under(name) => if @nodes.has(name.wildcard()) { :node(name.wildcard()) } else { :missing }
   }
-}
-
-// Returns the highest name, at or above this one and below the origin, that has NS records.
-fn Tree.delegation(self, name: Name) -> Name? {
-  var above = Name { labels: [] }
-  for depth, label in name.labels {
-    above.labels.push(label)
-    if depth < @origin.labels.size { continue }
-    if @records_at(above).any(record => record.value is :name_server(_)) { return above }
-  }
-
-  none
 }
 
 pub fn Tree.records_at(self, name: Name) -> [Record] { @nodes.get(name) else return [] }

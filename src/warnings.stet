@@ -53,7 +53,7 @@ const mail_labels: List<Text> = [
 
 fn is_mail_setting(record: Record) -> Bool {
   if record.value is :strings(text) and text.lower_ascii().starts_with("\"v=spf1") { return true }
-  record.name.labels.any(label => mail_labels.has(label))
+  record.name.labels().any(label => mail_labels.has(label))
 }
 
 // The planner can't always keep changes apart, since every stage has to be a valid zone.

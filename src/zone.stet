@@ -37,12 +37,8 @@ pub fn Zone.new(origin: Name, take soa: Soa, listed: [Record]) -> Zone {
   tidy.dedup()
   if tidy.size > max_records { fail Refusal("a zone has at most {max_records} records") }
 
-  var built = Tree(origin)
-  for record in tidy {
-    built.add(record)
-    if built.nodes.size > max_names { fail Refusal("a zone has at most {max_names} names") }
-  }
-
+  built = Tree(origin, tidy)
+  if built.nodes.size > max_names { fail Refusal("a zone has at most {max_names} names") }
   check_sets(built)
   check_aliases(built)
   Zone { soa, tree: built }
