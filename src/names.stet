@@ -29,6 +29,8 @@ pub fn Name.plain(self) -> Text { @labels().reversed().join(".") }
 pub fn Name.is_root(self) -> Bool { @path.is_empty() }
 
 pub fn Name.parent(self) -> Name? {
+  claim if result is some(found) { found.path.size < @path.size }
+
   (above, label) = (try @path.strip_suffix(".")).cut_last('.')
   if label is none { root() } else { Name { path: above + "." } }
 }

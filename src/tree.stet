@@ -1,5 +1,4 @@
 // A zone's records by name, and which of them answer for a given name (RFC 1034 and RFC 4592).
-import bytes { Bytes }
 import ./names { Name }
 import ./records { Record }
 
@@ -12,8 +11,6 @@ pub type Tree {
   // For each name that other servers answer for, the name whose NS records say so.
   delegations: Map<Name, Name> = Map(),
 }
-
-pub Tree is Bytes
 
 // The records have to be within the origin.
 pub fn Tree.new(origin: Name, listed: [Record]) -> Tree {
@@ -54,8 +51,25 @@ pub fn Tree.place(self, name: Name) -> Place {
 
 // Returns the place of the unlisted names directly under this one.
 pub fn Tree.place_under(self, name: Name) -> Place {
+  claim result == @nearest_listed(name)
+
+  var here = copy name
+  while not @nodes.has(here) {
+    invariant @nearest_listed(here) == @nearest_listed(name)
+    decreases here.path.size
+
+    here = here.parent() else return :outside
+  }
+
+  :under(here)
+}
+
+pub spec fn Tree.nearest_listed(self, name: Name) -> Place {
+  decreases name.path.size
+
   if @nodes.has(name) { return :under(name) }
-  @place_under(name.parent() else return :outside)
+  above = name.parent() else return :outside
+  @nearest_listed(above)
 }
 
 // What answers for a place.
@@ -81,4 +95,10 @@ pub fn Tree.alias_target(self, name: Name) -> Name? {
   :node(owner) = @source(@place(name)) else return none
   :alias(target) = (try @records_at(owner).first()).value else return none
   target
+}
+
+// Whether a lookup of the name is sent on more than this many times.
+pub spec fn Tree.is_sent_on_more_than(self, name: Name, times: Int) -> Bool {
+  target = @alias_target(name) else return false
+  times <= 0 or @is_sent_on_more_than(target, times - 1)
 }

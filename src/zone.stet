@@ -1,6 +1,5 @@
 // A zone that keeps the rules on aliases. Drafts and stages are all Zones, and only Zone.new makes
 // one.
-import server/store
 import ./names { Name }
 import ./records { Kind, Lifetime, Record, Soa, Value }
 import ./refusal { Refusal }
@@ -17,8 +16,20 @@ table max_set_size(kind: Kind) -> Int {
 }
 
 pub type Zone { pub readonly soa: Soa, pub readonly tree: Tree }
+  // **Aliases.** An alias is alone at its name, and following it comes to an end.
+  claim every _, node in @tree.nodes { has_sound_aliases(@tree, node) }
 
-pub Zone is store.Row
+// Only the records are saved, so a zone that is read back goes through Zone.new too. Making that
+// stricter could leave saved zones unreadable.
+pub data Saved { origin: Name, soa: Soa, records: List<Record> }
+
+pub Zone is StandIn {
+  fn stand_in(self) -> Saved { Saved { origin: @origin(), soa: @soa, records: @records() } }
+
+  fn from_stand_in(take saved: Saved) -> Zone? {
+    Zone(saved.origin, saved.soa, saved.records) catch _ { return none }
+  }
+}
 
 // Duplicates are dropped. A set's records share a lifetime (RFC 2181), so each gets the longest.
 pub fn Zone.new(origin: Name, take soa: Soa, listed: [Record]) -> Zone {
@@ -66,24 +77,54 @@ fn check_sets(built: Tree) {
 }
 
 fn check_aliases(built: Tree) {
-  for name, node in built.nodes {
-    for record in node {
-      :alias(target) = record.value else continue
-      if node.size > 1 {
-        fail Refusal("{name} can't be an alias and have another record too")
-      }
+  claim if succeeds {
+    every _, node in built.nodes { has_sound_aliases(built, node) }
+  }
 
-      if not ends_within(built, target, max_aliases_in_a_row - 1) {
-        fail endless_alias(built, name, target)
-      }
+  for name, node in built.nodes { check_node(built, name, node) }
+}
+
+spec fn has_sound_aliases(built: Tree, node: [Record]) -> Bool {
+  every record in node {
+    if record.value is :alias(target) {
+      node.size == 1 and not built.is_sent_on_more_than(target, max_aliases_in_a_row - 1)
+    }
+  }
+}
+
+fn check_node(built: Tree, name: Name, node: [Record]) {
+  claim if succeeds { has_sound_aliases(built, node) }
+
+  for record in node {
+    :alias(target) = record.value else continue
+    if node.size > 1 {
+      fail Refusal("{name} can't be an alias and have another record too")
+    }
+
+    if not ends_within(built, target, max_aliases_in_a_row - 1) {
+      fail endless_alias(built, name, target)
     }
   }
 }
 
 // Returns whether a lookup of the name is sent on at most this many times.
 fn ends_within(built: Tree, name: Name, hops: Size) -> Bool {
-  target = built.alias_target(name) else return true
-  hops > 0 and ends_within(built, target, hops - 1)
+  claim result == not built.is_sent_on_more_than(name, hops)
+
+  var here = copy name
+  for taken in 0..hops {
+    invariant built.is_sent_on_more_than(here, hops - taken)
+      == built.is_sent_on_more_than(name, hops)
+
+    here = built.alias_target(here) else return true
+  }
+
+  built.alias_target(here) is none
+}
+
+// **No loops.** That goes for any name that someone asks about, whether it's listed or not.
+pub proof fn no_lookup_loops(served: Zone, name: Name) {
+  claim not served.tree.is_sent_on_more_than(name, 16)
 }
 
 fn endless_alias(built: Tree, name: Name, target: Name) -> Refusal {
