@@ -1,25 +1,75 @@
 // How long the answers that one zone gave out can linger after another replaces it.
-import ./lookup { Answer }
+import ./lookup
 import ./names { Name }
 import ./probes
 import ./records { Kind, Lifetime }
+import ./tree { Place }
 import ./zone { Zone }
-
-// An answer with a longer lifetime than its replacement is stale even if it says the same, since
-// the next stage counts on the shorter one.
-fn is_stale(given: Answer, current: Answer) -> Bool {
-  given.content != current.content or given.lifetime > current.lifetime
-}
 
 // Returns the seconds until nobody can still remember a stale answer.
 pub fn wait(before: Zone, after: Zone) -> Lifetime {
+  // **Expiry.** That goes for whatever was asked.
+  claim every name: Name {
+    if probes.is_askable(name) {
+      is_enough(result, before, before.tree.place(name), after, after.tree.place(name))
+    }
+  }
+
   var longest: Lifetime = 0
-  for probe in probes.between(before.tree, after.tree) {
-    for kind in Kind.all {
-      given = lookup.answer(before, probe.before, kind)
-      if is_stale(given, lookup.answer(after, probe.after, kind)) {
-        longest = max(longest, given.lifetime)
-      }
+  tried = probes.between(before.tree, after.tree)
+  for at, probe in tried {
+    invariant every done in tried[..at] {
+      is_enough(longest, before, done.before, after, done.after)
+    }
+
+    longest = max(longest, wait_at(before, after, probe))
+  }
+
+  longest
+}
+
+// An old answer that outlasts the wait has to be one that the new zone gives too, for at least as
+// long. Otherwise the next stage would count on a lifetime that isn't yet in force.
+pub spec fn is_enough(
+  seconds: Int,
+  before: Zone,
+  old_place: Place,
+  after: Zone,
+  new_place: Place,
+) -> Bool {
+  every kind: Kind {
+    is_enough_for(kind, seconds, before, old_place, after, new_place)
+  }
+}
+
+pub spec fn is_enough_for(
+  kind: Kind,
+  seconds: Int,
+  before: Zone,
+  old_place: Place,
+  after: Zone,
+  new_place: Place,
+) -> Bool {
+  if lookup.answer(before, old_place, kind) returns given
+      and lookup.answer(after, new_place, kind) returns current
+      and given.lifetime > seconds {
+    given.content == current.content and given.lifetime <= current.lifetime
+  }
+}
+
+fn wait_at(before: Zone, after: Zone, probe: probes.Probe) -> Lifetime {
+  claim is_enough(result, before, probe.before, after, probe.after)
+
+  var longest: Lifetime = 0
+  for at, kind in Kind.all {
+    invariant every done in Kind.all[..at] {
+      is_enough_for(done, longest, before, probe.before, after, probe.after)
+    }
+
+    given = lookup.answer(before, probe.before, kind)
+    current = lookup.answer(after, probe.after, kind)
+    if given.content != current.content or given.lifetime > current.lifetime {
+      longest = max(longest, given.lifetime)
     }
   }
 

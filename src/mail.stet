@@ -49,11 +49,41 @@ pub fn route_for(served: Zone, name: Name) -> Route { route(served, served.tree.
 pub data Change { names: List<Name>, before: Route, after: Route }
 
 pub fn changes(before: Zone, after: Zone) -> List<Change> {
-  var groups = Map<(Route, Route), List<Name>>()
-  for probe in probes.between(before.tree, after.tree) {
-    routes = (route(before, probe.before), route(after, probe.after))
-    if routes.0 != routes.1 { groups.get_or_insert(routes, []).push_unique(probe.label) }
+  // **Flagging.** If mail for any name goes another way, that's one of the changes.
+  claim every name: Name {
+    if probes.is_askable(name) {
+      is_covered(result, route_for(before, name), route_for(after, name))
+    }
   }
 
-  groups.map((routes, names) => Change { names, before: routes.0, after: routes.1 })
+  claim every change in result { change.before != change.after }
+
+  var found = List<Change>()
+  tried = probes.between(before.tree, after.tree)
+  for at, probe in tried {
+    invariant every done in tried[..at] {
+      is_covered(found, route(before, done.before), route(after, done.after))
+    }
+
+    invariant every change in found { change.before != change.after }
+
+    note_change(edit found, probe.label, route(before, probe.before), route(after, probe.after))
+  }
+
+  found
+}
+
+fn note_change(edit found: List<Change>, name: Name, take before: Route, take after: Route) {
+  claim is_covered(found, before, after)
+  claim every change in old found { is_covered(found, change.before, change.after) }
+
+  if before == after { return }
+  match found.find_where(change => change.before == before and change.after == after) {
+    some(index) => found[index].names.push_unique(name)
+    none => found.push(Change { names: [name], before, after })
+  }
+}
+
+pub spec fn is_covered(listed: [Change], before: Route, after: Route) -> Bool {
+  before == after or any change in listed { change.before == before and change.after == after }
 }

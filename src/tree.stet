@@ -46,6 +46,8 @@ pub type Place =
   | outside
 
 pub fn Tree.place(self, name: Name) -> Place {
+  claim result == @spec_place(name)
+
   if @nodes.has(name) { :at(name) } else { @place_under(name) }
 }
 
@@ -62,6 +64,10 @@ pub fn Tree.place_under(self, name: Name) -> Place {
   }
 
   :under(here)
+}
+
+pub spec fn Tree.spec_place(self, name: Name) -> Place {
+  if @nodes.has(name) { :at(name) } else { @nearest_listed(name) }
 }
 
 pub spec fn Tree.nearest_listed(self, name: Name) -> Place {
