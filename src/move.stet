@@ -3,6 +3,8 @@
 import server/store
 import ./expiry
 import ./mail
+import ./names { Name }
+import ./probes
 import ./records { Lifetime }
 import ./zone { Zone }
 
@@ -20,6 +22,11 @@ pub type Move {
   pub readonly wait: Lifetime = 0,  // How long the answers that the last stage replaced can linger.
   pub readonly safe_at: Moment = Moment.epoch(),
 }
+  // **Waits.** Nothing brings the safe time forward, or changes a wait that has yet to start.
+  claim every method { @safe_at >= old @safe_at }
+  claim every method { @wait == old @wait or old @filing is not :pending }
+  claim every method except [advance] { identical(@live, old @live) }
+  claim every method except [mark_written] { @filing is :pending or old @filing is not :pending }
 
 pub Move is store.Row
 
@@ -44,6 +51,37 @@ pub fn Move.check_is_quiet(self, now: Moment) {
 
 // Makes a stage live. Its wait only starts once its file is written.
 pub fn Move.advance(edit self, stage: Zone, confirmed: [mail.Change], now: Moment) {
+  // It goes ahead exactly when the last wait is over and each mail change is confirmed.
+  spec is_quiet = old @filing is not :pending and now >= old @safe_at
+  claim succeeds
+    == (is_quiet and every change in mail.changes(old @live, stage) { confirmed.has(change) })
+  claim if fails { identical(self, old self) }
+  claim if succeeds { identical(@live, stage) and @filing is :pending }
+
+  // **No surprises.** Nobody's mail goes another way unless she confirmed just that.
+  claim if succeeds {
+    every name: Name {
+      if probes.is_askable(name) {
+        mail.is_covered(confirmed, mail.route_for(old @live, name), mail.route_for(stage, name))
+      }
+    }
+  }
+
+  // **No stale answers.** Once the wait is over, nobody remembers what this stage replaced.
+  claim if succeeds {
+    every name: Name {
+      if probes.is_askable(name) {
+        expiry.is_enough(
+          @wait,
+          old @live,
+          (old @live).tree.place(name),
+          stage,
+          stage.tree.place(name),
+        )
+      }
+    }
+  }
+
   @check_is_quiet(now)
   if not mail.changes(@live, stage).all(change => confirmed.has(change)) {
     fail Obstacle.unconfirmed_mail
@@ -63,6 +101,8 @@ pub fn Move.request_file(edit self) -> Bool {
 }
 
 pub fn Move.mark_written(edit self, now: Moment) {
+  claim @safe_at == max(old @safe_at, now + Duration.from_seconds(old @wait))
+
   @filing = :written
   @safe_at = max(@safe_at, now + Duration.from_seconds(@wait))  // The clock may have been set back.
 }

@@ -23,13 +23,29 @@ pub fn run(
   prepare: pure fn(edit Move, Moment) fails Refusal uses nothing,
 ) -> Move {
   // Without this lock, a slow write of one stage could land on top of the next.
-  published = slots.run_when_free(domain.plain(), () => 1, 30s, () => {
-    prepared = change(domain, prepare)
-    save_file(folder, prepared)
-    tasks.uncanceled(30s, () => change(domain, (move, now) => move.mark_written(now)))
-  })
-
+  published =
+    slots.run_when_free(domain.plain(), () => 1, 30s, () => run_locked(folder, domain, prepare))
   published else fail Refusal("this zone's file is still being written; try again")
+}
+
+fn run_locked(
+  folder: Path,
+  domain: Name,
+  prepare: pure fn(edit Move, Moment) fails Refusal uses nothing,
+) -> Move {
+  // No file is written for a stage that wasn't saved, and no wait starts before its file is on
+  // disk.
+  claim before io.save(_, _, _) { change returned _ }
+  claim before start_wait(_) { io.save returned _ }
+  claim if succeeds { start_wait returned _ }
+
+  save_file(folder, change(domain, prepare))
+  start_wait(domain)
+}
+
+// The file is out, so this is recorded even if the server is shutting down.
+fn start_wait(domain: Name) -> Move {
+  tasks.uncanceled(30s, () => change(domain, (move, now) => move.mark_written(now)))
 }
 
 pub fn write_again(folder: Path, domain: Name) -> Move {
