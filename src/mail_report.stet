@@ -7,7 +7,7 @@ import ./wording
 // Says whether mail is affected. The domain's own mail is what a designer most wants to know about.
 pub fn headline(origin: Name, changes: [Change]) -> Text {
   count = changes.sum(change => change.names.size)
-  if count == 0 { return "mail isn't affected" }
+  if count == 0 { return "mail goes where it did" }
   if changes.any(change => change.names.has(origin)) { return "MAIL CHANGES for {origin.plain()}" }
   "MAIL CHANGES for {count.with_noun("name", "names")}, but not for {origin.plain()} itself"
 }

@@ -144,7 +144,7 @@ test "a trial lookup shows each step, live and in the draft" {
 
 test "an edit that takes mail along says so at once" {
   with_zone(() => {
-    expect verdict("a", `add @ TXT "hello"`) == "OK the draft has changes; mail isn't affected"
+    expect verdict("a", `add @ TXT "hello"`) == "OK the draft has changes; mail goes where it did"
     expect verdict("a", "add blog A 192.0.2.9")
       .ends_with("for 1 name, but not for example.com itself")
     expect verdict("a", "set @ A 198.51.100.7").ends_with("MAIL CHANGES for example.com")
@@ -313,5 +313,14 @@ test "a zone can be forgotten, but not to escape a wait" {
     run_all("a", ["forget example.com"])
     expect send("a", "zones") == "OK 0 zones"
     run_all("a", ["import example.com\n{zone_file()}."])
+  })
+}
+
+test "an edit to a mail setting is pointed out once, and again by mail and plan" {
+  with_zone(() => {
+    warning = "WARNING: a mail setting"
+    expect send("a", `set @ TXT "v=spf1 -all"`).contains(warning)
+    expect not send("a", "ttl @ A 60").contains(warning)
+    expect send("a", "mail").contains(warning) and send("a", "plan").contains(warning)
   })
 }

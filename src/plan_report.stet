@@ -26,8 +26,7 @@ pub fn describe(move: Move) -> List<Text> {
     before = stage.zone
   }
 
-  for warning in warnings.for_draft(move.live, move.draft) { lines.push("WARNING: {warning}") }
-
+  lines.append(warnings.for_draft(move.live, move.draft))
   size = "{stages.size.with_noun("stage", "stages")} and {wording.span(total)} of waiting"
   mail_news = mail_report.headline(move.live.origin(), mail.changes(move.live, move.draft))
   lines + ["{size}; {mail_news}"]
@@ -41,5 +40,5 @@ fn stage_lines(before: Zone, after: Zone, is_next: Bool) -> List<Text> {
     lines.append(mail_report.change_lines(title, change))
   }
 
-  lines + warnings.for_stage(before, after).map(warning => "WARNING: {warning}")
+  lines + warnings.for_stage(before, after)
 }

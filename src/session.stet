@@ -87,7 +87,7 @@ fn redraft(domain: Name, new_draft: pure fn(Move) -> Zone fails Refusal uses not
     (replaced, copy move)
   })
 
-  Reply { lines: views.diff(earlier, saved.draft), summary: views.draft_summary(saved) }
+  views.edited(saved, earlier)
 }
 
 fn Session.show_plan(edit self) -> Reply {

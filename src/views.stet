@@ -7,6 +7,7 @@ import ./move { Move }
 import ./names { Name }
 import ./records { Kind }
 import ./reply { Reply }
+import ./warnings
 import ./wording
 import ./zone { Zone }
 
@@ -33,6 +34,13 @@ pub fn diff(before: Zone, after: Zone) -> List<Text> {
   (gone + come).sorted_by(((_, record)) => record.name).map(((sign, record)) => "{sign} {record}")
 }
 
+// Says what an edit did to the draft, and what it has newly put at risk.
+pub fn edited(move: Move, earlier: Zone) -> Reply {
+  known = warnings.for_draft(move.live, earlier)
+  risks = warnings.for_draft(move.live, move.draft).filter(warning => not known.has(warning))
+  Reply { lines: diff(earlier, move.draft) + risks, summary: draft_summary(move) }
+}
+
 pub fn draft_summary(move: Move) -> Text {
   if move.is_finished() { return "the draft matches what's live" }
   mail_news = mail_report.headline(move.live.origin(), mail.changes(move.live, move.draft))
@@ -46,7 +54,8 @@ fn all_mail(move: Move) -> Reply {
     "mail for {origin} now goes to {mail_report.route_text(mail.route_for(move.live, origin))}"
   Reply {
     lines: [current]
-      + changes.flat_map(change => mail_report.change_lines("the draft changes mail", change)),
+      + changes.flat_map(change => mail_report.change_lines("the draft changes mail", change))
+      + warnings.for_draft(move.live, move.draft),
     summary: mail_report.headline(origin, changes),
   }
 }
@@ -55,7 +64,7 @@ fn mail_for(move: Move, name: Name) -> Reply {
   (live, draft) = (mail.route_for(move.live, name), mail.route_for(move.draft, name))
   Reply {
     lines: ["live   {mail_report.route_text(live)}", "draft  {mail_report.route_text(draft)}"],
-    summary: "{if live == draft { "mail isn't affected" } else { "MAIL CHANGES" }} for {name.plain()}",
+    summary: "{if live == draft { "mail goes where it did" } else { "MAIL CHANGES" }} for {name.plain()}",
   }
 }
 

@@ -32,7 +32,7 @@ pub fn for_draft(live: Zone, draft: Zone) -> List<Text> {
     }
   }
 
-  found
+  found.map(warning => "WARNING: {warning}")
 }
 
 fn has_no_address(exchanger: Exchanger) -> Bool {
@@ -61,7 +61,7 @@ pub fn for_stage(before: Zone, after: Zone) -> List<Text> {
   order = ordering.between(before, after)
   order.early.union(order.late)
     .filter(name => location(before, name) != location(after, name))
-    .map(name => "{name} changes along with what leads to it, so it may misroute during the wait")
+    .map(name => "WARNING: {name} changes with what leads to it, and may misroute in the wait")
 }
 
 // Returns the addresses, or the alias, that a name answers with.

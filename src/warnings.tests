@@ -1,6 +1,8 @@
 import ./samples { zone_of }
 
-fn warned(live: [Str], draft: [Str]) -> Text { for_draft(zone_of(live), zone_of(draft)).join("\n") }
+fn warned(live: [Str], draft: [Str]) -> Text {
+  for_draft(zone_of(live), zone_of(draft)).join("\n").trim_prefix("WARNING: ")
+}
 
 test "dead ends in the draft are pointed out" {
   expect warned([], ["@ MX 1 mail"])
