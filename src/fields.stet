@@ -21,6 +21,10 @@ pub fn Spelling.name(self, word: Str) -> Name {
 
 // A zone file takes mx.host.net for mx.host.net.example.com, which is seldom what was meant.
 fn Spelling.target(self, word: Str) -> Name {
+  if @is_typed and addr.parse(word.trim_suffix(".")) is not none {
+    fail Refusal("{word} is an address, and this record takes a host's name")
+  }
+
   name = @name(word)
   if @is_typed and word.has('.') and not name.plain().equals_no_case_ascii(word.trim_suffix(".")) {
     fail Refusal("write {word}. with a final dot, or {name} if you mean that")

@@ -40,3 +40,7 @@ test "lifetimes have units, and a limit" {
     each("", "h", "-1", "1h30", "1y", "2147483648", "9999w", "9".repeat(30))
   ) fails Refusal { .. }
 }
+
+test "an address can't be typed in place of a host" {
+  expect value_of(each("MX 1 192.0.2.1.", "CNAME 192.0.2.1"), is_typed: true) fails Refusal { .. }
+}

@@ -20,6 +20,11 @@ pub fn split(line: Str) -> List<Text> {
       fail Refusal("a control character has to be written as an escape, such as \\007")
     }
 
+    // This stands for bytes that weren't UTF-8, which a record would otherwise lose.
+    if word.contains("\u{fffd}") {
+      fail Refusal("text has to be UTF-8, or escapes such as \\233")
+    }
+
     words.push(word)
     at = end
   }

@@ -16,3 +16,9 @@ test "any line is split or refused" (line: Text) {
   words = split(line) catch _ { return }
   expect words.all(word => not word.is_empty() and line.contains(word))
 }
+
+test "bytes that aren't UTF-8 are refused, except in a comment" {
+  latin1: [u8] = [233]
+  expect split("\"caf{latin1.utf8_lossy()}\"") fails Refusal { .. }
+  expect split("a ; caf{latin1.utf8_lossy()}") == ["a"]
+}
