@@ -1,0 +1,135 @@
+// Drives the built server over real sockets, with a real clock and real files.
+//
+// It starts in an empty folder, with the program's path in PROGRAM and a free port in PORT.
+import exec
+import io
+import net
+import settings
+import tasks
+
+const token = "0123456789abcdef0123"
+
+fn main() {
+  program = Env.get("PROGRAM") else panic("PROGRAM isn't set")
+  port = settings.port("PORT") else panic("PORT isn't set")
+  command = exec.any_program(program, ["--port", "{port}"])
+  start = exec.Start {
+    output: :pipe,
+    error: :inherit,
+    env: [exec.Variable { name: "TOKENS", value: "dana:{token}" }],
+  }
+
+  :started(server) = exec.start(command, start) else panic("the server didn't start")
+  if Exec.stream(server, :output)?.next() is none { panic("the server didn't start") }
+
+  client = net.connect("127.0.0.1", port)
+  _ = read_verdict(client)
+  check(client, "login {token}", "OK hello, dana")
+  move_a_site(client)
+  recover_from_an_unwritable_file(client)
+  try_the_largest_zones(client)
+
+  if exec.stop(server, :term, 10s) is not :exited(0) { panic("the server didn't stop cleanly") }
+}
+
+// Returns the last line of a reply.
+fn read_verdict(client: net.Conn) -> Text {
+  var reply = List<u8>()
+  loop {
+    reply.append(client.next() else panic("the server hung up"))
+    body = reply.strip_suffix("\n") else continue
+    last = body.cut_last('\n').1 else body
+    if not last.starts_with("  ") { return last.utf8_lossy() }
+  }
+}
+
+fn check(client: net.Conn, request: Str, expected: Str = "OK") {
+  client.add("{request}\n".bytes)
+  verdict = read_verdict(client)
+  if not verdict.starts_with(expected) {
+    Log.line("{request.first_bytes(60)} got {verdict}")
+    panic("the reply is wrong")
+  }
+}
+
+fn import_zone(client: net.Conn, domain: Str, lifetime: Int, records: Str) {
+  header = "$TTL {lifetime}\n@ SOA ns.host.net. admin.host.net. 1 2h 1h 2w 0\n@ NS ns.host.net."
+  check(client, "import {domain}\n{header}\n{records}\n.")
+}
+
+fn check_file(domain: Str, expected: Str) {
+  if not io.read("zones/{domain}.zone").contains(expected) { panic("the zone file is wrong") }
+}
+
+fn move_a_site(client: net.Conn) {
+  import_zone(client, "example.com", 1, "@ A 192.0.2.1\n@ MX 10 @")
+  for request in ["set @ A 198.51.100.7", "set @ MX 10 mx.host.net.", "plan"] {
+    check(client, request)
+  }
+
+  check(client, "confirm stage", "ERR this stage changes where mail goes")
+  for request in ["confirm mail 1", "confirm stage", "plan"] { check(client, request) }
+  check_file("example.com", "IN A 192.0.2.1\nexample.com. 1 IN MX 10 mx.host.net.\n")
+
+  _ = tasks.sleep(1.1s)
+  check(client, "confirm stage", "OK no stage is left")
+  check_file("example.com", "IN A 198.51.100.7\n")
+}
+
+fn recover_from_an_unwritable_file(client: net.Conn) {
+  io.make_folders("zones/blocked.com.zone")
+  import_zone(client, "blocked.com", 3_600, "@ A 192.0.2.1")
+  for request in ["set @ A 198.51.100.7", "plan"] { check(client, request) }
+  check(client, "confirm stage", "ERR the last stage is confirmed, but")
+  check(client, "plan", "OK the last stage is confirmed, but")
+  check(client, "confirm stage", "ERR the last stage is confirmed, but")
+
+  io.rename("zones/blocked.com.zone", "zones/aside")
+  check(client, "write", "OK the next stage is safe at")
+  check_file("blocked.com", "300 IN A 192.0.2.1\n")
+}
+
+fn numbered(count: Size, line: fn(Int) -> Text) -> Text { List.filled_by(count, line).join("\n") }
+
+fn try_the_largest_zones(client: net.Conn) {
+  // The most records, counting the NS and the wildcard, in nearly the largest paste.
+  try_zone(client, "text.com", numbered(998, n => "n{n} TXT \"{"x".repeat(1_000)}\""))
+
+  // The longest domain.
+  label = "a".repeat(63)
+  try_zone(client, "{label}.{label}.{label}.{"b".repeat(58)}", "")
+
+  // The longest chains of aliases, among the deepest names.
+  deep = ".a".repeat(115)
+  try_zone(
+    client,
+    "deep.com",
+    numbered(928, n => "x.n{n}{deep} CNAME {link(n, "x.n{n + 1}{deep}")}"),
+  )
+
+  // Hundreds of different ways into the widest mail route.
+  route = numbered(20, n => "@ MX {n} h{n}\n* A 192.0.2.{n}\n* AAAA 2001:db8::{n}")
+  try_zone(client, "wide.com", "{route}\n{numbered(928, n => "n{n} CNAME {link(n, "n{n + 1}")}")}")
+}
+
+// Every sixteenth alias ends its chain.
+fn link(n: Int, next: Str) -> Str {
+  if n % 16 == 15 { "@" } else { next }
+}
+
+fn try_zone(client: net.Conn, domain: Str, records: Str) {
+  import_zone(client, domain, 3_600, "* A 192.0.2.1\n{records}")
+  for request in [
+    "set * A 198.51.100.7",
+    "show",
+    "diff",
+    "mail",
+    "lookup @",
+    "plan",
+    "confirm stage",
+    "write",
+    "discard",
+  ] {
+    check(client, request)
+  }
+}
