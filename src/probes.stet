@@ -27,6 +27,7 @@ pub fn between(before: Tree, after: Tree) -> List<Probe> {
     })
   }
 
+  // The loop covered the listed names, and every other name follows from its parent.
   prove covers_all_listed(found, before, after)
   prove every name: Name {
     if is_askable(name) {

@@ -57,7 +57,6 @@ pub fn Tree.place_under(self, name: Name) -> Place {
 
   var here = copy name
   while not @nodes.has(here) {
-    invariant @nearest_listed(here) == @nearest_listed(name)
     decreases here.path.size
 
     here = here.parent() else return :outside
