@@ -12,3 +12,21 @@
 4. Mail for a name never goes somewhere else unless I confirmed that very change, apart from confirming the stage.
 5. The stage that's written is the one that I was shown, and the last stage is exactly my draft.
 6. Once I'm told that a stage is written, its zone file and its wait survive a crash.
+
+## Other rules
+- An import is trusted, and leaves no wait. If a lifetime was shortened elsewhere just before, import the zone with the old one.
+- An import needs an SOA record, an NS record for the domain, and quotes around text. A line that can't be read, or a type that isn't known, refuses the whole file, so no record is dropped. Comments aren't kept.
+- Records with the same name and type share a lifetime. An import gives them the longest. An edit with no TTL keeps theirs, and a new set gets an hour.
+- `set` swaps a name's addresses for an alias, or the reverse, but never removes another type for one.
+- At the console, a name that ends in the domain needs no final dot. Any other target that has a dot in it needs one, and an address isn't a target.
+- A failed `open` or `import` leaves no zone open.
+- The SOA record can't be edited. Each stage adds one to its serial number.
+- Records in transit get a lifetime of at most five minutes. A new name also waits for its absence to be forgotten, by the SOA's minimum.
+- A host that mail is moving to is set up a stage before, and one that mail is leaving changes a stage after. An alias that's turned around takes two stages. Where no valid stage can keep those apart, the plan has a warning.
+- A mail route includes preferences, the aliases on the way and the hosts' addresses. Names with the same old and new route share a confirmation.
+- Confirmations belong to one connection and one stage. They can be given during the wait, and are lost on leaving or on opening a zone.
+- Changes to SPF, DKIM, DMARC, mail clients' settings and the domain's name servers get a warning but need no confirmation. So do an alias to nothing and a mail host with no address.
+- If a confirmed stage's file can't be written, nothing more goes out until `write`, or a restart, has written it.
+- `forget` is refused until the last wait is over, and leaves the zone file.
+- A connection ends after anything but a valid `login` as its first line, a line over 8 KiB, a paste over 1 MiB, or an idle hour (a minute before logging in).
+- Quotas: 10,000 zones; in each, 1,000 records and 2,000 names, counting the empty ones between; 20 records of one type at a name (200 for TXT); 4 KiB for a value; 16 aliases in a row; 250 bytes for a domain.
