@@ -43,6 +43,10 @@ pub fn answer(served: Zone, place: Place, kind: Kind) -> Answer {
   Answer { lifetime, content }
 }
 
+pub fn content_for(served: Zone, name: Name, kind: Kind) -> Content {
+  answer(served, served.tree.place(name), kind).content
+}
+
 // The end of a lookup, and the names that aliases sent it through.
 pub data Resolution { via: List<Name>, outcome: Outcome }
 

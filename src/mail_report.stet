@@ -2,6 +2,7 @@
 import ./lookup { Outcome }
 import ./mail { Addresses, Change, Exchanger, Route }
 import ./names { Name }
+import ./strays { Destination }
 import ./wording
 
 // Says whether mail is affected. The domain's own mail is what a designer most wants to know about.
@@ -57,3 +58,21 @@ fn outcome_text(outcome: Outcome) -> Text {
 }
 
 fn path(via: [Name]) -> Text { via.map(name => "{name} -> ").join("") }
+
+pub fn destinations_text(all: [Destination]) -> Text {
+  all
+    .filter(each => not (each is :no_address_of(_) and all.has(:no_address)))
+    .map(each => destination_text(each))
+    .join(" or ")
+}
+
+fn destination_text(destination: Destination) -> Text {
+  match destination {
+    :address(value) => "{value}"
+    :outside(name) => "{name}"
+    :delegated(name, servers) => "{name} (delegated to {wording.list(servers)})"
+    :no_address_of(kind) => "NO {kind.title()} RECORD"
+    :no_address => "NO ADDRESS"
+    :too_many_aliases => "TOO MANY ALIASES"
+  }
+}

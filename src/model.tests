@@ -10,6 +10,11 @@ fn exists(listed: [Record], name: Str) -> Bool {
   listed.any(record => ".{record.name}".ends_with(".{name}"))
 }
 
+// Returns what a report calls a name. An unlisted one goes by its parent's wildcard.
+pub fn listed_as(listed: [Record], name: Name) -> Name {
+  if exists(listed, "{name}") { name } else { name.parent()?.wildcard() else name }
+}
+
 fn respond(status: Str, set: [Record]) -> Response {
   [first, ..] = set else return Response { status }
   Response { status, values: set.map(record => record.value), lifetime: first.lifetime }
@@ -92,26 +97,54 @@ pub fn may_loop(zones: [List<Record>], name: Name) -> Bool {
   mixed_ends(zones, [name], :a).any(((_, response)) => response.status == "loop")
 }
 
-// Returns the addresses and outside names that a sender with such a mixed memory may try, and
-// "lost" if it may find none.
+// Loops are left to `may_loop`.
+fn finished_ends(zones: [List<Record>], name: Name, kind: Kind) -> List<(Name, Response)> {
+  mixed_ends(zones, [name], kind).filter(((_, response)) => response.status != "loop")
+}
+
+fn places(name: Name, response: Response) -> List<Text> {
+  if response.status is "outside" | "referral" { return ["{name} {response.values}"] }
+  response.values.map(value => "{value}")
+}
+
+// Returns the places that a sender may reach by way of these hosts. It may have IPv4, IPv6 or both,
+// and the mail is lost if none of its lookups finds anything.
+fn try_hosts(zones: [List<Record>], hosts: [Name]) -> List<Text> {
+  var found = List<Text>(), certain = List<Kind>()
+  for host in hosts {
+    for kind in [Kind.a, Kind.aaaa] {
+      choices = finished_ends(zones, host, kind).map(((name, response)) => places(name, response))
+      found.append(choices.flat_map(choice => choice))
+      if choices.all(choice => choice.size > 0) { certain.push(kind) }
+    }
+  }
+
+  if not certain.has(:a) { found.push("lost on IPv4") }
+  if not certain.has(:aaaa) { found.push("lost on IPv6") }
+  if certain.is_empty() { found.push("lost") }
+  found
+}
+
+// Returns all that can become of mail from a sender with such a mixed memory.
 pub fn destinations(zones: [List<Record>], domain: Name) -> Set<Text> {
-  var hosts = List<Name>(), found = Set<Text>()
-  for (name, response) in mixed_ends(zones, [domain], :mx) {
-    if response.values is not [:mail(_, _), ..] { hosts.push(name) }
+  var found = Set<Text>()
+  for (name, response) in finished_ends(zones, domain, :mx) {
+    var hosts = List<Name>()
     for value in response.values {
       if value is :mail(_, host) { hosts.push(host) }
     }
-  }
 
-  for (name, response) in hosts.flat_map(host => mixed_ends(zones, [host], :a)) {
-    if response.status == "outside" {
-      found.add("{name}")
-    } else if response.values.is_empty() {
-      found.add("lost")
-    }
-
-    for value in response.values { found.add("{value}") }
+    if response.status == "ok" and hosts.is_empty() { hosts.push(name) }
+    is_elsewhere = response.status is "outside" | "referral"
+    found.extend(if is_elsewhere { places(name, response) } else { try_hosts(zones, hosts) })
   }
 
   found
+}
+
+// Whether such a sender may do something with the mail that neither `from` nor `to` would have it
+// do.
+pub fn may_stray(zones: [List<Record>], from: [Record], to: [Record], domain: Name) -> Bool {
+  intended = destinations([copy from], domain).union(destinations([copy to], domain))
+  not intended.has_all(destinations(zones, domain))
 }

@@ -1,5 +1,6 @@
 import ./model
-import ./samples { generated, Line, nearby_names, origin, zone_of }
+import ./samples { generated, Line, names_around, zone_of }
+import ./strays
 import ./warnings
 
 // Returns each stage's purpose, and the wait after it.
@@ -53,14 +54,21 @@ test "any plan ends at the draft, and on the way has only the live and the draft
   }
 }
 
-// Whether a resolver that mixes the two zones' answers never loops, and sends the domain's mail
-// only where one zone or the other would.
-fn is_safe_to_mix(before: Zone, after: Zone) -> Bool {
-  zones = [before.records(), after.records()]
-  intended =
-    model.destinations(zones[..1], origin()).union(model.destinations(zones[1..], origin()))
-  model.destinations(zones, origin()).all(destination => intended.has(destination))
-    and not nearby_names().any(name => model.may_loop(zones, name))
+// Returns the names that could loop, or whose mail could go where neither the live zone nor the
+// draft sends it, for a resolver that mixes a stage's answers with those before it.
+fn at_risk(live: Zone, before: Zone, stage: Zone, draft: Zone) -> List<Name> {
+  (zones, from, to) = ([before.records(), stage.records()], live.records(), draft.records())
+  names_around(from + to)
+    .filter(name => model.may_loop(zones, name) or model.may_stray(zones, from, to, name))
+}
+
+fn expect_a_safe_plan(live: Zone, draft: Zone) {
+  var before = copy live
+  for stage in stages(live, draft) {
+    expect at_risk(live, before, stage.zone, draft) == []
+    expect warnings.for_stage(before, stage.zone, draft) == []
+    before = stage.zone
+  }
 }
 
 test "the usual moves that break mail if made at once are made safely" {
@@ -76,14 +84,8 @@ test "the usual moves that break mail if made at once are made safely" {
     (zone_of(["@ MX 1 a", old_mail]), zone_of(["@ MX 1 mx.host.net."])),
     (zone_of([old_mail, "b CNAME a"]), zone_of(["b A 192.0.2.1", "a CNAME b"])),
   )
-  expect not is_safe_to_mix(live, draft)
-
-  var before = copy live
-  for stage in stages(live, draft) {
-    expect is_safe_to_mix(before, stage.zone)
-    expect warnings.for_stage(before, stage.zone) == []
-    before = stage.zone
-  }
+  expect at_risk(live, live, draft, draft) != []
+  expect_a_safe_plan(live, draft)
 }
 
 test "a new mail host comes before its MX record, and the site moves after that" {
@@ -91,14 +93,42 @@ test "a new mail host comes before its MX record, and the site moves after that"
     == "shorten 3600, prepare 900, reroute 300, switch 300, settle 0"
 }
 
-test "any stage is safe to mix with the one before it, or else has a warning" (
+// Each risk has a warning, and the mail that's said to stray is just the mail that can.
+fn expect_true_warnings(live: Zone, draft: Zone) {
+  var before = copy live, has_warned = false
+  for stage in stages(live, draft) {
+    warned = warnings.for_stage(before, stage.zone, draft)
+    has_warned = has_warned or warned != []
+    expect has_warned or at_risk(live, before, stage.zone, draft) == []
+
+    zones = [before.records(), stage.zone.records()]
+    named = strays.in_stage(before, stage.zone, draft).flat_map(stray => stray.names)
+    for name in names_around(zones[0] + draft.records()) {
+      if model.may_loop(zones, name) { expect warned != [] }
+      expect named.has(model.listed_as(zones[0] + draft.records(), name))
+        == model.may_stray(zones, zones[0], draft.records(), name)
+    }
+
+    before = stage.zone
+  }
+}
+
+test "no stage loops or sends any name's mail astray, or else it has a warning" (
   both: List<Line>,
   gone: List<Line>,
   come: List<Line>,
 ) {
-  var before = generated(both + gone)
-  for stage in stages(before, generated(both + come)) {
-    expect is_safe_to_mix(before, stage.zone) or warnings.for_stage(before, stage.zone) != []
-    before = stage.zone
-  }
+  set_time_limit(120s)
+  expect_true_warnings(generated(both + gone), generated(both + come))
+}
+
+test "mail that moves to a host that other mail is leaving doesn't stray without a warning" {
+  (live, draft) = each(
+    ("@ MX 10 mx.old.net.", "@ MX 10 mail\nmail A 192.0.2.5\nmail MX 10 bounce.host.net."),
+    (
+      "@ MX 10 mail\nmail A 192.0.2.1\nmx2 A 192.0.2.2\nshop MX 10 mx2",
+      "@ MX 10 mx2\nmail A 192.0.2.1\nmx2 A 192.0.2.9\nshop MX 10 mx.host.net.",
+    ),
+  )
+  expect_true_warnings(zone_of([live]), zone_of([draft]))
 }

@@ -18,6 +18,7 @@ pub fn describe(move: Move) -> List<Text> {
     wait = expiry.wait(before, stage.zone)
     lines.push("stage {index + 1}: {stage.purpose.title}")
     for line in stage_lines(before, stage.zone, is_next: index == 0) { lines.push("  {line}") }
+    for line in warnings.for_stage(before, stage.zone, move.draft) { lines.push("  {line}") }
     if wait > 0 {
       lines.push("  then wait {wording.span(wait)} for old answers to expire")
     }
@@ -40,5 +41,5 @@ fn stage_lines(before: Zone, after: Zone, is_next: Bool) -> List<Text> {
     lines.append(mail_report.change_lines(title, change))
   }
 
-  lines + warnings.for_stage(before, after)
+  lines
 }

@@ -1,5 +1,6 @@
 // Zones for the other tests.
 import ./names { Name }
+import ./records { Record }
 import ./zone { Zone }
 import ./zone_file
 
@@ -35,6 +36,8 @@ pub table Span | seconds: Int {
 pub type Sketch =
   | old_address
   | new_address
+  | old_v6_address
+  | new_v6_address
   | alias(Host)
   | outside_alias
   | mail(Host)
@@ -48,6 +51,8 @@ pub fn Line.written(self) -> Text {
   value: Text = match @sketch {
     :old_address => "A 192.0.2.1"
     :new_address => "A 198.51.100.7"
+    :old_v6_address => "AAAA 2001:db8::1"
+    :new_v6_address => "AAAA 2001:db8::7"
     :alias(host) => "CNAME {host.word}"
     :outside_alias => "CNAME site.host.net."
     :mail(host) => "MX 10 {host.word}"
@@ -82,4 +87,18 @@ pub fn nearby_names() -> List<Name> {
   }
 
   found
+}
+
+// Returns each name at or above these records in the zone, and an unlisted name under each.
+pub fn names_around(listed: [Record]) -> List<Name> {
+  var found = Set<Name>()
+  for record in listed {
+    var name = copy record.name
+    while name.is_within(origin()) and found.add(name) {
+      if not name.is_wildcard() { found.add(names.parse("z", name)) }
+      name = name.parent() else break
+    }
+  }
+
+  found.keys()
 }

@@ -1,9 +1,12 @@
 // What a designer should know about a plan, besides where its mail goes.
 import ./lookup
 import ./mail { Exchanger }
+import ./mail_report
 import ./names { Name }
 import ./ordering
 import ./records { Kind, Record, Value }
+import ./strays { Stray }
+import ./wording
 import ./zone { Zone }
 
 pub fn for_draft(live: Zone, draft: Zone) -> List<Text> {
@@ -57,7 +60,16 @@ fn is_mail_setting(record: Record) -> Bool {
 }
 
 // The planner can't always keep changes apart, since every stage has to be a valid zone.
-pub fn for_stage(before: Zone, after: Zone) -> List<Text> {
+pub fn for_stage(before: Zone, stage: Zone, draft: Zone) -> List<Text> {
+  unordered(before, stage) + strays.in_stage(before, stage, draft).map(stray => stray_text(stray))
+}
+
+fn stray_text(stray: Stray) -> Text {
+  (whose, places) = (wording.list(stray.names), mail_report.destinations_text(stray.destinations))
+  "WARNING: mail for {whose} may go to {places}, which is neither its old place nor its new one"
+}
+
+fn unordered(before: Zone, after: Zone) -> List<Text> {
   order = ordering.between(before, after)
   order.early.union(order.late)
     .filter(name => location(before, name) != location(after, name))

@@ -18,9 +18,16 @@ test "changes to mail settings and name servers are pointed out, but not to thei
   expect warned([], ["@ NS ns.other.net."]).starts_with("the name servers change")
 }
 
+fn at_once(live: [Str], draft: [Str]) -> List<Text> {
+  for_stage(zone_of(live), zone_of(draft), zone_of(draft))
+}
+
 test "a stage that moves a host just as mail leaves it is pointed out" {
-  before = zone_of(["@ MX 1 @", "@ A 192.0.2.1"])
-  expect for_stage(before, zone_of(["@ MX 1 mx.host.net.", "@ A 192.0.2.2"])).size == 1
-  expect for_stage(before, zone_of(["@ MX 1 mx.host.net.", "@ A 192.0.2.1"])) == []
-  expect for_stage(zone_of([]), zone_of(["shop MX 1 mx.host.net."])) == []
+  before = ["@ MX 1 @", "@ A 192.0.2.1"]
+  expect at_once(before, ["@ MX 1 mx.host.net.", "@ A 192.0.2.2"]) == [
+    "WARNING: example.com. changes with what leads to it, and may misroute in the wait",
+    "WARNING: mail for example.com. may go to 192.0.2.2, which is neither its old place nor its new one",
+  ]
+  expect at_once(before, ["@ MX 1 mx.host.net.", "@ A 192.0.2.1"]) == []
+  expect at_once([], ["shop MX 1 mx.host.net."]) == []
 }

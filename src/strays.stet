@@ -1,0 +1,105 @@
+// Finds the mail that a stage could send to neither its old place nor its new one. This judges the
+// planner's stages, so it relies on nothing that the planner works out.
+import ./lookup { Outcome }
+import ./mail
+import ./names { Name }
+import ./probes
+import ./records { Kind, Value }
+import ./zone { Zone }
+
+// This is room for the longest old chain of aliases and the longest new one. Following a mixture
+// any further could take seconds, so it counts as going astray.
+const max_names_met = 34
+
+pub type Destination =
+  | address(Value)
+  | outside(Name)
+  | delegated(name: Name, servers: List<Value>)
+  | no_address_of(Kind)  // A sender that has only IPv4, or only IPv6, has no host to try.
+  | no_address
+  | too_many_aliases
+
+// Mail for each of these names may go to any of these wrong places.
+pub data Stray { names: List<Name>, destinations: List<Destination> }
+
+// Covers both the stage itself and the wait after it, in which a sender may remember some answers
+// from before. It's compared with the draft, since the stage's own routes may be wrong.
+pub fn in_stage(before: Zone, stage: Zone, draft: Zone) -> List<Stray> {
+  var found = Map<List<Destination>, List<Name>>()
+  for name in Set.of(probes.between(before.tree, draft.tree).map(probe => probe.label)) {
+    route = mail.route_for(before, name)
+    if route is not :nowhere and route == mail.route_for(stage, name) { continue }
+
+    intended = destinations(before, before, name).union(destinations(draft, draft, name))
+    wrong = destinations(before, stage, name).difference(intended).keys()
+    if not wrong.is_empty() { found.get_or_insert(wrong, []).push(name) }
+  }
+
+  found.map((wrong, affected) => Stray { names: affected, destinations: wrong })
+}
+
+// Returns where mail can end up if each answer may come from either zone.
+fn destinations(one: Zone, other: Zone, domain: Name) -> Set<Destination> {
+  var found = Set<Destination>()
+  for (name, outcome) in endings(one, other, domain, :mx) else return Set.of([:too_many_aliases]) {
+    match outcome {
+      :found(values) => found.add_all(reach(one, other, values.map(value => host_of(value))))
+      :no_records => found.add_all(reach(one, other, [name]))
+      :no_name => found.add_all(reach(one, other, []))
+      :delegated(_) | :outside => found.extend(places(name, outcome))
+    }
+  }
+
+  found
+}
+
+fn host_of(value: Value) -> Name {
+  :mail(_, host) = value else panic("an MX lookup finds MX records")
+  host
+}
+
+// Returns where a sender that tries all of these hosts can end up.
+fn reach(one: Zone, other: Zone, hosts: [Name]) -> Set<Destination> {
+  var found = Set<Destination>()
+  for kind in [Kind.a, Kind.aaaa] {
+    var may_find_none = true
+    for host in hosts {
+      ends = endings(one, other, host, kind) else return Set.of([:too_many_aliases])
+      for (name, outcome) in ends { found.extend(places(name, outcome)) }
+      if not ends.any(((_, outcome)) => outcome is :no_records | :no_name) { may_find_none = false }
+    }
+
+    if may_find_none { found.add(:no_address_of(kind)) }
+  }
+
+  if found.has(:no_address_of(:a)) and found.has(:no_address_of(:aaaa)) { found.add(:no_address) }
+  found
+}
+
+fn places(name: Name, outcome: Outcome) -> List<Destination> {
+  match outcome {
+    :found(values) => values.map(value => Destination.address(value))
+    :delegated(servers) => [:delegated(name, servers)]
+    :outside => [:outside(name)]
+    :no_records | :no_name => []
+  }
+}
+
+// Returns each name that a lookup can end at, with its outcome there, or none if it meets too many.
+fn endings(one: Zone, other: Zone, start: Name, kind: Kind) -> List<(Name, Outcome)>? {
+  var met: List<Name> = [start], ends = List<(Name, Outcome)>(), at = 0
+  while at < met.size {
+    if met.size > max_names_met { return none }
+    name = copy met[at]
+    for content in [lookup.content_for(one, name, kind), lookup.content_for(other, name, kind)] {
+      match content {
+        :alias(target) => met.push_unique(target)
+        :final(outcome) => ends.push_unique((name, outcome))
+      }
+    }
+
+    at += 1
+  }
+
+  ends
+}
