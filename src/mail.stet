@@ -39,6 +39,11 @@ fn exchanger(served: Zone, value: Value) -> Exchanger {
   Exchanger { preference, host, addresses: addresses(served, served.tree.place(host)) }
 }
 
+pub fn host_of(value: Value) -> Name {
+  :mail(_, host) = value else panic("an MX lookup finds MX records")
+  host
+}
+
 fn addresses(served: Zone, place: Place) -> Addresses {
   Addresses { v4: lookup.resolve(served, place, :a), v6: lookup.resolve(served, place, :aaaa) }
 }

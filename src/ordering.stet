@@ -1,24 +1,101 @@
 // After a stage, a resolver may mix steps that it remembers with steps that it asks for afresh. So
-// two zones that are each sound can together lose mail, or loop. This finds the names whose
-// addresses or aliases have to change before, or after, the rest.
+// two zones that are each sound can together lose mail, or loop. This finds the changes that have
+// to be made before, or after, the rest. It only proposes, and strays.stet judges the result.
+import ./lookup
 import ./mail
 import ./names { Name }
+import ./records { Kind }
 import ./zone { Zone }
 
+// Each step of an order is a stage to work out and to confirm, and a zone could need hundreds.
+const max_steps = 8
+
+// Records that change together: a name's set of one kind, or with no kind, all of its records.
+pub data Group { name: Name, kind: Kind? }
+
+pub fn group_of(before: Zone, after: Zone, name: Name, kind: Kind) -> Group {
+  if (hidden_branch(before, after, name) else hidden_branch(after, before, name)) is some(top) {
+    return Group { name: top, kind: none }
+  }
+
+  is_same_alias = before.values(name, :cname) == after.values(name, :cname)
+  Group { name, kind: if is_same_alias { kind } else { none } }
+}
+
+// Any record hides a wildcard from its whole branch of names. Returns the top of this name's
+// branch, if one zone answers for it by a wildcard and the other lists it.
+fn hidden_branch(wild: Zone, listing: Zone, name: Name) -> Name? {
+  place = wild.tree.place(name)
+  :under(above) = place else return none
+  if wild.tree.source(place) is not :node(_) { return none }
+
+  var top = copy name
+  while top.parent() is some(parent) and parent != above { top = parent }
+  if listing.tree.nodes.has(top) { top } else { none }
+}
+
 pub data Order {
-  early: Set<Name>,  // Hosts that mail is moving to, which have to be ready for it.
-  late: Set<Name>,   // Hosts that mail is leaving, and aliases that could loop with old ones.
+  early: Set<Group>,  // Hosts that mail is moving to, which can be made ready for it now.
+  held: Set<Group>,   // All that has to wait for some other change.
+  last: Set<Group>,   // The part of that which can still wait if the rest goes out at once.
+}
+
+// The changes along one domain's mail route, in the order that they're safe in.
+data Handover {
+  joining: Set<Group>,  // Only the new route leads to these.
+  turning: Set<Group>,  // Both do.
+  leaving: Set<Group>,  // Only the old one does.
 }
 
 pub fn between(before: Zone, after: Zone) -> Order {
-  var early = Set<Name>(), late = reversed_aliases(before, after)
-  for domain in mail_domains(before).union(mail_domains(after)) {
-    (old_hosts, new_hosts) = (mail_hosts(before, domain), mail_hosts(after, domain))
-    early.add_all(new_hosts.difference(old_hosts))
-    late.add_all(old_hosts.difference(new_hosts))
+  all = handovers(before, after, mail_domains(before).union(mail_domains(after)))
+  reversed = reversed_aliases(before, after)
+  var joining = Set<Group>(), needed = Set<Group>(), leaving = copy reversed
+  for each in all {
+    joining.add_all(each.joining)
+    leaving.add_all(each.leaving)
+    if not each.leaving.is_empty() { needed.add_all(each.turning) }
   }
 
-  Order { early: early.difference(late), late }
+  last = leaving.difference(joining).difference(needed)
+  if is_too_long(all) { return Order { early: Set(), held: last, last } }
+
+  held = waiting_for(all, _ => true).union(reversed)
+  Order { early: joining.difference(held), held, last }
+}
+
+// Returns the hosts and aliases that shouldn't change in the same stage as what leads to them.
+pub fn set_apart(before: Zone, after: Zone) -> Set<Name> {
+  var groups = reversed_aliases(before, after)
+  for each in handovers(before, after, mail_domains(before).union(mail_domains(after))) {
+    groups.add_all(each.joining.union(each.leaving))
+  }
+
+  Set.of(groups.map(group => group.name))
+}
+
+// Returns the changes that have to wait for one that's still to be made.
+fn waiting_for(all: [Handover], is_pending: fn(Group) -> Bool) -> Set<Group> {
+  var found = Set<Group>()
+  for each in all {
+    if each.joining.any(is_pending) { found.add_all(each.turning) }
+    if each.turning.any(is_pending) { found.add_all(each.leaving) }
+  }
+
+  found
+}
+
+// Returns whether changes would still be coming free after the most steps.
+fn is_too_long(all: [Handover]) -> Bool {
+  pending = left_over(all)
+  waiting_for(all, group => pending.has(group)) != pending
+}
+
+// Returns the changes that are still to be made after the most steps.
+fn left_over(all: [Handover]) -> Set<Group> {
+  var pending = waiting_for(all, _ => true)
+  for _ in 1..max_steps { pending = waiting_for(all, group => pending.has(group)) }
+  pending
 }
 
 // The names that are meant to get mail.
@@ -27,24 +104,61 @@ pub fn mail_domains(served: Zone) -> Set<Name> {
   Set.of([served.origin()] + owners)
 }
 
-// Returns the names that a sender asks about on the way to an address, and their wildcards.
-fn mail_hosts(served: Zone, domain: Name) -> Set<Name> {
-  asked: List<Name> = match mail.route_for(served, domain) {
-    :exchangers(_, all) => all.flat_map(each => [each.host] + each.addresses.v4.via)
-    :fallback(own) => [domain] + own.v4.via
-    :elsewhere(mx) => [domain] + mx.via
-    :nowhere => [domain]
-  }
-
-  Set.of(asked + asked.map(name => owner(served, name)))
+fn handovers(before: Zone, after: Zone, domains: Set<Name>) -> List<Handover> {
+  domains.map(domain => {
+    (was, now) = (changes_on_route(before, after, domain), changes_on_route(after, before, domain))
+    Handover {
+      joining: now.difference(was),
+      turning: now.intersection(was),
+      leaving: was.difference(now),
+    }
+  })
 }
 
-fn owner(served: Zone, name: Name) -> Name {
-  if served.tree.source(served.tree.place(name)) is :node(found) { found } else { name }
+// Returns the groups that a domain's mail route relies on, and that differ in the other zone.
+fn changes_on_route(served: Zone, other: Zone, domain: Name) -> Set<Group> {
+  var found = Set<Group>()
+  for asked in questions(served, domain) {
+    for (name, kind) in Set.of([asked, answering(served, asked.0, asked.1)]) {
+      group = group_of(served, other, name, kind)
+      if group.kind is none or served.values(name, kind) != other.values(name, kind) {
+        found.add(group)
+      }
+    }
+  }
+
+  found
+}
+
+// Returns what a sender asks on the way to a domain's mail hosts.
+fn questions(served: Zone, domain: Name) -> Set<(Name, Kind)> {
+  mx = lookup.resolve(served, served.tree.place(domain), :mx)
+  hosts: List<Name> = match mx.outcome {
+    :found(values) => values.map(value => mail.host_of(value))
+    else => [mx.via.last() else domain]
+  }
+
+  var asked = Set.of(([domain] + mx.via).map(name => (name, Kind.mx)))
+  for host in hosts {
+    for name in [host] + lookup.resolve(served, served.tree.place(host), :a).via {
+      asked.extend([(name, Kind.a), (name, Kind.aaaa)])
+    }
+  }
+
+  asked
+}
+
+// Returns the set that answers a question, which may be a wildcard's or a delegation.
+fn answering(served: Zone, name: Name, kind: Kind) -> (Name, Kind) {
+  match served.tree.source(served.tree.place(name)) {
+    :node(owner) => (owner, kind)
+    :delegated(cut) => (cut, :ns)
+    :missing | :outside => (name, kind)
+  }
 }
 
 // Returns the new aliases that lead back to themselves by way of old ones.
-fn reversed_aliases(before: Zone, after: Zone) -> Set<Name> {
+fn reversed_aliases(before: Zone, after: Zone) -> Set<Group> {
   var links = Map<Name, List<Name>>()  // Every name in a loop is some alias's target.
   for record in before.records() + after.records() {
     :alias(name) = record.value else continue
@@ -52,11 +166,13 @@ fn reversed_aliases(before: Zone, after: Zone) -> Set<Name> {
       [before.tree.alias_target(name), after.tree.alias_target(name)].filter_map(it => it)
   }
 
-  var found = Set<Name>()
+  var found = Set<Group>()
   for name, _ in links {
     target = after.tree.alias_target(name) else continue
     if before.tree.alias_target(name) != target and leads_to(links, target, name) {
-      found.extend([name, owner(after, name)])
+      for owner in [name, answering(after, name, :cname).0] {
+        found.add(group_of(before, after, owner, :cname))
+      }
     }
   }
 

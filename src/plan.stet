@@ -2,7 +2,7 @@
 // worked out afresh from those two, so the draft can be edited in the middle of a move.
 import ./expiry
 import ./names { Name }
-import ./ordering
+import ./ordering { Group }
 import ./records { Kind, Record, Soa }
 import ./zone { Zone }
 
@@ -13,6 +13,7 @@ pub table Purpose | title: Str {
   shorten         | "shorten the lifetimes of the answers that will change"
   prepare         | "set up the hosts that mail is moving to"
   reroute         | "switch, but keep the hosts that old mail routes or aliases still lead to"
+  untangle        | "switch the mail routes and hosts that can't be kept apart"
   switch          | "switch to the draft's answers"
   settle          | "set the draft's lifetimes"
 }
@@ -31,19 +32,25 @@ pub fn stages(live: Zone, draft: Zone) -> List<Stage> {
 
 pub fn next_stage(live: Zone, draft: Zone) -> Stage? {
   order = ordering.between(live, draft)
+  kept = in_transit(live, draft)
+  switched = blend(kept, live, draft, _ => true)
   for purpose in Purpose.all {
     listed = match purpose {
-      :shorten => blend(live, draft, _ => false)
-      :prepare => blend(live, draft, record => locates(order.early, record, live, draft))
-      :reroute => blend(live, draft, record => not locates(order.late, record, live, draft))
-      :switch => blend(live, draft, _ => true)
+      :shorten => copy kept
+      :prepare => blend(kept, live, draft, group => order.early.has(group))
+      :reroute => blend(kept, live, draft, group => not order.held.has(group))
+      :untangle => blend(kept, live, draft, group => not order.last.has(group))
+      :switch => copy switched
       :settle => draft.records()
     }
 
-    if purpose is :reroute and listed == blend(live, draft, _ => true) { continue }
+    if listed == live.records() or (purpose is :reroute | :untangle and listed == switched) {
+      continue
+    }
+
     candidate = successor(live, listed) catch _ {
       // A mixture may loop or be over a quota. Its changes then go out with a later stage's.
-      if purpose is :prepare | :reroute { continue }
+      if purpose is :prepare | :reroute | :untangle { continue }
       panic("it has the answers of one valid zone or the other")
     }
 
@@ -53,36 +60,29 @@ pub fn next_stage(live: Zone, draft: Zone) -> Stage? {
   none
 }
 
-// Returns whether the record has to move with the address of one of these hosts. Where a name
-// becomes an alias, or stops being one, all of its records do.
-fn locates(hosts: Set<Name>, record: Record, live: Zone, draft: Zone) -> Bool {
-  hosts.has(record.name)
-    and (record.kind() is :a | :aaaa or differs(live, draft, record.name, :cname))
-}
-
 // Serial numbers wrap around (RFC 1982).
 fn successor(live: Zone, listed: [Record]) -> Zone {
   Zone(live.origin(), Soa { ..live.soa, serial: live.soa.serial +% 1 }, listed)
 }
 
-// Takes the sets that are due from the draft, and the others from the live zone. Whatever has
-// just changed, or is still to, gets a short lifetime.
-fn blend(live: Zone, draft: Zone, is_due: fn(Record) -> Bool) -> List<Record> {
+// Returns the live records, with a short lifetime for each whose answers are still to change.
+fn in_transit(live: Zone, draft: Zone) -> List<Record> {
   superseded = expiry.superseded_sets(live, draft)
-  var blended = List<Record>()
-  for record in live.records() {
-    if is_due(record) and differs(live, draft, record.name, record.kind()) { continue }
-    is_superseded = superseded.has((record.name, record.kind()))
-    blended.push(if is_superseded { shortened(record) } else { record })
-  }
+  live.records().map(record => {
+    if superseded.has((record.name, record.kind())) { shortened(record) } else { record }
+  })
+}
 
-  for record in draft.records() {
-    if is_due(record) and differs(live, draft, record.name, record.kind()) {
-      blended.push(shortened(record))
-    }
-  }
+// Replaces the kept records that are due to change with the draft's, which get a short lifetime.
+fn blend(kept: [Record], live: Zone, draft: Zone, is_due: fn(Group) -> Bool) -> List<Record> {
+  coming = draft.records().filter(record => changes_now(record, live, draft, is_due))
+  kept.filter(record => not changes_now(record, live, draft, is_due))
+    + coming.map(record => shortened(record))
+}
 
-  blended
+fn changes_now(record: Record, live: Zone, draft: Zone, is_due: fn(Group) -> Bool) -> Bool {
+  differs(live, draft, record.name, record.kind())
+    and is_due(ordering.group_of(live, draft, record.name, record.kind()))
 }
 
 fn differs(live: Zone, draft: Zone, name: Name, kind: Kind) -> Bool {

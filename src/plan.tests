@@ -122,7 +122,7 @@ test "no stage loops or sends any name's mail astray, or else it has a warning" 
   expect_true_warnings(generated(both + gone), generated(both + come))
 }
 
-test "mail that moves to a host that other mail is leaving doesn't stray without a warning" {
+test "mail that moves to a host that other mail is leaving waits until that host is ready" {
   (live, draft) = each(
     ("@ MX 10 mx.old.net.", "@ MX 10 mail\nmail A 192.0.2.5\nmail MX 10 bounce.host.net."),
     (
@@ -130,5 +130,65 @@ test "mail that moves to a host that other mail is leaving doesn't stray without
       "@ MX 10 mx2\nmail A 192.0.2.1\nmx2 A 192.0.2.9\nshop MX 10 mx.host.net.",
     ),
   )
+  expect_a_safe_plan(zone_of([live]), zone_of([draft]))
+}
+
+// Each domain's mail moves on to the next domain's host, and every host gets a new address.
+fn relay(domains: Size, hosts: Size) -> (Text, Text) {
+  var live = "", draft = ""
+  for n in 0..domains {
+    live.add("d{n} MX 1 h{n}\n")
+    draft.add("d{n} MX 1 h{(n + 1) % hosts}\n")
+  }
+
+  for n in 0..hosts {
+    live.add("h{n} AAAA 2001:db8:1::{n}\n")
+    draft.add("h{n} AAAA 2001:db8:2::{n}\n")
+  }
+
+  (live, draft)
+}
+
+test "changes are kept apart if eight stages will do, and otherwise go together with a warning" {
+  (live, draft) = relay(4, 5)
+  expect outline([live], [draft]) == "shorten 3600, reroute 300, switch 300, settle 0"
   expect_true_warnings(zone_of([live]), zone_of([draft]))
+
+  one_fewer = zone_of([draft.replace("2001:db8:2::0", "2001:db8:1::0")])
+  expect stages(zone_of([live]), one_fewer).size == 1 + 8 + 1
+  expect_a_safe_plan(zone_of([live]), one_fewer)
+}
+
+test "domains that swap hosts as those move go together, and a host that one leaves goes after" {
+  (live, draft) = relay(2, 2)
+  (before, after) = ([live, "d0 MX 2 spare", "spare AAAA ::1"], [draft, "spare AAAA ::2"])
+  expect outline(before, after) == "shorten 3600, untangle 300, switch 300, settle 0"
+  expect_true_warnings(zone_of(before), zone_of(after))
+}
+
+fn zone_from(lines: [Text]) -> Zone { zone_of([lines.join("\n")]) }
+
+// Returns whether `done` can be turned into the draft a line at a time, with no risk.
+fn has_a_safe_order(live: [Text], done: [Text], draft: [Text]) -> Bool {
+  for at, line in draft {
+    if done[at] == line { continue }
+    var next = copy done
+    next[at] = line
+    risks = at_risk(zone_from(live), zone_from(done), zone_from(next), zone_from(draft))
+    if risks == [] and has_a_safe_order(live, next, draft) { return true }
+  }
+
+  done == draft
+}
+
+test "in a small world of two domains and two hosts, the plan is safe whenever some order is" {
+  set_time_limit(120s)
+  routes: List<Text> = ["MX 1 a", "MX 1 b", "MX 1 mx.host.net.", `TXT "no MX"`]
+  live: List<Text> = ["@ {each(routes)}", "a {each(routes)}", "a A 192.0.2.1", "b A 192.0.2.2"]
+  draft: List<Text> = ["@ {each(routes)}", "a {each(routes)}", "a A 192.0.2.3", "b A 192.0.2.4"]
+  if has_a_safe_order(live, live, draft) {
+    expect_a_safe_plan(zone_from(live), zone_from(draft))
+  } else {
+    expect_true_warnings(zone_from(live), zone_from(draft))
+  }
 }

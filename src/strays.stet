@@ -43,7 +43,7 @@ fn destinations(one: Zone, other: Zone, domain: Name) -> Set<Destination> {
   var found = Set<Destination>()
   for (name, outcome) in endings(one, other, domain, :mx) else return Set.of([:too_many_aliases]) {
     match outcome {
-      :found(values) => found.add_all(reach(one, other, values.map(value => host_of(value))))
+      :found(values) => found.add_all(reach(one, other, values.map(value => mail.host_of(value))))
       :no_records => found.add_all(reach(one, other, [name]))
       :no_name => found.add_all(reach(one, other, []))
       :delegated(_) | :outside => found.extend(places(name, outcome))
@@ -51,11 +51,6 @@ fn destinations(one: Zone, other: Zone, domain: Name) -> Set<Destination> {
   }
 
   found
-}
-
-fn host_of(value: Value) -> Name {
-  :mail(_, host) = value else panic("an MX lookup finds MX records")
-  host
 }
 
 // Returns where a sender that tries all of these hosts can end up.

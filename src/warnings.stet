@@ -70,8 +70,7 @@ fn stray_text(stray: Stray) -> Text {
 }
 
 fn unordered(before: Zone, after: Zone) -> List<Text> {
-  order = ordering.between(before, after)
-  order.early.union(order.late)
+  ordering.set_apart(before, after)
     .filter(name => location(before, name) != location(after, name))
     .map(name => "WARNING: {name} changes with what leads to it, and may misroute in the wait")
 }
