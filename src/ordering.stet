@@ -5,6 +5,7 @@ import ./lookup
 import ./mail
 import ./names { Name }
 import ./records { Kind }
+import ./strays
 import ./zone { Zone }
 
 // Each step of an order is a stage to work out and to confirm, and a zone could need hundreds.
@@ -48,7 +49,7 @@ data Handover {
 }
 
 pub fn between(before: Zone, after: Zone) -> Order {
-  all = handovers(before, after, mail_domains(before).union(mail_domains(after)))
+  all = handovers_to_keep(before, after)
   reversed = reversed_aliases(before, after)
   var joining = Set<Group>(), needed = Set<Group>(), leaving = copy reversed
   for each in all {
@@ -62,6 +63,16 @@ pub fn between(before: Zone, after: Zone) -> Order {
 
   held = waiting_for(all, _ => true).union(reversed)
   Order { early: joining.difference(held), held, last }
+}
+
+// A name with no MX record gets mail too. It's only given stages of its own where its mail could
+// stray without them, and never at the expense of a name that's meant to get mail.
+fn handovers_to_keep(before: Zone, after: Zone) -> List<Handover> {
+  domains = mail_domains(before).union(mail_domains(after))
+  at_risk = Set.of(strays.in_stage(before, after, after).flat_map(stray => stray.names))
+  main = handovers(before, after, domains)
+  all = main + handovers(before, after, at_risk.difference(domains))
+  if left_over(all).is_empty() { all } else { main }
 }
 
 // Returns the hosts and aliases that shouldn't change in the same stage as what leads to them.

@@ -1,3 +1,4 @@
+import random
 import ./model
 import ./samples { generated, Line, names_around, zone_of }
 import ./strays
@@ -83,6 +84,7 @@ test "the usual moves that break mail if made at once are made safely" {
     (zone_of([old_site]), zone_of([new_site, "@ MX 1 mx.host.net."])),
     (zone_of(["@ MX 1 a", old_mail]), zone_of(["@ MX 1 mx.host.net."])),
     (zone_of([old_mail, "b CNAME a"]), zone_of(["b A 192.0.2.1", "a CNAME b"])),
+    (zone_of([old_site, "www CNAME @"]), zone_of([old_site, "www CNAME b", "b A 198.51.100.7"])),
   )
   expect at_risk(live, live, draft, draft) != []
   expect_a_safe_plan(live, draft)
@@ -120,6 +122,16 @@ test "no stage loops or sends any name's mail astray, or else it has a warning" 
 ) {
   set_time_limit(120s)
   expect_true_warnings(generated(both + gone), generated(both + come))
+}
+
+test "the same goes for zones that are crowded with mail routes" (seed: u32) {
+  set_time_limit(120s)
+  var rng = random.new(seed)
+  for _ in 0..10 {
+    both = samples.mail_lines(edit rng)
+    live = generated(both + samples.mail_lines(edit rng))
+    expect_true_warnings(live, generated(both + samples.mail_lines(edit rng)))
+  }
 }
 
 test "mail that moves to a host that other mail is leaving waits until that host is ready" {
@@ -191,4 +203,16 @@ test "in a small world of two domains and two hosts, the plan is safe whenever s
   } else {
     expect_true_warnings(zone_from(live), zone_from(draft))
   }
+}
+
+test "an alias's mail gives way to the domain's own" {
+  live = zone_of(["@ A 192.0.2.1", "@ MX 1 a", "a CNAME @"])
+  draft = zone_of(["@ A 192.0.2.1", "@ MX 1 mx.host.net."])
+  var before = copy live
+  for stage in stages(live, draft) {
+    expect not at_risk(live, before, stage.zone, draft).has(live.origin())
+    before = stage.zone
+  }
+
+  expect_true_warnings(live, draft)
 }

@@ -1,4 +1,5 @@
 // Zones for the other tests.
+import random
 import ./names { Name }
 import ./records { Record }
 import ./zone { Zone }
@@ -73,6 +74,24 @@ pub fn generated(lines: [Line]) -> Zone {
   }
 
   built
+}
+
+// Returns a few lines that are mostly mail routes and their hosts, which generated ones seldom are.
+pub fn mail_lines(edit rng: random.Rng) -> List<Line> {
+  List.filled_by(rng.below(5), _ => {
+    target = Host.all[rng.below(5)]
+    usual: List<Sketch> = [:old_address, :new_address, :alias(target), :mail(target), :mail(target)]
+    rare: List<Sketch> = [
+      :old_v6_address,
+      :new_v6_address,
+      :outside_alias,
+      :outside_mail,
+      :text,
+      :delegation,
+    ]
+    sketch = rng.choice(usual + usual + rare) else panic("there are some")
+    Line { host: Host.all[min(rng.below(7), rng.below(7))], span: :brief, sketch }
+  })
 }
 
 // Returns every name of up to three labels, each of them a, b or one that no sample uses.
