@@ -324,3 +324,37 @@ test "an edit to a mail setting is pointed out once, and again by mail and plan"
     expect send("a", "mail").contains(warning) and send("a", "plan").contains(warning)
   })
 }
+
+// Confirms each stage and its mail changes, and returns where the domain's mail goes after each.
+fn routes_through_the_move() -> List<Text> {
+  var routes = List<Text>()
+  while verdict("a", "plan").cut_text("use: ").1 is some(command) {
+    run_all("a", [command])
+    if command != "confirm stage" { continue }
+    routes.push(send("a", "mail @").lines()[0].trim_prefix("  live   "))
+    move_clock(24h)
+  }
+
+  routes.dedup()
+  routes
+}
+
+test "mail that moves to a host with an MX record of its own always has an address" {
+  with_zone(() => {
+    run_all("a", ["add mx2 A 192.0.2.5", "set @ MX 10 mx2", "add mx2 MX 10 bounce.host.net."])
+    expect not send("a", "plan").contains("WARNING")
+    expect routes_through_the_move() == [
+      "MX 10 mail.example.com. -> example.com. -> 192.0.2.1",
+      "MX 10 mx2.example.com. -> 192.0.2.5",
+    ]
+    expect zone_file().lines()[2..].map(line => "  {line}") + ["OK 7 records in the draft"]
+      == send("a", "show").lines().map(line => "{line}")
+  })
+}
+
+test "a plan names the mail that it can't keep from straying" {
+  with_zone(() => {
+    run_all("a", ["set @ MX 10 mx.host.net.", "remove mail CNAME"])
+    expect send("a", "plan").contains("WARNING: mail for mail.example.com. may go to mx.host.net.,")
+  })
+}

@@ -25,23 +25,35 @@ pub data Stray { names: List<Name>, destinations: List<Destination> }
 // Covers both the stage itself and the wait after it, in which a sender may remember some answers
 // from before. It's compared with the draft, since the stage's own routes may be wrong.
 pub fn in_stage(before: Zone, stage: Zone, draft: Zone) -> List<Stray> {
-  var found = Map<List<Destination>, List<Name>>()
+  var found = Map<List<Destination>, List<Name>>(), judged = Map<MxLookups, List<Destination>>()
   for name in Set.of(probes.between(before.tree, draft.tree).map(probe => probe.label)) {
-    route = mail.route_for(before, name)
-    if route is not :nowhere and route == mail.route_for(stage, name) { continue }
+    mx = MxLookups {
+      live: endings(before, before, name, :mx),
+      mixed: endings(before, stage, name, :mx),
+      drafted: endings(draft, draft, name, :mx),
+    }
 
-    intended = destinations(before, before, name).union(destinations(draft, draft, name))
-    wrong = destinations(before, stage, name).difference(intended).keys()
+    wrong = judged.get_or_insert_by(mx, () => {
+      destinations(before, stage, mx.mixed)
+        .difference(destinations(before, before, mx.live))
+        .difference(destinations(draft, draft, mx.drafted))
+        .keys()
+    })
+
     if not wrong.is_empty() { found.get_or_insert(wrong, []).push(name) }
   }
 
   found.map((wrong, affected) => Stray { names: affected, destinations: wrong })
 }
 
-// Returns where mail can end up if each answer may come from either zone.
-fn destinations(one: Zone, other: Zone, domain: Name) -> Set<Destination> {
+// Hundreds of aliases can end at the same MX records, whose hosts are then followed only once.
+data MxLookups { live: List<Ending>?, mixed: List<Ending>?, drafted: List<Ending>? }
+
+// Returns where mail can end up after an MX lookup, if each answer may come from either zone.
+fn destinations(one: Zone, other: Zone, mx: List<Ending>?) -> Set<Destination> {
+  ends = mx else return Set.of([:too_many_aliases])
   var found = Set<Destination>()
-  for (name, outcome) in endings(one, other, domain, :mx) else return Set.of([:too_many_aliases]) {
+  for (name, outcome) in ends {
     match outcome {
       :found(values) => found.add_all(reach(one, other, values.map(value => mail.host_of(value))))
       :no_records => found.add_all(reach(one, other, [name]))
@@ -80,9 +92,12 @@ fn places(name: Name, outcome: Outcome) -> List<Destination> {
   }
 }
 
-// Returns each name that a lookup can end at, with its outcome there, or none if it meets too many.
-fn endings(one: Zone, other: Zone, start: Name, kind: Kind) -> List<(Name, Outcome)>? {
-  var met: List<Name> = [start], ends = List<(Name, Outcome)>(), at = 0
+// The last name in a lookup, and what it found there.
+type Ending = (Name, Outcome)
+
+// Returns each way that a lookup can end, or none if it meets too many names.
+fn endings(one: Zone, other: Zone, start: Name, kind: Kind) -> List<Ending>? {
+  var met: List<Name> = [start], ends = List<Ending>(), at = 0
   while at < met.size {
     if met.size > max_names_met { return none }
     name = copy met[at]

@@ -28,6 +28,7 @@ fn main() {
   move_a_site(client)
   recover_from_an_unwritable_file(client)
   try_the_largest_zones(client)
+  plan_the_longest_relay(client)
 
   if exec.stop(server, :term, 10s) is not :exited(0) { panic("the server didn't stop cleanly") }
 }
@@ -110,6 +111,22 @@ fn try_the_largest_zones(client: net.Conn) {
   // Hundreds of different ways into the widest mail route.
   route = numbered(20, n => "@ MX {n} h{n}\n* A 192.0.2.{n}\n* AAAA 2001:db8::{n}")
   try_zone(client, "wide.com", "{route}\n{numbered(928, n => "n{n} CNAME {link(n, "n{n + 1}")}")}")
+
+  // The mail of every one of them could now stray, so each has to be ordered.
+  for request in ["set * A 198.51.100.7", "set @ MX 1 mx.host.net.", "plan"] {
+    check(client, request)
+  }
+}
+
+// Each domain's mail moves on to the next one's host, which would take over 600 stages to order.
+fn plan_the_longest_relay(client: net.Conn) {
+  import_zone(client, "relay.com", 60, numbered(333, n => "d{n} MX 1 h{n}\nh{n} AAAA 1::{n}"))
+  for n in 0..332 {
+    check(client, "set d{n} MX 1 h{n + 1}")
+    check(client, "set h{n} AAAA 2::{n}")
+  }
+
+  check(client, "plan")
 }
 
 // Every sixteenth alias ends its chain.
