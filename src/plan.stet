@@ -21,8 +21,15 @@ pub table Purpose | title: Str {
 pub data Stage { purpose: Purpose, zone: Zone }
 
 pub fn stages(live: Zone, draft: Zone) -> List<Stage> {
+  // **Arrival.** The last stage has exactly the draft's records.
+  claim (result.last()?.zone else live).records() == draft.records()
+  claim identical(result.first(), next_stage(live, draft))
+
   var planned = List<Stage>(), current = copy live
   while next_stage(current, draft) is some(stage) {
+    invariant identical(current, planned.last()?.zone else live)
+    invariant planned.is_empty() or identical(planned.first(), next_stage(live, draft))
+
     current = stage.zone
     planned.push(stage)
   }
@@ -31,6 +38,25 @@ pub fn stages(live: Zone, draft: Zone) -> List<Stage> {
 }
 
 pub fn next_stage(live: Zone, draft: Zone) -> Stage? {
+  // There's another stage until the draft is live, and each one changes something.
+  claim (result is none) == (live.records() == draft.records())
+  claim if result is some(stage) { stage.zone.records() != live.records() }
+
+  // A name server only takes up a file whose serial number has risen.
+  claim if result is some(stage) {
+    stage.zone.soa == Soa { ..live.soa, serial: live.soa.serial +% 1 }
+  }
+
+  if live.records() == draft.records() { return none }
+  next_in_transit(live, draft) else Stage { purpose: :settle, zone: draft.with_soa(next_soa(live)) }
+}
+
+// Returns none once only lifetimes are left to set.
+fn next_in_transit(live: Zone, draft: Zone) -> Stage? {
+  claim if result is some(stage) {
+    stage.zone.records() != live.records() and stage.zone.soa == next_soa(live)
+  }
+
   order = ordering.between(live, draft)
   kept = in_transit(live, draft)
   switched = blend(kept, live, draft, _ => true)
@@ -41,14 +67,14 @@ pub fn next_stage(live: Zone, draft: Zone) -> Stage? {
       :reroute => blend(kept, live, draft, group => not order.held.has(group))
       :untangle => blend(kept, live, draft, group => not order.last.has(group))
       :switch => copy switched
-      :settle => draft.records()
+      :settle => break
     }
 
     if listed == live.records() or (purpose is :reroute | :untangle and listed == switched) {
       continue
     }
 
-    candidate = successor(live, listed) catch _ {
+    candidate = Zone(live.origin(), next_soa(live), listed) catch _ {
       // A mixture may loop or be over a quota. Its changes then go out with a later stage's.
       if purpose is :prepare | :reroute | :untangle { continue }
       panic("it has the answers of one valid zone or the other")
@@ -61,9 +87,7 @@ pub fn next_stage(live: Zone, draft: Zone) -> Stage? {
 }
 
 // Serial numbers wrap around (RFC 1982).
-fn successor(live: Zone, listed: [Record]) -> Zone {
-  Zone(live.origin(), Soa { ..live.soa, serial: live.soa.serial +% 1 }, listed)
-}
+fn next_soa(live: Zone) -> Soa { Soa { ..live.soa, serial: live.soa.serial +% 1 } }
 
 // Returns the live records, with a short lifetime for each whose answers are still to change.
 fn in_transit(live: Zone, draft: Zone) -> List<Record> {

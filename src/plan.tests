@@ -35,7 +35,7 @@ test "a wildcard is shortened before a new name takes over from it" {
 test "the serial number wraps around" {
   plain = zone_of([])
   last = Zone(plain.origin(), Soa { ..plain.soa, serial: 4_294_967_295 }, plain.records())
-  expect successor(last, last.records()).soa.serial == 0
+  expect stages(last, zone_of(["a A 192.0.2.1"])).map(stage => stage.zone.soa.serial) == [0, 1]
 }
 
 test "any plan ends at the draft, and on the way has only the live and the draft's sets" (

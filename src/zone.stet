@@ -1,5 +1,5 @@
-// A zone that keeps the rules on aliases. Drafts and stages are all Zones, and only Zone.new makes
-// one.
+// A zone that keeps the rules on aliases. Drafts and stages are all Zones, and only Zone.new files
+// their records.
 import ./names { Name }
 import ./records { Kind, Lifetime, Record, Soa, Value }
 import ./refusal { Refusal }
@@ -154,3 +154,5 @@ pub fn Zone.values(self, name: Name, kind: Kind) -> List<Value> {
 pub fn Zone.has(self, record: Record) -> Bool { @tree.records_at(record.name).has(record) }
 
 pub fn Zone.with_records(self, listed: [Record]) -> Zone { Zone(@origin(), @soa, listed) }
+
+pub fn Zone.with_soa(self, take soa: Soa) -> Zone { Zone { ..self, soa } }
