@@ -53,6 +53,14 @@ pub type View = draft | live | diff | lookup(Name, Kind) | mail(Name?)
 
 // Names are read relative to the origin of the open zone, if there is one.
 pub fn parse(line: Str, origin: Name?) -> Command {
+  // Nothing else is taken for a confirmation.
+  claim if succeeds and result is :confirm_mail(number) {
+    words.split(line) is [first, second, third]
+      and first.lower_ascii() == "confirm"
+      and second.equals_no_case_ascii("mail")
+      and third.to_int() == number
+  }
+
   parts = words.split(line)
   word = (parts.first() else "").lower_ascii()
   verb = Verb.from_name(word) else fail Refusal("that isn't a command; use: help")

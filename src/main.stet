@@ -9,9 +9,16 @@ import tasks
 import server/config
 import server/listener
 import server/saved_state
+import ./move
 import ./publish
+import ./review
+import ./session
 import ./state { database }
 import ./talk
+
+// There's only one way for a stage to go live.
+claim never uses move.Move.advance except [review.Review.confirm_stage]
+claim never uses review.Review.confirm_stage except [session.Session.confirm_stage]
 
 data Options is cli.Cli {
   port: net.Port,    // where to listen, on this machine

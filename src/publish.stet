@@ -72,6 +72,8 @@ fn change(domain: Name, apply: pure fn(edit Move, Moment) fails Refusal uses not
 }
 
 fn save_file(folder: Path, move: Move) {
+  claim before io.save(_, contents, _) { contents == zone_file.render(move.live).bytes }
+
   io.save("{folder}/{file_name(move.live.origin())}", zone_file.render(move.live)) catch failure {
     Log.line("can't write a zone file: {failure}")
     fail Refusal(timing.obstacle_text(:unwritten, Clock.now()))

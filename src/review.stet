@@ -6,17 +6,57 @@ import ./refusal { Refusal }
 import ./timing
 import ./zone { Zone }
 
-pub type Review { stage: Zone, changes: List<mail.Change>, confirmed: List<mail.Change> = [] }
+pub type Review {
+  pub readonly stage: Zone,
+  pub readonly changes: List<mail.Change>,
+  pub readonly confirmed: List<mail.Change> = [],
+}
+  claim every method { identical(@stage, old @stage) and @changes == old @changes }
 
 // Looking at the same stage again keeps its confirmations. Any other stage starts with none.
 pub fn of_next_stage(move: Move, earlier: Review?) -> Review? {
+  // It's of the plan's first stage, with the mail changes in the order that the plan numbers them.
+  claim result?.stage == plan.next_stage(move.live, move.draft)?.zone
+  claim if result is some(shown) { shown.changes == mail.changes(move.live, shown.stage) }
+  claim confirms_no_more(result, earlier)
+
   stage = (try plan.next_stage(move.live, move.draft)).zone
   changes = mail.changes(move.live, stage)
-  if earlier is some(same) and same.stage == stage and same.changes == changes { return same }
+  if earlier is some(same) and same.stage == stage and same.changes == changes {
+    return Review { stage, changes, confirmed: same.confirmed }
+  }
+
   Review { stage, changes }
 }
 
+// Whether anything that's confirmed now already was, and for the same stage.
+pub spec fn confirms_no_more(now: Review?, earlier: Review?) -> Bool {
+  shown = now else return true
+  shown.confirmed.is_empty()
+    or (earlier is some(same) and same.stage == shown.stage and same.confirmed == shown.confirmed)
+}
+
+// The same, apart from the change with this number.
+pub spec fn confirms_one_more(now: Review?, earlier: Review?, number: Int) -> Bool {
+  now is some(shown)
+    and earlier is some(same)
+    and identical(same.stage, shown.stage)
+    and 1 <= number <= same.changes.size
+    and every change in shown.confirmed {
+      same.confirmed.has(change) or change == same.changes[number - 1]
+    }
+}
+
 pub fn Review.confirm_mail(edit self, number: Int) -> mail.Change {
+  // It confirms the change with that number, and no other.
+  claim succeeds == (1 <= number <= @changes.size)
+  claim if fails { @confirmed == old @confirmed }
+  claim if succeeds {
+    result == @changes[number - 1]
+      and @confirmed.has(result)
+      and every change in @confirmed { change == result or (old @confirmed).has(change) }
+  }
+
   if not 1 <= number <= @changes.size { fail Refusal("the next stage has no mail change {number}") }
   change = @changes[number - 1]
   @confirmed.push_unique(change)
@@ -30,6 +70,17 @@ pub fn Review.next_command(self) -> Text {
 }
 
 pub fn Review.confirm_stage(self, edit move: Move, now: Moment) {
+  // **What you saw.** The stage that goes live is this one, and it's still the plan's next.
+  claim if succeeds {
+    identical(move.live, @stage) and plan.next_stage(old move.live, old move.draft)?.zone == @stage
+  }
+
+  claim if succeeds {
+    every change in mail.changes(old move.live, @stage) { @confirmed.has(change) }
+  }
+
+  claim if fails { identical(move, old move) }
+
   if plan.next_stage(move.live, move.draft)?.zone != @stage {
     fail Refusal("the next stage is no longer the one that you saw; use: plan")
   }

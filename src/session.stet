@@ -1,5 +1,6 @@
 // Carries out the commands of a designer who has logged in.
 import cores
+import io
 import server/rules
 import ./commands
 import ./edits
@@ -18,10 +19,31 @@ import ./zone { Zone }
 import ./zone_file
 
 pub type Session { opened: Name? = none, reviewing: Review? = none }
+  claim every method except [run, confirm_mail] {
+    review.confirms_no_more(@reviewing, old @reviewing)
+  }
 
-pub fn Session.new() -> Session { Session {} }
+pub fn Session.new() -> Session {
+  claim result.reviewing is none
+
+  Session {}
+}
 
 pub fn Session.run(edit self, line: Str, folder: Path) -> Reply {
+  // **Consent.** Only `confirm mail` adds a confirmation, and only that of the change that it
+  // names.
+  claim review.confirms_no_more(@reviewing, old @reviewing)
+    or (commands.parse(line, old @opened) returns :confirm_mail(number)
+      and review.confirms_one_more(@reviewing, old @reviewing, number))
+
+  // Only `plan` changes which stage is up for confirmation, and only `confirm stage` makes it live.
+  claim @reviewing is none
+    or identical(@reviewing?.stage, (old @reviewing)?.stage)
+    or commands.parse(line, old @opened) returns :plan
+  claim before Session.confirm_stage(_, _) {
+    commands.parse(line, old @opened) returns :confirm_stage
+  }
+
   match commands.parse(line, @opened) {
     :help => Reply { lines: commands.help_lines(), summary: "@ is the domain itself" }
     :zones => list_zones()
@@ -91,6 +113,17 @@ fn redraft(domain: Name, new_draft: pure fn(Move) -> Zone fails Refusal uses not
 }
 
 fn Session.show_plan(edit self) -> Reply {
+  // The plan that she reads and the stage that she can confirm come from the same look at the zone.
+  claim if succeeds {
+    any Session.move(_) returned seen {
+      result.lines == plan_report.describe(seen)
+        and identical(@reviewing, review.of_next_stage(seen, old @reviewing))
+    }
+  }
+
+  claim review.confirms_no_more(@reviewing, old @reviewing)
+  claim if fails { identical(self, old self) }
+
   move = @move()
   (lines, next) =
     worked_out(() => (plan_report.describe(move), review.of_next_stage(move, @reviewing)))
@@ -110,6 +143,13 @@ fn Session.confirm_mail(edit self, number: Int) -> Reply {
 }
 
 fn Session.confirm_stage(edit self, folder: Path) -> Reply {
+  // The file that's written is that of the stage that she was shown.
+  claim before publish.save_file(_, saved) {
+    old @reviewing is some(shown) and identical(saved.live, shown.stage)
+  }
+
+  claim if succeeds { io.save returned _ }
+
   shown = @reviewing else fail not_shown()
   published = publish.run(folder, @domain(), (move, now) => shown.confirm_stage(edit move, now))
   @reviewing = none
