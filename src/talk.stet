@@ -4,6 +4,7 @@ import net
 import server/auth_throttle
 import server/config
 import server/listener
+import server/saved_state
 import ./refusal { Refusal }
 import ./reply { Reply }
 import ./session { Session }
@@ -21,6 +22,10 @@ pub fn handle_connection(
   tokens: config.Tokens,
   folder: Path,
 ) {
+  // Nothing about a zone is read or changed for someone who hasn't logged in.
+  claim before respond(_, _, _, _) { auth_throttle.verify_token_text returned :valid(_) }
+  claim never uses saved_state.Store except [respond]
+
   connection.send("OK Domain Move Console; begin with: login TOKEN\n")
   if not log_in(edit connection, tokens) { return }
 

@@ -3,6 +3,10 @@ import ./move { Move, Obstacle }
 import ./wording
 
 pub fn status(move: Move, now: Moment) -> Text {
+  // She's told to go ahead exactly when a stage is left, and the last one's wait has run out.
+  spec is_quiet = move.filing is not :pending and now >= move.safe_at
+  claim (result == "the next stage is safe now") == (is_quiet and not move.is_finished())
+
   if move.filing is :pending { return obstacle_text(:unwritten, now) }
   match (move.is_finished(), now < move.safe_at) {
     (true, true) => "no stage is left, and old answers expire {deadline(move.safe_at, now)}"
