@@ -38,6 +38,21 @@ pub fn Name.parent(self) -> Name? {
 // A name is within itself.
 pub fn Name.is_within(self, other: Name) -> Bool { @path.starts_with(other.path) }
 
+// The same, by way of its parents.
+pub spec fn Name.is_at_or_under(self, other: Name) -> Bool {
+  claim if result { self == other or @path.size > other.path.size }
+  decreases @path.size
+
+  self == other or (@parent() is some(above) and above.is_at_or_under(other))
+}
+
+pub proof fn under_is_transitive(low: Name, middle: Name, high: Name) {
+  claim if low.is_at_or_under(middle) and middle.is_at_or_under(high) { low.is_at_or_under(high) }
+  decreases low.path.size
+
+  if low.parent() is some(above) { under_is_transitive(above, middle, high) }
+}
+
 pub fn Name.is_wildcard(self) -> Bool { @path.ends_with("*.") }
 
 // The wildcard directly under this name.

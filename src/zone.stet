@@ -18,6 +18,9 @@ table max_set_size(kind: Kind) -> Int {
 pub type Zone { pub readonly soa: Soa, pub readonly tree: Tree }
   // **Aliases.** An alias is alone at its name, and following it comes to an end.
   claim every _, node in @tree.nodes { has_sound_aliases(@tree, node) }
+  // **Filing.** The tree is a true index of the zone's list of records.
+  claim @tree.files(@tree.listing()) and @tree.nodes.has(@tree.origin)
+  claim shares_lifetimes(@tree.listing().records)
 
 // Only the records are saved, so a zone that is read back goes through Zone.new too. Making that
 // stricter could leave saved zones unreadable.
@@ -31,28 +34,89 @@ pub Zone is StandIn {
   }
 }
 
-// Duplicates are dropped. A set's records share a lifetime (RFC 2181), so each gets the longest.
 pub fn Zone.new(origin: Name, take soa: Soa, listed: [Record]) -> Zone {
-  var lifetimes = Map<(Name, Kind), Lifetime>()
-  for record in listed {
-    check_position(origin, record)
-    edit longest = lifetimes.get_or_insert((record.name, record.kind()), record.lifetime)
-    longest = max(longest, record.lifetime)
-  }
+  claim if succeeds { result.tree.origin == origin and result.soa == soa }
+  claim if succeeds { is_tidied(result.tree.listing().records, listed) }
 
-  var tidy = listed.sorted_by(record => (record.name, Int(record.kind()), "{record.value}"))
-  for edit record in tidy {
-    record.lifetime = lifetimes.get((record.name, record.kind())) else panic("each set was seen")
-  }
-
-  tidy.dedup()
+  for record in listed { check_position(origin, record) }
+  tidy = tidied(listed)
   if tidy.size > max_records { fail Refusal("a zone has at most {max_records} records") }
 
   built = Tree(origin, tidy)
   if built.nodes.size > max_names { fail Refusal("a zone has at most {max_names} names") }
   check_sets(built)
   check_aliases(built)
+  proof order_is_ignored(built.listing().records, tidy, listed)
   Zone { soa, tree: built }
+}
+
+proof fn order_is_ignored(filed: [Record], tidy: [Record], listed: [Record]) {
+  require every record: Record { filed.has(record) == tidy.has(record) }
+  require is_tidied(tidy, listed) and shares_lifetimes(tidy)
+  claim is_tidied(filed, listed) and shares_lifetimes(filed)
+
+  prove every record in filed { tidy.has(record) }
+  prove every record in tidy { filed.has(record) }
+}
+
+// Duplicates are dropped. A set's records share a lifetime (RFC 2181), so each gets the longest.
+fn tidied(listed: [Record]) -> List<Record> {
+  claim is_tidied(result, listed) and shares_lifetimes(result)
+
+  var lifetimes = Map<(Name, Kind), Lifetime>()
+  for at, record in listed {
+    invariant every done in listed[..at] {
+      lifetimes.get((done.name, done.kind())) is some(most) and most >= done.lifetime
+    }
+
+    edit longest = lifetimes.get_or_insert((record.name, record.kind()), record.lifetime)
+    longest = max(longest, record.lifetime)
+  }
+
+  var tidy = listed.sorted_by(record => (record.name, Int(record.kind()), "{record.value}"))
+  spec in_order = tidy
+  prove every record in listed { in_order.has(record) }
+  prove every record in in_order { listed.has(record) }
+  for edit record in tidy {
+    record.lifetime = lifetimes.get((record.name, record.kind())) else panic("each set was seen")
+  }
+
+  spec shared = tidy
+  prove every at, record in tidy { stands_for(record, in_order[at]) }
+  prove every record in tidy {
+    lifetimes.get((record.name, record.kind())) == record.lifetime
+  }
+
+  prove is_tidied(tidy, listed) and shares_lifetimes(tidy)
+  tidy.dedup()
+  proof order_is_ignored(tidy, shared, listed)
+  tidy
+}
+
+// Whether no record is lost or made up, and no lifetime is shortened.
+pub spec fn is_tidied(kept: [Record], listed: [Record]) -> Bool {
+  opaque
+
+  (every given in listed {
+    any record in kept { stands_for(record, given) }
+  })
+    and (every record in kept {
+      any given in listed { stands_for(record, given) }
+    })
+}
+
+spec fn stands_for(record: Record, given: Record) -> Bool {
+  record.name == given.name and record.value == given.value and record.lifetime >= given.lifetime
+}
+
+pub spec fn shares_lifetimes(listed: [Record]) -> Bool {
+  opaque
+
+  every one in listed {
+    every other in listed {
+      if one.name == other.name and one.kind() == other.kind() { one.lifetime == other.lifetime }
+    }
+  }
 }
 
 fn check_position(origin: Name, record: Record) {
@@ -122,6 +186,18 @@ fn ends_within(built: Tree, name: Name, hops: Size) -> Bool {
   built.alias_target(here) is none
 }
 
+// **Alone.** No other line of a zone's file has an alias's name.
+pub proof fn an_alias_is_alone(served: Zone, alias: Record) {
+  spec listing = served.tree.listing()
+  claim if listing.records.has(alias) and alias.value is :alias(_) {
+    listing.at(alias.name).size == 1
+  }
+
+  tree.finds_the_source(served.tree, listing, alias.name)
+  prove served.tree.records_at(alias.name) == listing.at(alias.name)
+  prove listing.at(alias.name).has(alias) == listing.records.has(alias)
+}
+
 // **No loops.** That goes for any name that someone asks about, whether it's listed or not.
 pub proof fn no_lookup_loops(served: Zone, name: Name) {
   claim not served.tree.is_sent_on_more_than(name, 16)
@@ -141,7 +217,11 @@ fn endless_alias(built: Tree, name: Name, target: Name) -> Refusal {
 pub fn Zone.origin(self) -> read Name { @tree.origin }
 
 // Returns every record but the SOA, in order of name, kind and value.
-pub fn Zone.records(self) -> List<Record> { @tree.nodes.values().flat_map(node => node) }
+pub fn Zone.records(self) -> List<Record> {
+  claim result == @tree.listing().records
+
+  @tree.nodes.values().flat_map(node => node)
+}
 
 pub fn Zone.record_set(self, name: Name, kind: Kind) -> List<Record> {
   @tree.records_at(name).filter(record => record.kind() == kind)
