@@ -4,6 +4,8 @@ import ./records { Kind, Lifetime, Record, Value }
 import ./tree { Place }
 import ./zone { Zone }
 
+part proofs/lookup
+
 pub type Outcome =
   | found(List<Value>)
   | no_records  // The name exists, but has no records of that kind.
@@ -18,6 +20,12 @@ pub data Answer { lifetime: Lifetime, content: Content }
 
 // Returns the set of records that an answer is made of, if there is one.
 pub fn answering_set(served: Zone, place: Place, kind: Kind) -> List<Record> {
+  claim every name: Name {
+    if served.tree.spec_place(name) == place { result == served.tree.listing().reply(name, kind) }
+  } by {
+    finds_the_reply(served, name, place, kind)
+  }
+
   match served.tree.source(place) {
     :node(owner) => served.tree.records_at(owner)
       .filter(record => record.kind() == kind or record.kind() is :cname)
@@ -27,6 +35,17 @@ pub fn answering_set(served: Zone, place: Place, kind: Kind) -> List<Record> {
 }
 
 pub fn answer(served: Zone, place: Place, kind: Kind) -> Answer {
+  // **Answers.** It's what the zone's file says for any name in that place, and lasts as long.
+  spec listing = served.tree.listing()
+  claim every name: Name {
+    if served.tree.spec_place(name) == place {
+      listing.answers(name, kind, result.content)
+        and listing.lasts(served.soa, name, kind, result.lifetime)
+    }
+  } by {
+    finds_the_reply(served, name, place, kind)
+  }
+
   set = answering_set(served, place, kind)
   values = set.map(record => record.value)
   content: Content = match served.tree.source(place) {
@@ -51,8 +70,18 @@ pub fn content_for(served: Zone, name: Name, kind: Kind) -> Content {
 pub data Resolution { via: List<Name>, outcome: Outcome }
 
 pub fn resolve(served: Zone, place: Place, kind: Kind) -> Resolution {
+  spec listing = served.tree.listing()
+  claim every name: Name {
+    if served.tree.spec_place(name) == place { listing.resolves(name, kind, result) }
+  }
+
   var via = List<Name>(), here = copy place
   loop {
+    invariant here == if via.last() is some(last) { served.tree.spec_place(last) } else { place }
+    invariant every name: Name {
+      if served.tree.spec_place(name) == place { listing.is_chain(name, kind, via) }
+    }
+
     match answer(served, here, kind).content {
       :final(outcome) => return Resolution { via, outcome }
       :alias(target) => {
@@ -61,4 +90,13 @@ pub fn resolve(served: Zone, place: Place, kind: Kind) -> Resolution {
       }
     }
   }
+}
+
+// The aliases that zone.stet keeps from looping are the ones that a resolver would follow.
+pub proof fn aliases_are_the_files(served: Zone, name: Name) {
+  spec listing = served.tree.listing()
+  claim if served.tree.alias_target(name) returns target { target == listing.next_name(name) }
+
+  tree.finds_the_source(served.tree, listing, name)
+  if listing.source(name) is :node(owner) { has_one_alias_or_none(served, owner) }
 }

@@ -56,7 +56,16 @@ pub proof fn under_is_transitive(low: Name, middle: Name, high: Name) {
 pub fn Name.is_wildcard(self) -> Bool { @path.ends_with("*.") }
 
 // The wildcard directly under this name.
-pub fn Name.wildcard(self) -> Name { Name { path: @path + "*." } }
+pub fn Name.wildcard(self) -> Name {
+  claim result == @spec_wildcard()
+
+  Name { path: @path + "*." }
+}
+
+// A spec needs a value even for a name that's as long as a text can be.
+pub spec fn Name.spec_wildcard(self) -> Name {
+  if @path.size + 2 > 1 << 48 { self } else { Name { path: @path + "*." } }
+}
 
 // Reads a name as a zone file has it: `@` is the origin, and one with no final dot is under it.
 pub fn parse(text: Str, origin: Name) -> Name {

@@ -1,6 +1,6 @@
 // What a zone file means, by RFC 1034, RFC 2308, RFC 4592 and RFC 5321. This is only for claims. It
 // reads the file's flat list of records, and must never call the code that it judges.
-import ./lookup { Answer, Outcome, Resolution }
+import ./lookup { Content, Resolution }
 import ./mail { Addresses, Route }
 import ./names { Name }
 import ./records { Kind, Record, Soa }
@@ -38,6 +38,66 @@ pub spec fn Listing.source(self, name: Name) -> Source {
   if not name.is_at_or_under(@origin) { return :outside }
   if @delegation(name) is some(cut) { return :delegated(cut) }
   if @has_name(name) { return :node(name) }
-  wildcard = @closest_encloser(name).wildcard()
+  wildcard = @closest_encloser(name).spec_wildcard()
   if @has_name(wildcard) { :node(wildcard) } else { :missing }
+}
+
+// The records in the reply to a question.
+pub spec fn Listing.reply(self, name: Name, kind: Kind) -> [Record] {
+  match @source(name) {
+    :node(owner) if @alias_at(owner) is some(alias) => [alias]
+    :node(owner) => @at(owner).filter(record => record.kind() == kind)
+    :delegated(cut) => @at(cut).filter(record => record.kind() == :ns)
+    :missing | :outside => []
+  }
+}
+
+pub spec fn Listing.alias_at(self, owner: Name) -> Record? {
+  at = @at(owner).find_where(record => record.value is :alias(_)) else return none
+  @at(owner)[at]
+}
+
+// The name that a lookup of this one is sent on to.
+pub spec fn Listing.next_name(self, name: Name) -> Name? {
+  :node(owner) = @source(name) else return none
+  alias = @alias_at(owner) else return none
+  if alias.value is :alias(target) { target } else { none }
+}
+
+pub spec fn Listing.answers(self, name: Name, kind: Kind, content: Content) -> Bool {
+  opaque
+
+  if kind is not :cname and @next_name(name) is some(target) { return content == :alias(target) }
+  :final(outcome) = content else return false
+  values = @reply(name, kind).map(record => record.value)
+  match @source(name) {
+    :outside => outcome is :outside
+    :missing => outcome is :no_name
+    :delegated(_) => outcome is :delegated(servers) and servers == values
+    :node(_) if values.is_empty() => outcome is :no_records
+    :node(_) => outcome is :found(all) and all == values
+  }
+}
+
+// Whether a resolver may remember the reply for just this long.
+pub spec fn Listing.lasts(self, soa: Soa, name: Name, kind: Kind, seconds: Int) -> Bool {
+  opaque
+
+  if @source(name) is :outside { return seconds == 0 }
+  if @reply(name, kind).is_empty() { return seconds == min(soa.lifetime, soa.minimum) }
+  every record in @reply(name, kind) { record.lifetime == seconds }
+}
+
+// Whether each name is sent on to the next, and the last has the outcome.
+pub spec fn Listing.resolves(self, name: Name, kind: Kind, found: Resolution) -> Bool {
+  opaque
+
+  @is_chain(name, kind, found.via)
+    and @answers(found.via.last() else name, kind, :final(found.outcome))
+}
+
+pub spec fn Listing.is_chain(self, name: Name, kind: Kind, via: [Name]) -> Bool {
+  every at, target in via {
+    @answers(if at == 0 { name } else { via[at - 1] }, kind, :alias(target))
+  }
 }

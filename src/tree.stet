@@ -192,6 +192,8 @@ pub type Source =
   | outside
 
 pub fn Tree.source(self, place: Place) -> Source {
+  claim result == @spec_source(place)
+
   match place {
     :outside => :outside
     :at(name) | :under(name) if @delegations.get(name) is some(cut) => :delegated(cut)
@@ -200,10 +202,23 @@ pub fn Tree.source(self, place: Place) -> Source {
   }
 }
 
+pub spec fn Tree.spec_source(self, place: Place) -> Source {
+  match place {
+    :outside => :outside
+    :at(name) | :under(name) if @delegations.get(name) is some(cut) => :delegated(cut)
+    :at(name) => :node(name)
+    :under(name) => if @nodes.has(name.spec_wildcard()) {
+      :node(name.spec_wildcard())
+    } else {
+      :missing
+    }
+  }
+}
+
 // **Wildcards and delegations.** The tree answers each name from the records that the RFCs choose.
 pub proof fn finds_the_source(built: Tree, listing: Listing, name: Name) {
   require built.files(listing) and built.nodes.has(built.origin)
-  claim built.source(built.spec_place(name)) == listing.source(name)
+  claim built.spec_source(built.spec_place(name)) == listing.source(name)
   claim every owner: Name { built.records_at(owner) == listing.at(owner) }
 
   prove built.has_nodes_of(listing)
