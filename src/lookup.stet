@@ -75,8 +75,11 @@ pub fn resolve(served: Zone, place: Place, kind: Kind) -> Resolution {
     if served.tree.spec_place(name) == place { listing.resolves(name, kind, result) }
   }
 
+  claim if place is :outside { result.via.is_empty() and result.outcome is :outside }
+
   var via = List<Name>(), here = copy place
   loop {
+    invariant if place is :outside { via.is_empty() }
     invariant here == if via.last() is some(last) { served.tree.spec_place(last) } else { place }
     invariant every name: Name {
       if served.tree.spec_place(name) == place { listing.is_chain(name, kind, via) }

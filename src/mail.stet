@@ -18,6 +18,15 @@ pub type Route =
   | nowhere
 
 pub fn route(served: Zone, place: Place) -> Route {
+  // **Routes.** It's the route that the zone's file gives, for any name in that place.
+  claim every name: Name {
+    if served.tree.spec_place(name) == place { served.tree.listing().routes(name, result) }
+  }
+
+  claim if place is :outside {
+    result is :elsewhere(mx) and mx.via.is_empty() and mx.outcome is :outside
+  }
+
   mx = lookup.resolve(served, place, :mx)
   match mx.outcome {
     :found(values) => :exchangers(mx.via, values.map(value => exchanger(served, value)))
@@ -35,6 +44,9 @@ pub fn route(served: Zone, place: Place) -> Route {
 }
 
 fn exchanger(served: Zone, value: Value) -> Exchanger {
+  claim value == :mail(result.preference, result.host)
+  claim served.tree.listing().locates(result.host, result.addresses)
+
   :mail(preference, host) = value else panic("an MX lookup finds MX records")
   Exchanger { preference, host, addresses: addresses(served, served.tree.place(host)) }
 }
@@ -45,10 +57,18 @@ pub fn host_of(value: Value) -> Name {
 }
 
 fn addresses(served: Zone, place: Place) -> Addresses {
+  claim every name: Name {
+    if served.tree.spec_place(name) == place { served.tree.listing().locates(name, result) }
+  }
+
   Addresses { v4: lookup.resolve(served, place, :a), v6: lookup.resolve(served, place, :aaaa) }
 }
 
-pub fn route_for(served: Zone, name: Name) -> Route { route(served, served.tree.place(name)) }
+pub fn route_for(served: Zone, name: Name) -> Route {
+  claim served.tree.listing().routes(name, result)
+
+  route(served, served.tree.place(name))
+}
 
 // The names whose mail goes from the same old route to the same new one make one change.
 pub data Change { names: List<Name>, before: Route, after: Route }
@@ -73,6 +93,15 @@ pub fn changes(before: Zone, after: Zone) -> List<Change> {
     invariant every change in found { change.before != change.after }
 
     note_change(edit found, probe.label, route(before, probe.before), route(after, probe.after))
+  }
+
+  prove every name: Name {
+    if probes.is_askable(name) {
+      is_covered(found, route_for(before, name), route_for(after, name))
+    }
+  } by {
+    prove probes.covers(tried, before.tree.place(name), after.tree.place(name))
+    cases before.tree.spec_place(name) is :outside and after.tree.spec_place(name) is :outside
   }
 
   found

@@ -67,6 +67,19 @@ pub fn Move.advance(edit self, stage: Zone, confirmed: [mail.Change], now: Momen
     }
   }
 
+  // The same, by what the two zone files say.
+  claim if succeeds {
+    every name: Name {
+      if probes.is_askable(name)
+          and mail.route_for(old @live, name) returns was
+          and mail.route_for(stage, name) returns route {
+        (old @live).tree.listing().routes(name, was)
+          and stage.tree.listing().routes(name, route)
+          and mail.is_covered(confirmed, was, route)
+      }
+    }
+  }
+
   // **No stale answers.** Once the wait is over, nobody remembers what this stage replaced.
   claim if succeeds {
     every name: Name {

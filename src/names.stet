@@ -29,7 +29,14 @@ pub fn Name.plain(self) -> Text { @labels().reversed().join(".") }
 pub fn Name.is_root(self) -> Bool { @path.is_empty() }
 
 pub fn Name.parent(self) -> Name? {
+  // It drops one label, and only one.
+  claim (result is none) == not @path.ends_with(".")
   claim if result is some(found) { found.path.size < @path.size }
+  claim if result is some(found) {
+    @path.starts_with(found.path)
+      and (found.is_root() or found.path.ends_with("."))
+      and every at in found.path.size..@path.size - 1 { @path[at] != '.' }
+  }
 
   (above, label) = (try @path.strip_suffix(".")).cut_last('.')
   if label is none { root() } else { Name { path: above + "." } }

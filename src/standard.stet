@@ -101,3 +101,34 @@ pub spec fn Listing.is_chain(self, name: Name, kind: Kind, via: [Name]) -> Bool 
     @answers(if at == 0 { name } else { via[at - 1] }, kind, :alias(target))
   }
 }
+
+// Whether this is the way that a sender takes with mail for the name.
+pub spec fn Listing.routes(self, name: Name, route: Route) -> Bool {
+  opaque
+
+  any mx: Resolution { @resolves(name, :mx, mx) and @routes_after(name, mx, route) }
+}
+
+pub spec fn Listing.routes_after(self, name: Name, mx: Resolution, route: Route) -> Bool {
+  match route {
+    :exchangers(via, all) => via == mx.via
+      and mx.outcome is :found(values)
+      and all.size == values.size
+      and every at, each in all {
+        values[at] == :mail(each.preference, each.host) and @locates(each.host, each.addresses)
+      }
+    :fallback(own) => mx.outcome is :no_records and @locates(name, own) and has_address(own)
+    :elsewhere(found) => found == mx and mx.outcome is :delegated(_) | :outside
+    :nowhere => mx.outcome is :no_name
+      or (mx.outcome is :no_records
+        and any own: Addresses { @locates(name, own) and not has_address(own) })
+  }
+}
+
+pub spec fn Listing.locates(self, host: Name, found: Addresses) -> Bool {
+  @resolves(host, :a, found.v4) and @resolves(host, :aaaa, found.v6)
+}
+
+spec fn has_address(found: Addresses) -> Bool {
+  found.v4.outcome is :found(_) or found.v6.outcome is :found(_)
+}

@@ -29,6 +29,9 @@ fn listing(shown: Zone, which: Str) -> Reply {
 
 // Returns a line for each record that goes or comes, with each name's lines together.
 pub fn diff(before: Zone, after: Zone) -> List<Text> {
+  claim every record in before.records() { after.has(record) or result.has("- {record}") }
+  claim every record in after.records() { before.has(record) or result.has("+ {record}") }
+
   gone = before.records().filter(record => not after.has(record)).map(record => ("-", record))
   come = after.records().filter(record => not before.has(record)).map(record => ("+", record))
   (gone + come).sorted_by(((_, record)) => record.name).map(((sign, record)) => "{sign} {record}")

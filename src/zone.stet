@@ -231,7 +231,13 @@ pub fn Zone.values(self, name: Name, kind: Kind) -> List<Value> {
   @record_set(name, kind).map(record => record.value)
 }
 
-pub fn Zone.has(self, record: Record) -> Bool { @tree.records_at(record.name).has(record) }
+pub fn Zone.has(self, record: Record) -> Bool {
+  claim result == @tree.listing().records.has(record) by {
+    tree.finds_the_source(@tree, @tree.listing(), record.name)
+  }
+
+  @tree.records_at(record.name).has(record)
+}
 
 pub fn Zone.with_records(self, listed: [Record]) -> Zone { Zone(@origin(), @soa, listed) }
 
