@@ -57,6 +57,13 @@ test "nothing runs without a valid token" {
   })
 }
 
+test "a stranger is told the same, whether or not a zone is here or the token is nearly right" {
+  with_zone(() => {
+    line = each("open example.com", "open other.com", "login {token.first_bytes(19)}x", "login x")
+    expect send("b", line).lines()[1..] == ["ERR begin with login and a valid token"]
+  })
+}
+
 test "an imported zone survives a power loss, and can't be imported over" {
   with_zone(() => {
     power_loss()
@@ -253,6 +260,21 @@ test "confirmations don't carry over to a stage that someone has changed" {
     expect send("a", "confirm stage").starts_with("ERR the next stage is no longer the one")
     expect verdict("a", "plan").ends_with("use: confirm mail 1")
     expect send("a", "confirm stage").starts_with("ERR this stage changes where mail goes")
+  })
+}
+
+test "confirmations belong to one connection, and are lost on opening a zone" {
+  with_zone(() => {
+    reach_the_switch()
+    run_all("a", ["confirm mail 1", "confirm mail 2"])
+    log_in("b")
+    for who in ["b", "a"] {
+      run_all(who, ["open example.com"])
+      expect send(who, "confirm mail 1") == "ERR look at the next stage first; use: plan"
+      run_all(who, ["plan"])
+      expect send(who, "confirm stage")
+        == "ERR this stage changes where mail goes; use: confirm mail 1"
+    }
   })
 }
 

@@ -43,3 +43,17 @@ test "any zone reads back as it was written" (lines: List<Line>) {
   written = generated(lines)
   expect parse(origin(), render(written)) == written
 }
+
+test "every type of record reads back as it was written" {
+  written = zone_of([
+    "@ A 192.0.2.1",
+    "@ AAAA ::ffff:192.0.2.1",
+    "@ MX 0 .",
+    `@ TXT "a\"; (b)\\" "\200"`,
+    `@ CAA 128 issue "ca.example; x=1"`,
+    "_imap._tcp SRV 1 2 993 imap",
+    "* CNAME @",
+  ])
+  expect records.Kind.all.all(kind => written.records().any(record => record.kind() == kind))
+  expect parse(origin(), render(written)) == written
+}
