@@ -101,5 +101,4 @@ pub proof fn aliases_are_the_files(served: Zone, name: Name) {
   claim if served.tree.alias_target(name) returns target { target == listing.next_name(name) }
 
   tree.finds_the_source(served.tree, listing, name)
-  if listing.source(name) is :node(owner) { has_one_alias_or_none(served, owner) }
 }

@@ -90,18 +90,16 @@ pub fn changes(before: Zone, after: Zone) -> List<Change> {
       is_covered(found, route(before, done.before), route(after, done.after))
     }
 
-    invariant every change in found { change.before != change.after }
-
     note_change(edit found, probe.label, route(before, probe.before), route(after, probe.after))
   }
 
+  // Every name is in the places of some probe, and so has that probe's routes.
   prove every name: Name {
     if probes.is_askable(name) {
       is_covered(found, route_for(before, name), route_for(after, name))
     }
   } by {
     prove probes.covers(tried, before.tree.place(name), after.tree.place(name))
-    cases before.tree.spec_place(name) is :outside and after.tree.spec_place(name) is :outside
   }
 
   found

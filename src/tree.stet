@@ -46,14 +46,10 @@ pub fn Tree.new(origin: Name, listed: [Record]) -> Tree {
   for at, record in listed {
     invariant built.has_nodes_of(Listing { origin, records: listed[..at] })
 
-    spec before = built
     proof has_names_above(built, Listing { origin, records: listed[..at] })
     built.add(record)
-    proof files_one_more(before, built, listed[..at], record)
-    prove listed[..at] + [record] == listed[..at + 1]
   }
 
-  prove built.has_nodes_of(listing)
   built.delegations = built.find_delegations(proof_only(listing))
   proof files_its_own(built, listing)
   built
@@ -202,6 +198,7 @@ pub fn Tree.source(self, place: Place) -> Source {
   }
 }
 
+// The same for lemmas, which can't suppose that a call of `source` returns.
 pub spec fn Tree.spec_source(self, place: Place) -> Source {
   match place {
     :outside => :outside
@@ -220,8 +217,6 @@ pub proof fn finds_the_source(built: Tree, listing: Listing, name: Name) {
   require built.files(listing) and built.nodes.has(built.origin)
   claim built.spec_source(built.spec_place(name)) == listing.source(name)
   claim every owner: Name { built.records_at(owner) == listing.at(owner) }
-
-  prove built.has_nodes_of(listing)
 
   finds_the_encloser(built, listing, name)
 }

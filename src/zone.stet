@@ -54,9 +54,6 @@ proof fn order_is_ignored(filed: [Record], tidy: [Record], listed: [Record]) {
   require every record: Record { filed.has(record) == tidy.has(record) }
   require is_tidied(tidy, listed) and shares_lifetimes(tidy)
   claim is_tidied(filed, listed) and shares_lifetimes(filed)
-
-  prove every record in filed { tidy.has(record) }
-  prove every record in tidy { filed.has(record) }
 }
 
 // Duplicates are dropped. A set's records share a lifetime (RFC 2181), so each gets the longest.
@@ -82,7 +79,6 @@ fn tidied(listed: [Record]) -> List<Record> {
   }
 
   spec shared = tidy
-  prove every at, record in tidy { stands_for(record, in_order[at]) }
   prove every record in tidy {
     lifetimes.get((record.name, record.kind())) == record.lifetime
   }
@@ -194,8 +190,6 @@ pub proof fn an_alias_is_alone(served: Zone, alias: Record) {
   }
 
   tree.finds_the_source(served.tree, listing, alias.name)
-  prove served.tree.records_at(alias.name) == listing.at(alias.name)
-  prove listing.at(alias.name).has(alias) == listing.records.has(alias)
 }
 
 // **No loops.** That goes for any name that someone asks about, whether it's listed or not.
@@ -232,9 +226,7 @@ pub fn Zone.values(self, name: Name, kind: Kind) -> List<Value> {
 }
 
 pub fn Zone.has(self, record: Record) -> Bool {
-  claim result == @tree.listing().records.has(record) by {
-    tree.finds_the_source(@tree, @tree.listing(), record.name)
-  }
+  claim result == @tree.listing().records.has(record)
 
   @tree.records_at(record.name).has(record)
 }

@@ -21,41 +21,11 @@ proof fn finds_the_reply(served: Zone, name: Name, place: Place, kind: Kind) {
   claim every record in reply { record.lifetime == reply[0].lifetime }
 
   tree.finds_the_source(served.tree, listing, name)
-  if listing.source(name) is :node(owner) {
-    has_one_alias_or_none(served, owner)
-    if listing.alias_at(owner) is none {
-      filter_same(
-        listing.at(owner),
-        record => record.kind() == kind,
-        record => record.kind() == kind or record.kind() is :cname,
-      )
-    }
-
-    shares_a_lifetime(served, owner, kind)
-  }
-
-  if listing.source(name) is :delegated(cut) { shares_a_lifetime(served, cut, :ns) }
+  if listing.source(name) is :node(owner) { shares_a_lifetime(served, owner, kind) }
 }
 
 proof fn shares_a_lifetime(served: Zone, owner: Name, kind: Kind) {
   spec listing = served.tree.listing()
   spec set = listing.at(owner).filter(record => record.kind() == kind)
   claim every record in set { record.lifetime == set[0].lifetime }
-
-  prove every record in set {
-    listing.records.has(record) and record.name == owner and record.kind() == kind
-  }
-
-  prove zone.shares_lifetimes(listing.records)
-}
-
-proof fn has_one_alias_or_none(served: Zone, owner: Name) {
-  spec listing = served.tree.listing()
-  claim if listing.alias_at(owner) is some(alias) {
-    listing.at(owner) == [alias] and alias.value is :alias(_)
-  } else {
-    every record in listing.at(owner) { record.value is not :alias(_) }
-  }
-
-  if listing.alias_at(owner) is some(alias) { zone.an_alias_is_alone(served, alias) }
 }

@@ -19,10 +19,6 @@ proof fn has_names_above(built: Tree, listing: Listing) {
 proof fn has_parent(built: Tree, name: Name) {
   require built.is_connected() and built.nodes.has(name)
   claim if name.parent() is some(above) { built.nodes.has(above) == (name != built.origin) }
-
-  if name.parent() is some(above) and name != built.origin {
-    prove built.leads_down_to(above, name)
-  }
 }
 
 // The tree files its own list of records just as it does the one that it was built from.
@@ -36,9 +32,7 @@ proof fn files_its_own(built: Tree, given: Listing) {
   own = built.listing()
   entries = built.nodes.entry_list()
   prove built.has_nodes_of(given)
-  prove every entry in entries { entry.value == given.at(entry.key) } by {
-    prove entry.value == built.records_at(entry.key)
-  }
+  prove every entry in entries { entry.value == given.at(entry.key) }
 
   prove every name: Name { own.at(name) == given.at(name) } by {
     joins_nodes(entries, given, name)
@@ -47,12 +41,10 @@ proof fn files_its_own(built: Tree, given: Listing) {
 
   prove every record: Record { own.records.has(record) == given.records.has(record) } by {
     prove own.at(record.name).has(record) == own.records.has(record)
-    prove given.at(record.name).has(record) == given.records.has(record)
   }
 
   prove every name: Name { own.has_name(name) == given.has_name(name) } by {
     same_names(own, given, name)
-    same_names(given, own, name)
   }
 
   prove every name: Name { own.delegation(name) == given.delegation(name) } by {
@@ -77,13 +69,6 @@ proof fn joins_nodes(entries: [MapEntry<Name, List<Record>>], given: Listing, na
   if entries.last() is some(last) {
     rest = entries[..entries.size - 1]
     joins_nodes(rest, given, name)
-    prove entries.flat_map(entry => entry.value) == rest.flat_map(entry => entry.value) + last.value
-    filter_join(rest.flat_map(entry => entry.value), last.value, record => record.name == name)
-    if last.key == name {
-      filter_all(last.value, record => record.name == name)
-    } else {
-      filter_none(last.value, record => record.name == name)
-    }
   }
 }
 
@@ -108,10 +93,4 @@ proof fn finds_the_encloser(built: Tree, listing: Listing, name: Name) {
   decreases name.path.size
 
   if name.parent() is some(above) { finds_the_encloser(built, listing, above) }
-}
-
-proof fn files_one_more(before: Tree, after: Tree, done: [Record], record: Record) {
-  require before.has_nodes_of(Listing { origin: before.origin, records: done })
-  require after.is_one_more_than(before, record)
-  claim after.has_nodes_of(Listing { origin: before.origin, records: done + [record] })
 }
