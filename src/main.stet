@@ -19,6 +19,7 @@ import ./talk
 // There's only one way for a stage to go live, and one for its file to be written.
 claim never uses move.Move.advance except [review.Review.confirm_stage]
 claim never uses review.Review.confirm_stage except [session.Session.confirm_stage]
+claim never uses session.Session.confirm_stage except [session.Session.run]
 claim never uses io.save except [publish.save_file, saved_state.Store, saved_state.Database.open_in]
 
 data Options is cli.Cli {
