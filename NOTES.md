@@ -4,6 +4,7 @@
 - **Does a name with no MX record count as taking mail?** Senders fall back on its address, and the spec says "any change", so it does. Moving a `www` that has its own A record therefore needs a mail confirmation. The plan says separately whether mail for the domain itself changes.
 - **May a stage go out before it's safe?** The spec only says to report the time. The console refuses until then, with no override, even for an unrelated change.
 - **When do old answers stop being given out?** The console takes it to be when the zone file is written. If the name server gets the file later, `write` starts the wait again.
+- **Should mail for a name with no MX record get a warning when it could stray?** It does, for the same reason as in the first question. So removing `mail CNAME @` while the MX record moves to a provider warns about mail addressed to `mail.` itself, since the domain's own mail needs that alias to go last.
 
 ## Rules that always hold
 1. An alias never leads back to itself, even through a wildcard, in my draft or in any stage.
@@ -12,6 +13,7 @@
 4. Mail for a name never goes somewhere else unless I confirmed that very change, apart from confirming the stage.
 5. The stage that's written is the one that I was shown, and the last stage is exactly my draft.
 6. Once I'm told that a stage is written, its zone file and its wait survive a crash.
+7. No stage, or wait after one, loses a name's mail or sends it to a place that's neither its old one nor the draft's, unless the plan warns of that by name. That goes for senders with IPv4, IPv6 or both.
 
 ## Other rules
 - An import is trusted, and leaves no wait. If a lifetime was shortened elsewhere just before, import the zone with the old one.
@@ -22,7 +24,10 @@
 - A failed `open` or `import` leaves no zone open.
 - The SOA record can't be edited. Each stage adds one to its serial number.
 - Records in transit get a lifetime of at most five minutes. A new name also waits for its absence to be forgotten, by the SOA's minimum.
-- A host that mail is moving to is set up a stage before, and one that mail is leaving changes a stage after. An alias that's turned around takes two stages. Where no valid stage can keep those apart, the plan has a warning.
+- A host that mail is moving to is set up a stage before, and one that mail is leaving changes a stage after. So if it's both, the one name's mail leaves, the host changes, and then the other's arrives. An alias that's turned around takes two stages. The plan has a warning where it can't keep those apart: when changes wait for each other, the stage between wouldn't be a valid zone, or it would take more than eight stages.
+- Apart from the domain itself, a name with no MX record is only given such stages if its mail could stray without them, and they clash with no others.
+- A name that takes over from a wildcard, or leaves its place to one, gets or loses all its records in one stage.
+- Old and new aliases that together lead through more than 34 names count as sending mail astray.
 - A mail route includes preferences, the aliases on the way and the hosts' addresses. Names with the same old and new route share a confirmation.
 - Confirmations belong to one connection and one stage. They can be given during the wait, and are lost on leaving or on opening a zone.
 - Changes to SPF, DKIM, DMARC, mail clients' settings and the domain's name servers get a warning but need no confirmation. So do an alias to nothing and a mail host with no address.
