@@ -27,6 +27,7 @@
 - A host that mail is moving to is set up a stage before, and one that mail is leaving changes a stage after. So if it's both, the one name's mail leaves, the host changes, and then the other's arrives. An alias that's turned around takes two stages. The plan has a warning where it can't keep those apart: when changes wait for each other, the stage between wouldn't be a valid zone, or it would take more than eight stages.
 - Apart from the domain itself, a name with no MX record is only given such stages if its mail could stray without them, and they clash with no others.
 - A name that takes over from a wildcard, or leaves its place to one, gets or loses all its records in one stage.
+- In a warning, `*` and `?` each stand for the unlisted names under a name.
 - Old and new aliases that together lead through more than 34 names count as sending mail astray.
 - A mail route includes preferences, the aliases on the way and the hosts' addresses. Names with the same old and new route share a confirmation.
 - Confirmations belong to one connection and one stage. They can be given during the wait, and are lost on leaving or on opening a zone.

@@ -2,7 +2,7 @@
 import ./lookup { Outcome }
 import ./mail { Addresses, Change, Exchanger, Route }
 import ./names { Name }
-import ./strays { Destination }
+import ./strays { Destination, Foreign }
 import ./wording
 
 // Says whether mail is affected. The domain's own mail is what a designer most wants to know about.
@@ -69,10 +69,15 @@ pub fn destinations_text(all: [Destination]) -> Text {
 fn destination_text(destination: Destination) -> Text {
   match destination {
     :address(value) => "{value}"
-    :outside(name) => "{name}"
-    :delegated(name, servers) => "{name} (delegated to {wording.list(servers)})"
+    :foreign_host(host) => foreign_text(host)
+    :foreign_domain(domain) => "the mail hosts of {foreign_text(domain)}"
     :no_address_of(kind) => "NO {kind.title()} RECORD"
     :no_address => "NO ADDRESS"
     :too_many_aliases => "TOO MANY ALIASES"
   }
+}
+
+fn foreign_text(foreign: Foreign) -> Text {
+  if foreign.servers.is_empty() { return "{foreign.name}" }
+  "{foreign.name} (delegated to {wording.list(foreign.servers)})"
 }

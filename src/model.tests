@@ -135,8 +135,11 @@ pub fn destinations(zones: [List<Record>], domain: Name) -> Set<Text> {
     }
 
     if response.status == "ok" and hosts.is_empty() { hosts.push(name) }
-    is_elsewhere = response.status is "outside" | "referral"
-    found.extend(if is_elsewhere { places(name, response) } else { try_hosts(zones, hosts) })
+    if response.status is "outside" | "referral" {
+      found.add("the MX of {places(name, response)}")
+    } else {
+      found.extend(try_hosts(zones, hosts))
+    }
   }
 
   found

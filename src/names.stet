@@ -74,6 +74,9 @@ pub spec fn Name.spec_wildcard(self) -> Name {
   if @path.size + 2 > 1 << 48 { self } else { Name { path: @path + "*." } }
 }
 
+// A name directly under this one that no zone can list or point to.
+pub fn Name.unlisted_child(self) -> Name { Name { path: @path + "?." } }
+
 // Reads a name as a zone file has it: `@` is the origin, and one with no final dot is under it.
 pub fn parse(text: Str, origin: Name) -> Name {
   if text == "@" { return origin }

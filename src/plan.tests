@@ -104,13 +104,16 @@ fn expect_true_warnings(live: Zone, draft: Zone) {
     expect has_warned or at_risk(live, before, stage.zone, draft) == []
 
     zones = [before.records(), stage.zone.records()]
-    named = strays.in_stage(before, stage.zone, draft).flat_map(stray => stray.names)
+    var straying = Set<Name>()
     for name in names_around(zones[0] + draft.records()) {
       if model.may_loop(zones, name) { expect warned != [] }
-      expect named.has(model.listed_as(zones[0] + draft.records(), name))
-        == model.may_stray(zones, zones[0], draft.records(), name)
+      if model.may_stray(zones, zones[0], draft.records(), name) {
+        straying.add(model.listed_as(zones[0] + draft.records(), name))
+      }
     }
 
+    named = strays.in_stage(before, stage.zone, draft).flat_map(stray => stray.names)
+    expect Set.of(named) == straying
     before = stage.zone
   }
 }

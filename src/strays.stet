@@ -11,11 +11,14 @@ import ./zone { Zone }
 // any further could take seconds, so it counts as going astray.
 const max_names_met = 34
 
+// A name that's delegated to these servers, or is outside the zone if there are none.
+pub data Foreign { name: Name, servers: List<Value> = [] }
+
 pub type Destination =
   | address(Value)
-  | outside(Name)
-  | delegated(name: Name, servers: List<Value>)
-  | no_address_of(Kind)  // A sender that has only IPv4, or only IPv6, has no host to try.
+  | foreign_host(Foreign)
+  | foreign_domain(Foreign)  // Its MX records decide, so that's not the same place as its address.
+  | no_address_of(Kind)      // A sender that has only IPv4, or only IPv6, has no host to try.
   | no_address
   | too_many_aliases
 
@@ -26,7 +29,8 @@ pub data Stray { names: List<Name>, destinations: List<Destination> }
 // from before. It's compared with the draft, since the stage's own routes may be wrong.
 pub fn in_stage(before: Zone, stage: Zone, draft: Zone) -> List<Stray> {
   var found = Map<List<Destination>, List<Name>>(), judged = Map<MxLookups, List<Destination>>()
-  for name in Set.of(probes.between(before.tree, draft.tree).map(probe => probe.label)) {
+  for label in Set.of(probes.between(before.tree, draft.tree).map(probe => probe.label)) {
+    name = example_of(label)
     mx = MxLookups {
       live: endings(before, before, name, :mx),
       mixed: endings(before, stage, name, :mx),
@@ -40,10 +44,15 @@ pub fn in_stage(before: Zone, stage: Zone, draft: Zone) -> List<Stray> {
         .keys()
     })
 
-    if not wrong.is_empty() { found.get_or_insert(wrong, []).push(name) }
+    if not wrong.is_empty() { found.get_or_insert(wrong, []).push(label) }
   }
 
   found.map((wrong, affected) => Stray { names: affected, destinations: wrong })
+}
+
+// A wildcard can't stand for the names under it, since a record may point to the wildcard itself.
+fn example_of(label: Name) -> Name {
+  if label.is_wildcard() and label.parent() is some(above) { above.unlisted_child() } else { label }
 }
 
 // Hundreds of aliases can end at the same MX records, whose hosts are then followed only once.
@@ -58,7 +67,8 @@ fn destinations(one: Zone, other: Zone, mx: List<Ending>?) -> Set<Destination> {
       :found(values) => found.add_all(reach(one, other, values.map(value => mail.host_of(value))))
       :no_records => found.add_all(reach(one, other, [name]))
       :no_name => found.add_all(reach(one, other, []))
-      :delegated(_) | :outside => found.extend(places(name, outcome))
+      :delegated(servers) => found.add(:foreign_domain(Foreign { name, servers }))
+      :outside => found.add(:foreign_domain(Foreign { name }))
     }
   }
 
@@ -86,8 +96,8 @@ fn reach(one: Zone, other: Zone, hosts: [Name]) -> Set<Destination> {
 fn places(name: Name, outcome: Outcome) -> List<Destination> {
   match outcome {
     :found(values) => values.map(value => Destination.address(value))
-    :delegated(servers) => [:delegated(name, servers)]
-    :outside => [:outside(name)]
+    :delegated(servers) => [:foreign_host(Foreign { name, servers })]
+    :outside => [:foreign_host(Foreign { name })]
     :no_records | :no_name => []
   }
 }

@@ -48,3 +48,18 @@ test "old and new aliases that join into a very long chain count as going astray
   rest = "@ MX 1 n0\n@ A 192.0.2.1\nn40 CNAME @"
   expect at_once([rest, chains(4)], [rest, chains(9)]) == "TOO MANY ALIASES"
 }
+
+test "another zone's host isn't the same place as that name's own mail hosts" {
+  draft = zone_of(["shop CNAME x.net.", "a CNAME x.net."])
+  found = in_stage(zone_of(["shop MX 1 a", "a A 192.0.2.1"]), draft, draft)
+  expect found.any(stray => stray.names.has(samples.name_of("shop")))
+}
+
+test "names under a wildcard aren't taken for a wildcard that's their mail host" {
+  draft = zone_of(["*.a MX 1 *.a"])
+  found = in_stage(zone_of(["*.a MX 1 *.a", "a NS ns.other.net."]), draft, draft)
+
+  // Mail for `a` strays too. The draft gives it no MX, and its address may come from the
+  // delegation.
+  expect found.flat_map(stray => stray.names) == [samples.name_of("a"), samples.name_of("*.a")]
+}
