@@ -13,7 +13,7 @@
 4. Mail for a name never goes somewhere else unless I confirmed that very change, apart from confirming the stage.
 5. The stage that's written is the one that I was shown, and the last stage is exactly my draft.
 6. Once I'm told that a stage is written, its zone file and its wait survive a crash.
-7. No stage, or wait after one, loses a name's mail or sends it to a place that's neither its old one nor the draft's, unless the plan warns of that by name. That goes for senders with IPv4, IPv6 or both.
+7. No stage, or wait after one, loses a name's mail or sends it to a place that's neither its old one nor the draft's, unless the plan warns of that. That goes for senders with IPv4, IPv6 or both.
 
 ## Other rules
 - An import is trusted, and leaves no wait. If a lifetime was shortened elsewhere just before, import the zone with the old one.
