@@ -21,6 +21,12 @@ test "an unchanged alias doesn't hold up a change to its target" {
   expect wait_for(["b 1d CNAME a", "a 60 A 192.0.2.1"], ["b 1d CNAME a", "a 60 A 192.0.2.2"]) == 60
 }
 
+test "a delegation's glue is waited for, though no lookup ends at it" {
+  (delegation, glue) = ("a 60 NS ns.a", "ns.a 1d A 192.0.2.1")
+  after = each("ns.a 60 A 192.0.2.1", "ns.a 1d A 192.0.2.2", "{glue}\nns.a 1d A 192.0.2.2", "")
+  expect wait_for([delegation, glue], [delegation, after]) == 86_400
+}
+
 test "the wait is just as long as a plain resolver's stale answers last" (
   both: List<Line>,
   gone: List<Line>,

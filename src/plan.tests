@@ -32,6 +32,11 @@ test "a wildcard is shortened before a new name takes over from it" {
     == "shorten 86400, switch 900, settle 0"
 }
 
+test "a delegation's glue is shortened before it's switched" {
+  expect outline(["a 60 NS ns.a", "ns.a 1d A 192.0.2.1"], ["a 60 NS ns.a", "ns.a 1d A 192.0.2.2"])
+    == "shorten 86400, switch 300, settle 0"
+}
+
 test "the serial number wraps around" {
   plain = zone_of([])
   last = Zone(plain.origin(), Soa { ..plain.soa, serial: 4_294_967_295 }, plain.records())
