@@ -2,7 +2,7 @@
 import ./lookup
 import ./names { Name }
 import ./probes
-import ./records { Kind, Lifetime }
+import ./records { Kind, Lifetime, Record }
 import ./tree { Place }
 import ./zone { Zone }
 
@@ -15,6 +15,8 @@ pub fn wait(before: Zone, after: Zone) -> Lifetime {
     }
   }
 
+  claim outlasts_removals(result, before, after)
+
   var longest: Lifetime = 0
   tried = probes.between(before.tree, after.tree)
   for at, probe in tried {
@@ -26,6 +28,20 @@ pub fn wait(before: Zone, after: Zone) -> Lifetime {
   }
 
   longest
+}
+
+// No line of a zone file is dropped or shortened without being waited out. This doesn't rely on
+// knowing which questions a name server hands that line out for.
+pub spec fn outlasts_removals(seconds: Int, before: Zone, after: Zone) -> Bool {
+  every record in before.tree.listing().records {
+    record.lifetime <= seconds or lives_on(record, after)
+  }
+}
+
+spec fn lives_on(record: Record, after: Zone) -> Bool {
+  any kept in after.tree.listing().records {
+    kept.name == record.name and kept.value == record.value and kept.lifetime >= record.lifetime
+  }
 }
 
 // An old answer that outlasts the wait has to be one that the new zone gives too, for at least as

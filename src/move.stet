@@ -95,6 +95,8 @@ pub fn Move.advance(edit self, stage: Zone, confirmed: [mail.Change], now: Momen
     }
   }
 
+  claim if succeeds { expiry.outlasts_removals(@wait, old @live, stage) }
+
   @check_is_quiet(now)
   if not mail.changes(@live, stage).all(change => confirmed.has(change)) {
     fail Obstacle.unconfirmed_mail
