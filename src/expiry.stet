@@ -17,7 +17,7 @@ pub fn wait(before: Zone, after: Zone) -> Lifetime {
 
   claim outlasts_removals(result, before, after)
 
-  var longest: Lifetime = 0
+  var longest: Lifetime = wait_for_records(before, after)
   tried = probes.between(before.tree, after.tree)
   for at, probe in tried {
     invariant every done in tried[..at] {
@@ -73,6 +73,27 @@ pub spec fn is_enough_for(
   }
 }
 
+// Glue is handed out beside a referral, so it's remembered though no lookup ends at it.
+fn wait_for_records(before: Zone, after: Zone) -> Lifetime {
+  claim outlasts_removals(result, before, after)
+
+  var longest: Lifetime = 0
+  listed = before.records()
+  for at, record in listed {
+    invariant every done in listed[..at] { done.lifetime <= longest or lives_on(done, after) }
+
+    (was, now) = (before.tree.records_at(record.name), after.tree.records_at(record.name))
+    is_kept = now.any(kept => kept.value == record.value and kept.lifetime >= record.lifetime)
+    if not is_kept or set_size(now, record.kind()) != set_size(was, record.kind()) {
+      longest = max(longest, record.lifetime)
+    }
+  }
+
+  longest
+}
+
+fn set_size(node: [Record], kind: Kind) -> Int { node.count(record => record.kind() == kind) }
+
 fn wait_at(before: Zone, after: Zone, probe: probes.Probe) -> Lifetime {
   claim is_enough(result, before, probe.before, after, probe.after)
 
@@ -95,7 +116,8 @@ fn wait_at(before: Zone, after: Zone, probe: probes.Probe) -> Lifetime {
 // Returns the sets that give answers which are going to change. A wildcard can be one of them
 // without changing itself, if a new name takes over from it.
 pub fn superseded_sets(before: Zone, after: Zone) -> Set<(Name, Kind)> {
-  var sets = Set<(Name, Kind)>()
+  var sets = Set.of(before.records().map(record => (record.name, record.kind())))
+  sets.retain(((name, kind)) => before.values(name, kind) != after.values(name, kind))
   for probe in probes.between(before.tree, after.tree) {
     for kind in Kind.all {
       [record, ..] = lookup.answering_set(before, probe.before, kind) else continue

@@ -44,5 +44,15 @@ test "the wait is just as long as a plain resolver's stale answers last" (
     }
   }
 
+  // Any set under a delegation may have gone out as glue.
+  for record in old_records {
+    was = old_records.filter(other => other.is_in_set(record.name, record.kind()))
+    now = new_records.filter(other => other.is_in_set(record.name, record.kind()))
+    if was.map(other => other.value) != now.map(other => other.value)
+        or now[0].lifetime < record.lifetime {
+      longest = max(longest, record.lifetime)
+    }
+  }
+
   expect wait(before, after) == longest
 }
