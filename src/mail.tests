@@ -34,6 +34,12 @@ test "swapped preferences and a wildcard MX are flagged" {
   expect flagged(["* MX 1 a.net."], ["* MX 1 b.net."]) == ["*.example.com"]
 }
 
+test "mail is flagged when the name server that it's delegated to gets another address" {
+  server = each("ns.a", "ns")
+  rest = "@ MX 1 mail.a\na NS {server}\n{server} MX 0 ."
+  expect flagged([rest, "{server} A 192.0.2.1"], [rest, "{server} A 192.0.2.2"]).has("example.com")
+}
+
 test "a change is flagged exactly when a plain sender would see one" (
   both: List<Line>,
   gone: List<Line>,

@@ -95,6 +95,16 @@ test "the usual moves that break mail if made at once are made safely" {
   expect_a_safe_plan(live, draft)
 }
 
+test "a delegation keeps its glue for as long as mail may come by way of it" {
+  delegated = zone_of(["@ MX 1 mail.a", "a NS ns.a", "ns.a A 192.0.2.1"])
+  hosted = zone_of(["@ MX 1 mx.host.net."])
+  (live, draft) = each((delegated, hosted), (hosted, delegated))
+  for stage in stages(live, draft) {
+    expect stage.zone.values(samples.name_of("a"), :ns).size
+      == stage.zone.values(samples.name_of("ns.a"), :a).size
+  }
+}
+
 test "a new mail host comes before its MX record, and the site moves after that" {
   expect outline(["@ A 192.0.2.1", "@ MX 1 @"], ["@ A 192.0.2.2", "@ MX 1 a", "a A 192.0.2.1"])
     == "shorten 3600, prepare 900, reroute 300, switch 300, settle 0"
