@@ -1,5 +1,5 @@
 import ./model
-import ./samples { generated, Line, nearby_names, zone_of }
+import ./samples { generated, Host, Line, nearby_names, Sketch, zone_of }
 
 fn flagged(before: [Str], after: [Str]) -> List<Text> {
   changes(zone_of(before), zone_of(after))
@@ -45,7 +45,18 @@ test "a change is flagged exactly when a plain sender would see one" (
   gone: List<Line>,
   come: List<Line>,
 ) {
-  (before, after) = (generated(both + gone), generated(both + come))
+  expect_true_flags(generated(both + gone), generated(both + come))
+}
+
+test "the same goes for any change to the records of a delegation's own name server" {
+  server = each(Host.all)
+  both = [Line { host: :a, span: :usual, sketch: :delegation(server) }]
+  sketch: Sketch = each(:old_address, :old_v6_address, :text, :outside_alias, :outside_delegation)
+  come = Line { host: each(Host.all), span: :usual, sketch }
+  expect_true_flags(generated(both), generated(both + [come]))
+}
+
+fn expect_true_flags(before: Zone, after: Zone) {
   found = changes(before, after)
   for name in nearby_names() {
     routes = (route_for(before, name), route_for(after, name))

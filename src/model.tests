@@ -20,24 +20,49 @@ fn respond(status: Str, set: [Record]) -> Response {
   Response { status, values: set.map(record => record.value), lifetime: first.lifetime }
 }
 
-pub fn ask(listed: [Record], asked: Name, kind: Kind) -> Response {
-  name = "{asked}"
-  if not ".{name}".ends_with(".example.com.") { return Response { status: "outside", lifetime: 0 } }
-
-  cuts = listed.filter(record => {
+fn cuts_above(listed: [Record], name: Str) -> List<Record> {
+  listed.filter(record => {
     record.kind() is :ns and record.name.labels().size > 2 and ".{name}".ends_with(".{record.name}")
   })
+}
 
-  if cuts.min_by(record => record.name.labels().size) is some(top) {
-    return respond("referral", cuts.filter(record => record.name == top.name))
-  }
-
-  var owner = copy name, ancestor = copy name
+// Returns the name if it exists, and otherwise the wildcard that would answer for it.
+fn owner_of(listed: [Record], name: Str) -> Text {
+  var owner: Text = name, ancestor: Text = name
   while not exists(listed, ancestor) {
     ancestor = ancestor.cut('.').1 else panic("the origin exists")
     owner = "*.{ancestor}"
   }
 
+  owner
+}
+
+// Returns the addresses at which this zone has a resolver look for a name server.
+fn glue(listed: [Record], server: Str) -> List<Value> {
+  if not ".{server}".ends_with(".example.com.") { return [] }
+  owner: Text = if cuts_above(listed, server).is_empty() {
+    owner_of(listed, server)
+  } else {
+    server
+  }
+
+  listed
+    .filter(record => "{record.name}" == owner and record.kind() is :a | :aaaa)
+    .map(record => record.value)
+}
+
+pub fn ask(listed: [Record], asked: Name, kind: Kind) -> Response {
+  name = "{asked}"
+  if not ".{name}".ends_with(".example.com.") { return Response { status: "outside", lifetime: 0 } }
+
+  cuts = cuts_above(listed, name)
+  if cuts.min_by(record => record.name.labels().size) is some(top) {
+    referral = respond("referral", cuts.filter(record => record.name == top.name))
+    values = referral.values.flat_map(server => [server] + glue(listed, "{server}"))
+    return Response { ..referral, values }
+  }
+
+  owner = owner_of(listed, name)
   if not exists(listed, owner) { return Response { status: "no name" } }
   respond(
     "ok",

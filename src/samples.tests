@@ -44,7 +44,8 @@ pub type Sketch =
   | mail(Host)
   | outside_mail
   | text
-  | delegation
+  | delegation(Host)
+  | outside_delegation
 
 pub data Line { host: Host, span: Span, sketch: Sketch }
 
@@ -59,7 +60,8 @@ pub fn Line.written(self) -> Text {
     :mail(host) => "MX 10 {host.word}"
     :outside_mail => "MX 20 mx.host.net."
     :text => "TXT \"hello\""
-    :delegation => "NS ns.other.net."
+    :delegation(host) => "NS {host.word}"
+    :outside_delegation => "NS ns.other.net."
   }
 
   "{@host.word} {@span.seconds} {value}"
@@ -87,7 +89,8 @@ pub fn mail_lines(edit rng: random.Rng) -> List<Line> {
       :outside_alias,
       :outside_mail,
       :text,
-      :delegation,
+      :delegation(target),
+      :outside_delegation,
     ]
     sketch = rng.choice(usual + usual + rare) else panic("there are some")
     Line { host: Host.all[min(rng.below(7), rng.below(7))], span: :brief, sketch }
