@@ -29,7 +29,7 @@
 - A name that takes over from a wildcard, or leaves its place to one, gets or loses all its records in one stage.
 - In a warning, `*` and `?` each stand for the unlisted names under a name.
 - Old and new aliases that together lead through more than 34 names count as sending mail astray.
-- A mail route includes preferences, the aliases on the way and the hosts' addresses. Names with the same old and new route share a confirmation.
+- A mail route includes preferences, the aliases on the way, the hosts' addresses, and a delegation's name servers, each followed by any addresses that this zone gives it. Names with the same old and new route share a confirmation.
 - Confirmations belong to one connection and one stage. They can be given during the wait, and are lost on leaving or on opening a zone.
 - Changes to SPF, DKIM, DMARC, mail clients' settings and the domain's name servers get a warning but need no confirmation. So do an alias to nothing and a mail host with no address.
 - If a confirmed stage's file can't be written, nothing more goes out until `write`, or a restart, has written it.

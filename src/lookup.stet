@@ -10,7 +10,7 @@ pub type Outcome =
   | found(List<Value>)
   | no_records  // The name exists, but has no records of that kind.
   | no_name
-  | delegated(List<Value>)  // These name servers have the answer.
+  | delegated(List<Value>)  // These name servers have the answer. Each is followed by its glue.
   | outside
 
 pub type Content = alias(Name) | final(Outcome)
@@ -51,7 +51,7 @@ pub fn answer(served: Zone, place: Place, kind: Kind) -> Answer {
   content: Content = match served.tree.source(place) {
     :outside => return Answer { lifetime: 0, content: :final(:outside) }
     :missing => :final(:no_name)
-    :delegated(_) => :final(:delegated(values))
+    :delegated(_) => :final(:delegated(referral(served, values)))
     :node(_) if values.is_empty() => :final(:no_records)
     :node(_) if kind is not :cname and values[0] is :alias(target) => :alias(target)
     :node(_) => :final(:found(values))
@@ -60,6 +60,24 @@ pub fn answer(served: Zone, place: Place, kind: Kind) -> Answer {
   // The lack of a record is remembered too (RFC 2308).
   lifetime = set.first()?.lifetime else min(served.soa.lifetime, served.soa.minimum)
   Answer { lifetime, content }
+}
+
+// A name server at another address may give other answers, so its addresses are part of a referral.
+fn referral(served: Zone, servers: [Value]) -> List<Value> {
+  claim result == served.tree.listing().referral(servers)
+
+  servers.flat_map(server => [server] + glue(served, server))
+}
+
+fn glue(served: Zone, server: Value) -> List<Value> {
+  claim result == served.tree.listing().glue(server)
+
+  :name_server(host) = server else panic("a delegation is made of NS records")
+  proof tree.finds_the_source(served.tree, served.tree.listing(), host)
+  owner = if served.tree.source(served.tree.place(host)) is :node(found) { found } else { host }
+  served.tree.records_at(owner)
+    .filter(record => record.value is :address(_))
+    .map(record => record.value)
 }
 
 pub fn content_for(served: Zone, name: Name, kind: Kind) -> Content {

@@ -156,7 +156,17 @@ fn questions(served: Zone, domain: Name) -> Set<(Name, Kind)> {
     }
   }
 
+  for server in Set.of(asked.keys().flat_map(((name, _)) => name_servers(served, name))) {
+    asked.extend([(server, Kind.a), (server, Kind.aaaa)])
+  }
+
   asked
+}
+
+// Returns the servers that a name is delegated to, if any.
+fn name_servers(served: Zone, name: Name) -> List<Name> {
+  :delegated(cut) = served.tree.source(served.tree.place(name)) else return []
+  served.values(cut, :ns).filter_map(value => if value is :name_server(host) { host } else { none })
 }
 
 // Returns the set that answers a question, which may be a wildcard's or a delegation.

@@ -3,7 +3,7 @@
 import ./lookup { Content, Resolution }
 import ./mail { Addresses, Route }
 import ./names { Name }
-import ./records { Kind, Record, Soa }
+import ./records { Kind, Record, Soa, Value }
 import ./tree { Source }
 
 pub spec data Listing { origin: Name, records: List<Record> }
@@ -52,6 +52,17 @@ pub spec fn Listing.reply(self, name: Name, kind: Kind) -> [Record] {
   }
 }
 
+// Each name server, and then the addresses that this zone gives for it.
+pub spec fn Listing.referral(self, servers: [Value]) -> [Value] {
+  servers.flat_map(server => [server] + @glue(server))
+}
+
+pub spec fn Listing.glue(self, server: Value) -> [Value] {
+  :name_server(host) = server else return []
+  owner = if @source(host) is :node(found) { found } else { host }
+  @at(owner).filter(record => record.value is :address(_)).map(record => record.value)
+}
+
 pub spec fn Listing.alias_at(self, owner: Name) -> Record? {
   at = @at(owner).find_where(record => record.value is :alias(_)) else return none
   @at(owner)[at]
@@ -73,7 +84,7 @@ pub spec fn Listing.answers(self, name: Name, kind: Kind, content: Content) -> B
   match @source(name) {
     :outside => outcome is :outside
     :missing => outcome is :no_name
-    :delegated(_) => outcome is :delegated(servers) and servers == values
+    :delegated(_) => outcome is :delegated(servers) and servers == @referral(values)
     :node(_) if values.is_empty() => outcome is :no_records
     :node(_) => outcome is :found(all) and all == values
   }
