@@ -327,6 +327,15 @@ test "whatever fails, an acknowledged stage is kept, and no stage's file is with
   })
 }
 
+test "a stage whose file is out isn't called unsaved, though the disk fills before its wait starts" {
+  with_zone(() => {
+    run_all("a", ["set @ A 198.51.100.7", "plan"])
+    reply = simulate(replay: "disk_full(write, 4)", () => verdict("a", "confirm stage"))
+    expect zone_file().contains(" 300 IN A ")
+    expect reply.starts_with("ERR the zone file is written") and reply.ends_with("use: write")
+  })
+}
+
 test "a zone can be forgotten, but not to escape a wait" {
   with_zone(() => {
     run_all("a", ["ttl @ A 60", "plan", "confirm stage"])
