@@ -327,6 +327,32 @@ test "whatever fails, an acknowledged stage is kept, and no stage's file is with
   })
 }
 
+// Returns all that a new connection can learn of the server's zones.
+fn everything(connection: Str) -> List<Text> {
+  log_in(connection)
+  ["zones", "open example.com", "show", "show live"].map(request => send(connection, request))
+    + [zone_file()]
+}
+
+test "whatever fails, a command that's said not to be saved has changed nothing" {
+  set_time_limit(120s)
+  with_zone(() => {
+    run_all("a", ["ttl @ A 2d", "plan", "confirm stage", "ttl @ A 3d", "plan"])
+    before = everything("b")
+    request = each(
+      "set @ A 198.51.100.7",
+      "discard",
+      "confirm stage",
+      "write",
+      "forget example.com",
+      "import other.com\n{shared_host}\n.",
+    )
+    if simulate(() => verdict("a", request)).contains("wasn't saved") {
+      expect everything("c") == before
+    }
+  })
+}
+
 test "a stage whose file is out isn't called unsaved, though the disk fills before its wait starts" {
   with_zone(() => {
     run_all("a", ["set @ A 198.51.100.7", "plan"])
