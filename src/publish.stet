@@ -1,5 +1,6 @@
 // Writes zone files. A stage is saved before its file is written, and its wait starts only after
 // that, so a crash at any point can lengthen a wait but never shorten it.
+import error
 import io
 import tasks
 import server/rules
@@ -45,7 +46,13 @@ fn run_locked(
 
 // The file is out, so this is recorded even if the server is shutting down.
 fn start_wait(domain: Name) -> Move {
-  tasks.uncanceled(30s, () => change(domain, (move, now) => move.mark_written(now)))
+  tasks.uncanceled(
+    30s,
+    () => change(domain, (move, now) => move.mark_written(now)),
+  ) catch error.Error(failure) {
+    Log.line("can't start a wait: {failure}")
+    fail Refusal("the zone file is written, but its wait may not have started; use: write")
+  }
 }
 
 pub fn write_again(folder: Path, domain: Name) -> Move {
