@@ -124,6 +124,20 @@ test "after a failed open or import, edits don't land in the zone that was open"
   })
 }
 
+test "an open with a slip after its first word closes the zone too" {
+  with_zone(() => {
+    expect verdict("a", each(`open"other.com"`, "open;other.com")).starts_with("ERR")
+    expect send("a", "remove @ MX") == "ERR no zone is open; use: open DOMAIN"
+  })
+}
+
+test "import takes a comment, and doesn't repeat a control character" {
+  with_zone(() => {
+    run_all("a", ["import other.com ; a new client\n{shared_host}\n."])
+    expect verdict("a", "import \u{1b}[2J\n.").starts_with("ERR a control character")
+  })
+}
+
 test "two designers can't make a loop by adding its halves at once" {
   with_zone(() => {
     log_in("b")
