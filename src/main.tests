@@ -138,6 +138,25 @@ test "import takes a comment, and doesn't repeat a control character" {
   })
 }
 
+test "whatever follows open or import, both are commands or neither is, and both close the zone" {
+  with_zone(() => {
+    for code in 0..128 {
+      if code == 10 { continue }
+
+      rest = "{Char(u8(code))}other..com"
+      run_all("a", ["open example.com"])
+      reply = send("a", "open{rest}")
+      if reply.contains("isn't a command") or reply.contains("a control character") { continue }
+
+      expect send("a", "status") == "ERR no zone is open; use: open DOMAIN"
+      run_all("a", ["open example.com"])
+      expect send("a", "import{rest}").starts_with("  Paste")
+      expect send("a", ".") == reply.replace("use: open", "use: import")
+      expect send("a", "status") == "ERR no zone is open; use: open DOMAIN"
+    }
+  })
+}
+
 test "two designers can't make a loop by adding its halves at once" {
   with_zone(() => {
     log_in("b")
