@@ -8,6 +8,7 @@ import server/saved_state
 import ./refusal { Refusal }
 import ./reply { Reply }
 import ./session { Session }
+import ./words
 
 const max_line_size = 8_192
 const max_paste_size = 1 << 20
@@ -78,15 +79,15 @@ fn respond(
   line: Str,
   folder: Path,
 ) -> Reply {
-  lowered = line.lower_ascii()
-  words = lowered.words().list()
+  verb = words.first(line).lower_ascii()
 
   // If one of these fails, the edits that follow it mustn't land in the previous client's zone.
-  if words is ["open" | "import", ..] { session = Session() }
-  if words is not ["import", ..] { return session.run(line, folder) }
+  if verb is "open" | "import" { session = Session() }
+  if verb != "import" { return session.run(line, folder) }
 
   // The paste is read before anything is refused, so that its lines never run as commands.
-  session.import_zone(words[1..], read_paste(edit connection))
+  file = read_paste(edit connection)
+  session.import_zone(words.split(line)[1..], file)
 }
 
 fn read_paste(edit connection: listener.Connection) -> Text {

@@ -32,6 +32,14 @@ pub fn split(line: Str) -> List<Text> {
   words
 }
 
+// Returns the unquoted word that a line begins with, even if `split` refuses the rest.
+pub fn first(line: Str) -> Str {
+  rest = line.trim_start()
+  rest[..rest.bytes.find_where(byte => ends_a_word(byte)) else rest.size]
+}
+
+fn ends_a_word(byte: u8) -> Bool { byte.is_space() or byte is ';' | '(' | ')' | '"' }
+
 fn word_end(line: [u8], start: Int) -> Int {
   if line[start] is '(' | ')' { return start + 1 }
 
@@ -39,7 +47,7 @@ fn word_end(line: [u8], start: Int) -> Int {
   var at = if is_quoted { start + 1 } else { start }
   while line.get(at) is some(byte) {
     if is_quoted and byte == '"' { return at + 1 }
-    if not is_quoted and (byte.is_space() or byte is ';' | '(' | ')' | '"') { return at }
+    if not is_quoted and ends_a_word(byte) { return at }
     at += if byte == '\\' { 2 } else { 1 }
   }
 

@@ -22,3 +22,9 @@ test "bytes that aren't UTF-8 are refused, except in a comment" {
   expect split("\"caf{latin1.utf8_lossy()}\"") fails Refusal { .. }
   expect split("a ; caf{latin1.utf8_lossy()}") == ["a"]
 }
+
+test "a command's word is found after any blank that split allows" {
+  line = "{Char(u8(each(0..128)))}open x"
+  parts = split(line) catch _ { return }
+  expect (first(line) == "open") == (parts.first() == "open")
+}
