@@ -18,6 +18,15 @@ test "changes to mail settings and name servers are pointed out, but not to thei
   expect warned([], ["@ NS ns.other.net."]).starts_with("the name servers change")
 }
 
+test "a mail setting that moves with the site, or with another record, is pointed out" {
+  setting = each("autodiscover CNAME @", "_imaps._tcp SRV 0 1 993 @")
+  expect warned([setting, "@ A 192.0.2.1"], [setting, "@ A 192.0.2.2"])
+    .starts_with("a mail setting")
+  expect warned([setting, "@ A 192.0.2.1"], [setting, "@ A 192.0.2.1", `@ TXT "hello"`]) == ""
+  expect warned(["_dmarc CNAME a", `a TXT "p=none"`], ["_dmarc CNAME a", `a TXT "p=reject"`])
+    .starts_with("a mail setting")
+}
+
 fn at_once(live: [Str], draft: [Str]) -> List<Text> {
   for_stage(zone_of(live), zone_of(draft), zone_of(draft))
 }
