@@ -71,12 +71,12 @@ pub fn ask(listed: [Record], asked: Name, kind: Kind) -> Response {
 }
 
 // Returns all that a sender is told on the way to a name's records of one kind.
-fn chase(listed: [Record], name: Name, kind: Kind) -> List<Value> {
+pub fn chase(listed: [Record], name: Name, kind: Kind) -> List<Value> {
   values = ask(listed, name, kind).values
   if values is [:alias(target)] { values + chase(listed, target, kind) } else { values }
 }
 
-fn chase_addresses(listed: [Record], name: Name) -> List<Value> {
+pub fn chase_addresses(listed: [Record], name: Name) -> List<Value> {
   chase(listed, name, :a) + chase(listed, name, :aaaa)
 }
 

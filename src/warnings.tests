@@ -1,4 +1,5 @@
-import ./samples { zone_of }
+import ./model
+import ./samples { generated, Host, Line, name_of, zone_of }
 
 fn warned(live: [Str], draft: [Str]) -> Text {
   for_draft(zone_of(live), zone_of(draft)).join("\n").trim_prefix("WARNING: ")
@@ -25,6 +26,29 @@ test "a mail setting that moves with the site, or with another record, is pointe
   expect warned([setting, "@ A 192.0.2.1"], [setting, "@ A 192.0.2.1", `@ TXT "hello"`]) == ""
   expect warned(["_dmarc CNAME a", `a TXT "p=none"`], ["_dmarc CNAME a", `a TXT "p=reject"`])
     .starts_with("a mail setting")
+}
+
+test "a setting has a warning exactly when a plain resolver is told something else for it" (
+  both: List<Line>,
+  gone: List<Line>,
+  come: List<Line>,
+) {
+  (was, now) = (generated(both + gone).records(), generated(both + come).records())
+  for host in Host.all {
+    name = name_of(host.word)
+    has_moved = model.chase_addresses(was, name) != model.chase_addresses(now, name)
+    is_reworded = model.chase(was, name, :txt) != model.chase(now, name, :txt)
+    for (setting, changes) in [
+      ("autoconfig CNAME", has_moved),
+      ("_imap._tcp SRV 0 1 143", has_moved),
+      ("k._domainkey CNAME", is_reworded),
+    ] {
+      own = zone_of(["{setting} {host.word}"])
+      found =
+        for_draft(own.with_records(own.records() + was), own.with_records(own.records() + now))
+      expect found.any(warning => warning.contains("a mail setting")) == changes
+    }
+  }
 }
 
 fn at_once(live: [Str], draft: [Str]) -> List<Text> {
