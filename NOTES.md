@@ -31,7 +31,7 @@
 - Old and new aliases that together lead through more than 34 names count as sending mail astray.
 - A mail route includes preferences, the aliases on the way, the hosts' addresses, and a delegation's name servers, each followed by any addresses that this zone gives it. Names with the same old and new route share a confirmation.
 - Confirmations belong to one connection and one stage. They can be given during the wait, and are lost on leaving or on opening a zone.
-- Changes to SPF, DKIM, DMARC, mail clients' settings and the domain's name servers get a warning but need no confirmation. So do an alias to nothing and a mail host with no address.
+- Changes to SPF, DKIM, DMARC, mail clients' settings and the domain's name servers get a warning but need no confirmation. So do a change to what such a setting's alias or SRV record leads to, an alias to nothing, and a mail host with no address.
 - If a confirmed stage's file can't be written, or the start of its wait can't be saved, the reply says which, and nothing more goes out until `write`, or a restart, has written it.
 - `forget` is refused until the last wait is over, and leaves the zone file.
 - A connection ends after anything but a valid `login` as its first line, a line over 8 KiB, a paste over 1 MiB, or an idle hour (a minute before logging in).

@@ -1,5 +1,5 @@
 // What a designer should know about a plan, besides where its mail goes.
-import ./lookup
+import ./lookup { Resolution }
 import ./mail { Exchanger }
 import ./mail_report
 import ./names { Name }
@@ -27,11 +27,17 @@ pub fn for_draft(live: Zone, draft: Zone) -> List<Text> {
 
   for record in missing_from(draft, live) + missing_from(live, draft) {
     if is_mail_setting(record) {
-      found.push_unique("a mail setting (SPF, DKIM, DMARC or the like) changes at {record.name}")
+      found.push_unique(setting_warning(record.name))
     } else if record.is_in_set(live.origin(), :ns) {
       found.push_unique(
         "the name servers change; the waits don't cover the registrar's copy of them"
       )
+    }
+  }
+
+  for name in Set.of(draft.records().map(record => record.name)) {
+    if has_mail_label(name) and setting_at(live, name) != setting_at(draft, name) {
+      found.push_unique(setting_warning(name))
     }
   }
 
@@ -56,7 +62,35 @@ const mail_labels: List<Text> = [
 
 fn is_mail_setting(record: Record) -> Bool {
   if record.value is :strings(text) and text.lower_ascii().starts_with("\"v=spf1") { return true }
-  record.name.labels().any(label => mail_labels.has(label))
+  has_mail_label(record.name)
+}
+
+fn has_mail_label(name: Name) -> Bool { name.labels().any(label => mail_labels.has(label)) }
+
+// Returns what a mail program finds under a setting's name, which can change though the name's own
+// records don't. Only a name with no underscore is a host.
+fn setting_at(served: Zone, name: Name) -> List<Resolution> {
+  if not name.path.has('_') { return lookups(served, name, [:a, :aaaa]) }
+
+  var found = lookups(served, name, [:srv, :txt])
+  :found(services) = copy found[0].outcome else return found
+  for service in services {
+    if service is :service(_, _, _, host) { found.append(lookups(served, host, [:a, :aaaa])) }
+  }
+
+  found
+}
+
+// To a mail program, a name that doesn't exist is the same as one with no such record.
+fn lookups(served: Zone, name: Name, kinds: [Kind]) -> List<Resolution> {
+  kinds.map(kind => {
+    found = lookup.resolve(served, served.tree.place(name), kind)
+    if found.outcome is :no_name { Resolution { ..found, outcome: :no_records } } else { found }
+  })
+}
+
+fn setting_warning(name: Name) -> Text {
+  "a mail setting (SPF, DKIM, DMARC or the like) changes at {name}"
 }
 
 // The planner can't always keep changes apart, since every stage has to be a valid zone.
