@@ -234,3 +234,20 @@ test "an alias's mail gives way to the domain's own" {
 
   expect_true_warnings(live, draft)
 }
+
+// No stage may put mail at risk, if going straight to the draft wouldn't.
+fn expect_no_worse_than_at_once(live: Zone, draft: Zone) {
+  if at_risk(live, live, draft, draft) != [] { return }
+
+  var before = copy live
+  for stage in stages(live, draft) {
+    expect at_risk(live, before, stage.zone, draft) == []
+    before = stage.zone
+  }
+}
+
+test "a new wildcard isn't sent ahead of the names that it mustn't answer for" {
+  (live, draft) = (zone_of([]), zone_of(["@ MX 1 b", "* A 192.0.2.1", `a TXT "x"`]))
+  expect at_risk(live, live, draft, draft) == []
+  expect_no_worse_than_at_once(live, draft)
+}
