@@ -148,7 +148,9 @@ test "the same goes for zones that are crowded with mail routes" (seed: u32) {
   for _ in 0..10 {
     both = samples.mail_lines(edit rng)
     live = generated(both + samples.mail_lines(edit rng))
-    expect_true_warnings(live, generated(both + samples.mail_lines(edit rng)))
+    draft = generated(both + samples.mail_lines(edit rng))
+    expect_true_warnings(live, draft)
+    expect_no_worse_than_at_once(live, draft)
   }
 }
 
@@ -250,4 +252,14 @@ test "a new wildcard isn't sent ahead of the names that it mustn't answer for" {
   (live, draft) = (zone_of([]), zone_of(["@ MX 1 b", "* A 192.0.2.1", `a TXT "x"`]))
   expect at_risk(live, live, draft, draft) == []
   expect_no_worse_than_at_once(live, draft)
+}
+
+test "no plan to add or remove a mail route and two other records is worse than doing it at once" {
+  set_time_limit(120s)
+  hosts = samples.Host.all.map(host => host.word)
+  other = each(`TXT "x"`, "NS ns.other.net.", "CNAME site.host.net.")
+  lines = "@ MX 1 {each(hosts)}\n{each(hosts)} A 192.0.2.1\n{each(hosts)} {other}"
+  full = zone_of([lines]) catch _ { return }
+  expect_no_worse_than_at_once(zone_of([]), full)
+  expect_no_worse_than_at_once(full, zone_of([]))
 }
