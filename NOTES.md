@@ -25,6 +25,7 @@
 - The SOA record can't be edited. Each stage adds one to its serial number.
 - Records in transit get a lifetime of at most five minutes. A new name also waits for its absence to be forgotten, by the SOA's minimum. Records under a delegation are waited for like any others, since they may go out as glue.
 - A host that mail is moving to is set up a stage before, and one that mail is leaving changes a stage after. So if it's both, the one name's mail leaves, the host changes, and then the other's arrives. An alias that's turned around takes two stages. The plan has a warning where it can't keep those apart: when changes wait for each other, the stage between wouldn't be a valid zone, or it would take more than eight stages.
+- Such a stage is left out if it would put mail at risk and a single switch wouldn't. That switch may still be warned of, as changing a host with what leads to it.
 - Apart from the domain itself, a name with no MX record is only given such stages if its mail could stray without them, and they clash with no others.
 - A name that takes over from a wildcard, or leaves its place to one, gets or loses all its records in one stage.
 - In a warning, `*` and `?` each stand for the unlisted names under a name.

@@ -179,7 +179,7 @@ fn answering(served: Zone, name: Name, kind: Kind) -> (Name, Kind) {
 }
 
 // Returns the new aliases that lead back to themselves by way of old ones.
-fn reversed_aliases(before: Zone, after: Zone) -> Set<Group> {
+pub fn reversed_aliases(before: Zone, after: Zone) -> Set<Group> {
   var links = Map<Name, List<Name>>()  // Every name in a loop is some alias's target.
   for record in before.records() + after.records() {
     :alias(name) = record.value else continue

@@ -4,6 +4,7 @@ import ./expiry
 import ./names { Name }
 import ./ordering { Group }
 import ./records { Kind, Record, Soa }
+import ./strays
 import ./zone { Zone }
 
 // Records in transit live this long, so that a switch, or the undoing of one, is soon over.
@@ -80,10 +81,26 @@ fn next_in_transit(live: Zone, draft: Zone) -> Stage? {
       panic("it has the answers of one valid zone or the other")
     }
 
-    if candidate.records() != live.records() { return Stage { purpose, zone: candidate } }
+    if candidate.records() == live.records() { continue }
+    if purpose is :prepare | :reroute | :untangle and adds_a_risk(live, candidate, draft) {
+      continue
+    }
+
+    return Stage { purpose, zone: candidate }
   }
 
   none
+}
+
+// Returns whether it's safe to go straight to the draft, but not by way of this stage.
+fn adds_a_risk(live: Zone, between: Zone, draft: Zone) -> Bool {
+  is_safe(live, draft, draft)
+    and not (is_safe(live, between, draft) and is_safe(between, draft, draft))
+}
+
+fn is_safe(before: Zone, stage: Zone, draft: Zone) -> Bool {
+  strays.in_stage(before, stage, draft).is_empty()
+    and ordering.reversed_aliases(before, stage).is_empty()
 }
 
 // Serial numbers wrap around (RFC 1982).

@@ -1,7 +1,6 @@
 import random
 import ./model
 import ./samples { generated, Line, names_around, zone_of }
-import ./strays
 import ./warnings
 
 // Returns each stage's purpose, and the wait after it.
