@@ -22,15 +22,21 @@ fn main() {
   :started(server) = exec.start(command, start) else panic("the server didn't start")
   if Exec.stream(server, :output)?.next() is none { panic("the server didn't start") }
 
-  client = net.connect("127.0.0.1", port)
-  _ = read_verdict(client)
-  check(client, "login {token}", "OK hello, dana")
+  client = log_in(port)
   move_a_site(client)
   recover_from_an_unwritable_file(client)
   try_the_largest_zones(client)
   plan_the_longest_relay(client)
+  answer_during_a_slow_edit(client, log_in(port))
 
   if exec.stop(server, :term, 10s) is not :exited(0) { panic("the server didn't stop cleanly") }
+}
+
+fn log_in(port: net.Port) -> net.Conn {
+  client = net.connect("127.0.0.1", port)
+  _ = read_verdict(client)
+  check(client, "login {token}", "OK hello, dana")
+  client
 }
 
 // Returns the last line of a reply.
@@ -127,6 +133,23 @@ fn plan_the_longest_relay(client: net.Conn) {
   }
 
   check(client, "plan")
+}
+
+// Each name's mail goes through a long chain of deep names, so its route is slow to work out.
+fn answer_during_a_slow_edit(client: net.Conn, other: net.Conn) {
+  deep = "a.".repeat(115)
+  route = numbered(20, n => "@ MX {n} {deep}n0")
+  chain = numbered(16, n => "*.n{n} CNAME {link(n, "{deep}n{n + 1}")}")
+  import_zone(client, "slow.com", 60, "{route}\n{chain}\n{numbered(900, n => "c{n} CNAME @")}")
+
+  began = Clock.monotonic()
+  client.add("set @ A 198.51.100.7\n".bytes)
+  _ = tasks.sleep(300ms)
+  asked = Clock.monotonic()
+  check(other, "zones")
+  waited = Clock.monotonic() - asked
+  if not read_verdict(client).ends_with("MAIL CHANGES for slow.com") { panic("the reply is wrong") }
+  if waited > (Clock.monotonic() - began) / 2 { panic("an edit held up another connection") }
 }
 
 // Every sixteenth alias ends its chain.
