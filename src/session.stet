@@ -109,7 +109,9 @@ fn redraft(domain: Name, new_draft: pure fn(Move) -> Zone fails Refusal uses not
     (replaced, copy move)
   })
 
-  views.edited(saved, earlier)
+  // The edit is saved by now, so it mustn't be refused as `worked_out` would.
+  cores.compute(() => views.edited(saved, earlier))
+    else Reply { summary: "the draft is saved; for its changes, use: diff" }
 }
 
 fn Session.show_plan(edit self) -> Reply {
