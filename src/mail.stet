@@ -81,13 +81,20 @@ pub fn changes(before: Zone, after: Zone) -> List<Change> {
     }
   }
 
+  // If either zone lists the name, that change names it.
+  claim every name: Name {
+    if before.tree.nodes.has(name) or after.tree.nodes.has(name) {
+      is_named(result, name, route_for(before, name), route_for(after, name))
+    }
+  }
+
   claim every change in result { change.before != change.after }
 
   var found = List<Change>()
   tried = probes.between(before.tree, after.tree)
   for at, probe in tried {
     invariant every done in tried[..at] {
-      is_covered(found, route(before, done.before), route(after, done.after))
+      is_named(found, done.label, route(before, done.before), route(after, done.after))
     }
 
     note_change(edit found, probe.label, route(before, probe.before), route(after, probe.after))
@@ -106,8 +113,10 @@ pub fn changes(before: Zone, after: Zone) -> List<Change> {
 }
 
 fn note_change(edit found: List<Change>, name: Name, take before: Route, take after: Route) {
-  claim is_covered(found, before, after)
-  claim every change in old found { is_covered(found, change.before, change.after) }
+  claim is_named(found, name, before, after)
+  claim every change in old found {
+    every other in change.names { is_named(found, other, change.before, change.after) }
+  }
 
   if before == after { return }
   match found.find_where(change => change.before == before and change.after == after) {
@@ -118,4 +127,10 @@ fn note_change(edit found: List<Change>, name: Name, take before: Route, take af
 
 pub spec fn is_covered(listed: [Change], before: Route, after: Route) -> Bool {
   before == after or any change in listed { change.before == before and change.after == after }
+}
+
+pub spec fn is_named(listed: [Change], name: Name, before: Route, after: Route) -> Bool {
+  before == after or any change in listed {
+    change.before == before and change.after == after and change.names.has(name)
+  }
 }

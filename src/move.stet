@@ -80,6 +80,15 @@ pub fn Move.advance(edit self, stage: Zone, confirmed: [mail.Change], now: Momen
     }
   }
 
+  // What she confirmed said whose mail it was.
+  claim if succeeds {
+    every name: Name {
+      if (old @live).tree.nodes.has(name) or stage.tree.nodes.has(name) {
+        mail.is_named(confirmed, name, mail.route_for(old @live, name), mail.route_for(stage, name))
+      }
+    }
+  }
+
   // **No stale answers.** Once the wait is over, nobody remembers what this stage replaced.
   claim if succeeds {
     every name: Name {

@@ -12,10 +12,16 @@ pub fn between(before: Tree, after: Tree) -> List<Probe> {
     if is_askable(name) { covers(result, before.place(name), after.place(name)) }
   }
 
+  // A listed name has a probe of its own.
+  claim every name: Name {
+    if before.nodes.has(name) or after.nodes.has(name) { has_own(result, before, after, name) }
+  }
+
   listed = before.nodes.keys() + after.nodes.keys().filter(name => not before.nodes.has(name))
   var found = List<Probe>()
   for at, name in listed {
     invariant every done in listed[..at] { covers_listed(found, before, after, done) }
+    invariant every done in listed[..at] { has_own(found, before, after, done) }
 
     found.push(Probe { label: name, before: before.place(name), after: after.place(name) })
     if name.is_wildcard() { continue }  // No host has a * in the middle of its name.
@@ -51,6 +57,14 @@ pub spec fn is_askable(name: Name) -> Bool {
 pub spec fn covers(tried: [Probe], before: Place, after: Place) -> Bool {
   (before is :outside and after is :outside)
     or any probe in tried { probe.before == before and probe.after == after }
+}
+
+pub spec fn has_own(tried: [Probe], before: Tree, after: Tree, name: Name) -> Bool {
+  any probe in tried {
+    probe.label == name
+      and probe.before == before.spec_place(name)
+      and probe.after == after.spec_place(name)
+  }
 }
 
 spec fn covers_listed(tried: [Probe], before: Tree, after: Tree, name: Name) -> Bool {
