@@ -61,6 +61,12 @@ pub fn parse(line: Str, origin: Name?) -> Command {
       and third.to_int() == number
   }
 
+  claim if succeeds and result is :confirm_stage {
+    words.split(line) is [first, second]
+      and first.lower_ascii() == "confirm"
+      and second.equals_no_case_ascii("stage")
+  }
+
   parts = words.split(line)
   word = (parts.first() else "").lower_ascii()
   verb = Verb.from_name(word) else fail Refusal("that isn't a command; use: help")

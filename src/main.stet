@@ -16,11 +16,15 @@ import ./session
 import ./state { database }
 import ./talk
 
-// There's only one way for a stage to go live, and one for its file to be written.
+// There's only one way for a stage to go live, for its file to be written and for its wait to
+// start.
 claim never uses move.Move.advance except [review.Review.confirm_stage]
 claim never uses review.Review.confirm_stage except [session.Session.confirm_stage]
 claim never uses session.Session.confirm_stage except [session.Session.run]
 claim never uses io.save except [publish.save_file, saved_state.Store, saved_state.Database.open_in]
+claim never uses publish.save_file except [publish.run_locked]
+claim never uses move.Move.mark_written except [publish.start_wait]
+claim never uses publish.start_wait except [publish.run_locked]
 
 data Options is cli.Cli {
   port: net.Port,    // where to listen, on this machine
