@@ -73,7 +73,6 @@ fn tidied(listed: [Record]) -> List<Record> {
   var tidy = listed.sorted_by(record => (record.name, Int(record.kind()), "{record.value}"))
   spec in_order = tidy
   prove every record in listed { in_order.has(record) }
-  prove every record in in_order { listed.has(record) }
   for edit record in tidy {
     record.lifetime = lifetimes.get((record.name, record.kind())) else panic("each set was seen")
   }

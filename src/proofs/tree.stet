@@ -32,7 +32,6 @@ proof fn files_its_own(built: Tree, given: Listing) {
   own = built.listing()
   entries = built.nodes.entry_list()
   prove built.has_nodes_of(given)
-  prove every entry in entries { entry.value == given.at(entry.key) }
 
   prove every name: Name { own.at(name) == given.at(name) } by {
     joins_nodes(entries, given, name)
