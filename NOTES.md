@@ -5,8 +5,15 @@
 - **May a stage go out before it's safe?** The spec only says to report the time. The console refuses until then, with no override, even for an unrelated change.
 - **When do old answers stop being given out?** The console takes it to be when the zone file is written. If the name server gets the file later, `write` starts the wait again.
 - **Should mail for a name with no MX record get a warning when it could stray?** It does, for the same reason as in the first question. So removing `mail CNAME @` while the MX record moves to a provider warns about mail addressed to `mail.` itself, since the domain's own mail needs that alias to go last.
+- **Should zones be checked against each other?** The spec speaks of one zone, and each is judged alone. If `b.com` has `MX 10 a.com.`, and `a.com` has its own mail elsewhere, moving `a.com`'s site says "mail goes where it did", even when both are here. Two zones' aliases can also lead to each other. The alternative is to follow names into the other imported zones.
+- **Should the website get stages of its own, as mail does?** It only does where it's on some name's mail route. If the domain has an MX record and no address, adding one and pointing `www` at it go out together, with no warning, and `www` can be unreachable until that lack is forgotten.
+- **Should an SPF record's terms be followed?** Only a change to its text gets a warning. With `v=spf1 a -all`, moving the site silently stops the old host from being allowed to send.
+- **Should an import be compared with the file that `forget` left?** It's trusted. Importing a stale export puts its old MX records and serial number back in the next stage's file, with no mail confirmation.
+- **Should a stage be refused if its aliases could loop with remembered ones?** It gets a warning that the name "may misroute". That only happens when the stage between can't be made, as when an alias is turned around in a zone that's at its quota.
+- **Should a reply have a quota?** Everyone with a token is trusted. A contrived zone, with 900 aliases into the widest mail route, takes up to 20 s to plan, in a reply of up to 340 MB, and can hold up other connections for 5 s.
 
 ## Rules that always hold
+Each is about one zone.
 1. An alias never leads back to itself, even through a wildcard, in my draft or in any stage.
 2. An alias never shares its name with another record.
 3. I'm never told that the next stage is safe while someone may still remember an answer that the last one replaced. Shortening a lifetime doesn't shorten that wait.
