@@ -9,7 +9,7 @@
 - **Should the website get stages of its own, as mail does?** It only does where it's on some name's mail route. If the domain has an MX record and no address, adding one and pointing `www` at it go out together, with no warning, and `www` can be unreachable until that lack is forgotten.
 - **Should an SPF record's terms be followed?** Only a change to its text gets a warning. With `v=spf1 a -all`, moving the site silently stops the old host from being allowed to send.
 - **Should an import be compared with the file that `forget` left?** It's trusted. Importing a stale export puts its old MX records and serial number back in the next stage's file, with no mail confirmation.
-- **Should a stage be refused if its aliases could loop with remembered ones?** It gets a warning that the name "may misroute". That only happens when the stage between can't be made, as when an alias is turned around in a zone that's at its quota.
+- **Should a stage be refused if its aliases could loop with remembered ones?** It gets a warning that the name "may misroute". That happens when the stage between can't be made, as when an alias is turned around in a zone that's at its quota.
 - **Should a reply have a quota?** Everyone with a token is trusted. A contrived zone, with 900 aliases into the widest mail route, takes up to 20 s to plan, in a reply of up to 340 MB, and can hold up other connections for 5 s.
 
 ## Rules that always hold
