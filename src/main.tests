@@ -448,3 +448,62 @@ test "a plan names the mail that it can't keep from straying" {
     expect send("a", "plan").contains("WARNING: mail for mail.example.com. may go to mx.host.net.,")
   })
 }
+
+const hosted_mail = "@ MX 1 smtp.provider.net."
+
+fn paste(domain: Str, lines: [Str], serial: u32 = 41) -> Text {
+  header = "$TTL 1h\n@ SOA ns.host.net. admin {serial} 2h 1h 2w 30m\n@ NS ns.host.net."
+  "import {domain}\n{header}\n{lines.join("\n")}\n."
+}
+
+// Returns the lines of a reply that have this text, without their indentation.
+fn lines_with(reply: Str, text: Str) -> List<Text> {
+  reply.lines().filter(line => line.contains(text)).map(line => "{line.trim()}")
+}
+
+test "moving a site that's another domain's mail host is a mail change for that domain" {
+  with_server(() => {
+    log_in("a")
+    run_all("a", [
+      paste("b.com", ["@ MX 10 a.com."]),
+      paste("a.com", [hosted_mail, "@ A 192.0.2.1"]),
+    ])
+    news = "MAIL CHANGES for b.com, but not for a.com itself"
+    for request in ["set @ A 198.51.100.7", "diff", "mail", "open a.com"] {
+      expect verdict("a", request).ends_with(news)
+    }
+
+    expect verdict("a", "mail b.com.") == "OK MAIL CHANGES for b.com"
+    plan = send("a", "plan")
+    expect plan.contains("3 stages and 1h5m of waiting; {news}")
+    expect lines_with(plan, "mail change") == ["mail change for b.com."]
+
+    run_all("a", ["confirm stage"])
+    move_clock(1h)
+    run_all("a", ["plan"])
+    expect send("a", "confirm stage")
+      == "ERR this stage changes where mail goes; use: confirm mail 1"
+    expect send("a", "confirm mail 1").lines() == [
+      "  mail change 1 for b.com.",
+      "    from MX 10 a.com. -> 192.0.2.1",
+      "    to   MX 10 a.com. -> 198.51.100.7",
+      "OK confirmed; use: confirm stage",
+    ]
+    run_all("a", ["confirm stage"])
+    expect read_file("zones/b.com.zone") is none
+  })
+}
+
+test "a domain that's imported after the plan was shown still needs its mail confirmed" {
+  with_server(() => {
+    run_all("a", ["login {token}", paste("a2.com", [hosted_mail, "@ A 192.0.2.1"])])
+    reach_the_switch()
+    expect lines_with(send("a", "plan"), "mail change") == []
+    file = read_file("zones/a2.com.zone")
+
+    run_all("b", ["login {token}", paste("b2.com", ["@ MX 10 mail", "mail CNAME a2.com."])])
+    expect send("a", "confirm stage") == "ERR this stage changes where mail goes; use: plan"
+    expect read_file("zones/a2.com.zone") == file
+    expect lines_with(send("a", "plan"), "mail change") == ["mail change 1 for b2.com."]
+  })
+}
