@@ -1,8 +1,14 @@
 // These tests run the real main on a simulated network, disk and clock.
+import random
 import tasks
 import server/scenarios {
   checkpoint, move_clock, power_loss, read_file, send_sigterm, start, wait, write_bytes,
 }
+import ./model
+import ./records { Kind, Record }
+import ./samples
+import ./zone { Zone }
+import ./zone_file { parse, render }
 
 with scenarios
 
@@ -505,5 +511,64 @@ test "a domain that's imported after the plan was shown still needs its mail con
     expect send("a", "confirm stage") == "ERR this stage changes where mail goes; use: plan"
     expect read_file("zones/a2.com.zone") == file
     expect lines_with(send("a", "plan"), "mail change") == ["mail change 1 for b2.com."]
+  })
+}
+
+fn import_zone(served: Zone) {
+  run_all("a", ["import {served.origin()}\n{render(served)}."])
+}
+
+// Returns the records in a zone's file.
+fn published(served: Zone) -> List<Record> {
+  file = read_file("zones/{served.origin()}zone") else return served.records()
+  parse(served.origin(), file).records()
+}
+
+// Returns whether a plain sender is told something else about one of the name's mail hosts.
+fn has_moved(name: Str, other: [Record], before: [Record], after: [Record]) -> Bool {
+  other.any(record => {
+    "{record.name}" == name and record.value is :mail(_, host) and [Kind.a, Kind.aaaa].any(kind => {
+      model.chase_among([copy other, copy before], host, kind)
+        != model.chase_among([copy other, copy after], host, kind)
+    })
+  })
+}
+
+// Confirms the stage, and only the mail changes that it insists on. Returns whose mail those named.
+fn confirm_as_asked() -> List<Text> {
+  var named = List<Text>()
+  while verdict("a", "confirm stage").cut_text("use: ").1 is some(command) {
+    expect command.starts_with("confirm mail")
+    reply = send("a", command)
+    named.append(reply.lines()[0].words().map(word => "{word.trim_suffix(",")}"))
+  }
+
+  named
+}
+
+test "a stage asks about another zone's mail exactly when a plain sender would see it change" (
+  seed: u32,
+) {
+  set_time_limit(120s)
+  var rng = random.new(seed)
+  domains = ["a.com", "ba.com"]
+  routes = ["@", "@", "shop"].map(name => "{name} MX 1 {samples.host_in(edit rng, domains)}")
+  other = samples.linked_zone(edit rng, "ba.com", domains, [routes.join("\n")])
+  opened = samples.linked_zone(edit rng, "a.com", domains, [])
+  with_server(() => {
+    log_in("a")
+    for served in [other, opened] { import_zone(served) }
+    for _ in 0..5 {
+      _ = send("a", "set {samples.linking_line(edit rng, domains)}")
+      if not send("a", "plan").contains("use: confirm") { continue }
+
+      before = published(opened)
+      named = confirm_as_asked()
+      for name in ["ba.com.", "shop.ba.com."] {
+        expect named.has(name) == has_moved(name, other.records(), before, published(opened))
+      }
+
+      move_clock(1h)
+    }
   })
 }

@@ -20,9 +20,16 @@ fn respond(status: Str, set: [Record]) -> Response {
   Response { status, values: set.map(record => record.value), lifetime: first.lifetime }
 }
 
+// A zone's records begin with those of its domain.
+fn origin_of(listed: [Record]) -> Name { listed[0].name }
+
+fn is_inside(listed: [Record], name: Str) -> Bool { ".{name}".ends_with(".{origin_of(listed)}") }
+
 fn cuts_above(listed: [Record], name: Str) -> List<Record> {
   listed.filter(record => {
-    record.kind() is :ns and record.name.labels().size > 2 and ".{name}".ends_with(".{record.name}")
+    record.kind() is :ns
+      and record.name != origin_of(listed)
+      and ".{name}".ends_with(".{record.name}")
   })
 }
 
@@ -39,7 +46,7 @@ fn owner_of(listed: [Record], name: Str) -> Text {
 
 // Returns the addresses at which this zone has a resolver look for a name server.
 fn glue(listed: [Record], server: Str) -> List<Value> {
-  if not ".{server}".ends_with(".example.com.") { return [] }
+  if not is_inside(listed, server) { return [] }
   owner: Text = if cuts_above(listed, server).is_empty() {
     owner_of(listed, server)
   } else {
@@ -53,7 +60,7 @@ fn glue(listed: [Record], server: Str) -> List<Value> {
 
 pub fn ask(listed: [Record], asked: Name, kind: Kind) -> Response {
   name = "{asked}"
-  if not ".{name}".ends_with(".example.com.") { return Response { status: "outside", lifetime: 0 } }
+  if not is_inside(listed, name) { return Response { status: "outside", lifetime: 0 } }
 
   cuts = cuts_above(listed, name)
   if cuts.min_by(record => record.name.labels().size) is some(top) {
@@ -78,6 +85,24 @@ pub fn chase(listed: [Record], name: Name, kind: Kind) -> List<Value> {
 
 pub fn chase_addresses(listed: [Record], name: Name) -> List<Value> {
   chase(listed, name, :a) + chase(listed, name, :aaaa)
+}
+
+// Asks a server that has all of these zones, and answers from the nearest.
+fn ask_among(zones: [List<Record>], name: Name, kind: Kind) -> List<Value> {
+  holders = zones.filter(listed => is_inside(listed, "{name}"))
+  nearest = holders.max_by(listed => origin_of(listed).labels().size) else return []
+  ask(nearest, name, kind).values
+}
+
+// Returns all that it says on the way to a name's records, until it repeats itself.
+pub fn chase_among(zones: [List<Record>], name: Name, kind: Kind) -> List<Value> {
+  var told = List<Value>(), values = ask_among(zones, name, kind)
+  while values is [:alias(target)] and not told.has(values[0]) {
+    told.extend(values)
+    values = ask_among(zones, target, kind)
+  }
+
+  told + values
 }
 
 // Returns all that a sender is told as it delivers mail, or nothing if it has nowhere to try.

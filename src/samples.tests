@@ -97,6 +97,32 @@ pub fn mail_lines(edit rng: random.Rng) -> List<Line> {
   })
 }
 
+pub fn pick(edit rng: random.Rng, words: [Str]) -> Text { words[rng.below(words.size)] }
+
+// Returns an address or an alias, which may point into any of these domains.
+pub fn linking_line(edit rng: random.Rng, domains: [Str]) -> Text {
+  name = pick(edit rng, ["a", "b", "c", "*"])
+  if rng.below(3) > 0 { return "{name} CNAME {host_in(edit rng, domains)}" }
+  "{name} {pick(edit rng, ["A 192.0.2.1", "A 198.51.100.7", "AAAA 2001:db8::1", `TXT "x"`])}"
+}
+
+pub fn host_in(edit rng: random.Rng, domains: [Str]) -> Text {
+  "{pick(edit rng, ["a", "b", "c"])}.{pick(edit rng, domains)}."
+}
+
+// Returns the zone that comes of trying to add four such lines to these.
+pub fn linked_zone(edit rng: random.Rng, domain: Str, domains: [Str], lines: [Str]) -> Zone {
+  apex = names.parse_domain(domain)
+  var kept = "$TTL 60\n@ SOA ns.host.net. admin 1 2h 1h 2w 0\n@ NS ns.host.net.\n{lines.join("\n")}"
+  for _ in 0..4 {
+    longer = "{kept}\n{linking_line(edit rng, domains)}"
+    _ = zone_file.parse(apex, longer) catch _ { continue }
+    kept = longer
+  }
+
+  zone_file.parse(apex, kept)
+}
+
 // Returns every name of up to three labels, each of them a, b or one that no sample uses.
 pub fn nearby_names() -> List<Name> {
   var found: List<Name> = [origin(), name_of("*"), name_of("*.a"), name_of("other.net.")]
