@@ -5,7 +5,6 @@
 - **May a stage go out before it's safe?** The spec only says to report the time. The console refuses until then, with no override, even for an unrelated change.
 - **When do old answers stop being given out?** The console takes it to be when the zone file is written. If the name server gets the file later, `write` starts the wait again.
 - **Should mail for a name with no MX record get a warning when it could stray?** It does, for the same reason as in the first question. So removing `mail CNAME @` while the MX record moves to a provider warns about mail addressed to `mail.` itself, since the domain's own mail needs that alias to go last.
-- **Should zones be checked against each other?** The spec speaks of one zone, and each is judged alone. If `b.com` has `MX 10 a.com.`, and `a.com` has its own mail elsewhere, moving `a.com`'s site says "mail goes where it did", even when both are here. Two zones' aliases can also lead to each other. The alternative is to follow names into the other imported zones.
 - **Should the website get stages of its own, as mail does?** It only does where it's on some name's mail route. If the domain has an MX record and no address, adding one and pointing `www` at it go out together, with no warning, and `www` can be unreachable until that lack is forgotten.
 - **Should an SPF record's terms be followed?** Only a change to its text gets a warning. With `v=spf1 a -all`, moving the site silently stops the old host from being allowed to send.
 - **Should an import be compared with the file that `forget` left?** It's trusted. Importing a stale export puts its old MX records and serial number back in the next stage's file, with no mail confirmation.
@@ -13,11 +12,10 @@
 - **Should a reply have a quota?** Everyone with a token is trusted. A contrived zone, with 900 aliases into the widest mail route, takes up to 20 s to plan, in a reply of up to 340 MB, and can hold up other connections for 5 s.
 
 ## Rules that always hold
-Each is about one zone.
 1. An alias never leads back to itself, even through a wildcard, in my draft or in any stage.
 2. An alias never shares its name with another record.
 3. I'm never told that the next stage is safe while someone may still remember an answer that the last one replaced. Shortening a lifetime doesn't shorten that wait.
-4. Mail for a name never goes somewhere else unless I confirmed that very change, apart from confirming the stage.
+4. Mail for a name never goes somewhere else unless I confirmed that very change, apart from confirming the stage. Nor does a stage change a mail host that another imported zone uses, by what's live there when I confirm it.
 5. The stage that's written is the one that I was shown, and the last stage is exactly my draft.
 6. Once I'm told that a stage is written, its zone file and its wait survive a crash.
 7. No stage, or wait after one, loses a name's mail or sends it to a place that's neither its old one nor the draft's, unless the plan warns of that. That goes for senders with IPv4, IPv6 or both.
@@ -37,8 +35,9 @@ Each is about one zone.
 - A name that takes over from a wildcard, or leaves its place to one, gets or loses all its records in one stage.
 - In a warning, `*` and `?` each stand for the unlisted names under a name.
 - Old and new aliases that together lead through more than 34 names count as sending mail astray.
-- A mail route includes preferences, the aliases on the way, the hosts' addresses, and a delegation's name servers, each followed by any addresses that this zone gives it. Names with the same old and new route share a confirmation.
-- Confirmations belong to one connection and one stage. They can be given during the wait, and are lost on leaving or on opening a zone.
+- A mail route includes preferences, the aliases on the way, the hosts' addresses, and a delegation's name servers, each followed by any addresses that this zone gives it. One zone's names with the same old and new route share a confirmation.
+- When a name is followed from one zone to another, and it's within two of them, the inner one answers for it, delegated or not.
+- Confirmations belong to one connection and one stage. They can be given during the wait, and are lost on leaving, on opening a zone, or when `plan` finds that the stage's mail changes are no longer the same.
 - Changes to SPF, DKIM, DMARC, mail clients' settings and the domain's name servers get a warning but need no confirmation. So do a change to what such a setting's alias or SRV record leads to, an alias to nothing, and a mail host with no address.
 - If a confirmed stage's file can't be written, or the start of its wait can't be saved, the reply says which, and nothing more goes out until `write`, or a restart, has written it.
 - `forget` is refused until the last wait is over, and leaves the zone file.

@@ -70,8 +70,13 @@ pub fn route_for(served: Zone, name: Name) -> Route {
   route(served, served.tree.place(name))
 }
 
-// The names whose mail goes from the same old route to the same new one make one change.
-pub data Change { names: List<Name>, before: Route, after: Route }
+// A zone's names whose mail goes from the same old route to the same new one make one change.
+pub data Change {
+  names: List<Name>,
+  before: Route,
+  after: Route,
+  other_zone: Name? = none,  // The zone that has these names, if it isn't the one that changes.
+}
 
 pub fn changes(before: Zone, after: Zone) -> List<Change> {
   // **Flagging.** If mail for any name goes another way, that's one of the changes.
@@ -112,7 +117,13 @@ pub fn changes(before: Zone, after: Zone) -> List<Change> {
   found
 }
 
-fn note_change(edit found: List<Change>, name: Name, take before: Route, take after: Route) {
+pub fn note_change(
+  edit found: List<Change>,
+  name: Name,
+  take before: Route,
+  take after: Route,
+  other_zone: Name? = none,
+) {
   claim is_named(found, name, before, after)
   claim every change in old found {
     every other in change.names { is_named(found, other, change.before, change.after) }
@@ -121,7 +132,7 @@ fn note_change(edit found: List<Change>, name: Name, take before: Route, take af
   if before == after { return }
   match found.find_where(change => change.before == before and change.after == after) {
     some(index) => found[index].names.push_unique(name)
-    none => found.push(Change { names: [name], before, after })
+    none => found.push(Change { names: [name], before, after, other_zone })
   }
 }
 

@@ -7,10 +7,20 @@ import ./wording
 
 // Says whether mail is affected. The domain's own mail is what a designer most wants to know about.
 pub fn headline(origin: Name, changes: [Change]) -> Text {
-  count = changes.sum(change => change.names.size)
-  if count == 0 { return "mail goes where it did" }
-  if changes.any(change => change.names.has(origin)) { return "MAIL CHANGES for {origin.plain()}" }
-  "MAIL CHANGES for {count.with_noun("name", "names")}, but not for {origin.plain()} itself"
+  if changes.is_empty() { return "mail goes where it did" }
+
+  var own = List<Name>(), others = List<Name>(), parts = List<Text>()
+  for change in changes {
+    if change.other_zone is none { own.extend(change.names) } else { others.extend(change.names) }
+  }
+
+  if not own.is_empty() {
+    parts.push(if own.has(origin) { origin.plain() } else { own.size.with_noun("name", "names") })
+  }
+
+  if not others.is_empty() { parts.push(wording.list(others.map(name => name.plain()))) }
+  news = "MAIL CHANGES for {parts.join(" and for ")}"
+  if own.has(origin) { news } else { "{news}, but not for {origin.plain()} itself" }
 }
 
 pub fn change_lines(title: Str, change: Change) -> List<Text> {

@@ -553,8 +553,8 @@ test "a stage asks about another zone's mail exactly when a plain sender would s
   var rng = random.new(seed)
   domains = ["a.com", "ba.com"]
   routes = ["@", "@", "shop"].map(name => "{name} MX 1 {samples.host_in(edit rng, domains)}")
-  other = samples.linked_zone(edit rng, "ba.com", domains, [routes.join("\n")])
-  opened = samples.linked_zone(edit rng, "a.com", domains, [])
+  other = samples.linked_zone(edit rng, "ba.com", domains, routes.join("\n"))
+  opened = samples.linked_zone(edit rng, "a.com", domains)
   with_server(() => {
     log_in("a")
     for served in [other, opened] { import_zone(served) }
@@ -571,4 +571,24 @@ test "a stage asks about another zone's mail exactly when a plain sender would s
       move_clock(1h)
     }
   })
+}
+
+test "another zone's mail counts once it's live, and until it has left" {
+  with_server(() => {
+    run_all("b", ["login {token}", paste("b.com", [hosted_mail]), "set @ MX 10 a.com."])
+    run_all("a", ["login {token}", paste("a.com", [hosted_mail, "@ A 192.0.2.1"])])
+    expect verdict("a", "set @ A 198.51.100.7").ends_with("mail goes where it did")
+    finish_the_move("b")
+    run_all("b", ["set {hosted_mail}"])
+    expect verdict("a", "mail").starts_with("OK MAIL CHANGES for b.com")
+    finish_the_move("b")
+    expect verdict("a", "mail") == "OK mail goes where it did"
+  })
+}
+
+fn finish_the_move(connection: Str) {
+  while verdict(connection, "plan").cut_text("use: ").1 is some(command) {
+    run_all(connection, [command])
+    move_clock(1h)
+  }
 }

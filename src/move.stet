@@ -4,6 +4,7 @@ import server/store
 import ./expiry
 import ./mail
 import ./names { Name }
+import ./other_mail
 import ./probes
 import ./records { Lifetime }
 import ./zone { Zone }
@@ -49,12 +50,16 @@ pub fn Move.check_is_quiet(self, now: Moment) {
   if now < @safe_at { fail Obstacle.too_early(@safe_at) }
 }
 
-// Makes a stage live. Its wait only starts once its file is written.
-pub fn Move.advance(edit self, stage: Zone, confirmed: [mail.Change], now: Moment) {
+// Makes a stage live, beside the other zones whose mail may lead into it. Its wait only starts once
+// its file is written.
+pub fn Move.advance(edit self, stage: Zone, others: [Zone], confirmed: [mail.Change], now: Moment) {
   // It goes ahead exactly when the last wait is over and each mail change is confirmed.
   spec is_quiet = old @filing is not :pending and now >= old @safe_at
   claim succeeds
-    == (is_quiet and every change in mail.changes(old @live, stage) { confirmed.has(change) })
+    == (is_quiet and every change in other_mail.all_changes(old @live, stage, others) {
+      confirmed.has(change)
+    })
+
   claim if fails { identical(self, old self) }
   claim if succeeds { identical(@live, stage) and @filing is :pending }
 
@@ -89,6 +94,13 @@ pub fn Move.advance(edit self, stage: Zone, confirmed: [mail.Change], now: Momen
     }
   }
 
+  // **Other zones.** That goes for each name that has an MX record in one of them too.
+  claim if succeeds {
+    every other in others {
+      other_mail.names_every_move(confirmed, other, old @live, stage)
+    }
+  }
+
   // **No stale answers.** Once the wait is over, nobody remembers what this stage replaced.
   claim if succeeds {
     every name: Name {
@@ -107,7 +119,7 @@ pub fn Move.advance(edit self, stage: Zone, confirmed: [mail.Change], now: Momen
   claim if succeeds { expiry.outlasts_removals(@wait, old @live, stage) }
 
   @check_is_quiet(now)
-  if not mail.changes(@live, stage).all(change => confirmed.has(change)) {
+  if not other_mail.all_changes(@live, stage, others).all(change => confirmed.has(change)) {
     fail Obstacle.unconfirmed_mail
   }
 

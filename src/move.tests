@@ -5,7 +5,7 @@ fn at(seconds: Int) -> Moment { Moment.from_seconds(1_800_000_000 + seconds) }
 // Returns a move whose day-long lifetime was shortened at 0, in a file that was written at 50.
 fn shortened() -> Move {
   var move = Move(zone_of([`a 1d TXT "old"`]))
-  move.advance(zone_of([`a 60 TXT "old"`]), [], at(0))
+  move.advance(zone_of([`a 60 TXT "old"`]), [], [], at(0))
   move.mark_written(at(50))
   move
 }
@@ -13,8 +13,8 @@ fn shortened() -> Move {
 test "the old lifetime is waited out, from when the file was written" {
   var move = shortened()
   stage = zone_of([`a 60 TXT "new"`])
-  expect move.advance(stage, [], at(each(-5, 110, 86_449))) fails :too_early(_)
-  move.advance(stage, [], at(86_450))
+  expect move.advance(stage, [], [], at(each(-5, 110, 86_449))) fails :too_early(_)
+  move.advance(stage, [], [], at(86_450))
   expect move.live == stage and move.wait == 60
 }
 
@@ -29,7 +29,7 @@ test "neither a new draft nor a clock that's set back shortens the wait" {
 test "no stage follows one whose file isn't written, however late it is" {
   var move = shortened()
   expect move.request_file()
-  expect move.advance(zone_of([]), [], at(1_000_000_000)) fails :unwritten
+  expect move.advance(zone_of([]), [], [], at(1_000_000_000)) fails :unwritten
 }
 
 test "each mail change needs a confirmation of that very change" {
@@ -38,9 +38,9 @@ test "each mail change needs a confirmation of that very change" {
   needed = mail.changes(move.live, stage)
   others = mail.changes(move.live, zone_of(["@ MX 1 new.net.", "a MX 1 other.org."]))
   for confirmed in [needed[..0], needed[..1], needed[1..], others[..]] {
-    expect move.advance(stage, confirmed, at(0)) fails :unconfirmed_mail
+    expect move.advance(stage, [], confirmed, at(0)) fails :unconfirmed_mail
   }
 
-  move.advance(stage, needed.reversed(), at(0))
+  move.advance(stage, [], needed.reversed(), at(0))
   expect move.live == stage
 }

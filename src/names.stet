@@ -60,6 +60,11 @@ pub proof fn under_is_transitive(low: Name, middle: Name, high: Name) {
   if low.parent() is some(above) { under_is_transitive(above, middle, high) }
 }
 
+// Of two zones, a name is answered by the nearest one that it's within.
+pub fn Name.is_nearer_to(self, origin: Name, other: Name) -> Bool {
+  @is_within(origin) and (origin.is_within(other) or not @is_within(other))
+}
+
 pub fn Name.is_wildcard(self) -> Bool { @path.ends_with("*.") }
 
 // The wildcard directly under this name.

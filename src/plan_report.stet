@@ -3,16 +3,17 @@ import ./expiry
 import ./mail
 import ./mail_report
 import ./move { Move }
+import ./other_mail
 import ./plan
 import ./views
 import ./warnings
 import ./wording
 import ./zone { Zone }
 
-pub fn describe(move: Move) -> List<Text> {
+pub fn describe(move: Move, others: [Zone]) -> List<Text> {
   // Under its first heading are the records and the numbered mail changes of the next stage.
   claim if plan.next_stage(move.live, move.draft) is some(next) {
-    begins_with(result, stage_lines(move.live, next.zone, is_next: true))
+    begins_with(result, stage_lines(move.live, next.zone, others, is_next: true))
   }
 
   stages = plan.stages(move.live, move.draft)
@@ -23,12 +24,12 @@ pub fn describe(move: Move) -> List<Text> {
     invariant if index == 0 {
       lines.is_empty() and identical(before, move.live)
     } else {
-      begins_with(lines, stage_lines(move.live, stages[0].zone, is_next: true))
+      begins_with(lines, stage_lines(move.live, stages[0].zone, others, is_next: true))
     }
 
     wait = expiry.wait(before, stage.zone)
     lines.push("stage {index + 1}: {stage.purpose.title}")
-    lines.append(indented(stage_lines(before, stage.zone, is_next: index == 0)))
+    lines.append(indented(stage_lines(before, stage.zone, others, is_next: index == 0)))
     lines.append(indented(warnings.for_stage(before, stage.zone, move.draft)))
     if wait > 0 {
       lines.push("  then wait {wording.span(wait)} for old answers to expire")
@@ -40,8 +41,8 @@ pub fn describe(move: Move) -> List<Text> {
 
   lines.append(warnings.for_draft(move.live, move.draft))
   size = "{stages.size.with_noun("stage", "stages")} and {wording.span(total)} of waiting"
-  mail_news = mail_report.headline(move.live.origin(), mail.changes(move.live, move.draft))
-  lines + ["{size}; {mail_news}"]
+  changes = other_mail.all_changes(move.live, move.draft, others)
+  lines + ["{size}; {mail_report.headline(move.live.origin(), changes)}"]
 }
 
 fn indented(lines: [Text]) -> List<Text> { lines.map(line => "  {line}") }
@@ -51,15 +52,15 @@ spec fn begins_with(report: [Text], section: [Text]) -> Bool {
 }
 
 // Only the next stage's mail changes can be confirmed, so only they have numbers.
-fn stage_lines(before: Zone, after: Zone, is_next: Bool) -> List<Text> {
+fn stage_lines(before: Zone, after: Zone, others: [Zone], is_next: Bool) -> List<Text> {
   spec listed = views.diff(before, after)
   claim listed.is_prefix_of(result)
   claim if is_next {
-    is_numbered(result[listed.size..], mail.changes(before, after))
+    is_numbered(result[listed.size..], other_mail.all_changes(before, after, others))
   }
 
   var lines = views.diff(before, after)
-  changes = mail.changes(before, after)
+  changes = other_mail.all_changes(before, after, others)
   for index, change in changes {
     invariant listed.is_prefix_of(lines)
     invariant if is_next { is_numbered(lines[listed.size..], changes[..index]) }

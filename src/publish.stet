@@ -8,7 +8,7 @@ import server/slots
 import ./move { Move }
 import ./names { Name }
 import ./refusal { Refusal }
-import ./state { database }
+import ./state { database, State }
 import ./timing
 import ./zone_file
 
@@ -21,7 +21,7 @@ pub fn file_name(domain: Name) -> Text { "{domain.plain()}.zone" }
 pub fn run(
   folder: Path,
   domain: Name,
-  prepare: pure fn(edit Move, Moment) fails Refusal uses nothing,
+  prepare: pure fn(edit Move, State, Moment) fails Refusal uses nothing,
 ) -> Move {
   // Without this lock, a slow write of one stage could land on top of the next.
   published =
@@ -32,7 +32,7 @@ pub fn run(
 fn run_locked(
   folder: Path,
   domain: Name,
-  prepare: pure fn(edit Move, Moment) fails Refusal uses nothing,
+  prepare: pure fn(edit Move, State, Moment) fails Refusal uses nothing,
 ) -> Move {
   // No file is written for a stage that wasn't saved, and no wait starts before its file is on
   // disk.
@@ -48,7 +48,7 @@ fn run_locked(
 fn start_wait(domain: Name) -> Move {
   tasks.uncanceled(
     30s,
-    () => change(domain, (move, now) => move.mark_written(now)),
+    () => change(domain, (move, _, now) => move.mark_written(now)),
   ) catch error.Error(failure) {
     Log.line("can't start a wait: {failure}")
     fail Refusal("the zone file is written, but its wait may not have started; use: write")
@@ -56,7 +56,7 @@ fn start_wait(domain: Name) -> Move {
 }
 
 pub fn write_again(folder: Path, domain: Name) -> Move {
-  run(folder, domain, (move, _) => {
+  run(folder, domain, (move, _, _) => {
     if not move.request_file() { fail Refusal("no stage has been confirmed; use: plan") }
   })
 }
@@ -70,11 +70,15 @@ pub fn resume(folder: Path) {
   }
 }
 
-fn change(domain: Name, apply: pure fn(edit Move, Moment) fails Refusal uses nothing) -> Move {
+fn change(
+  domain: Name,
+  apply: pure fn(edit Move, State, Moment) fails Refusal uses nothing,
+) -> Move {
   database.change(rules.no_caller(), (state, tx) => {
-    edit move = state.move_to_edit(domain)
-    apply(edit move, tx.now)
-    copy move
+    var move = state.move_of(domain)
+    apply(edit move, state, tx.now)
+    state.put_move(domain, move)
+    move
   })
 }
 

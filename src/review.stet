@@ -1,6 +1,7 @@
 // The stage that a designer was last shown, and which of its mail changes she has confirmed.
 import ./mail
 import ./move { Move }
+import ./other_mail
 import ./plan
 import ./refusal { Refusal }
 import ./timing
@@ -14,14 +15,17 @@ pub type Review {
   claim every method { identical(@stage, old @stage) and @changes == old @changes }
 
 // Looking at the same stage again keeps its confirmations. Any other stage starts with none.
-pub fn of_next_stage(move: Move, earlier: Review?) -> Review? {
+pub fn of_next_stage(move: Move, others: [Zone], earlier: Review?) -> Review? {
   // It's of the plan's first stage, with the mail changes in the order that the plan numbers them.
   claim result?.stage == plan.next_stage(move.live, move.draft)?.zone
-  claim if result is some(shown) { shown.changes == mail.changes(move.live, shown.stage) }
+  claim if result is some(shown) {
+    shown.changes == other_mail.all_changes(move.live, shown.stage, others)
+  }
+
   claim confirms_no_more(result, earlier)
 
   stage = (try plan.next_stage(move.live, move.draft)).zone
-  changes = mail.changes(move.live, stage)
+  changes = other_mail.all_changes(move.live, stage, others)
   if earlier is some(same) and same.stage == stage and same.changes == changes {
     return Review { stage, changes, confirmed: same.confirmed }
   }
@@ -69,14 +73,14 @@ pub fn Review.next_command(self) -> Text {
   "confirm mail {index + 1}"
 }
 
-pub fn Review.confirm_stage(self, edit move: Move, now: Moment) {
+pub fn Review.confirm_stage(self, edit move: Move, others: [Zone], now: Moment) {
   // **What you saw.** The stage that goes live is this one, and it's still the plan's next.
   claim if succeeds {
     identical(move.live, @stage) and plan.next_stage(old move.live, old move.draft)?.zone == @stage
   }
 
   claim if succeeds {
-    every change in mail.changes(old move.live, @stage) { @confirmed.has(change) }
+    every change in other_mail.all_changes(old move.live, @stage, others) { @confirmed.has(change) }
   }
 
   claim if fails { identical(move, old move) }
@@ -85,10 +89,12 @@ pub fn Review.confirm_stage(self, edit move: Move, now: Moment) {
     fail Refusal("the next stage is no longer the one that you saw; use: plan")
   }
 
-  move.advance(@stage, @confirmed, now) catch obstacle {
+  move.advance(@stage, others, @confirmed, now) catch obstacle {
     reason = timing.obstacle_text(obstacle, now)
-    fail Refusal(
-      if obstacle is :unconfirmed_mail { "{reason}; use: {@next_command()}" } else { reason }
-    )
+    if obstacle is not :unconfirmed_mail { fail Refusal(reason) }
+
+    // Another zone may have come or changed since she looked.
+    is_shown = other_mail.changes(move.live, @stage, others).all(change => @changes.has(change))
+    fail Refusal("{reason}; use: {if is_shown { @next_command() } else { "plan" }}")
   }
 }

@@ -110,17 +110,22 @@ pub fn host_in(edit rng: random.Rng, domains: [Str]) -> Text {
   "{pick(edit rng, ["a", "b", "c"])}.{pick(edit rng, domains)}."
 }
 
-// Returns the zone that comes of trying to add four such lines to these.
-pub fn linked_zone(edit rng: random.Rng, domain: Str, domains: [Str], lines: [Str]) -> Zone {
-  apex = names.parse_domain(domain)
-  var kept = "$TTL 60\n@ SOA ns.host.net. admin 1 2h 1h 2w 0\n@ NS ns.host.net.\n{lines.join("\n")}"
+// Lifetimes are a minute, so a change goes out in its first stage.
+pub fn zone_at(domain: Str, lines: Str) -> Zone {
+  header = "$TTL 60\n@ SOA ns.host.net. admin 1 2h 1h 2w 0\n@ NS ns.host.net.\n"
+  zone_file.parse(names.parse_domain(domain), header + lines)
+}
+
+// Returns the zone that comes of trying to add four linking lines to these.
+pub fn linked_zone(edit rng: random.Rng, domain: Str, domains: [Str], lines: Str = "") -> Zone {
+  var kept: Text = lines
   for _ in 0..4 {
     longer = "{kept}\n{linking_line(edit rng, domains)}"
-    _ = zone_file.parse(apex, longer) catch _ { continue }
+    _ = zone_at(domain, longer) catch _ { continue }
     kept = longer
   }
 
-  zone_file.parse(apex, kept)
+  zone_at(domain, kept)
 }
 
 // Returns every name of up to three labels, each of them a, b or one that no sample uses.

@@ -50,8 +50,8 @@ pub fn Session.run(edit self, line: Str, folder: Path) -> Reply {
     :open(domain) => @open(domain)
     :forget(domain) => @forget(domain)
     :view(view) => {
-      move = @move()
-      worked_out(() => views.answer(move, view))
+      (move, others) = look_at(@domain())
+      worked_out(() => views.answer(move, others, view))
     }
     :change(change) => redraft(@domain(), move => edits.apply(move.draft, change))
     :discard => redraft(@domain(), move => move.start)
@@ -67,12 +67,18 @@ fn Session.domain(self) -> Name { @opened else fail commands.no_open_zone() }
 
 fn Session.move(self) -> Move { database.state().move_of(@domain()) }
 
+// Returns a move and the other zones whose mail leads into it, as they were at one moment.
+fn look_at(domain: Name) -> (Move, List<Zone>) {
+  saved = database.state()
+  (saved.move_of(domain), saved.mail_users(domain))
+}
+
 fn Session.open(edit self, domain: Name) -> Reply {
-  move = database.state().move_of(domain)
+  (move, others) = look_at(domain)
   @opened = domain
   Reply {
     lines: [timing.status(move, Clock.now())],
-    summary: "opened {domain.plain()}; {worked_out(() => views.draft_summary(move))}",
+    summary: "opened {domain.plain()}; {worked_out(() => views.draft_summary(move, others))}",
   }
 }
 
@@ -102,33 +108,35 @@ fn list_zones() -> Reply {
 }
 
 fn redraft(domain: Name, new_draft: pure fn(Move) -> Zone fails Refusal uses nothing) -> Reply {
-  (earlier, saved) = database.change(rules.no_caller(), (state, _) => {
-    edit move = state.move_to_edit(domain)
+  (earlier, saved, others) = database.change(rules.no_caller(), (state, _) => {
+    var move = state.move_of(domain)
     replaced = copy move.draft
     move.set_draft(new_draft(move))
-    (replaced, copy move)
+    state.put_move(domain, move)
+    (replaced, move, state.mail_users(domain))
   })
 
   // The edit is saved by now, so it mustn't be refused as `worked_out` would.
-  cores.compute(() => views.edited(saved, earlier))
+  cores.compute(() => views.edited(saved, others, earlier))
     else Reply { summary: "the draft is saved; for its changes, use: diff" }
 }
 
 fn Session.show_plan(edit self) -> Reply {
   // The plan that she reads and the stage that she can confirm come from the same look at the zone.
   claim if succeeds {
-    any Session.move(_) returned seen {
-      result.lines == plan_report.describe(seen)
-        and identical(@reviewing, review.of_next_stage(seen, old @reviewing))
+    any look_at(_) returned seen {
+      result.lines == plan_report.describe(seen.0, seen.1)
+        and identical(@reviewing, review.of_next_stage(seen.0, seen.1, old @reviewing))
     }
   }
 
   claim review.confirms_no_more(@reviewing, old @reviewing)
   claim if fails { identical(self, old self) }
 
-  move = @move()
-  (lines, next) =
-    worked_out(() => (plan_report.describe(move), review.of_next_stage(move, @reviewing)))
+  (move, others) = look_at(@domain())
+  (lines, next) = worked_out(
+    () => (plan_report.describe(move, others), review.of_next_stage(move, others, @reviewing))
+  )
   @reviewing = next
   var summary = timing.status(move, Clock.now())
   if @reviewing is some(shown) { summary.add("; use: {shown.next_command()}") }
@@ -153,7 +161,10 @@ fn Session.confirm_stage(edit self, folder: Path) -> Reply {
   claim if succeeds { io.save returned _ }
 
   shown = @reviewing else fail not_shown()
-  published = publish.run(folder, @domain(), (move, now) => shown.confirm_stage(edit move, now))
+  published = publish.run(folder, @domain(), (move, state, now) => {
+    shown.confirm_stage(edit move, state.mail_users(move.live.origin()), now)
+  })
+
   @reviewing = none
   written(published)
 }

@@ -140,6 +140,49 @@ pub spec fn Listing.locates(self, host: Name, found: Addresses) -> Bool {
   @resolves(host, :a, found.v4) and @resolves(host, :aaaa, found.v6)
 }
 
+// Two zones that are served side by side. A name that's in both belongs to the inner one.
+pub spec data Pair { one: Listing, other: Listing }
+
+pub spec fn Pair.holder(self, name: Name) -> Listing {
+  if not name.is_within(@one.origin) { return @other }
+  if not name.is_within(@other.origin) { return @one }
+  if @one.origin.is_within(@other.origin) { @one } else { @other }
+}
+
+pub spec fn Pair.is_chain(self, name: Name, kind: Kind, via: [Name]) -> Bool {
+  every at, target in via {
+    @answers(if at == 0 { name } else { via[at - 1] }, kind, :alias(target))
+  }
+}
+
+pub spec fn Pair.answers(self, name: Name, kind: Kind, content: Content) -> Bool {
+  @holder(name).answers(name, kind, content)
+}
+
+// A host has no records if it doesn't exist, or if its aliases come back to a name.
+pub spec fn Pair.resolves(self, host: Name, kind: Kind, found: Resolution) -> Bool {
+  opaque
+
+  last = found.via.last() else host
+  is_dead_end = @answers(last, kind, :final(:no_name))
+    or any at in 0..found.via.size - 1 { found.via[at] == last }
+  @is_chain(host, kind, found.via)
+    and (@answers(last, kind, :final(found.outcome))
+      or (is_dead_end and found.outcome is :no_records))
+}
+
+// Whether the route has each of the other zone's MX records at this name, and its host's addresses.
+pub spec fn Pair.routes(self, name: Name, route: Route) -> Bool {
+  opaque
+
+  listed = @other.at(name).filter(record => record.kind() == :mx)
+  route is :exchangers(_, all) and all.size == listed.size and every at, each in all {
+    listed[at].value == :mail(each.preference, each.host)
+      and @resolves(each.host, :a, each.addresses.v4)
+      and @resolves(each.host, :aaaa, each.addresses.v6)
+  }
+}
+
 spec fn has_address(found: Addresses) -> Bool {
   found.v4.outcome is :found(_) or found.v6.outcome is :found(_)
 }

@@ -3,13 +3,25 @@ import server/saved_state
 import server/store
 import ./move { Move }
 import ./names { Name }
+import ./other_mail
 import ./refusal { Refusal }
 import ./timing
 import ./zone { Zone }
 
 const max_zones = 10_000
 
-pub type State { moves: store.Table<Text, Move> = store.Table(max_rows: max_zones) }
+// A name's path begins with those of the zones that it's within, so they can find it by that.
+data MoveIndexes { mail_host_path: store.Index<Text> }
+
+MoveIndexes is store.Indexes<Text, Move> {
+  fn add_keys(edit self, _domain: Text, move: Move) {
+    for host in other_mail.hosts(move.live) { @mail_host_path.add(host.path) }
+  }
+}
+
+pub type State {
+  moves: store.Table<Text, Move, store.InMemory, MoveIndexes> = store.Table(max_rows: max_zones),
+}
 
 pub State is store.Tables
 
@@ -58,9 +70,13 @@ pub fn State.move_of(self, domain: Name) -> Move {
   @moves.get(domain.plain()) else fail unknown(domain)
 }
 
-pub fn State.move_to_edit(edit self, domain: Name) -> edit Move fails Refusal {
-  edit found = @moves.get_to_edit(domain.plain()) else fail unknown(domain)
-  found
+pub fn State.put_move(edit self, domain: Name, take move: Move) { @moves.put(domain.plain(), move) }
+
+// Returns what's live in the other zones that have an MX host which leads into this one.
+pub fn State.mail_users(self, domain: Name) -> List<Zone> {
+  var keys = Set.of(@moves.all_by(it => it.mail_host_path).with_prefix(domain.path).keys())
+  keys.swap_remove(domain.plain())
+  keys.keys().sorted().map(key => @moves.read(key, move => move.live) else panic("it's indexed"))
 }
 
 fn unknown(domain: Name) -> Refusal {

@@ -1,9 +1,10 @@
+import random
 import ./samples { zone_of }
 
 // Returns whether the store would save this edit, at the start of a wait of an hour.
 fn is_allowed(make_edit: fn(edit State) fails Refusal) -> Bool {
   var waiting = Move(zone_of([`a TXT "old"`])), before = State {}
-  waiting.advance(zone_of([]), [], Moment.epoch())
+  waiting.advance(zone_of([]), [], [], Moment.epoch())
   waiting.mark_written(Moment.epoch())
   before.moves.put("example.com", waiting)
 
@@ -14,7 +15,30 @@ fn is_allowed(make_edit: fn(edit State) fails Refusal) -> Bool {
 }
 
 test "the store refuses a change that drops a wait" {
-  expect is_allowed(state => state.move_to_edit(samples.origin()).set_draft(zone_of([])))
+  expect is_allowed(state => {
+    _ = state.moves.update("example.com", move => move.set_draft(zone_of([])))
+  })
+
   expect not is_allowed(state => { _ = state.moves.remove("example.com") })
   expect not is_allowed(state => { state.moves.put("example.com", Move(zone_of([]))) })
+}
+
+test "the store finds every zone whose mail changes, as zones change and go" (seed: u32) {
+  var rng = random.new(seed), state = State {}
+  domains = ["a.com", "a.a.com", "ba.com", "b.com"]
+  for round in 0..2 {
+    for domain in domains {
+      route = "@ MX 1 {samples.host_in(edit rng, domains)}"
+      next = samples.linked_zone(edit rng, domain, domains, route)
+      if round > 0 {
+        live = state.move_of(next.origin()).live
+        all = state.moves.all().values().map(move => move.live).filter(other => other != live)
+        expect other_mail.changes(live, next, state.mail_users(next.origin()))
+          == other_mail.changes(live, next, all)
+      }
+
+      state.put_move(next.origin(), Move(next))
+      if round > 0 and rng.below(4) == 0 { state.forget(next.origin(), Moment.epoch()) }
+    }
+  }
 }

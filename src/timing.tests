@@ -10,7 +10,7 @@ test "the last stage's file and wait are reported, though no stage is left" {
   (now, draft) = (Moment.from_seconds(1_800_000_000), zone_of([`a 60 TXT "x"`]))
   var move = Move(zone_of([`a 1h TXT "x"`]))
   move.set_draft(draft)
-  move.advance(draft, [], now)
+  move.advance(draft, [], [], now)
   expect status(move, now + 9h).ends_with("may not be written; use: write")
 
   move.mark_written(now)

@@ -5,20 +5,21 @@ import ./mail
 import ./mail_report
 import ./move { Move }
 import ./names { Name }
+import ./other_mail
 import ./records { Kind }
 import ./reply { Reply }
 import ./warnings
 import ./wording
 import ./zone { Zone }
 
-pub fn answer(move: Move, view: View) -> Reply {
+pub fn answer(move: Move, others: [Zone], view: View) -> Reply {
   match view {
     :draft => listing(move.draft, "in the draft")
     :live => listing(move.live, "live")
-    :diff => Reply { lines: diff(move.live, move.draft), summary: draft_summary(move) }
+    :diff => Reply { lines: diff(move.live, move.draft), summary: draft_summary(move, others) }
     :lookup(name, kind) => trial_lookup(move, name, kind)
-    :mail(none) => all_mail(move)
-    :mail(some(name)) => mail_for(move, name)
+    :mail(none) => all_mail(move, others)
+    :mail(some(name)) => mail_for(move, others, name)
   }
 }
 
@@ -38,21 +39,21 @@ pub fn diff(before: Zone, after: Zone) -> List<Text> {
 }
 
 // Says what an edit did to the draft, and what it has newly put at risk.
-pub fn edited(move: Move, earlier: Zone) -> Reply {
+pub fn edited(move: Move, others: [Zone], earlier: Zone) -> Reply {
   known = warnings.for_draft(move.live, earlier)
   risks = warnings.for_draft(move.live, move.draft).filter(warning => not known.has(warning))
-  Reply { lines: diff(earlier, move.draft) + risks, summary: draft_summary(move) }
+  Reply { lines: diff(earlier, move.draft) + risks, summary: draft_summary(move, others) }
 }
 
-pub fn draft_summary(move: Move) -> Text {
+pub fn draft_summary(move: Move, others: [Zone]) -> Text {
   if move.is_finished() { return "the draft matches what's live" }
-  mail_news = mail_report.headline(move.live.origin(), mail.changes(move.live, move.draft))
-  "the draft has changes; {mail_news}"
+  changes = other_mail.all_changes(move.live, move.draft, others)
+  "the draft has changes; {mail_report.headline(move.live.origin(), changes)}"
 }
 
-fn all_mail(move: Move) -> Reply {
+fn all_mail(move: Move, others: [Zone]) -> Reply {
   origin = move.live.origin()
-  changes = mail.changes(move.live, move.draft)
+  changes = other_mail.all_changes(move.live, move.draft, others)
   current =
     "mail for {origin} now goes to {mail_report.route_text(mail.route_for(move.live, origin))}"
   Reply {
@@ -63,8 +64,21 @@ fn all_mail(move: Move) -> Reply {
   }
 }
 
-fn mail_for(move: Move, name: Name) -> Reply {
-  (live, draft) = (mail.route_for(move.live, name), mail.route_for(move.draft, name))
+// Returns a name's route, live and in the draft. It may be one of another zone's names.
+fn routes(move: Move, others: [Zone], name: Name) -> (mail.Route, mail.Route) {
+  for other in others.filter(each => name.is_nearer_to(each.origin(), move.live.origin())) {
+    last = lookup.resolve(other, other.tree.place(name), :mx).via.last() else name
+    :node(owner) = other.tree.source(other.tree.place(last)) else continue
+    live = other_mail.route(other, owner, move.live)
+    draft = other_mail.route(other, owner, move.draft)
+    if live != draft { return (live, draft) }
+  }
+
+  (mail.route_for(move.live, name), mail.route_for(move.draft, name))
+}
+
+fn mail_for(move: Move, others: [Zone], name: Name) -> Reply {
+  (live, draft) = routes(move, others, name)
   Reply {
     lines: ["live   {mail_report.route_text(live)}", "draft  {mail_report.route_text(draft)}"],
     summary: "{if live == draft { "mail goes where it did" } else { "MAIL CHANGES" }} for {name.plain()}",

@@ -1,0 +1,123 @@
+// The mail of other zones whose MX hosts lead into the open one.
+import ./lookup { Resolution }
+import ./mail { Addresses, Change, Exchanger, Route }
+import ./names { Name }
+import ./records { Kind, Value }
+import ./standard { Pair }
+import ./zone { Zone }
+
+// Returns all that a stage needs confirmed: the zone's own mail changes, and then the others'.
+pub fn all_changes(before: Zone, after: Zone, others: [Zone]) -> List<Change> {
+  mail.changes(before, after) + changes(before, after, others)
+}
+
+pub fn changes(before: Zone, after: Zone, others: [Zone]) -> List<Change> {
+  claim every other in others { names_every_move(result, other, before, after) }
+
+  others.flat_map(other => changes_for(other, before, after))
+}
+
+// Whether each name with an MX record in the other zone keeps its route, or has its change listed.
+pub spec fn names_every_move(listed: [Change], other: Zone, before: Zone, after: Zone) -> Bool {
+  every record in other.tree.listing().records {
+    if record.kind() is :mx { names_the_move(listed, other, record.name, before, after) }
+  }
+}
+
+spec fn names_the_move(
+  listed: [Change],
+  other: Zone,
+  name: Name,
+  before: Zone,
+  after: Zone,
+) -> Bool {
+  if route(other, name, before) returns was and route(other, name, after) returns now {
+    mail.is_named(listed, name, was, now)
+  }
+}
+
+fn changes_for(other: Zone, before: Zone, after: Zone) -> List<Change> {
+  claim names_every_move(result, other, before, after)
+
+  var found = List<Change>()
+  owners = mx_owners(other)
+  for at, name in owners {
+    invariant every done in owners[..at] { names_the_move(found, other, done, before, after) }
+
+    (was, now) = (route(other, name, before), route(other, name, after))
+    mail.note_change(edit found, name, was, now, other.origin())
+  }
+
+  found
+}
+
+fn mx_owners(served: Zone) -> List<Name> {
+  claim every record in served.tree.listing().records {
+    if record.kind() is :mx { result.has(record.name) }
+  }
+
+  served.tree.nodes.filter_map((name, node) => {
+    if node.any(record => record.kind() is :mx) { name } else { none }
+  })
+}
+
+// Returns where the other zone's MX records at this name lead, while `served` is live beside it.
+pub fn route(other: Zone, name: Name, served: Zone) -> Route {
+  claim pair(other, served).routes(name, result)
+
+  :exchangers([], other.values(name, :mx).map(value => exchanger(other, served, value)))
+}
+
+spec fn pair(other: Zone, served: Zone) -> Pair {
+  Pair { one: served.tree.listing(), other: other.tree.listing() }
+}
+
+fn exchanger(other: Zone, served: Zone, value: Value) -> Exchanger {
+  claim value == :mail(result.preference, result.host)
+  claim pair(other, served).resolves(result.host, :a, result.addresses.v4)
+  claim pair(other, served).resolves(result.host, :aaaa, result.addresses.v6)
+
+  :mail(preference, host) = value else panic("these are MX records")
+  (v4, v6) = (resolve(other, served, host, :a), resolve(other, served, host, :aaaa))
+  Exchanger { preference, host, addresses: Addresses { v4, v6 } }
+}
+
+// Aliases may lead back and forth between the two zones, and even loop. A host that loops or
+// doesn't exist is the same to a sender as one with no address.
+fn resolve(other: Zone, served: Zone, host: Name, kind: Kind) -> Resolution {
+  claim pair(other, served).resolves(host, kind, result)
+
+  var via = List<Name>(), met = Set<Name>()
+  loop {
+    invariant pair(other, served).is_chain(host, kind, via)
+    invariant every seen in met { via.has(seen) }
+
+    name = via.last() else host
+    is_served = name.is_nearer_to(served.origin(), other.origin())
+    match lookup.content_for(if is_served { served } else { other }, name, kind) {
+      :alias(target) => {
+        via.push(target)
+        if not met.add(target) { break }
+      }
+      :final(:no_name) => break
+      :final(outcome) => return Resolution { via, outcome }
+    }
+  }
+
+  Resolution { via, outcome: :no_records }
+}
+
+// Returns a zone's MX hosts, and the names that its own aliases send them through. Its mail can
+// only lead into a zone that has one of these.
+pub fn hosts(served: Zone) -> Set<Name> {
+  var found = Set<Name>()
+  for _, node in served.tree.nodes {
+    for record in node {
+      if record.value is :mail(_, host) and found.add(host) {
+        found.extend(lookup.resolve(served, served.tree.place(host), :a).via)
+      }
+    }
+  }
+
+  found
+}
