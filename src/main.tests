@@ -592,3 +592,34 @@ fn finish_the_move(connection: Str) {
     move_clock(1h)
   }
 }
+
+test "an alias can't lead back by way of another zone, until that zone's has gone" {
+  with_server(() => {
+    run_all("b", ["login {token}", paste("c.com", ["www CNAME www.d.com."]), "set www A 192.0.2.1"])
+    run_all("a", ["login {token}", paste("d.com", ["www A 192.0.2.1"])])
+    expect send("a", "set www CNAME www.c.com.")
+      == "ERR aliases would loop through c.com: www.c.com. -> www.d.com. -> www.c.com."
+    expect send("a", "diff") == "OK the draft matches what's live"
+    finish_the_move("b")
+    run_all("a", ["set www CNAME www.c.com."])
+  })
+}
+
+test "two designers can't publish the halves of a loop in two zones at once" {
+  with_server(() => {
+    for (who, domain, target) in [("a", "c.com", "d.com"), ("b", "d.com", "c.com")] {
+      run_all(who, [
+        "login {token}",
+        paste(domain, []),
+        "add www CNAME www.{target}.",
+        "plan",
+        "confirm mail 1",
+      ])
+    }
+
+    replies = simulate(only: [], () => tasks.map(["a", "b"], who => verdict(who, "confirm stage")))
+    expect replies.count(reply => reply.starts_with("OK")) == 1
+    expect replies.count(reply => reply.starts_with("ERR aliases would loop through")) == 1
+    expect ["c", "d"].count(label => read_file("zones/{label}.com.zone") is none) == 1
+  })
+}
