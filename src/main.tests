@@ -623,3 +623,46 @@ test "two designers can't publish the halves of a loop in two zones at once" {
     expect ["c", "d"].count(label => read_file("zones/{label}.com.zone") is none) == 1
   })
 }
+
+// Returns the records of the open zone's draft.
+fn drafted(domain: Str) -> List<Record> {
+  samples.zone_at(domain, lines_with(send("a", "show"), " IN ").join("\n")).records()
+}
+
+test "whatever three zones are edited to say, no draft or file gains a loop through the others" (
+  seed: u32,
+) {
+  set_time_limit(120s)
+  var rng = random.new(seed)
+  domains = ["a.com", "ba.com", "sub.a.com"]
+  zones = domains.map(domain => samples.linked_zone(edit rng, domain, domains))
+  hosts = samples.hosts_in(domains)
+  with_server(() => {
+    log_in("a")
+    for served in zones { import_zone(served) }
+    for _ in 0..12 {
+      at = rng.below(3)
+      run_all("a", ["open {domains[at]}"])
+      var files = zones.map(served => published(served)), known = model.loops_among(files, hosts)
+      if rng.below(2) == 0 and send("a", "plan").contains("use: confirm") {
+        _ = confirm_as_asked()
+        files[at] = published(zones[at])
+      } else {
+        files[at] = drafted(domains[at])
+        known.add_all(model.loops_among(files, hosts))
+        (line, host) =
+          (samples.linking_line(edit rng, domains), samples.host_in(edit rng, [domains[at]]))
+        _ = send("a", samples.pick(edit rng, [
+          "set {line}",
+          "add {line}",
+          "remove {host} A",
+          "discard",
+        ]))
+        files[at] = drafted(domains[at])
+      }
+
+      expect known.has_all(model.loops_among(files, hosts))
+      move_clock(1h)
+    }
+  })
+}

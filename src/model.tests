@@ -105,6 +105,14 @@ pub fn chase_among(zones: [List<Record>], name: Name, kind: Kind) -> List<Value>
   told + values
 }
 
+// Returns the way round, for each of these names whose aliases lead back to it.
+pub fn loops_among(zones: [List<Record>], asked: [Name]) -> Set<List<Value>> {
+  Set.of(asked.filter_map(name => {
+    told = chase_among(zones, name, :a)
+    if told.has(:alias(name)) { told } else { none }
+  }))
+}
+
 // Returns all that a sender is told as it delivers mail, or nothing if it has nowhere to try.
 pub fn delivery(listed: [Record], name: Name) -> List<Value> {
   mx = chase(listed, name, :mx)

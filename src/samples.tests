@@ -106,8 +106,12 @@ pub fn linking_line(edit rng: random.Rng, domains: [Str]) -> Text {
   "{name} {pick(edit rng, ["A 192.0.2.1", "A 198.51.100.7", "AAAA 2001:db8::1", `TXT "x"`])}"
 }
 
-pub fn host_in(edit rng: random.Rng, domains: [Str]) -> Text {
-  "{pick(edit rng, ["a", "b", "c"])}.{pick(edit rng, domains)}."
+pub fn hosts_in(domains: [Str]) -> List<Name> {
+  domains.flat_map(domain => ["a", "b", "c"].map(label => names.parse_domain("{label}.{domain}")))
+}
+
+pub fn host_in(edit rng: random.Rng, domains: [Str]) -> Name {
+  rng.choice(hosts_in(domains)) else panic("there are some")
 }
 
 // Lifetimes are a minute, so a change goes out in its first stage.
