@@ -12,7 +12,7 @@
 - **Should a reply have a quota?** Everyone with a token is trusted. A contrived zone, with 900 aliases into the widest mail route, takes up to 20 s to plan, in a reply of up to 340 MB, and can hold up other connections for 5 s.
 
 ## Rules that always hold
-1. An alias never leads back to itself, even through a wildcard, in my draft or in any stage.
+1. Within a zone, an alias never leads back to itself, even through a wildcard, in my draft or in any stage. No edit or stage makes a new loop through my other zones' live records either.
 2. An alias never shares its name with another record.
 3. I'm never told that the next stage is safe while someone may still remember an answer that the last one replaced. Shortening a lifetime doesn't shorten that wait.
 4. Mail for a name never goes somewhere else unless I confirmed that very change, apart from confirming the stage. Nor does a stage change a mail host that another imported zone uses, by what's live there when I confirm it.
@@ -26,6 +26,7 @@
 - Records with the same name and type share a lifetime. An import gives them the longest. An edit with no TTL keeps theirs, and a new set gets an hour.
 - `set` swaps a name's addresses for an alias, or the reverse, but never removes another type for one.
 - At the console, a name that ends in the domain needs no final dot. Any other target that has a dot in it needs one, and an address isn't a target.
+- A loop through other zones is new unless the live zone, or for an edit the draft, has that very one. So an alias may lead into a live loop, but a live loop can't be rerouted. `discard` counts as an edit. A stage is checked when it's confirmed, and not by `plan`.
 - A failed `open` or `import` leaves no zone open.
 - The SOA record can't be edited. Each stage adds one to its serial number.
 - Records in transit get a lifetime of at most five minutes. A new name also waits for its absence to be forgotten, by the SOA's minimum. Records under a delegation are waited for like any others, since they may go out as glue.

@@ -624,6 +624,31 @@ test "two designers can't publish the halves of a loop in two zones at once" {
   })
 }
 
+test "a loop that an import brings blocks neither other edits nor their stages" {
+  with_server(() => {
+    run_all("a", ["login {token}", paste("c.com", ["www CNAME www.d.com."])])
+    run_all("a", [paste("d.com", ["www CNAME www.c.com."]), "remove www CNAME", "discard"])
+    run_all("a", ["ttl www CNAME 60", "add @ A 192.0.2.1"])
+    finish_the_move("a")
+  })
+}
+
+test "a draft that another zone has since made loop can be mended an edit at a time" {
+  with_server(() => {
+    run_all("a", [
+      "login {token}",
+      paste("d.com", []),
+      "add x CNAME x.c.com.",
+      "add y CNAME y.c.com.",
+    ])
+    run_all("b", ["login {token}", paste("c.com", ["x CNAME x.d.com.", "y CNAME y.d.com."])])
+    run_all("a", ["remove x CNAME", "plan"])
+    expect send("a", "confirm stage").starts_with("ERR aliases would loop through c.com: y.c.com.")
+    run_all("a", ["set y A 192.0.2.1"])
+    finish_the_move("a")
+  })
+}
+
 // Returns the records of the open zone's draft.
 fn drafted(domain: Str) -> List<Record> {
   samples.zone_at(domain, lines_with(send("a", "show"), " IN ").join("\n")).records()

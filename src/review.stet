@@ -1,11 +1,14 @@
 // The stage that a designer was last shown, and which of its mail changes she has confirmed.
+import ./loops
 import ./mail
 import ./move { Move }
 import ./other_mail
 import ./plan
 import ./refusal { Refusal }
+import ./state { State }
 import ./timing
 import ./zone { Zone }
+import ./names
 
 pub type Review {
   pub readonly stage: Zone,
@@ -73,14 +76,30 @@ pub fn Review.next_command(self) -> Text {
   "confirm mail {index + 1}"
 }
 
-pub fn Review.confirm_stage(self, edit move: Move, others: [Zone], now: Moment) {
+pub fn Review.confirm_stage(self, edit move: Move, saved: State, now: Moment) {
   // **What you saw.** The stage that goes live is this one, and it's still the plan's next.
   claim if succeeds {
     identical(move.live, @stage) and plan.next_stage(old move.live, old move.draft)?.zone == @stage
   }
 
   claim if succeeds {
-    every change in other_mail.all_changes(old move.live, @stage, others) { @confirmed.has(change) }
+    every change in other_mail.all_changes(
+      old move.live,
+      @stage,
+      saved.mail_users(@stage.origin()),
+    ) {
+      @confirmed.has(change)
+    }
+  }
+
+  // **No new loops.** Not even by way of the other zones.
+  claim if succeeds {
+    every ring: List<names.Name> {
+      if loops.is_loop(saved, @stage, ring)
+          and loops.leads_to(@stage.tree.listing().records, ring) {
+        loops.is_loop(saved, old move.live, ring)
+      }
+    }
   }
 
   claim if fails { identical(move, old move) }
@@ -89,6 +108,8 @@ pub fn Review.confirm_stage(self, edit move: Move, others: [Zone], now: Moment) 
     fail Refusal("the next stage is no longer the one that you saw; use: plan")
   }
 
+  loops.check(saved, @stage, [move.live])
+  others = saved.mail_users(@stage.origin())
   move.advance(@stage, others, @confirmed, now) catch obstacle {
     reason = timing.obstacle_text(obstacle, now)
     if obstacle is not :unconfirmed_mail { fail Refusal(reason) }

@@ -4,6 +4,7 @@ import io
 import server/rules
 import ./commands
 import ./edits
+import ./loops
 import ./mail_report
 import ./move { Move }
 import ./names { Name }
@@ -112,6 +113,7 @@ fn redraft(domain: Name, new_draft: pure fn(Move) -> Zone fails Refusal uses not
     var move = state.move_of(domain)
     replaced = copy move.draft
     move.set_draft(new_draft(move))
+    loops.check(state, move.draft, [move.live, replaced])
     state.put_move(domain, move)
     (replaced, move, state.mail_users(domain))
   })
@@ -161,9 +163,8 @@ fn Session.confirm_stage(edit self, folder: Path) -> Reply {
   claim if succeeds { io.save returned _ }
 
   shown = @reviewing else fail not_shown()
-  published = publish.run(folder, @domain(), (move, state, now) => {
-    shown.confirm_stage(edit move, state.mail_users(move.live.origin()), now)
-  })
+  published =
+    publish.run(folder, @domain(), (move, state, now) => shown.confirm_stage(edit move, state, now))
 
   @reviewing = none
   written(published)

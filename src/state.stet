@@ -40,6 +40,8 @@ pub State is saved_state.Stored {
 
 pub const database = saved_state.Database<State>.new()
 
+pub fn State.new() -> State { State {} }
+
 pub fn State.domains(self) -> List<Text> { @moves.all().keys() }
 
 pub fn State.unwritten(self) -> List<Name> {
@@ -71,6 +73,14 @@ pub fn State.move_of(self, domain: Name) -> Move {
 }
 
 pub fn State.put_move(edit self, domain: Name, take move: Move) { @moves.put(domain.plain(), move) }
+
+// Returns what's live in the nearest zone that the name is within.
+pub fn State.zone_for(self, name: Name) -> Zone? {
+  full = name.plain()
+  var domain: Str = full
+  while not @moves.has(domain) { domain = try domain.cut('.').1 }
+  @moves.read(domain, move => move.live)
+}
 
 // Returns what's live in the other zones that have an MX host which leads into this one.
 pub fn State.mail_users(self, domain: Name) -> List<Zone> {
