@@ -691,3 +691,38 @@ test "whatever three zones are edited to say, no draft or file gains a loop thro
     }
   })
 }
+
+// Returns a plan's lines for one stage, less its heading and all that's about mail.
+fn stage_of(plan: Str, number: Int) -> List<Text> {
+  section = (plan.cut_text("stage {number}: ").1 else "").cut_text("  stage ").0
+  section.lines()
+    .map(line => "{line.trim()}")
+    .filter(line => line.contains(" IN ") or line.starts_with("then wait"))
+}
+
+test "an address stays until the alias that led to it has been forgotten" {
+  with_server(() => {
+    run_all("a", ["login {token}", paste("e.com", [hosted_mail, "@ A 192.0.2.1", "www CNAME @"])])
+    run_all("a", ["remove @ A", "set www CNAME sites.builder.net."])
+    plan = send("a", "plan")
+    expect stage_of(plan, 2) == [
+      "- www.e.com. 300 IN CNAME e.com.",
+      "+ www.e.com. 300 IN CNAME sites.builder.net.",
+      "then wait 5m for old answers to expire",
+    ]
+    expect stage_of(plan, 3)[0] == "- e.com. 300 IN A 192.0.2.1"
+    expect not plan.contains("may be unreachable")
+  })
+}
+
+test "an alias waits until its target's lack of an address has been forgotten" {
+  with_server(() => {
+    run_all("a", ["login {token}", paste("e2.com", [hosted_mail, "www A 192.0.2.1"])])
+    run_all("a", ["add @ A 198.51.100.7", "set www CNAME @"])
+    plan = send("a", "plan")
+    expect stage_of(plan, 2)
+      == ["+ e2.com. 300 IN A 198.51.100.7", "then wait 30m for old answers to expire"]
+    expect stage_of(plan, 3).has("+ www.e2.com. 300 IN CNAME e2.com.")
+    expect not plan.contains("may be unreachable")
+  })
+}
