@@ -155,6 +155,24 @@ pub fn may_loop(zones: [List<Record>], name: Name) -> Bool {
   mixed_ends(zones, [name], :a).any(((_, response)) => response.status == "loop")
 }
 
+// Whether a visitor with such a mixed memory always finds an address, or is sent to another zone.
+fn is_reachable(zones: [List<Record>], name: Name, kind: Kind) -> Bool {
+  mixed_ends(zones, [name], kind).all(((last, response)) => not places(last, response).is_empty())
+}
+
+// Whether that visitor may find none, though both `from` and `to` give one.
+pub fn may_go_down(
+  zones: [List<Record>],
+  from: [Record],
+  to: [Record],
+  name: Name,
+  kind: Kind,
+) -> Bool {
+  is_reachable([copy from], name, kind)
+    and is_reachable([copy to], name, kind)
+    and not is_reachable(zones, name, kind)
+}
+
 // Loops are left to `may_loop`.
 fn finished_ends(zones: [List<Record>], name: Name, kind: Kind) -> List<(Name, Response)> {
   mixed_ends(zones, [name], kind).filter(((_, response)) => response.status != "loop")

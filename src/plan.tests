@@ -1,5 +1,7 @@
 import random
 import ./model
+import ./move { Move }
+import ./plan_report
 import ./samples { generated, Line, names_around, zone_of }
 import ./warnings
 
@@ -261,4 +263,76 @@ test "no plan to add or remove a mail route and two other records is worse than 
   full = zone_of([lines]) catch _ { return }
   expect_no_worse_than_at_once(zone_of([]), full)
   expect_no_worse_than_at_once(full, zone_of([]))
+}
+
+// Returns the warnings that a plain visitor would want of a stage.
+fn outages_in(live: Zone, before: Zone, stage: Zone, draft: Zone) -> Set<Text> {
+  (zones, from, to) = ([before.records(), stage.records()], live.records(), draft.records())
+  var found = Set<Text>()
+  for name in names_around(from + to) {
+    for (kind, family) in [(Kind.a, "IPv4"), (Kind.aaaa, "IPv6")] {
+      if model.may_go_down(zones, from, to, name, kind) {
+        found.add(
+          "    WARNING: {model.listed_as(from + to, name)} may be unreachable over {family}"
+        )
+      }
+    }
+  }
+
+  found
+}
+
+fn expect_true_outages(live: Zone, draft: Zone) {
+  report = plan_report.describe(moving(live, draft), [])
+  sections = report.split_where(line => line.starts_with("stage "))
+  var before = copy live
+  for index, stage in stages(live, draft) {
+    warned = sections[index + 1].filter(line => line.contains("may be unreachable"))
+    expect Set.of(warned) == outages_in(live, before, stage.zone, draft)
+    before = stage.zone
+  }
+}
+
+fn moving(live: Zone, draft: Zone) -> Move {
+  var started = Move(live)
+  started.set_draft(draft)
+  started
+}
+
+test "a stage says that a name may be unreachable exactly when a plain visitor may find it so" (
+  seed: u32,
+) {
+  set_time_limit(120s)
+  var rng = random.new(seed)
+  for _ in 0..4 {
+    (live, draft) = (samples.site_lines(edit rng), samples.site_lines(edit rng))
+    expect_true_outages(generated(live), generated(draft))
+    expect_true_outages(
+      generated(samples.mail_lines(edit rng) + live),
+      generated(samples.mail_lines(edit rng) + draft),
+    )
+  }
+}
+
+test "any move of three names among aliases and IPv4 addresses keeps them all reachable" (
+  seed: u32,
+) {
+  set_time_limit(120s)
+  var rng = random.new(seed)
+  for _ in 0..10 {
+    (live, draft) = (small_site(edit rng), small_site(edit rng))
+    var before = copy live
+    for stage in stages(live, draft) {
+      expect outages_in(live, before, stage.zone, draft).keys() == []
+      before = stage.zone
+    }
+  }
+}
+
+fn small_site(edit rng: random.Rng) -> Zone {
+  hosts: List<samples.Host> = [:apex, :a, :b]
+  others: List<samples.Sketch> = [:old_address, :new_address, :outside_alias, :text]
+  sketches = hosts.map(host => samples.Sketch.alias(host)) + others
+  lines = hosts.map(host => Line { host, span: :brief, sketch: sketches[rng.below(sketches.size)] })
+  generated(lines + [Line { host: :apex, span: :brief, sketch: :outside_mail }])
 }

@@ -97,6 +97,19 @@ pub fn mail_lines(edit rng: random.Rng) -> List<Line> {
   })
 }
 
+// Returns a few lines that are mostly aliases and addresses, in a zone whose mail is elsewhere.
+pub fn site_lines(edit rng: random.Rng) -> List<Line> {
+  lines = List.filled_by(rng.below(7), _ => {
+    target = Host.all[rng.below(5)]
+    usual: List<Sketch> = [:old_address, :old_v6_address, :alias(target), :alias(target)]
+    rare: List<Sketch> = [:new_address, :outside_alias, :outside_mail, :text, :outside_delegation]
+    sketch = rng.choice(usual + usual + usual + rare) else panic("there are some")
+    Line { host: Host.all[rng.below(7)], span: :brief, sketch }
+  })
+
+  lines + [Line { host: :apex, span: :brief, sketch: :outside_mail }]
+}
+
 pub fn pick(edit rng: random.Rng, words: [Str]) -> Text { words[rng.below(words.size)] }
 
 // Returns an address or an alias, which may point into any of these domains.
