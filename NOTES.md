@@ -5,7 +5,6 @@
 - **May a stage go out before it's safe?** The spec only says to report the time. The console refuses until then, with no override, even for an unrelated change.
 - **When do old answers stop being given out?** The console takes it to be when the zone file is written. If the name server gets the file later, `write` starts the wait again.
 - **Should mail for a name with no MX record get a warning when it could stray?** It does, for the same reason as in the first question. So removing `mail CNAME @` while the MX record moves to a provider warns about mail addressed to `mail.` itself, since the domain's own mail needs that alias to go last.
-- **Should the website get stages of its own, as mail does?** It only does where it's on some name's mail route. If the domain has an MX record and no address, adding one and pointing `www` at it go out together, with no warning, and `www` can be unreachable until that lack is forgotten.
 - **Should an SPF record's terms be followed?** Only a change to its text gets a warning. With `v=spf1 a -all`, moving the site silently stops the old host from being allowed to send.
 - **Should an import be compared with the file that `forget` left?** It's trusted. Importing a stale export puts its old MX records and serial number back in the next stage's file, with no mail confirmation.
 - **Should a stage be refused if its aliases could loop with remembered ones?** It gets a warning that the name "may misroute". That happens when the stage between can't be made, as when an alias is turned around in a zone that's at its quota.
@@ -19,6 +18,7 @@
 5. The stage that's written is the one that I was shown, and the last stage is exactly my draft.
 6. Once I'm told that a stage is written, its zone file and its wait survive a crash.
 7. No stage, or wait after one, loses a name's mail or sends it to a place that's neither its old one nor the draft's, unless the plan warns of that. That goes for senders with IPv4, IPv6 or both.
+8. A name that has an IPv4 address both live and in the draft keeps one in every stage and wait, unless that stage warns that it "may be unreachable". Likewise for IPv6. Leaving the zone, by an alias or a delegation, counts as having both.
 
 ## Other rules
 - An import is trusted, and leaves no wait. If a lifetime was shortened elsewhere just before, import the zone with the old one.
@@ -33,6 +33,8 @@
 - A host that mail is moving to is set up a stage before, and one that mail is leaving changes a stage after. So if it's both, the one name's mail leaves, the host changes, and then the other's arrives. An alias that's turned around takes two stages. The plan has a warning where it can't keep those apart: when changes wait for each other, the stage between wouldn't be a valid zone, or it would take more than eight stages.
 - Such a stage is left out if it would put mail at risk and a single switch wouldn't. That switch may still be warned of, as changing a host with what leads to it.
 - Apart from the domain itself, a name with no MX record is only given such stages if its mail could stray without them, and they clash with no others.
+- Where the next stage in mail's order could leave a name with no address, one goes before it that holds some changes back: a site's new host comes before its alias, and the old one goes after. A site gives way, with a warning, if that would clash with mail's order, put any more names' mail at risk, not be a valid zone, or need a change that's more than eight stages off.
+- Each stage is planned from what's live then, so a name that gains an address partway through a move keeps it from there on.
 - A name that takes over from a wildcard, or leaves its place to one, gets or loses all its records in one stage.
 - In a warning, `*` and `?` each stand for the unlisted names under a name.
 - Old and new aliases that together lead through more than 34 names count as sending mail astray.

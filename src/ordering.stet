@@ -1,9 +1,12 @@
 // After a stage, a resolver may mix steps that it remembers with steps that it asks for afresh. So
-// two zones that are each sound can together lose mail, or loop. This finds the changes that have
-// to be made before, or after, the rest. It only proposes, and strays.stet judges the result.
+// two zones that are each sound can together lose mail or a site, or loop. This finds the changes
+// that have to be made before, or after, the rest. It only proposes, and strays.stet and
+// outages.stet judge the result.
 import ./lookup
 import ./mail
 import ./names { Name }
+import ./outages { Family }
+import ./probes
 import ./records { Kind }
 import ./strays
 import ./zone { Zone }
@@ -36,16 +39,25 @@ fn hidden_branch(wild: Zone, listing: Zone, name: Name) -> Name? {
 }
 
 pub data Order {
-  early: Set<Group>,  // Hosts that mail is moving to, which can be made ready for it now.
-  held: Set<Group>,   // All that has to wait for some other change.
-  last: Set<Group>,   // The part of that which can still wait if the rest goes out at once.
+  early: Set<Group>,          // Hosts that mail is moving to, which can be made ready for it now.
+  held: Set<Group>,           // All that has to wait for some other change.
+  last: Set<Group>,           // The part of that which can still wait if the rest goes out at once.
+  handovers: List<Handover>,  // The mail routes that those are for.
 }
 
-// The changes along one domain's mail route, in the order that they're safe in.
-data Handover {
+// The changes along a mail route, or on the way to an address, in the order that they're safe in.
+pub data Handover {
   joining: Set<Group>,  // Only the new route leads to these.
   turning: Set<Group>,  // Both do.
   leaving: Set<Group>,  // Only the old one does.
+}
+
+fn Handover.new(was: Set<Group>, now: Set<Group>) -> Handover {
+  Handover {
+    joining: now.difference(was),
+    turning: now.intersection(was),
+    leaving: was.difference(now),
+  }
 }
 
 pub fn between(before: Zone, after: Zone) -> Order {
@@ -59,10 +71,49 @@ pub fn between(before: Zone, after: Zone) -> Order {
   }
 
   last = leaving.difference(joining).difference(needed)
-  if is_too_long(all) { return Order { early: Set(), held: last, last } }
+  if is_too_long(all) {
+    return Order { early: Set(), held: last, last, handovers: [] }
+  }
 
   held = waiting_for(all, _ => true).union(reversed)
-  Order { early: joining.difference(held), held, last }
+  Order { early: joining.difference(held), held, last, handovers: all }
+}
+
+// Returns the changes that have to wait if names are to keep their addresses, while these mail
+// routes are handed over.
+pub fn held_for_sites(before: Zone, after: Zone, routes: [Handover]) -> Set<Group> {
+  sites = outages.in_stage(before, before, after, after).map(outage => {
+    name = probes.example_of(outage.name)
+    Handover(
+      changes_among(before, after, visit(before, after, name, outage.family)),
+      changes_among(after, before, visit(after, before, name, outage.family)),
+    )
+  })
+
+  // Mail comes first, so a site doesn't wait for a change that wouldn't come free. But a change
+  // that nothing waits for can always go last.
+  all = routes + sites
+  stuck = left_over(all)
+  var leaving = Set<Group>(), needed = Set<Group>()
+  for each in sites { leaving.add_all(each.leaving) }
+  for each in all {
+    needed.add_all(each.joining)
+    if not each.leaving.is_empty() { needed.add_all(each.turning) }
+  }
+
+  waiting_for(sites, group => not stuck.has(group)).union(leaving.difference(needed))
+}
+
+// Returns what a visitor asks on the way to an address. It stops at a name that has one in the
+// other zone too, since that name is kept reachable for its own sake.
+fn visit(served: Zone, other: Zone, name: Name, family: Family) -> Set<(Name, Kind)> {
+  var asked = Set.of([(name, family.kind)])
+  for step in lookup.resolve(served, served.tree.place(name), family.kind).via {
+    if outages.is_reachable(other, step, family) { break }
+    asked.add((step, family.kind))
+  }
+
+  with_name_servers(served, asked)
 }
 
 // A name with no MX record gets mail too. It's only given stages of its own where its mail could
@@ -117,19 +168,18 @@ pub fn mail_domains(served: Zone) -> Set<Name> {
 
 fn handovers(before: Zone, after: Zone, domains: Set<Name>) -> List<Handover> {
   domains.map(domain => {
-    (was, now) = (changes_on_route(before, after, domain), changes_on_route(after, before, domain))
-    Handover {
-      joining: now.difference(was),
-      turning: now.intersection(was),
-      leaving: was.difference(now),
-    }
+    (was, now) = (
+      changes_among(before, after, questions(before, domain)),
+      changes_among(after, before, questions(after, domain)),
+    )
+    Handover(was, now)
   })
 }
 
-// Returns the groups that a domain's mail route relies on, and that differ in the other zone.
-fn changes_on_route(served: Zone, other: Zone, domain: Name) -> Set<Group> {
+// Returns the groups that these answers rely on, and that differ in the other zone.
+fn changes_among(served: Zone, other: Zone, route: Set<(Name, Kind)>) -> Set<Group> {
   var found = Set<Group>()
-  for asked in questions(served, domain) {
+  for asked in route {
     for (name, kind) in Set.of([asked, answering(served, asked.0, asked.1)]) {
       group = group_of(served, other, name, kind)
       if group.kind is none or served.values(name, kind) != other.values(name, kind) {
@@ -156,6 +206,11 @@ fn questions(served: Zone, domain: Name) -> Set<(Name, Kind)> {
     }
   }
 
+  with_name_servers(served, asked)
+}
+
+// A delegated name is only answered by way of its name servers' addresses.
+fn with_name_servers(served: Zone, take asked: Set<(Name, Kind)>) -> Set<(Name, Kind)> {
   for server in Set.of(asked.keys().flat_map(((name, _)) => name_servers(served, name))) {
     asked.extend([(server, Kind.a), (server, Kind.aaaa)])
   }

@@ -3,6 +3,7 @@
 import ./expiry
 import ./names { Name }
 import ./ordering { Group }
+import ./outages
 import ./records { Kind, Record, Soa }
 import ./strays
 import ./zone { Zone }
@@ -15,6 +16,7 @@ pub table Purpose | title: Str {
   prepare         | "set up the hosts that mail is moving to"
   reroute         | "switch, but keep the hosts that old mail routes or aliases still lead to"
   untangle        | "switch the mail routes and hosts that can't be kept apart"
+  bridge          | "switch, but hold back what would leave a name without an address"
   switch          | "switch to the draft's answers"
   settle          | "set the draft's lifetimes"
 }
@@ -49,10 +51,12 @@ pub fn next_stage(live: Zone, draft: Zone) -> Stage? {
   }
 
   if live.records() == draft.records() { return none }
-  next_in_transit(live, draft) else Stage { purpose: :settle, zone: draft.with_soa(next_soa(live)) }
+  planned = next_in_transit(live, draft)
+    else return Stage { purpose: :settle, zone: draft.with_soa(next_soa(live)) }
+  bridge(live, planned, draft) else planned
 }
 
-// Returns none once only lifetimes are left to set.
+// Returns the next stage in mail's order, or none once only lifetimes are left to set.
 fn next_in_transit(live: Zone, draft: Zone) -> Stage? {
   claim if result is some(stage) {
     stage.zone.records() != live.records() and stage.zone.soa == next_soa(live)
@@ -67,6 +71,7 @@ fn next_in_transit(live: Zone, draft: Zone) -> Stage? {
       :prepare => blend(kept, live, draft, group => order.early.has(group))
       :reroute => blend(kept, live, draft, group => not order.held.has(group))
       :untangle => blend(kept, live, draft, group => not order.last.has(group))
+      :bridge => continue
       :switch => copy switched
       :settle => break
     }
@@ -90,6 +95,48 @@ fn next_in_transit(live: Zone, draft: Zone) -> Stage? {
   }
 
   none
+}
+
+// Returns a stage to make instead of the planned one, if that could leave a name with no address.
+fn bridge(live: Zone, planned: Stage, draft: Zone) -> Stage? {
+  claim if result is some(stage) {
+    stage.zone.records() != live.records() and stage.zone.soa == next_soa(live)
+  }
+
+  at_risk = Set.of(outages.in_stage(live, live, planned.zone, draft))
+  if at_risk.is_empty() { return none }
+
+  order = ordering.between(live, draft)
+  held = match planned.purpose {
+    :prepare | :reroute => ordering.held_for_sites(live, draft, order.handovers).union(order.held)
+    :untangle => ordering.held_for_sites(live, draft, order.handovers).union(order.last)
+    else => ordering.held_for_sites(live, draft, [])
+  }
+
+  listed = blend(in_transit(live, draft), live, draft, group => not held.has(group))
+  candidate = Zone(live.origin(), next_soa(live), listed) catch _ { return none }
+  if candidate.records() == live.records() { return none }
+
+  left = Set.of(outages.in_stage(live, live, candidate, draft))
+  if left == at_risk or not at_risk.has_all(left) { return none }
+
+  straying = mail_at_risk(live, candidate, draft)
+  if not straying.is_empty() and not mail_at_risk(live, planned.zone, draft).has_all(straying) {
+    return none
+  }
+
+  Stage { purpose: :bridge, zone: candidate }
+}
+
+// Returns the names whose mail could stray in this stage, or in those that mail's order has after
+// it.
+fn mail_at_risk(live: Zone, first: Zone, draft: Zone) -> Set<Name> {
+  var found = Set<Name>(), before = copy live, stage = copy first
+  loop {
+    for stray in strays.in_stage(before, stage, draft) { found.extend(stray.names) }
+    next = next_in_transit(stage, draft) else return found
+    before = replace(edit stage, next.zone)
+  }
 }
 
 // Returns whether it's safe to go straight to the draft, but not by way of this stage.

@@ -272,9 +272,7 @@ fn outages_in(live: Zone, before: Zone, stage: Zone, draft: Zone) -> Set<Text> {
   for name in names_around(from + to) {
     for (kind, family) in [(Kind.a, "IPv4"), (Kind.aaaa, "IPv6")] {
       if model.may_go_down(zones, from, to, name, kind) {
-        found.add(
-          "    WARNING: {model.listed_as(from + to, name)} may be unreachable over {family}"
-        )
+        found.add("  WARNING: {model.listed_as(from + to, name)} may be unreachable over {family}")
       }
     }
   }
@@ -335,4 +333,85 @@ fn small_site(edit rng: random.Rng) -> Zone {
   sketches = hosts.map(host => samples.Sketch.alias(host)) + others
   lines = hosts.map(host => Line { host, span: :brief, sketch: sketches[rng.below(sketches.size)] })
   generated(lines + [Line { host: :apex, span: :brief, sketch: :outside_mail }])
+}
+
+test "a site's new host comes before its alias, and the old one goes after" {
+  hosted = "@ MX 1 mx.host.net.\na MX 0 .\nb MX 0 ."
+  kind = each("A 192.0.2.1", "AAAA 2001:db8::1")
+  expect outline([hosted, "* CNAME a", "a {kind}"], [hosted, "* CNAME b", "b {kind}"])
+    == "shorten 3600, bridge 900, bridge 300, switch 300, settle 0"
+}
+
+test "a delegation keeps its glue for as long as visitors may come by way of it" {
+  live = zone_of(["www CNAME x.a", "a NS ns.a", "ns.a A 192.0.2.1"])
+  for stage in stages(live, zone_of(["www CNAME site.host.net."])) {
+    expect stage.zone.values(samples.name_of("a"), :ns).size
+      == stage.zone.values(samples.name_of("ns.a"), :a).size
+  }
+}
+
+fn unreachable_in(live: [Str], draft: [Str]) -> List<Text> {
+  plan_report.describe(moving(zone_of(live), zone_of(draft)), [])
+    .filter(line => line.contains("may be unreachable"))
+    .map(line => "{line.trim()}")
+}
+
+test "a site gives way to mail's order, with a warning, and other sites still get theirs" {
+  live = ["a A 192.0.2.1", "www CNAME b", "b A 192.0.2.2"]
+  draft = ["a CNAME @", "@ A 192.0.2.1", "@ MX 1 a", "www CNAME site.host.net."]
+  warning = "WARNING: a.example.com. may be unreachable over IPv4"
+
+  // One stage breaks it, and one mends it.
+  expect unreachable_in(live, draft) == [warning, warning]
+}
+
+test "a host that trades IPv4 for IPv6 leaves no order for two aliases that trade places" {
+  rest = "@ A 192.0.2.1\nv6 AAAA ::1"
+  live = [rest, "a CNAME @", "b CNAME v6", "x CNAME a", "y CNAME b"]
+  draft = [rest, "a CNAME v6", "b CNAME @", "x CNAME b", "y CNAME a"]
+  expect unreachable_in(live, draft) != []
+  expect_true_outages(zone_of(live), zone_of(draft))
+}
+
+// Returns the names that a plain sender or visitor has trouble with, in any of these stages.
+fn troubles(live: Zone, planned: [Stage], draft: Zone) -> (Set<Name>, Set<Text>) {
+  var before = copy live, straying = Set<Name>(), down = Set<Text>()
+  for stage in planned {
+    zones = [before.records(), stage.zone.records()]
+    around = names_around(live.records() + draft.records())
+    straying.extend(around.filter(name => model.may_stray(zones, zones[0], draft.records(), name)))
+    down.add_all(outages_in(before, before, stage.zone, draft))
+    before = stage.zone
+  }
+
+  (straying, down)
+}
+
+test "stages for sites are only added to a plan that needs them, and never at mail's expense" (
+  seed: u32,
+) {
+  set_time_limit(120s)
+  var rng = random.new(seed)
+  for _ in 0..5 {
+    live = generated(samples.mail_lines(edit rng) + samples.site_lines(edit rng))
+    draft = generated(samples.mail_lines(edit rng) + samples.site_lines(edit rng))
+    var for_mail = List<Stage>()
+    while next_in_transit(for_mail.last()?.zone else live, draft) is some(stage) {
+      for_mail.push(stage)
+    }
+
+    planned = stages(live, draft).filter(stage => stage.purpose is not :settle)
+    if planned == for_mail { continue }
+
+    (straying, down) = troubles(live, for_mail, draft)
+    expect not down.is_empty() and straying.has_all(troubles(live, planned, draft).0)
+  }
+}
+
+test "a site's stage is put off while it would put a name's mail at risk" {
+  live = ["@ MX 1 mx.host.net.", "a.a A 192.0.2.2", "b CNAME a.a"]
+  draft = ["@ MX 1 mx.host.net.", "@ A 192.0.2.1", "b CNAME @", "a CNAME b", "a.a CNAME a"]
+  expect outline(live, draft)
+    == "shorten 3600, prepare 300, prepare 900, bridge 900, switch 900, settle 0"
+  expect_true_outages(zone_of(live), zone_of(draft))
 }

@@ -31,6 +31,7 @@ pub fn describe(move: Move, others: [Zone]) -> List<Text> {
     lines.push("stage {index + 1}: {stage.purpose.title}")
     lines.append(indented(stage_lines(before, stage.zone, others, is_next: index == 0)))
     lines.append(indented(warnings.for_stage(before, stage.zone, move.draft)))
+    lines.append(indented(warnings.for_outages(move.live, before, stage.zone, move.draft)))
     if wait > 0 {
       lines.push("  then wait {wording.span(wait)} for old answers to expire")
     }

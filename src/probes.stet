@@ -46,6 +46,11 @@ pub fn between(before: Tree, after: Tree) -> List<Probe> {
   found
 }
 
+// A wildcard can't stand for the names under it, since a record may point to the wildcard itself.
+pub fn example_of(label: Name) -> Name {
+  if label.is_wildcard() and label.parent() is some(above) { above.unlisted_child() } else { label }
+}
+
 // Whether the name has no * except as its first label.
 pub spec fn is_askable(name: Name) -> Bool {
   decreases name.path.size

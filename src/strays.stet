@@ -30,7 +30,7 @@ pub data Stray { names: List<Name>, destinations: List<Destination> }
 pub fn in_stage(before: Zone, stage: Zone, draft: Zone) -> List<Stray> {
   var found = Map<List<Destination>, List<Name>>(), judged = Map<MxLookups, List<Destination>>()
   for label in Set.of(probes.between(before.tree, draft.tree).map(probe => probe.label)) {
-    name = example_of(label)
+    name = probes.example_of(label)
     mx = MxLookups {
       live: endings(before, before, name, :mx),
       mixed: endings(before, stage, name, :mx),
@@ -48,11 +48,6 @@ pub fn in_stage(before: Zone, stage: Zone, draft: Zone) -> List<Stray> {
   }
 
   found.map((wrong, affected) => Stray { names: affected, destinations: wrong })
-}
-
-// A wildcard can't stand for the names under it, since a record may point to the wildcard itself.
-fn example_of(label: Name) -> Name {
-  if label.is_wildcard() and label.parent() is some(above) { above.unlisted_child() } else { label }
 }
 
 // Hundreds of aliases can end at the same MX records, whose hosts are then followed only once.

@@ -4,6 +4,7 @@ import ./mail { Exchanger }
 import ./mail_report
 import ./names { Name }
 import ./ordering
+import ./outages
 import ./records { Kind, Record, Value }
 import ./strays { Stray }
 import ./wording
@@ -96,6 +97,11 @@ fn setting_warning(name: Name) -> Text {
 // The planner can't always keep changes apart, since every stage has to be a valid zone.
 pub fn for_stage(before: Zone, stage: Zone, draft: Zone) -> List<Text> {
   unordered(before, stage) + strays.in_stage(before, stage, draft).map(stray => stray_text(stray))
+}
+
+pub fn for_outages(live: Zone, before: Zone, stage: Zone, draft: Zone) -> List<Text> {
+  outages.in_stage(live, before, stage, draft)
+    .map(outage => "WARNING: {outage.name} may be unreachable over {outage.family.title}")
 }
 
 fn stray_text(stray: Stray) -> Text {
