@@ -726,3 +726,22 @@ test "an alias waits until its target's lack of an address has been forgotten" {
     expect not plan.contains("may be unreachable")
   })
 }
+
+test "after a move, the export from before it can't be imported, but the zone file can" {
+  with_server(() => {
+    export = paste("f.com", ["@ MX 10 mx.old.net."])
+    run_all("a", ["login {token}", export, "set @ MX 10 mx.new.net."])
+    finish_the_move("a")
+    expect verdict("a", export) == "ERR f.com is already here; use: open f.com"
+    run_all("a", ["forget f.com"])
+    file = read_file("zones/f.com.zone") else panic("the move wrote it")
+
+    expect verdict("a", export)
+      == "ERR this export's serial, 41, is behind the 44 in f.com.zone; "
+        + "paste a fresh export, or raise the serial if this one really is served"
+    expect send("a", "status") == "ERR no zone is open; use: open DOMAIN"
+    expect send("a", "zones") == "OK 0 zones"
+    expect read_file("zones/f.com.zone") == file
+    run_all("a", ["import f.com\n{file}."])
+  })
+}
