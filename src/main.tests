@@ -745,3 +745,19 @@ test "after a move, the export from before it can't be imported, but the zone fi
     run_all("a", ["import f.com\n{file}."])
   })
 }
+
+test "whatever is imported after forget, a zone file's serial number only ever rises" {
+  first: u32 = each(0, 41, 2_147_483_647, 4_294_967_294, 4_294_967_295)
+  lead = each(-2_147_483_647, -1_000, -1, 0, 1, 1_000, 2_147_483_646)
+  serial = u32.wrap(Int(first) + 1 + lead)
+  with_server(() => {
+    edits = ["ttl @ NS 2h", "plan", "confirm stage", "forget example.com"]
+    run_all("a", ["login {token}", paste("example.com", [], first)])
+    run_all("a", edits)
+    is_accepted = verdict("a", paste("Example.COM.", [], serial)).starts_with("OK")
+    if is_accepted { run_all("a", edits) }
+
+    rise = parse(samples.origin(), zone_file()).soa.serial -% (first +% 1)
+    expect Int(rise) == max(lead + 1, 0) and is_accepted == (lead >= 0)
+  })
+}
