@@ -6,7 +6,6 @@
 - **When do old answers stop being given out?** The console takes it to be when the zone file is written. If the name server gets the file later, `write` starts the wait again.
 - **Should mail for a name with no MX record get a warning when it could stray?** It does, for the same reason as in the first question. So removing `mail CNAME @` while the MX record moves to a provider warns about mail addressed to `mail.` itself, since the domain's own mail needs that alias to go last.
 - **Should an SPF record's terms be followed?** Only a change to its text gets a warning. With `v=spf1 a -all`, moving the site silently stops the old host from being allowed to send.
-- **Should an import be compared with the file that `forget` left?** It's trusted. Importing a stale export puts its old MX records and serial number back in the next stage's file, with no mail confirmation.
 - **Should a stage be refused if its aliases could loop with remembered ones?** It gets a warning that the name "may misroute". That happens when the stage between can't be made, as when an alias is turned around in a zone that's at its quota.
 - **Should a reply have a quota?** Everyone with a token is trusted. A contrived zone, with 900 aliases into the widest mail route, takes up to 20 s to plan, in a reply of up to 340 MB, and can hold up other connections for 5 s.
 
@@ -21,7 +20,8 @@
 8. A name that has an IPv4 address both live and in the draft keeps one in every stage and wait, unless that stage warns that it "may be unreachable". Likewise for IPv6. Leaving the zone, by an alias or a delegation, counts as having both.
 
 ## Other rules
-- An import is trusted, and leaves no wait. If a lifetime was shortened elsewhere just before, import the zone with the old one.
+- A zone file that an import would refuse counts as unreadable. A serial that's exactly half way round from the file's isn't behind it.
+- An import that isn't behind is trusted, and leaves no wait. If a lifetime was shortened elsewhere just before, import the zone with the old one.
 - An import needs an SOA record, an NS record for the domain, and quotes around text. A line that can't be read, or a type that isn't known, refuses the whole file, so no record is dropped. Comments aren't kept.
 - Records with the same name and type share a lifetime. An import gives them the longest. An edit with no TTL keeps theirs, and a new set gets an hour.
 - `set` swaps a name's addresses for an alias, or the reverse, but never removes another type for one.

@@ -4,7 +4,7 @@ import ./samples { zone_at }
 
 fn holding(zones: [Zone]) -> State {
   var saved = State()
-  for served in zones { saved.add(served) }
+  for served in zones { saved.add(served, none) }
   saved
 }
 

@@ -2,7 +2,7 @@
 import random
 import tasks
 import server/scenarios {
-  checkpoint, move_clock, power_loss, read_file, send_sigterm, start, wait, write_bytes,
+  checkpoint, move_clock, power_loss, read_file, send_sigterm, start, wait, write_bytes, write_file,
 }
 import ./model
 import ./records { Kind, Record }
@@ -759,5 +759,22 @@ test "whatever is imported after forget, a zone file's serial number only ever r
 
     rise = parse(samples.origin(), zone_file()).soa.serial -% (first +% 1)
     expect Int(rise) == max(lead + 1, 0) and is_accepted == (lead >= 0)
+  })
+}
+
+test "an import is trusted if the file that's left can't be read" {
+  with_server(() => {
+    write_file("zones/f.com.zone", each("", "not a zone", "other.com. 1 SOA a b 99 1 1 1 1\n"))
+    run_all("a", ["login {token}", paste("f.com", [])])
+  })
+}
+
+test "an import can't slip in with a serial that a last stage and a forget have just passed" {
+  with_server(() => {
+    run_all("a", ["login {token}", paste("f.com", []), "ttl @ NS 2h", "plan"])
+    log_in("b")
+    requests = [("a", "confirm stage\nforget f.com"), ("b", paste("f.com", []))]
+    replies = simulate(only: [], () => tasks.map(requests, ((who, lines)) => verdict(who, lines)))
+    expect replies[1].starts_with("ERR")
   })
 }

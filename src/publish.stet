@@ -10,6 +10,7 @@ import ./names { Name }
 import ./refusal { Refusal }
 import ./state { database, State }
 import ./timing
+import ./zone { Zone }
 import ./zone_file
 
 // With its suffix, a domain has to fit in a file's name.
@@ -23,10 +24,33 @@ pub fn run(
   domain: Name,
   prepare: pure fn(edit Move, State, Moment) fails Refusal uses nothing,
 ) -> Move {
-  // Without this lock, a slow write of one stage could land on top of the next.
-  published =
-    slots.run_when_free(domain.plain(), () => 1, 30s, () => run_locked(folder, domain, prepare))
-  published else fail Refusal("this zone's file is still being written; try again")
+  with_file_locked(domain, () => run_locked(folder, domain, prepare))
+}
+
+// Without this lock, a slow write of one stage could land on top of the next, and an import could
+// be compared with a file that has since been replaced.
+fn with_file_locked<T: Owned, E>(domain: Name, work: fn() -> T fails E) -> T {
+  slots.run_when_free(domain.plain(), () => 1, 30s, work)
+    else fail Refusal("this zone's file is still being written; try again")
+}
+
+// Takes a zone as live, unless it's older than the file that an earlier move left.
+pub fn import_zone(folder: Path, imported: Zone) {
+  with_file_locked(imported.origin(), () => {
+    serial = serial_on_file(folder, imported.origin())
+    database.change(rules.no_caller(), (state, _) => state.add(imported, serial))
+  })
+}
+
+// Returns none if the domain has no file, or it can't be read as a zone.
+fn serial_on_file(folder: Path, domain: Name) -> u32? {
+  contents = io.read("{folder}/{file_name(domain)}") catch failure {
+    if failure.reason is not :missing { Log.line("can't read a zone file: {failure}") }
+    return none
+  }
+
+  left = zone_file.parse(domain, contents.utf8_lossy()) catch _ { return none }
+  left.soa.serial
 }
 
 fn run_locked(

@@ -72,3 +72,11 @@ pub data Soa {
   expire: Lifetime,
   minimum: Lifetime,
 }
+
+// Serial numbers wrap around, and two that are half way round from each other have no order
+// (RFC 1982).
+pub fn Soa.is_behind(self, other: u32) -> Bool {
+  claim result == (0 < other - @serial < 1 << 31 or @serial - other > 1 << 31)
+
+  0 < other -% @serial < 2_147_483_648
+}

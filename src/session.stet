@@ -83,7 +83,7 @@ fn Session.open(edit self, domain: Name) -> Reply {
   }
 }
 
-pub fn Session.import_zone(edit self, arguments: [Str], file: Str) -> Reply {
+pub fn Session.import_zone(edit self, arguments: [Str], file: Str, folder: Path) -> Reply {
   [domain] = arguments else fail Refusal("use: import DOMAIN")
   origin = names.parse_domain(domain)
   if origin.plain().size > publish.max_domain_size {
@@ -91,7 +91,7 @@ pub fn Session.import_zone(edit self, arguments: [Str], file: Str) -> Reply {
   }
 
   imported = zone_file.parse(origin, file)
-  database.change(rules.no_caller(), (state, _) => state.add(imported))
+  publish.import_zone(folder, imported)
   @opened = origin
   count = imported.records().size.with_noun("record", "records")
   Reply { summary: "opened {origin.plain()}, with {count} taken as live" }

@@ -54,9 +54,16 @@ pub fn State.unwritten(self) -> List<Name> {
   domains
 }
 
-pub fn State.add(edit self, imported: Zone) {
+pub fn State.add(edit self, imported: Zone, serial_on_file: u32?) {
   key = imported.origin().plain()
   if @moves.has(key) { fail Refusal("{key} is already here; use: open {key}") }
+  if serial_on_file is some(latest) and imported.soa.is_behind(latest) {
+    fail Refusal(
+      "this export's serial, {imported.soa.serial}, is behind the {latest} in {key}.zone; "
+        + "paste a fresh export, or raise the serial if this one really is served"
+    )
+  }
+
   if @moves.size() >= max_zones { fail Refusal("the server holds at most {max_zones} zones") }
   @moves.insert(key, Move(imported))
 }

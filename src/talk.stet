@@ -87,7 +87,7 @@ fn respond(
 
   // The paste is read before anything is refused, so that its lines never run as commands.
   file = read_paste(edit connection)
-  session.import_zone(words.split(line)[1..], file)
+  session.import_zone(words.split(line)[1..], file, folder)
 }
 
 fn read_paste(edit connection: listener.Connection) -> Text {
