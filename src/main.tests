@@ -778,3 +778,17 @@ test "an import can't slip in with a serial that a last stage and a forget have 
     expect replies[1].starts_with("ERR")
   })
 }
+
+test "moving a site that SPF lets send is pointed out, and needs no confirmation" {
+  with_server(() => {
+    log_in("a")
+    for (domain, terms, warnings) in [("g.com", "+a", 1), ("g2.com", "ip4:192.0.2.1 mx", 0)] {
+      run_all("a", [paste(domain, [hosted_mail, "@ A 192.0.2.1", "@ TXT \"v=spf1 {terms} -all\""])])
+      reply = send("a", "set @ A 198.51.100.7")
+      expected = "WARNING: a mail setting (SPF, DKIM, DMARC or the like) changes at {domain}."
+      expect lines_with(reply, "WARNING") == List.filled(warnings, expected)
+      expect reply.ends_with("mail goes where it did")
+      expect not send("a", "plan").contains("mail change")
+    }
+  })
+}
