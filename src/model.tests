@@ -183,6 +183,20 @@ fn places(name: Name, response: Response) -> List<Text> {
   response.values.map(value => "{value}")
 }
 
+// Returns the places that an SPF record's `a` or `mx` term stands for (RFC 7208).
+pub fn senders(listed: [Record], mechanism: Str, name: Name) -> Set<Text> {
+  zones = [copy listed]
+  var found = Set<Text>(), hosts: List<Name> = [name]
+  if mechanism == "mx" {
+    (last, response) = finished_ends(zones, name, :mx)[0]
+    if response.status is "outside" | "referral" { found.add("the MX of {places(last, response)}") }
+    hosts = response.values.filter_map(value => if value is :mail(_, host) { host } else { none })
+  }
+
+  found.extend(try_hosts(zones, hosts).filter(place => not place.starts_with("lost")))
+  found
+}
+
 // Returns the places that a sender may reach by way of these hosts. It may have IPv4, IPv6 or both,
 // and the mail is lost if none of its lookups finds anything.
 fn try_hosts(zones: [List<Record>], hosts: [Name]) -> List<Text> {

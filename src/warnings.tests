@@ -1,3 +1,4 @@
+import random
 import ./model
 import ./samples { generated, Host, Line, name_of, zone_of }
 
@@ -48,6 +49,57 @@ test "a setting has a warning exactly when a plain resolver is told something el
         for_draft(own.with_records(own.records() + was), own.with_records(own.records() + now))
       expect found.any(warning => warning.contains("a mail setting")) == changes
     }
+  }
+}
+
+test "an SPF record has a warning exactly when a plain resolver finds other hosts behind a term" (
+  seed: u32,
+) {
+  var rng = random.new(seed)
+  for _ in 0..10 {
+    owner = name_of(samples.pick(edit rng, ["@", "b", "*"]))
+    var text = "v=spf1", terms = List<(Text, Name)>()
+    for _ in 0..2 {
+      mechanism = samples.pick(edit rng, ["a", "mx", "A", "Mx"])
+      host = samples.pick(edit rng, [
+        "", "", ":a.example.com", ":B.a.example.com.", ":example.com", ":x.net",
+      ])
+      (qualifier, prefix) = (
+        samples.pick(edit rng, ["", "+", "-", "~", "?"]),
+        samples.pick(edit rng, ["", "/24", "//64", "/24//64"]),
+      )
+      text.add(" {qualifier}{mechanism}{host}{prefix}")
+      terms.push(
+        (
+          mechanism.lower_ascii(),
+          if host == "" { owner } else { names.parse_domain(host.trim_prefix(":")) },
+        )
+      )
+    }
+
+    // A record's strings are joined, wherever they were cut.
+    cut = rng.below(text.size)
+    own = zone_of([
+      "{owner} TXT \"{text.first_bytes(cut)}\" \"{text.last_bytes(text.size - cut)} -all\"",
+    ])
+    both = samples.mail_lines(edit rng)
+    live = own.with_records(
+      own.records() + generated(both + samples.mail_lines(edit rng)).records()
+    ) catch _ {
+      continue
+    }
+
+    draft = own.with_records(
+      own.records() + generated(both + samples.mail_lines(edit rng)).records()
+    ) catch _ {
+      continue
+    }
+
+    expect for_draft(live, draft).has("WARNING: {setting_warning(owner)}")
+      == terms.any(((mechanism, host)) => {
+        model.senders(live.records(), mechanism, host)
+          != model.senders(draft.records(), mechanism, host)
+      })
   }
 }
 
