@@ -5,7 +5,6 @@
 - **May a stage go out before it's safe?** The spec only says to report the time. The console refuses until then, with no override, even for an unrelated change.
 - **When do old answers stop being given out?** The console takes it to be when the zone file is written. If the name server gets the file later, `write` starts the wait again.
 - **Should mail for a name with no MX record get a warning when it could stray?** It does, for the same reason as in the first question. So removing `mail CNAME @` while the MX record moves to a provider warns about mail addressed to `mail.` itself, since the domain's own mail needs that alias to go last.
-- **Should an SPF record's terms be followed?** Only a change to its text gets a warning. With `v=spf1 a -all`, moving the site silently stops the old host from being allowed to send.
 - **Should a stage be refused if its aliases could loop with remembered ones?** It gets a warning that the name "may misroute". That happens when the stage between can't be made, as when an alias is turned around in a zone that's at its quota.
 - **Should a reply have a quota?** Everyone with a token is trusted. A contrived zone, with 900 aliases into the widest mail route, takes up to 20 s to plan, in a reply of up to 340 MB, and can hold up other connections for 5 s.
 
@@ -42,6 +41,7 @@
 - When a name is followed from one zone to another, and it's within two of them, the inner one answers for it, delegated or not.
 - Confirmations belong to one connection and one stage. They can be given during the wait, and are lost on leaving, on opening a zone, or when `plan` finds that the stage's mail changes are no longer the same.
 - Changes to SPF, DKIM, DMARC, mail clients' settings and the domain's name servers get a warning but need no confirmation. So do a change to what such a setting's alias or SRV record leads to, an alias to nothing, and a mail host with no address.
+- An SPF term is compared by the addresses that it comes to, or the name at which it leaves the zone. So a new mail provider changes `mx`, and a new preference or alias alone doesn't. With no MX record, `mx` stands for nothing.
 - If a confirmed stage's file can't be written, or the start of its wait can't be saved, the reply says which, and nothing more goes out until `write`, or a restart, has written it.
 - `forget` is refused until the last wait is over, and leaves the zone file.
 - A connection ends after anything but a valid `login` as its first line, a line over 8 KiB, a paste over 1 MiB, or an idle hour (a minute before logging in).

@@ -88,7 +88,8 @@ fn reach(one: Zone, other: Zone, hosts: [Name]) -> Set<Destination> {
   found
 }
 
-fn places(name: Name, outcome: Outcome) -> List<Destination> {
+// Returns where an address lookup leads, if it ends at this name.
+pub fn places(name: Name, outcome: Outcome) -> List<Destination> {
   match outcome {
     :found(values) => values.map(value => Destination.address(value))
     :delegated(servers) => [:foreign_host(Foreign { name, servers })]

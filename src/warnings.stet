@@ -6,6 +6,7 @@ import ./names { Name }
 import ./ordering
 import ./outages
 import ./records { Kind, Record, Value }
+import ./spf
 import ./strays { Stray }
 import ./wording
 import ./zone { Zone }
@@ -42,6 +43,8 @@ pub fn for_draft(live: Zone, draft: Zone) -> List<Text> {
     }
   }
 
+  for name in spf.affected(live, draft) { found.push_unique(setting_warning(name)) }
+
   found.map(warning => "WARNING: {warning}")
 }
 
@@ -62,8 +65,7 @@ const mail_labels: List<Text> = [
 ]
 
 fn is_mail_setting(record: Record) -> Bool {
-  if record.value is :strings(text) and text.lower_ascii().starts_with("\"v=spf1") { return true }
-  has_mail_label(record.name)
+  spf.policy(record.value) is not none or has_mail_label(record.name)
 }
 
 fn has_mail_label(name: Name) -> Bool { name.labels().any(label => mail_labels.has(label)) }

@@ -103,6 +103,18 @@ test "an SPF record has a warning exactly when a plain resolver finds other host
   }
 }
 
+test "other SPF terms, macros and other texts aren't followed" {
+  text =
+    each("v=spf1 include:example.com ptr exists:example.com all", `v=spf1 a:%{d}`, "v=spf10 a", "a")
+  record = "@ TXT \"{text}\""
+  expect warned([record, "@ A 192.0.2.1"], [record, "@ A 192.0.2.2"]) == ""
+}
+
+test "an SPF term that comes to the same addresses another way isn't pointed out" {
+  rest = `@ TXT "v=spf1 mx a:a.example.com"` + "\n@ A 192.0.2.1"
+  expect warned([rest, "@ MX 1 @", "a CNAME @"], [rest, "@ MX 2 a", "a A 192.0.2.1"]) == ""
+}
+
 fn at_once(live: [Str], draft: [Str]) -> List<Text> {
   for_stage(zone_of(live), zone_of(draft), zone_of(draft))
 }
