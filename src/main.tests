@@ -792,3 +792,15 @@ test "moving a site that SPF lets send is pointed out, and needs no confirmation
     }
   })
 }
+
+test "a warning about a mail host's own mail says that it isn't about the domain's" {
+  with_server(() => {
+    run_all("a", [
+      "login {token}",
+      paste("h.com", ["@ A 192.0.2.1", "@ MX 10 mail", "mail CNAME @"]),
+    ])
+    run_all("a", ["set @ A 198.51.100.7", "set {hosted_mail}", "remove mail CNAME"])
+    warnings = lines_with(send("a", "plan"), "WARNING: mail for mail.h.com.")
+    expect warnings.map(line => line.ends_with(" (not mail for h.com itself)")) == [true]
+  })
+}
