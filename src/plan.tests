@@ -130,6 +130,11 @@ fn expect_true_warnings(live: Zone, draft: Zone) {
 
     named = strays.in_stage(before, stage.zone, draft).flat_map(stray => stray.names)
     expect Set.of(named) == straying
+
+    // Only a warning about the domain's own mail may read like one.
+    alarms =
+      warned.count(line => line.contains("mail for") and not line.ends_with("example.com itself)"))
+    expect alarms == if straying.has(live.origin()) { 1 } else { 0 }
     before = stage.zone
   }
 }
