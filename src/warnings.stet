@@ -98,7 +98,8 @@ fn setting_warning(name: Name) -> Text {
 
 // The planner can't always keep changes apart, since every stage has to be a valid zone.
 pub fn for_stage(before: Zone, stage: Zone, draft: Zone) -> List<Text> {
-  unordered(before, stage) + strays.in_stage(before, stage, draft).map(stray => stray_text(stray))
+  unordered(before, stage)
+    + strays.in_stage(before, stage, draft).map(stray => stray_text(stray, draft.origin()))
 }
 
 pub fn for_outages(live: Zone, before: Zone, stage: Zone, draft: Zone) -> List<Text> {
@@ -106,9 +107,11 @@ pub fn for_outages(live: Zone, before: Zone, stage: Zone, draft: Zone) -> List<T
     .map(outage => "WARNING: {outage.name} may be unreachable over {outage.family.title}")
 }
 
-fn stray_text(stray: Stray) -> Text {
+fn stray_text(stray: Stray, origin: Name) -> Text {
   (whose, places) = (wording.list(stray.names), mail_report.destinations_text(stray.destinations))
-  "WARNING: mail for {whose} may go to {places}, which is neither its old place nor its new one"
+  text =
+    "WARNING: mail for {whose} may go to {places}, which is neither its old place nor its new one"
+  if stray.names.has(origin) { text } else { "{text} (not mail for {origin.plain()} itself)" }
 }
 
 fn unordered(before: Zone, after: Zone) -> List<Text> {
