@@ -101,7 +101,7 @@ fn agree_on(ring: [Name], saved: State, one: Zone, other: Zone) -> Bool {
 // one.
 fn next_name(saved: State, served: Zone, name: Name) -> Name? {
   holder = try saved.zone_for(name)
-  (if holder.origin() == served.origin() { served } else { holder }).tree.alias_target(name)
+  (if holder.origin() == served.origin() { served } else { holder.value }).tree.alias_target(name)
 }
 
 fn refusal(saved: State, proposed: Zone, ring: [Name]) -> Refusal {

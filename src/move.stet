@@ -16,8 +16,8 @@ pub type Filing =
   | written
 
 pub type Move {
-  pub readonly start: Zone,  // What was live when it last matched the draft.
-  pub readonly live: Zone,
+  pub readonly start: Zone,         // What was live when it last matched the draft.
+  pub readonly live: Frozen<Zone>,  // It's shared, since a reply may need thousands of live zones.
   pub readonly draft: Zone,
   pub readonly filing: Filing = :imported,
   pub readonly wait: Lifetime = 0,  // How long the answers that the last stage replaced can linger.
@@ -32,7 +32,7 @@ pub type Move {
 pub Move is store.Row
 
 pub fn Move.new(imported: Zone) -> Move {
-  Move { start: imported, live: imported, draft: imported }
+  Move { start: imported, live: Frozen.of(imported), draft: imported }
 }
 
 pub fn Move.is_finished(self) -> Bool { @live.records() == @draft.records() }
@@ -52,7 +52,13 @@ pub fn Move.check_is_quiet(self, now: Moment) {
 
 // Makes a stage live, beside the other zones whose mail may lead into it. Its wait only starts once
 // its file is written.
-pub fn Move.advance(edit self, stage: Zone, others: [Zone], confirmed: [mail.Change], now: Moment) {
+pub fn Move.advance(
+  edit self,
+  stage: Zone,
+  others: [Frozen<Zone>],
+  confirmed: [mail.Change],
+  now: Moment,
+) {
   // It goes ahead exactly when the last wait is over and each mail change is confirmed.
   spec is_quiet = old @filing is not :pending and now >= old @safe_at
   claim succeeds
@@ -124,7 +130,7 @@ pub fn Move.advance(edit self, stage: Zone, others: [Zone], confirmed: [mail.Cha
   }
 
   @wait = expiry.wait(@live, stage)
-  @live = stage
+  @live = Frozen.of(stage)
   @filing = :pending
   if @is_finished() { @start = @live }
 }

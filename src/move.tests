@@ -15,7 +15,7 @@ test "the old lifetime is waited out, from when the file was written" {
   stage = zone_of([`a 60 TXT "new"`])
   expect move.advance(stage, [], [], at(each(-5, 110, 86_449))) fails :too_early(_)
   move.advance(stage, [], [], at(86_450))
-  expect move.live == stage and move.wait == 60
+  expect move.live.value == stage and move.wait == 60
 }
 
 test "neither a new draft nor a clock that's set back shortens the wait" {
@@ -42,5 +42,5 @@ test "each mail change needs a confirmation of that very change" {
   }
 
   move.advance(stage, [], needed.reversed(), at(0))
-  expect move.live == stage
+  expect move.live.value == stage
 }

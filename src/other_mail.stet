@@ -7,11 +7,11 @@ import ./standard { Pair }
 import ./zone { Zone }
 
 // Returns all that a stage needs confirmed: the zone's own mail changes, and then the others'.
-pub fn all_changes(before: Zone, after: Zone, others: [Zone]) -> List<Change> {
+pub fn all_changes(before: Zone, after: Zone, others: [Frozen<Zone>]) -> List<Change> {
   mail.changes(before, after) + changes(before, after, others)
 }
 
-pub fn changes(before: Zone, after: Zone, others: [Zone]) -> List<Change> {
+pub fn changes(before: Zone, after: Zone, others: [Frozen<Zone>]) -> List<Change> {
   claim every other in others { names_every_move(result, other, before, after) }
 
   others.flat_map(other => changes_for(other, before, after))

@@ -10,7 +10,7 @@ import ./warnings
 import ./wording
 import ./zone { Zone }
 
-pub fn describe(move: Move, others: [Zone]) -> List<Text> {
+pub fn describe(move: Move, others: [Frozen<Zone>]) -> List<Text> {
   // Under its first heading are the records and the numbered mail changes of the next stage.
   claim if plan.next_stage(move.live, move.draft) is some(next) {
     begins_with(result, stage_lines(move.live, next.zone, others, is_next: true))
@@ -19,7 +19,7 @@ pub fn describe(move: Move, others: [Zone]) -> List<Text> {
   stages = plan.stages(move.live, move.draft)
   if stages.is_empty() { return [] }
 
-  var lines = List<Text>(), before = copy move.live, total = 0
+  var lines = List<Text>(), before = copy move.live.value, total = 0
   for index, stage in stages {
     invariant if index == 0 {
       lines.is_empty() and identical(before, move.live)
@@ -53,7 +53,7 @@ spec fn begins_with(report: [Text], section: [Text]) -> Bool {
 }
 
 // Only the next stage's mail changes can be confirmed, so only they have numbers.
-fn stage_lines(before: Zone, after: Zone, others: [Zone], is_next: Bool) -> List<Text> {
+fn stage_lines(before: Zone, after: Zone, others: [Frozen<Zone>], is_next: Bool) -> List<Text> {
   spec listed = views.diff(before, after)
   claim listed.is_prefix_of(result)
   claim if is_next {

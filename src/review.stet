@@ -18,7 +18,7 @@ pub type Review {
   claim every method { identical(@stage, old @stage) and @changes == old @changes }
 
 // Looking at the same stage again keeps its confirmations. Any other stage starts with none.
-pub fn of_next_stage(move: Move, others: [Zone], earlier: Review?) -> Review? {
+pub fn of_next_stage(move: Move, others: [Frozen<Zone>], earlier: Review?) -> Review? {
   // It's of the plan's first stage, with the mail changes in the order that the plan numbers them.
   claim result?.stage == plan.next_stage(move.live, move.draft)?.zone
   claim if result is some(shown) {

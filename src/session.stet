@@ -69,7 +69,7 @@ fn Session.domain(self) -> Name { @opened else fail commands.no_open_zone() }
 fn Session.move(self) -> Move { database.state().move_of(@domain()) }
 
 // Returns a move and the other zones whose mail leads into it, as they were at one moment.
-fn look_at(domain: Name) -> (Move, List<Zone>) {
+fn look_at(domain: Name) -> (Move, List<Frozen<Zone>>) {
   saved = database.state()
   (saved.move_of(domain), saved.mail_users(domain))
 }

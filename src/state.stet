@@ -82,7 +82,7 @@ pub fn State.move_of(self, domain: Name) -> Move {
 pub fn State.put_move(edit self, domain: Name, take move: Move) { @moves.put(domain.plain(), move) }
 
 // Returns what's live in the nearest zone that the name is within.
-pub fn State.zone_for(self, name: Name) -> Zone? {
+pub fn State.zone_for(self, name: Name) -> Frozen<Zone>? {
   full = name.plain()
   var domain: Str = full
   while not @moves.has(domain) { domain = try domain.cut('.').1 }
@@ -90,7 +90,7 @@ pub fn State.zone_for(self, name: Name) -> Zone? {
 }
 
 // Returns what's live in the other zones that have an MX host which leads into this one.
-pub fn State.mail_users(self, domain: Name) -> List<Zone> {
+pub fn State.mail_users(self, domain: Name) -> List<Frozen<Zone>> {
   var keys = Set.of(@moves.all_by(it => it.mail_host_path).with_prefix(domain.path).keys())
   keys.swap_remove(domain.plain())
   keys.keys().sorted().map(key => @moves.read(key, move => move.live) else panic("it's indexed"))

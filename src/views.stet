@@ -12,7 +12,7 @@ import ./warnings
 import ./wording
 import ./zone { Zone }
 
-pub fn answer(move: Move, others: [Zone], view: View) -> Reply {
+pub fn answer(move: Move, others: [Frozen<Zone>], view: View) -> Reply {
   match view {
     :draft => listing(move.draft, "in the draft")
     :live => listing(move.live, "live")
@@ -39,19 +39,19 @@ pub fn diff(before: Zone, after: Zone) -> List<Text> {
 }
 
 // Says what an edit did to the draft, and what it has newly put at risk.
-pub fn edited(move: Move, others: [Zone], earlier: Zone) -> Reply {
+pub fn edited(move: Move, others: [Frozen<Zone>], earlier: Zone) -> Reply {
   known = warnings.for_draft(move.live, earlier)
   risks = warnings.for_draft(move.live, move.draft).filter(warning => not known.has(warning))
   Reply { lines: diff(earlier, move.draft) + risks, summary: draft_summary(move, others) }
 }
 
-pub fn draft_summary(move: Move, others: [Zone]) -> Text {
+pub fn draft_summary(move: Move, others: [Frozen<Zone>]) -> Text {
   if move.is_finished() { return "the draft matches what's live" }
   changes = other_mail.all_changes(move.live, move.draft, others)
   "the draft has changes; {mail_report.headline(move.live.origin(), changes)}"
 }
 
-fn all_mail(move: Move, others: [Zone]) -> Reply {
+fn all_mail(move: Move, others: [Frozen<Zone>]) -> Reply {
   origin = move.live.origin()
   changes = other_mail.all_changes(move.live, move.draft, others)
   current =
@@ -65,7 +65,7 @@ fn all_mail(move: Move, others: [Zone]) -> Reply {
 }
 
 // Returns a name's route, live and in the draft. It may be one of another zone's names.
-fn routes(move: Move, others: [Zone], name: Name) -> (mail.Route, mail.Route) {
+fn routes(move: Move, others: [Frozen<Zone>], name: Name) -> (mail.Route, mail.Route) {
   for other in others.filter(each => name.is_nearer_to(each.origin(), move.live.origin())) {
     last = lookup.resolve(other, other.tree.place(name), :mx).via.last() else name
     :node(owner) = other.tree.source(other.tree.place(last)) else continue
@@ -77,7 +77,7 @@ fn routes(move: Move, others: [Zone], name: Name) -> (mail.Route, mail.Route) {
   (mail.route_for(move.live, name), mail.route_for(move.draft, name))
 }
 
-fn mail_for(move: Move, others: [Zone], name: Name) -> Reply {
+fn mail_for(move: Move, others: [Frozen<Zone>], name: Name) -> Reply {
   (live, draft) = routes(move, others, name)
   Reply {
     lines: ["live   {mail_report.route_text(live)}", "draft  {mail_report.route_text(draft)}"],

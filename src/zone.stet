@@ -15,8 +15,7 @@ table max_set_size(kind: Kind) -> Int {
   else => 20
 }
 
-// Copies share their tree, since a reply may need thousands of zones from the store.
-pub type Zone { pub readonly soa: Soa, pub readonly tree: Frozen<Tree> }
+pub type Zone { pub readonly soa: Soa, pub readonly tree: Tree }
   // **Aliases.** An alias is alone at its name, and following it comes to an end.
   claim every _, node in @tree.nodes { has_sound_aliases(@tree, node) }
   // **Filing.** The tree is a true index of the zone's list of records.
@@ -48,7 +47,7 @@ pub fn Zone.new(origin: Name, take soa: Soa, listed: [Record]) -> Zone {
   check_sets(built)
   check_aliases(built)
   proof order_is_ignored(built.listing().records, tidy, listed)
-  Zone { soa, tree: Frozen.of(built) }
+  Zone { soa, tree: built }
 }
 
 proof fn order_is_ignored(filed: [Record], tidy: [Record], listed: [Record]) {
