@@ -27,6 +27,8 @@ fn main() {
   recover_from_an_unwritable_file(client)
   try_the_largest_zones(client)
   plan_the_longest_relay(client)
+  follow_the_longest_way_between_zones(client)
+  compare_an_import_with_the_largest_file(client)
   answer_during_a_slow_edit(client, log_in(port))
 
   if exec.stop(server, :term, 10s) is not :exited(0) { panic("the server didn't stop cleanly") }
@@ -133,6 +135,36 @@ fn plan_the_longest_relay(client: net.Conn) {
   }
 
   check(client, "plan")
+}
+
+// Hundreds of mail routes join a chain of aliases that crosses between two zones at every step.
+fn follow_the_longest_way_between_zones(client: net.Conn) {
+  routes = numbered(499, n => "m{n} MX 1 n{n}\nn{n} CNAME n{n}.pong.com.")
+  import_zone(client, "ping.com", 60, routes)
+  chain = numbered(498, n => "n{n} CNAME n{n + 1}.ping.com.")
+  import_zone(client, "pong.com", 60, "{chain}\nn498 A 192.0.2.1")
+
+  check(client, "set n498 CNAME n0", "ERR aliases would loop through ping.com")
+  check(
+    client,
+    "set n498 A 198.51.100.7",
+    "OK the draft has changes; MAIL CHANGES for 1 name and for m0.ping.com",
+  )
+  check(client, "plan")
+  for number in 1..500 { check(client, "confirm mail {number}") }
+  check(client, "confirm stage", "ERR this stage changes where mail goes; use: confirm mail 500")
+  for request in ["confirm mail 500", "confirm stage"] { check(client, request) }
+}
+
+// Edits can make a zone's file several times the size of the largest paste.
+fn compare_an_import_with_the_largest_file(client: net.Conn) {
+  texts = numbered(999, n => "n{n} TXT \"{"x".repeat(4_000)}\"")
+  io.save("zones/left.com.zone", "@ 60 SOA a b 2 1 1 1 1\n@ NS a\n{texts}\n")
+  check(
+    client,
+    "import left.com\n@ 60 SOA a b 1 1 1 1 1\n@ NS a\n.",
+    "ERR this export's serial, 1,",
+  )
 }
 
 // Each name's mail goes through a long chain of deep names, so its route is slow to work out.
