@@ -1,12 +1,9 @@
 # Notes
 
 ## Open questions
-- **Does a name with no MX record count as taking mail?** Senders fall back on its address, and the spec says "any change", so it does. Moving a `www` that has its own A record therefore needs a mail confirmation. The plan says separately whether mail for the domain itself changes.
-- **May a stage go out before it's safe?** The spec only says to report the time. The console refuses until then, with no override, even for an unrelated change.
-- **When do old answers stop being given out?** The console takes it to be when the zone file is written. If the name server gets the file later, `write` starts the wait again.
-- **Should mail for a name with no MX record get a warning when it could stray?** It does, for the same reason as in the first question. So removing `mail CNAME @` while the MX record moves to a provider warns about mail addressed to `mail.` itself, since the domain's own mail needs that alias to go last.
-- **Should a stage be refused if its aliases could loop with remembered ones?** It gets a warning that the name "may misroute". That happens when the stage between can't be made, as when an alias is turned around in a zone that's at its quota.
-- **Should a reply have a quota?** Everyone with a token is trusted. A contrived zone, with 900 aliases into the widest mail route, takes up to 20 s to plan, in a reply of up to 340 MB, and can hold up other connections for 5 s.
+- **Should the open zone's own mail be followed out and back?** Only the other zones' MX records are followed in. With `a.com MX mail.b.com.` and `mail.b.com CNAME a.com.`, moving `a.com`'s site says "mail goes where it did", unless b.com's own mail uses that host too.
+- **Should `plan` foresee a loop through other zones?** The order of stages judges one zone, so a stage can loop though the draft doesn't. It's refused when it's confirmed, and the edits then have to go out as two moves.
+- **Should a name that trades IPv4 for IPv6 count as reachable throughout?** Each is judged alone, so it gets no stage and no "may be unreachable", though a visitor may briefly find neither.
 
 ## Rules that always hold
 1. Within a zone, an alias never leads back to itself, even through a wildcard, in my draft or in any stage. No edit or stage makes a new loop through my other zones' live records either.
@@ -19,6 +16,9 @@
 8. A name that has an IPv4 address both live and in the draft keeps one in every stage and wait, unless that stage warns that it "may be unreachable". Likewise for IPv6. Leaving the zone, by an alias or a delegation, counts as having both.
 
 ## Other rules
+- A name with no MX record takes mail at its address. So moving it needs a mail confirmation, and it gets stray warnings.
+- No stage goes out before its safe time, even for an unrelated change. A wait starts when the file is written.
+- A stage whose aliases could only loop with remembered ones gets a warning, and isn't refused.
 - A zone file that an import would refuse counts as unreadable. A serial that's exactly half way round from the file's isn't behind it.
 - An import that isn't behind is trusted, and leaves no wait. If a lifetime was shortened elsewhere just before, import the zone with the old one.
 - An import needs an SOA record, an NS record for the domain, and quotes around text. A line that can't be read, or a type that isn't known, refuses the whole file, so no record is dropped. Comments aren't kept.
@@ -45,4 +45,4 @@
 - If a confirmed stage's file can't be written, or the start of its wait can't be saved, the reply says which, and nothing more goes out until `write`, or a restart, has written it.
 - `forget` is refused until the last wait is over, and leaves the zone file.
 - A connection ends after anything but a valid `login` as its first line, a line over 8 KiB, a paste over 1 MiB, or an idle hour (a minute before logging in).
-- Quotas: 10,000 zones; in each, 1,000 records and 2,000 names, counting the empty ones between; 20 records of one type at a name (200 for TXT); 4 KiB for a value; 16 aliases in a row; 250 bytes for a domain.
+- Quotas: 10,000 zones; in each, 1,000 records and 2,000 names, counting the empty ones between; 20 records of one type at a name (200 for TXT); 4 KiB for a value; 16 aliases in a row; 250 bytes for a domain. Replies have none.
