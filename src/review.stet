@@ -2,13 +2,13 @@
 import ./loops
 import ./mail
 import ./move { Move }
+import ./names { Name }
 import ./other_mail
 import ./plan
 import ./refusal { Refusal }
 import ./state { State }
 import ./timing
 import ./zone { Zone }
-import ./names
 
 pub type Review {
   pub readonly stage: Zone,
@@ -82,19 +82,13 @@ pub fn Review.confirm_stage(self, edit move: Move, saved: State, now: Moment) {
     identical(move.live, @stage) and plan.next_stage(old move.live, old move.draft)?.zone == @stage
   }
 
-  claim if succeeds {
-    every change in other_mail.all_changes(
-      old move.live,
-      @stage,
-      saved.mail_users(@stage.origin()),
-    ) {
-      @confirmed.has(change)
-    }
+  claim if succeeds and saved.mail_users(@stage.origin()) returns users {
+    every change in other_mail.all_changes(old move.live, @stage, users) { @confirmed.has(change) }
   }
 
   // **No new loops.** Not even by way of the other zones.
   claim if succeeds {
-    every ring: List<names.Name> {
+    every ring: List<Name> {
       if loops.is_loop(saved, @stage, ring)
           and loops.leads_to(@stage.tree.listing().records, ring) {
         loops.is_loop(saved, old move.live, ring)

@@ -13,6 +13,8 @@ proof fn loops_that_meet_are_one(
   claim every name in ring { other.has(name) }
 
   if ring.find(met) is some(at) { goes_on_together(saved, served, ring, other, at) }
+
+  // That reaches the ring's start, and from there all of it.
   goes_on_together(saved, served, ring, other, 0)
 }
 
