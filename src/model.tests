@@ -156,7 +156,7 @@ pub fn may_loop(zones: [List<Record>], name: Name) -> Bool {
 }
 
 // Whether a visitor with such a mixed memory always finds an address, or is sent to another zone.
-fn is_reachable(zones: [List<Record>], name: Name, kind: Kind) -> Bool {
+pub fn is_reachable(zones: [List<Record>], name: Name, kind: Kind) -> Bool {
   mixed_ends(zones, [name], kind).all(((last, response)) => not places(last, response).is_empty())
 }
 

@@ -317,19 +317,40 @@ test "a stage says that a name may be unreachable exactly when a plain visitor m
   }
 }
 
-test "any move of three names among aliases and IPv4 addresses keeps them all reachable" (
+test "any move of three names among aliases and IPv4 addresses keeps them reachable, but for mail's sake" (
   seed: u32,
 ) {
   set_time_limit(120s)
   var rng = random.new(seed)
   for _ in 0..10 {
     (live, draft) = (small_site(edit rng), small_site(edit rng))
-    var before = copy live
+    var before = copy live, down = Set<Text>()
     for stage in stages(live, draft) {
-      expect outages_in(live, before, stage.zone, draft).keys() == []
+      down.add_all(outages_in(live, before, stage.zone, draft))
       before = stage.zone
     }
+
+    expect down.is_empty() == not is_like_the_text_move(live, draft)
   }
+}
+
+// If `b` moved first, the other two changes would go together, and mail for `a` could reach the old
+// site.
+test "a site gives way where the alias that it leaves becomes a text, as their address goes" {
+  live = ["@ MX 1 mx.host.net.", "@ A 192.0.2.1", "a CNAME @", "b CNAME a"]
+  draft = ["@ MX 1 mx.host.net.", `a TXT "x"`, "b CNAME site.host.net."]
+  expect unreachable_in(live, draft) == ["WARNING: b.example.com. may be unreachable over IPv4"]
+  expect troubles(zone_of(live), stages(zone_of(live), zone_of(draft)), zone_of(draft)).0.is_empty()
+}
+
+fn is_like_the_text_move(live: Zone, draft: Zone) -> Bool {
+  (was, now) = (live.records(), draft.records())
+  [("a", "b"), ("b", "a")].any(((middle, site)) => {
+    model.chase(was, samples.name_of(site), :a) is [:alias(_), :alias(_), :address(_)]
+      and draft.values(draft.origin(), :a).is_empty()
+      and not draft.values(samples.name_of(middle), :txt).is_empty()
+      and model.is_reachable([now], samples.name_of(site), :a)
+  })
 }
 
 fn small_site(edit rng: random.Rng) -> Zone {
