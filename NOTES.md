@@ -1,19 +1,21 @@
 # Notes
 
 ## Open questions
-- **Should the open zone's own mail be followed out and back?** Only the other zones' MX records are followed in. With `a.com MX mail.b.com.` and `mail.b.com CNAME a.com.`, moving `a.com`'s site says "mail goes where it did", unless b.com's own mail uses that host too.
-- **Should `plan` foresee a loop through other zones?** The order of stages judges one zone, so a stage can loop though the draft doesn't. It's refused when it's confirmed, and the edits then have to go out as two moves.
-- **Should a name that trades IPv4 for IPv6 count as reachable throughout?** Each is judged alone, so it gets no stage and no "may be unreachable", though a visitor may briefly find neither.
+- **What should `move` do when its own steps would cost mail an address?** A name that it adds hides a wildcard, as `mail` does from an MX host `in.mail`, and a mail name that stops being an alias has no MX for an SPF `mx:` term. The steps can't mend those, so the move is refused, and says which name to see to first.
+- **Should mail names, SRV records and SPF terms be followed through other zones too?** Only MX hosts are. With `imap.a.com CNAME x.b.com.` and `x.b.com CNAME a.com.`, `imap` follows a.com's site with no warning.
 
 ## Rules that always hold
 1. Within a zone, an alias never leads back to itself, even through a wildcard, in my draft or in any stage. No edit or stage makes a new loop through my other zones' live records either.
 2. An alias never shares its name with another record.
 3. I'm never told that the next stage is safe while someone may still remember an answer that the last one replaced. Shortening a lifetime doesn't shorten that wait.
-4. Mail for a name never goes somewhere else unless I confirmed that very change, apart from confirming the stage. Nor does a stage change a mail host that another imported zone uses, by what's live there when I confirm it.
+4. Mail for a name never goes somewhere else unless I confirmed that very change, apart from confirming the stage. Nor does a stage change a mail host that another imported zone uses, by what's live there when I confirm it. My own MX hosts are followed out through one other imported zone and back.
 5. The stage that's written is the one that I was shown, and the last stage is exactly my draft.
 6. Once I'm told that a stage is written, its zone file and its wait survive a crash.
 7. No stage, or wait after one, loses a name's mail or sends it to a place that's neither its old one nor the draft's, unless the plan warns of that. That goes for senders with IPv4, IPv6 or both.
 8. A name that has an IPv4 address both live and in the draft keeps one in every stage and wait, unless that stage warns that it "may be unreachable". Likewise for IPv6. Leaving the zone, by an alias or a delegation, counts as having both.
+9. A mail name, a mail SRV record or an SPF record that comes to the same addresses live and in the draft does so in every stage and wait, unless that stage warns that it "may be interrupted".
+10. After a `move` alone, every MX record, mail name, mail SRV record and SPF record keeps any addresses that it came to, in every stage and wait.
+11. `move` changes nothing but what its four steps say, and repeating it changes nothing.
 
 ## Other rules
 - A name with no MX record takes mail at its address. So moving it needs a mail confirmation, and it gets stray warnings.
@@ -33,7 +35,9 @@
 - Such a stage is left out if it would put mail at risk and a single switch wouldn't. That switch may still be warned of, as changing a host with what leads to it.
 - Apart from the domain itself, a name with no MX record is only given such stages if its mail could stray without them, and they clash with no others.
 - Where the next stage in mail's order could leave a name with no address, one goes before it that holds some changes back: a site's new host comes before its alias, and the old one goes after. A site gives way, with a warning, if that would clash with mail's order, put any more names' mail at risk, not be a valid zone, or need a change that's more than eight stages off.
-- Each stage is planned from what's live then, so a name that gains an address partway through a move keeps it from there on.
+- Where the next stage in those two orders could interrupt a mail name, a mail SRV record or an SPF record, one goes before it in the same way. It gives way to both mail and sites. A plan that's safe without it gains no stage.
+- Each stage is planned from what's live then, so a name that gains an address partway through a move keeps it from there on, and a mail setting that reaches the draft's addresses keeps those.
+- IPv4 and IPv6 are each judged alone, so a name that trades one for the other gets no stage and no "may be unreachable".
 - A name that takes over from a wildcard, or leaves its place to one, gets or loses all its records in one stage.
 - In a warning, `*` and `?` each stand for the unlisted names under a name.
 - Old and new aliases that together lead through more than 34 names count as sending mail astray.
