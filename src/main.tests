@@ -228,6 +228,7 @@ test "a plan lists each stage's records, mail changes and wait" {
       "  stage 3: set the draft's lifetimes",
       "    - example.com. 300 IN A 198.51.100.7",
       "    + example.com. 86400 IN A 198.51.100.7",
+      "  WARNING: a mail setting (SPF, DKIM, DMARC or the like) changes at mail.example.com.",
       "  3 stages and 1d5m of waiting; MAIL CHANGES for example.com",
       "OK the next stage is safe now; use: confirm stage",
     ]

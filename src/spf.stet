@@ -2,7 +2,7 @@
 import ./lookup
 import ./mail
 import ./names { Name }
-import ./records { Kind, Record, Value }
+import ./records { Record, Value }
 import ./strays { Destination }
 import ./tree { Place }
 import ./words
@@ -61,26 +61,14 @@ fn parse_term(word: Str, owner: Name) -> Term? {
 
 // Unlike mail, an `mx` term doesn't fall back on the name's own address.
 fn senders(served: Zone, term: Term) -> Set<Destination> {
-  if term.mechanism is :a { return addresses(served, [term.name]) }
+  if term.mechanism is :a { return strays.places_of(served, [term.name]) }
 
   mx = lookup.resolve(served, served.tree.place(term.name), :mx)
   name = mx.via.last() else term.name
   match mx.outcome {
-    :found(values) => addresses(served, values.map(value => mail.host_of(value)))
+    :found(values) => strays.places_of(served, values.map(value => mail.host_of(value)))
     :no_records | :no_name => Set()
     :delegated(servers) => Set.of([:foreign_domain(strays.Foreign { name, servers })])
     :outside => Set.of([:foreign_domain(strays.Foreign { name })])
   }
-}
-
-fn addresses(served: Zone, hosts: [Name]) -> Set<Destination> {
-  var found = Set<Destination>()
-  for host in hosts {
-    for kind in [Kind.a, Kind.aaaa] {
-      resolved = lookup.resolve(served, served.tree.place(host), kind)
-      found.extend(strays.places(resolved.via.last() else host, resolved.outcome))
-    }
-  }
-
-  found
 }

@@ -98,6 +98,19 @@ pub fn places(name: Name, outcome: Outcome) -> List<Destination> {
   }
 }
 
+// Returns all the places that these hosts come to in one zone.
+pub fn places_of(served: Zone, hosts: [Name]) -> Set<Destination> {
+  var found = Set<Destination>()
+  for host in hosts {
+    for kind in [Kind.a, Kind.aaaa] {
+      resolved = lookup.resolve(served, served.tree.place(host), kind)
+      found.extend(places(resolved.via.last() else host, resolved.outcome))
+    }
+  }
+
+  found
+}
+
 // The last name in a lookup, and what it found there.
 type Ending = (Name, Outcome)
 

@@ -1,6 +1,7 @@
 // What a designer should know about a plan, besides where its mail goes.
 import ./lookup { Resolution }
 import ./mail { Exchanger }
+import ./mail_names
 import ./mail_report
 import ./names { Name }
 import ./ordering
@@ -38,7 +39,14 @@ pub fn for_draft(live: Zone, draft: Zone) -> List<Text> {
   }
 
   for name in Set.of(draft.records().map(record => record.name)) {
-    if has_mail_label(name) and setting_at(live, name) != setting_at(draft, name) {
+    if mail_names.is_setting(name) and setting_at(live, name) != setting_at(draft, name) {
+      found.push_unique(setting_warning(name))
+    }
+  }
+
+  for name in mail_names.under(live.origin()) {
+    was = strays.places_of(live, [name])
+    if not was.is_empty() and was != strays.places_of(draft, [name]) {
       found.push_unique(setting_warning(name))
     }
   }
@@ -59,16 +67,9 @@ fn missing_from(served: Zone, other: Zone) -> List<Record> {
   other.records().filter(record => not served.values(record.name, record.kind()).has(record.value))
 }
 
-const mail_labels: List<Text> = [
-  "_dmarc", "_domainkey", "_mta-sts", "mta-sts", "autoconfig", "autodiscover", "_autodiscover",
-  "_imap", "_imaps", "_pop3", "_pop3s", "_submission", "_submissions",
-]
-
 fn is_mail_setting(record: Record) -> Bool {
-  spf.policy(record.value) is not none or has_mail_label(record.name)
+  spf.policy(record.value) is not none or mail_names.is_setting(record.name)
 }
-
-fn has_mail_label(name: Name) -> Bool { name.labels().any(label => mail_labels.has(label)) }
 
 // Returns what a mail program finds under a setting's name, which can change though the name's own
 // records don't. Only a name with no underscore is a host.

@@ -128,3 +128,16 @@ test "a stage that moves a host just as mail leaves it is pointed out" {
   expect at_once(before, ["@ MX 1 mx.host.net.", "@ A 192.0.2.1"]) == []
   expect at_once([], ["shop MX 1 mx.host.net."]) == []
 }
+
+test "a mail name is pointed out when its live addresses change, however it comes to them" {
+  way = each("imap CNAME @", "imap CNAME www\nwww CNAME @", "* CNAME @")
+  site = each("@ A 192.0.2.2", "@ A 192.0.2.1\n@ AAAA ::1", "")
+  expect warned([way, "@ A 192.0.2.1"], [way, site]).contains(setting_warning(name_of("imap")))
+  expect warned(["pop CNAME old.net."], ["pop CNAME new.net."]) == setting_warning(name_of("pop"))
+}
+
+test "a mail name isn't pointed out if it's new, keeps its addresses or is further down" {
+  expect warned([], ["mail A 192.0.2.1"]) == ""
+  expect warned(["@ A 192.0.2.1", "mail CNAME @"], ["mail A 192.0.2.1"]) == ""
+  expect warned(["mail.shop A 192.0.2.1"], ["mail.shop A 192.0.2.2"]) == ""
+}
