@@ -2,13 +2,16 @@
 import ./lookup { Outcome }
 import ./mail { Addresses, Change, Exchanger, Route }
 import ./names { Name }
+import ./ordering
 import ./strays { Destination, Foreign }
 import ./wording
+import ./zone { Zone }
 
 // Says whether mail is affected. The domain's own mail is what a designer most wants to know about.
-pub fn headline(origin: Name, changes: [Change]) -> Text {
+pub fn headline(live: Zone, draft: Zone, changes: [Change]) -> Text {
   if changes.is_empty() { return "mail goes where it did" }
 
+  origin = live.origin()
   var own = List<Name>(), others = List<Name>(), parts = List<Text>()
   for change in changes {
     if change.other_zone is none { own.extend(change.names) } else { others.extend(change.names) }
@@ -20,14 +23,35 @@ pub fn headline(origin: Name, changes: [Change]) -> Text {
 
   if not others.is_empty() { parts.push(wording.list(others.map(name => name.plain()))) }
   news = "MAIL CHANGES for {parts.join(" and for ")}"
-  if own.has(origin) { news } else { "{news}, but not for {origin.plain()} itself" }
+  if not own.has(origin) { return "{news}, but not for {origin.plain()} itself" }
+
+  domains = ordering.mail_domains(live).union(ordering.mail_domains(draft))
+  is_same = changes.all(change => {
+    (change.other_zone is none and not change.names.any(name => domains.has(name)))
+      or has_same_servers(change)
+  })
+
+  if is_same { news + same_servers } else { news }
+}
+
+const same_servers = " (same servers)"
+
+fn has_same_servers(change: Change) -> Bool {
+  was = servers_of(change.before)
+  not was.is_empty() and was == servers_of(change.after)
+}
+
+// Returns each place that a route's MX hosts come to, with its preference.
+fn servers_of(route: Route) -> Set<(u16, Destination)> {
+  :exchangers(_, all) = route else return Set()
+  Set.of(all.flat_map(each => strays.places_behind(each).map(place => (each.preference, place))))
 }
 
 pub fn change_lines(title: Str, change: Change) -> List<Text> {
   [
     "{title} for {wording.list(change.names)}",
     "  from {route_text(change.before)}",
-    "  to   {route_text(change.after)}",
+    "  to   {route_text(change.after)}{if has_same_servers(change) { same_servers } else { "" }}",
   ]
 }
 

@@ -4,7 +4,7 @@ import ./samples { zone_at }
 // Returns the summary of a change to a.com.
 fn news(before: Str, after: Str, others: [Frozen<Zone>]) -> Text {
   (live, draft) = (zone_at("a.com", before), zone_at("a.com", after))
-  mail_report.headline(live.origin(), all_changes(live, draft, others))
+  mail_report.headline(live, draft, all_changes(live, draft, others))
 }
 
 test "a host is followed through wildcards, and back and forth between the two zones" {

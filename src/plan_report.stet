@@ -43,7 +43,7 @@ pub fn describe(move: Move, others: [Frozen<Zone>]) -> List<Text> {
   lines.append(warnings.for_draft(move.live, move.draft))
   size = "{stages.size.with_noun("stage", "stages")} and {wording.span(total)} of waiting"
   changes = other_mail.all_changes(move.live, move.draft, others)
-  lines + ["{size}; {mail_report.headline(move.live.origin(), changes)}"]
+  lines + ["{size}; {mail_report.headline(move.live, move.draft, changes)}"]
 }
 
 fn indented(lines: [Text]) -> List<Text> { lines.map(line => "  {line}") }

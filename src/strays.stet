@@ -111,6 +111,12 @@ pub fn places_of(served: Zone, hosts: [Name]) -> Set<Destination> {
   found
 }
 
+pub fn places_behind(exchanger: mail.Exchanger) -> List<Destination> {
+  found = exchanger.addresses
+  last = found.v4.via.last() else exchanger.host
+  places(last, found.v4.outcome) + places(last, found.v6.outcome)
+}
+
 // The last name in a lookup, and what it found there.
 type Ending = (Name, Outcome)
 

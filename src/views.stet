@@ -48,7 +48,7 @@ pub fn edited(move: Move, others: [Frozen<Zone>], earlier: Zone) -> Reply {
 pub fn draft_summary(move: Move, others: [Frozen<Zone>]) -> Text {
   if move.is_finished() { return "the draft matches what's live" }
   changes = other_mail.all_changes(move.live, move.draft, others)
-  "the draft has changes; {mail_report.headline(move.live.origin(), changes)}"
+  "the draft has changes; {mail_report.headline(move.live, move.draft, changes)}"
 }
 
 fn all_mail(move: Move, others: [Frozen<Zone>]) -> Reply {
@@ -60,7 +60,7 @@ fn all_mail(move: Move, others: [Frozen<Zone>]) -> Reply {
     lines: [current]
       + changes.flat_map(change => mail_report.change_lines("the draft changes mail", change))
       + warnings.for_draft(move.live, move.draft),
-    summary: mail_report.headline(origin, changes),
+    summary: mail_report.headline(move.live, move.draft, changes),
   }
 }
 
