@@ -8,7 +8,18 @@ import ./zone { Zone }
 
 pub data Addresses { v4: Resolution, v6: Resolution }
 
-pub data Exchanger { preference: u16, host: Name, addresses: Addresses }
+pub data Exchanger {
+  preference: u16,
+  host: Name,
+  addresses: Addresses,
+  detour: Frozen<Detour>? = none,  // It's shared, since hundreds of names may have this host.
+}
+
+// The whole way from an MX host that leads into another imported zone.
+pub data Detour { zone: Name, addresses: Addresses, comes_back: Bool }
+
+// A zone's detours, by MX host.
+pub type Detours = Map<Name, Frozen<Detour>>
 
 // A route includes the aliases on the way, since a sender may remember some steps and not others.
 pub type Route =
@@ -17,7 +28,7 @@ pub type Route =
   | elsewhere(Resolution)  // An alias or a delegation leaves it to another zone.
   | nowhere
 
-pub fn route(served: Zone, place: Place) -> Route {
+pub fn route(served: Zone, place: Place, detours: Detours) -> Route {
   // **Routes.** It's the route that the zone's file gives, for any name in that place.
   claim every name: Name {
     if served.tree.spec_place(name) == place { served.tree.listing().routes(name, result) }
@@ -27,9 +38,13 @@ pub fn route(served: Zone, place: Place) -> Route {
     result is :elsewhere(mx) and mx.via.is_empty() and mx.outcome is :outside
   }
 
+  claim if result is :exchangers(_, all) {
+    every each in all { each.detour == detours.get(each.host) }
+  }
+
   mx = lookup.resolve(served, place, :mx)
   match mx.outcome {
-    :found(values) => :exchangers(mx.via, values.map(value => exchanger(served, value)))
+    :found(values) => :exchangers(mx.via, values.map(value => exchanger(served, value, detours)))
     :no_records => {
       own = addresses(served, place)
       if own.v4.outcome is :found(_) or own.v6.outcome is :found(_) {
@@ -43,12 +58,14 @@ pub fn route(served: Zone, place: Place) -> Route {
   }
 }
 
-fn exchanger(served: Zone, value: Value) -> Exchanger {
+fn exchanger(served: Zone, value: Value, detours: Detours) -> Exchanger {
   claim value == :mail(result.preference, result.host)
   claim served.tree.listing().locates(result.host, result.addresses)
+  claim result.detour == detours.get(result.host)
 
   :mail(preference, host) = value else panic("an MX lookup finds MX records")
-  Exchanger { preference, host, addresses: addresses(served, served.tree.place(host)) }
+  own = addresses(served, served.tree.place(host))
+  Exchanger { preference, host, addresses: own, detour: detours.get(host) }
 }
 
 pub fn host_of(value: Value) -> Name {
@@ -64,10 +81,10 @@ fn addresses(served: Zone, place: Place) -> Addresses {
   Addresses { v4: lookup.resolve(served, place, :a), v6: lookup.resolve(served, place, :aaaa) }
 }
 
-pub fn route_for(served: Zone, name: Name) -> Route {
+pub fn route_for(served: Zone, name: Name, detours: Detours = Map()) -> Route {
   claim served.tree.listing().routes(name, result)
 
-  route(served, served.tree.place(name))
+  route(served, served.tree.place(name), detours)
 }
 
 // A zone's names whose mail goes from the same old route to the same new one make one change.
@@ -78,18 +95,23 @@ pub data Change {
   other_zone: Name? = none,  // The zone that has these names, if it isn't the one that changes.
 }
 
-pub fn changes(before: Zone, after: Zone) -> List<Change> {
+pub fn changes(
+  before: Zone,
+  after: Zone,
+  was: Detours = Map(),
+  now: Detours = Map(),
+) -> List<Change> {
   // **Flagging.** If mail for any name goes another way, that's one of the changes.
   claim every name: Name {
     if probes.is_askable(name) {
-      is_covered(result, route_for(before, name), route_for(after, name))
+      is_covered(result, route_for(before, name, was), route_for(after, name, now))
     }
   }
 
   // If either zone lists the name, that change names it.
   claim every name: Name {
     if before.tree.nodes.has(name) or after.tree.nodes.has(name) {
-      is_named(result, name, route_for(before, name), route_for(after, name))
+      is_named(result, name, route_for(before, name, was), route_for(after, name, now))
     }
   }
 
@@ -99,16 +121,21 @@ pub fn changes(before: Zone, after: Zone) -> List<Change> {
   tried = probes.between(before.tree, after.tree)
   for at, probe in tried {
     invariant every done in tried[..at] {
-      is_named(found, done.label, route(before, done.before), route(after, done.after))
+      is_named(found, done.label, route(before, done.before, was), route(after, done.after, now))
     }
 
-    note_change(edit found, probe.label, route(before, probe.before), route(after, probe.after))
+    note_change(
+      edit found,
+      probe.label,
+      route(before, probe.before, was),
+      route(after, probe.after, now),
+    )
   }
 
   // Every name is in the places of some probe, and so has that probe's routes.
   prove every name: Name {
     if probes.is_askable(name) {
-      is_covered(found, route_for(before, name), route_for(after, name))
+      is_covered(found, route_for(before, name, was), route_for(after, name, now))
     }
   } by {
     prove probes.covers(tried, before.tree.place(name), after.tree.place(name))

@@ -67,7 +67,19 @@ pub fn route_text(route: Route) -> Text {
 fn exchanger_text(exchanger: Exchanger) -> Text {
   record = "MX {exchanger.preference} {exchanger.host}"
   if exchanger.host.is_root() { return "{record} (takes no mail)" }  // RFC 7505
-  "{record} -> {addresses_text(exchanger.addresses)}"
+
+  here = "{record} -> {addresses_text(exchanger.addresses)}"
+  detour = exchanger.detour else return here
+  if not detour.comes_back { return here }
+
+  // What this zone says of a name in a zone inside it is part of the route too.
+  start: Text = if exchanger.addresses.v4.outcome is :outside {
+    record
+  } else {
+    "{here}, and by way of {detour.zone.plain()}"
+  }
+
+  "{start} -> {addresses_text(detour.addresses)}"
 }
 
 // Both lookups follow the same aliases, and end alike unless one of them finds something.

@@ -805,3 +805,41 @@ test "a warning about a mail host's own mail says that it isn't about the domain
     expect warnings.map(line => line.ends_with(" (not mail for h.com itself)")) == [true]
   })
 }
+
+fn import_mail_that_comes_back() {
+  run_all("a", [
+    "login {token}",
+    paste("b.com", [hosted_mail, "@ A 192.0.2.1", "mail CNAME a.com."]),
+    paste("a.com", ["@ A 192.0.2.1", "@ MX 10 mail.b.com."]),
+  ])
+}
+
+test "moving a site that its own MX host comes back to is a mail change" {
+  with_server(() => {
+    import_mail_that_comes_back()
+    for request in ["set @ A 198.51.100.7", "diff", "mail", "mail @", "open a.com"] {
+      expect verdict("a", request).ends_with("MAIL CHANGES for a.com")
+    }
+
+    reach_the_switch()
+    expect send("a", "confirm stage")
+      == "ERR this stage changes where mail goes; use: confirm mail 1"
+    expect send("a", "confirm mail 1").lines() == [
+      "  mail change 1 for a.com.",
+      "    from MX 10 mail.b.com. -> a.com. -> 192.0.2.1",
+      "    to   MX 10 mail.b.com. -> a.com. -> 198.51.100.7",
+      "OK confirmed; use: confirm stage",
+    ]
+    run_all("a", ["confirm stage"])
+  })
+}
+
+test "a way back that's imported after the plan was shown still needs confirming" {
+  with_server(() => {
+    run_all("a", ["login {token}", paste("a.com", ["@ A 192.0.2.1", "@ MX 10 mail.b.com."])])
+    reach_the_switch()
+    run_all("b", ["login {token}", paste("b.com", ["mail CNAME a.com."])])
+    expect send("a", "confirm stage") == "ERR this stage changes where mail goes; use: plan"
+    expect lines_with(send("a", "plan"), "mail change") == ["mail change 1 for a.com."]
+  })
+}

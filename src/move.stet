@@ -50,8 +50,8 @@ pub fn Move.check_is_quiet(self, now: Moment) {
   if now < @safe_at { fail Obstacle.too_early(@safe_at) }
 }
 
-// Makes a stage live, beside the other zones whose mail may lead into it. Its wait only starts once
-// its file is written.
+// Makes a stage live, beside the other zones that share mail hosts with it. Its wait only starts
+// once its file is written.
 pub fn Move.advance(
   edit self,
   stage: Zone,
@@ -73,7 +73,11 @@ pub fn Move.advance(
   claim if succeeds {
     every name: Name {
       if probes.is_askable(name) {
-        mail.is_covered(confirmed, mail.route_for(old @live, name), mail.route_for(stage, name))
+        mail.is_covered(
+          confirmed,
+          other_mail.own_route(old @live, name, others),
+          other_mail.own_route(stage, name, others),
+        )
       }
     }
   }
@@ -82,8 +86,8 @@ pub fn Move.advance(
   claim if succeeds {
     every name: Name {
       if probes.is_askable(name)
-          and mail.route_for(old @live, name) returns was
-          and mail.route_for(stage, name) returns route {
+          and other_mail.own_route(old @live, name, others) returns was
+          and other_mail.own_route(stage, name, others) returns route {
         (old @live).tree.listing().routes(name, was)
           and stage.tree.listing().routes(name, route)
           and mail.is_covered(confirmed, was, route)
@@ -95,7 +99,12 @@ pub fn Move.advance(
   claim if succeeds {
     every name: Name {
       if (old @live).tree.nodes.has(name) or stage.tree.nodes.has(name) {
-        mail.is_named(confirmed, name, mail.route_for(old @live, name), mail.route_for(stage, name))
+        mail.is_named(
+          confirmed,
+          name,
+          other_mail.own_route(old @live, name, others),
+          other_mail.own_route(stage, name, others),
+        )
       }
     }
   }

@@ -1,6 +1,7 @@
-// The mail of other zones whose MX hosts lead into the open one.
+// Mail that crosses between zones: that of other zones whose MX hosts lead into the open one, and
+// the open zone's own, where its hosts lead into another.
 import ./lookup { Resolution }
-import ./mail { Addresses, Change, Exchanger, Route }
+import ./mail { Addresses, Change, Detour, Detours, Exchanger, Route }
 import ./names { Name }
 import ./records { Kind, Value }
 import ./standard { Pair }
@@ -8,7 +9,67 @@ import ./zone { Zone }
 
 // Returns all that a stage needs confirmed: the zone's own mail changes, and then the others'.
 pub fn all_changes(before: Zone, after: Zone, others: [Frozen<Zone>]) -> List<Change> {
-  mail.changes(before, after) + changes(before, after, others)
+  mail.changes(before, after, detours(before, others), detours(after, others))
+    + changes(before, after, others)
+}
+
+// Returns the route of one of the open zone's names.
+pub fn own_route(served: Zone, name: Name, others: [Frozen<Zone>]) -> Route {
+  mail.route_for(served, name, detours(served, others))
+}
+
+// Follows each of a zone's MX hosts through the first other zone that it leads into, if any.
+pub fn detours(served: Zone, others: [Frozen<Zone>]) -> Detours {
+  claim every host, found in result {
+    any other in others { is_detour(other, served, host, found) }
+  }
+
+  var found: Detours = Map()
+  if others.is_empty() { return found }
+
+  var positions = Map<Name, Int>()
+  for at, other in others { positions[other.origin()] = at }
+  for host in mx_hosts(served) {
+    at = first_entered(served, host, positions) else continue
+    found[host] = Frozen.of(detour(others[at], served, host))
+  }
+
+  found
+}
+
+// Returns the position of the first other zone that answers for the host or one of its aliases.
+fn first_entered(served: Zone, host: Name, positions: Map<Name, Int>) -> Int? {
+  for name in way_from(served, host) {
+    var above = copy name
+    while above != served.origin() {
+      if positions.get(above) is some(at) { return at }
+      above = above.parent() else break
+    }
+  }
+
+  none
+}
+
+fn detour(other: Zone, served: Zone, host: Name) -> Detour {
+  claim is_detour(other, served, host, result)
+
+  (v4, v6) = (resolve(other, served, host, :a), resolve(other, served, host, :aaaa))
+  var has_left = false, comes_back = false
+  for name in [host] + v4.via {
+    if name.is_nearer_to(served.origin(), other.origin()) {
+      comes_back = has_left
+    } else {
+      has_left = true
+    }
+  }
+
+  Detour { zone: other.origin(), addresses: Addresses { v4, v6 }, comes_back }
+}
+
+pub spec fn is_detour(other: Zone, served: Zone, host: Name, found: Detour) -> Bool {
+  found.zone == other.origin()
+    and pair(other, served).resolves(host, :a, found.addresses.v4)
+    and pair(other, served).resolves(host, :aaaa, found.addresses.v6)
 }
 
 pub fn changes(before: Zone, after: Zone, others: [Frozen<Zone>]) -> List<Change> {
@@ -110,12 +171,35 @@ fn resolve(other: Zone, served: Zone, host: Name, kind: Kind) -> Resolution {
 // Returns a zone's MX hosts, and the names that its own aliases send them through. Its mail can
 // only lead into a zone that has one of these.
 pub fn hosts(served: Zone) -> Set<Name> {
+  Set.of(mx_hosts(served).flat_map(host => way_from(served, host)))
+}
+
+fn mx_hosts(served: Zone) -> List<Name> {
   var found = Set<Name>()
   for _, node in served.tree.nodes {
     for record in node {
-      if record.value is :mail(_, host) and found.add(host) {
-        found.extend(lookup.resolve(served, served.tree.place(host), :a).via)
-      }
+      if record.value is :mail(_, host) { found.add(host) }
+    }
+  }
+
+  found.keys()
+}
+
+fn way_from(served: Zone, host: Name) -> List<Name> {
+  [host] + lookup.resolve(served, served.tree.place(host), :a).via
+}
+
+// Returns all the names that an MX host could lead to, in any stage between these zones. There, a
+// wildcard may answer for a name that it answers for in neither.
+pub fn hosts_between(live: Zone, draft: Zone) -> Set<Name> {
+  var found = Set<Name>(), pending = mx_hosts(live) + mx_hosts(draft)
+  pending.extend(
+    (live.tree.nodes.keys() + draft.tree.nodes.keys()).filter(name => name.is_wildcard())
+  )
+  while pending.pop() is some(name) {
+    if not found.add(name) { continue }
+    for value in live.values(name, :cname) + draft.values(name, :cname) {
+      if value is :alias(target) { pending.push(target) }
     }
   }
 

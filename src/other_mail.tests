@@ -1,4 +1,6 @@
+import random
 import ./mail_report
+import ./model
 import ./samples { zone_at }
 
 // Returns the summary of a change to a.com.
@@ -38,4 +40,62 @@ test "a zone inside another answers for its own names, whichever of the two is o
     changes(inner, zone_at("sub.a.com", child.replace("2.1", "2.2")), [Frozen.of(outer)])
   expect (moved_outer + moved_inner).flat_map(change => change.names.map(name => name.plain()))
     == ["shop.sub.a.com", "a.com"]
+}
+
+fn own_text(lines: Str, others: [Frozen<Zone>]) -> Text {
+  served = zone_at("a.com", lines)
+  mail_report.route_text(own_route(served, served.origin(), others))
+}
+
+test "the zone's own host is followed through one other zone and back, but not through two" {
+  others = [
+    Frozen.of(zone_at("b.com", "back CNAME a.com.\non CNAME back.c.com.\nend A 192.0.2.1")),
+    Frozen.of(zone_at("c.com", "back CNAME a.com.")),
+  ]
+  for (route, summary) in [
+    ("@ MX 1 back.b.com.", "MAIL CHANGES for a.com"),
+    ("@ MX 1 end.b.com.\n@ MX 2 x\nx CNAME back.c.com.", "MAIL CHANGES for a.com"),
+    ("@ MX 1 on.b.com.", "mail goes where it did"),
+    ("@ MX 1 end.b.com.", "mail goes where it did"),
+  ] {
+    expect news("{route}\n@ A 192.0.2.1", "{route}\n@ A 192.0.2.2", others) == summary
+  }
+
+  expect own_text("@ MX 1 end.b.com.", others) == "MX 1 end.b.com. -> outside this zone"
+  expect news("@ MX 1 back.b.com.\n@ A 192.0.2.1", "@ MX 1 end.b.com.", others)
+    == "MAIL CHANGES for a.com (same servers)"
+}
+
+test "a delegation is still part of a route that comes back from the zone inside" {
+  others = [Frozen.of(zone_at("sub.a.com", "mail CNAME a.com."))]
+  zone = "@ A 192.0.2.1\n@ MX 1 mail.sub\nsub NS ns.old.net."
+  expect own_text(zone, others)
+    == "MX 1 mail.sub.a.com. -> delegated to ns.old.net., and by way of sub.a.com -> a.com. -> 192.0.2.1"
+  expect news(zone, zone.replace("old", "new"), others).starts_with("MAIL CHANGES for a.com")
+}
+
+test "the zone's own mail changes exactly when a plain sender who asks both zones sees it" (
+  seed: u32,
+) {
+  var rng = random.new(seed)
+  domains = ["a.com", "ba.com"]
+  for _ in 0..10 {
+    host = samples.host_in(edit rng, domains)
+    other = samples.linked_zone(edit rng, "ba.com", domains)
+    before = samples.linked_zone(edit rng, "a.com", domains, "@ MX 1 {host}")
+    after = samples.linked_zone(edit rng, "a.com", domains, "@ MX 1 {host}")
+    found = all_changes(before, after, [Frozen.of(other)])
+    expect found.any(change => change.names.has(before.origin()))
+      == (told(other, before, host) != told(other, after, host))
+  }
+}
+
+// Within its own zone, a route also tells a host that doesn't exist from one with no address.
+fn told(other: Zone, served: Zone, host: Name) -> (List<Value>, Text) {
+  zones = [other.records(), served.records()]
+  last = if model.chase(zones[1], host, :caa).last() is some(:alias(name)) { name } else { host }
+  (
+    [Kind.a, Kind.aaaa].flat_map(kind => model.chase_among(zones, host, kind)),
+    model.ask(zones[1], last, :a).status,
+  )
 }

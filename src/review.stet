@@ -82,8 +82,8 @@ pub fn Review.confirm_stage(self, edit move: Move, saved: State, now: Moment) {
     identical(move.live, @stage) and plan.next_stage(old move.live, old move.draft)?.zone == @stage
   }
 
-  claim if succeeds and saved.mail_users(@stage.origin()) returns users {
-    every change in other_mail.all_changes(old move.live, @stage, users) { @confirmed.has(change) }
+  claim if succeeds and saved.mail_neighbors(old move) returns found {
+    every change in other_mail.all_changes(old move.live, @stage, found) { @confirmed.has(change) }
   }
 
   // **No new loops.** Not even by way of the other zones.
@@ -103,13 +103,13 @@ pub fn Review.confirm_stage(self, edit move: Move, saved: State, now: Moment) {
   }
 
   loops.check(saved, @stage, [move.live])
-  others = saved.mail_users(@stage.origin())
+  others = saved.mail_neighbors(move)
   move.advance(@stage, others, @confirmed, now) catch obstacle {
     reason = timing.obstacle_text(obstacle, now)
     if obstacle is not :unconfirmed_mail { fail Refusal(reason) }
 
     // Another zone may have come or changed since she looked.
-    is_shown = other_mail.changes(move.live, @stage, others).all(change => @changes.has(change))
+    is_shown = other_mail.all_changes(move.live, @stage, others).all(change => @changes.has(change))
     fail Refusal("{reason}; use: {if is_shown { @next_command() } else { "plan" }}")
   }
 }

@@ -68,10 +68,12 @@ fn Session.domain(self) -> Name { @opened else fail commands.no_open_zone() }
 
 fn Session.move(self) -> Move { database.state().move_of(@domain()) }
 
-// Returns a move and the other zones whose mail leads into it, as they were at one moment.
+// Returns a move and the other zones that share mail hosts with it, as they were at one moment.
 fn look_at(domain: Name) -> (Move, List<Frozen<Zone>>) {
   saved = database.state()
-  (saved.move_of(domain), saved.mail_users(domain))
+  move = saved.move_of(domain)
+  others = saved.mail_neighbors(move)
+  (move, others)
 }
 
 fn Session.open(edit self, domain: Name) -> Reply {
@@ -115,7 +117,7 @@ fn redraft(domain: Name, new_draft: pure fn(Move) -> Zone fails Refusal uses not
     move.set_draft(new_draft(move))
     loops.check(state, move.draft, [move.live, replaced])
     state.put_move(domain, move)
-    (replaced, move, state.mail_users(domain))
+    (replaced, move, state.mail_neighbors(move))
   })
 
   // The edit is saved by now, so it mustn't be refused as `worked_out` would.

@@ -96,6 +96,17 @@ pub fn State.mail_users(self, domain: Name) -> List<Frozen<Zone>> {
   keys.keys().sorted().map(key => @moves.read(key, move => move.live) else panic("it's indexed"))
 }
 
+// Returns those zones, and the ones that this zone's own MX hosts may lead into during the move.
+pub fn State.mail_neighbors(self, move: Move) -> List<Frozen<Zone>> {
+  var found = @mail_users(move.live.origin())
+  var known = Set.of([move.live.origin()] + found.map(other => copy other.origin()))
+  for host in other_mail.hosts_between(move.live, move.draft) {
+    if @zone_for(host) is some(holder) and known.add(holder.origin()) { found.push(holder) }
+  }
+
+  found
+}
+
 fn unknown(domain: Name) -> Refusal {
   Refusal("{domain.plain()} isn't here; use: import {domain.plain()}")
 }

@@ -1,4 +1,5 @@
 import random
+import ./plan
 import ./samples { zone_of }
 
 // Returns whether the store would save this edit, at the start of a wait of an hour.
@@ -40,5 +41,22 @@ test "the store finds every zone whose mail changes, as zones change and go" (se
       state.put_move(next.origin(), Move(next))
       if round > 0 and rng.below(4) == 0 { state.forget(next.origin(), Moment.epoch()) }
     }
+  }
+}
+
+test "the store finds every zone that a stage's own MX hosts lead into" (seed: u32) {
+  var rng = random.new(seed), state = State {}
+  domains = ["a.com", "a.a.com", "ba.com", "b.com"]
+  zones = (domains[..] + ["a.com"]).map(domain => {
+    route = "@ MX 1 {samples.host_in(edit rng, domains)}"
+    samples.linked_zone(edit rng, domain, domains, route)
+  })
+
+  for live in zones[..4] { state.add(live, none) }
+  var move = Move(zones[0])
+  move.set_draft(zones[4])
+  all = zones[1..4].map(other => Frozen.of(other))
+  for served in [zones[0]] + plan.stages(zones[0], zones[4]).map(stage => stage.zone) {
+    expect other_mail.detours(served, state.mail_neighbors(move)) == other_mail.detours(served, all)
   }
 }

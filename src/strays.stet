@@ -112,7 +112,7 @@ pub fn places_of(served: Zone, hosts: [Name]) -> Set<Destination> {
 }
 
 pub fn places_behind(exchanger: mail.Exchanger) -> List<Destination> {
-  found = exchanger.addresses
+  found = exchanger.detour?.addresses else exchanger.addresses
   last = found.v4.via.last() else exchanger.host
   places(last, found.v4.outcome) + places(last, found.v6.outcome)
 }

@@ -54,10 +54,9 @@ pub fn draft_summary(move: Move, others: [Frozen<Zone>]) -> Text {
 fn all_mail(move: Move, others: [Frozen<Zone>]) -> Reply {
   origin = move.live.origin()
   changes = other_mail.all_changes(move.live, move.draft, others)
-  current =
-    "mail for {origin} now goes to {mail_report.route_text(mail.route_for(move.live, origin))}"
+  current = mail_report.route_text(other_mail.own_route(move.live, origin, others))
   Reply {
-    lines: [current]
+    lines: ["mail for {origin} now goes to {current}"]
       + changes.flat_map(change => mail_report.change_lines("the draft changes mail", change))
       + warnings.for_draft(move.live, move.draft),
     summary: mail_report.headline(move.live, move.draft, changes),
@@ -74,7 +73,7 @@ fn routes(move: Move, others: [Frozen<Zone>], name: Name) -> (mail.Route, mail.R
     if live != draft { return (live, draft) }
   }
 
-  (mail.route_for(move.live, name), mail.route_for(move.draft, name))
+  (other_mail.own_route(move.live, name, others), other_mail.own_route(move.draft, name, others))
 }
 
 fn mail_for(move: Move, others: [Frozen<Zone>], name: Name) -> Reply {
