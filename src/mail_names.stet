@@ -1,5 +1,6 @@
 // The names that mail programs and mail servers look up, apart from MX hosts.
 import ./names { Name }
+import ./records { Record }
 
 const host_labels: List<Text> = [
   "mail", "imap", "pop", "pop3", "smtp", "webmail", "autoconfig", "autodiscover", "mta-sts",
@@ -18,3 +19,5 @@ fn child(origin: Name, label: Str) -> Name? {
 }
 
 pub fn is_setting(name: Name) -> Bool { name.labels().any(label => setting_labels.has(label)) }
+
+pub fn is_service(record: Record) -> Bool { record.kind() is :srv and is_setting(record.name) }

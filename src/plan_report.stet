@@ -1,5 +1,6 @@
 // Words a plan.
 import ./expiry
+import ./interruptions { Steady }
 import ./mail
 import ./mail_report
 import ./move { Move }
@@ -19,6 +20,7 @@ pub fn describe(move: Move, others: [Frozen<Zone>]) -> List<Text> {
   stages = plan.stages(move.live, move.draft)
   if stages.is_empty() { return [] }
 
+  steady = Steady(move.live, move.draft)
   var lines = List<Text>(), before = copy move.live.value, total = 0
   for index, stage in stages {
     invariant if index == 0 {
@@ -32,6 +34,7 @@ pub fn describe(move: Move, others: [Frozen<Zone>]) -> List<Text> {
     lines.append(indented(stage_lines(before, stage.zone, others, is_next: index == 0)))
     lines.append(indented(warnings.for_stage(before, stage.zone, move.draft)))
     lines.append(indented(warnings.for_outages(move.live, before, stage.zone, move.draft)))
+    lines.append(indented(warnings.for_interruptions(steady, before, stage.zone)))
     if wait > 0 {
       lines.push("  then wait {wording.span(wait)} for old answers to expire")
     }

@@ -33,6 +33,19 @@ pub fn Value.kind(self) -> Kind {
   }
 }
 
+// Returns the host of an MX or an SRV record.
+pub fn Value.host(self) -> Name? {
+  if self is :mail(_, host) | :service(_, _, _, host) { host } else { none }
+}
+
+pub fn Value.with_host(self, host: Name) -> Value {
+  match self {
+    :mail(preference, _) => :mail(preference, host)
+    :service(priority, weight, port_number, _) => :service(priority, weight, port_number, host)
+    else => panic("only MX and SRV records have a host")
+  }
+}
+
 pub Value is Bytes
 
 pub Value is Shown {

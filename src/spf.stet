@@ -1,16 +1,29 @@
-// The hosts that an SPF record's `a` and `mx` terms stand for (RFC 7208).
+// Reads an SPF record's `a`, `mx`, `ip4` and `ip6` terms (RFC 7208).
+import addr { Addr, Net }
 import ./lookup
 import ./mail
 import ./names { Name }
-import ./records { Record, Value }
+import ./records { Value }
 import ./strays { Destination }
 import ./tree { Place }
 import ./words
 import ./zone { Zone }
 
-type Mechanism = a | mx
+pub type Mechanism = a | mx
 
-data Term { mechanism: Mechanism, name: Name }
+// The prefix lengths are as they were written, such as "/24//64".
+pub data Term { mechanism: Mechanism, name: Name, prefixes: Text = "" }
+
+// Returns the prefix length for an address's family, such as "/24", or "" if the term has none.
+fn Term.prefix_for(self, address: Addr) -> Text {
+  (v4, v6) = @prefixes.cut_text("//")
+  if address is :v4(_) { v4 } else if v6 is some(bits) { "/{bits}" } else { "" }
+}
+
+// Returns what the term stands for at one of its addresses, or none if its prefix isn't valid.
+pub fn Term.network(self, address: Addr) -> Net? {
+  addr.parse_net_masked("{address}{@prefix_for(address)}")
+}
 
 // Returns the names of the draft's SPF records that have a term whose addresses change.
 pub fn affected(live: Zone, draft: Zone) -> Set<Name> {
@@ -19,7 +32,7 @@ pub fn affected(live: Zone, draft: Zone) -> Set<Name> {
   // A wildcard can answer for any number of terms, which then change or stay together.
   var judged = Map<(Mechanism, Place, Place), Bool>()
   for record in draft.records() {
-    for term in terms(record) {
+    for term in terms(record.value, record.name) {
       places = (term.mechanism, live.tree.place(term.name), draft.tree.place(term.name))
       if judged.get_or_insert_by(places, () => senders(live, term) != senders(draft, term)) {
         found.add(record.name)
@@ -41,22 +54,40 @@ pub fn policy(value: Value) -> Text? {
   if text.starts_with("v=spf1") { text } else { none }
 }
 
-fn terms(record: Record) -> List<Term> {
-  text = policy(record.value) else return []
+// A bare term is about the name that the record was found at.
+pub fn terms(value: Value, owner: Name) -> List<Term> {
+  directives(value).filter_map(word => parse_term(word, owner))
+}
+
+pub fn networks(value: Value) -> List<Net> {
+  directives(value).filter_map(word => {
+    ("ip4" | "ip6", some(network)) = unqualified(word).cut(':') else return none
+    addr.parse_net_masked(network)
+  })
+}
+
+fn directives(value: Value) -> List<Text> {
+  text = policy(value) else return []
   rest = text.strip_prefix("v=spf1 ") else return []
-  rest.words().filter_map(word => parse_term(word, record.name))
+  rest.words().map(word => "{word}")
 }
 
 const qualifiers = ascii_set("+-~?")
 
+fn unqualified(word: Str) -> Str {
+  if qualifiers.has(word[0]) { word.last_bytes(word.size - 1) } else { word }
+}
+
 // Returns none for any other term, and for one with a macro, which isn't a name.
 fn parse_term(word: Str, owner: Name) -> Term? {
-  unqualified = if qualifiers.has(word[0]) { word.last_bytes(word.size - 1) } else { word }
-  (title, domain) = unqualified.cut('/').0.cut(':')
+  body = unqualified(word)
+  target = body.cut('/').0
+  (title, domain) = target.cut(':')
   mechanism = try Mechanism.from_name(title)
-  host = domain else return Term { mechanism, name: owner }
+  prefixes = body.trim_prefix(target)
+  host = domain else return Term { mechanism, name: owner, prefixes }
   name = names.parse_domain(host) catch _ { return none }
-  Term { mechanism, name }
+  Term { mechanism, name, prefixes }
 }
 
 // Unlike mail, an `mx` term doesn't fall back on the name's own address.

@@ -9,7 +9,7 @@ import ./zone { Zone }
 
 // This is room for the longest old chain of aliases and the longest new one. Following a mixture
 // any further could take seconds, so it counts as going astray.
-const max_names_met = 34
+pub const max_names_met = 34
 
 // A name that's delegated to these servers, or is outside the zone if there are none.
 pub data Foreign { name: Name, servers: List<Value> = [] }
@@ -118,10 +118,10 @@ pub fn places_behind(exchanger: mail.Exchanger) -> List<Destination> {
 }
 
 // The last name in a lookup, and what it found there.
-type Ending = (Name, Outcome)
+pub type Ending = (Name, Outcome)
 
 // Returns each way that a lookup can end, or none if it meets too many names.
-fn endings(one: Zone, other: Zone, start: Name, kind: Kind) -> List<Ending>? {
+pub fn endings(one: Zone, other: Zone, start: Name, kind: Kind) -> List<Ending>? {
   var met: List<Name> = [start], ends = List<Ending>(), at = 0
   while at < met.size {
     if met.size > max_names_met { return none }

@@ -1,4 +1,5 @@
 // What a designer should know about a plan, besides where its mail goes.
+import ./interruptions { Steady }
 import ./lookup { Resolution }
 import ./mail { Exchanger }
 import ./mail_names
@@ -106,6 +107,11 @@ pub fn for_stage(before: Zone, stage: Zone, draft: Zone) -> List<Text> {
 pub fn for_outages(live: Zone, before: Zone, stage: Zone, draft: Zone) -> List<Text> {
   outages.in_stage(live, before, stage, draft)
     .map(outage => "WARNING: {outage.name} may be unreachable over {outage.family.title}")
+}
+
+pub fn for_interruptions(steady: Steady, before: Zone, stage: Zone) -> List<Text> {
+  Set.of(steady.interrupted(before, stage).map(service => service.name))
+    .map(name => "WARNING: {name} may be interrupted")
 }
 
 fn stray_text(stray: Stray, origin: Name) -> Text {
