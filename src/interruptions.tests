@@ -1,3 +1,5 @@
+import random
+import ./model
 import ./samples { zone_of }
 
 // Returns the names that going straight to the draft may interrupt.
@@ -40,4 +42,15 @@ test "SPF is judged by the addresses that its terms cover, however they're writt
   )
   found = at_once([policy(was), "@ A 192.0.2.1"], [policy(now), "@ A 192.0.2.200"])
   expect found.is_empty() == not is_interrupted
+}
+
+test "a service is interrupted exactly when a plain mail program may find it so" (seed: u32) {
+  set_time_limit(120s)
+  var rng = random.new(seed)
+  for _ in 0..5 {
+    (live, draft) = samples.service_change(edit rng)
+    zones = [live.records(), draft.records()]
+    expect Set.of(Steady(live, draft).interrupted(live, draft).map(service => service.name))
+      == model.interrupted(zones, zones[0], zones[1])
+  }
 }

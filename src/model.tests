@@ -2,6 +2,7 @@
 // records, and share no logic with the code that they check.
 import ./names { Name }
 import ./records { Kind, Record, Value }
+import ./samples
 
 // `status` is "ok", "no name", "referral" or "outside".
 pub data Response { status: Text, values: List<Value> = [], lifetime: Int = 900 }
@@ -240,4 +241,99 @@ pub fn destinations(zones: [List<Record>], domain: Name) -> Set<Text> {
 pub fn may_stray(zones: [List<Record>], from: [Record], to: [Record], domain: Name) -> Bool {
   intended = destinations([copy from], domain).union(destinations([copy to], domain))
   not intended.has_all(destinations(zones, domain))
+}
+
+// Each list of places that someone with a mixed memory may end up with.
+pub type Findings = Set<List<Text>>
+
+fn only(found: [Text]) -> Findings { Set.of([Set.of(found).keys().sorted()]) }
+
+fn together(parts: [Findings]) -> Findings {
+  var found = only([])
+  for part in parts {
+    found = any_of(found.keys().flat_map(some_places => part.map(more => only(some_places + more))))
+  }
+
+  found
+}
+
+fn any_of(choices: [Findings]) -> Findings { Set.of(choices.flat_map(choice => choice.keys())) }
+
+pub fn host_findings(zones: [List<Record>], host: Name) -> Findings {
+  together([findings(zones, host, :a), findings(zones, host, :aaaa)])
+}
+
+// Follows a name's records to their addresses. With a `part`, it follows only those values.
+pub fn findings(
+  zones: [List<Record>],
+  name: Name,
+  kind: Kind,
+  part: List<Value>? = none,
+) -> Findings {
+  any_of(mixed_ends(zones, [name], kind).map(((last, response)) => {
+    if response.status is "outside" | "referral" | "loop" { return only(["{last} {kind.name}"]) }
+    chosen = response.values.filter(value => part?.has(value) else true)
+    together(chosen.map(value => match value {
+      :mail(_, host) | :service(_, _, _, host) => host_findings(zones, host)
+      :strings(text) => together(text.words().map(word => term_findings(zones, name, word)))
+      else => only(["{value}"])
+    }))
+  }))
+}
+
+fn term_findings(zones: [List<Record>], owner: Name, word: Str) -> Findings {
+  match word.cut(':') {
+    ("ip4" | "ip6", some(address)) => only([address])
+    ("a", host) => host_findings(zones, term_name(host, owner))
+    ("mx", host) => findings(zones, term_name(host, owner), :mx)
+    else => only([])
+  }
+}
+
+fn term_name(host: Str?, owner: Name) -> Name { names.parse_domain(host else return owner) }
+
+// Returns the names whose mail programs or SPF checks find the same in `from` and `to`, but may
+// find something else with a mixed memory.
+pub fn interrupted(zones: [List<Record>], from: [Record], to: [Record]) -> Set<Name> {
+  var found = Set<Name>()
+  for label in samples.mail_labels {
+    name = names.parse(label, origin_of(from))
+    if wavers(zones, from, to, asked => host_findings(asked, name)) { found.add(name) }
+  }
+
+  for record in from + to {
+    is_service = "{record.name}".starts_with("_imap.")
+    if not is_service and not "{record.value}".contains("v=spf1") { continue }
+
+    name = names.parse("{record.name}".replace("*", "z"), names.root())
+    var parts: List<List<Value>?> = [none]
+    if is_service and from.has(record) {
+      for next in successors(record, to) { parts.push([record.value, next]) }
+    }
+
+    for part in parts {
+      if wavers(zones, from, to, asked => findings(asked, name, record.kind(), part)) {
+        found.add(record.name)
+      }
+    }
+  }
+
+  found
+}
+
+// Returns an MX or SRV record's value if it stays, and otherwise those that have its numbers.
+pub fn successors(record: Record, to: [Record]) -> List<Value> {
+  set = to.filter(next => next.is_in_set(record.name, record.kind())).map(next => next.value)
+  if set.has(record.value) { return [record.value] }
+  set.filter(next => "{next}".cut_last(' ').0 == "{record.value}".cut_last(' ').0)
+}
+
+fn wavers<E>(
+  zones: [List<Record>],
+  from: [Record],
+  to: [Record],
+  find: fn([List<Record>]) -> Findings fails E,
+) -> Bool {
+  was = find([copy from])
+  was != only([]) and was == find([copy to]) and was != find(zones)
 }

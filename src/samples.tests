@@ -68,15 +68,17 @@ pub fn Line.written(self) -> Text {
 }
 
 // Returns the zone that comes of adding each line in turn, less those that are refused.
-pub fn generated(lines: [Line]) -> Zone {
+pub fn accepted(lines: [Text]) -> Zone {
   var kept = "", built = zone_of([])
   for line in lines {
-    built = zone_of([kept, line.written()]) catch _ { continue }
-    kept.add("{line.written()}\n")
+    built = zone_of([kept, line]) catch _ { continue }
+    kept.add("{line}\n")
   }
 
   built
 }
+
+pub fn generated(lines: [Line]) -> Zone { accepted(lines.map(line => line.written())) }
 
 // Returns a few lines that are mostly mail routes and their hosts, which generated ones seldom are.
 pub fn mail_lines(edit rng: random.Rng) -> List<Line> {
@@ -108,6 +110,58 @@ pub fn site_lines(edit rng: random.Rng) -> List<Line> {
   })
 
   lines + [Line { host: :apex, span: :brief, sketch: :outside_mail }]
+}
+
+pub const mail_labels: List<Text> = [
+  "mail", "imap", "pop", "pop3", "smtp", "webmail", "autoconfig", "autodiscover", "mta-sts",
+]
+
+// Returns lines that give mail names, SRV records and SPF records many ways to an address.
+pub fn service_lines(edit rng: random.Rng, most: Size) -> List<Text> {
+  List.filled_by(rng.below(most + 1), _ => {
+    owner = pick(edit rng, ["@", "a", "b", "mail", "mail", "imap", "*", "*", "x.mail", "mail2"])
+    host = service_host(edit rng)
+    match rng.below(14) {
+      0..=2 => "{owner} {pick(edit rng, ["A 192.0.2.1", "A 192.0.2.1", "A 192.0.2.2", "AAAA ::1"])}"
+      3..=6 => "{owner} CNAME {host}"
+      7 | 8 => "{pick(edit rng, ["@", "@", owner])} MX {rng.below(3)} {host}"
+      9 | 10 => "{pick(edit rng, ["_imap", "_imap", "_sip"])}._tcp SRV {rng.below(2)} 0 1 {host}"
+      11 | 12 => {
+        terms = List.filled_by(1 + rng.below(2), _ => {
+          named = service_host(edit rng)
+          pick(edit rng, [
+            "a",
+            "a",
+            "mx",
+            "a:{named}",
+            "mx:{named}",
+            "ip4:192.0.2.1",
+            "ip4:192.0.2.2",
+          ])
+        })
+
+        "{pick(edit rng, ["@", "@", owner])} TXT \"v=spf1 {terms.join(" ")} -all\""
+      }
+      else => "{owner} {pick(edit rng, [`TXT "x"`, "NS ns.other.net."])}"
+    }
+  })
+}
+
+fn service_host(edit rng: random.Rng) -> Name {
+  name_of(pick(edit rng, [
+    "@", "@", "@", "a", "a", "b", "mail", "imap", "x.mail", "mail2", "x.net.",
+  ]))
+}
+
+// Returns a zone, and one in which a few of its sets are added, replaced or removed.
+pub fn service_change(edit rng: random.Rng) -> (Zone, Zone) {
+  live = accepted(["@ A 192.0.2.1"] + service_lines(edit rng, 12))
+  come = accepted(["@ A 192.0.2.{1 + rng.below(2)}"] + service_lines(edit rng, 8)).records()
+  kept = live.records().filter(record => {
+    not come.any(other => other.is_in_set(record.name, record.kind())) and rng.below(8) > 0
+  })
+
+  (live, accepted((come + kept).map(record => "{record}")))
 }
 
 pub fn pick(edit rng: random.Rng, words: [Str]) -> Text { words[rng.below(words.size)] }
