@@ -1,13 +1,15 @@
 // After a stage, a resolver may mix steps that it remembers with steps that it asks for afresh. So
 // two zones that are each sound can together lose mail or a site, or loop. This finds the changes
-// that have to be made before, or after, the rest. It only proposes, and strays.stet and
-// outages.stet judge the result.
+// that have to be made before, or after, the rest. It only proposes, and strays.stet, outages.stet
+// and interruptions.stet judge the result.
 import ./lookup
 import ./mail
 import ./names { Name }
 import ./outages { Family }
 import ./probes
 import ./records { Kind }
+import ./services { Resolver, Service }
+import ./spf { Term }
 import ./strays
 import ./zone { Zone }
 
@@ -79,29 +81,92 @@ pub fn between(before: Zone, after: Zone) -> Order {
   Order { early: joining.difference(held), held, last, handovers: all }
 }
 
-// Returns the changes that have to wait if names are to keep their addresses, while these mail
-// routes are handed over.
-pub fn held_for_sites(before: Zone, after: Zone, routes: [Handover]) -> Set<Group> {
-  sites = outages.in_stage(before, before, after, after).map(outage => {
+// Returns the changes that have to wait for the sake of these handovers, while the prior ones are
+// made.
+pub fn held_for(own: [Handover], prior: [Handover]) -> Set<Group> {
+  // Those come first, so nothing waits for a change that wouldn't come free. But a change that
+  // nothing waits for can always go last.
+  all = prior + own
+  stuck = left_over(all)
+  var leaving = Set<Group>(), needed = Set<Group>()
+  for each in own { leaving.add_all(each.leaving) }
+  for each in all {
+    needed.add_all(each.joining)
+    if not each.leaving.is_empty() { needed.add_all(each.turning) }
+  }
+
+  waiting_for(own, group => not stuck.has(group)).union(leaving.difference(needed))
+}
+
+// Returns the handovers of the names that a single switch could leave with no address.
+pub fn for_sites(before: Zone, after: Zone) -> List<Handover> {
+  outages.in_stage(before, before, after, after).map(outage => {
     name = probes.example_of(outage.name)
     Handover(
       changes_among(before, after, visit(before, after, name, outage.family)),
       changes_among(after, before, visit(after, before, name, outage.family)),
     )
   })
+}
 
-  // Mail comes first, so a site doesn't wait for a change that wouldn't come free. But a change
-  // that nothing waits for can always go last.
-  all = routes + sites
-  stuck = left_over(all)
-  var leaving = Set<Group>(), needed = Set<Group>()
-  for each in sites { leaving.add_all(each.leaving) }
-  for each in all {
-    needed.add_all(each.joining)
-    if not each.leaving.is_empty() { needed.add_all(each.turning) }
+// Each service gets a handover for all its terms, so that none leads to a wrong address. It gets
+// another for the terms that pass an address between them, so that one always has it.
+pub fn for_services(before: Zone, after: Zone, chosen: Set<Service>) -> List<Handover> {
+  var found = List<Handover>()
+  var from = Resolver(before, before), to = Resolver(after, after), mixed = Resolver(before, after)
+  for service in chosen {
+    (was, now) =
+      (service.versions(before, before)[0].terms, service.versions(after, after)[0].terms)
+    found.push(between_terms(before, after, service, was, now))
+
+    safe = services.one_of(mixed.follow(service)).certain
+    giving = was.filter(term => not safe.has_all(from.reach(term).certain))
+    taking = now.filter(term => not safe.has_all(to.reach(term).certain))
+    found.push(between_terms(before, after, service, giving, taking))
   }
 
-  waiting_for(sites, group => not stuck.has(group)).union(leaving.difference(needed))
+  found
+}
+
+fn between_terms(
+  before: Zone,
+  after: Zone,
+  service: Service,
+  was: [Term],
+  now: [Term],
+) -> Handover {
+  var found = Handover(
+    changes_among(before, after, inquiry(before, service, was)),
+    changes_among(after, before, inquiry(after, service, now)),
+  )
+
+  // Two terms may share no change, and the one that gains an address still has to go first.
+  if found.turning.is_empty() { swap(edit found.joining, edit found.turning) }
+  found
+}
+
+// Returns what's asked to find a service, and to follow these terms of it.
+fn inquiry(served: Zone, service: Service, terms: [Term]) -> Set<(Name, Kind)> {
+  var lookups = Set.of([(probes.example_of(service.name), service.role.kind)])
+  for term in terms {
+    var hosts: List<Name> = [term.name]
+    if term.mechanism is :mx {
+      lookups.add((term.name, :mx))
+      mx = lookup.resolve(served, served.tree.place(term.name), :mx).outcome
+      hosts = if mx is :found(values) { values.map(value => mail.host_of(value)) } else { [] }
+    }
+
+    for host in hosts { lookups.extend([(host, Kind.a), (host, Kind.aaaa)]) }
+  }
+
+  var asked = copy lookups
+  for (name, kind) in lookups {
+    asked.extend(
+      lookup.resolve(served, served.tree.place(name), kind).via.map(step => (step, kind))
+    )
+  }
+
+  asked
 }
 
 // Returns what a visitor asks on the way to an address. It stops at a name that has one in the

@@ -1,9 +1,10 @@
 // Plans the stages from the live zone to the draft. No plan is saved. The next stage is always
 // worked out afresh from those two, so the draft can be edited in the middle of a move.
 import ./expiry
+import ./interruptions { Steady }
 import ./names { Name }
-import ./ordering { Group }
-import ./outages
+import ./ordering { Group, Handover }
+import ./outages { Outage }
 import ./records { Kind, Record, Soa }
 import ./strays
 import ./zone { Zone }
@@ -17,6 +18,7 @@ pub table Purpose | title: Str {
   reroute         | "switch, but keep the hosts that old mail routes or aliases still lead to"
   untangle        | "switch the mail routes and hosts that can't be kept apart"
   bridge          | "switch, but hold back what would leave a name without an address"
+  shield          | "switch, but hold back what would interrupt mail"
   switch          | "switch to the draft's answers"
   settle          | "set the draft's lifetimes"
 }
@@ -53,7 +55,8 @@ pub fn next_stage(live: Zone, draft: Zone) -> Stage? {
   if live.records() == draft.records() { return none }
   planned = next_in_transit(live, draft)
     else return Stage { purpose: :settle, zone: draft.with_soa(next_soa(live)) }
-  bridge(live, planned, draft) else planned
+  bridged = bridge(live, planned, draft) else planned
+  shield(live, planned.purpose, bridged.zone, draft) else bridged
 }
 
 // Returns the next stage in mail's order, or none once only lifetimes are left to set.
@@ -71,7 +74,7 @@ fn next_in_transit(live: Zone, draft: Zone) -> Stage? {
       :prepare => blend(kept, live, draft, group => order.early.has(group))
       :reroute => blend(kept, live, draft, group => not order.held.has(group))
       :untangle => blend(kept, live, draft, group => not order.last.has(group))
-      :bridge => continue
+      :bridge | :shield => continue
       :switch => copy switched
       :settle => break
     }
@@ -106,26 +109,69 @@ fn bridge(live: Zone, planned: Stage, draft: Zone) -> Stage? {
   at_risk = Set.of(outages.in_stage(live, live, planned.zone, draft))
   if at_risk.is_empty() { return none }
 
-  order = ordering.between(live, draft)
-  held = match planned.purpose {
-    :prepare | :reroute => ordering.held_for_sites(live, draft, order.handovers).union(order.held)
-    :untangle => ordering.held_for_sites(live, draft, order.handovers).union(order.last)
-    else => ordering.held_for_sites(live, draft, [])
-  }
-
-  listed = blend(in_transit(live, draft), live, draft, group => not held.has(group))
-  candidate = Zone(live.origin(), next_soa(live), listed) catch _ { return none }
-  if candidate.records() == live.records() { return none }
+  (held, routes) = mail_order(live, draft, planned.purpose)
+  sites = ordering.for_sites(live, draft)
+  candidate = try holding_back(live, draft, ordering.held_for(sites, routes).union(held))
 
   left = Set.of(outages.in_stage(live, live, candidate, draft))
   if left == at_risk or not at_risk.has_all(left) { return none }
 
-  straying = mail_at_risk(live, candidate, draft)
-  if not straying.is_empty() and not mail_at_risk(live, planned.zone, draft).has_all(straying) {
-    return none
-  }
+  if risks_more(candidate, planned.zone, first => mail_at_risk(live, first, draft)) { return none }
 
   Stage { purpose: :bridge, zone: candidate }
+}
+
+// Returns a stage to make instead of the planned one, if that could interrupt a service. The
+// purpose is that of the next stage in mail's order.
+fn shield(live: Zone, purpose: Purpose, planned: Zone, draft: Zone) -> Stage? {
+  claim if result is some(stage) {
+    stage.zone.records() != live.records() and stage.zone.soa == next_soa(live)
+  }
+
+  if purpose is :shorten { return none }  // No answer changes.
+
+  steady = Steady(live, draft)
+  at_risk = steady.interrupted(live, planned)
+  if at_risk.is_empty() { return none }
+
+  (for_mail, routes) = mail_order(live, draft, purpose)
+  sites = ordering.for_sites(live, draft)
+  own = ordering.for_services(live, draft, at_risk.union(steady.interrupted(live, draft)))
+  held =
+    for_mail.union(ordering.held_for(sites, routes)).union(ordering.held_for(own, routes + sites))
+  candidate = try holding_back(live, draft, held)
+
+  left = steady.interrupted(live, candidate)
+  if left == at_risk or not at_risk.has_all(left) { return none }
+  if risks_more(candidate, planned, first => troubles_ahead(live, first, draft)) { return none }
+
+  Stage { purpose: :shield, zone: candidate }
+}
+
+// Returns what mail's order holds back from a stage with this purpose, and the routes it keeps to.
+fn mail_order(live: Zone, draft: Zone, purpose: Purpose) -> (Set<Group>, List<Handover>) {
+  order = ordering.between(live, draft)
+  match purpose {
+    :prepare | :reroute => (order.held, order.handovers)
+    :untangle => (order.last, order.handovers)
+    else => (Set(), [])
+  }
+}
+
+// Returns the stage that makes all the other changes, if there are any and it's a valid zone.
+fn holding_back(live: Zone, draft: Zone, held: Set<Group>) -> Zone? {
+  claim if result is some(stage) {
+    stage.records() != live.records() and stage.soa == next_soa(live)
+  }
+
+  listed = blend(in_transit(live, draft), live, draft, group => not held.has(group))
+  candidate = Zone(live.origin(), next_soa(live), listed) catch _ { return none }
+  if candidate.records() == live.records() { none } else { candidate }
+}
+
+fn risks_more<T: Key>(candidate: Zone, planned: Zone, risks: fn(Zone) -> Set<T>) -> Bool {
+  found = risks(candidate)
+  not found.is_empty() and not risks(planned).has_all(found)
 }
 
 // Returns the names whose mail could stray in this stage, or in those that mail's order has after
@@ -136,6 +182,23 @@ fn mail_at_risk(live: Zone, first: Zone, draft: Zone) -> Set<Name> {
     for stray in strays.in_stage(before, stage, draft) { found.extend(stray.names) }
     next = next_in_transit(stage, draft) else return found
     before = replace(edit stage, next.zone)
+  }
+}
+
+type Trouble = stray(Name) | outage(Outage)
+
+// The same for both mail and sites, with the stages that sites get too.
+fn troubles_ahead(live: Zone, first: Zone, draft: Zone) -> Set<Trouble> {
+  var found = Set<Trouble>(), before = copy live, stage = copy first
+  loop {
+    for stray in strays.in_stage(before, stage, draft) {
+      for name in stray.names { found.add(:stray(name)) }
+    }
+
+    for outage in outages.in_stage(live, before, stage, draft) { found.add(:outage(outage)) }
+    next = next_in_transit(stage, draft) else return found
+    bridged = bridge(stage, next, draft) else next
+    before = replace(edit stage, bridged.zone)
   }
 }
 

@@ -426,7 +426,8 @@ test "stages for sites are only added to a plan that needs them, and never at ma
       for_mail.push(stage)
     }
 
-    planned = stages(live, draft).filter(stage => stage.purpose is not :settle)
+    planned = without_services(live, draft)
+    expect_services_to_give_way(live, draft)
     if planned == for_mail { continue }
 
     (straying, down) = troubles(live, for_mail, draft)
@@ -440,4 +441,109 @@ test "a site's stage is put off while it would put a name's mail at risk" {
   expect outline(live, draft)
     == "shorten 3600, prepare 300, prepare 900, bridge 900, switch 900, settle 0"
   expect_true_outages(zone_of(live), zone_of(draft))
+}
+
+// Returns the stages in transit that mail and sites alone would have.
+fn without_services(live: Zone, draft: Zone) -> List<Stage> {
+  var planned = List<Stage>(), current = copy live
+  while next_in_transit(current, draft) is some(next) {
+    stage = bridge(current, next, draft) else next
+    current = stage.zone
+    planned.push(stage)
+  }
+
+  planned
+}
+
+// Returns the names that a plain mail program may find interrupted, in each of these stages.
+fn interrupted_in(live: Zone, planned: [Stage], draft: Zone) -> List<Set<Name>> {
+  zones = [live.records()] + planned.map(stage => stage.zone.records())
+  List.filled_by(
+    planned.size,
+    at => model.interrupted(zones[at..at + 2], zones[0], draft.records()),
+  )
+}
+
+fn expect_services_to_give_way(live: Zone, draft: Zone) {
+  plain = without_services(live, draft)
+  planned = stages(live, draft).filter(stage => stage.purpose is not :settle)
+  if planned == plain { return }
+
+  expect interrupted_in(live, plain, draft).any(found => not found.is_empty())
+  (was, now) = (troubles(live, plain, draft), troubles(live, planned, draft))
+  expect was.0.has_all(now.0) and was.1.has_all(now.1)
+}
+
+test "stages for services are only added to a plan that needs them, and cost mail and sites nothing" (
+  seed: u32,
+) {
+  set_time_limit(120s)
+  var rng = random.new(seed)
+  for _ in 0..3 {
+    (live, draft) = samples.service_change(edit rng)
+    expect_services_to_give_way(live, draft)
+  }
+}
+
+fn expect_true_interruptions(live: Zone, draft: Zone) {
+  sections =
+    plan_report.describe(moving(live, draft), []).split_where(line => line.starts_with("stage "))
+  for index, found in interrupted_in(live, stages(live, draft), draft) {
+    expect sections[index + 1].filter(line => line.contains("may be interrupted")).sorted()
+      == found.map(name => "  WARNING: {name} may be interrupted").sorted()
+  }
+}
+
+test "a stage says that a name may be interrupted exactly when a plain mail program may find it so" (
+  seed: u32,
+) {
+  set_time_limit(120s)
+  var rng = random.new(seed)
+  (live, draft) = samples.service_change(edit rng)
+  expect_true_interruptions(live, draft)
+}
+
+fn hosted(lines: [Str]) -> Zone { zone_of(["@ MX 1 mx.host.net.", lines.join("\n")]) }
+
+fn policy(terms: Str) -> Text { "@ TXT \"v=spf1 {terms} -all\"" }
+
+test "the usual edits that interrupt a service if made at once are made safely" {
+  (old_site, new_site, service) = ("@ A 192.0.2.1", "@ A 192.0.2.2", "_imap._tcp SRV 0 0 143")
+  (live, draft) = each(
+    (hosted([old_site, "{service} @"]), hosted([new_site, "{service} a", "a A 192.0.2.1"])),
+    (hosted([old_site, policy("a")]), hosted([new_site, policy("ip4:192.0.2.1")])),
+    (hosted([old_site, policy("ip4:192.0.2.2")]), hosted([new_site, policy("a")])),
+    (
+      hosted([old_site, policy("a")]),
+      hosted([new_site, policy("a:a.example.com"), "a A 192.0.2.1"]),
+    ),
+    (
+      hosted([old_site, policy("a ip4:192.0.2.2")]),
+      hosted([new_site, policy("a ip4:192.0.2.1 ip4:192.0.2.2")]),
+    ),
+    (
+      hosted([old_site, policy("a a:a.example.com")]),
+      hosted(["a A 192.0.2.1", policy("a a:a.example.com")]),
+    ),
+    (
+      hosted([old_site, "imap CNAME @"]),
+      hosted([new_site, "imap A 192.0.2.1", "imap MX 1 mx.host.net."]),
+    ),
+    (
+      hosted(["a A 192.0.2.1", policy("a:a.example.com")]),
+      zone_of(["@ MX 1 a", "a A 192.0.2.2", policy("ip4:192.0.2.1")]),
+    ),
+  )
+  expect interrupted_in(live, without_services(live, draft), draft)
+    .any(found => not found.is_empty())
+  expect interrupted_in(live, stages(live, draft), draft).all(found => found.is_empty())
+  expect_a_safe_plan(live, draft)
+}
+
+test "an SPF record that trades an address with its host has no order, so it has a warning" {
+  live = hosted(["@ A 192.0.2.1", policy("a ip4:192.0.2.2")])
+  draft = hosted(["@ A 192.0.2.2", policy("a ip4:192.0.2.1")])
+  expect stages(live, draft).size == 3
+  expect plan_report.describe(moving(live, draft), [])
+    .has("  WARNING: example.com. may be interrupted")
 }

@@ -84,7 +84,7 @@ fn Reach.add(edit self, more: Reach) {
   @possible.add_all(more.possible)
 }
 
-fn one_of(take choices: List<Reach>) -> Reach {
+pub fn one_of(take choices: List<Reach>) -> Reach {
   var found = choices.pop() else panic("a lookup that can't loop has an end")
   for choice in choices {
     found.certain.retain_all(choice.certain)
