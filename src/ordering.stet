@@ -62,6 +62,10 @@ fn Handover.new(was: Set<Group>, now: Set<Group>) -> Handover {
   }
 }
 
+pub fn Handover.has(self, group: Group) -> Bool {
+  @joining.has(group) or @turning.has(group) or @leaving.has(group)
+}
+
 pub fn between(before: Zone, after: Zone) -> Order {
   all = handovers_to_keep(before, after)
   reversed = reversed_aliases(before, after)
@@ -136,8 +140,8 @@ fn between_terms(
   now: [Term],
 ) -> Handover {
   var found = Handover(
-    changes_among(before, after, inquiry(before, service, was)),
-    changes_among(after, before, inquiry(after, service, now)),
+    changes_among(before, after, inquiry(before, after, service, was)),
+    changes_among(after, before, inquiry(after, before, service, now)),
   )
 
   // Two terms may share no change, and the one that gains an address still has to go first.
@@ -146,7 +150,7 @@ fn between_terms(
 }
 
 // Returns what's asked to find a service, and to follow these terms of it.
-fn inquiry(served: Zone, service: Service, terms: [Term]) -> Set<(Name, Kind)> {
+fn inquiry(served: Zone, other: Zone, service: Service, terms: [Term]) -> Set<(Name, Kind)> {
   var lookups = Set.of([(probes.example_of(service.name), service.role.kind)])
   for term in terms {
     var hosts: List<Name> = [term.name]
@@ -159,11 +163,15 @@ fn inquiry(served: Zone, service: Service, terms: [Term]) -> Set<(Name, Kind)> {
     for host in hosts { lookups.extend([(host, Kind.a), (host, Kind.aaaa)]) }
   }
 
-  var asked = copy lookups
+  var asked = Set<(Name, Kind)>()
   for (name, kind) in lookups {
-    asked.extend(
-      lookup.resolve(served, served.tree.place(name), kind).via.map(step => (step, kind))
-    )
+    found = lookup.resolve(served, served.tree.place(name), kind)
+    for step in [name] + found.via { asked.add((step, kind)) }
+
+    // A wildcard in the other zone would bring a dead end to life.
+    if found.outcome is :no_name {
+      asked.add(answering(other, found.via.last() else name, kind))
+    }
   }
 
   asked

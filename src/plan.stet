@@ -109,9 +109,9 @@ fn bridge(live: Zone, planned: Stage, draft: Zone) -> Stage? {
   at_risk = Set.of(outages.in_stage(live, live, planned.zone, draft))
   if at_risk.is_empty() { return none }
 
-  (held, routes) = mail_order(live, draft, planned.purpose)
-  sites = ordering.for_sites(live, draft)
-  candidate = try holding_back(live, draft, ordering.held_for(sites, routes).union(held))
+  (for_mail, routes) = mail_order(live, draft, planned.purpose)
+  held = for_mail.union(ordering.held_for(ordering.for_sites(live, draft), routes))
+  candidate = try partway(live, draft, group => not held.has(group))
 
   left = Set.of(outages.in_stage(live, live, candidate, draft))
   if left == at_risk or not at_risk.has_all(left) { return none }
@@ -139,13 +139,22 @@ fn shield(live: Zone, purpose: Purpose, planned: Zone, draft: Zone) -> Stage? {
   own = ordering.for_services(live, draft, at_risk.union(steady.interrupted(live, draft)))
   held =
     for_mail.union(ordering.held_for(sites, routes)).union(ordering.held_for(own, routes + sites))
-  candidate = try holding_back(live, draft, held)
 
-  left = steady.interrupted(live, candidate)
-  if left == at_risk or not at_risk.has_all(left) { return none }
-  if risks_more(candidate, planned, first => troubles_ahead(live, first, draft)) { return none }
+  // The other changes that are free come along, unless that's what would do harm.
+  for is_alone in [false, true] {
+    candidate = partway(live, draft, group => {
+      not held.has(group) and (not is_alone or own.any(each => each.has(group)))
+    }) else continue
 
-  Stage { purpose: :shield, zone: candidate }
+    left = steady.interrupted(live, candidate)
+    if left != at_risk
+        and at_risk.has_all(left)
+        and not risks_more(candidate, planned, first => troubles_ahead(live, first, draft)) {
+      return Stage { purpose: :shield, zone: candidate }
+    }
+  }
+
+  none
 }
 
 // Returns what mail's order holds back from a stage with this purpose, and the routes it keeps to.
@@ -158,13 +167,13 @@ fn mail_order(live: Zone, draft: Zone, purpose: Purpose) -> (Set<Group>, List<Ha
   }
 }
 
-// Returns the stage that makes all the other changes, if there are any and it's a valid zone.
-fn holding_back(live: Zone, draft: Zone, held: Set<Group>) -> Zone? {
+// Returns the stage that makes the changes that are due, if there are any and it's a valid zone.
+fn partway(live: Zone, draft: Zone, is_due: fn(Group) -> Bool) -> Zone? {
   claim if result is some(stage) {
     stage.records() != live.records() and stage.soa == next_soa(live)
   }
 
-  listed = blend(in_transit(live, draft), live, draft, group => not held.has(group))
+  listed = blend(in_transit(live, draft), live, draft, is_due)
   candidate = Zone(live.origin(), next_soa(live), listed) catch _ { return none }
   if candidate.records() == live.records() { none } else { candidate }
 }

@@ -479,9 +479,16 @@ test "stages for services are only added to a plan that needs them, and cost mai
 ) {
   set_time_limit(120s)
   var rng = random.new(seed)
-  for _ in 0..3 {
+  (live, draft) = risky_change(edit rng)
+  expect_services_to_give_way(live, draft)
+}
+
+// Returns a change that would interrupt a service if it were made at once, which few drawn ones do.
+fn risky_change(edit rng: random.Rng) -> (Zone, Zone) {
+  loop {
     (live, draft) = samples.service_change(edit rng)
-    expect_services_to_give_way(live, draft)
+    zones = [live.records(), draft.records()]
+    if not model.interrupted(zones, zones[0], zones[1]).is_empty() { return (live, draft) }
   }
 }
 
@@ -499,7 +506,7 @@ test "a stage says that a name may be interrupted exactly when a plain mail prog
 ) {
   set_time_limit(120s)
   var rng = random.new(seed)
-  (live, draft) = samples.service_change(edit rng)
+  (live, draft) = risky_change(edit rng)
   expect_true_interruptions(live, draft)
 }
 
@@ -528,6 +535,10 @@ test "the usual edits that interrupt a service if made at once are made safely" 
     (
       hosted([old_site, "imap CNAME @"]),
       hosted([new_site, "imap A 192.0.2.1", "imap MX 1 mx.host.net."]),
+    ),
+    (
+      hosted([old_site, policy("a a:gone.example.com")]),
+      hosted([old_site, policy("a"), "* A 192.0.2.2"]),
     ),
     (
       hosted(["a A 192.0.2.1", policy("a:a.example.com")]),

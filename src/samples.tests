@@ -116,52 +116,53 @@ pub const mail_labels: List<Text> = [
   "mail", "imap", "pop", "pop3", "smtp", "webmail", "autoconfig", "autodiscover", "mta-sts",
 ]
 
-// Returns lines that give mail names, SRV records and SPF records many ways to an address.
-pub fn service_lines(edit rng: random.Rng, most: Size) -> List<Text> {
-  List.filled_by(rng.below(most + 1), _ => {
-    owner = pick(edit rng, ["@", "a", "b", "mail", "mail", "imap", "*", "*", "x.mail", "mail2"])
-    host = service_host(edit rng)
-    match rng.below(14) {
-      0..=2 => "{owner} {pick(edit rng, ["A 192.0.2.1", "A 192.0.2.1", "A 192.0.2.2", "AAAA ::1"])}"
-      3..=6 => "{owner} CNAME {host}"
-      7 | 8 => "{pick(edit rng, ["@", "@", owner])} MX {rng.below(3)} {host}"
-      9 | 10 => "{pick(edit rng, ["_imap", "_imap", "_sip"])}._tcp SRV {rng.below(2)} 0 1 {host}"
-      11 | 12 => {
-        terms = List.filled_by(1 + rng.below(2), _ => {
-          named = service_host(edit rng)
-          pick(edit rng, [
-            "a",
-            "a",
-            "mx",
-            "a:{named}",
-            "mx:{named}",
-            "ip4:192.0.2.1",
-            "ip4:192.0.2.2",
-          ])
-        })
-
-        "{pick(edit rng, ["@", "@", owner])} TXT \"v=spf1 {terms.join(" ")} -all\""
-      }
-      else => "{owner} {pick(edit rng, [`TXT "x"`, "NS ns.other.net."])}"
+// Returns lines that give mail names, MX, SRV and SPF records many ways to an address. Each
+// position in the list has its own purpose, and may be blank.
+pub fn service_lines(edit rng: random.Rng) -> List<Text> {
+  var lines: List<Text> = ["@ A 192.0.2.{1 + rng.below(2)}"]
+  for owner in ["@", "a", "a", "b", "mail", "imap", "*", pick(edit rng, ["x.mail", "mail2", "b"])] {
+    value: Text = match rng.below(12) {
+      0..=4 => "CNAME {service_host(edit rng)}"
+      5..=9 => "A 192.0.2.{1 + rng.below(2)}"
+      10 => "AAAA ::1"
+      else => pick(edit rng, [`TXT "x"`, "NS ns.other.net."])
     }
-  })
+
+    lines.push(sometimes(edit rng, "{owner} {value}"))
+  }
+
+  for owner in ["@", pick(edit rng, ["@", "@", "a", "imap", "*"])] {
+    service = pick(edit rng, ["_imap", "_imap", "_imap", "_sip"])
+    for line in [
+      "{owner} MX {rng.below(2)} {service_host(edit rng)}",
+      "{service}._tcp SRV {rng.below(2)} 0 1 {service_host(edit rng)}",
+      "{owner} TXT \"v=spf1 {spf_term(edit rng)} {spf_term(edit rng)} -all\"",
+    ] {
+      lines.push(sometimes(edit rng, line))
+    }
+  }
+
+  lines
 }
+
+fn sometimes(edit rng: random.Rng, line: Str) -> Text { pick(edit rng, [line, ""]) }
 
 fn service_host(edit rng: random.Rng) -> Name {
   name_of(pick(edit rng, [
-    "@", "@", "@", "a", "a", "b", "mail", "imap", "x.mail", "mail2", "x.net.",
+    "@", "@", "@", "@", "a", "a", "b", "mail", "mail", "imap", "x.mail", "mail2", "x.net.",
   ]))
 }
 
-// Returns a zone, and one in which a few of its sets are added, replaced or removed.
-pub fn service_change(edit rng: random.Rng) -> (Zone, Zone) {
-  live = accepted(["@ A 192.0.2.1"] + service_lines(edit rng, 12))
-  come = accepted(["@ A 192.0.2.{1 + rng.below(2)}"] + service_lines(edit rng, 8)).records()
-  kept = live.records().filter(record => {
-    not come.any(other => other.is_in_set(record.name, record.kind())) and rng.below(8) > 0
-  })
+fn spf_term(edit rng: random.Rng) -> Text {
+  host = service_host(edit rng)
+  pick(edit rng, ["a", "a", "mx", "a:{host}", "mx:{host}", "ip4:192.0.2.1", "ip4:192.0.2.2", "ptr"])
+}
 
-  (live, accepted((come + kept).map(record => "{record}")))
+// Returns such a zone, and one in which half of its lines are drawn again.
+pub fn service_change(edit rng: random.Rng) -> (Zone, Zone) {
+  (live, other) = (service_lines(edit rng), service_lines(edit rng))
+  draft = List.filled_by(live.size, at => pick(edit rng, [live[at], other[at]]))
+  (accepted(live), accepted(draft))
 }
 
 pub fn pick(edit rng: random.Rng, words: [Str]) -> Text { words[rng.below(words.size)] }
