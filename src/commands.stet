@@ -1,4 +1,5 @@
 // The console's commands, and how a line is read as one.
+import addr { Addr }
 import ./edits { Edit }
 import ./fields { Spelling }
 import ./names { Name }
@@ -15,6 +16,7 @@ table Verb | arguments: Str          | purpose: Str {
   set      | "NAME [TTL] TYPE VALUE" | "replace a name's records of one type"
   remove   | "NAME TYPE [VALUE]"     | "remove them, or just one"
   ttl      | "NAME TYPE TTL"         | "change their lifetime"
+  move     | "NAME ADDRESS..."       | "give a site new addresses, and leave its mail behind"
   lookup   | "NAME [TYPE]"           | "try a lookup, live and in the draft"
   mail     | "[NAME]"                | "show where mail goes, and how the draft changes that"
   diff     | ""                      | "compare the draft with what's live"
@@ -41,6 +43,7 @@ pub type Command =
   | forget(Name)
   | view(View)
   | change(Edit)
+  | move_site(Name, List<Addr>)
   | discard
   | plan
   | confirm_mail(Int)
@@ -86,6 +89,8 @@ pub fn parse(line: Str, origin: Name?) -> Command {
       spelling = typed_in(origin)
       :change(parse_edit(verb, spelling.name(name), parts[2..], spelling))
     }
+    (:move, [name, _, ..]) =>
+      :move_site(typed_in(origin).name(name), parts[2..].map(address => parse_address(address)))
     (:discard, []) => :discard
     (:plan, []) => :plan
     (:confirm, [what, number]) if what.equals_no_case_ascii("mail") =>
@@ -103,6 +108,10 @@ pub fn no_open_zone() -> Refusal { Refusal("no zone is open; use: open DOMAIN") 
 
 fn typed_in(origin: Name?) -> Spelling {
   Spelling { origin: origin else fail no_open_zone(), is_typed: true }
+}
+
+fn parse_address(word: Str) -> Addr {
+  addr.parse(word) else fail Refusal("{word} isn't an IPv4 or IPv6 address")
 }
 
 fn parse_edit(verb: Verb, name: Name, arguments: [Text], spelling: Spelling) -> Edit {

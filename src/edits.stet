@@ -4,7 +4,7 @@ import ./records { Kind, Lifetime, Record, Value }
 import ./refusal { Refusal }
 import ./zone { Zone }
 
-const default_lifetime = 3_600
+pub const default_lifetime = 3_600
 
 // A record that's given no lifetime gets that of the ones it joins or replaces.
 pub type Edit =
@@ -12,6 +12,9 @@ pub type Edit =
   | set(name: Name, lifetime: Lifetime?, value: Value)
   | remove(name: Name, kind: Kind, only: Value?)
   | set_lifetime(name: Name, kind: Kind, lifetime: Lifetime)
+
+// A new draft, and any lines that the reply has to add about it.
+pub data Edited { draft: Zone, notes: List<Text> = [] }
 
 pub fn apply(draft: Zone, change: Edit) -> Zone {
   var kept = draft.records()
@@ -48,6 +51,6 @@ fn Edit.touches(self, record: Record) -> Bool {
 
 // An alias and an address replace each other in one edit, since a wildcard alias could loop while
 // the name had neither. An alias never replaces anything else, such as an MX record.
-fn replaces(new: Kind, existing: Kind) -> Bool {
+pub fn replaces(new: Kind, existing: Kind) -> Bool {
   new == existing or (new, existing) is (:cname, :a | :aaaa) | (:a | :aaaa, :cname)
 }

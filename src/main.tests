@@ -843,3 +843,82 @@ test "a way back that's imported after the plan was shown still needs confirming
     expect lines_with(send("a", "plan"), "mail change") == ["mail change 1 for a.com."]
   })
 }
+
+const the_move = "move @ 198.51.100.7"
+
+// Starts a server on which the connection "a" has imported a site at 192.0.2.1, with these lines.
+fn with_site(domain: Str, lines: [Str], scenario: fn()) {
+  with_server(() => {
+    run_all("a", ["login {token}", paste(domain, ["@ A 192.0.2.1", lines.join("\n")])])
+    scenario()
+  })
+}
+
+// Expects the draft to have just these records and its name server, with lifetimes of an hour.
+fn expect_draft(domain: Str, lines: [Str]) {
+  listed = "$TTL 1h\n@ NS ns.host.net.\n{lines.join("\n")}"
+  expect drafted(domain) == samples.zone_at(domain, listed).records()
+}
+
+test "a move pins the mail names that would follow the site, even after the site was edited" {
+  rest = "{hosted_mail}\nimap CNAME mail\nwww CNAME @"
+  with_site("v.com", [rest, "mail CNAME @", "smtp CNAME www"], () => {
+    expect lines_with(send("a", "set @ A 198.51.100.7"), "WARNING") == ["mail", "imap", "smtp"].map(
+      label => "WARNING: a mail setting (SPF, DKIM, DMARC or the like) changes at {label}.v.com."
+    )
+    expect not send("a", the_move).contains("NOTE")
+    expect_draft("v.com", [rest, "@ A 198.51.100.7", "mail A 192.0.2.1", "smtp A 192.0.2.1"])
+
+    plan = send("a", "plan")
+    expect not plan.contains("WARNING")
+    expect stage_of(plan, 2) == [
+      "- mail.v.com. 300 IN CNAME v.com.",
+      "+ mail.v.com. 300 IN A 192.0.2.1",
+      "- smtp.v.com. 300 IN CNAME www.v.com.",
+      "+ smtp.v.com. 300 IN A 192.0.2.1",
+      "then wait 5m for old answers to expire",
+    ]
+    expect stage_of(plan, 3).has("+ v.com. 300 IN A 198.51.100.7")
+  })
+}
+
+test "a move makes a second mail host if the first is another server" {
+  rest = "www CNAME @\nmail A 203.0.113.5\n@ MX 20 mail"
+  with_site("t.com", [rest, "@ MX 10 www"], () => {
+    expect verdict("a", "move @ 198.51.100.7 198.51.100.8 2001:db8::7").ends_with("(same servers)")
+    site = "@ A 198.51.100.7\n@ A 198.51.100.8\n@ AAAA 2001:db8::7"
+    expect_draft("t.com", [rest, site, "mail2 A 192.0.2.1", "@ MX 10 mail2"])
+    expect verdict("a", "set mail A 203.0.113.6").ends_with("MAIL CHANGES for t.com")
+  })
+}
+
+test "a move pins every mail name that a wildcard leads to the site" {
+  rest = "@ MX 10 mail\n* CNAME @"
+  with_site("w.com", [rest], () => {
+    run_all("a", [the_move])
+    pinned = samples.mail_labels.map(label => "{label} A 192.0.2.1").join("\n")
+    expect_draft("w.com", [rest, "@ A 198.51.100.7", pinned])
+    expect send("a", "lookup shop").contains("draft  w.com. has A 198.51.100.7")
+    expect send("a", "lookup imap").contains("draft  imap.w.com. has A 192.0.2.1")
+  })
+}
+
+test "a move is refused for an alias, a mail name, a missing name or anything but addresses" {
+  rest = "{hosted_mail}\nwww CNAME @\nmail A 192.0.2.1"
+  with_site("p.com", [rest], () => {
+    for request in [
+      "move www 198.51.100.7",
+      "move mail 198.51.100.7",
+      "move shop 198.51.100.7",
+      "move @",
+      "move @ 198.51.100.7 sites.builder.net.",
+    ] {
+      expect send("a", request).starts_with("ERR")
+      expect send("a", "diff") == "OK the draft matches what's live"
+    }
+
+    expect verdict("a", the_move).ends_with("mail goes where it did")
+    expect_draft("p.com", [rest, "@ A 198.51.100.7"])
+    expect send("a", "plan").contains("  3 stages and ")
+  })
+}

@@ -3,7 +3,7 @@ import cores
 import io
 import server/rules
 import ./commands
-import ./edits
+import ./edits { Edited }
 import ./loops
 import ./mail_report
 import ./move { Move }
@@ -13,7 +13,8 @@ import ./publish
 import ./refusal { Refusal }
 import ./reply { Reply }
 import ./review { Review }
-import ./state { database }
+import ./site_move
+import ./state { database, State }
 import ./timing
 import ./views
 import ./zone { Zone }
@@ -54,8 +55,11 @@ pub fn Session.run(edit self, line: Str, folder: Path) -> Reply {
       (move, others) = look_at(@domain())
       worked_out(() => views.answer(move, others, view))
     }
-    :change(change) => redraft(@domain(), move => edits.apply(move.draft, change))
-    :discard => redraft(@domain(), move => move.start)
+    :change(change) =>
+      redraft(@domain(), (move, _) => Edited { draft: edits.apply(move.draft, change) })
+    :move_site(site, addresses) =>
+      redraft(@domain(), (move, saved) => site_move.apply(move, saved, site, addresses))
+    :discard => redraft(@domain(), (move, _) => Edited { draft: move.start })
     :plan => @show_plan()
     :confirm_mail(number) => @confirm_mail(number)
     :confirm_stage => @confirm_stage(folder)
@@ -110,19 +114,25 @@ fn list_zones() -> Reply {
   Reply { summary: domains.size.with_noun("zone", "zones"), lines: domains }
 }
 
-fn redraft(domain: Name, new_draft: pure fn(Move) -> Zone fails Refusal uses nothing) -> Reply {
-  (earlier, saved, others) = database.change(rules.no_caller(), (state, _) => {
+fn redraft(
+  domain: Name,
+  new_draft: pure fn(Move, State) -> Edited fails Refusal uses nothing,
+) -> Reply {
+  (earlier, saved, others, notes) = database.change(rules.no_caller(), (state, _) => {
     var move = state.move_of(domain)
     replaced = copy move.draft
-    move.set_draft(new_draft(move))
+    edited = new_draft(move, state)
+    move.set_draft(edited.draft)
     loops.check(state, move.draft, [move.live, replaced])
     state.put_move(domain, move)
-    (replaced, move, state.mail_neighbors(move))
+    (replaced, move, state.mail_neighbors(move), edited.notes)
   })
 
   // The edit is saved by now, so it mustn't be refused as `worked_out` would.
-  cores.compute(() => views.edited(saved, others, earlier))
+  var answer = cores.compute(() => views.edited(saved, others, earlier))
     else Reply { summary: "the draft is saved; for its changes, use: diff" }
+  answer.lines.append(notes)
+  answer
 }
 
 fn Session.show_plan(edit self) -> Reply {

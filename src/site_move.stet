@@ -1,0 +1,111 @@
+// The `move` command, which gives a site new addresses and leaves its mail at the old ones.
+import addr { Addr }
+import ./edits { Edited }
+import ./lookup
+import ./mail_names
+import ./move { Move }
+import ./names { Name }
+import ./records { Record, Value }
+import ./refusal { Refusal }
+import ./state { State }
+import ./zone { Zone }
+
+// The changes are made in the order that they're safe in, so the site's own addresses come last.
+pub fn apply(move: Move, _saved: State, site: Name, addresses: [Addr]) -> Edited {
+  check_site(move, site)
+  draft = move.draft
+  old_addresses = own_addresses(move.live, site)
+  staying = with_addresses(draft, [site], old_addresses)
+
+  var prepared = with_addresses(staying, followers(staying, site), old_addresses)
+  routes = prepared.records().filter(record => is_route_to(prepared, record, site))
+  var notes = List<Text>(), repointed = List<Record>()
+  if not routes.is_empty() {
+    host = old_host(prepared, old_addresses)
+    prepared = with_addresses(prepared, [host], old_addresses)
+    repointed = routes.map(record => Record { ..record, value: record.value.with_host(host) })
+    notes.push("NOTE: mail programs that use {site} should use {host}")
+  }
+
+  kept = prepared.records().filter(record => not routes.has(record) and not locates(record, [site]))
+  moved = draft.with_records(kept + repointed + address_records(draft, site, addresses))
+  Edited { draft: moved, notes }
+}
+
+fn check_site(move: Move, site: Name) {
+  if mail_names.under(move.live.origin()).has(site) {
+    fail Refusal("{site} is a mail name, which move leaves behind; use: set")
+  }
+
+  if site.is_wildcard() { fail Refusal("a wildcard can't be moved; use: set") }
+  if own_addresses(move.live, site).is_empty() {
+    fail Refusal("{site} has no live addresses of its own")
+  }
+
+  if own_addresses(move.draft, site).is_empty() {
+    fail Refusal("{site} has no addresses of its own in the draft")
+  }
+}
+
+// A wildcard's addresses don't count, and nor does a delegation's glue.
+fn own_addresses(served: Zone, name: Name) -> List<Addr> {
+  if served.tree.source(served.tree.place(name)) != :node(name) { return [] }
+  served.tree.records_at(name)
+    .filter_map(record => if record.value is :address(address) { address } else { none })
+}
+
+// Gives each host just these addresses, in place of any addresses or alias that it has.
+fn with_addresses(served: Zone, hosts: [Name], addresses: [Addr]) -> Zone {
+  kept = served.records().filter(record => not locates(record, hosts))
+  served.with_records(kept + hosts.flat_map(host => address_records(served, host, addresses)))
+}
+
+fn locates(record: Record, hosts: [Name]) -> Bool {
+  record.value is :address(_) | :alias(_) and hosts.has(record.name)
+}
+
+fn address_records(served: Zone, name: Name, addresses: [Addr]) -> List<Record> {
+  addresses.map(address => {
+    value = Value.address(address)
+    replaced = served.tree.records_at(name)
+      .first_where(record => edits.replaces(value.kind(), record.kind()))
+    Record { name, lifetime: replaced?.lifetime else edits.default_lifetime, value }
+  })
+}
+
+fn aliases_from(served: Zone, name: Name) -> List<Name> {
+  lookup.resolve(served, served.tree.place(name), :a).via
+}
+
+fn leads_to(served: Zone, name: Name, site: Name) -> Bool {
+  (aliases_from(served, name).last() else name) == site
+}
+
+// Returns the mail names that would follow the site, and that no other mail name would hold back.
+fn followers(served: Zone, site: Name) -> List<Name> {
+  all = mail_names.under(served.origin())
+  all.filter(name => {
+    leads_to(served, name, site) and not aliases_from(served, name).any(step => all.has(step))
+  })
+}
+
+fn is_route_to(served: Zone, record: Record, site: Name) -> Bool {
+  mail_host(record) is some(host) and leads_to(served, host, site)
+}
+
+fn mail_host(record: Record) -> Name? {
+  if record.kind() is :mx or mail_names.is_service(record) { record.value.host() } else { none }
+}
+
+fn old_host(served: Zone, old_addresses: [Addr]) -> Name {
+  usual = names.parse("mail", served.origin())
+  is_missing = served.tree.source(served.tree.place(usual)) is :missing
+  if is_missing or own_addresses(served, usual) == old_addresses { return usual }
+
+  var number = 2
+  loop {
+    name = names.parse("mail{number}", served.origin())
+    if not served.tree.nodes.has(name) { return name }
+    number += 1
+  }
+}
