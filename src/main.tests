@@ -922,3 +922,73 @@ test "a move is refused for an alias, a mail name, a missing name or anything bu
     expect send("a", "plan").contains("  3 stages and ")
   })
 }
+
+test "a move leaves all of a shared host's mail behind, and still needs its confirmations" {
+  with_site(
+    "k.com",
+    [
+      "@ AAAA 2001:db8::1",
+      "@ MX 0 @",
+      "mail CNAME @",
+      "www CNAME @",
+      `@ TXT "v=spf1 +a +mx ~all"`,
+      "_imaps._tcp SRV 0 0 993 @",
+    ],
+    () => {
+      reply = send("a", the_move)
+      expect lines_with(reply, "NOTE")
+        == ["NOTE: mail programs that use k.com. should use mail.k.com."]
+      expect reply.ends_with("MAIL CHANGES for k.com (same servers)")
+      expect_draft("k.com", [
+        "@ A 198.51.100.7",
+        "mail A 192.0.2.1",
+        "mail AAAA 2001:db8::1",
+        "@ MX 0 mail.k.com.",
+        "www CNAME @",
+        `@ TXT "v=spf1 +ip4:192.0.2.1 +ip6:2001:db8::1 +mx ~all"`,
+        "_imaps._tcp SRV 0 0 993 mail.k.com.",
+      ])
+      expect send("a", the_move)
+        == "OK the draft has changes; MAIL CHANGES for k.com (same servers)"
+
+      plan = send("a", "plan")
+      expect plan.contains("  5 stages and ")
+        and stage_of(plan, 3).has("+ k.com. 300 IN MX 0 mail.k.com.")
+      for _ in 0..2 {
+        _ = confirm_as_asked()
+        move_clock(1h)
+        run_all("a", ["plan"])
+      }
+
+      expect send("a", "confirm stage")
+        == "ERR this stage changes where mail goes; use: confirm mail 1"
+      expect lines_with(send("a", "confirm mail 1"), "to  ")
+        == ["to   MX 0 mail.k.com. -> 192.0.2.1, 2001:db8::1 (same servers)"]
+    },
+  )
+}
+
+test "an SRV record waits for its new host and the site for both, whether by a move or by hand" {
+  rest = "{hosted_mail}\n_sip._tcp SRV 0 0 5060 @"
+  changed = [
+    "@ A 198.51.100.7",
+    "mail A 192.0.2.1",
+    "_imaps._tcp SRV 0 0 993 mail",
+    `@ TXT "v=spf1 ip4:192.0.2.1/24 -all"`,
+  ]
+  with_site("s.com", [rest, `@ TXT "v=spf1 a/24 -all"`, "_imaps._tcp SRV 0 0 993 @"], () => {
+    by_hand = changed.map(line => "set {line}").join("\n")
+    run_all("a", each(the_move, by_hand[..]).lines())
+    expect_draft("s.com", [rest, changed.join("\n")])
+
+    plan = send("a", "plan")
+    expect stage_of(plan, 2)[1..] == [
+      `+ s.com. 300 IN TXT "v=spf1 ip4:192.0.2.1/24 -all"`,
+      "+ mail.s.com. 300 IN A 192.0.2.1",
+      "then wait 30m for old answers to expire",
+    ]
+    expect stage_of(plan, 3).has("+ _imaps._tcp.s.com. 300 IN SRV 0 0 993 mail.s.com.")
+    expect stage_of(plan, 4).has("+ s.com. 300 IN A 198.51.100.7")
+    expect not plan.contains("may be interrupted")
+  })
+}

@@ -7,6 +7,7 @@ import ./move { Move }
 import ./names { Name }
 import ./records { Record, Value }
 import ./refusal { Refusal }
+import ./spf
 import ./state { State }
 import ./zone { Zone }
 
@@ -27,7 +28,9 @@ pub fn apply(move: Move, _saved: State, site: Name, addresses: [Addr]) -> Edited
     notes.push("NOTE: mail programs that use {site} should use {host}")
   }
 
-  kept = prepared.records().filter(record => not routes.has(record) and not locates(record, [site]))
+  kept = prepared.records()
+    .filter(record => not routes.has(record) and not locates(record, [site]))
+    .map(record => spf.spell_out(record, old_addresses, name => leads_to(prepared, name, site)))
   moved = draft.with_records(kept + repointed + address_records(draft, site, addresses))
   Edited { draft: moved, notes }
 }

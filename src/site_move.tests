@@ -57,3 +57,30 @@ test "a mail name that would be too long for the domain isn't made" {
     .filter_map(record => record.name.labels().get(4).map(it => "{it}"))
   expect made == ["*", "imap", "mail", "pop", "pop3", "smtp"]
 }
+
+test "an SPF term keeps its place, its qualifier and each family's prefix, and the rest stays" {
+  (before, after) = each(
+    (`"v=spf1 ~a/24//64 mx"`, `"v=spf1 ~ip4:192.0.2.1/24 ~ip6:::1/64 mx"`),
+    (`"V=SPF1  A//64 Include:X.net\255 "`, `"V=SPF1  ip4:192.0.2.1 ip6:::1/64 Include:X.net\255 "`),
+    (`"v=spf1 -a:WWW.example.com./8"`, `"v=spf1 -ip4:192.0.2.1/8 -ip6:::1"`),
+    (`"v=spf1 a:" "example" ".com m" "x" ""`, `"v=spf1 ip4:192.0.2.1 ip6:::1" " m" "x" ""`),
+  )
+  expect moved([old_site, "@ AAAA ::1", "www CNAME @", "@ 70 TXT {before}"])
+    == zone_of([new_site, "www CNAME @", "@ 70 TXT {after}"])
+}
+
+test "other terms, other names and other texts stay" {
+  line = each(
+    `@ TXT "v=spf1 mx a:x.net a:b.example.com a:%{d} all"`,
+    `b TXT "v=spf1 a"`,
+    `@ TXT "v=spf10 a"`,
+    `@ TXT "just a text"`,
+  )
+  expect moved([old_site, line]) == zone_of([new_site, line])
+}
+
+test "an SPF record that grows is cut into strings, and refuses the move if it can't fit" {
+  longer = moved([old_site, "@ TXT \"v=spf1{" a".repeat(100)}\""])
+  expect longer == zone_of([new_site, "@ TXT \"v=spf1{" ip4:192.0.2.1".repeat(100)}\""])
+  expect moved([old_site, "@ TXT \"v=spf1{" a".repeat(300)}\""]) fails Refusal { .. }
+}

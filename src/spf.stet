@@ -1,9 +1,11 @@
 // Reads an SPF record's `a`, `mx`, `ip4` and `ip6` terms (RFC 7208).
 import addr { Addr, Net }
+import ./fields
 import ./lookup
 import ./mail
 import ./names { Name }
-import ./records { Value }
+import ./records { Record, Value }
+import ./refusal { Refusal }
 import ./strays { Destination }
 import ./tree { Place }
 import ./words
@@ -45,13 +47,54 @@ pub fn affected(live: Zone, draft: Zone) -> Set<Name> {
 
 // Returns an SPF record's strings, joined and in lower case.
 pub fn policy(value: Value) -> Text? {
-  :strings(quoted) = value else return none
-  joined = (words.split(quoted).flat_map(word => words.unquote(word))) catch _ {
-    panic("words.quote wrote them")
+  text = strings_of(value).flat_map(string => string).utf8_lossy().lower_ascii()
+  if text.starts_with("v=spf1") { text } else { none }
+}
+
+fn strings_of(value: Value) -> List<List<u8>> {
+  :strings(quoted) = value else return []
+  (words.split(quoted).map(word => words.unquote(word))) catch _ { panic("words.quote wrote them") }
+}
+
+// Writes out these addresses in place of each `a` term whose name is chosen. The other bytes stay
+// in the strings that they were in. It fails if the value would be too long.
+pub fn spell_out(record: Record, addresses: [Addr], is_chosen: fn(Name) -> Bool) -> Record {
+  if directives(record.value).is_empty() { return record }
+
+  strings = strings_of(record.value)
+  var pieces = List<List<u8>>()  // What becomes of each byte.
+  for word in strings.flat_map(string => string).chunks_by(byte => byte.is_space()) {
+    text = word.utf8_lossy().lower_ascii()
+    if parse_term(text, record.name) is some(term)
+        and term.mechanism is :a
+        and is_chosen(term.name) {
+      qualifier = text.trim_suffix(unqualified(text))
+      pieces.push(
+        addresses.map(address => qualifier + term.literal(address)).join(" ").into_bytes()
+      )
+      pieces.grow_by(word.size - 1, [])
+    } else {
+      for byte in word { pieces.push([byte]) }
+    }
   }
 
-  text = joined.utf8_lossy().lower_ascii()
-  if text.starts_with("v=spf1") { text } else { none }
+  var quoted = List<Text>(), start = 0
+  for string in strings {
+    rewritten = pieces[start..start + string.size].flat_map(piece => piece)
+    if string.is_empty() or not rewritten.is_empty() { quoted.push(words.quote(rewritten)) }
+    start += string.size
+  }
+
+  spelling = fields.Spelling { origin: record.name, is_typed: false }
+  value = fields.parse_value(:txt, quoted, spelling) catch refused {
+    fail Refusal("the SPF record at {record.name} would be too long; {refused.reason}")
+  }
+
+  Record { ..record, value }
+}
+
+fn Term.literal(self, address: Addr) -> Text {
+  "{if address is :v4(_) { "ip4" } else { "ip6" }}:{address}{@prefix_for(address)}"
 }
 
 // A bare term is about the name that the record was found at.
