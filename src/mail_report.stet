@@ -44,7 +44,10 @@ fn has_same_servers(change: Change) -> Bool {
 // Returns each place that a route's MX hosts come to, with its preference.
 fn servers_of(route: Route) -> Set<(u16, Destination)> {
   :exchangers(_, all) = route else return Set()
-  Set.of(all.flat_map(each => strays.places_behind(each).map(place => (each.preference, place))))
+  Set.of(all.flat_map(each => {
+    found = each.detour?.addresses else each.addresses
+    strays.places_at(each.host, found).map(place => (each.preference, place))
+  }))
 }
 
 pub fn change_lines(title: Str, change: Change) -> List<Text> {

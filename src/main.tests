@@ -992,3 +992,68 @@ test "an SRV record waits for its new host and the site for both, whether by a m
     expect not plan.contains("may be interrupted")
   })
 }
+
+fn expect_refusal_for(domain: Str) {
+  draft = send("a", "show")
+  reply = send("a", the_move)
+  expect reply.starts_with("ERR") and reply.contains(" {domain}'s records")
+  expect send("a", "show") == draft
+}
+
+test "a move holds back another zone's MX host if that's a mail name, and is refused if not" {
+  with_site("y.com", ["@ MX 10 mail.x.com."], () => {
+    site = ["@ A 192.0.2.1", hosted_mail, "mail CNAME @"]
+    run_all("a", [paste("y2.com", ["@ MX 10 x2.com."]), paste("x.com", site), the_move])
+    change = send("a", "mail").cut_text("changes mail for y.com.\n").1 else ""
+    expect change.lines()[1] == "    to   MX 10 mail.x.com. -> 192.0.2.1 (same servers)"
+
+    run_all("a", [paste("x2.com", site)])
+    expect_refusal_for("y2.com")
+  })
+}
+
+test "a move is refused if its own MX host comes back to the site, even if that was edited first" {
+  with_server(() => {
+    import_mail_that_comes_back()
+    expect_refusal_for("b.com")
+    run_all("a", ["set @ A 198.51.100.7"])
+    expect_refusal_for("b.com")
+  })
+}
+
+test "a move is refused if its old host would take over another zone's MX host" {
+  with_site("y.com", ["@ MX 10 {each("mail2", "in.mail2")}.x.com."], () => {
+    run_all("a", [paste("x.com", ["@ A 192.0.2.1", "@ MX 1 @", "* A 203.0.113.5"])])
+    expect_refusal_for("y.com")
+  })
+}
+
+test "a move is refused if another zone answers for its old host" {
+  with_server(() => {
+    run_all("a", [
+      "login {token}",
+      paste("mail.x.com", []),
+      paste("x.com", ["@ A 192.0.2.1", "@ MX 1 @"]),
+    ])
+    expect_refusal_for("mail.x.com")
+  })
+}
+
+test "an earlier edit of another zone's MX host doesn't stand in a move's way" {
+  with_site("y.com", ["@ MX 10 mx.x.com."], () => {
+    run_all("a", [
+      paste("x.com", ["@ A 192.0.2.1", "mx A 192.0.2.1"]),
+      "set mx A 203.0.113.5",
+      the_move,
+    ])
+  })
+}
+
+test "two designers who move a site at once leave its mail at the live address" {
+  with_site("k.com", ["@ MX 0 @"], () => {
+    run_all("b", ["login {token}", "open k.com"])
+    replies = simulate(only: [], () => tasks.map(["a", "b"], who => send(who, the_move)))
+    expect replies.count(reply => reply.contains("NOTE")) == 1
+    expect_draft("k.com", ["@ A 198.51.100.7", "@ MX 0 mail", "mail A 192.0.2.1"])
+  })
+}

@@ -50,7 +50,7 @@ fn first_entered(served: Zone, host: Name, positions: Map<Name, Int>) -> Int? {
   none
 }
 
-fn detour(other: Zone, served: Zone, host: Name) -> Detour {
+pub fn detour(other: Zone, served: Zone, host: Name) -> Detour {
   claim is_detour(other, served, host, result)
 
   (v4, v6) = (resolve(other, served, host, :a), resolve(other, served, host, :aaaa))
@@ -174,7 +174,7 @@ pub fn hosts(served: Zone) -> Set<Name> {
   Set.of(mx_hosts(served).flat_map(host => way_from(served, host)))
 }
 
-fn mx_hosts(served: Zone) -> List<Name> {
+pub fn mx_hosts(served: Zone) -> List<Name> {
   var found = Set<Name>()
   for _, node in served.tree.nodes {
     for record in node {

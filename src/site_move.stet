@@ -5,14 +5,16 @@ import ./lookup
 import ./mail_names
 import ./move { Move }
 import ./names { Name }
+import ./other_mail
 import ./records { Record, Value }
 import ./refusal { Refusal }
 import ./spf
 import ./state { State }
+import ./strays
 import ./zone { Zone }
 
 // The changes are made in the order that they're safe in, so the site's own addresses come last.
-pub fn apply(move: Move, _saved: State, site: Name, addresses: [Addr]) -> Edited {
+pub fn apply(move: Move, saved: State, site: Name, addresses: [Addr]) -> Edited {
   check_site(move, site)
   draft = move.draft
   old_addresses = own_addresses(move.live, site)
@@ -20,11 +22,12 @@ pub fn apply(move: Move, _saved: State, site: Name, addresses: [Addr]) -> Edited
 
   var prepared = with_addresses(staying, followers(staying, site), old_addresses)
   routes = prepared.records().filter(record => is_route_to(prepared, record, site))
-  var notes = List<Text>(), repointed = List<Record>()
+  var notes = List<Text>(), repointed = List<Record>(), successors = Map<Name, Name>()
   if not routes.is_empty() {
     host = old_host(prepared, old_addresses)
     prepared = with_addresses(prepared, [host], old_addresses)
     repointed = routes.map(record => Record { ..record, value: record.value.with_host(host) })
+    for replaced in routes.filter_map(record => record.value.host()) { successors[replaced] = host }
     notes.push("NOTE: mail programs that use {site} should use {host}")
   }
 
@@ -32,6 +35,7 @@ pub fn apply(move: Move, _saved: State, site: Name, addresses: [Addr]) -> Edited
     .filter(record => not routes.has(record) and not locates(record, [site]))
     .map(record => spf.spell_out(record, old_addresses, name => leads_to(prepared, name, site)))
   moved = draft.with_records(kept + repointed + address_records(draft, site, addresses))
+  check_other_zones(move, saved, site, moved, successors)
   Edited { draft: moved, notes }
 }
 
@@ -111,4 +115,48 @@ fn old_host(served: Zone, old_addresses: [Addr]) -> Name {
     if not served.tree.nodes.has(name) { return name }
     number += 1
   }
+}
+
+// A move can't change another zone's records, so it can't hold back the MX hosts that rely on them.
+// `successors` has the host that takes over from each of this zone's that was replaced.
+fn check_other_zones(
+  move: Move,
+  saved: State,
+  site: Name,
+  moved: Zone,
+  successors: Map<Name, Name>,
+) {
+  var next = copy move
+  next.set_draft(moved)
+  others = saved.mail_neighbors(next)
+  (was, now) = (other_mail.detours(move.draft, others), other_mail.detours(moved, others))
+
+  var own = Map<Name, List<(Name, Name)>>()  // By the zone that they lead into.
+  for host in other_mail.mx_hosts(move.draft) {
+    successor = successors.get(host) else host
+    detour = now.get(successor) else was.get(host) else continue
+    own.get_or_insert(detour.zone, []).push((host, successor))
+  }
+
+  for other in others {
+    var hosts = other_mail.mx_hosts(other).map(host => (host, host))
+    if own.get(other.origin()) is some(more) { hosts.extend(more) }
+    for (host, successor) in hosts {
+      way = other_mail.detour(other, moved, successor).addresses
+      places = Set.of(strays.places_at(successor, way))
+      if places == places_between(other, move.live, host) { continue }
+
+      // A change that an earlier edit made, away from the site, isn't the move's doing.
+      if (way.v4.via.last() else successor) == site
+          or places != places_between(other, move.draft, host) {
+        fail Refusal(
+          "the mail host {host} would change its addresses, because of {other.origin().plain()}'s records; change those first"
+        )
+      }
+    }
+  }
+}
+
+fn places_between(other: Zone, served: Zone, host: Name) -> Set<strays.Destination> {
+  Set.of(strays.places_at(host, other_mail.detour(other, served, host).addresses))
 }

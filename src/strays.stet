@@ -111,9 +111,8 @@ pub fn places_of(served: Zone, hosts: [Name]) -> Set<Destination> {
   found
 }
 
-pub fn places_behind(exchanger: mail.Exchanger) -> List<Destination> {
-  found = exchanger.detour?.addresses else exchanger.addresses
-  last = found.v4.via.last() else exchanger.host
+pub fn places_at(host: Name, found: mail.Addresses) -> List<Destination> {
+  last = found.v4.via.last() else host
   places(last, found.v4.outcome) + places(last, found.v6.outcome)
 }
 
