@@ -8,6 +8,7 @@ import ./names { Name }
 import ./other_mail
 import ./records { Record, Value }
 import ./refusal { Refusal }
+import ./services { Coverage, Resolver }
 import ./spf
 import ./state { State }
 import ./strays
@@ -31,6 +32,7 @@ pub fn apply(move: Move, saved: State, site: Name, addresses: [Addr]) -> Edited 
     notes.push("NOTE: mail programs that use {site} should use {host}")
   }
 
+  check_nothing_is_lost(staying, prepared)
   kept = prepared.records()
     .filter(record => not routes.has(record) and not locates(record, [site]))
     .map(record => spf.spell_out(record, old_addresses, name => leads_to(prepared, name, site)))
@@ -114,6 +116,30 @@ fn old_host(served: Zone, old_addresses: [Addr]) -> Name {
     name = names.parse("mail{number}", served.origin())
     if not served.tree.nodes.has(name) { return name }
     number += 1
+  }
+}
+
+// A new host hides a wildcard from itself and the names under it, and one that was an alias no
+// longer has its target's MX records. No step of a move makes up for that.
+fn check_nothing_is_lost(before: Zone, after: Zone) {
+  hosts = before.records().filter_map(record => mail_host(record))
+  for host in Set.of(hosts + mail_names.under(before.origin())) {
+    was = strays.places_of(before, [host])
+    if not was.is_empty() and was != strays.places_of(after, [host]) {
+      fail Refusal(
+        "the mail host {host} relies on a wildcard that this would hide; give it addresses of its own first"
+      )
+    }
+  }
+
+  var from = Resolver(before, before), to = Resolver(after, after)
+  for service in services.between(before, after).filter(each => each.role is :spf) {
+    (was, now) = (from.follow(service)[0].certain, to.follow(service)[0].certain)
+    if Coverage(was.union(now)) != Coverage(now) {
+      fail Refusal(
+        "the SPF record at {service.name} would lose addresses; change its a: or mx: terms first"
+      )
+    }
   }
 }
 

@@ -84,3 +84,21 @@ test "an SPF record that grows is cut into strings, and refuses the move if it c
   expect longer == zone_of([new_site, "@ TXT \"v=spf1{" ip4:192.0.2.1".repeat(100)}\""])
   expect moved([old_site, "@ TXT \"v=spf1{" a".repeat(300)}\""]) fails Refusal { .. }
 }
+
+test "a move is refused if a host that it makes would cost mail an address" {
+  rest = each(
+    "* CNAME @\n@ MX 1 in.mail",
+    "* CNAME @\n_imap._tcp SRV 0 0 143 x.imap",
+    "* A 192.0.2.9\n@ MX 1 @\n@ MX 2 mail2",
+    "* A 192.0.2.9\n@ MX 1 @\npop CNAME x.mail2",
+    "* CNAME @\n@ TXT \"v=spf1 a:out.smtp.example.com\"",
+    "mail CNAME @\n@ MX 1 @\n@ TXT \"v=spf1 mx:mail.example.com\"",
+  )
+  expect moved([old_site, rest]) fails Refusal { .. }
+}
+
+test "it isn't if SPF has those addresses by another term" {
+  expect moved([old_site, "mail CNAME @", "@ MX 1 mail", `@ TXT "v=spf1 mx mx:mail.example.com"`])
+      .values(samples.name_of("mail"), :a).size
+    == 1
+}
