@@ -1,4 +1,7 @@
+import random
 import ./commands
+import ./model
+import ./plan
 import ./samples { zone_of }
 
 const old_site = "@ A 192.0.2.1"
@@ -101,4 +104,109 @@ test "it isn't if SPF has those addresses by another term" {
   expect moved([old_site, "mail CNAME @", "@ MX 1 mail", `@ TXT "v=spf1 mx mx:mail.example.com"`])
       .values(samples.name_of("mail"), :a).size
     == 1
+}
+
+// Returns the names on a plain resolver's way from this one.
+fn way(listed: [Record], name: Name) -> List<Text> {
+  ["{name}"]
+    + model.chase(listed, name, :a).filter(value => value is :alias(_)).map(value => "{value}")
+}
+
+fn is_route(record: Record) -> Bool {
+  record.kind() is :mx or (record.kind() is :srv and "{record.name}".starts_with("_imap."))
+}
+
+fn address_values(listed: [Record], name: Name) -> List<Value> {
+  listed
+    .filter(record => record.name == name and record.kind() is :a | :aaaa)
+    .map(record => record.value)
+}
+
+fn placed(listed: [Record], name: Name, values: [Value]) -> List<Record> {
+  listed.filter(record => record.name != name or record.kind() is not :a | :aaaa | :cname)
+    + values.map(value => Record { name, lifetime: 3_600, value })
+}
+
+// The four steps as the ticket words them, for zones from `service_lines`.
+fn plain_move(live: [Record], draft: [Record], site: Name, given: Value) -> List<Record> {
+  old_values = address_values(live, site)
+  first = placed(draft, site, [given])
+
+  var listed = copy first
+  mail = samples.mail_labels.map(label => "{label}.example.com.")
+  for name in mail.map(text => samples.name_of(text)) {
+    steps = way(first, name)
+    if steps.has("{site}") and steps.count(step => mail.has(step)) == 1 {
+      listed = placed(listed, name, old_values)
+    }
+  }
+
+  second = copy listed
+  var host = samples.name_of("mail"), number = 1
+  status = model.ask(second, host, :a).status
+  if status != "no name" and (status != "ok" or address_values(second, host) != old_values) {
+    while number == 1 or model.listed_as(second, host) == host {
+      number += 1
+      host = samples.name_of("mail{number}")
+    }
+  }
+
+  for edit record in listed {
+    if not is_route(record) { continue }
+    if edit record.value is :mail(_, target) | :service(_, _, _, target) {
+      if way(second, target).has("{site}") { target = copy host }
+    }
+  }
+
+  if listed != second { listed = placed(listed, host, old_values) }
+
+  literals = old_values.map(value => "ip{if value.kind() is :a { 4 } else { 6 }}:{value}").join(" ")
+  listed.map(record => {
+    :strings(text) = record.value else return record
+    terms = text.split(' ').map(word => {
+      ("a", named) = word.cut(':') else return "{word}"
+      name = samples.name_of(named else "{record.name}")
+      if way(listed, name).has("{site}") { literals } else { "{word}" }
+    })
+
+    Record { ..record, value: :strings(terms.join(" ")) }
+  })
+}
+
+data Trial { site: Name, address: Addr }
+
+// The new address may be one that the zone has already.
+fn Trial.new(edit rng: random.Rng) -> Trial {
+  address = addr.parse(samples.pick(edit rng, ["198.51.100.7", "198.51.100.7", "::7", "192.0.2.1"]))
+  Trial {
+    site: samples.name_of(samples.pick(edit rng, ["@", "@", "@", "a"])),
+    address: address else panic("they're valid"),
+  }
+}
+
+fn Trial.line(self) -> Text { "move {@site} {@address}" }
+
+// Returns none if the site has no addresses, or the move would cost mail one.
+fn Trial.apply(self, live: Zone, draft: Zone) -> Zone? {
+  run(live, draft, @line()).draft catch refused {
+    expect refused.reason.contains("addresses of its own") or refused.reason.contains("would lose")
+    return none
+  }
+}
+
+test "a move makes just its four steps, and changes nothing if it's repeated at any stage" (
+  seed: u32,
+) {
+  set_time_limit(120s)
+  var rng = random.new(seed)
+  for _ in 0..3 {
+    (live, edited) = samples.service_change(edit rng)
+    (draft, trial) = (if rng.below(2) == 0 { live } else { edited }, Trial(edit rng))
+    after = trial.apply(live, draft) else continue
+    expect Set.of(after.records())
+      == Set.of(plain_move(live.records(), draft.records(), trial.site, :address(trial.address)))
+    for served in [live] + plan.stages(live, after).map(stage => stage.zone) {
+      expect (trial.apply(served, after) else after) == after
+    }
+  }
 }
