@@ -50,7 +50,10 @@ test "a service is interrupted exactly when a plain mail program may find it so"
   for _ in 0..5 {
     (live, draft) = samples.service_change(edit rng)
     zones = [live.records(), draft.records()]
-    expect Set.of(Steady(live, draft).interrupted(live, draft).map(service => service.name))
+    found = Steady(live, draft).interrupted(live, draft)
+    expect Set.of(found.filter(service => service.role is not :mx).map(service => service.name))
       == model.interrupted(zones, zones[0], zones[1])
+    expect found.any(service => service.role is :mx)
+      == model.has_a_wavering_exchanger(zones, zones[0], zones[1])
   }
 }

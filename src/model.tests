@@ -337,3 +337,24 @@ fn wavers<E>(
   was = find([copy from])
   was != only([]) and was == find([copy to]) and was != find(zones)
 }
+
+// Whether a name's MX records all keep what they come to, but one may not with a mixed memory.
+pub fn has_a_wavering_exchanger(zones: [List<Record>], from: [Record], to: [Record]) -> Bool {
+  var wavering = Set<Name>(), changing = Set<Name>()
+  for record in from.filter(each => each.kind() is :mx) {
+    name = names.parse("{record.name}".replace("*", "z"), names.root())
+    var is_kept = findings([copy from], name, :mx, [record.value]) == only([])
+    for next in successors(record, to) {
+      part: List<Value> = [record.value, next]
+      if findings([copy from], name, :mx, part) == findings([copy to], name, :mx, part) {
+        is_kept = true
+      }
+
+      if wavers(zones, from, to, asked => findings(asked, name, :mx, part)) { wavering.add(name) }
+    }
+
+    if not is_kept { changing.add(name) }
+  }
+
+  not changing.has_all(wavering)
+}

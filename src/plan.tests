@@ -469,7 +469,13 @@ fn expect_services_to_give_way(live: Zone, draft: Zone) {
   planned = stages(live, draft).filter(stage => stage.purpose is not :settle)
   if planned == plain { return }
 
-  expect interrupted_in(live, plain, draft).any(found => not found.is_empty())
+  // The two plans part at a stage that isn't safe, by what's live then.
+  var at = 0
+  while planned[at] == plain[at] { at += 1 }
+  zones = [(if at == 0 { live } else { plain[at - 1].zone }).records(), plain[at].zone.records()]
+  expect not model.interrupted(zones, zones[0], draft.records()).is_empty()
+    or model.has_a_wavering_exchanger(zones, zones[0], draft.records())
+
   (was, now) = (troubles(live, plain, draft), troubles(live, planned, draft))
   expect was.0.has_all(now.0) and was.1.has_all(now.1)
 }

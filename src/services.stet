@@ -14,6 +14,7 @@ pub table Role | kind: Kind {
   mail_name    | :a
   srv          | :srv
   spf          | :txt
+  mx           | :mx
 }
 
 // It's made of all the name's records of that kind, or just of those with the given values.
@@ -36,7 +37,7 @@ pub fn between(live: Zone, draft: Zone) -> Set<Service> {
 }
 
 // A live record goes on as itself, or else as one that differs from it only in its host.
-fn of_record(name: Name, role: Role, value: Value, draft: Zone) -> List<Service> {
+pub fn of_record(name: Name, role: Role, value: Value, draft: Zone) -> List<Service> {
   coming = draft.values(name, role.kind)
   if coming.has(value) { return [Service { name, role, only: [value] }] }
   coming

@@ -210,3 +210,77 @@ test "a move makes just its four steps, and changes nothing if it's repeated at 
     }
   }
 }
+
+// Returns what a plain mail program may find short of an address that it had, or at one that
+// neither it nor the draft had, if it mixes these zones.
+fn harmed(zones: [List<Record>], from: [Record], to: [Record]) -> List<Text> {
+  var found = List<Text>()
+  for name in samples.mail_labels.map(label => samples.name_of(label)) {
+    if not is_kept(zones, from, to, asked => model.host_findings(asked, name)) {
+      found.push("{name}")
+    }
+  }
+
+  for record in from.filter(each => is_route(each) or each.kind() is :txt) {
+    name = samples.name_of("{record.name}".replace("*", "z"))
+    part: List<Value>? = if is_route(record) {
+      [record.value, successor(record, from, to)]
+    } else {
+      none
+    }
+
+    if not is_kept(zones, from, to, asked => model.findings(asked, name, record.kind(), part)) {
+      found.push("{record}")
+    }
+  }
+
+  found
+}
+
+// Returns the value that an MX or SRV record ends up with. It may have merged with another.
+fn successor(record: Record, from: [Record], to: [Record]) -> Value {
+  all = model.successors(record, to)
+  old_places = model.host_findings([copy from], record.value.host() else panic("it's a route"))
+  all.first_where(value => not from.has(Record { ..record, value }))
+    else all.first_where(
+      value => value.host() is some(host) and model.host_findings([copy to], host) == old_places
+    )
+    else all[0]
+}
+
+fn is_kept<E>(
+  zones: [List<Record>],
+  from: [Record],
+  to: [Record],
+  find: fn([List<Record>]) -> model.Findings fails E,
+) -> Bool {
+  (was, now) = (find([copy from]).keys()[0], find([copy to]).keys()[0])
+  was.is_empty() or find(zones).all(places => {
+    was.all(place => places.has(place)) and places.all(place => now.has(place))
+  })
+}
+
+fn harmed_by_plan(live: Zone, draft: Zone) -> List<Text> {
+  zones = [live.records()] + plan.stages(live, draft).map(stage => stage.zone.records())
+  var found = List<Text>()
+  for at in 1..zones.size {
+    found.append(harmed(zones[at - 1..at + 1], zones[0], draft.records()))
+  }
+
+  found
+}
+
+test "after a move alone, mail keeps its addresses in every stage and wait" (seed: u32) {
+  set_time_limit(120s)
+  var rng = random.new(seed)
+  for _ in 0..3 {
+    live = samples.accepted(samples.service_lines(edit rng))
+    after = Trial(edit rng).apply(live, live) else continue
+    expect harmed_by_plan(live, after) == []
+  }
+}
+
+test "that goes for an MX record whose new host was already named by another, but was missing" {
+  lines = [old_site, "@ MX 1 @", each("@ MX 1 mail", "@ MX 2 mail\n@ MX 3 mx.host.net.")]
+  expect harmed_by_plan(zone_of(lines), moved(lines)) == []
+}

@@ -110,8 +110,9 @@ pub fn for_outages(live: Zone, before: Zone, stage: Zone, draft: Zone) -> List<T
 }
 
 pub fn for_interruptions(steady: Steady, before: Zone, stage: Zone) -> List<Text> {
-  Set.of(steady.interrupted(before, stage).map(service => service.name))
-    .map(name => "WARNING: {name} may be interrupted")
+  // What becomes of MX records is for the warnings on stray mail to say.
+  found = steady.interrupted(before, stage).filter(service => service.role is not :mx)
+  Set.of(found.map(service => service.name)).map(name => "WARNING: {name} may be interrupted")
 }
 
 fn stray_text(stray: Stray, origin: Name) -> Text {
