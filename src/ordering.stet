@@ -113,35 +113,40 @@ pub fn for_sites(before: Zone, after: Zone) -> List<Handover> {
   })
 }
 
-// Each service gets a handover for all its terms, so that none leads to a wrong address. It gets
-// another for the terms that pass an address between them, so that one always has it.
+// A term that stays has a handover of its own. A service has one for the terms that come and go, so
+// that none leads to a wrong address, and one for those that pass an address between them.
 pub fn for_services(before: Zone, after: Zone, chosen: Set<Service>) -> List<Handover> {
-  var found = List<Handover>()
+  var found = List<Handover>(), staying = Set<Term>()
   var from = Resolver(before, before), to = Resolver(after, after), mixed = Resolver(before, after)
   for service in chosen {
-    (was, now) =
-      (service.versions(before, before)[0].terms, service.versions(after, after)[0].terms)
-    found.push(between_terms(before, after, service, was, now))
+    was = Set.of(service.versions(before, before)[0].terms)
+    now = Set.of(service.versions(after, after)[0].terms)
+    var safe = services.one_of(mixed.follow(service)).certain
+    for term in was.intersection(now) {
+      staying.add(term)
+      safe.add_all(from.reach(term).certain.intersection(to.reach(term).certain))
+    }
 
-    safe = services.one_of(mixed.follow(service)).certain
+    own = [(probes.example_of(service.name), service.role.kind)]
     giving = was.filter(term => not safe.has_all(from.reach(term).certain))
     taking = now.filter(term => not safe.has_all(to.reach(term).certain))
-    found.push(between_terms(before, after, service, giving, taking))
+    found.push(between_terms(before, after, own, was.difference(now), now.difference(was)))
+    found.push(between_terms(before, after, own, giving, taking))
   }
 
-  found
+  found + staying.map(term => between_terms(before, after, [], Set.of([term]), Set.of([term])))
 }
 
 fn between_terms(
   before: Zone,
   after: Zone,
-  service: Service,
-  was: [Term],
-  now: [Term],
+  first: [(Name, Kind)],
+  was: Set<Term>,
+  now: Set<Term>,
 ) -> Handover {
   var found = Handover(
-    changes_among(before, after, inquiry(before, after, service, was)),
-    changes_among(after, before, inquiry(after, before, service, now)),
+    changes_among(before, after, inquiry(before, after, first, was)),
+    changes_among(after, before, inquiry(after, before, first, now)),
   )
 
   // Two terms may share no change, and the one that gains an address still has to go first.
@@ -149,9 +154,14 @@ fn between_terms(
   found
 }
 
-// Returns what's asked to find a service, and to follow these terms of it.
-fn inquiry(served: Zone, other: Zone, service: Service, terms: [Term]) -> Set<(Name, Kind)> {
-  var lookups = Set.of([(probes.example_of(service.name), service.role.kind)])
+// Returns what's asked in the first lookups, and in following the terms that they find.
+fn inquiry(
+  served: Zone,
+  other: Zone,
+  first: [(Name, Kind)],
+  terms: Set<Term>,
+) -> Set<(Name, Kind)> {
+  var lookups = Set.of(first)
   for term in terms {
     var hosts: List<Name> = [term.name]
     if term.mechanism is :mx {

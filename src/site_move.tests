@@ -284,3 +284,14 @@ test "that goes for an MX record whose new host was already named by another, bu
   lines = [old_site, "@ MX 1 @", each("@ MX 1 mail", "@ MX 2 mail\n@ MX 3 mx.host.net.")]
   expect harmed_by_plan(zone_of(lines), moved(lines)) == []
 }
+
+test "and for an SRV record whose new host has to wait for another host in its set" {
+  lines = [
+    old_site,
+    "@ MX 1 mail",
+    "imap CNAME @",
+    "_imap._tcp SRV 0 0 1 @",
+    "_imap._tcp SRV 1 0 1 imap",
+  ]
+  expect harmed_by_plan(zone_of(lines), moved(lines)) == []
+}
