@@ -179,3 +179,7 @@ pub fn Coverage.new(targets: Set<Target>) -> Coverage {
 
   Coverage { ranges, others: targets.filter(target => target is not :network(_)) }
 }
+
+pub fn covers(outer: Set<Target>, inner: Set<Target>) -> Bool {
+  outer.has_all(inner) or Coverage(outer.union(inner)) == Coverage(outer)
+}

@@ -8,7 +8,7 @@ import ./names { Name }
 import ./other_mail
 import ./records { Record, Value }
 import ./refusal { Refusal }
-import ./services { Coverage, Resolver }
+import ./services { Resolver }
 import ./spf
 import ./state { State }
 import ./strays
@@ -132,12 +132,16 @@ fn check_nothing_is_lost(before: Zone, after: Zone) {
     }
   }
 
-  var from = Resolver(before, before), to = Resolver(after, after)
+  var from = Resolver(before, before), to = Resolver(after, after), mixed = Resolver(before, after)
   for service in services.between(before, after).filter(each => each.role is :spf) {
     (was, now) = (from.follow(service)[0].certain, to.follow(service)[0].certain)
-    if Coverage(was.union(now)) != Coverage(now) {
+    is_kept = was.is_empty() or mixed.follow(service).all(reach => {
+      services.covers(reach.certain, was) and services.covers(now, reach.possible)
+    })
+
+    if not is_kept {
       fail Refusal(
-        "the SPF record at {service.name} would lose addresses; change its a: or mx: terms first"
+        "the SPF record at {service.name} wouldn't keep its addresses; change its a: or mx: terms first"
       )
     }
   }

@@ -96,6 +96,7 @@ test "a move is refused if a host that it makes would cost mail an address" {
     "* A 192.0.2.9\n@ MX 1 @\npop CNAME x.mail2",
     "* CNAME @\n@ TXT \"v=spf1 a:out.smtp.example.com\"",
     "mail CNAME @\n@ MX 1 @\n@ TXT \"v=spf1 mx:mail.example.com\"",
+    "* MX 1 @\n@ MX 1 mail2\n@ TXT \"v=spf1 mx mx:mail2.example.com\"",
   )
   expect moved([old_site, rest]) fails Refusal { .. }
 }
@@ -189,7 +190,8 @@ fn Trial.line(self) -> Text { "move {@site} {@address}" }
 // Returns none if the site has no addresses, or the move would cost mail one.
 fn Trial.apply(self, live: Zone, draft: Zone) -> Zone? {
   run(live, draft, @line()).draft catch refused {
-    expect refused.reason.contains("addresses of its own") or refused.reason.contains("would lose")
+    expect refused.reason.contains("addresses of its own")
+      or refused.reason.contains("wouldn't keep")
     return none
   }
 }
