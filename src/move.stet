@@ -69,14 +69,17 @@ pub fn Move.advance(
   claim if fails { identical(self, old self) }
   claim if succeeds { identical(@live, stage) and @filing is :pending }
 
-  // **No surprises.** Nobody's mail goes another way unless she confirmed just that.
-  claim if succeeds {
+  // **No surprises.** Nobody's mail goes another way unless she confirmed just that. A route
+  // includes its hosts' detours through the other zones.
+  claim if succeeds
+      and other_mail.detours(old @live, others) returns before
+      and other_mail.detours(stage, others) returns after {
     every name: Name {
       if probes.is_askable(name) {
         mail.is_covered(
           confirmed,
-          other_mail.own_route(old @live, name, others),
-          other_mail.own_route(stage, name, others),
+          mail.route_for(old @live, name, before),
+          mail.route_for(stage, name, after),
         )
       }
     }
@@ -96,14 +99,16 @@ pub fn Move.advance(
   }
 
   // What she confirmed said whose mail it was.
-  claim if succeeds {
+  claim if succeeds
+      and other_mail.detours(old @live, others) returns before
+      and other_mail.detours(stage, others) returns after {
     every name: Name {
       if (old @live).tree.nodes.has(name) or stage.tree.nodes.has(name) {
         mail.is_named(
           confirmed,
           name,
-          other_mail.own_route(old @live, name, others),
-          other_mail.own_route(stage, name, others),
+          mail.route_for(old @live, name, before),
+          mail.route_for(stage, name, after),
         )
       }
     }
@@ -137,6 +142,11 @@ pub fn Move.advance(
   if not other_mail.all_changes(@live, stage, others).all(change => confirmed.has(change)) {
     fail Obstacle.unconfirmed_mail
   }
+
+  spec own =
+    mail.changes(@live, stage, other_mail.detours(@live, others), other_mail.detours(stage, others))
+  prove every change in own { confirmed.has(change) }
+  prove every change in other_mail.changes(@live, stage, others) { confirmed.has(change) }
 
   @wait = expiry.wait(@live, stage)
   @live = Frozen.of(stage)

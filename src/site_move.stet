@@ -16,12 +16,33 @@ import ./zone { Zone }
 
 // The changes are made in the order that they're safe in, so the site's own addresses come last.
 pub fn apply(move: Move, saved: State, site: Name, addresses: [Addr]) -> Edited {
+  // The site gets exactly the given addresses.
+  claim if succeeds {
+    every address: Addr {
+      lists(result.draft, site, :address(address)) == addresses.has(address)
+    }
+  }
+
+  // Every record that the four steps aren't about stays.
+  claim if succeeds {
+    hosts = mail_names.under(move.draft.origin())
+    every record in move.draft.tree.listing().records {
+      lists(result.draft, record.name, record.value)
+        or (record.value is :address(_) | :alias(_)
+          and (record.name == site or hosts.has(record.name)))
+        or mail_host(record) is not none
+        or spf.policy(record.value) is not none
+    }
+  }
+
   check_site(move, site)
   draft = move.draft
   old_addresses = own_addresses(move.live, site)
   staying = with_addresses(draft, [site], old_addresses)
 
   var prepared = with_addresses(staying, followers(staying, site), old_addresses)
+  spec pinned = mail_names.under(draft.origin())
+  prove keeps_all_but_hosts(draft, prepared, site, pinned)
   routes = prepared.records().filter(record => is_route_to(prepared, record, site))
   var notes = List<Text>(), repointed = List<Record>(), successors = Map<Name, Name>()
   if not routes.is_empty() {
@@ -32,13 +53,44 @@ pub fn apply(move: Move, saved: State, site: Name, addresses: [Addr]) -> Edited 
     notes.push("NOTE: mail programs that use {site} should use {host}")
   }
 
+  prove keeps_all_but_hosts(draft, prepared, site, pinned)
   check_nothing_is_lost(staying, prepared)
   kept = prepared.records()
     .filter(record => not routes.has(record) and not locates(record, [site]))
     .map(record => spf.spell_out(record, old_addresses, name => leads_to(prepared, name, site)))
-  moved = draft.with_records(kept + repointed + address_records(draft, site, addresses))
+  prove every record in prepared.tree.listing().records {
+    kept.has(record)
+      or locates(record, [site])
+      or mail_host(record) is not none
+      or spf.policy(record.value) is not none
+  }
+
+  moved = rebuilt(draft, kept + repointed + address_records(draft, site, addresses))
   check_other_zones(move, saved, site, moved, successors)
   Edited { draft: moved, notes }
+}
+
+spec fn lists(served: Zone, name: Name, value: Value) -> Bool {
+  any record in served.tree.listing().records { record.name == name and record.value == value }
+}
+
+spec fn keeps_all_but_hosts(before: Zone, after: Zone, site: Name, hosts: [Name]) -> Bool {
+  every record in before.tree.listing().records {
+    lists(after, record.name, record.value)
+      or (record.value is :address(_) | :alias(_)
+        and (record.name == site or hosts.has(record.name)))
+  }
+}
+
+fn rebuilt(served: Zone, listed: [Record]) -> Zone {
+  claim if succeeds {
+    result.origin() == served.origin() and every name: Name, value: Value {
+      lists(result, name, value)
+        == any record in listed { record.name == name and record.value == value }
+    }
+  }
+
+  served.with_records(listed)
 }
 
 fn check_site(move: Move, site: Name) {
@@ -65,8 +117,14 @@ fn own_addresses(served: Zone, name: Name) -> List<Addr> {
 
 // Gives each host just these addresses, in place of any addresses or alias that it has.
 fn with_addresses(served: Zone, hosts: [Name], addresses: [Addr]) -> Zone {
+  claim if succeeds {
+    result.origin() == served.origin() and every record in served.tree.listing().records {
+      locates(record, hosts) or lists(result, record.name, record.value)
+    }
+  }
+
   kept = served.records().filter(record => not locates(record, hosts))
-  served.with_records(kept + hosts.flat_map(host => address_records(served, host, addresses)))
+  rebuilt(served, kept + hosts.flat_map(host => address_records(served, host, addresses)))
 }
 
 fn locates(record: Record, hosts: [Name]) -> Bool {
@@ -92,6 +150,8 @@ fn leads_to(served: Zone, name: Name, site: Name) -> Bool {
 
 // Returns the mail names that would follow the site, and that no other mail name would hold back.
 fn followers(served: Zone, site: Name) -> List<Name> {
+  claim every name in result { mail_names.under(served.origin()).has(name) }
+
   all = mail_names.under(served.origin())
   all.filter(name => {
     leads_to(served, name, site) and not aliases_from(served, name).any(step => all.has(step))
@@ -107,6 +167,11 @@ fn mail_host(record: Record) -> Name? {
 }
 
 fn old_host(served: Zone, old_addresses: [Addr]) -> Name {
+  claim if succeeds {
+    mail_names.under(served.origin()).has(result)
+      or every record in served.tree.listing().records { record.name != result }
+  }
+
   usual = names.parse("mail", served.origin())
   is_missing = served.tree.source(served.tree.place(usual)) is :missing
   if is_missing or own_addresses(served, usual) == old_addresses { return usual }

@@ -59,6 +59,10 @@ fn strings_of(value: Value) -> List<List<u8>> {
 // Writes out these addresses in place of each `a` term whose name is chosen. The other bytes stay
 // in the strings that they were in. It fails if the value would be too long.
 pub fn spell_out(record: Record, addresses: [Addr], is_chosen: fn(Name) -> Bool) -> Record {
+  claim if succeeds {
+    result == record or (policy(record.value) is not none and result.value.kind() is :txt)
+  }
+
   if directives(record.value).is_empty() { return record }
 
   strings = strings_of(record.value)
