@@ -39,7 +39,7 @@ pub fn detours(served: Zone, others: [Frozen<Zone>]) -> Detours {
 
 // Returns the position of the first other zone that answers for the host or one of its aliases.
 fn first_entered(served: Zone, host: Name, positions: Map<Name, Int>) -> Int? {
-  for name in way_from(served, host) {
+  for name in [host] + lookup.resolve(served, served.tree.place(host), :a).via {
     var above = copy name
     while above != served.origin() {
       if positions.get(above) is some(at) { return at }
@@ -171,7 +171,16 @@ fn resolve(other: Zone, served: Zone, host: Name, kind: Kind) -> Resolution {
 // Returns a zone's MX hosts, and the names that its own aliases send them through. Its mail can
 // only lead into a zone that has one of these.
 pub fn hosts(served: Zone) -> Set<Name> {
-  Set.of(mx_hosts(served).flat_map(host => way_from(served, host)))
+  var found = Set<Name>()
+  for _, node in served.tree.nodes {
+    for record in node {
+      if record.value is :mail(_, host) and found.add(host) {
+        found.extend(lookup.resolve(served, served.tree.place(host), :a).via)
+      }
+    }
+  }
+
+  found
 }
 
 pub fn mx_hosts(served: Zone) -> List<Name> {
@@ -183,10 +192,6 @@ pub fn mx_hosts(served: Zone) -> List<Name> {
   }
 
   found.keys()
-}
-
-fn way_from(served: Zone, host: Name) -> List<Name> {
-  [host] + lookup.resolve(served, served.tree.place(host), :a).via
 }
 
 // Returns all the names that an MX host could lead to, in any stage between these zones. There, a

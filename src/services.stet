@@ -95,8 +95,13 @@ pub fn one_of(take choices: List<Reach>) -> Reach {
   found
 }
 
-// Someone who may get each answer from either zone. Many services can share one term.
-pub type Resolver { one: read Zone, other: read Zone, known: Map<Term, Frozen<Reach>> = Map() }
+// Someone who may get each answer from either zone.
+pub type Resolver {
+  one: read Zone,
+  other: read Zone,
+  forks: Map<Name, Name> = Map(),
+  hosts: Map<Term, Frozen<Reach>> = Map(),  // An `mx` term's reach is too large to keep.
+}
 
 pub fn Resolver.new(one: Zone, other: Zone) -> Resolver { Resolver { one, other } }
 
@@ -104,21 +109,44 @@ pub fn Resolver.new(one: Zone, other: Zone) -> Resolver { Resolver { one, other 
 pub fn Resolver.follow(edit self, service: Service) -> List<Reach> {
   var found = List<Reach>()
   for version in service.versions(@one, @other) {
-    var reach = exactly(version.targets)
-    for term in version.terms { reach.add(@reach(term)) }
+    var reach = exactly(version.targets), followed = Set<Term>()
+    for term in version.terms {
+      same = Term { ..term, name: @fork(term.name) }
+      if followed.add(same) { reach.add(@reach(same)) }
+    }
+
     found.push(reach)
   }
 
   found
 }
 
-pub fn Resolver.reach(edit self, term: Term) -> Frozen<Reach> {
-  if @known.get(term) is some(known) { return known }
+// Skips the aliases that the zones agree on, and returns one name for all that a wildcard answers.
+// Thousands of terms may come to the same one.
+fn Resolver.fork(edit self, name: Name) -> Name {
+  place = @one.tree.place(name)
+  is_like_the_rest = place == @other.tree.place(name)
+    and @one.tree.source(place) is not :delegated(_)
+    and @other.tree.source(place) is not :delegated(_)
+  start = if is_like_the_rest and place is :under(above) { above.unlisted_child() } else { name }
+  if @forks.get(start) is some(known) { return known }
 
-  var found = Reach {}
-  kinds: List<Kind> = if term.mechanism is :a { [:a, :aaaa] } else { [:mx] }
-  for kind in kinds { found.add(@look_up(term, kind)) }
-  @known.get_or_insert(term, Frozen.of(found))
+  target = @one.tree.alias_target(start) else return start
+  if @other.tree.alias_target(start) != target { return start }
+
+  // allow(may-not-terminate): a zone has at most 16 aliases in a row.
+  found = @fork(target)
+  @forks.get_or_insert(start, found)
+}
+
+pub fn Resolver.reach(edit self, written: Term) -> Frozen<Reach> {
+  term = Term { ..written, name: @fork(written.name) }
+  if term.mechanism is :mx { return Frozen.of(@look_up(term, :mx)) }
+  if @hosts.get(term) is some(known) { return known }
+
+  var found = @look_up(term, :a)
+  found.add(@look_up(term, :aaaa))
+  @hosts.get_or_insert(term, Frozen.of(found))
 }
 
 fn Resolver.look_up(edit self, term: Term, kind: Kind) -> Reach {
