@@ -28,6 +28,7 @@ fn main() {
   try_the_largest_zones(client)
   plan_the_longest_relay(client)
   follow_the_longest_way_between_zones(client)
+  move_the_most_mail(client)
   compare_an_import_with_the_largest_file(client)
   answer_during_a_slow_edit(client, log_in(port))
 
@@ -154,6 +155,25 @@ fn follow_the_longest_way_between_zones(client: net.Conn) {
   for number in 1..500 { check(client, "confirm mail {number}") }
   check(client, "confirm stage", "ERR this stage changes where mail goes; use: confirm mail 500")
   for request in ["confirm mail 500", "confirm stage"] { check(client, request) }
+}
+
+fn move_the_most_mail(client: net.Conn) {
+  // The most SRV records, beside the NS record, the site and the old host.
+  try_a_move(client, "srv.com", numbered(997, n => "_imap._tcp.n{n / 20} SRV {n} 0 143 @"))
+
+  // Nearly the largest paste of SPF terms, which all lead to the same 381 addresses.
+  route = numbered(19, n => "@ MX {n} m{n}\n{numbered(20, host => "m{n} A 10.{n}.{host}.1")}")
+  policies = numbered(570, n => {
+    terms = List.filled_by(100, term => "mx:h{n}x{term}.t.co").join(" ")
+    "n{n} TXT \"v=spf1 a:t.co {terms}\""
+  })
+
+  try_a_move(client, "t.co", "* CNAME @\n@ MX 99 @\n{route}\n{policies}")
+}
+
+fn try_a_move(client: net.Conn, domain: Str, records: Str) {
+  import_zone(client, domain, 3_600, "@ A 192.0.2.1\n{records}")
+  for request in ["move @ 198.51.100.7", "plan", "confirm stage"] { check(client, request) }
 }
 
 // Edits can make a zone's file several times the size of the largest paste.
