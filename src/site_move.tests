@@ -44,6 +44,11 @@ test "the old host is mail only if that's free, or has just the old addresses it
   expect moved([old_site, rest, "@ MX 1 @"]) == zone_of([new_site, rest, "@ MX 1 {host}", added])
 }
 
+test "the old host is made even if a wildcard already led its name to the site" {
+  rest = "* CNAME @\nmail A 192.0.2.9\n@ MX 1 mail2"
+  expect moved([old_site, rest]) == moved([old_site, rest, "mail2 A 192.0.2.1"])
+}
+
 test "a site needs addresses of its own, both live and in the draft" {
   (with_own, without) =
     (zone_of(["a A 192.0.2.1"]), zone_of([each("", "* A 192.0.2.1", "a NS a\na A 192.0.2.1")]))
@@ -152,14 +157,18 @@ fn plain_move(live: [Record], draft: [Record], site: Name, given: Value) -> List
     }
   }
 
+  var is_needed = false
   for edit record in listed {
     if not is_route(record) { continue }
     if edit record.value is :mail(_, target) | :service(_, _, _, target) {
-      if way(second, target).has("{site}") { target = copy host }
+      if way(second, target).has("{site}") {
+        target = copy host
+        is_needed = true
+      }
     }
   }
 
-  if listed != second { listed = placed(listed, host, old_values) }
+  if is_needed { listed = placed(listed, host, old_values) }
 
   literals = old_values.map(value => "ip{if value.kind() is :a { 4 } else { 6 }}:{value}").join(" ")
   listed.map(record => {
