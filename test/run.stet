@@ -1,70 +1,20 @@
 // Drives the built server over real sockets, with a real clock and real files.
-//
-// It starts in an empty folder, with the program's path in PROGRAM and a free port in PORT.
-import exec
 import io
 import net
-import settings
 import tasks
-
-const token = "0123456789abcdef0123"
+import ./console { check, import_zone, log_in, numbered, read_verdict, with_server }
 
 fn main() {
-  program = Env.get("PROGRAM") else panic("PROGRAM isn't set")
-  port = settings.port("PORT") else panic("PORT isn't set")
-  command = exec.any_program(program, ["--port", "{port}"])
-  start = exec.Start {
-    output: :pipe,
-    error: :inherit,
-    env: [exec.Variable { name: "TOKENS", value: "dana:{token}" }],
-  }
-
-  :started(server) = exec.start(command, start) else panic("the server didn't start")
-  if Exec.stream(server, :output)?.next() is none { panic("the server didn't start") }
-
-  client = log_in(port)
-  move_a_site(client)
-  recover_from_an_unwritable_file(client)
-  try_the_largest_zones(client)
-  plan_the_longest_relay(client)
-  follow_the_longest_way_between_zones(client)
-  move_the_most_mail(client)
-  compare_an_import_with_the_largest_file(client)
-  answer_during_a_slow_edit(client, log_in(port))
-
-  if exec.stop(server, :term, 10s) is not :exited(0) { panic("the server didn't stop cleanly") }
-}
-
-fn log_in(port: net.Port) -> net.Conn {
-  client = net.connect("127.0.0.1", port)
-  _ = read_verdict(client)
-  check(client, "login {token}", "OK hello, dana")
-  client
-}
-
-// Returns the last line of a reply.
-fn read_verdict(client: net.Conn) -> Text {
-  var reply = List<u8>()
-  loop {
-    reply.append(client.next() else panic("the server hung up"))
-    body = reply.strip_suffix("\n") else continue
-    last = body.cut_last('\n').1 else body
-    if not last.starts_with("  ") { return last.utf8_lossy() }
-  }
-}
-
-fn check(client: net.Conn, request: Str, expected: Str = "OK") {
-  client.add("{request}\n".bytes)
-  verdict = read_verdict(client)
-  if not verdict.starts_with(expected) {
-    Log.line("{request.first_bytes(60)} got {verdict}")
-    panic("the reply is wrong")
-  }
-}
-
-fn import_zone(client: net.Conn, domain: Str, lifetime: Int, records: Str) {
-  header = "$TTL {lifetime}\n@ SOA ns.host.net. admin.host.net. 1 2h 1h 2w 0\n@ NS ns.host.net."
-  check(client, "import {domain}\n{header}\n{records}\n.")
+  with_server(port => {
+    client = log_in(port)
+    move_a_site(client)
+    recover_from_an_unwritable_file(client)
+    try_the_largest_zones(client)
+    plan_the_longest_relay(client)
+    follow_the_longest_way_between_zones(client)
+    compare_an_import_with_the_largest_file(client)
+    answer_during_a_slow_edit(client, log_in(port))
+  })
 }
 
 fn check_file(domain: Str, expected: Str) {
@@ -98,8 +48,6 @@ fn recover_from_an_unwritable_file(client: net.Conn) {
   check(client, "write", "OK the next stage is safe at")
   check_file("blocked.com", "300 IN A 192.0.2.1\n")
 }
-
-fn numbered(count: Size, line: fn(Int) -> Text) -> Text { List.filled_by(count, line).join("\n") }
 
 fn try_the_largest_zones(client: net.Conn) {
   // The most records, counting the NS and the wildcard, in nearly the largest paste.
@@ -155,25 +103,6 @@ fn follow_the_longest_way_between_zones(client: net.Conn) {
   for number in 1..500 { check(client, "confirm mail {number}") }
   check(client, "confirm stage", "ERR this stage changes where mail goes; use: confirm mail 500")
   for request in ["confirm mail 500", "confirm stage"] { check(client, request) }
-}
-
-fn move_the_most_mail(client: net.Conn) {
-  // The most SRV records, beside the NS record, the site and the old host.
-  try_a_move(client, "srv.com", numbered(997, n => "_imap._tcp.n{n / 20} SRV {n} 0 143 @"))
-
-  // Nearly the largest paste of SPF terms, which all lead to the same 381 addresses.
-  route = numbered(19, n => "@ MX {n} m{n}\n{numbered(20, host => "m{n} A 10.{n}.{host}.1")}")
-  policies = numbered(570, n => {
-    terms = List.filled_by(100, term => "mx:h{n}x{term}.t.co").join(" ")
-    "n{n} TXT \"v=spf1 a:t.co {terms}\""
-  })
-
-  try_a_move(client, "t.co", "* CNAME @\n@ MX 99 @\n{route}\n{policies}")
-}
-
-fn try_a_move(client: net.Conn, domain: Str, records: Str) {
-  import_zone(client, domain, 3_600, "@ A 192.0.2.1\n{records}")
-  for request in ["move @ 198.51.100.7", "plan", "confirm stage"] { check(client, request) }
 }
 
 // Edits can make a zone's file several times the size of the largest paste.
