@@ -46,6 +46,12 @@
 - Confirmations belong to one connection and one stage. They can be given during the wait, and are lost on leaving, on opening a zone, or when `plan` finds that the stage's mail changes are no longer the same.
 - Changes to SPF, DKIM, DMARC, mail clients' settings and the domain's name servers get a warning but need no confirmation. So do a change to what such a setting's alias or SRV record leads to, an alias to nothing, and a mail host with no address.
 - An SPF term is compared by the addresses that it comes to, or the name at which it leaves the zone. So a new mail provider changes `mx`, and a new preference or alias alone doesn't. With no MX record, `mx` stands for nothing.
+- For "may be interrupted", an SPF record comes to all the addresses that its terms cover, with their prefix lengths and whatever their qualifiers. An SRV record goes on as the one with its priority, weight and port, and its whole set is judged too. A name that leaves the zone counts as the name that it leaves at. What comes to no address can't be interrupted.
+- Where every MX record at a name keeps its addresses, each is ordered as a mail SRV record is. Its only warning is that of stray mail.
+- "(same servers)" needs MX records on both sides, and at least one address or outside host. An MX record counts as a name's own if it's live or in the draft, in this zone or another. `mail NAME` doesn't say it.
+- A route only shows its way through another zone if it comes back, but "(same servers)" counts the addresses there either way.
+- For `move`, a delegation's glue isn't a name's own address, and a name with only names under it is listed. A mail name that a wildcard answered is a new set.
+- `move` is refused for another zone's sake only if the host leads to NAME or the move itself changes it, and not for an earlier edit. It's also refused if an SPF record would outgrow its quota, or the zone couldn't hold NAME's old addresses and the new hosts at once.
 - If a confirmed stage's file can't be written, or the start of its wait can't be saved, the reply says which, and nothing more goes out until `write`, or a restart, has written it.
 - `forget` is refused until the last wait is over, and leaves the zone file.
 - A connection ends after anything but a valid `login` as its first line, a line over 8 KiB, a paste over 1 MiB, or an idle hour (a minute before logging in).
