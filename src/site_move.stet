@@ -192,7 +192,8 @@ fn check_nothing_is_lost(before: Zone, after: Zone) {
     was = strays.places_of(before, [host])
     if not was.is_empty() and was != strays.places_of(after, [host]) {
       fail Refusal(
-        "the mail host {host} relies on a wildcard that this would hide; give it addresses of its own first"
+        "the mail host {host} relies on a wildcard that this would hide; "
+          + "give it addresses of its own first"
       )
     }
   }
@@ -206,7 +207,8 @@ fn check_nothing_is_lost(before: Zone, after: Zone) {
 
     if not is_kept {
       fail Refusal(
-        "the SPF record at {service.name} wouldn't keep its addresses; change its a: or mx: terms first"
+        "the SPF record at {service.name} wouldn't keep its addresses; "
+          + "change its a: or mx: terms first"
       )
     }
   }
@@ -245,7 +247,8 @@ fn check_other_zones(
       if (way.v4.via.last() else successor) == site
           or places != places_between(other, move.draft, host) {
         fail Refusal(
-          "the mail host {host} would change its addresses, because of {other.origin().plain()}'s records; change those first"
+          "the mail host {host} would change its addresses, "
+            + "because of {other.origin().plain()}'s records; change those first"
         )
       }
     }
