@@ -3,6 +3,7 @@
 ## Open questions
 - **What should `move` do when its own steps would cost mail an address?** A name that it adds hides a wildcard, as `mail` does from an MX host `in.mail`, and a mail name that stops being an alias has no MX for an SPF `mx:` term. The steps can't mend those, so the move is refused, and says which name to see to first.
 - **Should mail names, SRV records and SPF terms be followed through other zones too?** Only MX hosts are. With `imap.a.com CNAME x.b.com.` and `x.b.com CNAME a.com.`, `imap` follows a.com's site with no warning.
+- **Is a plan "already safe" if a setting that changes anyway wavers on the way?** Once a stage has brought it to the draft's addresses, it's the same live and in the draft, so it's kept from there. That can add a stage to a plan that was safe by the zone it began with.
 
 ## Rules that always hold
 1. Within a zone, an alias never leads back to itself, even through a wildcard, in my draft or in any stage. No edit or stage makes a new loop through my other zones' live records either.
@@ -35,7 +36,7 @@
 - Such a stage is left out if it would put mail at risk and a single switch wouldn't. That switch may still be warned of, as changing a host with what leads to it.
 - Apart from the domain itself, a name with no MX record is only given such stages if its mail could stray without them, and they clash with no others.
 - Where the next stage in mail's order could leave a name with no address, one goes before it that holds some changes back: a site's new host comes before its alias, and the old one goes after. A site gives way, with a warning, if that would clash with mail's order, put any more names' mail at risk, not be a valid zone, or need a change that's more than eight stages off.
-- Where the next stage in those two orders could interrupt a mail name, a mail SRV record or an SPF record, one goes before it in the same way. It gives way to both mail and sites. A plan that's safe without it gains no stage.
+- Where the next stage in those two orders could interrupt a mail name, a mail SRV record or an SPF record, one goes before it in the same way. It gives way to both mail and sites.
 - Each stage is planned from what's live then, so a name that gains an address partway through a move keeps it from there on, and a mail setting that reaches the draft's addresses keeps those.
 - IPv4 and IPv6 are each judged alone, so a name that trades one for the other gets no stage and no "may be unreachable".
 - A name that takes over from a wildcard, or leaves its place to one, gets or loses all its records in one stage.
