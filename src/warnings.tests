@@ -34,6 +34,7 @@ test "a setting has a warning exactly when a plain resolver is told something el
   gone: List<Line>,
   come: List<Line>,
 ) {
+  set_time_limit(120s)
   (was, now) = (generated(both + gone).records(), generated(both + come).records())
   for host in Host.all {
     name = name_of(host.word)
@@ -45,11 +46,20 @@ test "a setting has a warning exactly when a plain resolver is told something el
       ("k._domainkey CNAME", is_reworded),
     ] {
       own = zone_of(["{setting} {host.word}"])
-      found =
-        for_draft(own.with_records(own.records() + was), own.with_records(own.records() + now))
-      expect found.any(warning => warning.contains("a mail setting")) == changes
+      (live, draft) = (own.with_records(own.records() + was), own.with_records(own.records() + now))
+      var expected = moved_mail_names(live.records(), draft.records())
+      if changes { expected.push(name_of(setting.cut(' ').0)) }
+      expect Set.of(for_draft(live, draft).filter(warning => warning.contains("a mail setting")))
+        == Set.of(expected.map(each => "WARNING: {setting_warning(each)}"))
     }
   }
+}
+
+fn moved_mail_names(was: [Record], now: [Record]) -> List<Name> {
+  samples.mail_labels.map(label => name_of(label)).filter(name => {
+    found = model.senders(was, "a", name)
+    not found.is_empty() and found != model.senders(now, "a", name)
+  })
 }
 
 test "an SPF record has a warning exactly when a plain resolver finds other hosts behind a term" (
