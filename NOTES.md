@@ -1,14 +1,13 @@
 # Notes
 
 ## Open questions
-- **What should `move` do when its own steps would cost mail an address?** A name that it adds hides a wildcard, as `mail` does from an MX host `in.mail`, and a mail name that stops being an alias has no MX for an SPF `mx:` term. The steps can't mend those, so the move is refused, and says which name to see to first.
-- **Should mail names, SRV records and SPF terms be followed through other zones too?** Only MX hosts are. With `imap.a.com CNAME x.b.com.` and `x.b.com CNAME a.com.`, `imap` follows a.com's site with no warning.
-- **Is a plan "already safe" if a setting that changes anyway wavers on the way?** Once a stage has brought it to the draft's addresses, it's the same live and in the draft, so it's kept from there. That can add a stage to a plan that was safe by the zone it began with.
+- **What should `refresh` do when my edits and the paste can't be in one zone?** Say that I made `www` an alias, and the paste gives it a TXT record. Keeping both would break rule 2, and dropping either would go against the ticket. So it's refused, and names the clash for me to edit first. The same goes for a loop or a quota.
+- **Should a refresh start a wait?** The ticket gives none, but if the host has just shortened a lifetime or changed an answer, the old one is still remembered. Rule 3 needs that waited out, so a refresh waits as a stage with its changes would. It counts from the refresh, since a paste doesn't say when they were made.
 
 ## Rules that always hold
 1. Within a zone, an alias never leads back to itself, even through a wildcard, in my draft or in any stage. No edit or stage makes a new loop through my other zones' live records either.
 2. An alias never shares its name with another record.
-3. I'm never told that the next stage is safe while someone may still remember an answer that the last one replaced. Shortening a lifetime doesn't shorten that wait.
+3. I'm never told that the next stage is safe while someone may still remember an answer that the last one, or a refresh, replaced. Shortening a lifetime doesn't shorten that wait.
 4. Mail for a name never goes somewhere else unless I confirmed that very change, apart from confirming the stage. Nor does a stage change a mail host that another imported zone uses, by what's live there when I confirm it. My own MX hosts are followed out through one other imported zone and back.
 5. The stage that's written is the one that I was shown, and the last stage is exactly my draft.
 6. Once I'm told that a stage is written, its zone file and its wait survive a crash.
@@ -17,6 +16,9 @@
 9. A mail name, a mail SRV record or an SPF record that comes to the same addresses live and in the draft does so in every stage and wait, unless that stage warns that it "may be interrupted".
 10. After a `move` alone, every MX record, mail name, mail SRV record and SPF record keeps any addresses that it came to, in every stage and wait.
 11. `move` changes nothing but what its four steps say, and repeating it changes nothing.
+12. A refresh never loses an edit in my draft.
+13. A pasted record that the draft takes is in every later stage, until I edit it.
+14. Pasting what's already live changes nothing.
 
 ## Other rules
 - A name with no MX record takes mail at its address. So moving it needs a mail confirmation, and it gets stray warnings.
@@ -24,11 +26,16 @@
 - A stage whose aliases could only loop with remembered ones gets a warning, and isn't refused.
 - A zone file that an import would refuse counts as unreadable. A serial that's exactly half way round from the file's isn't behind it.
 - An import that isn't behind is trusted, and leaves no wait. If a lifetime was shortened elsewhere just before, import the zone with the old one.
+- A refresh never ends a wait early, and its own wait holds up `forget` too. Its changes to mail need no confirmation, since they're already served, but a stage that undoes one does.
+- After a refresh that changes anything, `write` works even if no stage has been confirmed. It restarts the longer of the last stage's wait and that of any refresh since.
+- A refresh that leaves the draft matching what's live ends the move, so `discard` goes back no further.
+- If the zone that `discard` goes back to clashes with a paste, the refresh goes ahead, and `discard` is refused while the clash lasts.
+- An edit that's wholly live, lifetime included, is no longer an edit, so a paste can change it. A set whose lifetime a stage has shortened differs from the draft's, so the draft overrides a change to it.
 - An import needs an SOA record, an NS record for the domain, and quotes around text. A line that can't be read, or a type that isn't known, refuses the whole file, so no record is dropped. Comments aren't kept.
 - Records with the same name and type share a lifetime. An import gives them the longest. An edit with no TTL keeps theirs, and a new set gets an hour.
 - `set` swaps a name's addresses for an alias, or the reverse, but never removes another type for one.
 - At the console, a name that ends in the domain needs no final dot. Any other target that has a dot in it needs one, and an address isn't a target.
-- A loop through other zones is new unless the live zone, or for an edit the draft, has that very one. So an alias may lead into a live loop, but a live loop can't be rerouted. `discard` counts as an edit. A stage is checked when it's confirmed, and not by `plan`.
+- A loop through other zones is new unless the live zone, or for an edit the draft, has that very one. So an alias may lead into a live loop, but a live loop can't be rerouted. `discard` counts as an edit, and so does what a refresh does to the draft, with the paste as the live zone. A stage is checked when it's confirmed, and not by `plan`.
 - A failed `open` or `import` leaves no zone open.
 - The SOA record can't be edited. Each stage adds one to its serial number.
 - Records in transit get a lifetime of at most five minutes. A new name also waits for its absence to be forgotten, by the SOA's minimum. Records under a delegation are waited for like any others, since they may go out as glue.
@@ -51,6 +58,7 @@
 - Where every MX record at a name keeps its addresses, each is ordered as a mail SRV record is. Its only warning is that of stray mail.
 - "(same servers)" needs MX records on both sides, and at least one address or outside host. An MX record counts as a name's own if it's live or in the draft, in this zone or another. `mail NAME` doesn't say it.
 - A route only shows its way through another zone if it comes back, but "(same servers)" counts the addresses there either way.
+- Only MX hosts are followed through other zones, and not mail names, SRV records or SPF terms.
 - For `move`, a delegation's glue isn't a name's own address, and a name with only names under it is listed. A mail name that a wildcard answered is a new set.
 - `move` is refused for another zone's sake only if the host leads to NAME or the move itself changes it, and not for an earlier edit. It's also refused if an SPF record would outgrow its quota, or the zone couldn't hold NAME's old addresses and the new hosts at once.
 - If a confirmed stage's file can't be written, or the start of its wait can't be saved, the reply says which, and nothing more goes out until `write`, or a restart, has written it.
