@@ -16,7 +16,7 @@ pub type Filing =
   | written
 
 pub type Move {
-  pub readonly start: Zone,         // What was live when it last matched the draft.
+  pub readonly start: zone.Saved,   // What was live when it last matched the draft.
   pub readonly live: Frozen<Zone>,  // It's shared, since a reply may need thousands of live zones.
   pub readonly draft: Zone,
   pub readonly filing: Filing = :imported,
@@ -32,15 +32,18 @@ pub type Move {
 pub Move is store.Row
 
 pub fn Move.new(imported: Zone) -> Move {
-  Move { start: imported, live: Frozen.of(imported), draft: imported }
+  Move { start: imported.stand_in(), live: Frozen.of(imported), draft: imported }
 }
 
 pub fn Move.is_finished(self) -> Bool { @live.records() == @draft.records() }
 
 pub fn Move.set_draft(edit self, take draft: Zone) {
   @draft = draft
-  if @is_finished() { @start = @live }
+  if @is_finished() { @start = @live.stand_in() }
 }
+
+// Returns the zone that `discard` goes back to. Its records are only checked here.
+pub fn Move.way_back(self) -> Zone { Zone(@start.origin, @start.soa, @start.records) }
 
 // Why a stage can't go out.
 pub type Obstacle = unwritten | too_early(until: Moment) | unconfirmed_mail
@@ -151,7 +154,7 @@ pub fn Move.advance(
   @wait = expiry.wait(@live, stage)
   @live = Frozen.of(stage)
   @filing = :pending
-  if @is_finished() { @start = @live }
+  if @is_finished() { @start = @live.stand_in() }
 }
 
 // Asks for the last stage's file to be written again. Returns false if there hasn't been a stage.

@@ -59,7 +59,7 @@ pub fn Session.run(edit self, line: Str, folder: Path) -> Reply {
       redraft(@domain(), (move, _) => Edited { draft: edits.apply(move.draft, change) })
     :move_site(site, addresses) =>
       redraft(@domain(), (move, saved) => site_move.apply(move, saved, site, addresses))
-    :discard => redraft(@domain(), (move, _) => Edited { draft: move.start })
+    :discard => redraft(@domain(), (move, _) => Edited { draft: move.way_back() })
     :plan => @show_plan()
     :confirm_mail(number) => @confirm_mail(number)
     :confirm_stage => @confirm_stage(folder)
