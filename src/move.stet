@@ -1,22 +1,25 @@
 // One domain's way from the zone that's live to the designer's draft. Other modules can't write a
-// Move's fields, so `advance` is the only way for the live zone to change.
+// Move's fields, so `advance` and `refresh` are the only ways for the live zone to change.
 import server/store
 import ./expiry
 import ./mail
+import ./merge
 import ./names { Name }
 import ./other_mail
 import ./probes
 import ./records { Lifetime }
+import ./refusal { Refusal }
 import ./zone { Zone }
 
 // Where the live zone's file stands.
 pub type Filing =
-  | imported  // No stage has been confirmed, so there's none.
+  | imported  // What's live is just as it was imported, so there's none.
   | pending   // A stage is confirmed, but old answers may still be going out.
-  | written
+  | written   // None is owed, though a refresh may have changed what's live since the last.
 
 pub type Move {
-  pub readonly start: zone.Saved,   // What was live when it last matched the draft.
+  // What was live when it last matched the draft, and refreshes since.
+  pub readonly start: zone.Saved,
   pub readonly live: Frozen<Zone>,  // It's shared, since a reply may need thousands of live zones.
   pub readonly draft: Zone,
   pub readonly filing: Filing = :imported,
@@ -26,7 +29,7 @@ pub type Move {
   // **Waits.** Nothing brings the safe time forward, or changes a wait that has yet to start.
   claim every method { @safe_at >= old @safe_at }
   claim every method { @wait == old @wait or old @filing is not :pending }
-  claim every method except [advance] { identical(@live, old @live) }
+  claim every method except [advance, refresh] { identical(@live, old @live) }
   claim every method except [mark_written] { @filing is :pending or old @filing is not :pending }
 
 pub Move is store.Row
@@ -42,8 +45,15 @@ pub fn Move.set_draft(edit self, take draft: Zone) {
   if @is_finished() { @start = @live.stand_in() }
 }
 
-// Returns the zone that `discard` goes back to. Its records are only checked here.
-pub fn Move.way_back(self) -> Zone { Zone(@start.origin, @start.soa, @start.records) }
+// Returns the zone that `discard` goes back to, unless a refresh has brought a clash into it.
+pub fn Move.way_back(self) -> Zone {
+  Zone(@start.origin, @start.soa, @start.records) catch clash {
+    fail Refusal(
+      "the zone from before this move clashes with a refresh: {clash.reason}; "
+        + "edit the draft back by hand"
+    )
+  }
+}
 
 // Why a stage can't go out.
 pub type Obstacle = unwritten | too_early(until: Moment) | unconfirmed_mail
@@ -157,7 +167,41 @@ pub fn Move.advance(
   if @is_finished() { @start = @live.stand_in() }
 }
 
-// Asks for the last stage's file to be written again. Returns false if there hasn't been a stage.
+// Takes a paste as what's live, and carries its changes into the draft and the way back.
+pub fn Move.refresh(edit self, pasted: Zone, now: Moment) {
+  if @filing is :pending { fail Obstacle.unwritten }
+  if pasted.soa.is_behind(@live.soa.serial) {
+    fail Refusal(
+      "this export's serial, {pasted.soa.serial}, is behind the live {@live.soa.serial}; "
+        + "paste a fresh export, or raise the serial if this one really is served"
+    )
+  }
+
+  if pasted == @live.value { return }
+
+  (was, served) = (@live.records(), pasted.records())
+  draft = pasted.with_records(merge.merged(@draft.records(), was, served)) catch clash {
+    fail Refusal("the draft's edits clash with this paste: {clash.reason}; edit the draft first")
+  }
+
+  // The paste may have gone out only just now, so what it replaced is waited out as for a stage.
+  lingering = expiry.wait(@live, pasted)
+  @wait = max(@wait, lingering)
+  @safe_at = max(@safe_at, now + Duration.from_seconds(lingering))
+
+  @start = zone.Saved {
+    origin: pasted.origin(),
+    soa: pasted.soa,
+    records: merge.merged(@start.records, was, served),
+  }
+
+  @live = Frozen.of(pasted)
+  @filing = :written
+  @set_draft(draft)
+}
+
+// Asks for the live zone's file to be written again. Returns false if it's still as it was
+// imported.
 pub fn Move.request_file(edit self) -> Bool {
   if @filing is :imported { return false }
   @filing = :pending

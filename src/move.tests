@@ -44,3 +44,84 @@ test "each mail change needs a confirmation of that very change" {
   move.advance(stage, [], needed.reversed(), at(0))
   expect move.live.value == stage
 }
+
+// Returns a move that has yet to confirm a stage.
+fn drafted(live: [Str], draft: [Str]) -> Move {
+  var move = Move(zone_of(live))
+  move.set_draft(zone_of(draft))
+  move
+}
+
+test "a lifetime that was shortened elsewhere is waited out, from the refresh" {
+  var move = drafted([`a 1d TXT "old"`], [`a 1d TXT "new"`])
+  move.refresh(zone_of([`a 60 TXT "old"`]), at(50))
+  expect move.check_is_quiet(at(86_449)) fails :too_early(_)
+  move.check_is_quiet(at(86_450))
+}
+
+test "a refresh during a wait can lengthen it, but never shortens it" {
+  var move = shortened()
+  move.refresh(zone_of([`a 60 TXT "other"`]), at(100))
+  expect move.safe_at == at(86_450) and move.wait == 86_400
+  move.refresh(zone_of([`a 60 TXT "other"`, `b TXT "new"`]), at(86_000))
+  expect move.safe_at == at(86_900)
+}
+
+test "pasting what's live changes nothing, before a stage or after one" {
+  before = each(drafted([`a TXT "old"`], [`a TXT "new"`]), shortened())
+  var move = copy before
+  move.refresh(before.live, at(100_000))
+  expect move == before
+}
+
+test "a refresh waits for the last stage's file" {
+  var move = shortened()
+  expect move.request_file()
+  expect move.refresh(zone_of([]), at(1_000_000_000)) fails Obstacle.unwritten
+}
+
+test "a paste's serial may stand still or wrap around, but not fall behind" {
+  (live, pasted, is_taken) =
+    each((41, 41, true), (41, 40, false), (4_294_967_295, 0, true), (0, 4_294_967_295, false))
+  plain = zone_of([])
+  var move = Move(plain.with_soa(records.Soa { ..plain.soa, serial: u32(live) }))
+  paste = zone_of([`a TXT "x"`]).with_soa(records.Soa { ..plain.soa, serial: u32(pasted) })
+  move.refresh(paste, at(0)) catch _ {}
+  expect (move.live.value == paste) == is_taken
+}
+
+test "a paste that can't share a zone with the draft's edits is refused, and changes nothing" {
+  many = List.filled_by(999, n => "n{n} A 192.0.2.1").join("\n")
+  (edited, pasted) = each(
+    ("a CNAME b", `a TXT "x"`),
+    (`a TXT "x"`, "a CNAME b"),
+    ("a CNAME b", "b CNAME a"),
+    ("a CNAME x.b", "*.b CNAME a"),
+    ("a A 192.0.2.1", many[..]),
+  )
+  before = drafted([], [edited])
+  var move = copy before
+  expect move.refresh(zone_of([pasted]), at(0)) fails Refusal { .. }
+  expect move == before
+}
+
+test "a paste that only clashes with the way back is taken, and bars that until the clash has gone" {
+  var move = drafted(["a CNAME b"], ["a A 192.0.2.1"])
+  stage = zone_of(["a 60 A 192.0.2.1"])
+  move.advance(stage, [], mail.changes(move.live, stage), at(0))
+  move.mark_written(at(0))
+
+  move.refresh(zone_of(["a 60 A 192.0.2.1", `a TXT "x"`]), at(0))
+  expect move.draft == zone_of(["a A 192.0.2.1", `a TXT "x"`])
+  expect move.way_back() fails Refusal { .. }
+
+  move.refresh(stage, at(0))
+  expect move.way_back() == zone_of(["a CNAME b"])
+}
+
+test "a paste that has all of the draft ends the move" {
+  var move = shortened()
+  move.set_draft(zone_of([`a TXT "new"`]))
+  move.refresh(zone_of([`a TXT "new"`]), at(100))
+  expect move.is_finished() and move.way_back() == zone_of([`a TXT "new"`])
+}
