@@ -11,6 +11,7 @@ table Verb | arguments: Str          | purpose: Str {
   zones    | ""                      | "list the zones"
   import_  | "DOMAIN"                | "paste a zone file, as it's served today"
   open     | "DOMAIN"                | "work on a zone"
+  refresh  | ""                      | "paste the open zone as it's served now, and keep the edits"
   show     | "[live]"                | "list the draft's records, or the live ones"
   add      | "NAME [TTL] TYPE VALUE" | "add a record to the draft"
   set      | "NAME [TTL] TYPE VALUE" | "replace a name's records of one type"
@@ -23,7 +24,7 @@ table Verb | arguments: Str          | purpose: Str {
   discard  | ""                      | "reset the draft to how the zone was before this move"
   plan     | ""                      | "show the stages from what's live to the draft"
   confirm  | "mail NUMBER | stage"   | "accept a mail change, or write the next stage"
-  write    | ""                      | "write the last stage again, and restart its wait"
+  write    | ""                      | "write the live zone again, and restart its wait"
   status   | ""                      | "say when the next stage is safe"
   forget   | "DOMAIN"                | "drop a zone and its draft, but leave its file"
   help     | ""                      | "list the commands"

@@ -26,6 +26,9 @@ claim never uses publish.save_file except [publish.run_locked]
 claim never uses move.Move.mark_written except [publish.start_wait]
 claim never uses publish.start_wait except [publish.run_locked]
 
+// Otherwise the live zone only changes by a paste.
+claim never uses move.Move.refresh except [session.Session.refresh]
+
 data Options is cli.Cli {
   port: net.Port,    // where to listen, on this machine
   data: cli.File?,   // the folder for drafts and waits (data by default)

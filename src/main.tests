@@ -1057,3 +1057,153 @@ test "two designers who move a site at once leave its mail at the live address" 
     expect_draft("k.com", ["@ A 198.51.100.7", "@ MX 0 mail", "mail A 192.0.2.1"])
   })
 }
+
+const the_edit = "set @ A 198.51.100.7"
+const the_key = `k1._domainkey TXT "v=DKIM1; p=abc"`
+const key_record = `k1._domainkey.a.com. 3600 IN TXT "v=DKIM1; p=abc"`
+
+const first_export = """
+  $TTL 1h
+  @ SOA ns.host.net. admin 41 2h 1h 2w 30m
+  @ NS ns.host.net.
+  @ A 192.0.2.1
+  @ MX 1 smtp.provider.net.
+  @ TXT "one"
+  old TXT "x"
+
+  """
+
+// Starts a server on which the connection "a" has imported a.com from this file.
+fn with_export(file: Str, scenario: fn()) {
+  with_server(() => {
+    run_all("a", ["login {token}", "import a.com\n{file}."])
+    scenario()
+  })
+}
+
+fn later_export() -> Text { first_export.replace(" 41 ", " 45 ") }
+
+// Returns the reply to a refresh, without its prompt or its indentation.
+fn refresh(connection: Str, file: Str) -> List<Text> {
+  expect send(connection, "refresh").starts_with("  Paste")
+  lines_with(send(connection, "{file}\n."), "")
+}
+
+test "a refresh brings a new record into the live zone, the draft and the way back" {
+  with_export(first_export, () => {
+    run_all("a", [the_edit])
+    expect refresh("a", later_export() + the_key)
+      == ["+ {key_record}", "OK refreshed a.com; the draft has changes; mail goes where it did"]
+    expect read_file("zones/a.com.zone") is none
+    for request in ["show", "show live"] { expect send("a", request).contains(key_record) }
+
+    power_loss()
+    start([])
+    run_all("b", ["login {token}", "open a.com"])
+    for request in ["show", "show live"] { expect send("b", request).contains(key_record) }
+    expect lines_with(send("b", "diff"), " IN ")
+      == ["- a.com. 3600 IN A 192.0.2.1", "+ a.com. 3600 IN A 198.51.100.7"]
+    expect verdict("b", "discard") == "OK the draft matches what's live"
+    expect send("b", "show").contains(key_record)
+  })
+}
+
+test "a draft with no edits follows a refresh" {
+  with_export(first_export, () => {
+    expect refresh("a", later_export().replace(`old TXT "x"`, "").replace("one", "two")) == [
+      `- a.com. 3600 IN TXT "one"`,
+      `+ a.com. 3600 IN TXT "two"`,
+      `- old.a.com. 3600 IN TXT "x"`,
+      "OK refreshed a.com; the draft matches what's live",
+    ]
+  })
+}
+
+test "edits outlast a refresh, which notes the changes that they override" {
+  with_export(first_export, () => {
+    run_all("a", [`set @ TXT "mine"`, "remove old TXT"])
+    expect refresh("a", later_export().replace("one", "two")).filter(line => line.contains("NOTE"))
+      == ["NOTE: the draft overrides the change to a.com. TXT"]
+    expect lines_with(send("a", "show"), " TXT ") == [`a.com. 3600 IN TXT "mine"`]
+  })
+}
+
+test "an edit that was made elsewhere too overrides nothing" {
+  with_export(first_export, () => {
+    run_all("a", [`set @ TXT "mine"`])
+    expect refresh("a", later_export().replace("one", "mine")) == [
+      `- a.com. 3600 IN TXT "one"`,
+      `+ a.com. 3600 IN TXT "mine"`,
+      "OK refreshed a.com; the draft matches what's live",
+    ]
+  })
+}
+
+fn all_shown(connection: Str) -> List<Text> {
+  ["show", "show live", "plan"].map(request => send(connection, request))
+}
+
+test "a refused refresh changes nothing, and leaves the zone open" {
+  (file, reason) = each(
+    (
+      first_export.replace(" 41 ", " 40 ") + the_key,
+      "this export's serial, 40, is behind the live 41",
+    ),
+    (later_export() + "www A nonsense", "line 8: "),
+    (later_export().replace("@ SOA", "b.com. SOA"), "line 2: the SOA record is for b.com."),
+    (later_export() + `shop TXT "x"`, "the draft's edits clash with this paste: shop.a.com. can't"),
+  )
+  with_export(first_export, () => {
+    run_all("a", [the_edit, "add shop CNAME @"])
+    before = all_shown("a")
+    [reply] = refresh("a", file) else panic("a refusal is one line")
+    expect reply.starts_with("ERR {reason}")
+    expect all_shown("a") == before
+  })
+}
+
+test "the lines of a refused refresh don't run as commands" {
+  with_export(first_export, () => {
+    log_in("b")
+    expect refresh("b", later_export() + each(the_key, "forget a.com"))
+      == ["ERR no zone is open; use: open DOMAIN"]
+    expect lines_with(send("a", "REFRESH a.com\nforget a.com\n."), "ERR") == ["ERR use: refresh"]
+    expect send("a", "diff") == "OK the draft matches what's live"
+  })
+}
+
+test "the stage after a refresh has the paste's records, and the serial after its own" {
+  at_once = first_export.replace("$TTL 1h", "$TTL 0").replace(" 30m", " 0")
+  with_export(at_once, () => {
+    run_all("a", [the_edit])
+    _ = refresh("a", at_once.replace(" 41 ", " 45 ") + the_key)
+    expect send("a", "plan").contains("  1 stage and ")
+    run_all("a", ["confirm stage"])
+    file = read_file("zones/a.com.zone") else ""
+    for part in [" 46 7200 ", key_record.replace("3600", "0"), "198.51.100.7"] {
+      expect file.contains(part)
+    }
+  })
+}
+
+// Confirms the first stage of the edit, and returns its file.
+fn first_stage() -> Text {
+  run_all("a", [the_edit, "plan", "confirm stage"])
+  read_file("zones/a.com.zone") else panic("the stage wrote it")
+}
+
+test "a refresh partway through a move keeps the rest of the plan, and the way back" {
+  with_export(first_export, () => {
+    file = first_stage()
+    expect file.contains(" 42 7200 ") and file.contains("\na.com. 300 IN A 192.0.2.1\n")
+    summary = "OK refreshed a.com; the draft has changes; mail goes where it did"
+    expect refresh("a", file) == [summary]
+    expect refresh("a", file.replace(" 42 ", " 43 ") + key_record) == ["+ {key_record}", summary]
+
+    plan = send("a", "plan")
+    expect plan.contains("  2 stages and ") and not plan.contains("_domainkey")
+    run_all("a", ["discard"])
+    draft = send("a", "show")
+    expect draft.contains(key_record) and draft.contains(" a.com. 3600 IN A 192.0.2.1\n")
+  })
+}

@@ -6,7 +6,7 @@ import ./commands
 import ./edits { Edited }
 import ./loops
 import ./mail_report
-import ./move { Move }
+import ./move { Move, Obstacle }
 import ./names { Name }
 import ./plan_report
 import ./publish
@@ -101,6 +101,31 @@ pub fn Session.import_zone(edit self, arguments: [Str], file: Str, folder: Path)
   @opened = origin
   count = imported.records().size.with_noun("record", "records")
   Reply { summary: "opened {origin.plain()}, with {count} taken as live" }
+}
+
+pub fn Session.refresh(self, arguments: [Str], file: Str) -> Reply {
+  if not arguments.is_empty() { fail Refusal("use: refresh") }
+  domain = @domain()
+  pasted = zone_file.parse(domain, file)
+  (earlier, saved, others) = database.change(rules.no_caller(), (state, tx) => {
+    replaced = state.move_of(domain)
+    var move = copy replaced
+    move.refresh(pasted, tx.now) catch Obstacle(obstacle) {
+      fail Refusal(timing.obstacle_text(obstacle, tx.now))
+    }
+
+    loops.check(state, move.draft, [move.live, replaced.draft])
+    state.put_move(domain, move)
+    (replaced, move, state.mail_neighbors(move))
+  })
+
+  // The refresh is saved by now, so it mustn't be refused as `worked_out` would.
+  summary = cores.compute(() => views.draft_summary(saved, others))
+    else "for the draft's changes, use: diff"
+  Reply {
+    lines: views.refreshed(earlier, pasted),
+    summary: "refreshed {domain.plain()}; {summary}",
+  }
 }
 
 fn Session.forget(edit self, domain: Name) -> Reply {

@@ -83,11 +83,13 @@ fn respond(
 
   // If one of these fails, the edits that follow it mustn't land in the previous client's zone.
   if verb is "open" | "import" { session = Session() }
-  if verb != "import" { return session.run(line, folder) }
+  if verb is not "import" | "refresh" { return session.run(line, folder) }
 
   // The paste is read before anything is refused, so that its lines never run as commands.
   file = read_paste(edit connection)
-  session.import_zone(words.split(line)[1..], file, folder)
+  arguments = words.split(line)[1..]
+  if verb == "refresh" { return session.refresh(arguments, file) }
+  session.import_zone(arguments, file, folder)
 }
 
 fn read_paste(edit connection: listener.Connection) -> Text {

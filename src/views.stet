@@ -3,6 +3,7 @@ import ./commands { View }
 import ./lookup
 import ./mail
 import ./mail_report
+import ./merge
 import ./move { Move }
 import ./names { Name }
 import ./other_mail
@@ -43,6 +44,13 @@ pub fn edited(move: Move, others: [Frozen<Zone>], earlier: Zone) -> Reply {
   known = warnings.for_draft(move.live, earlier)
   risks = warnings.for_draft(move.live, move.draft).filter(warning => not known.has(warning))
   Reply { lines: diff(earlier, move.draft) + risks, summary: draft_summary(move, others) }
+}
+
+// Says how a paste changed the live records, and which of those changes the draft didn't take.
+pub fn refreshed(earlier: Move, pasted: Zone) -> List<Text> {
+  notes = merge.overridden(earlier.draft.records(), earlier.live.records(), pasted.records())
+    .map(((name, kind)) => "NOTE: the draft overrides the change to {name} {kind.title()}")
+  diff(earlier.live, pasted) + notes
 }
 
 pub fn draft_summary(move: Move, others: [Frozen<Zone>]) -> Text {
