@@ -1207,3 +1207,153 @@ test "a refresh partway through a move keeps the rest of the plan, and the way b
     expect draft.contains(key_record) and draft.contains(" a.com. 3600 IN A 192.0.2.1\n")
   })
 }
+
+test "write writes the refreshed zone, whether or not a stage came first" {
+  with_export(first_export, () => {
+    if each(true, false) { _ = first_stage() }
+    left = read_file("zones/a.com.zone")
+    _ = refresh("a", later_export() + the_key)
+    expect read_file("zones/a.com.zone") == left
+
+    run_all("a", ["write"])
+    expect read_file("zones/a.com.zone")
+      == render(parse(samples.name_of("a.com."), later_export() + the_key))
+  })
+}
+
+test "pasting what's live starts no wait, gives write nothing to write and keeps confirmations" {
+  with_export(first_export, () => {
+    run_all("a", ["add shop A 192.0.2.9", "plan", "confirm mail 1"])
+    expect refresh("a", first_export).size == 1
+    expect send("a", "write") == "ERR no stage has been confirmed; use: plan"
+    run_all("a", ["confirm stage"])
+  })
+}
+
+test "a lifetime that the host has shortened is waited out, even across a power loss" {
+  with_export(first_export, () => {
+    run_all("a", [the_edit])
+    _ = refresh("a", later_export().replace("@ A", "@ 60 A"))
+    power_loss()
+    start([])
+    run_all("b", ["login {token}", "open a.com", "plan"])
+    move_clock(59m)
+    for request in ["confirm stage", "forget a.com"] {
+      expect send("b", request).starts_with("ERR it's too early")
+    }
+
+    move_clock(1m)
+    run_all("b", ["confirm stage"])
+  })
+}
+
+test "a stage that was shown before a refresh can't wipe out what that brought" {
+  with_export(first_export, () => {
+    run_all("a", [the_edit, "plan"])
+    run_all("b", ["login {token}", "open a.com"])
+    _ = refresh("b", first_export + the_key)
+    move_clock(1h)
+    expect send("a", "confirm stage").starts_with("ERR the next stage is no longer the one")
+  })
+}
+
+test "a confirmation doesn't cover taking mail from where a refresh has since found it" {
+  brief = first_export.replace("@ MX", "@ 60 MX")
+  with_export(brief, () => {
+    run_all("a", ["set @ MX 1 mine.net.", "plan", "confirm mail 1"])
+    expect refresh("a", brief.replace("smtp.provider", "theirs")).last()
+      == "OK refreshed a.com; the draft has changes; MAIL CHANGES for a.com"
+    move_clock(1m)
+    expect send("a", "confirm stage") == "ERR this stage changes where mail goes; use: plan"
+    expect send("a", "plan").contains("from MX 1 theirs.net.")
+  })
+}
+
+test "a paste may bring a loop through another zone, but not make one with an edit" {
+  with_export(first_export, () => {
+    run_all("b", ["login {token}", paste("b.com", ["x CNAME x.a.com."])])
+    run_all("a", ["add x CNAME y"])
+    expect refresh("a", later_export() + "y CNAME x.b.com.")
+      == ["ERR aliases would loop through b.com: y.a.com. -> x.b.com. -> x.a.com. -> y.a.com."]
+
+    run_all("a", ["discard"])
+    expect refresh("a", later_export() + "x CNAME y\ny CNAME x.b.com.").last()
+      == "OK refreshed a.com; the draft matches what's live"
+  })
+}
+
+test "a refreshed MX record counts for the zone that it leads into" {
+  with_export(first_export, () => {
+    run_all("b", ["login {token}", paste("b.com", [hosted_mail, "@ A 192.0.2.1"]), the_edit])
+    _ = refresh("a", later_export().replace("smtp.provider.net", "b.com"))
+    expect verdict("b", "diff").ends_with("MAIL CHANGES for a.com, but not for b.com itself")
+  })
+}
+
+test "after a refresh, discard is refused sooner than give an alias another record" {
+  with_site("k.com", ["@ MX 1 smtp.provider.net.", "www 60 CNAME @"], () => {
+    run_all("a", ["set www 1h A 198.51.100.7", "plan"])
+    _ = confirm_as_asked()
+    file = read_file("zones/k.com.zone") else panic("the stage wrote it")
+    expect refresh("a", file + `www TXT "x"`)[0] == `+ www.k.com. 300 IN TXT "x"`
+
+    power_loss()
+    start([])
+    run_all("b", ["login {token}", "open k.com"])
+    before = all_shown("b")[..2]
+    expect send("b", "discard").starts_with(
+      "ERR the zone from before this move clashes with a refresh: www.k.com. can't be an alias"
+    )
+    expect all_shown("b")[..2] == before
+  })
+}
+
+test "when a refresh, an edit and a stage come at once, none of them is lost" {
+  with_export(first_export, () => {
+    run_all("a", [the_edit, "plan"])
+    for who in ["b", "c"] { run_all(who, ["login {token}", "open a.com"]) }
+    requests = [
+      ("a", "confirm stage"),
+      ("b", "refresh\n{later_export()}{the_key}\n."),
+      ("c", `set @ TXT "mine"`),
+    ]
+    turn = each(0..3)
+    replies = simulate(only: [], () => {
+      Map.of_pairs(tasks.map(requests[turn..] + requests[..turn], ((who, lines)) => {
+        (who, verdict(who, lines))
+      }))
+    })
+
+    (draft, live) = (send("a", "show"), send("a", "show live"))
+    expect draft.contains("198.51.100.7") and draft.contains("mine")
+    is_refreshed = replies["b"].starts_with("OK")
+    expect draft.contains(key_record) == is_refreshed and live.contains(key_record) == is_refreshed
+    expect is_refreshed or replies["b"].ends_with("may not be written; use: write")
+
+    // Only the stage has a file, and its wait outlasts the refresh.
+    file = read_file("zones/a.com.zone")
+    expect (file is not none) == replies["a"].starts_with("OK")
+    if file is some(text) {
+      expect text.contains(" 42 7200 ") and send("a", "status").ends_with(", in 1h")
+    }
+  })
+}
+
+test "whatever fails, a refresh is saved whole with its wait, or not at all" {
+  with_export(first_export, () => {
+    run_all("a", [the_edit])
+    reply = simulate(() => verdict("a", "refresh\n{later_export()}{the_key}\n."))
+
+    power_loss()
+    start([])
+    run_all("b", ["login {token}", "open a.com"])
+    is_saved = send("b", "show live").contains(key_record)
+    expect if is_saved { not reply.contains("wasn't saved") } else { not reply.starts_with("OK") }
+    expect send("b", "status").contains("is safe at") == is_saved
+
+    draft = send("b", "show")
+    expect draft.contains("198.51.100.7") and draft.contains(key_record) == is_saved
+    run_all("b", ["discard"])
+    expect send("b", "diff") == "OK the draft matches what's live"
+  })
+}
