@@ -1,3 +1,7 @@
+import random
+import ./model
+import ./plan
+import ./records { Kind, Record }
 import ./samples { zone_of }
 
 fn at(seconds: Int) -> Moment { Moment.from_seconds(1_800_000_000 + seconds) }
@@ -124,4 +128,100 @@ test "a paste that has all of the draft ends the move" {
   move.set_draft(zone_of([`a TXT "new"`]))
   move.refresh(zone_of([`a TXT "new"`]), at(100))
   expect move.is_finished() and move.way_back() == zone_of([`a TXT "new"`])
+}
+
+// Returns the zone with one record dropped or a few added, under the same SOA.
+fn varied(edit rng: random.Rng, served: Zone) -> Zone {
+  var lines = served.records().map(record => "{record}")
+  if rng.below(2) == 0 { _ = lines.remove(rng.below(lines.size)) }
+  for line in samples.mail_lines(edit rng).first_items(2) {
+    lines.push(samples.Line { ..line, span: samples.Span.all[rng.below(3)] }.written())
+  }
+
+  samples.accepted(lines).with_soa(served.soa)
+}
+
+// A plain reading of the ticket, a set at a time.
+fn plainly_refreshed(own: [Record], live: [Record], pasted: [Record]) -> Set<Record> {
+  var found = Set<Record>()
+  for met in own + pasted {
+    sets = [own, live, pasted].map(listed => {
+      listed.filter(record => record.name == met.name and record.kind() == met.kind())
+    })
+
+    found.extend(if sets[0] == sets[1] { sets[2] } else { sets[0] })
+  }
+
+  found
+}
+
+// A zone that was served until this time.
+data Served { listed: List<Record>, until: Moment }
+
+// Expects a plain resolver to remember nothing by the safe time that isn't still the answer.
+fn expect_no_stale_answer(history: [Served], move: Move) {
+  live = move.live.records()
+  for past in history {
+    for name in samples.names_around(past.listed + live) {
+      for kind in Kind.all {
+        (was, current) = (model.ask(past.listed, name, kind), model.ask(live, name, kind))
+        if past.until + Duration.from_seconds(was.lifetime) > move.safe_at {
+          expect (was.status, was.values) == (current.status, current.values)
+        }
+      }
+    }
+  }
+}
+
+// Expects a refresh to go as the plain reading does, and every later stage to keep what it brought.
+fn expect_a_refresh(edit move: Move, pasted: Zone, now: Moment) {
+  before = copy move
+  draft = plainly_refreshed(before.draft.records(), before.live.records(), pasted.records())
+  move.refresh(pasted, now) catch _ {
+    expect move == before
+    expect pasted.with_records(draft.keys()) fails Refusal { .. }
+    return
+  }
+
+  expect move.live.value == pasted and Set.of(move.draft.records()) == draft
+  expect Set.of(move.start.records)
+    == if move.is_finished() {
+      draft
+    } else {
+      plainly_refreshed(before.start.records, before.live.records(), pasted.records())
+    }
+
+  for stage in plan.stages(move.live, move.draft) {
+    for record in pasted.records() {
+      (name, kind) = (record.name, record.kind())
+      if pasted.record_set(name, kind) == move.draft.record_set(name, kind) {
+        expect stage.zone.values(name, kind).has(record.value)
+      }
+    }
+  }
+}
+
+test "in any run of edits, stages and refreshes, nothing is lost and no wait is too short" (
+  seed: u32,
+) {
+  set_time_limit(120s)
+  var rng = random.new(seed), history = List<Served>(), now = at(0)
+  var move = Move(varied(edit rng, zone_of([])))
+  for _ in 0..12 {
+    served = move.live.records()
+    match rng.below(3) {
+      0 => move.set_draft(varied(edit rng, move.draft))
+      1 => expect_a_refresh(edit move, varied(edit rng, move.live), now)
+      else => {
+        stage = (plan.next_stage(move.live, move.draft) else continue).zone
+        now = max(now, move.safe_at)
+        move.advance(stage, [], mail.changes(move.live, stage), now)
+        move.mark_written(now)
+      }
+    }
+
+    if move.live.records() != served { history.push(Served { listed: served, until: now }) }
+    expect_no_stale_answer(history, move)
+    now += Duration.from_seconds(rng.below(600))
+  }
 }
