@@ -51,8 +51,13 @@ pub fn check(client: net.Conn, request: Str, expected: Str = "OK") {
 }
 
 pub fn import_zone(client: net.Conn, domain: Str, lifetime: Int, records: Str) {
+  check(client, "import {domain}\n{paste(lifetime, records)}")
+}
+
+// Returns a zone file with serial 1, and its final dot.
+pub fn paste(lifetime: Int, records: Str) -> Text {
   header = "$TTL {lifetime}\n@ SOA ns.host.net. admin.host.net. 1 2h 1h 2w 0\n@ NS ns.host.net."
-  check(client, "import {domain}\n{header}\n{records}\n.")
+  "{header}\n{records}\n."
 }
 
 pub fn numbered(count: Size, line: fn(Int) -> Text) -> Text {

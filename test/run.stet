@@ -2,7 +2,7 @@
 import io
 import net
 import tasks
-import ./console { check, import_zone, log_in, numbered, read_verdict, with_server }
+import ./console { check, import_zone, log_in, numbered, paste, read_verdict, with_server }
 
 fn main() {
   with_server(port => {
@@ -43,6 +43,7 @@ fn recover_from_an_unwritable_file(client: net.Conn) {
   check(client, "confirm stage", "ERR the last stage is confirmed, but")
   check(client, "plan", "OK the last stage is confirmed, but")
   check(client, "confirm stage", "ERR the last stage is confirmed, but")
+  check(client, "refresh\n{paste(3_600, "")}", "ERR the last stage is confirmed, but")
 
   io.rename("zones/blocked.com.zone", "zones/aside")
   check(client, "write", "OK the next stage is safe at")
