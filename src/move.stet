@@ -169,6 +169,34 @@ pub fn Move.advance(
 
 // Takes a paste as what's live, and carries its changes into the draft and the way back.
 pub fn Move.refresh(edit self, pasted: Zone, now: Moment) {
+  spec is_barred = old @filing is :pending or pasted.soa.is_behind(old @live.soa.serial)
+  claim if is_barred { fails }
+  claim if fails { identical(self, old self) }
+  claim if succeeds { @live.value == pasted and @filing is not :pending }
+
+  // **Nothing new.** Pasting what's already live changes nothing.
+  claim if not is_barred and pasted == old @live.value { succeeds and identical(self, old self) }
+
+  // **Edits stay.** The other sets are the paste's, in the draft and in the way back.
+  spec is_news = pasted != old @live.value
+  claim if succeeds and is_news {
+    merge.is_merged(
+      @draft.records(),
+      (old @draft).records(),
+      (old @live).records(),
+      pasted.records(),
+    )
+  }
+
+  claim if succeeds and is_news and not @is_finished() {
+    merge.is_merged(@start.records, old @start.records, (old @live).records(), pasted.records())
+  }
+
+  // **No stale answers.** By the safe time, nobody remembers what the paste replaced.
+  claim if succeeds and is_news and expiry.wait(old @live, pasted) returns seconds {
+    @safe_at >= now + Duration.from_seconds(seconds)
+  }
+
   if @filing is :pending { fail Obstacle.unwritten }
   if pasted.soa.is_behind(@live.soa.serial) {
     fail Refusal(

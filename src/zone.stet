@@ -37,6 +37,11 @@ pub Zone is StandIn {
 pub fn Zone.new(origin: Name, take soa: Soa, listed: [Record]) -> Zone {
   claim if succeeds { result.tree.origin == origin and result.soa == soa }
   claim if succeeds { is_tidied(result.tree.listing().records, listed) }
+  claim if succeeds and shares_lifetimes(listed) {
+    every record: Record {
+      result.tree.listing().records.has(record) == listed.has(record)
+    }
+  }
 
   for record in listed { check_position(origin, record) }
   tidy = tidied(listed)
@@ -59,11 +64,20 @@ proof fn order_is_ignored(filed: [Record], tidy: [Record], listed: [Record]) {
 // Duplicates are dropped. A set's records share a lifetime (RFC 2181), so each gets the longest.
 fn tidied(listed: [Record]) -> List<Record> {
   claim is_tidied(result, listed) and shares_lifetimes(result)
+  claim if shares_lifetimes(listed) {
+    every record: Record { result.has(record) == listed.has(record) }
+  }
 
   var lifetimes = Map<(Name, Kind), Lifetime>()
   for at, record in listed {
     invariant every done in listed[..at] {
       lifetimes.get((done.name, done.kind())) is some(most) and most >= done.lifetime
+    }
+
+    invariant if shares_lifetimes(listed) {
+      every given in listed {
+        if lifetimes.get((given.name, given.kind())) is some(most) { most == given.lifetime }
+      }
     }
 
     edit longest = lifetimes.get_or_insert((record.name, record.kind()), record.lifetime)
