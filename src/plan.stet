@@ -52,6 +52,9 @@ pub fn next_stage(live: Zone, draft: Zone) -> Stage? {
     stage.zone.soa == Soa { ..live.soa, serial: live.soa.serial +% 1 }
   }
 
+  // **Nothing drops out.** So a record that a refresh gave both zones is in every later stage.
+  claim if result is some(stage) { keeps_shared(stage.zone.records(), live, draft) }
+
   if live.records() == draft.records() { return none }
   planned = next_in_transit(live, draft)
     else return Stage { purpose: :settle, zone: draft.with_soa(next_soa(live)) }
@@ -59,11 +62,24 @@ pub fn next_stage(live: Zone, draft: Zone) -> Stage? {
   shield(live, planned.purpose, bridged.zone, draft) else bridged
 }
 
+// Whether the list has each of the draft's records that is live already, for some lifetime.
+spec fn keeps_shared(listed: [Record], live: Zone, draft: Zone) -> Bool {
+  every record in draft.tree.listing().records {
+    if has_value(live.tree.listing().records, record) { has_value(listed, record) }
+  }
+}
+
+spec fn has_value(listed: [Record], record: Record) -> Bool {
+  any kept in listed { kept.name == record.name and kept.value == record.value }
+}
+
 // Returns the next stage in mail's order, or none once only lifetimes are left to set.
 fn next_in_transit(live: Zone, draft: Zone) -> Stage? {
   claim if result is some(stage) {
     stage.zone.records() != live.records() and stage.zone.soa == next_soa(live)
   }
+
+  claim if result is some(stage) { keeps_shared(stage.zone.records(), live, draft) }
 
   order = ordering.between(live, draft)
   kept = in_transit(live, draft)
@@ -106,6 +122,8 @@ fn bridge(live: Zone, planned: Stage, draft: Zone) -> Stage? {
     stage.zone.records() != live.records() and stage.zone.soa == next_soa(live)
   }
 
+  claim if result is some(stage) { keeps_shared(stage.zone.records(), live, draft) }
+
   at_risk = Set.of(outages.in_stage(live, live, planned.zone, draft))
   if at_risk.is_empty() { return none }
 
@@ -127,6 +145,8 @@ fn shield(live: Zone, purpose: Purpose, planned: Zone, draft: Zone) -> Stage? {
   claim if result is some(stage) {
     stage.zone.records() != live.records() and stage.zone.soa == next_soa(live)
   }
+
+  claim if result is some(stage) { keeps_shared(stage.zone.records(), live, draft) }
 
   if purpose is :shorten { return none }  // No answer changes.
 
@@ -172,6 +192,8 @@ fn partway(live: Zone, draft: Zone, is_due: fn(Group) -> Bool) -> Zone? {
   claim if result is some(stage) {
     stage.records() != live.records() and stage.soa == next_soa(live)
   }
+
+  claim if result is some(stage) { keeps_shared(stage.records(), live, draft) }
 
   listed = blend(in_transit(live, draft), live, draft, is_due)
   candidate = Zone(live.origin(), next_soa(live), listed) catch _ { return none }
@@ -227,6 +249,8 @@ fn next_soa(live: Zone) -> Soa { Soa { ..live.soa, serial: live.soa.serial +% 1 
 
 // Returns the live records, with a short lifetime for each whose answers are still to change.
 fn in_transit(live: Zone, draft: Zone) -> List<Record> {
+  claim keeps_shared(result, live, draft)
+
   superseded = expiry.superseded_sets(live, draft)
   live.records().map(record => {
     if superseded.has((record.name, record.kind())) { shortened(record) } else { record }
@@ -235,6 +259,8 @@ fn in_transit(live: Zone, draft: Zone) -> List<Record> {
 
 // Replaces the kept records that are due to change with the draft's, which get a short lifetime.
 fn blend(kept: [Record], live: Zone, draft: Zone, is_due: fn(Group) -> Bool) -> List<Record> {
+  claim if keeps_shared(kept, live, draft) { keeps_shared(result, live, draft) }
+
   coming = draft.records().filter(record => changes_now(record, live, draft, is_due))
   kept.filter(record => not changes_now(record, live, draft, is_due))
     + coming.map(record => shortened(record))
