@@ -31,6 +31,7 @@
 - A refresh that leaves the draft matching what's live ends the move, so `discard` goes back no further.
 - If the zone that `discard` goes back to clashes with a paste, the refresh goes ahead, and `discard` is refused while the clash lasts.
 - An edit that's wholly live, lifetime included, is no longer an edit, so a paste can change it. A set whose lifetime a stage has shortened differs from the draft's, so the draft overrides a change to it.
+- A pasted record can be given a short lifetime for a while like any other, as when it's a wildcard that a new name takes over from.
 - An import needs an SOA record, an NS record for the domain, and quotes around text. A line that can't be read, or a type that isn't known, refuses the whole file, so no record is dropped. Comments aren't kept.
 - Records with the same name and type share a lifetime. An import gives them the longest. An edit with no TTL keeps theirs, and a new set gets an hour.
 - `set` swaps a name's addresses for an alias, or the reverse, but never removes another type for one.
