@@ -1357,3 +1357,50 @@ test "whatever fails, a refresh is saved whole with its wait, or not at all" {
     expect send("b", "diff") == "OK the draft matches what's live"
   })
 }
+
+// Nothing in this zone is remembered, so no stage has to wait.
+const instant_export = """
+  $TTL 0
+  @ SOA ns.host.net. admin 41 2h 1h 2w 0
+  @ NS ns.host.net.
+  @ A 192.0.2.1
+  @ MX 1 smtp.provider.net.
+  @ TXT "one"
+
+  """
+
+const text_edit = `set @ TXT "mine"`
+const the_policy = `@ TXT "v=spf1 mx -all"` + "\n"
+
+fn expect_a_stage(serial: u32) {
+  expect send("a", "confirm stage").starts_with("  wrote a.com.zone, with serial {serial}\n")
+}
+
+test "a stage that was shown before an SPF record came can't remove it unseen" {
+  with_export(instant_export, () => {
+    run_all("a", [text_edit, "plan"])
+    run_all("b", ["login {token}", "open a.com"])
+    file = instant_export + the_policy
+    if each(true, false) {
+      run_all("b", ["refresh\n{file}."])
+    } else {
+      run_all("b", ["forget a.com", "import a.com\n{file}.", text_edit])
+    }
+
+    expect send("a", "confirm stage")
+      == "ERR the next stage is no longer the one that you saw; use: plan"
+    expect read_file("zones/a.com.zone") is none
+
+    plan = send("a", "plan")
+    expect plan.contains(`- a.com. 0 IN TXT "v=spf1 mx -all"`)
+    expect plan.contains("WARNING: a mail setting")
+    expect_a_stage(42)
+  })
+}
+
+test "a stage that was shown can still be confirmed after a paste of what's live" {
+  with_export(instant_export, () => {
+    run_all("a", [text_edit, "plan", "refresh\n{instant_export}."])
+    expect_a_stage(42)
+  })
+}
