@@ -5,24 +5,29 @@ import ./move { Move }
 import ./names { Name }
 import ./other_mail
 import ./plan
+import ./records { Record }
 import ./refusal { Refusal }
 import ./state { State }
 import ./timing
 import ./zone { Zone }
 
 pub type Review {
+  pub readonly live: Frozen<Zone>,  // What `plan` compared the stage with.
   pub readonly stage: Zone,
   pub readonly changes: List<mail.Change>,
   pub readonly confirmed: List<mail.Change> = [],
 }
-  claim every method { identical(@stage, old @stage) and @changes == old @changes }
+  claim every method {
+    identical(@live, old @live) and identical(@stage, old @stage) and @changes == old @changes
+  }
 
 // Looking at the same stage again keeps its confirmations. Any other stage starts with none.
 pub fn of_next_stage(move: Move, others: [Frozen<Zone>], earlier: Review?) -> Review? {
   // It's of the plan's first stage, with the mail changes in the order that the plan numbers them.
   claim result?.stage == plan.next_stage(move.live, move.draft)?.zone
   claim if result is some(shown) {
-    shown.changes == other_mail.all_changes(move.live, shown.stage, others)
+    identical(shown.live, move.live)
+      and shown.changes == other_mail.all_changes(move.live, shown.stage, others)
   }
 
   claim confirms_no_more(result, earlier)
@@ -30,10 +35,10 @@ pub fn of_next_stage(move: Move, others: [Frozen<Zone>], earlier: Review?) -> Re
   stage = (try plan.next_stage(move.live, move.draft)).zone
   changes = other_mail.all_changes(move.live, stage, others)
   if earlier is some(same) and same.stage == stage and same.changes == changes {
-    return Review { stage, changes, confirmed: same.confirmed }
+    return Review { live: move.live, stage, changes, confirmed: same.confirmed }
   }
 
-  Review { stage, changes }
+  Review { live: move.live, stage, changes }
 }
 
 // Whether anything that's confirmed now already was, and for the same stage.
@@ -80,6 +85,14 @@ pub fn Review.confirm_stage(self, edit move: Move, saved: State, now: Moment) {
   // **What you saw.** The stage that goes live is this one, and it's still the plan's next.
   claim if succeeds {
     identical(move.live, @stage) and plan.next_stage(old move.live, old move.draft)?.zone == @stage
+  }
+
+  // **Nothing unseen.** It adds and removes just the records that `plan` listed for it.
+  claim if succeeds {
+    every record: Record {
+      ((old move.live).has(record), move.live.has(record))
+        == (@live.has(record), @stage.has(record))
+    }
   }
 
   claim if succeeds and saved.mail_neighbors(old move) returns found {

@@ -40,7 +40,8 @@ pub fn Session.run(edit self, line: Str, folder: Path) -> Reply {
 
   // Only `plan` changes which stage is up for confirmation, and only `confirm stage` makes it live.
   claim @reviewing is none
-    or identical(@reviewing?.stage, (old @reviewing)?.stage)
+    or (identical(@reviewing?.stage, (old @reviewing)?.stage)
+      and identical(@reviewing?.live, (old @reviewing)?.live))
     or commands.parse(line, old @opened) returns :plan
   claim before Session.confirm_stage(_, _) {
     commands.parse(line, old @opened) returns :confirm_stage

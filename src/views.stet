@@ -33,6 +33,10 @@ fn listing(shown: Zone, which: Str) -> Reply {
 pub fn diff(before: Zone, after: Zone) -> List<Text> {
   claim every record in before.records() { after.has(record) or result.has("- {record}") }
   claim every record in after.records() { before.has(record) or result.has("+ {record}") }
+  claim every line in result {
+    (any record in before.records() { not after.has(record) and line == "- {record}" })
+      or any record in after.records() { not before.has(record) and line == "+ {record}" }
+  }
 
   gone = before.records().filter(record => not after.has(record)).map(record => ("-", record))
   come = after.records().filter(record => not before.has(record)).map(record => ("+", record))
