@@ -9,7 +9,7 @@
 2. An alias never shares its name with another record.
 3. I'm never told that the next stage is safe while someone may still remember an answer that the last one, or a refresh, replaced. Shortening a lifetime doesn't shorten that wait.
 4. Mail for a name never goes somewhere else unless I confirmed that very change, apart from confirming the stage. Nor does a stage change a mail host that another imported zone uses, by what's live there when I confirm it. My own MX hosts are followed out through one other imported zone and back.
-5. The stage that's written is the one that I was shown, and the last stage is exactly my draft.
+5. The stage that's written is the one that I was shown, and adds and removes exactly the records that `plan` listed for it. The last stage is exactly my draft.
 6. Once I'm told that a stage is written, its zone file and its wait survive a crash.
 7. No stage, or wait after one, loses a name's mail or sends it to a place that's neither its old one nor the draft's, unless the plan warns of that. That goes for senders with IPv4, IPv6 or both.
 8. A name that has an IPv4 address both live and in the draft keeps one in every stage and wait, unless that stage warns that it "may be unreachable". Likewise for IPv6. Leaving the zone, by an alias or a delegation, counts as having both.

@@ -1264,8 +1264,11 @@ test "a confirmation doesn't cover taking mail from where a refresh has since fo
     expect refresh("a", brief.replace("smtp.provider", "theirs")).last()
       == "OK refreshed a.com; the draft has changes; MAIL CHANGES for a.com"
     move_clock(1m)
-    expect send("a", "confirm stage") == "ERR this stage changes where mail goes; use: plan"
+    expect send("a", "confirm stage")
+      == "ERR the next stage is no longer the one that you saw; use: plan"
     expect send("a", "plan").contains("from MX 1 theirs.net.")
+    expect send("a", "confirm stage")
+      == "ERR this stage changes where mail goes; use: confirm mail 1"
   })
 }
 

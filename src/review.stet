@@ -111,7 +111,7 @@ pub fn Review.confirm_stage(self, edit move: Move, saved: State, now: Moment) {
 
   claim if fails { identical(move, old move) }
 
-  if plan.next_stage(move.live, move.draft)?.zone != @stage {
+  if move.live != @live or plan.next_stage(move.live, move.draft)?.zone != @stage {
     fail Refusal("the next stage is no longer the one that you saw; use: plan")
   }
 
