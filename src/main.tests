@@ -1407,3 +1407,54 @@ test "a stage that was shown can still be confirmed after a paste of what's live
     expect_a_stage(42)
   })
 }
+
+// Confirms a stage with serial 42, and then puts a file with another mail provider in its place.
+fn replace_the_file(serial: u32) -> Text {
+  file = first_stage().replace(" 42 ", " {serial} ").replace("smtp.provider", "smtp.new")
+  write_file("zones/a.com.zone", file)
+  file
+}
+
+test "neither a stage nor write replaces a newer zone file, until a refresh has taken it in" {
+  serial: u32 = each(50, 43)
+  with_export(instant_export, () => {
+    file = replace_the_file(serial)
+    run_all("a", [text_edit])
+    live = send("a", "show live")
+    for who in ["a", "b"] {
+      if who == "b" {
+        power_loss()
+        start([])
+        run_all("b", ["login {token}", "open a.com"])
+      }
+
+      run_all(who, ["plan"])
+      for request in ["confirm stage", "write"] {
+        expect send(who, request)
+          == "ERR the live serial, 42, is behind the {serial} in a.com.zone; "
+            + "paste that file into: refresh"
+      }
+
+      expect read_file("zones/a.com.zone") == file and send(who, "show live") == live
+    }
+
+    run_all("b", ["refresh\n{file}.", "plan", "confirm stage"])
+    written = read_file("zones/a.com.zone") else ""
+    for part in [" {serial + 1} 7200 ", "smtp.new.net.", `"mine"`] { expect written.contains(part) }
+  })
+}
+
+test "a stage replaces a zone file that isn't ahead, can't be read or is missing" {
+  with_export(instant_export, () => {
+    _ = replace_the_file(each(42, 40))
+    match each(0..3) {
+      0 => write_file("zones/a.com.zone", "nonsense")
+      1 => scenarios.remove_file("zones/a.com.zone")
+      else => {}
+    }
+
+    run_all("a", [text_edit, "plan"])
+    expect_a_stage(43)
+    expect (read_file("zones/a.com.zone") else "").contains(" 43 7200 ")
+  })
+}
