@@ -1458,3 +1458,47 @@ test "a stage replaces a zone file that isn't ahead, can't be read or is missing
     expect (read_file("zones/a.com.zone") else "").contains(" 43 7200 ")
   })
 }
+
+// Returns how far a serial is ahead of another, which is negative if it's behind (RFC 1982).
+fn lead_of(serial: u32, other: u32) -> Int {
+  (Int(serial) - Int(other) + (1 << 31)).floor_mod(1 << 32) - (1 << 31)
+}
+
+test "in any run of stages, writes and pastes, a file is replaced exactly when it isn't ahead" (
+  seed: u32,
+) {
+  set_time_limit(120s)
+  var rng = random.new(seed)
+  leads = [-1_000, -1, 0, 1, 2, 1_000, (1 << 31) - 1, 1 << 31, (1 << 31) + 1]
+  var live = u32.wrap(leads[rng.below(leads.size)]), on_file = live
+  with_export(instant_export.replace(" 41 ", " {live} "), () => {
+    run_all("a", [text_edit, "plan", "confirm stage"])
+    live +%= 1
+    on_file = live
+    for step in 0..8 {
+      if rng.below(2) == 0 {
+        on_file = u32.wrap(Int(live) + leads[rng.below(leads.size)])
+        write_file("zones/a.com.zone", instant_export.replace(" 41 ", " {on_file} "))
+      }
+
+      run_all("a", ["set @ TXT \"{step}\"", "plan"])
+      (file, shown) = (read_file("zones/a.com.zone"), all_shown("a"))
+      request = samples.pick(edit rng, ["confirm stage", "write", "refresh"])
+      if request == "refresh" {
+        live +%= u32(rng.below(3))
+        run_all("a", ["refresh\n{instant_export.replace(" 41 ", " {live} ")}."])
+      } else if lead_of(on_file, live) > 0 {
+        expect send("a", request)
+          .starts_with("ERR the live serial, {live}, is behind the {on_file} ")
+        expect (read_file("zones/a.com.zone"), all_shown("a")) == (file, shown)
+      } else {
+        run_all("a", [request])
+        if request == "confirm stage" { live +%= 1 }
+        on_file = live
+      }
+
+      left = read_file("zones/a.com.zone") else ""
+      expect parse(samples.name_of("a.com."), left).soa.serial == on_file
+    }
+  })
+}
