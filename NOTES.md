@@ -19,12 +19,14 @@
 12. A refresh never loses an edit in my draft.
 13. A pasted record that the draft takes is in every later stage, until I edit it.
 14. Pasting what's already live changes nothing.
+15. No stage is confirmed over a readable zone file that's ahead of the live zone.
 
 ## Other rules
 - A name with no MX record takes mail at its address. So moving it needs a mail confirmation, and it gets stray warnings.
 - No stage goes out before its safe time, even for an unrelated change. A wait starts when the file is written.
 - A stage whose aliases could only loop with remembered ones gets a warning, and isn't refused.
 - A zone file that an import would refuse counts as unreadable. A serial that's exactly half way round from the file's isn't behind it.
+- The refusal for a newer zone file comes before those for a stale plan, a wait or unconfirmed mail. A `write` that failed leaves its file still to be written, as a stage does.
 - An import that isn't behind is trusted, and leaves no wait. If a lifetime was shortened elsewhere just before, import the zone with the old one.
 - A refresh never ends a wait early, and its own wait holds up `forget` too. Its changes to mail need no confirmation, since they're already served, but a stage that undoes one does.
 - After a refresh that changes anything, `write` works even if no stage has been confirmed. It restarts the longer of the last stage's wait and that of any refresh since.

@@ -1459,6 +1459,35 @@ test "a stage replaces a zone file that isn't ahead, can't be read or is missing
   })
 }
 
+test "a file that's newer than an import is pointed out before any stage has been confirmed" {
+  with_export(instant_export, () => {
+    write_file("zones/a.com.zone", instant_export.replace(" 41 ", " 42 "))
+    run_all("a", ["set @ MX 1 smtp.new.net.", "plan"])
+    expect send("a", each("confirm stage", "write"))
+      .starts_with("ERR the live serial, 41, is behind the 42 ")
+  })
+}
+
+test "a stage whose file is still owed is written over a newer one, by write or a restart" {
+  with_export(instant_export, () => {
+    run_all("a", [text_edit, "plan"])
+    expect simulate(replay: "disk_full(write, 4)", () => verdict("a", "confirm stage"))
+      .ends_with("use: write")
+    write_file("zones/a.com.zone", instant_export.replace(" 41 ", " 50 "))
+    if each(true, false) {
+      run_all("a", [the_edit, "plan"])
+      expect send("a", "confirm stage").ends_with("use: write")
+      run_all("a", ["write"])
+    } else {
+      power_loss()
+      start([])
+      wait(1s)
+    }
+
+    expect (read_file("zones/a.com.zone") else "").contains(" 42 7200 ")
+  })
+}
+
 // Returns how far a serial is ahead of another, which is negative if it's behind (RFC 1982).
 fn lead_of(serial: u32, other: u32) -> Int {
   (Int(serial) - Int(other) + (1 << 31)).floor_mod(1 << 32) - (1 << 31)

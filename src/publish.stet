@@ -64,8 +64,24 @@ fn run_locked(
   claim before start_wait(_) { io.save returned _ }
   claim if succeeds { start_wait returned _ }
 
-  save_file(folder, change(domain, prepare))
+  on_file = serial_on_file(folder, domain)
+  prepared = change(domain, (move, state, now) => {
+    check_may_replace(move, on_file)
+    prepare(edit move, state, now)
+  })
+
+  save_file(folder, prepared)
   start_wait(domain)
+}
+
+// A file that's still owed is written whatever is there, since `refresh` is refused until it is.
+fn check_may_replace(move: Move, on_file: u32?) {
+  if move.filing is not :pending and on_file is some(serial) and move.live.soa.is_behind(serial) {
+    fail Refusal(
+      "the live serial, {move.live.soa.serial}, is behind the {serial} in "
+        + "{file_name(move.live.origin())}; paste that file into: refresh"
+    )
+  }
 }
 
 // The file is out, so this is recorded even if the server is shutting down.

@@ -12,7 +12,7 @@ fn main() {
     try_the_largest_zones(client)
     plan_the_longest_relay(client)
     follow_the_longest_way_between_zones(client)
-    compare_an_import_with_the_largest_file(client)
+    compare_serials_with_the_largest_file(client)
     answer_during_a_slow_edit(client, log_in(port))
   })
 }
@@ -107,7 +107,7 @@ fn follow_the_longest_way_between_zones(client: net.Conn) {
 }
 
 // Edits can make a zone's file several times the size of the largest paste.
-fn compare_an_import_with_the_largest_file(client: net.Conn) {
+fn compare_serials_with_the_largest_file(client: net.Conn) {
   texts = numbered(999, n => "n{n} TXT \"{"x".repeat(4_000)}\"")
   io.save("zones/left.com.zone", "@ 60 SOA a b 2 1 1 1 1\n@ NS a\n{texts}\n")
   check(
@@ -115,6 +115,11 @@ fn compare_an_import_with_the_largest_file(client: net.Conn) {
     "import left.com\n@ 60 SOA a b 1 1 1 1 1\n@ NS a\n.",
     "ERR this export's serial, 1,",
   )
+
+  check(client, "import left.com\n@ 60 SOA a b 2 1 1 1 1\n@ NS a\n.")
+  io.save("zones/left.com.zone", "@ 60 SOA a b 3 1 1 1 1\n@ NS a\n{texts}\n")
+  for request in ["ttl @ NS 2h", "plan"] { check(client, request) }
+  for request in ["confirm stage", "write"] { check(client, request, "ERR the live serial, 2,") }
 }
 
 // Each name's mail goes through a long chain of deep names, so its route is slow to work out.
