@@ -1531,3 +1531,30 @@ test "in any run of stages, writes and pastes, a file is replaced exactly when i
     }
   })
 }
+
+fn server_warning(host: Str) -> Text {
+  "WARNING: the name server {host} changes its addresses; check the registrar's copy of them"
+}
+
+test "moving a name server with the site, or removing its address, is pointed out" {
+  (servers, request, host) = each(
+    ("@ NS @", the_move[..], "a.com."),
+    ("@ NS ns1\nns1 CNAME @", the_move[..], "ns1.a.com."),
+    ("@ NS ns1\nns1 A 192.0.2.53", "remove ns1 A", "ns1.a.com."),
+  )
+  with_export(instant_export.replace("@ NS ns.host.net.", servers), () => {
+    for asked in [request, "plan"] {
+      expect lines_with(send("a", asked), "name server") == [server_warning(host)]
+    }
+
+    if request == the_move { expect_a_stage(42) }
+  })
+}
+
+test "a name server that keeps its address isn't pointed out" {
+  with_export(instant_export.replace("@ NS ns.host.net.", "@ NS ns1\nns1 A 192.0.2.53"), () => {
+    for request in [each("ttl ns1 A 1h", the_move), "plan"] {
+      expect not send("a", request).contains("name server")
+    }
+  })
+}
