@@ -151,3 +151,44 @@ test "a mail name isn't pointed out if it's new, keeps its addresses or is furth
   expect warned(["@ A 192.0.2.1", "mail CNAME @"], ["mail A 192.0.2.1"]) == ""
   expect warned(["mail.shop A 192.0.2.1"], ["mail.shop A 192.0.2.2"]) == ""
 }
+
+// Returns a plain resolver's last word on a host. Under a delegation, that's the servers to ask and
+// the host's own glue.
+fn whereabouts(listed: [Record], host: Name) -> Set<Text> {
+  told = model.chase(listed, host, :a)
+  last = told.filter_map(value => if value is :alias(name) { name } else { none }).last() else host
+  if model.ask(listed, last, :a).status != "referral" { return model.senders(listed, "a", host) }
+
+  glue = listed.filter(record => record.name == last and record.kind() is :a | :aaaa)
+  values = told.filter(value => value.kind() is :ns) + glue.map(record => record.value)
+  Set.of(values.map(value => "{last} {value}"))
+}
+
+test "a live name server has one warning exactly when a plain resolver finds it somewhere else" (
+  seed: u32,
+) {
+  var rng = random.new(seed)
+  for _ in 0..10 {
+    both = samples.site_lines(edit rng) + samples.mail_lines(edit rng)
+    live = generated(both + name_server_lines(edit rng) + samples.mail_lines(edit rng))
+    draft =
+      generated(samples.site_lines(edit rng).first_items(2) + both + name_server_lines(edit rng))
+    (was, now) = (live.records(), draft.records())
+    moved = model.ask(was, samples.origin(), :ns).values.filter(value => {
+      value is :name_server(host) and whereabouts(was, host) != whereabouts(now, host)
+    })
+
+    expect for_draft(live, draft).filter(warning => warning.contains("the name server "))
+      == moved.map(host => {
+        "WARNING: the name server {host} changes its addresses; check the registrar's copy of them"
+      })
+  }
+}
+
+fn name_server_lines(edit rng: random.Rng) -> List<Line> {
+  List.filled_by(3, _ => Line {
+    host: :apex,
+    span: :usual,
+    sketch: :delegation(Host.all[rng.below(5)]),
+  })
+}
