@@ -56,6 +56,7 @@
 - When a name is followed from one zone to another, and it's within two of them, the inner one answers for it, delegated or not.
 - Confirmations belong to one connection and one stage. They can be given during the wait, and are lost on leaving, on opening a zone, or when `plan` finds that the stage's mail changes are no longer the same.
 - Changes to SPF, DKIM, DMARC, mail clients' settings and the domain's name servers get a warning but need no confirmation. So do a change to what such a setting's alias or SRV record leads to, an alias to nothing, and a mail host with no address.
+- A name server also "changes its addresses" if it gains its first, or leaves the zone at another name. Under a delegation, it's compared by that delegation's servers and its own glue.
 - An SPF term is compared by the addresses that it comes to, or the name at which it leaves the zone. So a new mail provider changes `mx`, and a new preference or alias alone doesn't. With no MX record, `mx` stands for nothing.
 - For "may be interrupted", an SPF record comes to all the addresses that its terms cover, with their prefix lengths and whatever their qualifiers. An SRV record goes on as the one with its priority, weight and port, and its whole set is judged too. A name that leaves the zone counts as the name that it leaves at. What comes to no address can't be interrupted.
 - Where every MX record at a name keeps its addresses, each is ordered as a mail SRV record is. Its only warning is that of stray mail.

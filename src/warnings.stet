@@ -9,7 +9,7 @@ import ./ordering
 import ./outages
 import ./records { Kind, Record, Value }
 import ./spf
-import ./strays { Stray }
+import ./strays { Destination, Stray }
 import ./wording
 import ./zone { Zone }
 
@@ -39,6 +39,12 @@ pub fn for_draft(live: Zone, draft: Zone) -> List<Text> {
     }
   }
 
+  for value in live.values(live.origin(), :ns) {
+    if value is :name_server(host) and server_places(live, host) != server_places(draft, host) {
+      found.push("the name server {host} changes its addresses; check the registrar's copy of them")
+    }
+  }
+
   for name in Set.of(draft.records().map(record => record.name)) {
     if mail_names.is_setting(name) and setting_at(live, name) != setting_at(draft, name) {
       found.push_unique(setting_warning(name))
@@ -61,6 +67,15 @@ fn has_no_address(exchanger: Exchanger) -> Bool {
   [exchanger.addresses.v4, exchanger.addresses.v6].all(
     each => each.outcome is :no_name | :no_records
   )
+}
+
+// Under a delegation, all that's known of a host is which servers to ask, and its own glue.
+fn server_places(served: Zone, host: Name) -> Set<Destination> {
+  last = lookup.resolve(served, served.tree.place(host), :a).via.last() else host
+  :delegated(cut) =
+    served.tree.source(served.tree.place(last)) else return strays.places_of(served, [host])
+  known = served.values(cut, :ns) + served.values(last, :a) + served.values(last, :aaaa)
+  Set.of(strays.places(last, :delegated(known)))
 }
 
 // Returns the other zone's records that this one has under no lifetime.

@@ -152,6 +152,12 @@ test "a mail name isn't pointed out if it's new, keeps its addresses or is furth
   expect warned(["mail.shop A 192.0.2.1"], ["mail.shop A 192.0.2.2"]) == ""
 }
 
+test "of two name servers under a delegation, only the one whose glue changes is pointed out" {
+  rest = "@ NS a.dns\n@ NS b.dns\ndns NS a.dns\ndns NS b.dns\nb.dns A 192.0.2.2"
+  expect warned([rest, "a.dns A 192.0.2.1"], [rest, "a.dns A 192.0.2.9"])
+    == "the name server a.dns.example.com. changes its addresses; check the registrar's copy of them"
+}
+
 // Returns a plain resolver's last word on a host. Under a delegation, that's the servers to ask and
 // the host's own glue.
 fn whereabouts(listed: [Record], host: Name) -> Set<Text> {
