@@ -1558,3 +1558,32 @@ test "a name server that keeps its address isn't pointed out" {
     }
   })
 }
+
+// Starts a server with sub.a.com, and a.com open with this line and a mail host inside that zone.
+fn with_an_inner_zone(line: Str, scenario: fn()) {
+  outer = instant_export.replace("@ MX 1 smtp.provider.net.", "@ MX 10 mail.sub\n{line}")
+  inner = instant_export.cut_text("@ A ").0 + "mail A 192.0.2.9\nmx A 192.0.2.9\n"
+  with_export(outer, () => {
+    run_all("b", ["login {token}", "import sub.a.com\n{inner}."])
+    scenario()
+  })
+}
+
+test "a mail host's delegation isn't the same servers if it goes, changes, comes or is missing" {
+  (line, request) = each(
+    ("sub NS ns.host.net.", "remove sub NS"),
+    ("sub NS ns.host.net.", "set sub NS ns.other.net."),
+    ("mail.sub A 192.0.2.5", "add sub NS ns.host.net."),
+    ("mail.sub A 192.0.2.5", "set mail.sub A 198.51.100.7"),
+  )
+  with_an_inner_zone(line, () => {
+    expect send("a", request).ends_with("MAIL CHANGES for a.com")
+    for view in ["mail", "plan"] { expect not send("a", view).contains("(same servers)") }
+  })
+}
+
+test "two hosts in a zone that stays delegated can be the same servers" {
+  with_an_inner_zone("sub NS ns.host.net.", () => {
+    expect send("a", "set @ MX 10 mx.sub.a.com").ends_with("MAIL CHANGES for a.com (same servers)")
+  })
+}
