@@ -20,6 +20,7 @@
 13. A pasted record that the draft takes is in every later stage, until I edit it.
 14. Pasting what's already live changes nothing.
 15. No stage is confirmed over a readable zone file that's ahead of the live zone.
+16. "(same servers)" never marks a change that takes a mail host's delegation away or elsewhere.
 
 ## Other rules
 - A name with no MX record takes mail at its address. So moving it needs a mail confirmation, and it gets stray warnings.
@@ -53,7 +54,7 @@
 - In a warning, `*` and `?` each stand for the unlisted names under a name.
 - Old and new aliases that together lead through more than 34 names count as sending mail astray.
 - A mail route includes preferences, the aliases on the way, the hosts' addresses, and a delegation's name servers, each followed by any addresses that this zone gives it. One zone's names with the same old and new route share a confirmation.
-- When a name is followed from one zone to another, and it's within two of them, the inner one answers for it, delegated or not.
+- When a name is followed from one zone to another, and it's within two of them, the inner one answers for it, delegated or not. Only "(same servers)" asks whether it's delegated.
 - Confirmations belong to one connection and one stage. They can be given during the wait, and are lost on leaving, on opening a zone, or when `plan` finds that the stage's mail changes are no longer the same.
 - Changes to SPF, DKIM, DMARC, mail clients' settings and the domain's name servers get a warning but need no confirmation. So do a change to what such a setting's alias or SRV record leads to, an alias to nothing, and a mail host with no address.
 - A name server also "changes its addresses" if it gains its first, or leaves the zone at another name. Under a delegation, it's compared by that delegation's servers and its own glue.
@@ -61,7 +62,8 @@
 - For "may be interrupted", an SPF record comes to all the addresses that its terms cover, with their prefix lengths and whatever their qualifiers. An SRV record goes on as the one with its priority, weight and port, and its whole set is judged too. A name that leaves the zone counts as the name that it leaves at. What comes to no address can't be interrupted.
 - Where every MX record at a name keeps its addresses, each is ordered as a mail SRV record is. Its only warning is that of stray mail.
 - "(same servers)" needs MX records on both sides, and at least one address or outside host. An MX record counts as a name's own if it's live or in the draft, in this zone or another. `mail NAME` doesn't say it.
-- A route only shows its way through another zone if it comes back, but "(same servers)" counts the addresses there either way.
+- A route only shows its way through another zone if it comes back, but "(same servers)" counts the addresses there either way, if that zone counts for it.
+- For "(same servers)", a zone inside the open one is also delegated by a delegation above it. If it doesn't count, its own mail only has the mark where its hosts are the same both with it and without it.
 - Only MX hosts are followed through other zones, and not mail names, SRV records or SPF terms.
 - For `move`, a delegation's glue isn't a name's own address, and a name with only names under it is listed. A mail name that a wildcard answered is a new set.
 - `move` is refused for another zone's sake only if the host leads to NAME or the move itself changes it, and not for an earlier edit. It's also refused if an SPF record would outgrow its quota, or the zone couldn't hold NAME's old addresses and the new hosts at once.

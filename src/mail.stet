@@ -93,6 +93,7 @@ pub data Change {
   before: Route,
   after: Route,
   other_zone: Name? = none,  // The zone that has these names, if it isn't the one that changes.
+  has_same_servers: Bool = false,  // Only `other_mail.all_changes` knows enough to set this.
 }
 
 pub fn changes(

@@ -28,7 +28,7 @@ pub fn headline(live: Zone, draft: Zone, changes: [Change]) -> Text {
   domains = ordering.mail_domains(live).union(ordering.mail_domains(draft))
   is_same = changes.all(change => {
     (change.other_zone is none and not change.names.any(name => domains.has(name)))
-      or has_same_servers(change)
+      or change.has_same_servers
   })
 
   if is_same { news + same_servers } else { news }
@@ -36,25 +36,11 @@ pub fn headline(live: Zone, draft: Zone, changes: [Change]) -> Text {
 
 const same_servers = " (same servers)"
 
-fn has_same_servers(change: Change) -> Bool {
-  was = servers_of(change.before)
-  not was.is_empty() and was == servers_of(change.after)
-}
-
-// Returns each place that a route's MX hosts come to, with its preference.
-fn servers_of(route: Route) -> Set<(u16, Destination)> {
-  :exchangers(_, all) = route else return Set()
-  Set.of(all.flat_map(each => {
-    found = each.detour?.addresses else each.addresses
-    strays.places_at(each.host, found).map(place => (each.preference, place))
-  }))
-}
-
 pub fn change_lines(title: Str, change: Change) -> List<Text> {
   [
     "{title} for {wording.list(change.names)}",
     "  from {route_text(change.before)}",
-    "  to   {route_text(change.after)}{if has_same_servers(change) { same_servers } else { "" }}",
+    "  to   {route_text(change.after)}{if change.has_same_servers { same_servers } else { "" }}",
   ]
 }
 

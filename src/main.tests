@@ -1587,3 +1587,14 @@ test "two hosts in a zone that stays delegated can be the same servers" {
     expect send("a", "set @ MX 10 mx.sub.a.com").ends_with("MAIL CHANGES for a.com (same servers)")
   })
 }
+
+test "the mail of a zone inside keeps the mark if the open zone vouches for it, and is confirmed" {
+  with_export(instant_export + "mail CNAME @\n", () => {
+    run_all("b", ["login {token}", paste("sub.a.com", ["@ MX 1 mail.a.com."])])
+    run_all("a", ["set mail A 192.0.2.1"])
+    change = send("a", "plan").cut_text("mail change 2 for sub.a.com.\n").1 else ""
+    expect change.lines()[1].ends_with("MX 1 mail.a.com. -> 192.0.2.1 (same servers)")
+    expect confirm_as_asked().has("sub.a.com.")
+    expect read_file("zones/a.com.zone") is not none
+  })
+}

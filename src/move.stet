@@ -158,8 +158,10 @@ pub fn Move.advance(
 
   spec own =
     mail.changes(@live, stage, other_mail.detours(@live, others), other_mail.detours(stage, others))
-  prove every change in own { confirmed.has(change) }
-  prove every change in other_mail.changes(@live, stage, others) { confirmed.has(change) }
+  prove every change in own { other_mail.is_among(change, confirmed) }
+  prove every change in other_mail.changes(@live, stage, others) {
+    other_mail.is_among(change, confirmed)
+  }
 
   @wait = expiry.wait(@live, stage)
   @live = Frozen.of(stage)

@@ -112,7 +112,7 @@ test "a paste that can't share a zone with the draft's edits is refused, and cha
 test "a paste that only clashes with the way back is taken, and bars that until the clash has gone" {
   var move = drafted(["a CNAME b"], ["a A 192.0.2.1"])
   stage = zone_of(["a 60 A 192.0.2.1"])
-  move.advance(stage, [], mail.changes(move.live, stage), at(0))
+  move.advance(stage, [], other_mail.all_changes(move.live, stage, []), at(0))
   move.mark_written(at(0))
 
   move.refresh(zone_of(["a 60 A 192.0.2.1", `a TXT "x"`]), at(0))
@@ -215,7 +215,7 @@ test "in any run of edits, stages and refreshes, nothing is lost and no wait is 
       else => {
         stage = (plan.next_stage(move.live, move.draft) else continue).zone
         now = max(now, move.safe_at)
-        move.advance(stage, [], mail.changes(move.live, stage), now)
+        move.advance(stage, [], other_mail.all_changes(move.live, stage, []), now)
         move.mark_written(now)
       }
     }

@@ -4,13 +4,35 @@ import ./lookup { Resolution }
 import ./mail { Addresses, Change, Detour, Detours, Exchanger, Route }
 import ./names { Name }
 import ./records { Kind, Value }
+import ./same_servers
 import ./standard { Pair }
 import ./zone { Zone }
 
 // Returns all that a stage needs confirmed: the zone's own mail changes, and then the others'.
 pub fn all_changes(before: Zone, after: Zone, others: [Frozen<Zone>]) -> List<Change> {
-  mail.changes(before, after, detours(before, others), detours(after, others))
-    + changes(before, after, others)
+  // Marking them loses none.
+  spec own = mail.changes(before, after, detours(before, others), detours(after, others))
+  claim every change in own { is_among(change, result) }
+  claim every change in changes(before, after, others) { is_among(change, result) }
+
+  var was = detours(before, others), now = detours(after, others)
+  found = mail.changes(before, after, was, now) + changes(before, after, others)
+
+  counted = others.filter(other => same_servers.counts(other.origin(), before, after))
+  if counted.size < others.size {
+    (was, now) = (detours(before, counted), detours(after, counted))
+  }
+
+  found.map(change => {
+    Change { ..change, has_same_servers: same_servers.is_true_of(change, before, after, was, now) }
+  })
+}
+
+// Whether the list has this change, with or without a mark.
+pub spec fn is_among(change: Change, listed: [Change]) -> Bool {
+  any each in listed {
+    each.names == change.names and each.before == change.before and each.after == change.after
+  }
 }
 
 // Returns the route of one of the open zone's names.

@@ -123,7 +123,8 @@ pub fn Review.confirm_stage(self, edit move: Move, saved: State, now: Moment) {
 
     // Another zone may have come or changed since she looked.
     is_shown = @changes.any(change => not @confirmed.has(change))
-      and other_mail.changes(move.live, @stage, others).all(change => @changes.has(change))
+      and other_mail.all_changes(move.live, @stage, others)
+        .all(change => change.other_zone is none or @changes.has(change))
     fail Refusal("{reason}; use: {if is_shown { @next_command() } else { "plan" }}")
   }
 }
