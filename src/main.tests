@@ -1598,3 +1598,27 @@ test "the mail of a zone inside keeps the mark if the open zone vouches for it, 
     expect read_file("zones/a.com.zone") is not none
   })
 }
+
+fn with_a_missing_host(scenario: fn()) {
+  with_export(instant_export.replace("MX 1 smtp.provider.net.", "MX 10 mail"), scenario)
+}
+
+test "a mail host that comes to exist with no address gets a warning, and isn't a mail change" {
+  with_a_missing_host(() => {
+    warning = "WARNING: the mail host mail.a.com. has no address in the draft"
+    reply = send("a", "add {each("mail", "*")} TXT \"x\"")
+    expect reply.ends_with("OK the draft has changes; mail goes where it did")
+    expect lines_with(reply, "WARNING") == [warning]
+
+    plan = send("a", "plan")
+    expect plan.contains(warning) and not plan.contains("mail change")
+    expect_a_stage(42)
+  })
+}
+
+test "a missing mail host isn't pointed out by other edits, and its first address is a change" {
+  with_a_missing_host(() => {
+    expect not send("a", text_edit).contains("WARNING")
+    expect send("a", "add mail A 192.0.2.9").ends_with("MAIL CHANGES for a.com")
+  })
+}
