@@ -56,6 +56,13 @@ test "the same goes for any change to the records of a delegation's own name ser
   expect_true_flags(generated(both), generated(both + [come]))
 }
 
+test "the same goes for any record that's added around a mail host that doesn't exist" {
+  both = [Line { host: :apex, span: :usual, sketch: :mail(each(Host.all[1..5])) }]
+  sketch: Sketch = each(:old_address, :text, :outside_mail, :alias(:b), :outside_delegation)
+  come = Line { host: each(Host.all), span: :usual, sketch }
+  expect_true_flags(generated(both), generated(both + [come]))
+}
+
 fn expect_true_flags(before: Zone, after: Zone) {
   found = changes(before, after)
   for name in nearby_names() {

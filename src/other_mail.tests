@@ -90,12 +90,7 @@ test "the zone's own mail changes exactly when a plain sender who asks both zone
   }
 }
 
-// Within its own zone, a route also tells a host that doesn't exist from one with no address.
-fn told(other: Zone, served: Zone, host: Name) -> (List<Value>, Text) {
+fn told(other: Zone, served: Zone, host: Name) -> List<Value> {
   zones = [other.records(), served.records()]
-  last = if model.chase(zones[1], host, :caa).last() is some(:alias(name)) { name } else { host }
-  (
-    [Kind.a, Kind.aaaa].flat_map(kind => model.chase_among(zones, host, kind)),
-    model.ask(zones[1], last, :a).status,
-  )
+  [Kind.a, Kind.aaaa].flat_map(kind => model.chase_among(zones, host, kind))
 }

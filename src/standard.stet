@@ -137,7 +137,17 @@ pub spec fn Listing.routes_after(self, name: Name, mx: Resolution, route: Route)
 }
 
 pub spec fn Listing.locates(self, host: Name, found: Addresses) -> Bool {
-  @resolves(host, :a, found.v4) and @resolves(host, :aaaa, found.v6)
+  @tells_a_sender(host, :a, found.v4) and @tells_a_sender(host, :aaaa, found.v6)
+}
+
+// To a sender, a host that doesn't exist is just one with no records.
+pub spec fn Listing.tells_a_sender(self, host: Name, kind: Kind, found: Resolution) -> Bool {
+  match found.outcome {
+    :no_name => false
+    :no_records => @resolves(host, kind, found)
+      or @resolves(host, kind, Resolution { ..found, outcome: :no_name })
+    else => @resolves(host, kind, found)
+  }
 }
 
 // Two zones that are served side by side. A name that's in both belongs to the inner one.
