@@ -53,10 +53,11 @@
 - A name that takes over from a wildcard, or leaves its place to one, gets or loses all its records in one stage.
 - In a warning, `*` and `?` each stand for the unlisted names under a name.
 - Old and new aliases that together lead through more than 34 names count as sending mail astray.
-- A mail route includes preferences, the aliases on the way, the hosts' addresses, and a delegation's name servers, each followed by any addresses that this zone gives it. One zone's names with the same old and new route share a confirmation.
+- A mail route includes preferences, the aliases on the way, the hosts' addresses, and a delegation's name servers, each followed by any addresses that this zone gives it. Whether a host with no address exists isn't part of it, but an alias on the way to no address is. One zone's names with the same old and new route share a confirmation.
 - When a name is followed from one zone to another, and it's within two of them, the inner one answers for it, delegated or not. Only "(same servers)" asks whether it's delegated.
 - Confirmations belong to one connection and one stage. They can be given during the wait, and are lost on leaving, on opening a zone, or when `plan` finds that the stage's mail changes are no longer the same.
 - Changes to SPF, DKIM, DMARC, mail clients' settings and the domain's name servers get a warning but need no confirmation. So do a change to what such a setting's alias or SRV record leads to, an alias to nothing, and a mail host with no address.
+- An edit's reply has only the warnings that the draft didn't already have, but repeats that of a mail host with no address if the edit makes its name come or go. `mail` and `plan` have them all.
 - A name server also "changes its addresses" if it gains its first, or leaves the zone at another name. Under a delegation, it's compared by that delegation's servers and its own glue.
 - An SPF term is compared by the addresses that it comes to, or the name at which it leaves the zone. So a new mail provider changes `mx`, and a new preference or alias alone doesn't. With no MX record, `mx` stands for nothing.
 - For "may be interrupted", an SPF record comes to all the addresses that its terms cover, with their prefix lengths and whatever their qualifiers. An SRV record goes on as the one with its priority, weight and port, and its whole set is judged too. A name that leaves the zone counts as the name that it leaves at. What comes to no address can't be interrupted.

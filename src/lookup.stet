@@ -113,6 +113,12 @@ pub fn resolve(served: Zone, place: Place, kind: Kind) -> Resolution {
   }
 }
 
+// To a mail program, a name that doesn't exist is the same as one with no such record.
+pub fn resolve_for_mail(served: Zone, place: Place, kind: Kind) -> Resolution {
+  found = resolve(served, place, kind)
+  if found.outcome is :no_name { Resolution { ..found, outcome: :no_records } } else { found }
+}
+
 // The aliases that zone.stet keeps from looping are the ones that a resolver would follow.
 pub proof fn aliases_are_the_files(served: Zone, name: Name) {
   spec listing = served.tree.listing()

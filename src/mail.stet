@@ -78,7 +78,10 @@ fn addresses(served: Zone, place: Place) -> Addresses {
     if served.tree.spec_place(name) == place { served.tree.listing().locates(name, result) }
   }
 
-  Addresses { v4: lookup.resolve(served, place, :a), v6: lookup.resolve(served, place, :aaaa) }
+  Addresses {
+    v4: lookup.resolve_for_mail(served, place, :a),
+    v6: lookup.resolve_for_mail(served, place, :aaaa),
+  }
 }
 
 pub fn route_for(served: Zone, name: Name, detours: Detours = Map()) -> Route {

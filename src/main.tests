@@ -1616,6 +1616,13 @@ test "a mail host that comes to exist with no address gets a warning, and isn't 
   })
 }
 
+test "a mail host's absence is waited out, though its end is no mail change" {
+  with_site("k.com", ["@ MX 10 mail"], () => {
+    run_all("a", [`add mail TXT "x"`, "plan"])
+    expect verdict("a", "confirm stage").ends_with(", in 30m")
+  })
+}
+
 test "a missing mail host isn't pointed out by other edits, and its first address is a change" {
   with_a_missing_host(() => {
     expect not send("a", text_edit).contains("WARNING")

@@ -45,8 +45,7 @@ pub fn diff(before: Zone, after: Zone) -> List<Text> {
 
 // Says what an edit did to the draft, and what it has newly put at risk.
 pub fn edited(move: Move, others: [Frozen<Zone>], earlier: Zone) -> Reply {
-  known = warnings.for_draft(move.live, earlier)
-  risks = warnings.for_draft(move.live, move.draft).filter(warning => not known.has(warning))
+  risks = warnings.for_edit(move.live, earlier, move.draft)
   Reply { lines: diff(earlier, move.draft) + risks, summary: draft_summary(move, others) }
 }
 

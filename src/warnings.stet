@@ -6,6 +6,7 @@ import ./mail_names
 import ./mail_report
 import ./names { Name }
 import ./ordering
+import ./other_mail
 import ./outages
 import ./records { Kind, Record, Value }
 import ./spf
@@ -18,13 +19,13 @@ pub fn for_draft(live: Zone, draft: Zone) -> List<Text> {
   for domain in ordering.mail_domains(draft) {
     :exchangers(_, all) = mail.route_for(draft, domain) else continue
     for exchanger in all.filter(each => has_no_address(each)) {
-      found.push_unique("the mail host {exchanger.host} has no address in the draft")
+      found.push_unique(no_address_warning(exchanger.host))
     }
   }
 
   for record in draft.records() {
     :alias(target) = record.value else continue
-    if lookup.resolve(draft, draft.tree.place(target), :a).outcome is :no_name {
+    if is_missing(draft, target) {
       found.push("{record.name} is an alias for a name that doesn't exist in the draft")
     }
   }
@@ -63,11 +64,25 @@ pub fn for_draft(live: Zone, draft: Zone) -> List<Text> {
   found.map(warning => "WARNING: {warning}")
 }
 
-fn has_no_address(exchanger: Exchanger) -> Bool {
-  [exchanger.addresses.v4, exchanger.addresses.v6].all(
-    each => each.outcome is :no_name | :no_records
-  )
+// Returns the draft's warnings that are new since the earlier one. A mail host that has no address
+// is pointed out again if its name comes or goes, since no mail change shows that.
+pub fn for_edit(live: Zone, earlier: Zone, draft: Zone) -> List<Text> {
+  known = for_draft(live, earlier)
+  again = other_mail.mx_hosts(draft)
+    .filter(host => is_missing(earlier, host) != is_missing(draft, host))
+    .map(host => "WARNING: {no_address_warning(host)}")
+  for_draft(live, draft).filter(warning => again.has(warning) or not known.has(warning))
 }
+
+fn is_missing(served: Zone, name: Name) -> Bool {
+  lookup.resolve(served, served.tree.place(name), :a).outcome is :no_name
+}
+
+fn has_no_address(exchanger: Exchanger) -> Bool {
+  [exchanger.addresses.v4, exchanger.addresses.v6].all(each => each.outcome is :no_records)
+}
+
+fn no_address_warning(host: Name) -> Text { "the mail host {host} has no address in the draft" }
 
 // Under a delegation, all that's known of a host is which servers to ask, and its own glue.
 fn server_places(served: Zone, host: Name) -> Set<Destination> {
@@ -101,12 +116,8 @@ fn setting_at(served: Zone, name: Name) -> List<Resolution> {
   found
 }
 
-// To a mail program, a name that doesn't exist is the same as one with no such record.
 fn lookups(served: Zone, name: Name, kinds: [Kind]) -> List<Resolution> {
-  kinds.map(kind => {
-    found = lookup.resolve(served, served.tree.place(name), kind)
-    if found.outcome is :no_name { Resolution { ..found, outcome: :no_records } } else { found }
-  })
+  kinds.map(kind => lookup.resolve_for_mail(served, served.tree.place(name), kind))
 }
 
 fn setting_warning(name: Name) -> Text {
