@@ -1,8 +1,7 @@
 # Notes
 
 ## Open questions
-- **What should `refresh` do when my edits and the paste can't be in one zone?** Say that I made `www` an alias, and the paste gives it a TXT record. Keeping both would break rule 2, and dropping either would go against the ticket. So it's refused, and names the clash for me to edit first. The same goes for a loop or a quota.
-- **Should a refresh start a wait?** The ticket gives none, but if the host has just shortened a lifetime or changed an answer, the old one is still remembered. Rule 3 needs that waited out, so a refresh waits as a stage with its changes would. It counts from the refresh, since a paste doesn't say when they were made.
+- **Should cutting off a subdomain's own mail cost the summary its "(same servers)"?** Say that sub.a.com is imported with MX hosts of its own, and one draft both removes its delegation and gives a.com's mail host another name. The mark is judged as if sub.a.com weren't imported, so the summary has it, for a.com's change. The change for sub.a.com is listed without it, and needs its own confirmation.
 
 ## Rules that always hold
 1. Within a zone, an alias never leads back to itself, even through a wildcard, in my draft or in any stage. No edit or stage makes a new loop through my other zones' live records either.
@@ -64,7 +63,7 @@
 - Where every MX record at a name keeps its addresses, each is ordered as a mail SRV record is. Its only warning is that of stray mail.
 - "(same servers)" needs MX records on both sides, and at least one address or outside host. An MX record counts as a name's own if it's live or in the draft, in this zone or another. `mail NAME` doesn't say it.
 - A route only shows its way through another zone if it comes back, but "(same servers)" counts the addresses there either way, if that zone counts for it.
-- For "(same servers)", a zone inside the open one is also delegated by a delegation above it. If it doesn't count, its own mail only has the mark where its hosts are the same both with it and without it.
+- For "(same servers)", a zone inside the open one is also delegated by a delegation above it. If it doesn't count, its own mail only has the mark where its hosts are the same both with it and without it. A change that's listed without the mark still costs the summary its own, if the name has an MX record.
 - Only MX hosts are followed through other zones, and not mail names, SRV records or SPF terms.
 - For `move`, a delegation's glue isn't a name's own address, and a name with only names under it is listed. A mail name that a wildcard answered is a new set.
 - `move` is refused for another zone's sake only if the host leads to NAME or the move itself changes it, and not for an earlier edit. It's also refused if an SPF record would outgrow its quota, or the zone couldn't hold NAME's old addresses and the new hosts at once.
