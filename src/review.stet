@@ -122,9 +122,9 @@ pub fn Review.confirm_stage(self, edit move: Move, saved: State, now: Moment) {
     if obstacle is not :unconfirmed_mail { fail Refusal(reason) }
 
     // Another zone may have come or changed since she looked.
+    unmarked = @changes.map(change => mail.Change { ..change, has_same_servers: false })
     is_shown = @changes.any(change => not @confirmed.has(change))
-      and other_mail.all_changes(move.live, @stage, others)
-        .all(change => change.other_zone is none or @changes.has(change))
+      and other_mail.changes(move.live, @stage, others).all(change => unmarked.has(change))
     fail Refusal("{reason}; use: {if is_shown { @next_command() } else { "plan" }}")
   }
 }
