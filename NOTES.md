@@ -1,8 +1,5 @@
 # Notes
 
-## Open questions
-- **Should cutting off a subdomain's own mail cost the summary its "(same servers)"?** Say that sub.a.com is imported with MX hosts of its own, and one draft both removes its delegation and gives a.com's mail host another name. The mark is judged as if sub.a.com weren't imported, so the summary has it, for a.com's change. The change for sub.a.com is listed without it, and needs its own confirmation.
-
 ## Rules that always hold
 1. Within a zone, an alias never leads back to itself, even through a wildcard, in my draft or in any stage. No edit or stage makes a new loop through my other zones' live records either.
 2. An alias never shares its name with another record.
@@ -13,61 +10,66 @@
 7. No stage, or wait after one, loses a name's mail or sends it to a place that's neither its old one nor the draft's, unless the plan warns of that. That goes for senders with IPv4, IPv6 or both.
 8. A name that has an IPv4 address both live and in the draft keeps one in every stage and wait, unless that stage warns that it "may be unreachable". Likewise for IPv6. Leaving the zone, by an alias or a delegation, counts as having both.
 9. A mail name, a mail SRV record or an SPF record that comes to the same addresses live and in the draft does so in every stage and wait, unless that stage warns that it "may be interrupted".
-10. After a `move` alone, every MX record, mail name, mail SRV record and SPF record keeps any addresses that it came to, in every stage and wait.
-11. `move` changes nothing but what its four steps say, and repeating it changes nothing.
-12. A refresh never loses an edit in my draft.
-13. A pasted record that the draft takes is in every later stage, until I edit it.
-14. Pasting what's already live changes nothing.
-15. No stage is confirmed over a readable zone file that's ahead of the live zone.
-16. "(same servers)" never marks a change that takes a mail host's delegation away or elsewhere.
+10. `move` changes nothing but what its four steps say, and repeating it changes nothing. After a `move` alone, every MX record, mail name, mail SRV record and SPF record keeps any addresses that it came to, in every stage and wait.
+11. A refresh never loses an edit in my draft, and a pasted record that the draft takes is in every later stage until I edit it. Pasting what's already live changes nothing.
+12. No stage is confirmed over a readable zone file that's ahead of the live zone.
+13. "(same servers)" never marks a change that takes a mail host's delegation away or elsewhere.
 
 ## Other rules
-- A name with no MX record takes mail at its address. So moving it needs a mail confirmation, and it gets stray warnings.
-- No stage goes out before its safe time, even for an unrelated change. A wait starts when the file is written.
-- A stage whose aliases could only loop with remembered ones gets a warning, and isn't refused.
-- A zone file that an import would refuse counts as unreadable. A serial that's exactly half way round from the file's isn't behind it.
-- The refusal for a newer zone file comes before those for a stale plan, a wait or unconfirmed mail. A `write` that failed leaves its file still to be written, as a stage does.
-- An import that isn't behind is trusted, and leaves no wait. If a lifetime was shortened elsewhere just before, import the zone with the old one.
-- A refresh never ends a wait early, and its own wait holds up `forget` too. Its changes to mail need no confirmation, since they're already served, but a stage that undoes one does.
-- After a refresh that changes anything, `write` works even if no stage has been confirmed. It restarts the longer of the last stage's wait and that of any refresh since.
-- A refresh that leaves the draft matching what's live ends the move, so `discard` goes back no further.
-- If the zone that `discard` goes back to clashes with a paste, the refresh goes ahead, and `discard` is refused while the clash lasts.
-- An edit that's wholly live, lifetime included, is no longer an edit, so a paste can change it. A set whose lifetime a stage has shortened differs from the draft's, so the draft overrides a change to it.
-- A pasted record can be given a short lifetime for a while like any other, as when it's a wildcard that a new name takes over from.
-- An import needs an SOA record, an NS record for the domain, and quotes around text. A line that can't be read, or a type that isn't known, refuses the whole file, so no record is dropped. Comments aren't kept.
-- Records with the same name and type share a lifetime. An import gives them the longest. An edit with no TTL keeps theirs, and a new set gets an hour.
-- `set` swaps a name's addresses for an alias, or the reverse, but never removes another type for one.
-- At the console, a name that ends in the domain needs no final dot. Any other target that has a dot in it needs one, and an address isn't a target.
-- A loop through other zones is new unless the live zone, or for an edit the draft, has that very one. So an alias may lead into a live loop, but a live loop can't be rerouted. `discard` counts as an edit, and so does what a refresh does to the draft, with the paste as the live zone. A stage is checked when it's confirmed, and not by `plan`.
+
+### Importing and editing
+- An import needs an SOA record, an NS record for the domain, and quotes around text. A line that can't be read refuses the whole file. Comments aren't kept.
+- An import leaves no wait, so if a lifetime was shortened elsewhere just before, import the zone with the old one.
 - A failed `open` or `import` leaves no zone open.
-- The SOA record can't be edited. Each stage adds one to its serial number.
-- Records in transit get a lifetime of at most five minutes. A new name also waits for its absence to be forgotten, by the SOA's minimum. Records under a delegation are waited for like any others, since they may go out as glue.
-- A host that mail is moving to is set up a stage before, and one that mail is leaving changes a stage after. So if it's both, the one name's mail leaves, the host changes, and then the other's arrives. An alias that's turned around takes two stages. The plan has a warning where it can't keep those apart: when changes wait for each other, the stage between wouldn't be a valid zone, or it would take more than eight stages.
-- Such a stage is left out if it would put mail at risk and a single switch wouldn't. That switch may still be warned of, as changing a host with what leads to it.
+- Records with the same name and type are a set, and share a lifetime. An import gives them the longest. An edit with no TTL keeps theirs, and a new set gets an hour.
+- `set` swaps a name's addresses for an alias, or the reverse, but never removes another type for one. The SOA record can't be edited.
+- At the console, a name that ends in the domain needs no final dot. Any other target that has a dot in it needs one, and an address isn't a target.
+
+### `move`
+- A delegation's glue isn't a name's own address, and a name with only names under it counts as listed. A mail name that a wildcard answered is a new set.
+- It's refused for another zone's sake only if the host leads to NAME or the move itself changes it, and not for an earlier edit. It's also refused if an SPF record would outgrow its quota, or the zone couldn't hold NAME's old addresses and the new hosts at once.
+
+### `refresh`
+- An edit that's wholly live, lifetime included, is no longer an edit, so a paste can change it.
+- A refresh's wait holds up `forget` too. Its changes to mail need no confirmation, since they're already served, but a stage that undoes one does.
+- After a refresh that changes anything, `write` works even if no stage has been confirmed. It restarts the longer of the last stage's wait and that of any refresh since.
+- A refresh that leaves the draft matching what's live ends the move, so `discard` goes back no further. One that clashes with the zone that `discard` goes back to goes ahead, and `discard` is refused while the clash lasts.
+
+### Waits and zone files
+- No stage goes out before its safe time, even for an unrelated change. A wait starts when the file is written. `forget` is refused until the last wait is over, and leaves the file.
+- Records in transit get a lifetime of at most five minutes. A new name also waits for its absence to be forgotten, by the SOA's minimum.
+- If the file of a stage or a `write` can't be written, or the start of its wait can't be saved, the reply says which, and nothing more goes out until `write`, or a restart, has written it.
+- The refusal for a newer zone file comes before those for a stale plan, a wait or unconfirmed mail. A file that an import would refuse counts as unreadable, and a serial that's exactly half way round from the file's isn't behind it.
+
+### The order of stages
+- Mail's order comes first. A host that mail is moving to is set up a stage before, and one that mail is leaving changes a stage after. So if it's both, the one name's mail leaves, the host changes, and then the other's arrives. An alias that's turned around takes two stages.
+- The plan has a warning where it can't keep those changes apart: when they wait for each other, the stage between wouldn't be a valid zone, or it would take more than eight stages. A stage between is also left out if it would put mail at risk and a single switch wouldn't, and that switch may still be warned of. A stage whose aliases could only loop with remembered ones gets a warning, and isn't refused.
 - Apart from the domain itself, a name with no MX record is only given such stages if its mail could stray without them, and they clash with no others.
-- Where the next stage in mail's order could leave a name with no address, one goes before it that holds some changes back: a site's new host comes before its alias, and the old one goes after. A site gives way, with a warning, if that would clash with mail's order, put any more names' mail at risk, not be a valid zone, or need a change that's more than eight stages off.
-- Where the next stage in those two orders could interrupt a mail name, a mail SRV record or an SPF record, one goes before it in the same way. It gives way to both mail and sites.
+- Sites come second. Where the next stage could leave a name with no address, one goes before it that holds some changes back: a site's new host comes before its alias, and the old one goes after. A site gives way, with a warning, if that would clash with mail's order, put any more names' mail at risk, not be a valid zone, or need a change that's more than eight stages off.
+- Mail names, mail SRV records and SPF records come third, and get a stage in the same way, which gives way to both mail and sites. Where every MX record at a name keeps its addresses, each is ordered as a mail SRV record is, but its only warning is that of stray mail.
 - Each stage is planned from what's live then, so a name that gains an address partway through a move keeps it from there on, and a mail setting that reaches the draft's addresses keeps those.
 - IPv4 and IPv6 are each judged alone, so a name that trades one for the other gets no stage and no "may be unreachable".
 - A name that takes over from a wildcard, or leaves its place to one, gets or loses all its records in one stage.
-- In a warning, `*` and `?` each stand for the unlisted names under a name.
-- Old and new aliases that together lead through more than 34 names count as sending mail astray.
+
+### Mail changes
+- A name with no MX record takes mail at its address. So moving it needs a mail confirmation, and it gets stray warnings.
 - A mail route includes preferences, the aliases on the way, the hosts' addresses, and a delegation's name servers, each followed by any addresses that this zone gives it. Whether a host with no address exists isn't part of it, but an alias on the way to no address is. One zone's names with the same old and new route share a confirmation.
-- When a name is followed from one zone to another, and it's within two of them, the inner one answers for it, delegated or not. Only "(same servers)" asks whether it's delegated.
-- Confirmations belong to one connection and one stage. They can be given during the wait, and are lost on leaving, on opening a zone, or when `plan` finds that the stage's mail changes are no longer the same.
+- Confirmations belong to one connection and one stage. They can be given during the wait, and are lost on leaving, on opening a zone, or when `plan` finds that the stage's mail changes, with their marks, are no longer the same.
+- "(same servers)" needs MX records on both sides, and at least one address or outside host. It counts the addresses that a host has in another imported zone, if that zone counts for the mark, and a delegation above a zone inside the open one delegates that zone too. The mail of a zone that doesn't count only has the mark where its hosts are the same both with that zone and without it. A change that's listed without the mark costs the summary its own if the name has an MX record, live or in the draft, in this zone or another. `mail NAME` never has the mark.
+
+### Warnings
 - Changes to SPF, DKIM, DMARC, mail clients' settings and the domain's name servers get a warning but need no confirmation. So do a change to what such a setting's alias or SRV record leads to, an alias to nothing, and a mail host with no address.
 - An edit's reply has only the warnings that the draft didn't already have, but repeats that of a mail host with no address if the edit makes its name come or go. `mail` and `plan` have them all.
 - A name server also "changes its addresses" if it gains its first, or leaves the zone at another name. Under a delegation, it's compared by that delegation's servers and its own glue.
 - An SPF term is compared by the addresses that it comes to, or the name at which it leaves the zone. So a new mail provider changes `mx`, and a new preference or alias alone doesn't. With no MX record, `mx` stands for nothing.
 - For "may be interrupted", an SPF record comes to all the addresses that its terms cover, with their prefix lengths and whatever their qualifiers. An SRV record goes on as the one with its priority, weight and port, and its whole set is judged too. A name that leaves the zone counts as the name that it leaves at. What comes to no address can't be interrupted.
-- Where every MX record at a name keeps its addresses, each is ordered as a mail SRV record is. Its only warning is that of stray mail.
-- "(same servers)" needs MX records on both sides, and at least one address or outside host. An MX record counts as a name's own if it's live or in the draft, in this zone or another. `mail NAME` doesn't say it.
-- A route only shows its way through another zone if it comes back, but "(same servers)" counts the addresses there either way, if that zone counts for it.
-- For "(same servers)", a zone inside the open one is also delegated by a delegation above it. If it doesn't count, its own mail only has the mark where its hosts are the same both with it and without it. A change that's listed without the mark still costs the summary its own, if the name has an MX record.
-- Only MX hosts are followed through other zones, and not mail names, SRV records or SPF terms.
-- For `move`, a delegation's glue isn't a name's own address, and a name with only names under it is listed. A mail name that a wildcard answered is a new set.
-- `move` is refused for another zone's sake only if the host leads to NAME or the move itself changes it, and not for an earlier edit. It's also refused if an SPF record would outgrow its quota, or the zone couldn't hold NAME's old addresses and the new hosts at once.
-- If a confirmed stage's file can't be written, or the start of its wait can't be saved, the reply says which, and nothing more goes out until `write`, or a restart, has written it.
-- `forget` is refused until the last wait is over, and leaves the zone file.
+- Old and new aliases that together lead through more than 34 names count as sending mail astray.
+- In a warning, `*` and `?` each stand for the unlisted names under a name.
+
+### Between zones
+- When a name is followed from one zone to another, and it's within two of them, the inner one answers for it, delegated or not. Only MX hosts are followed like that, and a route only shows its way through another zone if it comes back.
+- A loop through other zones is new unless the live zone, or for an edit the draft, has that very one. So an alias may lead into a live loop, but a live loop can't be rerouted. `discard` counts as an edit, and so does what a refresh does to the draft, with the paste as the live zone. A stage is checked when it's confirmed, and not by `plan`.
+
+### Quotas
 - A connection ends after anything but a valid `login` as its first line, a line over 8 KiB, a paste over 1 MiB, or an idle hour (a minute before logging in).
-- Quotas: 10,000 zones; in each, 1,000 records and 2,000 names, counting the empty ones between; 20 records of one type at a name (200 for TXT); 4 KiB for a value; 16 aliases in a row; 250 bytes for a domain. Replies have none.
+- The server holds 10,000 zones. Each has at most 1,000 records and 2,000 names, counting the empty ones between; 20 records of one type at a name (200 for TXT); 4 KiB for a value; 16 aliases in a row; and 250 bytes for its domain.
