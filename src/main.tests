@@ -9,21 +9,11 @@ import ./records { Kind, Record }
 import ./samples
 import ./zone { Zone }
 import ./zone_file { parse, render }
+import ./names
 
 with scenarios
 
 const token = "0123456789abcdef0123"
-
-// Mail and the website share a host, so moving the site carelessly takes the mail with it.
-const shared_host = """
-  $TTL 1d
-  @ SOA ns.host.net. admin 41 2h 1h 2w 30m
-  @ NS ns.host.net.
-  @ A 192.0.2.1
-  @ MX 10 mail
-  mail CNAME @
-  www CNAME @
-  """
 
 fn with_server(scenario: fn()) {
   scenarios.run(main, settings: ["--port", "8090", "TOKENS=dana:{token}"], scenario)
@@ -46,13 +36,67 @@ fn run_all(connection: Str, requests: [Str]) {
 
 fn log_in(connection: Str) { run_all(connection, ["login {token}"]) }
 
-// Starts a server on which the connection "a" has imported example.com.
-fn with_zone(scenario: fn()) {
+// Starts a server on which the connection "a" has imported this file.
+fn with_zone(domain: Str, file: Str, scenario: fn()) {
   with_server(() => {
-    log_in("a")
-    run_all("a", ["import example.com\n{shared_host}\n."])
+    run_all("a", ["login {token}", "import {domain}\n{file}."])
     scenario()
   })
+}
+
+// Returns the file that the server has for a domain, if any.
+fn find_file(domain: Str) -> Text? { read_file("zones/{domain}.zone") }
+
+// The same, but it's empty if there's none.
+fn file_of(domain: Str) -> Text { find_file(domain) else "" }
+
+fn serial_in_file(domain: Str) -> u32 {
+  parse(names.parse_domain(domain), file_of(domain)).soa.serial
+}
+
+const old_site = "@ A 192.0.2.1"
+const hosted_mail = "@ MX 1 smtp.provider.net."
+
+// How long a zone's records are remembered, and the lack of one. If nothing is, no stage waits.
+table Lifetimes | usual: Str | absence: Str {
+  day           | "1d"       | "30m"
+  hour          | "1h"       | "30m"
+  instant       | "0"        | "0"
+}
+
+// Returns a zone file as a host would export it. More lines can be added to its end.
+fn export(
+  lines: [Str],
+  lifetimes: Lifetimes = :hour,
+  serial: u32 = 41,
+  name_servers: Str = samples.name_server,
+) -> Text {
+  header = samples.header(lifetimes.usual, lifetimes.absence, serial)
+  "{header}\n{name_servers}\n{lines.join("\n")}\n"
+}
+
+// Returns the request that imports such a file.
+fn paste(domain: Str, lines: [Str], serial: u32 = 41) -> Text {
+  "import {domain}\n{export(lines, :hour, serial)}."
+}
+
+// Mail and the website share a host, so moving the site carelessly takes the mail with it.
+fn shared_host() -> Text {
+  export([old_site, "@ MX 10 mail", "mail CNAME @", "www CNAME @"], :day)
+}
+
+fn first_export(serial: u32 = 41, lifetimes: Lifetimes = :hour) -> Text {
+  export([old_site, hosted_mail, `@ TXT "one"`, `old TXT "x"`], lifetimes, serial)
+}
+
+fn instant_export(serial: u32 = 41, name_servers: Str = samples.name_server) -> Text {
+  export([old_site, hosted_mail, `@ TXT "one"`], :instant, serial, name_servers)
+}
+
+// Returns a file that the server wrote, with another serial.
+fn with_serial(domain: Str, file: Str, serial: u32) -> Text {
+  served = parse(names.parse_domain(domain), file)
+  render(served.with_soa(records.Soa { ..served.soa, serial }))
 }
 
 test "nothing runs without a valid token" {
@@ -64,19 +108,19 @@ test "nothing runs without a valid token" {
 }
 
 test "a stranger is told the same, whether or not a zone is here or the token is nearly right" {
-  with_zone(() => {
+  with_zone("example.com", shared_host(), () => {
     line = each("open example.com", "open other.com", "login {token.first_bytes(19)}x", "login x")
     expect send("b", line).lines()[1..] == ["ERR begin with login and a valid token"]
   })
 }
 
 test "an imported zone survives a power loss, and can't be imported over" {
-  with_zone(() => {
+  with_zone("example.com", shared_host(), () => {
     power_loss()
     start([])
     log_in("b")
     expect send("b", "zones") == "  example.com\nOK 1 zone"
-    expect verdict("b", "import Example.COM.\n{shared_host}\n.")
+    expect verdict("b", "import Example.COM.\n{shared_host()}.")
       == "ERR example.com is already here; use: open example.com"
   })
 }
@@ -90,7 +134,7 @@ test "the lines of a refused import don't run as commands" {
 }
 
 test "a typo keeps the connection, and quit or an endless line closes it" {
-  with_zone(() => {
+  with_zone("example.com", shared_host(), () => {
     expect send("a", "zoens").starts_with("ERR that isn't a command")
     expect write_bytes("a", "\r\nQUIT\r\n", 1s).is_closed()
     log_in("b")
@@ -99,7 +143,7 @@ test "a typo keeps the connection, and quit or an endless line closes it" {
 }
 
 test "a shutdown doesn't wait for an idle client" {
-  with_zone(() => {
+  with_zone("example.com", shared_host(), () => {
     since = checkpoint()
     send_sigterm()
     expect since.exit_codes() == [0]
@@ -108,7 +152,7 @@ test "a shutdown doesn't wait for an idle client" {
 }
 
 test "edits go to a draft, which survives a power loss and can be discarded" {
-  with_zone(() => {
+  with_zone("example.com", shared_host(), () => {
     live = send("a", "show live")
     run_all("a", [`add @ TXT "hello; there"`])
     power_loss()
@@ -123,7 +167,7 @@ test "edits go to a draft, which survives a power loss and can be discarded" {
 }
 
 test "after a failed open or import, edits don't land in the zone that was open" {
-  with_zone(() => {
+  with_zone("example.com", shared_host(), () => {
     expect verdict("a", each("open other.com", "open other..com", "open", "import other.com\n."))
       .starts_with("ERR")
     expect send("a", "remove @ MX") == "ERR no zone is open; use: open DOMAIN"
@@ -131,21 +175,21 @@ test "after a failed open or import, edits don't land in the zone that was open"
 }
 
 test "an open with a slip after its first word closes the zone too" {
-  with_zone(() => {
+  with_zone("example.com", shared_host(), () => {
     expect verdict("a", each(`open"other.com"`, "open;other.com")).starts_with("ERR")
     expect send("a", "remove @ MX") == "ERR no zone is open; use: open DOMAIN"
   })
 }
 
 test "import takes a comment, and doesn't repeat a control character" {
-  with_zone(() => {
-    run_all("a", ["import other.com ; a new client\n{shared_host}\n."])
+  with_zone("example.com", shared_host(), () => {
+    run_all("a", ["import other.com ; a new client\n{shared_host()}."])
     expect verdict("a", "import \u{1b}[2J\n.").starts_with("ERR a control character")
   })
 }
 
 test "whatever follows open or import, both are commands or neither is, and both close the zone" {
-  with_zone(() => {
+  with_zone("example.com", shared_host(), () => {
     for code in 0..128 {
       if code == 10 { continue }
 
@@ -164,7 +208,7 @@ test "whatever follows open or import, both are commands or neither is, and both
 }
 
 test "two designers can't make a loop by adding its halves at once" {
-  with_zone(() => {
+  with_zone("example.com", shared_host(), () => {
     log_in("b")
     run_all("b", ["open example.com"])
     halves = [("a", "add x CNAME y"), ("b", "add y CNAME x")]
@@ -175,7 +219,7 @@ test "two designers can't make a loop by adding its halves at once" {
 }
 
 test "a trial lookup shows each step, live and in the draft" {
-  with_zone(() => {
+  with_zone("example.com", shared_host(), () => {
     run_all("a", ["add * 5m CNAME www"])
     expect send("a", "lookup blog.example.com").lines() == [
       "  live   blog.example.com. doesn't exist (remembered for 30m)",
@@ -189,7 +233,7 @@ test "a trial lookup shows each step, live and in the draft" {
 }
 
 test "an edit that takes mail along says so at once" {
-  with_zone(() => {
+  with_zone("example.com", shared_host(), () => {
     expect verdict("a", `add @ TXT "hello"`) == "OK the draft has changes; mail goes where it did"
     expect verdict("a", "add blog A 192.0.2.9")
       .ends_with("for 1 name, but not for example.com itself")
@@ -207,7 +251,7 @@ test "an edit that takes mail along says so at once" {
 }
 
 test "a plan lists each stage's records, mail changes and wait" {
-  with_zone(() => {
+  with_zone("example.com", shared_host(), () => {
     expect send("a", "plan") == "OK no stage is left, and there's nothing to wait for"
     run_all("a", ["set @ A 198.51.100.7"])
     expect send("a", "plan").lines() == [
@@ -235,8 +279,6 @@ test "a plan lists each stage's records, mail changes and wait" {
   })
 }
 
-fn zone_file() -> Text { read_file("zones/example.com.zone") else "" }
-
 // Takes a move that changes mail up to its switch, which the connection "a" has then been shown.
 fn reach_the_switch() {
   run_all("a", ["set @ A 198.51.100.7", "plan", "confirm stage"])
@@ -245,11 +287,11 @@ fn reach_the_switch() {
 }
 
 test "a stage writes its file, and the old lifetime is waited out, even across a power loss" {
-  with_zone(() => {
+  with_zone("example.com", shared_host(), () => {
     run_all("a", ["set @ A 198.51.100.7"])
     expect send("a", "confirm stage") == "ERR look at the next stage first; use: plan"
     expect send("a", "write") == "ERR no stage has been confirmed; use: plan"
-    expect zone_file() == ""
+    expect file_of("example.com") == ""
 
     run_all("a", ["plan"])
     reply = verdict("a", "confirm stage")
@@ -257,8 +299,8 @@ test "a stage writes its file, and the old lifetime is waited out, even across a
 
     power_loss()
     start([])
-    expect zone_file().contains(" 42 7200 ")
-    expect zone_file().contains("\nexample.com. 300 IN A 192.0.2.1\n")
+    expect file_of("example.com").contains(" 42 7200 ")
+    expect file_of("example.com").contains("\nexample.com. 300 IN A 192.0.2.1\n")
     log_in("b")
     run_all("b", ["open example.com", "plan"])
     move_clock(24h - 1m)
@@ -269,12 +311,12 @@ test "a stage writes its file, and the old lifetime is waited out, even across a
 }
 
 test "each mail change is confirmed by itself, and then the move ends at the draft" {
-  with_zone(() => {
+  with_zone("example.com", shared_host(), () => {
     reach_the_switch()
     for number in [1, 2] {
       expect send("a", "confirm stage")
         == "ERR this stage changes where mail goes; use: confirm mail {number}"
-      expect not zone_file().contains("198.51.100.7")
+      expect not file_of("example.com").contains("198.51.100.7")
       run_all("a", ["confirm mail {number}", "confirm mail 1", "plan"])
     }
 
@@ -286,13 +328,13 @@ test "each mail change is confirmed by itself, and then the move ends at the dra
     move_clock(5m)
     run_all("a", ["plan"])
     expect verdict("a", "confirm stage") == "OK no stage is left, and there's nothing to wait for"
-    expect zone_file().contains("\nexample.com. 86400 IN A 198.51.100.7\n")
+    expect file_of("example.com").contains("\nexample.com. 86400 IN A 198.51.100.7\n")
     expect verdict("a", "discard") == "OK the draft matches what's live"
   })
 }
 
 test "confirmations don't carry over to a stage that someone has changed" {
-  with_zone(() => {
+  with_zone("example.com", shared_host(), () => {
     reach_the_switch()
     run_all("a", ["confirm mail 1", "confirm mail 2"])
     log_in("b")
@@ -304,7 +346,7 @@ test "confirmations don't carry over to a stage that someone has changed" {
 }
 
 test "confirmations belong to one connection, and are lost on opening a zone" {
-  with_zone(() => {
+  with_zone("example.com", shared_host(), () => {
     reach_the_switch()
     run_all("a", ["confirm mail 1", "confirm mail 2"])
     log_in("b")
@@ -319,7 +361,7 @@ test "confirmations belong to one connection, and are lost on opening a zone" {
 }
 
 test "discarding after the switch plans the way back, whose mail changes need confirming too" {
-  with_zone(() => {
+  with_zone("example.com", shared_host(), () => {
     reach_the_switch()
     run_all("a", ["confirm mail 1", "confirm mail 2", "confirm stage", "discard"])
     plan = send("a", "plan")
@@ -328,28 +370,29 @@ test "discarding after the switch plans the way back, whose mail changes need co
 }
 
 test "write starts the wait again" {
-  with_zone(() => {
+  with_zone("example.com", shared_host(), () => {
     reach_the_switch()
-    file = zone_file()
+    file = file_of("example.com")
     expect verdict("a", "write").ends_with(", in 1d")
-    expect zone_file() == file
+    expect file_of("example.com") == file
   })
 }
 
 test "when two designers confirm at once, and a third rewrites, one stage goes out and stays" {
-  with_zone(() => {
+  with_zone("example.com", shared_host(), () => {
     run_all("a", ["ttl @ A 2d", "plan", "confirm stage", "ttl @ A 3d", "plan"])
     for who in ["b", "c"] { run_all(who, ["login {token}", "open example.com", "plan"]) }
     requests = [("c", "write"), ("a", "confirm stage"), ("b", "confirm stage")]
     replies = simulate(only: [], () => tasks.map(requests, ((who, line)) => verdict(who, line)))
     expect replies[0].starts_with("OK")
     expect replies[1..].count(reply => reply.starts_with("OK")) == 1
-    expect zone_file().contains(" 43 7200 ") and zone_file().contains(" 259200 IN A ")
+    expect file_of("example.com").contains(" 43 7200 ")
+      and file_of("example.com").contains(" 259200 IN A ")
   })
 }
 
 test "whatever fails, an acknowledged stage is kept, and no stage's file is without its wait" {
-  with_zone(() => {
+  with_zone("example.com", shared_host(), () => {
     run_all("a", ["set @ A 198.51.100.7", "plan"])
     reply = simulate(() => verdict("a", "confirm stage"))
 
@@ -357,11 +400,12 @@ test "whatever fails, an acknowledged stage is kept, and no stage's file is with
     start([])
     wait(1s)
     run_all("b", ["login {token}", "open example.com"])
-    if zone_file() == "" {
+    if file_of("example.com") == "" {
       expect not reply.starts_with("OK")
       expect not send("b", "show live").contains(" 300 ")
     } else {
-      expect zone_file().contains(" 300 IN A ") and zone_file().ends_with("CNAME example.com.\n")
+      expect file_of("example.com").contains(" 300 IN A ")
+        and file_of("example.com").ends_with("CNAME example.com.\n")
       expect send("b", "status").contains(", in 23h5")
     }
   })
@@ -371,12 +415,12 @@ test "whatever fails, an acknowledged stage is kept, and no stage's file is with
 fn everything(connection: Str) -> List<Text> {
   log_in(connection)
   ["zones", "open example.com", "show", "show live"].map(request => send(connection, request))
-    + [zone_file()]
+    + [file_of("example.com")]
 }
 
 test "whatever fails, a command that's said not to be saved has changed nothing" {
   set_time_limit(120s)
-  with_zone(() => {
+  with_zone("example.com", shared_host(), () => {
     run_all("a", ["ttl @ A 2d", "plan", "confirm stage", "ttl @ A 3d", "plan"])
     before = everything("b")
     request = each(
@@ -385,7 +429,7 @@ test "whatever fails, a command that's said not to be saved has changed nothing"
       "confirm stage",
       "write",
       "forget example.com",
-      "import other.com\n{shared_host}\n.",
+      "import other.com\n{shared_host()}.",
     )
     if simulate(() => verdict("a", request)).contains("wasn't saved") {
       expect everything("c") == before
@@ -394,27 +438,27 @@ test "whatever fails, a command that's said not to be saved has changed nothing"
 }
 
 test "a stage whose file is out isn't called unsaved, though the disk fills before its wait starts" {
-  with_zone(() => {
+  with_zone("example.com", shared_host(), () => {
     run_all("a", ["set @ A 198.51.100.7", "plan"])
     reply = simulate(replay: "disk_full(write, 4)", () => verdict("a", "confirm stage"))
-    expect zone_file().contains(" 300 IN A ")
+    expect file_of("example.com").contains(" 300 IN A ")
     expect reply.starts_with("ERR the zone file is written") and reply.ends_with("use: write")
   })
 }
 
 test "a zone can be forgotten, but not to escape a wait" {
-  with_zone(() => {
+  with_zone("example.com", shared_host(), () => {
     run_all("a", ["ttl @ A 60", "plan", "confirm stage"])
     expect send("a", "forget example.com").starts_with("ERR it's too early")
     move_clock(24h)
     run_all("a", ["forget example.com"])
     expect send("a", "zones") == "OK 0 zones"
-    run_all("a", ["import example.com\n{zone_file()}."])
+    run_all("a", ["import example.com\n{file_of("example.com")}."])
   })
 }
 
 test "an edit to a mail setting is pointed out once, and again by mail and plan" {
-  with_zone(() => {
+  with_zone("example.com", shared_host(), () => {
     warning = "WARNING: a mail setting"
     expect send("a", `set @ TXT "v=spf1 -all"`).contains(warning)
     expect not send("a", "ttl @ A 60").contains(warning)
@@ -437,30 +481,24 @@ fn routes_through_the_move() -> List<Text> {
 }
 
 test "mail that moves to a host with an MX record of its own always has an address" {
-  with_zone(() => {
+  with_zone("example.com", shared_host(), () => {
     run_all("a", ["add mx2 A 192.0.2.5", "set @ MX 10 mx2", "add mx2 MX 10 bounce.host.net."])
     expect not send("a", "plan").contains("WARNING")
     expect routes_through_the_move() == [
       "MX 10 mail.example.com. -> example.com. -> 192.0.2.1",
       "MX 10 mx2.example.com. -> 192.0.2.5",
     ]
-    expect zone_file().lines()[2..].map(line => "  {line}") + ["OK 7 records in the draft"]
+    expect file_of("example.com").lines()[2..].map(line => "  {line}")
+        + ["OK 7 records in the draft"]
       == send("a", "show").lines().map(line => "{line}")
   })
 }
 
 test "a plan names the mail that it can't keep from straying" {
-  with_zone(() => {
+  with_zone("example.com", shared_host(), () => {
     run_all("a", ["set @ MX 10 mx.host.net.", "remove mail CNAME"])
     expect send("a", "plan").contains("WARNING: mail for mail.example.com. may go to mx.host.net.,")
   })
-}
-
-const hosted_mail = "@ MX 1 smtp.provider.net."
-
-fn paste(domain: Str, lines: [Str], serial: u32 = 41) -> Text {
-  header = "$TTL 1h\n@ SOA ns.host.net. admin {serial} 2h 1h 2w 30m\n@ NS ns.host.net."
-  "import {domain}\n{header}\n{lines.join("\n")}\n."
 }
 
 // Returns the lines of a reply that have this text, without their indentation.
@@ -497,7 +535,7 @@ test "moving a site that's another domain's mail host is a mail change for that 
       "OK confirmed; use: confirm stage",
     ]
     run_all("a", ["confirm stage"])
-    expect read_file("zones/b.com.zone") is none
+    expect find_file("b.com") is none
   })
 }
 
@@ -506,11 +544,11 @@ test "a domain that's imported after the plan was shown still needs its mail con
     run_all("a", ["login {token}", paste("a2.com", [hosted_mail, "@ A 192.0.2.1"])])
     reach_the_switch()
     expect lines_with(send("a", "plan"), "mail change") == []
-    file = read_file("zones/a2.com.zone")
+    file = find_file("a2.com")
 
     run_all("b", ["login {token}", paste("b2.com", ["@ MX 10 mail", "mail CNAME a2.com."])])
     expect send("a", "confirm stage") == "ERR this stage changes where mail goes; use: plan"
-    expect read_file("zones/a2.com.zone") == file
+    expect find_file("a2.com") == file
     expect lines_with(send("a", "plan"), "mail change") == ["mail change 1 for b2.com."]
   })
 }
@@ -521,7 +559,7 @@ fn import_zone(served: Zone) {
 
 // Returns the records in a zone's file.
 fn published(served: Zone) -> List<Record> {
-  file = read_file("zones/{served.origin()}zone") else return served.records()
+  file = find_file(served.origin().plain()) else return served.records()
   parse(served.origin(), file).records()
 }
 
@@ -621,7 +659,7 @@ test "two designers can't publish the halves of a loop in two zones at once" {
     replies = simulate(only: [], () => tasks.map(["a", "b"], who => verdict(who, "confirm stage")))
     expect replies.count(reply => reply.starts_with("OK")) == 1
     expect replies.count(reply => reply.starts_with("ERR aliases would loop through")) == 1
-    expect ["c", "d"].count(label => read_file("zones/{label}.com.zone") is none) == 1
+    expect ["c", "d"].count(label => find_file("{label}.com") is none) == 1
   })
 }
 
@@ -735,14 +773,14 @@ test "after a move, the export from before it can't be imported, but the zone fi
     finish_the_move("a")
     expect verdict("a", export) == "ERR f.com is already here; use: open f.com"
     run_all("a", ["forget f.com"])
-    file = read_file("zones/f.com.zone") else panic("the move wrote it")
+    file = find_file("f.com") else panic("the move wrote it")
 
     expect verdict("a", export)
       == "ERR this export's serial, 41, is behind the 44 in f.com.zone; "
         + "paste a fresh export, or raise the serial if this one really is served"
     expect send("a", "status") == "ERR no zone is open; use: open DOMAIN"
     expect send("a", "zones") == "OK 0 zones"
-    expect read_file("zones/f.com.zone") == file
+    expect find_file("f.com") == file
     run_all("a", ["import f.com\n{file}."])
   })
 }
@@ -758,7 +796,7 @@ test "whatever is imported after forget, a zone file's serial number only ever r
     is_accepted = verdict("a", paste("Example.COM.", [], serial)).starts_with("OK")
     if is_accepted { run_all("a", edits) }
 
-    rise = parse(samples.origin(), zone_file()).soa.serial -% (first +% 1)
+    rise = serial_in_file("example.com") -% (first +% 1)
     expect Int(rise) == max(lead + 1, 0) and is_accepted == (lead >= 0)
   })
 }
@@ -846,14 +884,6 @@ test "a way back that's imported after the plan was shown still needs confirming
 
 const the_move = "move @ 198.51.100.7"
 
-// Starts a server on which the connection "a" has imported a site at 192.0.2.1, with these lines.
-fn with_site(domain: Str, lines: [Str], scenario: fn()) {
-  with_server(() => {
-    run_all("a", ["login {token}", paste(domain, ["@ A 192.0.2.1", lines.join("\n")])])
-    scenario()
-  })
-}
-
 // Expects the draft to have just these records and its name server, with lifetimes of an hour.
 fn expect_draft(domain: Str, lines: [Str]) {
   listed = "$TTL 1h\n@ NS ns.host.net.\n{lines.join("\n")}"
@@ -862,7 +892,7 @@ fn expect_draft(domain: Str, lines: [Str]) {
 
 test "a move pins the mail names that would follow the site, even after the site was edited" {
   rest = "{hosted_mail}\nimap CNAME mail\nwww CNAME @"
-  with_site("v.com", [rest, "mail CNAME @", "smtp CNAME www"], () => {
+  with_zone("v.com", export([old_site, rest, "mail CNAME @", "smtp CNAME www"]), () => {
     expect lines_with(send("a", "set @ A 198.51.100.7"), "WARNING") == ["mail", "imap", "smtp"].map(
       label => "WARNING: a mail setting (SPF, DKIM, DMARC or the like) changes at {label}.v.com."
     )
@@ -884,7 +914,7 @@ test "a move pins the mail names that would follow the site, even after the site
 
 test "a move makes a second mail host if the first is another server" {
   rest = "www CNAME @\nmail A 203.0.113.5\n@ MX 20 mail"
-  with_site("t.com", [rest, "@ MX 10 www"], () => {
+  with_zone("t.com", export([old_site, rest, "@ MX 10 www"]), () => {
     expect verdict("a", "move @ 198.51.100.7 198.51.100.8 2001:db8::7").ends_with("(same servers)")
     site = "@ A 198.51.100.7\n@ A 198.51.100.8\n@ AAAA 2001:db8::7"
     expect_draft("t.com", [rest, site, "mail2 A 192.0.2.1", "@ MX 10 mail2"])
@@ -894,7 +924,7 @@ test "a move makes a second mail host if the first is another server" {
 
 test "a move pins every mail name that a wildcard leads to the site" {
   rest = "@ MX 10 mail\n* CNAME @"
-  with_site("w.com", [rest], () => {
+  with_zone("w.com", export([old_site, rest]), () => {
     run_all("a", [the_move])
     pinned = samples.mail_labels.map(label => "{label} A 192.0.2.1").join("\n")
     expect_draft("w.com", [rest, "@ A 198.51.100.7", pinned])
@@ -905,7 +935,7 @@ test "a move pins every mail name that a wildcard leads to the site" {
 
 test "a move is refused for an alias, a mail name, a missing name or anything but addresses" {
   rest = "{hosted_mail}\nwww CNAME @\nmail A 192.0.2.1"
-  with_site("p.com", [rest], () => {
+  with_zone("p.com", export([old_site, rest]), () => {
     for request in [
       "move www 198.51.100.7",
       "move mail 198.51.100.7",
@@ -924,48 +954,45 @@ test "a move is refused for an alias, a mail name, a missing name or anything bu
 }
 
 test "a move leaves all of a shared host's mail behind, and still needs its confirmations" {
-  with_site(
-    "k.com",
-    [
-      "@ AAAA 2001:db8::1",
-      "@ MX 0 @",
-      "mail CNAME @",
+  file = export([
+    old_site,
+    "@ AAAA 2001:db8::1",
+    "@ MX 0 @",
+    "mail CNAME @",
+    "www CNAME @",
+    `@ TXT "v=spf1 +a +mx ~all"`,
+    "_imaps._tcp SRV 0 0 993 @",
+  ])
+  with_zone("k.com", file, () => {
+    reply = send("a", the_move)
+    expect lines_with(reply, "NOTE")
+      == ["NOTE: mail programs that use k.com. should use mail.k.com."]
+    expect reply.ends_with("MAIL CHANGES for k.com (same servers)")
+    expect_draft("k.com", [
+      "@ A 198.51.100.7",
+      "mail A 192.0.2.1",
+      "mail AAAA 2001:db8::1",
+      "@ MX 0 mail.k.com.",
       "www CNAME @",
-      `@ TXT "v=spf1 +a +mx ~all"`,
-      "_imaps._tcp SRV 0 0 993 @",
-    ],
-    () => {
-      reply = send("a", the_move)
-      expect lines_with(reply, "NOTE")
-        == ["NOTE: mail programs that use k.com. should use mail.k.com."]
-      expect reply.ends_with("MAIL CHANGES for k.com (same servers)")
-      expect_draft("k.com", [
-        "@ A 198.51.100.7",
-        "mail A 192.0.2.1",
-        "mail AAAA 2001:db8::1",
-        "@ MX 0 mail.k.com.",
-        "www CNAME @",
-        `@ TXT "v=spf1 +ip4:192.0.2.1 +ip6:2001:db8::1 +mx ~all"`,
-        "_imaps._tcp SRV 0 0 993 mail.k.com.",
-      ])
-      expect send("a", the_move)
-        == "OK the draft has changes; MAIL CHANGES for k.com (same servers)"
+      `@ TXT "v=spf1 +ip4:192.0.2.1 +ip6:2001:db8::1 +mx ~all"`,
+      "_imaps._tcp SRV 0 0 993 mail.k.com.",
+    ])
+    expect send("a", the_move) == "OK the draft has changes; MAIL CHANGES for k.com (same servers)"
 
-      plan = send("a", "plan")
-      expect plan.contains("  5 stages and ")
-        and stage_of(plan, 3).has("+ k.com. 300 IN MX 0 mail.k.com.")
-      for _ in 0..2 {
-        _ = confirm_as_asked()
-        move_clock(1h)
-        run_all("a", ["plan"])
-      }
+    plan = send("a", "plan")
+    expect plan.contains("  5 stages and ")
+      and stage_of(plan, 3).has("+ k.com. 300 IN MX 0 mail.k.com.")
+    for _ in 0..2 {
+      _ = confirm_as_asked()
+      move_clock(1h)
+      run_all("a", ["plan"])
+    }
 
-      expect send("a", "confirm stage")
-        == "ERR this stage changes where mail goes; use: confirm mail 1"
-      expect lines_with(send("a", "confirm mail 1"), "to  ")
-        == ["to   MX 0 mail.k.com. -> 192.0.2.1, 2001:db8::1 (same servers)"]
-    },
-  )
+    expect send("a", "confirm stage")
+      == "ERR this stage changes where mail goes; use: confirm mail 1"
+    expect lines_with(send("a", "confirm mail 1"), "to  ")
+      == ["to   MX 0 mail.k.com. -> 192.0.2.1, 2001:db8::1 (same servers)"]
+  })
 }
 
 test "an SRV record waits for its new host and the site for both, whether by a move or by hand" {
@@ -976,21 +1003,25 @@ test "an SRV record waits for its new host and the site for both, whether by a m
     "_imaps._tcp SRV 0 0 993 mail",
     `@ TXT "v=spf1 ip4:192.0.2.1/24 -all"`,
   ]
-  with_site("s.com", [rest, `@ TXT "v=spf1 a/24 -all"`, "_imaps._tcp SRV 0 0 993 @"], () => {
-    by_hand = changed.map(line => "set {line}").join("\n")
-    run_all("a", each(the_move, by_hand[..]).lines())
-    expect_draft("s.com", [rest, changed.join("\n")])
+  with_zone(
+    "s.com",
+    export([old_site, rest, `@ TXT "v=spf1 a/24 -all"`, "_imaps._tcp SRV 0 0 993 @"]),
+    () => {
+      by_hand = changed.map(line => "set {line}").join("\n")
+      run_all("a", each(the_move, by_hand[..]).lines())
+      expect_draft("s.com", [rest, changed.join("\n")])
 
-    plan = send("a", "plan")
-    expect stage_of(plan, 2)[1..] == [
-      `+ s.com. 300 IN TXT "v=spf1 ip4:192.0.2.1/24 -all"`,
-      "+ mail.s.com. 300 IN A 192.0.2.1",
-      "then wait 30m for old answers to expire",
-    ]
-    expect stage_of(plan, 3).has("+ _imaps._tcp.s.com. 300 IN SRV 0 0 993 mail.s.com.")
-    expect stage_of(plan, 4).has("+ s.com. 300 IN A 198.51.100.7")
-    expect not plan.contains("may be interrupted")
-  })
+      plan = send("a", "plan")
+      expect stage_of(plan, 2)[1..] == [
+        `+ s.com. 300 IN TXT "v=spf1 ip4:192.0.2.1/24 -all"`,
+        "+ mail.s.com. 300 IN A 192.0.2.1",
+        "then wait 30m for old answers to expire",
+      ]
+      expect stage_of(plan, 3).has("+ _imaps._tcp.s.com. 300 IN SRV 0 0 993 mail.s.com.")
+      expect stage_of(plan, 4).has("+ s.com. 300 IN A 198.51.100.7")
+      expect not plan.contains("may be interrupted")
+    },
+  )
 }
 
 fn expect_refusal_for(domain: Str) {
@@ -1001,7 +1032,7 @@ fn expect_refusal_for(domain: Str) {
 }
 
 test "a move holds back another zone's MX host if that's a mail name, and is refused if not" {
-  with_site("y.com", ["@ MX 10 mail.x.com."], () => {
+  with_zone("y.com", export([old_site, "@ MX 10 mail.x.com."]), () => {
     site = ["@ A 192.0.2.1", hosted_mail, "mail CNAME @"]
     run_all("a", [paste("y2.com", ["@ MX 10 x2.com."]), paste("x.com", site), the_move])
     change = send("a", "mail").cut_text("changes mail for y.com.\n").1 else ""
@@ -1022,7 +1053,7 @@ test "a move is refused if its own MX host comes back to the site, even if that 
 }
 
 test "a move is refused if its old host would take over another zone's MX host" {
-  with_site("y.com", ["@ MX 10 {each("mail2", "in.mail2")}.x.com."], () => {
+  with_zone("y.com", export([old_site, "@ MX 10 {each("mail2", "in.mail2")}.x.com."]), () => {
     run_all("a", [paste("x.com", ["@ A 192.0.2.1", "@ MX 1 @", "* A 203.0.113.5"])])
     expect_refusal_for("y.com")
   })
@@ -1040,7 +1071,7 @@ test "a move is refused if another zone answers for its old host" {
 }
 
 test "an earlier edit of another zone's MX host doesn't stand in a move's way" {
-  with_site("y.com", ["@ MX 10 mx.x.com."], () => {
+  with_zone("y.com", export([old_site, "@ MX 10 mx.x.com."]), () => {
     run_all("a", [
       paste("x.com", ["@ A 192.0.2.1", "mx A 192.0.2.1"]),
       "set mx A 203.0.113.5",
@@ -1050,7 +1081,7 @@ test "an earlier edit of another zone's MX host doesn't stand in a move's way" {
 }
 
 test "two designers who move a site at once leave its mail at the live address" {
-  with_site("k.com", ["@ MX 0 @"], () => {
+  with_zone("k.com", export([old_site, "@ MX 0 @"]), () => {
     run_all("b", ["login {token}", "open k.com"])
     replies = simulate(only: [], () => tasks.map(["a", "b"], who => send(who, the_move)))
     expect replies.count(reply => reply.contains("NOTE")) == 1
@@ -1062,27 +1093,6 @@ const the_edit = "set @ A 198.51.100.7"
 const the_key = `k1._domainkey TXT "v=DKIM1; p=abc"`
 const key_record = `k1._domainkey.a.com. 3600 IN TXT "v=DKIM1; p=abc"`
 
-const first_export = """
-  $TTL 1h
-  @ SOA ns.host.net. admin 41 2h 1h 2w 30m
-  @ NS ns.host.net.
-  @ A 192.0.2.1
-  @ MX 1 smtp.provider.net.
-  @ TXT "one"
-  old TXT "x"
-
-  """
-
-// Starts a server on which the connection "a" has imported a.com from this file.
-fn with_export(file: Str, scenario: fn()) {
-  with_server(() => {
-    run_all("a", ["login {token}", "import a.com\n{file}."])
-    scenario()
-  })
-}
-
-fn later_export() -> Text { first_export.replace(" 41 ", " 45 ") }
-
 // Returns the reply to a refresh, without its prompt or its indentation.
 fn refresh(connection: Str, file: Str) -> List<Text> {
   expect send(connection, "refresh").starts_with("  Paste")
@@ -1090,11 +1100,11 @@ fn refresh(connection: Str, file: Str) -> List<Text> {
 }
 
 test "a refresh brings a new record into the live zone, the draft and the way back" {
-  with_export(first_export, () => {
+  with_zone("a.com", first_export(), () => {
     run_all("a", [the_edit])
-    expect refresh("a", later_export() + the_key)
+    expect refresh("a", first_export(45) + the_key)
       == ["+ {key_record}", "OK refreshed a.com; the draft has changes; mail goes where it did"]
-    expect read_file("zones/a.com.zone") is none
+    expect find_file("a.com") is none
     for request in ["show", "show live"] { expect send("a", request).contains(key_record) }
 
     power_loss()
@@ -1109,8 +1119,8 @@ test "a refresh brings a new record into the live zone, the draft and the way ba
 }
 
 test "a draft with no edits follows a refresh" {
-  with_export(first_export, () => {
-    expect refresh("a", later_export().replace(`old TXT "x"`, "").replace("one", "two")) == [
+  with_zone("a.com", first_export(), () => {
+    expect refresh("a", first_export(45).replace(`old TXT "x"`, "").replace("one", "two")) == [
       `- a.com. 3600 IN TXT "one"`,
       `+ a.com. 3600 IN TXT "two"`,
       `- old.a.com. 3600 IN TXT "x"`,
@@ -1120,18 +1130,19 @@ test "a draft with no edits follows a refresh" {
 }
 
 test "edits outlast a refresh, which notes the changes that they override" {
-  with_export(first_export, () => {
+  with_zone("a.com", first_export(), () => {
     run_all("a", [`set @ TXT "mine"`, "remove old TXT"])
-    expect refresh("a", later_export().replace("one", "two")).filter(line => line.contains("NOTE"))
+    expect refresh("a", first_export(45).replace("one", "two"))
+        .filter(line => line.contains("NOTE"))
       == ["NOTE: the draft overrides the change to a.com. TXT"]
     expect lines_with(send("a", "show"), " TXT ") == [`a.com. 3600 IN TXT "mine"`]
   })
 }
 
 test "an edit that was made elsewhere too overrides nothing" {
-  with_export(first_export, () => {
+  with_zone("a.com", first_export(), () => {
     run_all("a", [`set @ TXT "mine"`])
-    expect refresh("a", later_export().replace("one", "mine")) == [
+    expect refresh("a", first_export(45).replace("one", "mine")) == [
       `- a.com. 3600 IN TXT "one"`,
       `+ a.com. 3600 IN TXT "mine"`,
       "OK refreshed a.com; the draft matches what's live",
@@ -1145,15 +1156,15 @@ fn all_shown(connection: Str) -> List<Text> {
 
 test "a refused refresh changes nothing, and leaves the zone open" {
   (file, reason) = each(
+    (first_export(40) + the_key, "this export's serial, 40, is behind the live 41"),
+    (first_export(45) + "www A nonsense", "line 8: "),
+    (first_export(45).replace("@ SOA", "b.com. SOA"), "line 2: the SOA record is for b.com."),
     (
-      first_export.replace(" 41 ", " 40 ") + the_key,
-      "this export's serial, 40, is behind the live 41",
+      first_export(45) + `shop TXT "x"`,
+      "the draft's edits clash with this paste: shop.a.com. can't",
     ),
-    (later_export() + "www A nonsense", "line 8: "),
-    (later_export().replace("@ SOA", "b.com. SOA"), "line 2: the SOA record is for b.com."),
-    (later_export() + `shop TXT "x"`, "the draft's edits clash with this paste: shop.a.com. can't"),
   )
-  with_export(first_export, () => {
+  with_zone("a.com", first_export(), () => {
     run_all("a", [the_edit, "add shop CNAME @"])
     before = all_shown("a")
     [reply] = refresh("a", file) else panic("a refusal is one line")
@@ -1163,9 +1174,9 @@ test "a refused refresh changes nothing, and leaves the zone open" {
 }
 
 test "the lines of a refused refresh don't run as commands" {
-  with_export(first_export, () => {
+  with_zone("a.com", first_export(), () => {
     log_in("b")
-    expect refresh("b", later_export() + each(the_key, "forget a.com"))
+    expect refresh("b", first_export(45) + each(the_key, "forget a.com"))
       == ["ERR no zone is open; use: open DOMAIN"]
     expect lines_with(send("a", "REFRESH a.com\nforget a.com\n."), "ERR") == ["ERR use: refresh"]
     expect send("a", "diff") == "OK the draft matches what's live"
@@ -1173,13 +1184,12 @@ test "the lines of a refused refresh don't run as commands" {
 }
 
 test "the stage after a refresh has the paste's records, and the serial after its own" {
-  at_once = first_export.replace("$TTL 1h", "$TTL 0").replace(" 30m", " 0")
-  with_export(at_once, () => {
+  with_zone("a.com", first_export(41, :instant), () => {
     run_all("a", [the_edit])
-    _ = refresh("a", at_once.replace(" 41 ", " 45 ") + the_key)
+    _ = refresh("a", first_export(45, :instant) + the_key)
     expect send("a", "plan").contains("  1 stage and ")
     run_all("a", ["confirm stage"])
-    file = read_file("zones/a.com.zone") else ""
+    file = file_of("a.com")
     for part in [" 46 7200 ", key_record.replace("3600", "0"), "198.51.100.7"] {
       expect file.contains(part)
     }
@@ -1189,16 +1199,16 @@ test "the stage after a refresh has the paste's records, and the serial after it
 // Confirms the first stage of the edit, and returns its file.
 fn first_stage() -> Text {
   run_all("a", [the_edit, "plan", "confirm stage"])
-  read_file("zones/a.com.zone") else panic("the stage wrote it")
+  find_file("a.com") else panic("the stage wrote it")
 }
 
 test "a refresh partway through a move keeps the rest of the plan, and the way back" {
-  with_export(first_export, () => {
+  with_zone("a.com", first_export(), () => {
     file = first_stage()
     expect file.contains(" 42 7200 ") and file.contains("\na.com. 300 IN A 192.0.2.1\n")
     summary = "OK refreshed a.com; the draft has changes; mail goes where it did"
     expect refresh("a", file) == [summary]
-    expect refresh("a", file.replace(" 42 ", " 43 ") + key_record) == ["+ {key_record}", summary]
+    expect refresh("a", with_serial("a.com", file, 43) + key_record) == ["+ {key_record}", summary]
 
     plan = send("a", "plan")
     expect plan.contains("  2 stages and ") and not plan.contains("_domainkey")
@@ -1209,31 +1219,31 @@ test "a refresh partway through a move keeps the rest of the plan, and the way b
 }
 
 test "write writes the refreshed zone, whether or not a stage came first" {
-  with_export(first_export, () => {
+  with_zone("a.com", first_export(), () => {
     if each(true, false) { _ = first_stage() }
-    left = read_file("zones/a.com.zone")
-    _ = refresh("a", later_export() + the_key)
-    expect read_file("zones/a.com.zone") == left
+    left = find_file("a.com")
+    _ = refresh("a", first_export(45) + the_key)
+    expect find_file("a.com") == left
 
     run_all("a", ["write"])
-    expect read_file("zones/a.com.zone")
-      == render(parse(samples.name_of("a.com."), later_export() + the_key))
+    expect find_file("a.com")
+      == render(parse(samples.name_of("a.com."), first_export(45) + the_key))
   })
 }
 
 test "pasting what's live starts no wait, gives write nothing to write and keeps confirmations" {
-  with_export(first_export, () => {
+  with_zone("a.com", first_export(), () => {
     run_all("a", ["add shop A 192.0.2.9", "plan", "confirm mail 1"])
-    expect refresh("a", first_export).size == 1
+    expect refresh("a", first_export()).size == 1
     expect send("a", "write") == "ERR no stage has been confirmed; use: plan"
     run_all("a", ["confirm stage"])
   })
 }
 
 test "a lifetime that the host has shortened is waited out, even across a power loss" {
-  with_export(first_export, () => {
+  with_zone("a.com", first_export(), () => {
     run_all("a", [the_edit])
-    _ = refresh("a", later_export().replace("@ A", "@ 60 A"))
+    _ = refresh("a", first_export(45).replace("@ A", "@ 60 A"))
     power_loss()
     start([])
     run_all("b", ["login {token}", "open a.com", "plan"])
@@ -1248,18 +1258,18 @@ test "a lifetime that the host has shortened is waited out, even across a power 
 }
 
 test "a stage that was shown before a refresh can't wipe out what that brought" {
-  with_export(first_export, () => {
+  with_zone("a.com", first_export(), () => {
     run_all("a", [the_edit, "plan"])
     run_all("b", ["login {token}", "open a.com"])
-    _ = refresh("b", first_export + the_key)
+    _ = refresh("b", first_export() + the_key)
     move_clock(1h)
     expect send("a", "confirm stage").starts_with("ERR the next stage is no longer the one")
   })
 }
 
 test "a confirmation doesn't cover taking mail from where a refresh has since found it" {
-  brief = first_export.replace("@ MX", "@ 60 MX")
-  with_export(brief, () => {
+  brief = first_export().replace("@ MX", "@ 60 MX")
+  with_zone("a.com", brief, () => {
     run_all("a", ["set @ MX 1 mine.net.", "plan", "confirm mail 1"])
     expect refresh("a", brief.replace("smtp.provider", "theirs")).last()
       == "OK refreshed a.com; the draft has changes; MAIL CHANGES for a.com"
@@ -1273,31 +1283,31 @@ test "a confirmation doesn't cover taking mail from where a refresh has since fo
 }
 
 test "a paste may bring a loop through another zone, but not make one with an edit" {
-  with_export(first_export, () => {
+  with_zone("a.com", first_export(), () => {
     run_all("b", ["login {token}", paste("b.com", ["x CNAME x.a.com."])])
     run_all("a", ["add x CNAME y"])
-    expect refresh("a", later_export() + "y CNAME x.b.com.")
+    expect refresh("a", first_export(45) + "y CNAME x.b.com.")
       == ["ERR aliases would loop through b.com: y.a.com. -> x.b.com. -> x.a.com. -> y.a.com."]
 
     run_all("a", ["discard"])
-    expect refresh("a", later_export() + "x CNAME y\ny CNAME x.b.com.").last()
+    expect refresh("a", first_export(45) + "x CNAME y\ny CNAME x.b.com.").last()
       == "OK refreshed a.com; the draft matches what's live"
   })
 }
 
 test "a refreshed MX record counts for the zone that it leads into" {
-  with_export(first_export, () => {
+  with_zone("a.com", first_export(), () => {
     run_all("b", ["login {token}", paste("b.com", [hosted_mail, "@ A 192.0.2.1"]), the_edit])
-    _ = refresh("a", later_export().replace("smtp.provider.net", "b.com"))
+    _ = refresh("a", first_export(45).replace("smtp.provider.net", "b.com"))
     expect verdict("b", "diff").ends_with("MAIL CHANGES for a.com, but not for b.com itself")
   })
 }
 
 test "after a refresh, discard is refused sooner than give an alias another record" {
-  with_site("k.com", ["@ MX 1 smtp.provider.net.", "www 60 CNAME @"], () => {
+  with_zone("k.com", export([old_site, "@ MX 1 smtp.provider.net.", "www 60 CNAME @"]), () => {
     run_all("a", ["set www 1h A 198.51.100.7", "plan"])
     _ = confirm_as_asked()
-    file = read_file("zones/k.com.zone") else panic("the stage wrote it")
+    file = find_file("k.com") else panic("the stage wrote it")
     expect refresh("a", file + `www TXT "x"`)[0] == `+ www.k.com. 300 IN TXT "x"`
 
     power_loss()
@@ -1312,12 +1322,12 @@ test "after a refresh, discard is refused sooner than give an alias another reco
 }
 
 test "when a refresh, an edit and a stage come at once, none of them is lost" {
-  with_export(first_export, () => {
+  with_zone("a.com", first_export(), () => {
     run_all("a", [the_edit, "plan"])
     for who in ["b", "c"] { run_all(who, ["login {token}", "open a.com"]) }
     requests = [
       ("a", "confirm stage"),
-      ("b", "refresh\n{later_export()}{the_key}\n."),
+      ("b", "refresh\n{first_export(45)}{the_key}\n."),
       ("c", `set @ TXT "mine"`),
     ]
     turn = each(0..3)
@@ -1334,7 +1344,7 @@ test "when a refresh, an edit and a stage come at once, none of them is lost" {
     expect is_refreshed or replies["b"].ends_with("may not be written; use: write")
 
     // Only the stage has a file, and its wait outlasts the refresh.
-    file = read_file("zones/a.com.zone")
+    file = find_file("a.com")
     expect (file is not none) == replies["a"].starts_with("OK")
     if file is some(text) {
       expect text.contains(" 42 7200 ") and send("a", "status").ends_with(", in 1h")
@@ -1343,9 +1353,9 @@ test "when a refresh, an edit and a stage come at once, none of them is lost" {
 }
 
 test "whatever fails, a refresh is saved whole with its wait, or not at all" {
-  with_export(first_export, () => {
+  with_zone("a.com", first_export(), () => {
     run_all("a", [the_edit])
-    reply = simulate(() => verdict("a", "refresh\n{later_export()}{the_key}\n."))
+    reply = simulate(() => verdict("a", "refresh\n{first_export(45)}{the_key}\n."))
 
     power_loss()
     start([])
@@ -1361,17 +1371,6 @@ test "whatever fails, a refresh is saved whole with its wait, or not at all" {
   })
 }
 
-// Nothing in this zone is remembered, so no stage has to wait.
-const instant_export = """
-  $TTL 0
-  @ SOA ns.host.net. admin 41 2h 1h 2w 0
-  @ NS ns.host.net.
-  @ A 192.0.2.1
-  @ MX 1 smtp.provider.net.
-  @ TXT "one"
-
-  """
-
 const text_edit = `set @ TXT "mine"`
 const the_policy = `@ TXT "v=spf1 mx -all"` + "\n"
 
@@ -1380,10 +1379,10 @@ fn expect_a_stage(serial: u32) {
 }
 
 test "a stage that was shown before an SPF record came can't remove it unseen" {
-  with_export(instant_export, () => {
+  with_zone("a.com", instant_export(), () => {
     run_all("a", [text_edit, "plan"])
     run_all("b", ["login {token}", "open a.com"])
-    file = instant_export + the_policy
+    file = instant_export() + the_policy
     if each(true, false) {
       run_all("b", ["refresh\n{file}."])
     } else {
@@ -1392,7 +1391,7 @@ test "a stage that was shown before an SPF record came can't remove it unseen" {
 
     expect send("a", "confirm stage")
       == "ERR the next stage is no longer the one that you saw; use: plan"
-    expect read_file("zones/a.com.zone") is none
+    expect find_file("a.com") is none
 
     plan = send("a", "plan")
     expect plan.contains(`- a.com. 0 IN TXT "v=spf1 mx -all"`)
@@ -1402,22 +1401,22 @@ test "a stage that was shown before an SPF record came can't remove it unseen" {
 }
 
 test "a stage that was shown can still be confirmed after a paste of what's live" {
-  with_export(instant_export, () => {
-    run_all("a", [text_edit, "plan", "refresh\n{instant_export}."])
+  with_zone("a.com", instant_export(), () => {
+    run_all("a", [text_edit, "plan", "refresh\n{instant_export()}."])
     expect_a_stage(42)
   })
 }
 
 // Confirms a stage with serial 42, and then puts a file with another mail provider in its place.
 fn replace_the_file(serial: u32) -> Text {
-  file = first_stage().replace(" 42 ", " {serial} ").replace("smtp.provider", "smtp.new")
+  file = with_serial("a.com", first_stage(), serial).replace("smtp.provider", "smtp.new")
   write_file("zones/a.com.zone", file)
   file
 }
 
 test "neither a stage nor write replaces a newer zone file, until a refresh has taken it in" {
   serial: u32 = each(50, 43)
-  with_export(instant_export, () => {
+  with_zone("a.com", instant_export(), () => {
     file = replace_the_file(serial)
     run_all("a", [text_edit])
     live = send("a", "show live")
@@ -1435,17 +1434,17 @@ test "neither a stage nor write replaces a newer zone file, until a refresh has 
             + "paste that file into: refresh"
       }
 
-      expect read_file("zones/a.com.zone") == file and send(who, "show live") == live
+      expect find_file("a.com") == file and send(who, "show live") == live
     }
 
     run_all("b", ["refresh\n{file}.", "plan", "confirm stage"])
-    written = read_file("zones/a.com.zone") else ""
+    written = file_of("a.com")
     for part in [" {serial + 1} 7200 ", "smtp.new.net.", `"mine"`] { expect written.contains(part) }
   })
 }
 
 test "a stage replaces a zone file that isn't ahead, can't be read or is missing" {
-  with_export(instant_export, () => {
+  with_zone("a.com", instant_export(), () => {
     _ = replace_the_file(each(42, 40))
     match each(0..3) {
       0 => write_file("zones/a.com.zone", "nonsense")
@@ -1455,13 +1454,13 @@ test "a stage replaces a zone file that isn't ahead, can't be read or is missing
 
     run_all("a", [text_edit, "plan"])
     expect_a_stage(43)
-    expect (read_file("zones/a.com.zone") else "").contains(" 43 7200 ")
+    expect file_of("a.com").contains(" 43 7200 ")
   })
 }
 
 test "a file that's newer than an import is pointed out before any stage has been confirmed" {
-  with_export(instant_export, () => {
-    write_file("zones/a.com.zone", instant_export.replace(" 41 ", " 42 "))
+  with_zone("a.com", instant_export(), () => {
+    write_file("zones/a.com.zone", instant_export(42))
     run_all("a", ["set @ MX 1 smtp.new.net.", "plan"])
     expect send("a", each("confirm stage", "write"))
       .starts_with("ERR the live serial, 41, is behind the 42 ")
@@ -1469,11 +1468,11 @@ test "a file that's newer than an import is pointed out before any stage has bee
 }
 
 test "a stage whose file is still owed is written over a newer one, by write or a restart" {
-  with_export(instant_export, () => {
+  with_zone("a.com", instant_export(), () => {
     run_all("a", [text_edit, "plan"])
     expect simulate(replay: "disk_full(write, 4)", () => verdict("a", "confirm stage"))
       .ends_with("use: write")
-    write_file("zones/a.com.zone", instant_export.replace(" 41 ", " 50 "))
+    write_file("zones/a.com.zone", instant_export(50))
     if each(true, false) {
       run_all("a", [the_edit, "plan"])
       expect send("a", "confirm stage").ends_with("use: write")
@@ -1484,7 +1483,7 @@ test "a stage whose file is still owed is written over a newer one, by write or 
       wait(1s)
     }
 
-    expect (read_file("zones/a.com.zone") else "").contains(" 42 7200 ")
+    expect file_of("a.com").contains(" 42 7200 ")
   })
 }
 
@@ -1500,34 +1499,33 @@ test "in any run of stages, writes and pastes, a file is replaced exactly when i
   var rng = random.new(seed)
   leads = [-1_000, -1, 0, 1, 2, 1_000, (1 << 31) - 1, 1 << 31, (1 << 31) + 1]
   var live = u32.wrap(leads[rng.below(leads.size)]), on_file = live
-  with_export(instant_export.replace(" 41 ", " {live} "), () => {
+  with_zone("a.com", instant_export(live), () => {
     run_all("a", [text_edit, "plan", "confirm stage"])
     live +%= 1
     on_file = live
     for step in 0..8 {
       if rng.below(2) == 0 {
         on_file = u32.wrap(Int(live) + leads[rng.below(leads.size)])
-        write_file("zones/a.com.zone", instant_export.replace(" 41 ", " {on_file} "))
+        write_file("zones/a.com.zone", instant_export(on_file))
       }
 
       run_all("a", ["set @ TXT \"{step}\"", "plan"])
-      (file, shown) = (read_file("zones/a.com.zone"), all_shown("a"))
+      (file, shown) = (find_file("a.com"), all_shown("a"))
       request = samples.pick(edit rng, ["confirm stage", "write", "refresh"])
       if request == "refresh" {
         live +%= u32(rng.below(3))
-        run_all("a", ["refresh\n{instant_export.replace(" 41 ", " {live} ")}."])
+        run_all("a", ["refresh\n{instant_export(live)}."])
       } else if lead_of(on_file, live) > 0 {
         expect send("a", request)
           .starts_with("ERR the live serial, {live}, is behind the {on_file} ")
-        expect (read_file("zones/a.com.zone"), all_shown("a")) == (file, shown)
+        expect (find_file("a.com"), all_shown("a")) == (file, shown)
       } else {
         run_all("a", [request])
         if request == "confirm stage" { live +%= 1 }
         on_file = live
       }
 
-      left = read_file("zones/a.com.zone") else ""
-      expect parse(samples.name_of("a.com."), left).soa.serial == on_file
+      expect serial_in_file("a.com") == on_file
     }
   })
 }
@@ -1542,7 +1540,7 @@ test "moving a name server with the site, or removing its address, is pointed ou
     ("@ NS ns1\nns1 CNAME @", the_move[..], "ns1.a.com."),
     ("@ NS ns1\nns1 A 192.0.2.53", "remove ns1 A", "ns1.a.com."),
   )
-  with_export(instant_export.replace("@ NS ns.host.net.", servers), () => {
+  with_zone("a.com", instant_export(name_servers: servers), () => {
     for asked in [request, "plan"] {
       expect lines_with(send("a", asked), "name server") == [server_warning(host)]
     }
@@ -1552,7 +1550,7 @@ test "moving a name server with the site, or removing its address, is pointed ou
 }
 
 test "a name server that keeps its address isn't pointed out" {
-  with_export(instant_export.replace("@ NS ns.host.net.", "@ NS ns1\nns1 A 192.0.2.53"), () => {
+  with_zone("a.com", instant_export(name_servers: "@ NS ns1\nns1 A 192.0.2.53"), () => {
     for request in [each("ttl ns1 A 1h", the_move), "plan"] {
       expect not send("a", request).contains("name server")
     }
@@ -1561,9 +1559,9 @@ test "a name server that keeps its address isn't pointed out" {
 
 // Starts a server with sub.a.com, and a.com open with this line and a mail host inside that zone.
 fn with_an_inner_zone(line: Str, scenario: fn()) {
-  outer = instant_export.replace("@ MX 1 smtp.provider.net.", "@ MX 10 mail.sub\n{line}")
-  inner = instant_export.cut_text("@ A ").0 + "mail A 192.0.2.9\nmx A 192.0.2.9\n"
-  with_export(outer, () => {
+  outer = export([old_site, "@ MX 10 mail.sub", line], :instant)
+  inner = export(["mail A 192.0.2.9", "mx A 192.0.2.9"], :instant)
+  with_zone("a.com", outer, () => {
     run_all("b", ["login {token}", "import sub.a.com\n{inner}."])
     scenario()
   })
@@ -1589,18 +1587,18 @@ test "two hosts in a zone that stays delegated can be the same servers" {
 }
 
 test "the mail of a zone inside keeps the mark if the open zone vouches for it, and is confirmed" {
-  with_export(instant_export + "mail CNAME @\n", () => {
+  with_zone("a.com", instant_export() + "mail CNAME @\n", () => {
     run_all("b", ["login {token}", paste("sub.a.com", ["@ MX 1 mail.a.com."])])
     run_all("a", ["set mail A 192.0.2.1"])
     change = send("a", "plan").cut_text("mail change 2 for sub.a.com.\n").1 else ""
     expect change.lines()[1].ends_with("MX 1 mail.a.com. -> 192.0.2.1 (same servers)")
     expect confirm_as_asked().has("sub.a.com.")
-    expect read_file("zones/a.com.zone") is not none
+    expect find_file("a.com") is not none
   })
 }
 
 fn with_a_missing_host(scenario: fn()) {
-  with_export(instant_export.replace("MX 1 smtp.provider.net.", "MX 10 mail"), scenario)
+  with_zone("a.com", export([old_site, "@ MX 10 mail"], :instant), scenario)
 }
 
 test "a mail host that comes to exist with no address gets a warning, and isn't a mail change" {
@@ -1617,7 +1615,7 @@ test "a mail host that comes to exist with no address gets a warning, and isn't 
 }
 
 test "a mail host's absence is waited out, though its end is no mail change" {
-  with_site("k.com", ["@ MX 10 mail"], () => {
+  with_zone("k.com", export([old_site, "@ MX 10 mail"]), () => {
     run_all("a", [`add mail TXT "x"`, "plan"])
     expect verdict("a", "confirm stage").ends_with(", in 30m")
   })

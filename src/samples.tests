@@ -11,10 +11,17 @@ pub fn origin() -> Name {
 
 pub fn name_of(word: Str) -> Name { names.parse(word, origin()) }
 
+// Returns the first lines of a zone file, less its name servers. `absence` is how long the lack of
+// a record is remembered.
+pub fn header(lifetime: Str, absence: Str, serial: u32 = 1) -> Text {
+  "$TTL {lifetime}\n@ SOA ns.host.net. admin {serial} 2h 1h 2w {absence}"
+}
+
+pub const name_server = "@ NS ns.host.net."
+
 // Lifetimes are an hour by default, and the lack of a record is remembered for 900 seconds.
 pub fn zone_of(lines: [Str]) -> Zone {
-  header = "$TTL 3600\n@ SOA ns.host.net. admin 1 2h 1h 2w 900\n@ NS ns.host.net.\n"
-  zone_file.parse(origin(), header + lines.join("\n"))
+  zone_file.parse(origin(), "{header("3600", "900")}\n{name_server}\n{lines.join("\n")}")
 }
 
 // Generated records use few names, so that they often meet.
@@ -184,8 +191,7 @@ pub fn host_in(edit rng: random.Rng, domains: [Str]) -> Name {
 
 // Lifetimes are a minute, so a change goes out in its first stage.
 pub fn zone_at(domain: Str, lines: Str) -> Zone {
-  header = "$TTL 60\n@ SOA ns.host.net. admin 1 2h 1h 2w 0\n@ NS ns.host.net.\n"
-  zone_file.parse(names.parse_domain(domain), header + lines)
+  zone_file.parse(names.parse_domain(domain), "{header("60", "0")}\n{name_server}\n{lines}")
 }
 
 // Returns the zone that comes of trying to add four linking lines to these.
