@@ -44,6 +44,42 @@ fn with_zone(domain: Str, file: Str, scenario: fn()) {
   })
 }
 
+// Returns the command that `plan` says comes next, or none if no stage is left.
+fn next_command(connection: Str) -> Text? {
+  verdict(connection, "plan").cut_text("use: ").1.map(it => "{it}")
+}
+
+// Whether a stage went out, and whose mail was confirmed for it.
+data Confirmed { is_written: Bool, names: List<Text> }
+
+// Confirms the next stage, and only the mail changes that it insists on. `plan` has to ask for the
+// same. Returns none if no stage is left.
+fn confirm_as_asked(connection: Str) -> Confirmed? {
+  var named = List<Text>()
+  loop {
+    command = try next_command(connection)
+    reply = verdict(connection, "confirm stage")
+    if not reply.contains("use: ") {
+      is_written = reply.starts_with("OK")
+      expect if is_written { command == "confirm stage" }
+      return Confirmed { is_written, names: named }
+    }
+
+    expect command.starts_with("confirm mail") and reply.ends_with("use: {command}")
+    change = send(connection, command)
+    expect change.contains("\nOK confirmed")
+    named.append(change.lines()[0].words().map(word => "{word.trim_suffix(",")}"))
+  }
+}
+
+// Sends out each stage that's left, and sits out an hour's wait after it.
+fn finish_the_move(connection: Str) {
+  while confirm_as_asked(connection) is some(stage) {
+    expect stage.is_written
+    move_clock(1h)
+  }
+}
+
 // Returns the file that the server has for a domain, if any.
 fn find_file(domain: Str) -> Text? { read_file("zones/{domain}.zone") }
 
@@ -466,25 +502,19 @@ test "an edit to a mail setting is pointed out once, and again by mail and plan"
   })
 }
 
-// Confirms each stage and its mail changes, and returns where the domain's mail goes after each.
-fn routes_through_the_move() -> List<Text> {
-  var routes = List<Text>()
-  while verdict("a", "plan").cut_text("use: ").1 is some(command) {
-    run_all("a", [command])
-    if command != "confirm stage" { continue }
-    routes.push(send("a", "mail @").lines()[0].trim_prefix("  live   "))
-    move_clock(24h)
-  }
-
-  routes.dedup()
-  routes
-}
-
 test "mail that moves to a host with an MX record of its own always has an address" {
   with_zone("example.com", shared_host(), () => {
     run_all("a", ["add mx2 A 192.0.2.5", "set @ MX 10 mx2", "add mx2 MX 10 bounce.host.net."])
     expect not send("a", "plan").contains("WARNING")
-    expect routes_through_the_move() == [
+    var routes = List<Text>()
+    while confirm_as_asked("a") is some(stage) {
+      expect stage.is_written
+      routes.push(send("a", "mail @").lines()[0].trim_prefix("  live   "))
+      move_clock(24h)
+    }
+
+    routes.dedup()
+    expect routes == [
       "MX 10 mail.example.com. -> example.com. -> 192.0.2.1",
       "MX 10 mx2.example.com. -> 192.0.2.5",
     ]
@@ -573,18 +603,6 @@ fn has_moved(name: Str, other: [Record], before: [Record], after: [Record]) -> B
   })
 }
 
-// Confirms the stage, and only the mail changes that it insists on. Returns whose mail those named.
-fn confirm_as_asked() -> List<Text> {
-  var named = List<Text>()
-  while verdict("a", "confirm stage").cut_text("use: ").1 is some(command) {
-    expect command.starts_with("confirm mail")
-    reply = send("a", command)
-    named.append(reply.lines()[0].words().map(word => "{word.trim_suffix(",")}"))
-  }
-
-  named
-}
-
 test "a stage asks about another zone's mail exactly when a plain sender would see it change" (
   seed: u32,
 ) {
@@ -599,10 +617,8 @@ test "a stage asks about another zone's mail exactly when a plain sender would s
     for served in [other, opened] { import_zone(served) }
     for _ in 0..5 {
       _ = send("a", "set {samples.linking_line(edit rng, domains)}")
-      if not send("a", "plan").contains("use: confirm") { continue }
-
       before = published(opened)
-      named = confirm_as_asked()
+      named = (confirm_as_asked("a") else continue).names
       for name in ["ba.com.", "shop.ba.com."] {
         expect named.has(name) == has_moved(name, other.records(), before, published(opened))
       }
@@ -623,13 +639,6 @@ test "another zone's mail counts once it's live, and until it has left" {
     finish_the_move("b")
     expect verdict("a", "mail") == "OK mail goes where it did"
   })
-}
-
-fn finish_the_move(connection: Str) {
-  while verdict(connection, "plan").cut_text("use: ").1 is some(command) {
-    run_all(connection, [command])
-    move_clock(1h)
-  }
 }
 
 test "an alias can't lead back by way of another zone, until that zone's has gone" {
@@ -708,8 +717,7 @@ test "whatever three zones are edited to say, no draft or file gains a loop thro
       at = rng.below(3)
       run_all("a", ["open {domains[at]}"])
       var files = zones.map(served => published(served)), known = model.loops_among(files, hosts)
-      if rng.below(2) == 0 and send("a", "plan").contains("use: confirm") {
-        _ = confirm_as_asked()
+      if rng.below(2) == 0 and confirm_as_asked("a") is not none {
         files[at] = published(zones[at])
       } else {
         files[at] = drafted(domains[at])
@@ -983,7 +991,7 @@ test "a move leaves all of a shared host's mail behind, and still needs its conf
     expect plan.contains("  5 stages and ")
       and stage_of(plan, 3).has("+ k.com. 300 IN MX 0 mail.k.com.")
     for _ in 0..2 {
-      _ = confirm_as_asked()
+      _ = confirm_as_asked("a")
       move_clock(1h)
       run_all("a", ["plan"])
     }
@@ -1306,7 +1314,7 @@ test "a refreshed MX record counts for the zone that it leads into" {
 test "after a refresh, discard is refused sooner than give an alias another record" {
   with_zone("k.com", export([old_site, "@ MX 1 smtp.provider.net.", "www 60 CNAME @"]), () => {
     run_all("a", ["set www 1h A 198.51.100.7", "plan"])
-    _ = confirm_as_asked()
+    _ = confirm_as_asked("a")
     file = find_file("k.com") else panic("the stage wrote it")
     expect refresh("a", file + `www TXT "x"`)[0] == `+ www.k.com. 300 IN TXT "x"`
 
@@ -1592,7 +1600,7 @@ test "the mail of a zone inside keeps the mark if the open zone vouches for it, 
     run_all("a", ["set mail A 192.0.2.1"])
     change = send("a", "plan").cut_text("mail change 2 for sub.a.com.\n").1 else ""
     expect change.lines()[1].ends_with("MX 1 mail.a.com. -> 192.0.2.1 (same servers)")
-    expect confirm_as_asked().has("sub.a.com.")
+    expect confirm_as_asked("a")?.names.has("sub.a.com.") == true
     expect find_file("a.com") is not none
   })
 }
