@@ -2,138 +2,24 @@
 import random
 import tasks
 import server/scenarios {
-  checkpoint, move_clock, power_loss, read_file, send_sigterm, start, wait, write_bytes, write_file,
+  checkpoint, move_clock, power_loss, send_sigterm, start, wait, write_bytes, write_file,
 }
 import ./model
 import ./records { Kind, Record }
 import ./samples
-import ./zone { Zone }
 import ./zone_file { parse, render }
-import ./names
+import ./scenes/console {
+  all_shown, confirm_as_asked, drafted, expect_a_stage, file_of, find_file, finish_the_move,
+  first_stage, import_mail_that_comes_back, import_zone, lines_with, log_in, published,
+  reach_the_switch, refresh, run_all, send, serial_in_file, stage_of, token, verdict, with_server,
+  with_zone,
+}
+import ./scenes/exports {
+  export, first_export, hosted_mail, instant_export, old_site, paste, shared_host, text_edit,
+  the_edit, the_key, the_move, with_serial,
+}
 
 with scenarios
-
-const token = "0123456789abcdef0123"
-
-fn with_server(scenario: fn()) {
-  scenarios.run(main, settings: ["--port", "8090", "TOKENS=dana:{token}"], scenario)
-}
-
-// Sends a request on the named connection, which stays open, and returns the reply.
-fn send(connection: Str, request: Str) -> Text {
-  write_bytes(connection, "{request}\n", 10s).bytes().utf8_lossy().trim_end()
-}
-
-// Returns just the reply's last line, which is empty if there was no reply.
-fn verdict(connection: Str, request: Str) -> Text {
-  reply = send(connection, request)
-  reply.lines().last() else ""
-}
-
-fn run_all(connection: Str, requests: [Str]) {
-  for request in requests { expect verdict(connection, request).starts_with("OK") }
-}
-
-fn log_in(connection: Str) { run_all(connection, ["login {token}"]) }
-
-// Starts a server on which the connection "a" has imported this file.
-fn with_zone(domain: Str, file: Str, scenario: fn()) {
-  with_server(() => {
-    run_all("a", ["login {token}", "import {domain}\n{file}."])
-    scenario()
-  })
-}
-
-// Returns the command that `plan` says comes next, or none if no stage is left.
-fn next_command(connection: Str) -> Text? {
-  verdict(connection, "plan").cut_text("use: ").1.map(it => "{it}")
-}
-
-// Whether a stage went out, and whose mail was confirmed for it.
-data Confirmed { is_written: Bool, names: List<Text> }
-
-// Confirms the next stage, and only the mail changes that it insists on. `plan` has to ask for the
-// same. Returns none if no stage is left.
-fn confirm_as_asked(connection: Str) -> Confirmed? {
-  var named = List<Text>()
-  loop {
-    command = try next_command(connection)
-    reply = verdict(connection, "confirm stage")
-    if not reply.contains("use: ") {
-      is_written = reply.starts_with("OK")
-      expect if is_written { command == "confirm stage" }
-      return Confirmed { is_written, names: named }
-    }
-
-    expect command.starts_with("confirm mail") and reply.ends_with("use: {command}")
-    change = send(connection, command)
-    expect change.contains("\nOK confirmed")
-    named.append(change.lines()[0].words().map(word => "{word.trim_suffix(",")}"))
-  }
-}
-
-// Sends out each stage that's left, and sits out an hour's wait after it.
-fn finish_the_move(connection: Str) {
-  while confirm_as_asked(connection) is some(stage) {
-    expect stage.is_written
-    move_clock(1h)
-  }
-}
-
-// Returns the file that the server has for a domain, if any.
-fn find_file(domain: Str) -> Text? { read_file("zones/{domain}.zone") }
-
-// The same, but it's empty if there's none.
-fn file_of(domain: Str) -> Text { find_file(domain) else "" }
-
-fn serial_in_file(domain: Str) -> u32 {
-  parse(names.parse_domain(domain), file_of(domain)).soa.serial
-}
-
-const old_site = "@ A 192.0.2.1"
-const hosted_mail = "@ MX 1 smtp.provider.net."
-
-// How long a zone's records are remembered, and the lack of one. If nothing is, no stage waits.
-table Lifetimes | usual: Str | absence: Str {
-  day           | "1d"       | "30m"
-  hour          | "1h"       | "30m"
-  instant       | "0"        | "0"
-}
-
-// Returns a zone file as a host would export it. More lines can be added to its end.
-fn export(
-  lines: [Str],
-  lifetimes: Lifetimes = :hour,
-  serial: u32 = 41,
-  name_servers: Str = samples.name_server,
-) -> Text {
-  header = samples.header(lifetimes.usual, lifetimes.absence, serial)
-  "{header}\n{name_servers}\n{lines.join("\n")}\n"
-}
-
-// Returns the request that imports such a file.
-fn paste(domain: Str, lines: [Str], serial: u32 = 41) -> Text {
-  "import {domain}\n{export(lines, :hour, serial)}."
-}
-
-// Mail and the website share a host, so moving the site carelessly takes the mail with it.
-fn shared_host() -> Text {
-  export([old_site, "@ MX 10 mail", "mail CNAME @", "www CNAME @"], :day)
-}
-
-fn first_export(serial: u32 = 41, lifetimes: Lifetimes = :hour) -> Text {
-  export([old_site, hosted_mail, `@ TXT "one"`, `old TXT "x"`], lifetimes, serial)
-}
-
-fn instant_export(serial: u32 = 41, name_servers: Str = samples.name_server) -> Text {
-  export([old_site, hosted_mail, `@ TXT "one"`], :instant, serial, name_servers)
-}
-
-// Returns a file that the server wrote, with another serial.
-fn with_serial(domain: Str, file: Str, serial: u32) -> Text {
-  served = parse(names.parse_domain(domain), file)
-  render(served.with_soa(records.Soa { ..served.soa, serial }))
-}
 
 test "nothing runs without a valid token" {
   with_server(() => {
@@ -313,13 +199,6 @@ test "a plan lists each stage's records, mail changes and wait" {
       "OK the next stage is safe now; use: confirm stage",
     ]
   })
-}
-
-// Takes a move that changes mail up to its switch, which the connection "a" has then been shown.
-fn reach_the_switch() {
-  run_all("a", ["set @ A 198.51.100.7", "plan", "confirm stage"])
-  move_clock(24h)
-  run_all("a", ["plan"])
 }
 
 test "a stage writes its file, and the old lifetime is waited out, even across a power loss" {
@@ -531,11 +410,6 @@ test "a plan names the mail that it can't keep from straying" {
   })
 }
 
-// Returns the lines of a reply that have this text, without their indentation.
-fn lines_with(reply: Str, text: Str) -> List<Text> {
-  reply.lines().filter(line => line.contains(text)).map(line => "{line.trim()}")
-}
-
 test "moving a site that's another domain's mail host is a mail change for that domain" {
   with_server(() => {
     log_in("a")
@@ -581,16 +455,6 @@ test "a domain that's imported after the plan was shown still needs its mail con
     expect find_file("a2.com") == file
     expect lines_with(send("a", "plan"), "mail change") == ["mail change 1 for b2.com."]
   })
-}
-
-fn import_zone(served: Zone) {
-  run_all("a", ["import {served.origin()}\n{render(served)}."])
-}
-
-// Returns the records in a zone's file.
-fn published(served: Zone) -> List<Record> {
-  file = find_file(served.origin().plain()) else return served.records()
-  parse(served.origin(), file).records()
 }
 
 // Returns whether a plain sender is told something else about one of the name's mail hosts.
@@ -697,11 +561,6 @@ test "a draft that another zone has since made loop can be mended an edit at a t
   })
 }
 
-// Returns the records of the open zone's draft.
-fn drafted(domain: Str) -> List<Record> {
-  samples.zone_at(domain, lines_with(send("a", "show"), " IN ").join("\n")).records()
-}
-
 test "whatever three zones are edited to say, no draft or file gains a loop through the others" (
   seed: u32,
 ) {
@@ -737,14 +596,6 @@ test "whatever three zones are edited to say, no draft or file gains a loop thro
       move_clock(1h)
     }
   })
-}
-
-// Returns a plan's lines for one stage, less its heading and all that's about mail.
-fn stage_of(plan: Str, number: Int) -> List<Text> {
-  section = (plan.cut_text("stage {number}: ").1 else "").cut_text("  stage ").0
-  section.lines()
-    .map(line => "{line.trim()}")
-    .filter(line => line.contains(" IN ") or line.starts_with("then wait"))
 }
 
 test "an address stays until the alias that led to it has been forgotten" {
@@ -852,14 +703,6 @@ test "a warning about a mail host's own mail says that it isn't about the domain
   })
 }
 
-fn import_mail_that_comes_back() {
-  run_all("a", [
-    "login {token}",
-    paste("b.com", [hosted_mail, "@ A 192.0.2.1", "mail CNAME a.com."]),
-    paste("a.com", ["@ A 192.0.2.1", "@ MX 10 mail.b.com."]),
-  ])
-}
-
 test "moving a site that its own MX host comes back to is a mail change" {
   with_server(() => {
     import_mail_that_comes_back()
@@ -889,8 +732,6 @@ test "a way back that's imported after the plan was shown still needs confirming
     expect lines_with(send("a", "plan"), "mail change") == ["mail change 1 for a.com."]
   })
 }
-
-const the_move = "move @ 198.51.100.7"
 
 // Expects the draft to have just these records and its name server, with lifetimes of an hour.
 fn expect_draft(domain: Str, lines: [Str]) {
@@ -1097,15 +938,7 @@ test "two designers who move a site at once leave its mail at the live address" 
   })
 }
 
-const the_edit = "set @ A 198.51.100.7"
-const the_key = `k1._domainkey TXT "v=DKIM1; p=abc"`
 const key_record = `k1._domainkey.a.com. 3600 IN TXT "v=DKIM1; p=abc"`
-
-// Returns the reply to a refresh, without its prompt or its indentation.
-fn refresh(connection: Str, file: Str) -> List<Text> {
-  expect send(connection, "refresh").starts_with("  Paste")
-  lines_with(send(connection, "{file}\n."), "")
-}
 
 test "a refresh brings a new record into the live zone, the draft and the way back" {
   with_zone("a.com", first_export(), () => {
@@ -1158,10 +991,6 @@ test "an edit that was made elsewhere too overrides nothing" {
   })
 }
 
-fn all_shown(connection: Str) -> List<Text> {
-  ["show", "show live", "plan"].map(request => send(connection, request))
-}
-
 test "a refused refresh changes nothing, and leaves the zone open" {
   (file, reason) = each(
     (first_export(40) + the_key, "this export's serial, 40, is behind the live 41"),
@@ -1202,12 +1031,6 @@ test "the stage after a refresh has the paste's records, and the serial after it
       expect file.contains(part)
     }
   })
-}
-
-// Confirms the first stage of the edit, and returns its file.
-fn first_stage() -> Text {
-  run_all("a", [the_edit, "plan", "confirm stage"])
-  find_file("a.com") else panic("the stage wrote it")
 }
 
 test "a refresh partway through a move keeps the rest of the plan, and the way back" {
@@ -1379,12 +1202,7 @@ test "whatever fails, a refresh is saved whole with its wait, or not at all" {
   })
 }
 
-const text_edit = `set @ TXT "mine"`
 const the_policy = `@ TXT "v=spf1 mx -all"` + "\n"
-
-fn expect_a_stage(serial: u32) {
-  expect send("a", "confirm stage").starts_with("  wrote a.com.zone, with serial {serial}\n")
-}
 
 test "a stage that was shown before an SPF record came can't remove it unseen" {
   with_zone("a.com", instant_export(), () => {
