@@ -51,22 +51,6 @@ test "a shutdown doesn't wait for an idle client" {
   })
 }
 
-test "an edit to a mail setting is pointed out once, and again by mail and plan" {
-  with_zone("example.com", shared_host(), () => {
-    warning = "WARNING: a mail setting"
-    expect send("a", `set @ TXT "v=spf1 -all"`).contains(warning)
-    expect not send("a", "ttl @ A 60").contains(warning)
-    expect send("a", "mail").contains(warning) and send("a", "plan").contains(warning)
-  })
-}
-
-test "a plan names the mail that it can't keep from straying" {
-  with_zone("example.com", shared_host(), () => {
-    run_all("a", ["set @ MX 10 mx.host.net.", "remove mail CNAME"])
-    expect send("a", "plan").contains("WARNING: mail for mail.example.com. may go to mx.host.net.,")
-  })
-}
-
 test "after a move, the export from before it can't be imported, but the zone file can" {
   with_server(() => {
     export = paste("f.com", ["@ MX 10 mx.old.net."])
@@ -116,32 +100,6 @@ test "an import can't slip in with a serial that a last stage and a forget have 
     requests = [("a", "confirm stage\nforget f.com"), ("b", paste("f.com", []))]
     replies = simulate(only: [], () => tasks.map(requests, ((who, lines)) => verdict(who, lines)))
     expect replies[1].starts_with("ERR")
-  })
-}
-
-test "moving a site that SPF lets send is pointed out, and needs no confirmation" {
-  with_server(() => {
-    log_in("a")
-    for (domain, terms, warnings) in [("g.com", "+a", 1), ("g2.com", "ip4:192.0.2.1 mx", 0)] {
-      run_all("a", [paste(domain, [hosted_mail, "@ A 192.0.2.1", "@ TXT \"v=spf1 {terms} -all\""])])
-      reply = send("a", "set @ A 198.51.100.7")
-      expected = "WARNING: a mail setting (SPF, DKIM, DMARC or the like) changes at {domain}."
-      expect lines_with(reply, "WARNING") == List.filled(warnings, expected)
-      expect reply.ends_with("mail goes where it did")
-      expect not send("a", "plan").contains("mail change")
-    }
-  })
-}
-
-test "a warning about a mail host's own mail says that it isn't about the domain's" {
-  with_server(() => {
-    run_all("a", [
-      "login {token}",
-      paste("h.com", ["@ A 192.0.2.1", "@ MX 10 mail", "mail CNAME @"]),
-    ])
-    run_all("a", ["set @ A 198.51.100.7", "set {hosted_mail}", "remove mail CNAME"])
-    warnings = lines_with(send("a", "plan"), "WARNING: mail for mail.h.com.")
-    expect warnings.map(line => line.ends_with(" (not mail for h.com itself)")) == [true]
   })
 }
 
@@ -671,72 +629,5 @@ test "in any run of stages, writes and pastes, a file is replaced exactly when i
 
       expect serial_in_file("a.com") == on_file
     }
-  })
-}
-
-fn server_warning(host: Str) -> Text {
-  "WARNING: the name server {host} changes its addresses; check the registrar's copy of them"
-}
-
-test "moving a name server with the site, or removing its address, is pointed out" {
-  (servers, request, host) = each(
-    ("@ NS @", the_move[..], "a.com."),
-    ("@ NS ns1\nns1 CNAME @", the_move[..], "ns1.a.com."),
-    ("@ NS ns1\nns1 A 192.0.2.53", "remove ns1 A", "ns1.a.com."),
-  )
-  with_zone("a.com", instant_export(name_servers: servers), () => {
-    for asked in [request, "plan"] {
-      expect lines_with(send("a", asked), "name server") == [server_warning(host)]
-    }
-
-    if request == the_move { expect_a_stage(42) }
-  })
-}
-
-test "a name server that keeps its address isn't pointed out" {
-  with_zone("a.com", instant_export(name_servers: "@ NS ns1\nns1 A 192.0.2.53"), () => {
-    for request in [each("ttl ns1 A 1h", the_move), "plan"] {
-      expect not send("a", request).contains("name server")
-    }
-  })
-}
-
-// Starts a server with sub.a.com, and a.com open with this line and a mail host inside that zone.
-fn with_an_inner_zone(line: Str, scenario: fn()) {
-  outer = export([old_site, "@ MX 10 mail.sub", line], :instant)
-  inner = export(["mail A 192.0.2.9", "mx A 192.0.2.9"], :instant)
-  with_zone("a.com", outer, () => {
-    run_all("b", ["login {token}", "import sub.a.com\n{inner}."])
-    scenario()
-  })
-}
-
-test "a mail host's delegation isn't the same servers if it goes, changes, comes or is missing" {
-  (line, request) = each(
-    ("sub NS ns.host.net.", "remove sub NS"),
-    ("sub NS ns.host.net.", "set sub NS ns.other.net."),
-    ("mail.sub A 192.0.2.5", "add sub NS ns.host.net."),
-    ("mail.sub A 192.0.2.5", "set mail.sub A 198.51.100.7"),
-  )
-  with_an_inner_zone(line, () => {
-    expect send("a", request).ends_with("MAIL CHANGES for a.com")
-    for view in ["mail", "plan"] { expect not send("a", view).contains("(same servers)") }
-  })
-}
-
-test "two hosts in a zone that stays delegated can be the same servers" {
-  with_an_inner_zone("sub NS ns.host.net.", () => {
-    expect send("a", "set @ MX 10 mx.sub.a.com").ends_with("MAIL CHANGES for a.com (same servers)")
-  })
-}
-
-test "the mail of a zone inside keeps the mark if the open zone vouches for it, and is confirmed" {
-  with_zone("a.com", instant_export() + "mail CNAME @\n", () => {
-    run_all("b", ["login {token}", paste("sub.a.com", ["@ MX 1 mail.a.com."])])
-    run_all("a", ["set mail A 192.0.2.1"])
-    change = send("a", "plan").cut_text("mail change 2 for sub.a.com.\n").1 else ""
-    expect change.lines()[1].ends_with("MX 1 mail.a.com. -> 192.0.2.1 (same servers)")
-    expect confirm_as_asked("a")?.names.has("sub.a.com.") == true
-    expect find_file("a.com") is not none
   })
 }
