@@ -1,9 +1,11 @@
 // Which mail changes are marked "(same servers)".
 import server/scenarios
-import ./console { confirm_as_asked, find_file, run_all, send, token, with_zone }
+import ./console { confirm_as_asked, find_file, lines_with, run_all, send, token, with_zone }
 import ./exports { export, instant_export, old_site, paste }
 
 with scenarios
+
+const twins = "m1 A 192.0.2.9\nm2 A 192.0.2.9"
 
 // Starts a server with sub.a.com, and a.com open with this line and a mail host inside that zone.
 fn with_an_inner_zone(line: Str, scenario: fn()) {
@@ -42,5 +44,40 @@ test "the mail of a zone inside keeps the mark if the open zone vouches for it, 
     expect change.lines()[1].ends_with("MX 1 mail.a.com. -> 192.0.2.1 (same servers)")
     expect confirm_as_asked("a")?.names.has("sub.a.com.") == true
     expect find_file("a.com") is not none
+  })
+}
+
+test "the summary keeps the mark while a subdomain's own mail is cut off, which is listed without it" {
+  inner = export(["@ MX 10 mail", "mail A 192.0.2.5"], :instant)
+  outer = export([old_site, "@ MX 10 m1", twins, "sub NS ns.host.net."], :instant)
+  with_zone("sub.a.com", inner, () => {
+    run_all("a", ["import a.com\n{outer}.", "set @ MX 10 m2", "remove sub NS"])
+    expect lines_with(send("a", "mail"), "")[1..] == [
+      "the draft changes mail for a.com.",
+      "from MX 10 m1.a.com. -> 192.0.2.9",
+      "to   MX 10 m2.a.com. -> 192.0.2.9 (same servers)",
+      "the draft changes mail for sub.a.com., *.sub.a.com.",
+      "from delegated to ns.host.net.",
+      "to   nowhere",
+      "OK MAIL CHANGES for a.com (same servers)",
+    ]
+  })
+}
+
+// The second host is in a zone inside that doesn't count, so only its mark depends on b.com, and
+// its route doesn't.
+test "a confirmation doesn't outlast its change's mark" {
+  host = each("m2.b.com.", "m2.sub.a.com.")
+  own = export([old_site, "@ MX 10 m1.b.com.", "m2.sub CNAME m2.b.com."], :instant)
+  with_zone("b.com", export([twins], :instant), () => {
+    if host == "m2.sub.a.com." { run_all("a", [paste("sub.a.com", [])]) }
+    run_all("a", ["import a.com\n{own}.", "set @ MX 10 {host}", "plan"])
+    expect send("a", "confirm mail 1").contains("(same servers)")
+
+    parted = export(["m1 A 192.0.2.9", "m2 A 192.0.2.8"], :instant)
+    run_all("b", ["login {token}", "open b.com", "refresh\n{parted}."])
+    expect send("a", "confirm stage") == "ERR this stage changes where mail goes; use: plan"
+    plan = send("a", "plan")
+    expect not plan.contains("(same servers)") and plan.ends_with("use: confirm mail 1")
   })
 }

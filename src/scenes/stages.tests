@@ -6,7 +6,8 @@ import ./console {
   stage_of, token, verdict, with_server, with_zone,
 }
 import ./exports {
-  first_export, hosted_mail, instant_export, paste, shared_host, text_edit, the_edit, the_key,
+  export, first_export, hosted_mail, instant_export, old_site, paste, shared_host, text_edit,
+  the_edit, the_key, the_move,
 }
 
 with scenarios
@@ -149,5 +150,35 @@ test "a stage that was shown can still be confirmed after a paste of what's live
   with_zone("a.com", instant_export(), () => {
     run_all("a", [text_edit, "plan", "refresh\n{instant_export()}."])
     expect_a_stage(42)
+  })
+}
+
+test "a stage for a site's sake says so, and changes only its alias" {
+  with_zone("a.com", export([old_site, hosted_mail, "www CNAME @"]), () => {
+    run_all("a", ["remove @ A", "set www CNAME sites.builder.net."])
+    plan = send("a", "plan")
+    expect plan.contains(
+      "stage 2: switch, but hold back what would leave a name without an address\n"
+    )
+    expect stage_of(plan, 2) == [
+      "- www.a.com. 300 IN CNAME a.com.",
+      "+ www.a.com. 300 IN CNAME sites.builder.net.",
+      "then wait 5m for old answers to expire",
+    ]
+    expect plan.contains("  4 stages and 1h10m of waiting")
+  })
+}
+
+test "a stage for an SPF record's sake says so, and changes only that record" {
+  with_zone("a.com", export([old_site, hosted_mail, `@ TXT "v=spf1 a -all"`]), () => {
+    run_all("a", [the_move])
+    plan = send("a", "plan")
+    expect plan.contains("stage 2: switch, but hold back what would interrupt mail\n")
+    expect stage_of(plan, 2) == [
+      `- a.com. 300 IN TXT "v=spf1 a -all"`,
+      `+ a.com. 300 IN TXT "v=spf1 ip4:192.0.2.1 -all"`,
+      "then wait 5m for old answers to expire",
+    ]
+    expect plan.contains("  4 stages and 1h10m of waiting")
   })
 }

@@ -3,7 +3,9 @@ import server/scenarios
 import ./console {
   expect_a_stage, lines_with, log_in, run_all, send, token, with_server, with_zone,
 }
-import ./exports { hosted_mail, instant_export, paste, shared_host, the_move }
+import ./exports {
+  export, hosted_mail, instant_export, old_site, paste, shared_host, the_edit, the_move,
+}
 
 with scenarios
 
@@ -73,5 +75,44 @@ test "a name server that keeps its address isn't pointed out" {
     for request in [each("ttl ns1 A 1h", the_move), "plan"] {
       expect not send("a", request).contains("name server")
     }
+  })
+}
+
+test "a name server's first address is pointed out, and then only by mail" {
+  with_zone("a.com", instant_export(name_servers: "@ NS ns1"), () => {
+    warning = server_warning("ns1.a.com.")
+    expect lines_with(send("a", "add ns1 A 192.0.2.53"), "WARNING") == [warning]
+    expect lines_with(send("a", "set ns1 A 192.0.2.54"), "WARNING") == []
+    expect lines_with(send("a", "mail"), "WARNING") == [warning]
+  })
+}
+
+test "a mail host with no address is pointed out as its name goes, but not as a dead alias comes" {
+  with_zone("a.com", export([old_site, "@ MX 10 mail", `mail TXT "x"`], :instant), () => {
+    removed = send("a", "remove mail TXT")
+    expect lines_with(removed, "WARNING")
+      == ["WARNING: the mail host mail.a.com. has no address in the draft"]
+    expect removed.ends_with("mail goes where it did")
+
+    added = send("a", "add mail CNAME gone")
+    expect lines_with(added, "WARNING")
+      == ["WARNING: mail.a.com. is an alias for a name that doesn't exist in the draft"]
+    expect added.ends_with("MAIL CHANGES for a.com")
+  })
+}
+
+test "a draft's warnings come in a fixed order" {
+  mail = "@ MX 10 mx\nmx A 192.0.2.9\nimap CNAME @"
+  lines = [old_site, mail, "www CNAME web", "web A 192.0.2.1", `@ TXT "v=spf1 a -all"`]
+  with_zone("a.com", export(lines, :instant, name_servers: "@ NS @"), () => {
+    run_all("a", [the_edit, "add @ NS ns.host.net.", "remove web A", "remove mx A"])
+    expect lines_with(send("a", "mail"), "WARNING") == [
+      "WARNING: the mail host mx.a.com. has no address in the draft",
+      "WARNING: www.a.com. is an alias for a name that doesn't exist in the draft",
+      "WARNING: the name servers change; the waits don't cover the registrar's copy of them",
+      server_warning("a.com."),
+      "WARNING: a mail setting (SPF, DKIM, DMARC or the like) changes at imap.a.com.",
+      "WARNING: a mail setting (SPF, DKIM, DMARC or the like) changes at a.com.",
+    ]
   })
 }

@@ -1,7 +1,7 @@
 // Importing, opening and editing a zone.
 import server/scenarios { power_loss, start }
-import ./console { log_in, run_all, send, verdict, with_server, with_zone }
-import ./exports { shared_host }
+import ./console { lines_with, log_in, run_all, send, verdict, with_server, with_zone }
+import ./exports { export, instant_export, old_site, shared_host }
 
 with scenarios
 
@@ -91,5 +91,31 @@ test "a trial lookup shows each step, live and in the draft" {
       "OK the draft answers differently",
     ]
     expect verdict("a", "lookup @ MX") == "OK the draft answers the same"
+  })
+}
+
+test "zones are listed in order, and forgetting one only closes it if it's the open one" {
+  with_zone("c.com", instant_export(), () => {
+    for domain in ["b.com", "a.com"] { run_all("a", ["import {domain}\n{instant_export()}."]) }
+    expect send("a", "zones").lines() == ["  a.com", "  b.com", "  c.com", "OK 3 zones"]
+    expect send("a", "forget b.com") == "OK forgot b.com"
+    expect send("a", "status") == "OK no stage is left, and there's nothing to wait for"
+    run_all("a", ["forget a.com"])
+    expect send("a", "status") == "ERR no zone is open; use: open DOMAIN"
+  })
+}
+
+test "a lookup stops at a delegation or the zone's edge, and a null MX takes no mail" {
+  edges = "sub 1h NS ns.sub\nns.sub 1h A 192.0.2.53\nwww 5m CNAME sites.builder.net."
+  with_zone("a.com", export([old_site, "@ MX 0 .", edges], :instant), () => {
+    for side in ["  live   ", "  draft  "] {
+      expect send("a", "lookup x.sub")
+        .lines()
+        .has("{side}x.sub.a.com. is delegated to ns.sub.a.com., 192.0.2.53 (remembered for 1h)")
+      expect lines_with(send("a", "lookup www"), side).last()
+        == "{side.trim_start()}sites.builder.net. is outside this zone"
+    }
+
+    expect send("a", "mail").starts_with("  mail for a.com. now goes to MX 0 . (takes no mail)\n")
   })
 }
