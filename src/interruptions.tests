@@ -1,14 +1,12 @@
 import random
 import ./model
-import ./samples { zone_of }
+import ./samples { policy, zone_of }
 
 // Returns the names that going straight to the draft may interrupt.
 fn at_once(before: [Str], after: [Str]) -> List<Text> {
   (live, draft) = (zone_of(before), zone_of(after))
   Set.of(Steady(live, draft).interrupted(live, draft).map(service => service.name.plain())).keys()
 }
-
-fn policy(terms: Str) -> Text { "@ TXT \"v=spf1 {terms} -all\"" }
 
 test "an old alias can lead a mail name to another address, to one more or to none" {
   site = each("@ A 192.0.2.2", "@ A 192.0.2.1\n@ AAAA ::1", "")

@@ -2,7 +2,7 @@ import random
 import ./model
 import ./plan
 import ./records { Kind, Record }
-import ./samples { zone_of }
+import ./samples { moving, zone_of }
 
 fn at(seconds: Int) -> Moment { Moment.from_seconds(1_800_000_000 + seconds) }
 
@@ -49,15 +49,8 @@ test "each mail change needs a confirmation of that very change" {
   expect move.live.value == stage
 }
 
-// Returns a move that has yet to confirm a stage.
-fn drafted(live: [Str], draft: [Str]) -> Move {
-  var move = Move(zone_of(live))
-  move.set_draft(zone_of(draft))
-  move
-}
-
 test "a lifetime that was shortened elsewhere is waited out, from the refresh" {
-  var move = drafted([`a 1d TXT "old"`], [`a 1d TXT "new"`])
+  var move = moving(zone_of([`a 1d TXT "old"`]), zone_of([`a 1d TXT "new"`]))
   move.refresh(zone_of([`a 60 TXT "old"`]), at(50))
   expect move.check_is_quiet(at(86_449)) fails :too_early(_)
   move.check_is_quiet(at(86_450))
@@ -72,7 +65,7 @@ test "a refresh during a wait can lengthen it, but never shortens it" {
 }
 
 test "pasting what's live changes nothing, before a stage or after one" {
-  before = each(drafted([`a TXT "old"`], [`a TXT "new"`]), shortened())
+  before = each(moving(zone_of([`a TXT "old"`]), zone_of([`a TXT "new"`])), shortened())
   var move = copy before
   move.refresh(before.live, at(100_000))
   expect move == before
@@ -103,14 +96,14 @@ test "a paste that can't share a zone with the draft's edits is refused, and cha
     ("a CNAME x.b", "*.b CNAME a"),
     ("a A 192.0.2.1", many[..]),
   )
-  before = drafted([], [edited])
+  before = moving(zone_of([]), zone_of([edited]))
   var move = copy before
   expect move.refresh(zone_of([pasted]), at(0)) fails Refusal { .. }
   expect move == before
 }
 
 test "a paste that only clashes with the way back is taken, and bars that until the clash has gone" {
-  var move = drafted(["a CNAME b"], ["a A 192.0.2.1"])
+  var move = moving(zone_of(["a CNAME b"]), zone_of(["a A 192.0.2.1"]))
   stage = zone_of(["a 60 A 192.0.2.1"])
   move.advance(stage, [], other_mail.all_changes(move.live, stage, []), at(0))
   move.mark_written(at(0))
@@ -141,7 +134,7 @@ fn varied(edit rng: random.Rng, served: Zone) -> Zone {
   samples.accepted(lines).with_soa(served.soa)
 }
 
-// A plain reading of the ticket, a set at a time.
+// A plain reading of README.md's rule for a refresh, a set at a time.
 fn plainly_refreshed(own: [Record], live: [Record], pasted: [Record]) -> Set<Record> {
   var found = Set<Record>()
   for met in own + pasted {

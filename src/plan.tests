@@ -1,19 +1,38 @@
 import random
 import ./model
-import ./move { Move }
 import ./plan_report
-import ./samples { generated, Line, names_around, zone_of }
+import ./samples { generated, Line, moving, names_around, policy, zone_of }
 import ./warnings
+
+// A stage, and the zone that's live until it goes out.
+data Step { purpose: Purpose, before: Zone, after: Zone }
+
+// The records that a resolver may mix during the stage's wait.
+fn Step.mixture(self) -> List<List<Record>> { [@before.records(), @after.records()] }
+
+fn steps_of(live: Zone, planned: [Stage]) -> List<Step> {
+  List.filled_by(planned.size, at => Step {
+    purpose: planned[at].purpose,
+    before: if at == 0 { live } else { planned[at - 1].zone },
+    after: planned[at].zone,
+  })
+}
+
+fn steps(live: Zone, draft: Zone) -> List<Step> { steps_of(live, stages(live, draft)) }
 
 // Returns each stage's purpose, and the wait after it.
 fn outline(live: [Str], draft: [Str]) -> Text {
-  var before = zone_of(live), parts = List<Text>()
-  for stage in stages(zone_of(live), zone_of(draft)) {
-    parts.push("{stage.purpose.name} {expiry.wait(before, stage.zone)}")
-    before = stage.zone
-  }
+  steps(zone_of(live), zone_of(draft))
+    .map(step => "{step.purpose.name} {expiry.wait(step.before, step.after)}")
+    .join(", ")
+}
 
-  parts.join(", ")
+// Returns the lines that have this text, under each stage of the plan as it's shown.
+fn reported(live: Zone, draft: Zone, text: Str) -> List<List<Text>> {
+  report = plan_report.describe(moving(live, draft), [])
+  report
+    .split_where(line => line.starts_with("stage "))[1..]
+    .map(section => section.filter(line => line.contains(text)))
 }
 
 test "a long-lived record is shortened, switched and restored" {
@@ -70,11 +89,9 @@ fn at_risk(live: Zone, before: Zone, stage: Zone, draft: Zone) -> List<Name> {
 }
 
 fn expect_a_safe_plan(live: Zone, draft: Zone) {
-  var before = copy live
-  for stage in stages(live, draft) {
-    expect at_risk(live, before, stage.zone, draft) == []
-    expect warnings.for_stage(before, stage.zone, draft) == []
-    before = stage.zone
+  for step in steps(live, draft) {
+    expect at_risk(live, step.before, step.after, draft) == []
+    expect warnings.for_stage(step.before, step.after, draft) == []
   }
 }
 
@@ -113,13 +130,13 @@ test "a new mail host comes before its MX record, and the site moves after that"
 
 // Each risk has a warning, and the mail that's said to stray is just the mail that can.
 fn expect_true_warnings(live: Zone, draft: Zone) {
-  var before = copy live, has_warned = false
-  for stage in stages(live, draft) {
-    warned = warnings.for_stage(before, stage.zone, draft)
+  var has_warned = false
+  for step in steps(live, draft) {
+    warned = warnings.for_stage(step.before, step.after, draft)
     has_warned = has_warned or warned != []
-    expect has_warned or at_risk(live, before, stage.zone, draft) == []
+    expect has_warned or at_risk(live, step.before, step.after, draft) == []
 
-    zones = [before.records(), stage.zone.records()]
+    zones = step.mixture()
     var straying = Set<Name>()
     for name in names_around(zones[0] + draft.records()) {
       if model.may_loop(zones, name) { expect warned != [] }
@@ -128,14 +145,13 @@ fn expect_true_warnings(live: Zone, draft: Zone) {
       }
     }
 
-    named = strays.in_stage(before, stage.zone, draft).flat_map(stray => stray.names)
+    named = strays.in_stage(step.before, step.after, draft).flat_map(stray => stray.names)
     expect Set.of(named) == straying
 
     // Only a warning about the domain's own mail may read like one.
     alarms =
       warned.count(line => line.contains("mail for") and not line.ends_with("example.com itself)"))
     expect alarms == if straying.has(live.origin()) { 1 } else { 0 }
-    before = stage.zone
   }
 }
 
@@ -234,10 +250,8 @@ test "in a small world of two domains and two hosts, the plan is safe whenever s
 test "an alias's mail gives way to the domain's own" {
   live = zone_of(["@ A 192.0.2.1", "@ MX 1 a", "a CNAME @"])
   draft = zone_of(["@ A 192.0.2.1", "@ MX 1 mx.host.net."])
-  var before = copy live
-  for stage in stages(live, draft) {
-    expect not at_risk(live, before, stage.zone, draft).has(live.origin())
-    before = stage.zone
+  for step in steps(live, draft) {
+    expect not at_risk(live, step.before, step.after, draft).has(live.origin())
   }
 
   expect_true_warnings(live, draft)
@@ -247,11 +261,7 @@ test "an alias's mail gives way to the domain's own" {
 fn expect_no_worse_than_at_once(live: Zone, draft: Zone) {
   if at_risk(live, live, draft, draft) != [] { return }
 
-  var before = copy live
-  for stage in stages(live, draft) {
-    expect at_risk(live, before, stage.zone, draft) == []
-    before = stage.zone
-  }
+  for step in steps(live, draft) { expect at_risk(live, step.before, step.after, draft) == [] }
 }
 
 test "a new wildcard isn't sent ahead of the names that it mustn't answer for" {
@@ -286,20 +296,10 @@ fn outages_in(live: Zone, before: Zone, stage: Zone, draft: Zone) -> Set<Text> {
 }
 
 fn expect_true_outages(live: Zone, draft: Zone) {
-  report = plan_report.describe(moving(live, draft), [])
-  sections = report.split_where(line => line.starts_with("stage "))
-  var before = copy live
-  for index, stage in stages(live, draft) {
-    warned = sections[index + 1].filter(line => line.contains("may be unreachable"))
-    expect Set.of(warned) == outages_in(live, before, stage.zone, draft)
-    before = stage.zone
+  warned = reported(live, draft, "may be unreachable")
+  for index, step in steps(live, draft) {
+    expect Set.of(warned[index]) == outages_in(live, step.before, step.after, draft)
   }
-}
-
-fn moving(live: Zone, draft: Zone) -> Move {
-  var started = Move(live)
-  started.set_draft(draft)
-  started
 }
 
 test "a stage says that a name may be unreachable exactly when a plain visitor may find it so" (
@@ -324,10 +324,9 @@ test "any move of three names among aliases and IPv4 addresses keeps them reacha
   var rng = random.new(seed)
   for _ in 0..10 {
     (live, draft) = (small_site(edit rng), small_site(edit rng))
-    var before = copy live, down = Set<Text>()
-    for stage in stages(live, draft) {
-      down.add_all(outages_in(live, before, stage.zone, draft))
-      before = stage.zone
+    var down = Set<Text>()
+    for step in steps(live, draft) {
+      down.add_all(outages_in(live, step.before, step.after, draft))
     }
 
     expect down.is_empty() == not is_like_the_text_move(live, draft)
@@ -401,13 +400,12 @@ test "a host that trades IPv4 for IPv6 leaves no order for two aliases that trad
 
 // Returns the names that a plain sender or visitor has trouble with, in any of these stages.
 fn troubles(live: Zone, planned: [Stage], draft: Zone) -> (Set<Name>, Set<Text>) {
-  var before = copy live, straying = Set<Name>(), down = Set<Text>()
-  for stage in planned {
-    zones = [before.records(), stage.zone.records()]
+  var straying = Set<Name>(), down = Set<Text>()
+  for step in steps_of(live, planned) {
+    zones = step.mixture()
     around = names_around(live.records() + draft.records())
     straying.extend(around.filter(name => model.may_stray(zones, zones[0], draft.records(), name)))
-    down.add_all(outages_in(before, before, stage.zone, draft))
-    before = stage.zone
+    down.add_all(outages_in(step.before, step.before, step.after, draft))
   }
 
   (straying, down)
@@ -457,11 +455,8 @@ fn without_services(live: Zone, draft: Zone) -> List<Stage> {
 
 // Returns the names that a plain mail program may find interrupted, in each of these stages.
 fn interrupted_in(live: Zone, planned: [Stage], draft: Zone) -> List<Set<Name>> {
-  zones = [live.records()] + planned.map(stage => stage.zone.records())
-  List.filled_by(
-    planned.size,
-    at => model.interrupted(zones[at..at + 2], zones[0], draft.records()),
-  )
+  steps_of(live, planned)
+    .map(step => model.interrupted(step.mixture(), live.records(), draft.records()))
 }
 
 fn expect_services_to_give_way(live: Zone, draft: Zone) {
@@ -472,7 +467,7 @@ fn expect_services_to_give_way(live: Zone, draft: Zone) {
   // The two plans part at a stage that isn't safe, by what's live then.
   var at = 0
   while planned[at] == plain[at] { at += 1 }
-  zones = [(if at == 0 { live } else { plain[at - 1].zone }).records(), plain[at].zone.records()]
+  zones = steps_of(live, plain)[at].mixture()
   expect not model.interrupted(zones, zones[0], draft.records()).is_empty()
     or model.has_a_wavering_exchanger(zones, zones[0], draft.records())
 
@@ -499,10 +494,9 @@ fn risky_change(edit rng: random.Rng) -> (Zone, Zone) {
 }
 
 fn expect_true_interruptions(live: Zone, draft: Zone) {
-  sections =
-    plan_report.describe(moving(live, draft), []).split_where(line => line.starts_with("stage "))
+  warned = reported(live, draft, "may be interrupted")
   for index, found in interrupted_in(live, stages(live, draft), draft) {
-    expect sections[index + 1].filter(line => line.contains("may be interrupted")).sorted()
+    expect warned[index].sorted()
       == found.map(name => "  WARNING: {name} may be interrupted").sorted()
   }
 }
@@ -517,8 +511,6 @@ test "a stage says that a name may be interrupted exactly when a plain mail prog
 }
 
 fn hosted(lines: [Str]) -> Zone { zone_of(["@ MX 1 mx.host.net.", lines.join("\n")]) }
-
-fn policy(terms: Str) -> Text { "@ TXT \"v=spf1 {terms} -all\"" }
 
 test "the usual edits that interrupt a service if made at once are made safely" {
   (old_site, new_site, service) = ("@ A 192.0.2.1", "@ A 192.0.2.2", "_imap._tcp SRV 0 0 143")

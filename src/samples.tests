@@ -1,5 +1,6 @@
 // Zones for the other tests.
 import random
+import ./move { Move }
 import ./names { Name }
 import ./records { Record }
 import ./zone { Zone }
@@ -23,6 +24,15 @@ pub const name_server = "@ NS ns.host.net."
 pub fn zone_of(lines: [Str]) -> Zone {
   zone_file.parse(origin(), "{header("3600", "900")}\n{name_server}\n{lines.join("\n")}")
 }
+
+// Returns a move that has yet to confirm a stage.
+pub fn moving(live: Zone, draft: Zone) -> Move {
+  var started = Move(live)
+  started.set_draft(draft)
+  started
+}
+
+pub fn policy(terms: Str) -> Text { "@ TXT \"v=spf1 {terms} -all\"" }
 
 // Generated records use few names, so that they often meet.
 pub table Host | word: Str {

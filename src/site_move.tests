@@ -9,9 +9,7 @@ const new_site = "@ A 198.51.100.7"
 
 fn run(live: Zone, draft: Zone, line: Str = "move @ 198.51.100.7") -> Edited {
   :move_site(site, addresses) = commands.parse(line, live.origin()) else panic("that isn't a move")
-  var started = Move(live)
-  started.set_draft(draft)
-  apply(started, State(), site, addresses)
+  apply(samples.moving(live, draft), State(), site, addresses)
 }
 
 fn moved(lines: [Str], line: Str = "move @ 198.51.100.7") -> Zone {
@@ -133,7 +131,7 @@ fn placed(listed: [Record], name: Name, values: [Value]) -> List<Record> {
     + values.map(value => Record { name, lifetime: 3_600, value })
 }
 
-// The four steps as the ticket words them, for zones from `service_lines`.
+// The four steps as README.md words them, for zones from `service_lines`.
 fn plain_move(live: [Record], draft: [Record], site: Name, given: Value) -> List<Record> {
   old_values = address_values(live, site)
   first = placed(draft, site, [given])

@@ -53,8 +53,7 @@ test "the store finds every zone that a stage's own MX hosts lead into" (seed: u
   })
 
   for live in zones[..4] { state.add(live, none) }
-  var move = Move(zones[0])
-  move.set_draft(zones[4])
+  move = samples.moving(zones[0], zones[4])
   all = zones[1..4].map(other => Frozen.of(other))
   for served in [zones[0]] + plan.stages(zones[0], zones[4]).map(stage => stage.zone) {
     expect other_mail.detours(served, state.mail_neighbors(move)) == other_mail.detours(served, all)
