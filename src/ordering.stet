@@ -19,6 +19,9 @@ const max_steps = 8
 // Records that change together: a name's set of one kind, or with no kind, all of its records.
 pub data Group { name: Name, kind: Kind? }
 
+// What someone looks up: a name's records of one kind.
+type Question = (Name, Kind)
+
 pub fn group_of(before: Zone, after: Zone, name: Name, kind: Kind) -> Group {
   if (hidden_branch(before, after, name) else hidden_branch(after, before, name)) is some(top) {
     return Group { name: top, kind: none }
@@ -54,7 +57,15 @@ pub data Handover {
   leaving: Set<Group>,  // Only the old one does.
 }
 
-fn Handover.new(was: Set<Group>, now: Set<Group>) -> Handover {
+// Compares what someone asks of the zone before with what they ask of the one after.
+fn Handover.new(
+  before: Zone,
+  asked_before: Set<Question>,
+  after: Zone,
+  asked_after: Set<Question>,
+) -> Handover {
+  was = changes_among(before, after, asked_before)
+  now = changes_among(after, before, asked_after)
   Handover {
     joining: now.difference(was),
     turning: now.intersection(was),
@@ -107,8 +118,10 @@ pub fn for_sites(before: Zone, after: Zone) -> List<Handover> {
   outages.in_stage(before, before, after, after).map(outage => {
     name = probes.example_of(outage.name)
     Handover(
-      changes_among(before, after, visit(before, after, name, outage.family)),
-      changes_among(after, before, visit(after, before, name, outage.family)),
+      before,
+      visitor_questions(before, after, name, outage.family),
+      after,
+      visitor_questions(after, before, name, outage.family),
     )
   })
 }
@@ -140,63 +153,20 @@ pub fn for_services(before: Zone, after: Zone, chosen: Set<Service>) -> List<Han
 fn between_terms(
   before: Zone,
   after: Zone,
-  first: [(Name, Kind)],
+  first: [Question],
   was: Set<Term>,
   now: Set<Term>,
 ) -> Handover {
   var found = Handover(
-    changes_among(before, after, inquiry(before, after, first, was)),
-    changes_among(after, before, inquiry(after, before, first, now)),
+    before,
+    service_questions(before, after, first, was),
+    after,
+    service_questions(after, before, first, now),
   )
 
   // Two terms may share no change, and the one that gains an address still has to go first.
   if found.turning.is_empty() { swap(edit found.joining, edit found.turning) }
   found
-}
-
-// Returns what's asked in the first lookups, and in following the terms that they find.
-fn inquiry(
-  served: Zone,
-  other: Zone,
-  first: [(Name, Kind)],
-  terms: Set<Term>,
-) -> Set<(Name, Kind)> {
-  var lookups = Set.of(first)
-  for term in terms {
-    var hosts: List<Name> = [term.name]
-    if term.mechanism is :mx {
-      lookups.add((term.name, :mx))
-      mx = lookup.resolve(served, served.tree.place(term.name), :mx).outcome
-      hosts = if mx is :found(values) { values.map(value => mail.host_of(value)) } else { [] }
-    }
-
-    for host in hosts { lookups.extend([(host, Kind.a), (host, Kind.aaaa)]) }
-  }
-
-  var asked = Set<(Name, Kind)>()
-  for (name, kind) in lookups {
-    found = lookup.resolve(served, served.tree.place(name), kind)
-    for step in [name] + found.via { asked.add((step, kind)) }
-
-    // A wildcard in the other zone would bring a dead end to life.
-    if found.outcome is :no_name {
-      asked.add(answering(other, found.via.last() else name, kind))
-    }
-  }
-
-  asked
-}
-
-// Returns what a visitor asks on the way to an address. It stops at a name that has one in the
-// other zone too, since that name is kept reachable for its own sake.
-fn visit(served: Zone, other: Zone, name: Name, family: Family) -> Set<(Name, Kind)> {
-  var asked = Set.of([(name, family.kind)])
-  for step in lookup.resolve(served, served.tree.place(name), family.kind).via {
-    if outages.is_reachable(other, step, family) { break }
-    asked.add((step, family.kind))
-  }
-
-  with_name_servers(served, asked)
 }
 
 // A name with no MX record gets mail too. It's only given stages of its own where its mail could
@@ -251,19 +221,15 @@ pub fn mail_domains(served: Zone) -> Set<Name> {
 
 fn handovers(before: Zone, after: Zone, domains: Set<Name>) -> List<Handover> {
   domains.map(domain => {
-    (was, now) = (
-      changes_among(before, after, questions(before, domain)),
-      changes_among(after, before, questions(after, domain)),
-    )
-    Handover(was, now)
+    Handover(before, sender_questions(before, domain), after, sender_questions(after, domain))
   })
 }
 
-// Returns the groups that these answers rely on, and that differ in the other zone.
-fn changes_among(served: Zone, other: Zone, route: Set<(Name, Kind)>) -> Set<Group> {
+// Returns the groups that the answers to these rely on, and that differ in the other zone.
+fn changes_among(served: Zone, other: Zone, asked: Set<Question>) -> Set<Group> {
   var found = Set<Group>()
-  for asked in route {
-    for (name, kind) in Set.of([asked, answering(served, asked.0, asked.1)]) {
+  for question in asked {
+    for (name, kind) in Set.of([question, answering(served, question.0, question.1)]) {
       group = group_of(served, other, name, kind)
       if group.kind is none or served.values(name, kind) != other.values(name, kind) {
         found.add(group)
@@ -275,7 +241,7 @@ fn changes_among(served: Zone, other: Zone, route: Set<(Name, Kind)>) -> Set<Gro
 }
 
 // Returns what a sender asks on the way to a domain's mail hosts.
-fn questions(served: Zone, domain: Name) -> Set<(Name, Kind)> {
+fn sender_questions(served: Zone, domain: Name) -> Set<Question> {
   mx = lookup.resolve(served, served.tree.place(domain), :mx)
   hosts: List<Name> = match mx.outcome {
     :found(values) => values.map(value => mail.host_of(value))
@@ -292,8 +258,53 @@ fn questions(served: Zone, domain: Name) -> Set<(Name, Kind)> {
   with_name_servers(served, asked)
 }
 
+// Returns what a visitor asks on the way to an address. It stops at a name that has one in the
+// other zone too, since that name is kept reachable for its own sake.
+fn visitor_questions(served: Zone, other: Zone, name: Name, family: Family) -> Set<Question> {
+  var asked = Set.of([(name, family.kind)])
+  for step in lookup.resolve(served, served.tree.place(name), family.kind).via {
+    if outages.is_reachable(other, step, family) { break }
+    asked.add((step, family.kind))
+  }
+
+  with_name_servers(served, asked)
+}
+
+// Returns what a mail program asks, from its first questions on through the terms that they find.
+fn service_questions(
+  served: Zone,
+  other: Zone,
+  first: [Question],
+  terms: Set<Term>,
+) -> Set<Question> {
+  var starts = Set.of(first)
+  for term in terms {
+    var hosts: List<Name> = [term.name]
+    if term.mechanism is :mx {
+      starts.add((term.name, :mx))
+      mx = lookup.resolve(served, served.tree.place(term.name), :mx).outcome
+      hosts = if mx is :found(values) { values.map(value => mail.host_of(value)) } else { [] }
+    }
+
+    for host in hosts { starts.extend([(host, Kind.a), (host, Kind.aaaa)]) }
+  }
+
+  var asked = Set<Question>()
+  for (name, kind) in starts {
+    found = lookup.resolve(served, served.tree.place(name), kind)
+    for step in [name] + found.via { asked.add((step, kind)) }
+
+    // A wildcard in the other zone would bring a dead end to life.
+    if found.outcome is :no_name {
+      asked.add(answering(other, found.via.last() else name, kind))
+    }
+  }
+
+  asked
+}
+
 // A delegated name is only answered by way of its name servers' addresses.
-fn with_name_servers(served: Zone, take asked: Set<(Name, Kind)>) -> Set<(Name, Kind)> {
+fn with_name_servers(served: Zone, take asked: Set<Question>) -> Set<Question> {
   for server in Set.of(asked.keys().flat_map(((name, _)) => name_servers(served, name))) {
     asked.extend([(server, Kind.a), (server, Kind.aaaa)])
   }
@@ -308,7 +319,7 @@ fn name_servers(served: Zone, name: Name) -> List<Name> {
 }
 
 // Returns the set that answers a question, which may be a wildcard's or a delegation.
-fn answering(served: Zone, name: Name, kind: Kind) -> (Name, Kind) {
+fn answering(served: Zone, name: Name, kind: Kind) -> Question {
   match served.tree.source(served.tree.place(name)) {
     :node(owner) => (owner, kind)
     :delegated(cut) => (cut, :ns)
