@@ -73,11 +73,17 @@ fn Handover.new(
   }
 }
 
-pub fn Handover.has(self, group: Group) -> Bool {
-  @joining.has(group) or @turning.has(group) or @leaving.has(group)
+// Returns all the changes along these handovers.
+pub fn groups_in(all: [Handover]) -> Set<Group> {
+  var found = Set<Group>()
+  for each in all {
+    found.add_all(each.joining.union(each.turning).union(each.leaving))
+  }
+
+  found
 }
 
-pub fn between(before: Zone, after: Zone) -> Order {
+pub fn for_mail(before: Zone, after: Zone) -> Order {
   all = handovers_to_keep(before, after)
   reversed = reversed_aliases(before, after)
   var joining = Set<Group>(), needed = Set<Group>(), leaving = copy reversed
@@ -96,12 +102,14 @@ pub fn between(before: Zone, after: Zone) -> Order {
   Order { early: joining.difference(held), held, last, handovers: all }
 }
 
-// Returns the changes that have to wait for the sake of these handovers, while the prior ones are
-// made.
-pub fn held_for(own: [Handover], prior: [Handover]) -> Set<Group> {
-  // Those come first, so nothing waits for a change that wouldn't come free. But a change that
+// The changes that a stage holds back, and the handovers that it does that for.
+pub data Hold { groups: Set<Group> = Set(), handovers: List<Handover> = [] }
+
+// Also holds back what has to wait for the sake of these handovers, which rank below the others.
+pub fn Hold.and_for(self, own: [Handover]) -> Hold {
+  // The others come first, so nothing waits for a change that wouldn't come free. But a change that
   // nothing waits for can always go last.
-  all = prior + own
+  all = @handovers + own
   stuck = left_over(all)
   var leaving = Set<Group>(), needed = Set<Group>()
   for each in own { leaving.add_all(each.leaving) }
@@ -110,7 +118,8 @@ pub fn held_for(own: [Handover], prior: [Handover]) -> Set<Group> {
     if not each.leaving.is_empty() { needed.add_all(each.turning) }
   }
 
-  waiting_for(own, group => not stuck.has(group)).union(leaving.difference(needed))
+  waiting = waiting_for(own, group => not stuck.has(group)).union(leaving.difference(needed))
+  Hold { groups: @groups.union(waiting), handovers: all }
 }
 
 // Returns the handovers of the names that a single switch could leave with no address.

@@ -1,6 +1,8 @@
 import random
+import ./expiry
 import ./model
 import ./plan_report
+import ./records { Kind, Soa }
 import ./samples { generated, Line, moving, names_around, policy, zone_of }
 import ./warnings
 
@@ -19,6 +21,16 @@ fn steps_of(live: Zone, planned: [Stage]) -> List<Step> {
 }
 
 fn steps(live: Zone, draft: Zone) -> List<Step> { steps_of(live, stages(live, draft)) }
+
+// Returns the stages in transit that the concerns up to this one would have alone.
+fn stages_for(up_to: Concern, live: Zone, draft: Zone) -> List<Stage> {
+  var planned = List<Stage>()
+  while next_in_transit(planned.last()?.zone else live, draft, up_to) is some(stage) {
+    planned.push(stage)
+  }
+
+  planned
+}
 
 // Returns each stage's purpose, and the wait after it.
 fn outline(live: [Str], draft: [Str]) -> Text {
@@ -364,7 +376,7 @@ test "a site's new host comes before its alias, and the old one goes after" {
   hosted = "@ MX 1 mx.host.net.\na MX 0 .\nb MX 0 ."
   kind = each("A 192.0.2.1", "AAAA 2001:db8::1")
   expect outline([hosted, "* CNAME a", "a {kind}"], [hosted, "* CNAME b", "b {kind}"])
-    == "shorten 3600, bridge 900, bridge 300, switch 300, settle 0"
+    == "shorten 3600, protect_sites 900, protect_sites 300, switch 300, settle 0"
 }
 
 test "a delegation keeps its glue for as long as visitors may come by way of it" {
@@ -419,12 +431,7 @@ test "stages for sites are only added to a plan that needs them, and never at ma
   for _ in 0..5 {
     live = generated(samples.mail_lines(edit rng) + samples.site_lines(edit rng))
     draft = generated(samples.mail_lines(edit rng) + samples.site_lines(edit rng))
-    var for_mail = List<Stage>()
-    while next_in_transit(for_mail.last()?.zone else live, draft) is some(stage) {
-      for_mail.push(stage)
-    }
-
-    planned = without_services(live, draft)
+    (for_mail, planned) = (stages_for(:mail, live, draft), stages_for(:sites, live, draft))
     expect_services_to_give_way(live, draft)
     if planned == for_mail { continue }
 
@@ -437,20 +444,8 @@ test "a site's stage is put off while it would put a name's mail at risk" {
   live = ["@ MX 1 mx.host.net.", "a.a A 192.0.2.2", "b CNAME a.a"]
   draft = ["@ MX 1 mx.host.net.", "@ A 192.0.2.1", "b CNAME @", "a CNAME b", "a.a CNAME a"]
   expect outline(live, draft)
-    == "shorten 3600, prepare 300, prepare 900, bridge 900, switch 900, settle 0"
+    == "shorten 3600, prepare 300, prepare 900, protect_sites 900, switch 900, settle 0"
   expect_true_outages(zone_of(live), zone_of(draft))
-}
-
-// Returns the stages in transit that mail and sites alone would have.
-fn without_services(live: Zone, draft: Zone) -> List<Stage> {
-  var planned = List<Stage>(), current = copy live
-  while next_in_transit(current, draft) is some(next) {
-    stage = bridge(current, next, draft) else next
-    current = stage.zone
-    planned.push(stage)
-  }
-
-  planned
 }
 
 // Returns the names that a plain mail program may find interrupted, in each of these stages.
@@ -460,7 +455,7 @@ fn interrupted_in(live: Zone, planned: [Stage], draft: Zone) -> List<Set<Name>> 
 }
 
 fn expect_services_to_give_way(live: Zone, draft: Zone) {
-  plain = without_services(live, draft)
+  plain = stages_for(:sites, live, draft)
   planned = stages(live, draft).filter(stage => stage.purpose is not :settle)
   if planned == plain { return }
 
@@ -543,7 +538,7 @@ test "the usual edits that interrupt a service if made at once are made safely" 
       zone_of(["@ MX 1 a", "a A 192.0.2.2", policy("ip4:192.0.2.1")]),
     ),
   )
-  expect interrupted_in(live, without_services(live, draft), draft)
+  expect interrupted_in(live, stages_for(:sites, live, draft), draft)
     .any(found => not found.is_empty())
   expect interrupted_in(live, stages(live, draft), draft).all(found => found.is_empty())
   expect_a_safe_plan(live, draft)
