@@ -74,7 +74,7 @@ fn glue(served: Zone, server: Value) -> List<Value> {
 
   :name_server(host) = server else panic("a delegation is made of NS records")
   proof tree.finds_the_source(served.tree, served.tree.listing(), host)
-  owner = if served.tree.source(served.tree.place(host)) is :node(found) { found } else { host }
+  owner = if served.tree.source_of(host) is :node(found) { found } else { host }
   served.tree.records_at(owner)
     .filter(record => record.value is :address(_))
     .map(record => record.value)
@@ -87,7 +87,14 @@ pub fn content_for(served: Zone, name: Name, kind: Kind) -> Content {
 // The end of a lookup, and the names that aliases sent it through.
 pub data Resolution { via: List<Name>, outcome: Outcome }
 
-pub fn resolve(served: Zone, place: Place, kind: Kind) -> Resolution {
+pub fn resolve(served: Zone, name: Name, kind: Kind) -> Resolution {
+  resolve_at(served, served.tree.place(name), kind)
+}
+
+// Returns the names that aliases send a lookup of this one through.
+pub fn aliases_from(served: Zone, name: Name) -> List<Name> { resolve(served, name, :a).via }
+
+pub fn resolve_at(served: Zone, place: Place, kind: Kind) -> Resolution {
   spec listing = served.tree.listing()
   claim every name: Name {
     if served.tree.spec_place(name) == place { listing.resolves(name, kind, result) }
@@ -115,7 +122,7 @@ pub fn resolve(served: Zone, place: Place, kind: Kind) -> Resolution {
 
 // To a mail program, a name that doesn't exist is the same as one with no such record.
 pub fn resolve_for_mail(served: Zone, place: Place, kind: Kind) -> Resolution {
-  found = resolve(served, place, kind)
+  found = resolve_at(served, place, kind)
   if found.outcome is :no_name { Resolution { ..found, outcome: :no_records } } else { found }
 }
 

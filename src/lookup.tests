@@ -1,7 +1,7 @@
 import ./samples { generated, Line, name_of, nearby_names, zone_of }
 
 fn outcome_of(served: Zone, name: Str, kind: Kind) -> Text {
-  match resolve(served, served.tree.place(name_of(name)), kind).outcome {
+  match resolve(served, name_of(name), kind).outcome {
     :found(values) => values.map(value => "{value}").join(", ")
     :no_records => "no records"
     :no_name => "no name"
@@ -45,7 +45,7 @@ test "aliases are followed into and out of wildcards, and as far as the zone's e
 test "in any zone, a lookup ends without meeting a name twice" (lines: List<Line>) {
   served = generated(lines)
   for name in nearby_names() {
-    path = [name] + resolve(served, served.tree.place(name), :a).via
+    path = [name] + resolve(served, name, :a).via
     expect Set.of(path).size == path.size
   }
 }

@@ -42,7 +42,7 @@ pub fn route(served: Zone, place: Place, detours: Detours) -> Route {
     every each in all { each.detour == detours.get(each.host) }
   }
 
-  mx = lookup.resolve(served, place, :mx)
+  mx = lookup.resolve_at(served, place, :mx)
   match mx.outcome {
     :found(values) => :exchangers(mx.via, values.map(value => exchanger(served, value, detours)))
     :no_records => {

@@ -251,7 +251,7 @@ fn changes_among(served: Zone, other: Zone, asked: Set<Question>) -> Set<Group> 
 
 // Returns what a sender asks on the way to a domain's mail hosts.
 fn sender_questions(served: Zone, domain: Name) -> Set<Question> {
-  mx = lookup.resolve(served, served.tree.place(domain), :mx)
+  mx = lookup.resolve(served, domain, :mx)
   hosts: List<Name> = match mx.outcome {
     :found(values) => values.map(value => mail.host_of(value))
     else => [mx.via.last() else domain]
@@ -259,7 +259,7 @@ fn sender_questions(served: Zone, domain: Name) -> Set<Question> {
 
   var asked = Set.of(([domain] + mx.via).map(name => (name, Kind.mx)))
   for host in hosts {
-    for name in [host] + lookup.resolve(served, served.tree.place(host), :a).via {
+    for name in [host] + lookup.aliases_from(served, host) {
       asked.extend([(name, Kind.a), (name, Kind.aaaa)])
     }
   }
@@ -271,7 +271,7 @@ fn sender_questions(served: Zone, domain: Name) -> Set<Question> {
 // other zone too, since that name is kept reachable for its own sake.
 fn visitor_questions(served: Zone, other: Zone, name: Name, family: Family) -> Set<Question> {
   var asked = Set.of([(name, family.kind)])
-  for step in lookup.resolve(served, served.tree.place(name), family.kind).via {
+  for step in lookup.resolve(served, name, family.kind).via {
     if outages.is_reachable(other, step, family) { break }
     asked.add((step, family.kind))
   }
@@ -291,7 +291,7 @@ fn service_questions(
     var hosts: List<Name> = [term.name]
     if term.mechanism is :mx {
       starts.add((term.name, :mx))
-      mx = lookup.resolve(served, served.tree.place(term.name), :mx).outcome
+      mx = lookup.resolve(served, term.name, :mx).outcome
       hosts = if mx is :found(values) { values.map(value => mail.host_of(value)) } else { [] }
     }
 
@@ -300,7 +300,7 @@ fn service_questions(
 
   var asked = Set<Question>()
   for (name, kind) in starts {
-    found = lookup.resolve(served, served.tree.place(name), kind)
+    found = lookup.resolve(served, name, kind)
     for step in [name] + found.via { asked.add((step, kind)) }
 
     // A wildcard in the other zone would bring a dead end to life.
@@ -323,13 +323,13 @@ fn with_name_servers(served: Zone, take asked: Set<Question>) -> Set<Question> {
 
 // Returns the servers that a name is delegated to, if any.
 fn name_servers(served: Zone, name: Name) -> List<Name> {
-  :delegated(cut) = served.tree.source(served.tree.place(name)) else return []
+  :delegated(cut) = served.tree.source_of(name) else return []
   served.values(cut, :ns).filter_map(value => if value is :name_server(host) { host } else { none })
 }
 
 // Returns the set that answers a question, which may be a wildcard's or a delegation.
 fn answering(served: Zone, name: Name, kind: Kind) -> Question {
-  match served.tree.source(served.tree.place(name)) {
+  match served.tree.source_of(name) {
     :node(owner) => (owner, kind)
     :delegated(cut) => (cut, :ns)
     :missing | :outside => (name, kind)

@@ -61,7 +61,7 @@ pub fn detours(served: Zone, others: [Frozen<Zone>]) -> Detours {
 
 // Returns the position of the first other zone that answers for the host or one of its aliases.
 fn first_entered(served: Zone, host: Name, positions: Map<Name, Int>) -> Int? {
-  for name in [host] + lookup.resolve(served, served.tree.place(host), :a).via {
+  for name in [host] + lookup.aliases_from(served, host) {
     var above = copy name
     while above != served.origin() {
       if positions.get(above) is some(at) { return at }
@@ -197,7 +197,7 @@ pub fn hosts(served: Zone) -> Set<Name> {
   for _, node in served.tree.nodes {
     for record in node {
       if record.value is :mail(_, host) and found.add(host) {
-        found.extend(lookup.resolve(served, served.tree.place(host), :a).via)
+        found.extend(lookup.aliases_from(served, host))
       }
     }
   }

@@ -36,7 +36,7 @@ pub fn in_stage(live: Zone, before: Zone, stage: Zone, draft: Zone) -> List<Outa
 
 // A lookup that leaves the zone counts as finding an address.
 pub fn is_reachable(served: Zone, name: Name, family: Family) -> Bool {
-  lookup.resolve(served, served.tree.place(name), family.kind).outcome is not :no_records | :no_name
+  lookup.resolve(served, name, family.kind).outcome is not :no_records | :no_name
 }
 
 // The same, if each step may come from either zone.

@@ -10,9 +10,9 @@ import ./zone { Zone }
 pub fn counts(origin: Name, before: Zone, after: Zone) -> Bool {
   if not origin.is_within(before.origin()) { return true }
 
-  source = before.tree.source(before.tree.place(origin))
+  source = before.tree.source_of(origin)
   source is :delegated(_)
-    and source == after.tree.source(after.tree.place(origin))
+    and source == after.tree.source_of(origin)
     and lookup.content_for(before, origin, :ns) == lookup.content_for(after, origin, :ns)
 }
 

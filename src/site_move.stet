@@ -110,7 +110,7 @@ fn check_site(move: Move, site: Name) {
 
 // A wildcard's addresses don't count, and nor does a delegation's glue.
 fn own_addresses(served: Zone, name: Name) -> List<Addr> {
-  if served.tree.source(served.tree.place(name)) != :node(name) { return [] }
+  if served.tree.source_of(name) != :node(name) { return [] }
   served.tree.records_at(name)
     .filter_map(record => if record.value is :address(address) { address } else { none })
 }
@@ -140,12 +140,8 @@ fn address_records(served: Zone, name: Name, addresses: [Addr]) -> List<Record> 
   })
 }
 
-fn aliases_from(served: Zone, name: Name) -> List<Name> {
-  lookup.resolve(served, served.tree.place(name), :a).via
-}
-
 fn leads_to(served: Zone, name: Name, site: Name) -> Bool {
-  (aliases_from(served, name).last() else name) == site
+  (lookup.aliases_from(served, name).last() else name) == site
 }
 
 // Returns the mail names that would follow the site, and that no other mail name would hold back.
@@ -154,7 +150,8 @@ fn followers(served: Zone, site: Name) -> List<Name> {
 
   all = mail_names.under(served.origin())
   all.filter(name => {
-    leads_to(served, name, site) and not aliases_from(served, name).any(step => all.has(step))
+    leads_to(served, name, site)
+      and not lookup.aliases_from(served, name).any(step => all.has(step))
   })
 }
 
@@ -173,7 +170,7 @@ fn old_host(served: Zone, old_addresses: [Addr]) -> Name {
   }
 
   usual = names.parse("mail", served.origin())
-  is_missing = served.tree.source(served.tree.place(usual)) is :missing
+  is_missing = served.tree.source_of(usual) is :missing
   if is_missing or own_addresses(served, usual) == old_addresses { return usual }
 
   var number = 2

@@ -141,7 +141,7 @@ fn parse_term(word: Str, owner: Name) -> Term? {
 fn senders(served: Zone, term: Term) -> Set<Destination> {
   if term.mechanism is :a { return strays.places_of(served, [term.name]) }
 
-  mx = lookup.resolve(served, served.tree.place(term.name), :mx)
+  mx = lookup.resolve(served, term.name, :mx)
   name = mx.via.last() else term.name
   match mx.outcome {
     :found(values) => strays.places_of(served, values.map(value => mail.host_of(value)))

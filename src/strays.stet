@@ -103,7 +103,7 @@ pub fn places_of(served: Zone, hosts: [Name]) -> Set<Destination> {
   var found = Set<Destination>()
   for host in hosts {
     for kind in [Kind.a, Kind.aaaa] {
-      resolved = lookup.resolve(served, served.tree.place(host), kind)
+      resolved = lookup.resolve(served, host, kind)
       found.extend(places(resolved.via.last() else host, resolved.outcome))
     }
   }

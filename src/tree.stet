@@ -221,6 +221,8 @@ pub proof fn finds_the_source(built: Tree, listing: Listing, name: Name) {
   finds_the_encloser(built, listing, name)
 }
 
+pub fn Tree.source_of(self, name: Name) -> Source { @source(@place(name)) }
+
 pub fn Tree.records_at(self, name: Name) -> [Record] { @nodes.get(name) else return [] }
 
 // Returns the name that a lookup of this one is sent on to.

@@ -77,8 +77,8 @@ fn all_mail(move: Move, others: [Frozen<Zone>]) -> Reply {
 // Returns a name's route, live and in the draft. It may be one of another zone's names.
 fn routes(move: Move, others: [Frozen<Zone>], name: Name) -> (mail.Route, mail.Route) {
   for other in others.filter(each => name.is_nearer_to(each.origin(), move.live.origin())) {
-    last = lookup.resolve(other, other.tree.place(name), :mx).via.last() else name
-    :node(owner) = other.tree.source(other.tree.place(last)) else continue
+    last = lookup.resolve(other, name, :mx).via.last() else name
+    :node(owner) = other.tree.source_of(last) else continue
     live = other_mail.route(other, owner, move.live)
     draft = other_mail.route(other, owner, move.draft)
     if live != draft { return (live, draft) }
@@ -108,7 +108,7 @@ fn trial_lookup(move: Move, name: Name, kind: Kind) -> Reply {
 }
 
 fn lookup_steps(served: Zone, name: Name, kind: Kind) -> List<Text> {
-  path = [name] + lookup.resolve(served, served.tree.place(name), kind).via
+  path = [name] + lookup.resolve(served, name, kind).via
   path.map(step => lookup_step(served, step, kind))
 }
 

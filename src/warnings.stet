@@ -75,7 +75,7 @@ pub fn for_edit(live: Zone, earlier: Zone, draft: Zone) -> List<Text> {
 }
 
 fn is_missing(served: Zone, name: Name) -> Bool {
-  lookup.resolve(served, served.tree.place(name), :a).outcome is :no_name
+  lookup.resolve(served, name, :a).outcome is :no_name
 }
 
 fn has_no_address(exchanger: Exchanger) -> Bool {
@@ -86,9 +86,8 @@ fn no_address_warning(host: Name) -> Text { "the mail host {host} has no address
 
 // Under a delegation, all that's known of a host is which servers to ask, and its own glue.
 fn server_places(served: Zone, host: Name) -> Set<Destination> {
-  last = lookup.resolve(served, served.tree.place(host), :a).via.last() else host
-  :delegated(cut) =
-    served.tree.source(served.tree.place(last)) else return strays.places_of(served, [host])
+  last = lookup.aliases_from(served, host).last() else host
+  :delegated(cut) = served.tree.source_of(last) else return strays.places_of(served, [host])
   known = served.values(cut, :ns) + served.values(last, :a) + served.values(last, :aaaa)
   Set.of(strays.places(last, :delegated(known)))
 }
@@ -117,7 +116,8 @@ fn setting_at(served: Zone, name: Name) -> List<Resolution> {
 }
 
 fn lookups(served: Zone, name: Name, kinds: [Kind]) -> List<Resolution> {
-  kinds.map(kind => lookup.resolve_for_mail(served, served.tree.place(name), kind))
+  place = served.tree.place(name)
+  kinds.map(kind => lookup.resolve_for_mail(served, place, kind))
 }
 
 fn setting_warning(name: Name) -> Text {
