@@ -3,11 +3,11 @@
 import addr { Addr, Net }
 import ./mail
 import ./mail_names
+import ./mixed_lookup
 import ./names { Name }
 import ./probes
 import ./records { Kind, Value }
 import ./spf { Term }
-import ./strays { Ending }
 import ./zone { Zone }
 
 pub table Role | kind: Kind {
@@ -57,7 +57,8 @@ pub fn Service.versions(self, one: Zone, other: Zone) -> List<Version> {
   name = probes.example_of(@name)
   if @role is :mail_name { return [Version { terms: [Term { mechanism: :a, name }] }] }
 
-  ends = endings(one, other, name, @role.kind) else return [Version { targets: [:endless] }]
+  ends = mixed_lookup.endings_unless_looping(one, other, name, @role.kind)
+    else return [Version { targets: [:endless] }]
   ends.map(((last, outcome)) => match outcome {
     :found(values) if @role is :spf => Version {
       terms: Set.of(values.flat_map(value => spf.terms(value, name))).into_list(),
@@ -150,7 +151,8 @@ pub fn Resolver.reach(edit self, written: Term) -> Frozen<Reach> {
 }
 
 fn Resolver.look_up(edit self, term: Term, kind: Kind) -> Reach {
-  ends = endings(@one, @other, term.name, kind) else return exactly([:endless])
+  ends = mixed_lookup.endings_unless_looping(@one, @other, term.name, kind)
+    else return exactly([:endless])
   var choices = List<Reach>()
   for (last, outcome) in ends {
     var found = Reach {}
@@ -173,19 +175,6 @@ fn Resolver.look_up(edit self, term: Term, kind: Kind) -> Reach {
 fn network_of(term: Term, value: Value) -> Target? {
   :address(address) = value else panic("an address lookup finds addresses")
   :network(try term.network(address))
-}
-
-// Returns each way that a lookup can end, or none if it may not.
-fn endings(one: Zone, other: Zone, start: Name, kind: Kind) -> List<Ending>? {
-  ends = try strays.endings(one, other, start, kind)
-  var reached: List<Name> = [start]
-  for _ in 0..strays.max_names_met {
-    targets = reached.flat_map(name => [one.tree.alias_target(name), other.tree.alias_target(name)])
-    reached = Set.of(targets.filter_map(it => it)).into_list()
-    if reached.is_empty() { return ends }
-  }
-
-  none
 }
 
 // Targets in a form that's equal for the same addresses, however they're split into networks.

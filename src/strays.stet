@@ -2,14 +2,11 @@
 // planner's stages, so it relies on nothing that the planner works out.
 import ./lookup { Outcome }
 import ./mail
+import ./mixed_lookup { Ending }
 import ./names { Name }
 import ./probes
 import ./records { Kind, Value }
 import ./zone { Zone }
-
-// This is room for the longest old chain of aliases and the longest new one. Following a mixture
-// any further could take seconds, so it counts as going astray.
-pub const max_names_met = 34
 
 // A name that's delegated to these servers, or is outside the zone if there are none.
 pub data Foreign { name: Name, servers: List<Value> = [] }
@@ -32,9 +29,9 @@ pub fn in_stage(before: Zone, stage: Zone, draft: Zone) -> List<Stray> {
   for label in Set.of(probes.between(before.tree, draft.tree).map(probe => probe.label)) {
     name = probes.example_of(label)
     mx = MxLookups {
-      live: endings(before, before, name, :mx),
-      mixed: endings(before, stage, name, :mx),
-      drafted: endings(draft, draft, name, :mx),
+      live: mixed_lookup.endings(before, before, name, :mx),
+      mixed: mixed_lookup.endings(before, stage, name, :mx),
+      drafted: mixed_lookup.endings(draft, draft, name, :mx),
     }
 
     wrong = judged.get_or_insert_by(mx, () => {
@@ -76,7 +73,7 @@ fn reach(one: Zone, other: Zone, hosts: [Name]) -> Set<Destination> {
   for kind in [Kind.a, Kind.aaaa] {
     var may_find_none = true
     for host in hosts {
-      ends = endings(one, other, host, kind) else return Set.of([:too_many_aliases])
+      ends = mixed_lookup.endings(one, other, host, kind) else return Set.of([:too_many_aliases])
       for (name, outcome) in ends { found.extend(places(name, outcome)) }
       if not ends.any(((_, outcome)) => outcome is :no_records | :no_name) { may_find_none = false }
     }
@@ -114,26 +111,4 @@ pub fn places_of(served: Zone, hosts: [Name]) -> Set<Destination> {
 pub fn places_at(host: Name, found: mail.Addresses) -> List<Destination> {
   last = found.v4.via.last() else host
   places(last, found.v4.outcome) + places(last, found.v6.outcome)
-}
-
-// The last name in a lookup, and what it found there.
-pub type Ending = (Name, Outcome)
-
-// Returns each way that a lookup can end, or none if it meets too many names.
-pub fn endings(one: Zone, other: Zone, start: Name, kind: Kind) -> List<Ending>? {
-  var met: List<Name> = [start], ends = List<Ending>(), at = 0
-  while at < met.size {
-    if met.size > max_names_met { return none }
-    name = copy met[at]
-    for content in [lookup.content_for(one, name, kind), lookup.content_for(other, name, kind)] {
-      match content {
-        :alias(target) => met.push_unique(target)
-        :final(outcome) => ends.push_unique((name, outcome))
-      }
-    }
-
-    at += 1
-  }
-
-  ends
 }
