@@ -1,9 +1,9 @@
 // Finds the services that a stage could lead to other addresses for a while. Like strays.stet, this
 // judges the planner's stages, so it relies on nothing that the planner works out.
+import ./destinations
 import ./mail
 import ./names { Name }
 import ./services { Coverage, Resolver, Service }
-import ./strays
 import ./zone { Zone }
 
 // The services that come to the same addresses live and in the draft, with those addresses.
@@ -40,7 +40,7 @@ fn exchangers(
 ) -> List<(Service, Coverage)> {
   var all = List<(Service, Coverage)>()
   for value in live.values(name, :mx) {
-    var is_kept = strays.places_of(live, [mail.host_of(value)]).is_empty()
+    var is_kept = destinations.of_hosts(live, [mail.host_of(value)]).is_empty()
     for service in services.of_record(name, :mx, value, draft) {
       found = common(service, edit from, edit to) else continue
       all.push((service, found))

@@ -1,9 +1,9 @@
 // Words mail routes, and changes to them.
+import ./destinations { Destination, Foreign }
 import ./lookup { Outcome }
 import ./mail { Addresses, Change, Exchanger, Route }
 import ./names { Name }
 import ./ordering
-import ./strays { Destination, Foreign }
 import ./wording
 import ./zone { Zone }
 

@@ -1,8 +1,8 @@
 // Decides which mail changes are marked "(same servers)".
+import ./destinations { Destination }
 import ./lookup
 import ./mail { Change, Detours, Exchanger, Route }
 import ./names { Name }
-import ./strays { Destination }
 import ./zone { Zone }
 
 // Whether the zone at this origin counts for the mark. A sender only finds one inside the open zone
@@ -18,37 +18,33 @@ pub fn counts(origin: Name, before: Zone, after: Zone) -> Bool {
 
 // `was` and `now` are the open zone's detours through just the zones that count.
 pub fn is_true_of(change: Change, before: Zone, after: Zone, was: Detours, now: Detours) -> Bool {
-  origin = change.other_zone
-    else return agree(change, each => places_by(was, each), each => places_by(now, each))
+  origin =
+    change.other_zone else return agree(servers(change.before, was), servers(change.after, now))
 
   // If that zone doesn't count, the open one alone has to say the same of its hosts.
-  agree(change, each => places(each), each => places(each))
+  agree(servers(change.before), servers(change.after))
     and (counts(origin, before, after)
-      or agree(change, each => places_in(before, each), each => places_in(after, each)))
+      or agree(servers_in(before, change.before), servers_in(after, change.after)))
 }
 
-fn places(each: Exchanger) -> List<Destination> { strays.places_at(each.host, each.addresses) }
+// What a route's MX hosts come to, each with its preference.
+type Servers = Set<(u16, Destination)>
 
-fn places_by(detours: Detours, each: Exchanger) -> List<Destination> {
-  detour = detours.get(each.host) else return places(each)
-  strays.places_at(each.host, detour.addresses)
+fn agree(was: Servers, now: Servers) -> Bool { not was.is_empty() and was == now }
+
+// A host is followed by its detour, if it has one among these.
+fn servers(route: Route, detours: Detours = Map()) -> Servers {
+  by_preference(route, each => {
+    destinations.of_addresses(each.host, detours.get(each.host)?.addresses else each.addresses)
+  })
 }
 
-fn places_in(served: Zone, each: Exchanger) -> List<Destination> {
-  strays.places_of(served, [each.host]).keys()
+// Each host is looked up in this zone alone.
+fn servers_in(served: Zone, route: Route) -> Servers {
+  by_preference(route, each => destinations.of_hosts(served, [each.host]).into_list())
 }
 
-// Whether the old MX hosts come to some places, and the new ones to those at the same preferences.
-fn agree(
-  change: Change,
-  find_old: fn(Exchanger) -> List<Destination>,
-  find_new: fn(Exchanger) -> List<Destination>,
-) -> Bool {
-  was = servers_of(change.before, find_old)
-  not was.is_empty() and was == servers_of(change.after, find_new)
-}
-
-fn servers_of(route: Route, find: fn(Exchanger) -> List<Destination>) -> Set<(u16, Destination)> {
+fn by_preference(route: Route, find: fn(Exchanger) -> List<Destination>) -> Servers {
   :exchangers(_, all) = route else return Set()
-  Set.of(all.flat_map(each => find(each).map(place => (each.preference, place))))
+  Set.of(all.flat_map(each => find(each).map(found => (each.preference, found))))
 }

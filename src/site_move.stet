@@ -1,5 +1,6 @@
 // The `move` command, which gives a site new addresses and leaves its mail at the old ones.
 import addr { Addr }
+import ./destinations
 import ./edits { Edited }
 import ./lookup
 import ./mail_names
@@ -11,7 +12,6 @@ import ./refusal { Refusal }
 import ./services { Resolver }
 import ./spf
 import ./state { State }
-import ./strays
 import ./zone { Zone }
 
 // The changes are made in the order that they're safe in, so the site's own addresses come last.
@@ -186,8 +186,8 @@ fn old_host(served: Zone, old_addresses: [Addr]) -> Name {
 fn check_nothing_is_lost(before: Zone, after: Zone) {
   hosts = before.records().filter_map(record => mail_host(record))
   for host in Set.of(hosts + mail_names.under(before.origin())) {
-    was = strays.places_of(before, [host])
-    if not was.is_empty() and was != strays.places_of(after, [host]) {
+    was = destinations.of_hosts(before, [host])
+    if not was.is_empty() and was != destinations.of_hosts(after, [host]) {
       fail Refusal(
         "the mail host {host} relies on a wildcard that this would hide; "
           + "give it addresses of its own first"
@@ -237,12 +237,12 @@ fn check_other_zones(
     if own.get(other.origin()) is some(more) { hosts.extend(more) }
     for (host, successor) in hosts {
       way = other_mail.detour(other, moved, successor).addresses
-      places = Set.of(strays.places_at(successor, way))
-      if places == places_between(other, move.live, host) { continue }
+      found = Set.of(destinations.of_addresses(successor, way))
+      if found == destinations.of_host_across(other, move.live, host) { continue }
 
       // A change that an earlier edit made, away from the site, isn't the move's doing.
       if (way.v4.via.last() else successor) == site
-          or places != places_between(other, move.draft, host) {
+          or found != destinations.of_host_across(other, move.draft, host) {
         fail Refusal(
           "the mail host {host} would change its addresses, "
             + "because of {other.origin().plain()}'s records; change those first"
@@ -250,8 +250,4 @@ fn check_other_zones(
       }
     }
   }
-}
-
-fn places_between(other: Zone, served: Zone, host: Name) -> Set<strays.Destination> {
-  Set.of(strays.places_at(host, other_mail.detour(other, served, host).addresses))
 }

@@ -1,12 +1,12 @@
 // Reads an SPF record's `a`, `mx`, `ip4` and `ip6` terms (RFC 7208).
 import addr { Addr, Net }
+import ./destinations { Destination, Foreign }
 import ./fields
 import ./lookup
 import ./mail
 import ./names { Name }
 import ./records { Record, Value }
 import ./refusal { Refusal }
-import ./strays { Destination }
 import ./tree { Place }
 import ./words
 import ./zone { Zone }
@@ -139,14 +139,14 @@ fn parse_term(word: Str, owner: Name) -> Term? {
 
 // Unlike mail, an `mx` term doesn't fall back on the name's own address.
 fn senders(served: Zone, term: Term) -> Set<Destination> {
-  if term.mechanism is :a { return strays.places_of(served, [term.name]) }
+  if term.mechanism is :a { return destinations.of_hosts(served, [term.name]) }
 
   mx = lookup.resolve(served, term.name, :mx)
   name = mx.via.last() else term.name
   match mx.outcome {
-    :found(values) => strays.places_of(served, values.map(value => mail.host_of(value)))
+    :found(values) => destinations.of_hosts(served, values.map(value => mail.host_of(value)))
     :no_records | :no_name => Set()
-    :delegated(servers) => Set.of([:foreign_domain(strays.Foreign { name, servers })])
-    :outside => Set.of([:foreign_domain(strays.Foreign { name })])
+    :delegated(servers) => Set.of([:foreign_domain(Foreign { name, servers })])
+    :outside => Set.of([:foreign_domain(Foreign { name })])
   }
 }

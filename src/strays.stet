@@ -1,23 +1,12 @@
 // Finds the mail that a stage could send to neither its old place nor its new one. This judges the
 // planner's stages, so it relies on nothing that the planner works out.
-import ./lookup { Outcome }
+import ./destinations { Destination, Foreign }
 import ./mail
 import ./mixed_lookup { Ending }
 import ./names { Name }
 import ./probes
-import ./records { Kind, Value }
+import ./records { Kind }
 import ./zone { Zone }
-
-// A name that's delegated to these servers, or is outside the zone if there are none.
-pub data Foreign { name: Name, servers: List<Value> = [] }
-
-pub type Destination =
-  | address(Value)
-  | foreign_host(Foreign)
-  | foreign_domain(Foreign)  // Its MX records decide, so that's not the same place as its address.
-  | no_address_of(Kind)      // A sender that has only IPv4, or only IPv6, has no host to try.
-  | no_address
-  | too_many_aliases
 
 // Mail for each of these names may go to any of these wrong places.
 pub data Stray { names: List<Name>, destinations: List<Destination> }
@@ -35,9 +24,9 @@ pub fn in_stage(before: Zone, stage: Zone, draft: Zone) -> List<Stray> {
     }
 
     wrong = judged.get_or_insert_by(mx, () => {
-      destinations(before, stage, mx.mixed)
-        .difference(destinations(before, before, mx.live))
-        .difference(destinations(draft, draft, mx.drafted))
+      after_mx(before, stage, mx.mixed)
+        .difference(after_mx(before, before, mx.live))
+        .difference(after_mx(draft, draft, mx.drafted))
         .keys()
     })
 
@@ -51,7 +40,7 @@ pub fn in_stage(before: Zone, stage: Zone, draft: Zone) -> List<Stray> {
 data MxLookups { live: List<Ending>?, mixed: List<Ending>?, drafted: List<Ending>? }
 
 // Returns where mail can end up after an MX lookup, if each answer may come from either zone.
-fn destinations(one: Zone, other: Zone, mx: List<Ending>?) -> Set<Destination> {
+fn after_mx(one: Zone, other: Zone, mx: List<Ending>?) -> Set<Destination> {
   ends = mx else return Set.of([:too_many_aliases])
   var found = Set<Destination>()
   for (name, outcome) in ends {
@@ -74,7 +63,7 @@ fn reach(one: Zone, other: Zone, hosts: [Name]) -> Set<Destination> {
     var may_find_none = true
     for host in hosts {
       ends = mixed_lookup.endings(one, other, host, kind) else return Set.of([:too_many_aliases])
-      for (name, outcome) in ends { found.extend(places(name, outcome)) }
+      for (name, outcome) in ends { found.extend(destinations.of_ending(name, outcome)) }
       if not ends.any(((_, outcome)) => outcome is :no_records | :no_name) { may_find_none = false }
     }
 
@@ -83,32 +72,4 @@ fn reach(one: Zone, other: Zone, hosts: [Name]) -> Set<Destination> {
 
   if found.has(:no_address_of(:a)) and found.has(:no_address_of(:aaaa)) { found.add(:no_address) }
   found
-}
-
-// Returns where an address lookup leads, if it ends at this name.
-pub fn places(name: Name, outcome: Outcome) -> List<Destination> {
-  match outcome {
-    :found(values) => values.map(value => Destination.address(value))
-    :delegated(servers) => [:foreign_host(Foreign { name, servers })]
-    :outside => [:foreign_host(Foreign { name })]
-    :no_records | :no_name => []
-  }
-}
-
-// Returns all the places that these hosts come to in one zone.
-pub fn places_of(served: Zone, hosts: [Name]) -> Set<Destination> {
-  var found = Set<Destination>()
-  for host in hosts {
-    for kind in [Kind.a, Kind.aaaa] {
-      resolved = lookup.resolve(served, host, kind)
-      found.extend(places(resolved.via.last() else host, resolved.outcome))
-    }
-  }
-
-  found
-}
-
-pub fn places_at(host: Name, found: mail.Addresses) -> List<Destination> {
-  last = found.v4.via.last() else host
-  places(last, found.v4.outcome) + places(last, found.v6.outcome)
 }

@@ -1,4 +1,5 @@
 // What a designer should know about a plan, besides where its mail goes.
+import ./destinations
 import ./interruptions { Steady }
 import ./lookup { Resolution }
 import ./mail { Exchanger }
@@ -10,7 +11,7 @@ import ./other_mail
 import ./outages
 import ./records { Kind, Record, Value }
 import ./spf
-import ./strays { Destination, Stray }
+import ./strays { Stray }
 import ./wording
 import ./zone { Zone }
 
@@ -41,7 +42,8 @@ pub fn for_draft(live: Zone, draft: Zone) -> List<Text> {
   }
 
   for value in live.values(live.origin(), :ns) {
-    if value is :name_server(host) and server_places(live, host) != server_places(draft, host) {
+    if value is :name_server(host)
+        and destinations.of_name_server(live, host) != destinations.of_name_server(draft, host) {
       found.push("the name server {host} changes its addresses; check the registrar's copy of them")
     }
   }
@@ -53,8 +55,8 @@ pub fn for_draft(live: Zone, draft: Zone) -> List<Text> {
   }
 
   for name in mail_names.under(live.origin()) {
-    was = strays.places_of(live, [name])
-    if not was.is_empty() and was != strays.places_of(draft, [name]) {
+    was = destinations.of_hosts(live, [name])
+    if not was.is_empty() and was != destinations.of_hosts(draft, [name]) {
       found.push_unique(setting_warning(name))
     }
   }
@@ -83,14 +85,6 @@ fn has_no_address(exchanger: Exchanger) -> Bool {
 }
 
 fn no_address_warning(host: Name) -> Text { "the mail host {host} has no address in the draft" }
-
-// Under a delegation, all that's known of a host is which servers to ask, and its own glue.
-fn server_places(served: Zone, host: Name) -> Set<Destination> {
-  last = lookup.aliases_from(served, host).last() else host
-  :delegated(cut) = served.tree.source_of(last) else return strays.places_of(served, [host])
-  known = served.values(cut, :ns) + served.values(last, :a) + served.values(last, :aaaa)
-  Set.of(strays.places(last, :delegated(known)))
-}
 
 // Returns the other zone's records that this one has under no lifetime.
 fn missing_from(served: Zone, other: Zone) -> List<Record> {
@@ -142,9 +136,9 @@ pub fn for_interruptions(steady: Steady, before: Zone, stage: Zone) -> List<Text
 }
 
 fn stray_text(stray: Stray, origin: Name) -> Text {
-  (whose, places) = (wording.list(stray.names), mail_report.destinations_text(stray.destinations))
+  (whose, wrong) = (wording.list(stray.names), mail_report.destinations_text(stray.destinations))
   text =
-    "WARNING: mail for {whose} may go to {places}, which is neither its old place nor its new one"
+    "WARNING: mail for {whose} may go to {wrong}, which is neither its old place nor its new one"
   if stray.names.has(origin) { text } else { "{text} (not mail for {origin.plain()} itself)" }
 }
 
