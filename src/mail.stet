@@ -28,6 +28,32 @@ pub type Route =
   | elsewhere(Resolution)  // An alias or a delegation leaves it to another zone.
   | nowhere
 
+// Returns the names that have MX records of their own.
+pub fn mx_owners(served: Zone) -> List<Name> {
+  claim every record in served.tree.listing().records {
+    if record.kind() is :mx { result.has(record.name) }
+  }
+
+  served.tree.nodes.filter_map((name, node) => {
+    if node.any(record => record.kind() is :mx) { name } else { none }
+  })
+}
+
+// Returns the names that are meant to get mail.
+pub fn domains(served: Zone) -> Set<Name> { Set.of([served.origin()] + mx_owners(served)) }
+
+// Returns the hosts that a zone's MX records name.
+pub fn mx_hosts(served: Zone) -> List<Name> {
+  var found = Set<Name>()
+  for _, node in served.tree.nodes {
+    for record in node {
+      if record.value is :mail(_, host) { found.add(host) }
+    }
+  }
+
+  found.keys()
+}
+
 pub fn route(served: Zone, place: Place, detours: Detours) -> Route {
   // **Routes.** It's the route that the zone's file gives, for any name in that place.
   claim every name: Name {

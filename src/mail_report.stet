@@ -3,7 +3,6 @@ import ./destinations { Destination, Foreign }
 import ./lookup { Outcome }
 import ./mail { Addresses, Change, Exchanger, Route }
 import ./names { Name }
-import ./ordering
 import ./wording
 import ./zone { Zone }
 
@@ -25,7 +24,7 @@ pub fn headline(live: Zone, draft: Zone, changes: [Change]) -> Text {
   news = "MAIL CHANGES for {parts.join(" and for ")}"
   if not own.has(origin) { return "{news}, but not for {origin.plain()} itself" }
 
-  domains = ordering.mail_domains(live).union(ordering.mail_domains(draft))
+  domains = mail.domains(live).union(mail.domains(draft))
   is_same = changes.all(change => {
     (change.other_zone is none and not change.names.any(name => domains.has(name)))
       or change.has_same_servers

@@ -181,7 +181,7 @@ fn between_terms(
 // A name with no MX record gets mail too. It's only given stages of its own where its mail could
 // stray without them, and never at the expense of a name that's meant to get mail.
 fn handovers_to_keep(before: Zone, after: Zone) -> List<Handover> {
-  domains = mail_domains(before).union(mail_domains(after))
+  domains = mail.domains(before).union(mail.domains(after))
   at_risk = Set.of(strays.in_stage(before, after, after).flat_map(stray => stray.names))
   main = handovers(before, after, domains)
   all = main + handovers(before, after, at_risk.difference(domains))
@@ -191,7 +191,7 @@ fn handovers_to_keep(before: Zone, after: Zone) -> List<Handover> {
 // Returns the hosts and aliases that shouldn't change in the same stage as what leads to them.
 pub fn set_apart(before: Zone, after: Zone) -> Set<Name> {
   var groups = reversed_aliases(before, after)
-  for each in handovers(before, after, mail_domains(before).union(mail_domains(after))) {
+  for each in handovers(before, after, mail.domains(before).union(mail.domains(after))) {
     groups.add_all(each.joining.union(each.leaving))
   }
 
@@ -220,12 +220,6 @@ fn left_over(all: [Handover]) -> Set<Group> {
   var pending = waiting_for(all, _ => true)
   for _ in 1..max_steps { pending = waiting_for(all, group => pending.has(group)) }
   pending
-}
-
-// The names that are meant to get mail.
-pub fn mail_domains(served: Zone) -> Set<Name> {
-  owners = served.records().filter(record => record.kind() is :mx).map(record => record.name)
-  Set.of([served.origin()] + owners)
 }
 
 fn handovers(before: Zone, after: Zone, domains: Set<Name>) -> List<Handover> {

@@ -51,7 +51,7 @@ pub fn detours(served: Zone, others: [Frozen<Zone>]) -> Detours {
 
   var positions = Map<Name, Int>()
   for at, other in others { positions[other.origin()] = at }
-  for host in mx_hosts(served) {
+  for host in mail.mx_hosts(served) {
     at = first_entered(served, host, positions) else continue
     found[host] = Frozen.of(detour(others[at], served, host))
   }
@@ -123,7 +123,7 @@ fn changes_for(other: Zone, before: Zone, after: Zone) -> List<Change> {
   claim names_every_move(result, other, before, after)
 
   var found = List<Change>()
-  owners = mx_owners(other)
+  owners = mail.mx_owners(other)
   for at, name in owners {
     invariant every done in owners[..at] { names_the_move(found, other, done, before, after) }
 
@@ -132,16 +132,6 @@ fn changes_for(other: Zone, before: Zone, after: Zone) -> List<Change> {
   }
 
   found
-}
-
-fn mx_owners(served: Zone) -> List<Name> {
-  claim every record in served.tree.listing().records {
-    if record.kind() is :mx { result.has(record.name) }
-  }
-
-  served.tree.nodes.filter_map((name, node) => {
-    if node.any(record => record.kind() is :mx) { name } else { none }
-  })
 }
 
 // Returns where the other zone's MX records at this name lead, while `served` is live beside it.
@@ -190,36 +180,15 @@ fn resolve(other: Zone, served: Zone, host: Name, kind: Kind) -> Resolution {
   Resolution { via, outcome: :no_records }
 }
 
-// Returns a zone's MX hosts, and the names that its own aliases send them through. Its mail can
-// only lead into a zone that has one of these.
-pub fn hosts(served: Zone) -> Set<Name> {
-  var found = Set<Name>()
-  for _, node in served.tree.nodes {
-    for record in node {
-      if record.value is :mail(_, host) and found.add(host) {
-        found.extend(lookup.aliases_from(served, host))
-      }
-    }
-  }
-
-  found
-}
-
-pub fn mx_hosts(served: Zone) -> List<Name> {
-  var found = Set<Name>()
-  for _, node in served.tree.nodes {
-    for record in node {
-      if record.value is :mail(_, host) { found.add(host) }
-    }
-  }
-
-  found.keys()
+// A zone's mail can only lead into another zone that has one of these names.
+pub fn mx_hosts_and_aliases(served: Zone) -> Set<Name> {
+  Set.of(mail.mx_hosts(served).flat_map(host => [host] + lookup.aliases_from(served, host)))
 }
 
 // Returns all the names that an MX host could lead to, in any stage between these zones. There, a
 // wildcard may answer for a name that it answers for in neither.
-pub fn hosts_between(live: Zone, draft: Zone) -> Set<Name> {
-  var found = Set<Name>(), pending = mx_hosts(live) + mx_hosts(draft)
+pub fn possible_hosts_in_transit(live: Zone, draft: Zone) -> Set<Name> {
+  var found = Set<Name>(), pending = mail.mx_hosts(live) + mail.mx_hosts(draft)
   pending.extend(
     (live.tree.nodes.keys() + draft.tree.nodes.keys()).filter(name => name.is_wildcard())
   )

@@ -3,6 +3,7 @@ import addr { Addr }
 import ./destinations
 import ./edits { Edited }
 import ./lookup
+import ./mail
 import ./mail_names
 import ./move { Move }
 import ./names { Name }
@@ -226,14 +227,14 @@ fn check_other_zones(
   (was, now) = (other_mail.detours(move.draft, others), other_mail.detours(moved, others))
 
   var own = Map<Name, List<(Name, Name)>>()  // By the zone that they lead into.
-  for host in other_mail.mx_hosts(move.draft) {
+  for host in mail.mx_hosts(move.draft) {
     successor = successors.get(host) else host
     detour = now.get(successor) else was.get(host) else continue
     own.get_or_insert(detour.zone, []).push((host, successor))
   }
 
   for other in others {
-    var hosts = other_mail.mx_hosts(other).map(host => (host, host))
+    var hosts = mail.mx_hosts(other).map(host => (host, host))
     if own.get(other.origin()) is some(more) { hosts.extend(more) }
     for (host, successor) in hosts {
       way = other_mail.detour(other, moved, successor).addresses

@@ -15,7 +15,7 @@ data MoveIndexes { mail_host_path: store.Index<Text> }
 
 MoveIndexes is store.Indexes<Text, Move> {
   fn add_keys(edit self, _domain: Text, move: Move) {
-    for host in other_mail.hosts(move.live) { @mail_host_path.add(host.path) }
+    for host in other_mail.mx_hosts_and_aliases(move.live) { @mail_host_path.add(host.path) }
   }
 }
 
@@ -100,7 +100,7 @@ pub fn State.mail_users(self, domain: Name) -> List<Frozen<Zone>> {
 pub fn State.mail_neighbors(self, move: Move) -> List<Frozen<Zone>> {
   var found = @mail_users(move.live.origin())
   var known = Set.of([move.live.origin()] + found.map(other => copy other.origin()))
-  for host in other_mail.hosts_between(move.live, move.draft) {
+  for host in other_mail.possible_hosts_in_transit(move.live, move.draft) {
     if @zone_for(host) is some(holder) and known.add(holder.origin()) { found.push(holder) }
   }
 

@@ -7,7 +7,6 @@ import ./mail_names
 import ./mail_report
 import ./names { Name }
 import ./ordering
-import ./other_mail
 import ./outages
 import ./records { Kind, Record, Value }
 import ./spf
@@ -17,7 +16,7 @@ import ./zone { Zone }
 
 pub fn for_draft(live: Zone, draft: Zone) -> List<Text> {
   var found = List<Text>()
-  for domain in ordering.mail_domains(draft) {
+  for domain in mail.domains(draft) {
     :exchangers(_, all) = mail.route_for(draft, domain) else continue
     for exchanger in all.filter(each => has_no_address(each)) {
       found.push_unique(no_address_warning(exchanger.host))
@@ -70,7 +69,7 @@ pub fn for_draft(live: Zone, draft: Zone) -> List<Text> {
 // is pointed out again if its name comes or goes, since no mail change shows that.
 pub fn for_edit(live: Zone, earlier: Zone, draft: Zone) -> List<Text> {
   known = for_draft(live, earlier)
-  again = other_mail.mx_hosts(draft)
+  again = mail.mx_hosts(draft)
     .filter(host => is_missing(earlier, host) != is_missing(draft, host))
     .map(host => "WARNING: {no_address_warning(host)}")
   for_draft(live, draft).filter(warning => again.has(warning) or not known.has(warning))
