@@ -1,7 +1,6 @@
-// Where mail for a name goes (RFC 5321, section 5.1), and how that differs between two zones.
+// Where mail for a name goes (RFC 5321, section 5.1).
 import ./lookup { Resolution }
 import ./names { Name }
-import ./probes
 import ./records { Value }
 import ./tree { Place }
 import ./zone { Zone }
@@ -114,91 +113,4 @@ pub fn route_for(served: Zone, name: Name, detours: Detours = Map()) -> Route {
   claim served.tree.listing().routes(name, result)
 
   route(served, served.tree.place(name), detours)
-}
-
-// A zone's names whose mail goes from the same old route to the same new one make one change.
-pub data Change {
-  names: List<Name>,
-  before: Route,
-  after: Route,
-  other_zone: Name? = none,  // The zone that has these names, if it isn't the one that changes.
-  has_same_servers: Bool = false,  // Only `other_mail.all_changes` knows enough to set this.
-}
-
-pub fn changes(
-  before: Zone,
-  after: Zone,
-  was: Detours = Map(),
-  now: Detours = Map(),
-) -> List<Change> {
-  // **Flagging.** If mail for any name goes another way, that's one of the changes.
-  claim every name: Name {
-    if probes.is_askable(name) {
-      is_covered(result, route_for(before, name, was), route_for(after, name, now))
-    }
-  }
-
-  // If either zone lists the name, that change names it.
-  claim every name: Name {
-    if before.tree.nodes.has(name) or after.tree.nodes.has(name) {
-      is_named(result, name, route_for(before, name, was), route_for(after, name, now))
-    }
-  }
-
-  claim every change in result { change.before != change.after }
-
-  var found = List<Change>()
-  tried = probes.between(before.tree, after.tree)
-  for at, probe in tried {
-    invariant every done in tried[..at] {
-      is_named(found, done.label, route(before, done.before, was), route(after, done.after, now))
-    }
-
-    note_change(
-      edit found,
-      probe.label,
-      route(before, probe.before, was),
-      route(after, probe.after, now),
-    )
-  }
-
-  // Every name is in the places of some probe, and so has that probe's routes.
-  prove every name: Name {
-    if probes.is_askable(name) {
-      is_covered(found, route_for(before, name, was), route_for(after, name, now))
-    }
-  } by {
-    prove probes.covers(tried, before.tree.place(name), after.tree.place(name))
-  }
-
-  found
-}
-
-pub fn note_change(
-  edit found: List<Change>,
-  name: Name,
-  take before: Route,
-  take after: Route,
-  other_zone: Name? = none,
-) {
-  claim is_named(found, name, before, after)
-  claim every change in old found {
-    every other in change.names { is_named(found, other, change.before, change.after) }
-  }
-
-  if before == after { return }
-  match found.find_where(change => change.before == before and change.after == after) {
-    some(index) => found[index].names.push_unique(name)
-    none => found.push(Change { names: [name], before, after, other_zone })
-  }
-}
-
-pub spec fn is_covered(listed: [Change], before: Route, after: Route) -> Bool {
-  before == after or any change in listed { change.before == before and change.after == after }
-}
-
-pub spec fn is_named(listed: [Change], name: Name, before: Route, after: Route) -> Bool {
-  before == after or any change in listed {
-    change.before == before and change.after == after and change.names.has(name)
-  }
 }

@@ -1,8 +1,10 @@
 // Words mail routes, and changes to them.
 import ./destinations { Destination, Foreign }
 import ./lookup { Outcome }
-import ./mail { Addresses, Change, Exchanger, Route }
+import ./mail { Addresses, Exchanger, Route }
+import ./mail_changes { Change }
 import ./names { Name }
+import ./same_servers
 import ./wording
 import ./zone { Zone }
 
@@ -24,22 +26,18 @@ pub fn headline(live: Zone, draft: Zone, changes: [Change]) -> Text {
   news = "MAIL CHANGES for {parts.join(" and for ")}"
   if not own.has(origin) { return "{news}, but not for {origin.plain()} itself" }
 
-  domains = mail.domains(live).union(mail.domains(draft))
-  is_same = changes.all(change => {
-    (change.other_zone is none and not change.names.any(name => domains.has(name)))
-      or change.has_same_servers
-  })
-
-  if is_same { news + same_servers } else { news }
+  news + mark(same_servers.marks_summary(live, draft, changes))
 }
 
-const same_servers = " (same servers)"
+fn mark(has_same_servers: Bool) -> Str {
+  if has_same_servers { " (same servers)" } else { "" }
+}
 
 pub fn change_lines(title: Str, change: Change) -> List<Text> {
   [
     "{title} for {wording.list(change.names)}",
     "  from {route_text(change.before)}",
-    "  to   {route_text(change.after)}{if change.has_same_servers { same_servers } else { "" }}",
+    "  to   {route_text(change.after)}{mark(change.has_same_servers)}",
   ]
 }
 

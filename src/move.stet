@@ -3,6 +3,7 @@
 import server/store
 import ./expiry
 import ./mail
+import ./mail_changes { Change }
 import ./merge
 import ./names { Name }
 import ./other_mail
@@ -56,7 +57,10 @@ pub fn Move.way_back(self) -> Zone {
 }
 
 // Why a stage can't go out.
-pub type Obstacle = unwritten | too_early(until: Moment) | unconfirmed_mail
+pub type Obstacle =
+  | unwritten
+  | too_early(until: Moment)
+  | unconfirmed_mail(needed: List<Change>)  // Not all of these are confirmed.
 
 pub fn Move.check_is_quiet(self, now: Moment) {
   if @filing is :pending { fail Obstacle.unwritten }
@@ -69,15 +73,14 @@ pub fn Move.advance(
   edit self,
   stage: Zone,
   others: [Frozen<Zone>],
-  confirmed: [mail.Change],
+  confirmed: [Change],
   now: Moment,
 ) {
   // It goes ahead exactly when the last wait is over and each mail change is confirmed.
   spec is_quiet = old @filing is not :pending and now >= old @safe_at
   claim succeeds
-    == (is_quiet and every change in other_mail.all_changes(old @live, stage, others) {
-      confirmed.has(change)
-    })
+    == (is_quiet
+      and every change in mail_changes.between(old @live, stage, others) { confirmed.has(change) })
 
   claim if fails { identical(self, old self) }
   claim if succeeds { identical(@live, stage) and @filing is :pending }
@@ -89,7 +92,7 @@ pub fn Move.advance(
       and other_mail.detours(stage, others) returns after {
     every name: Name {
       if probes.is_askable(name) {
-        mail.is_covered(
+        mail_changes.is_covered(
           confirmed,
           mail.route_for(old @live, name, before),
           mail.route_for(stage, name, after),
@@ -106,7 +109,7 @@ pub fn Move.advance(
           and other_mail.own_route(stage, name, others) returns route {
         (old @live).tree.listing().routes(name, was)
           and stage.tree.listing().routes(name, route)
-          and mail.is_covered(confirmed, was, route)
+          and mail_changes.is_covered(confirmed, was, route)
       }
     }
   }
@@ -117,7 +120,7 @@ pub fn Move.advance(
       and other_mail.detours(stage, others) returns after {
     every name: Name {
       if (old @live).tree.nodes.has(name) or stage.tree.nodes.has(name) {
-        mail.is_named(
+        mail_changes.is_named(
           confirmed,
           name,
           mail.route_for(old @live, name, before),
@@ -130,7 +133,7 @@ pub fn Move.advance(
   // **Other zones.** That goes for each name that has an MX record in one of them too.
   claim if succeeds {
     every other in others {
-      other_mail.names_every_move(confirmed, other, old @live, stage)
+      mail_changes.names_every_move(confirmed, other, old @live, stage)
     }
   }
 
@@ -152,16 +155,8 @@ pub fn Move.advance(
   claim if succeeds { expiry.outlasts_removals(@wait, old @live, stage) }
 
   @check_is_quiet(now)
-  if not other_mail.all_changes(@live, stage, others).all(change => confirmed.has(change)) {
-    fail Obstacle.unconfirmed_mail
-  }
-
-  spec own =
-    mail.changes(@live, stage, other_mail.detours(@live, others), other_mail.detours(stage, others))
-  prove every change in own { other_mail.is_among(change, confirmed) }
-  prove every change in other_mail.changes(@live, stage, others) {
-    other_mail.is_among(change, confirmed)
-  }
+  needed = mail_changes.between(@live, stage, others)
+  if not needed.all(change => confirmed.has(change)) { fail Obstacle.unconfirmed_mail(needed) }
 
   @wait = expiry.wait(@live, stage)
   @live = Frozen.of(stage)

@@ -39,10 +39,10 @@ test "no stage follows one whose file isn't written, however late it is" {
 test "each mail change needs a confirmation of that very change" {
   var move = Move(zone_of(["@ MX 1 old.net.", "a MX 1 old.org."]))
   stage = zone_of(["@ MX 1 new.net.", "a MX 1 new.org."])
-  needed = mail.changes(move.live, stage)
-  others = mail.changes(move.live, zone_of(["@ MX 1 new.net.", "a MX 1 other.org."]))
+  needed = mail_changes.between(move.live, stage)
+  others = mail_changes.between(move.live, zone_of(["@ MX 1 new.net.", "a MX 1 other.org."]))
   for confirmed in [needed[..0], needed[..1], needed[1..], others[..]] {
-    expect move.advance(stage, [], confirmed, at(0)) fails :unconfirmed_mail
+    expect move.advance(stage, [], confirmed, at(0)) fails :unconfirmed_mail(_)
   }
 
   move.advance(stage, [], needed.reversed(), at(0))
@@ -105,7 +105,7 @@ test "a paste that can't share a zone with the draft's edits is refused, and cha
 test "a paste that only clashes with the way back is taken, and bars that until the clash has gone" {
   var move = moving(zone_of(["a CNAME b"]), zone_of(["a A 192.0.2.1"]))
   stage = zone_of(["a 60 A 192.0.2.1"])
-  move.advance(stage, [], other_mail.all_changes(move.live, stage, []), at(0))
+  move.advance(stage, [], mail_changes.between(move.live, stage, []), at(0))
   move.mark_written(at(0))
 
   move.refresh(zone_of(["a 60 A 192.0.2.1", `a TXT "x"`]), at(0))
@@ -208,7 +208,7 @@ test "in any run of edits, stages and refreshes, nothing is lost and no wait is 
       else => {
         stage = (plan.next_stage(move.live, move.draft) else continue).zone
         now = max(now, move.safe_at)
-        move.advance(stage, [], other_mail.all_changes(move.live, stage, []), now)
+        move.advance(stage, [], mail_changes.between(move.live, stage, []), now)
         move.mark_written(now)
       }
     }

@@ -1,39 +1,11 @@
-// Mail that crosses between zones: that of other zones whose MX hosts lead into the open one, and
-// the open zone's own, where its hosts lead into another.
+// Mail routes that cross between zones: those of other zones whose MX hosts lead into the open one,
+// and the open zone's own, where its hosts lead into another.
 import ./lookup { Resolution }
-import ./mail { Addresses, Change, Detour, Detours, Exchanger, Route }
+import ./mail { Addresses, Detour, Detours, Exchanger, Route }
 import ./names { Name }
 import ./records { Kind, Value }
-import ./same_servers
 import ./standard { Pair }
 import ./zone { Zone }
-
-// Returns all that a stage needs confirmed: the zone's own mail changes, and then the others'.
-pub fn all_changes(before: Zone, after: Zone, others: [Frozen<Zone>]) -> List<Change> {
-  // Marking them loses none.
-  spec own = mail.changes(before, after, detours(before, others), detours(after, others))
-  claim every change in own { is_among(change, result) }
-  claim every change in changes(before, after, others) { is_among(change, result) }
-
-  var was = detours(before, others), now = detours(after, others)
-  found = mail.changes(before, after, was, now) + changes(before, after, others)
-
-  counted = others.filter(other => same_servers.counts(other.origin(), before, after))
-  if counted.size < others.size {
-    (was, now) = (detours(before, counted), detours(after, counted))
-  }
-
-  found.map(change => {
-    Change { ..change, has_same_servers: same_servers.is_true_of(change, before, after, was, now) }
-  })
-}
-
-// Whether the list has this change, with or without a mark.
-pub spec fn is_among(change: Change, listed: [Change]) -> Bool {
-  any each in listed {
-    each.names == change.names and each.before == change.before and each.after == change.after
-  }
-}
 
 // Returns the route of one of the open zone's names.
 pub fn own_route(served: Zone, name: Name, others: [Frozen<Zone>]) -> Route {
@@ -92,46 +64,6 @@ pub spec fn is_detour(other: Zone, served: Zone, host: Name, found: Detour) -> B
   found.zone == other.origin()
     and pair(other, served).resolves(host, :a, found.addresses.v4)
     and pair(other, served).resolves(host, :aaaa, found.addresses.v6)
-}
-
-pub fn changes(before: Zone, after: Zone, others: [Frozen<Zone>]) -> List<Change> {
-  claim every other in others { names_every_move(result, other, before, after) }
-
-  others.flat_map(other => changes_for(other, before, after))
-}
-
-// Whether each name with an MX record in the other zone keeps its route, or has its change listed.
-pub spec fn names_every_move(listed: [Change], other: Zone, before: Zone, after: Zone) -> Bool {
-  every record in other.tree.listing().records {
-    if record.kind() is :mx { names_the_move(listed, other, record.name, before, after) }
-  }
-}
-
-spec fn names_the_move(
-  listed: [Change],
-  other: Zone,
-  name: Name,
-  before: Zone,
-  after: Zone,
-) -> Bool {
-  if route(other, name, before) returns was and route(other, name, after) returns now {
-    mail.is_named(listed, name, was, now)
-  }
-}
-
-fn changes_for(other: Zone, before: Zone, after: Zone) -> List<Change> {
-  claim names_every_move(result, other, before, after)
-
-  var found = List<Change>()
-  owners = mail.mx_owners(other)
-  for at, name in owners {
-    invariant every done in owners[..at] { names_the_move(found, other, done, before, after) }
-
-    (was, now) = (route(other, name, before), route(other, name, after))
-    mail.note_change(edit found, name, was, now, other.origin())
-  }
-
-  found
 }
 
 // Returns where the other zone's MX records at this name lead, while `served` is live beside it.

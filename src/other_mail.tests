@@ -1,4 +1,5 @@
 import random
+import ./mail_changes { Change }
 import ./mail_report
 import ./model
 import ./samples { zone_at }
@@ -6,7 +7,12 @@ import ./samples { zone_at }
 // Returns the summary of a change to a.com.
 fn news(before: Str, after: Str, others: [Frozen<Zone>]) -> Text {
   (live, draft) = (zone_at("a.com", before), zone_at("a.com", after))
-  mail_report.headline(live, draft, all_changes(live, draft, others))
+  mail_report.headline(live, draft, mail_changes.between(live, draft, others))
+}
+
+// Returns just the changes to the other zones' mail.
+pub fn others_changes(before: Zone, after: Zone, others: [Frozen<Zone>]) -> List<Change> {
+  mail_changes.between(before, after, others).filter(change => change.other_zone is not none)
 }
 
 test "a host is followed through wildcards, and back and forth between the two zones" {
@@ -26,7 +32,9 @@ test "each zone's change has a confirmation of its own, even where the routes ar
   others =
     ["b.com", "c.com"].map(domain => Frozen.of(zone_at(domain, "@ MX 1 a.com.\n* MX 1 a.com.")))
   (before, after) = ("@ MX 1 @\n@ A 192.0.2.1", "@ MX 1 @\n@ A 192.0.2.2")
-  expect Set.of(all_changes(zone_at("a.com", before), zone_at("a.com", after), others)).size == 3
+  expect Set.of(
+    mail_changes.between(zone_at("a.com", before), zone_at("a.com", after), others)
+  ).size == 3
   expect news(before, after, others)
     == "MAIL CHANGES for a.com and for b.com, *.b.com, c.com, *.c.com"
 }
@@ -35,9 +43,10 @@ test "a zone inside another answers for its own names, whichever of the two is o
   parent = "@ MX 1 mail.sub\nsub NS ns.host.net.\nmail A 192.0.2.1"
   child = "@ MX 1 mail\nshop MX 1 mail.a.com.\nmail A 192.0.2.1"
   (outer, inner) = (zone_at("a.com", parent), zone_at("sub.a.com", child))
-  moved_outer = changes(outer, zone_at("a.com", parent.replace("2.1", "2.2")), [Frozen.of(inner)])
+  moved_outer =
+    others_changes(outer, zone_at("a.com", parent.replace("2.1", "2.2")), [Frozen.of(inner)])
   moved_inner =
-    changes(inner, zone_at("sub.a.com", child.replace("2.1", "2.2")), [Frozen.of(outer)])
+    others_changes(inner, zone_at("sub.a.com", child.replace("2.1", "2.2")), [Frozen.of(outer)])
   expect (moved_outer + moved_inner).flat_map(change => change.names.map(name => name.plain()))
     == ["shop.sub.a.com", "a.com"]
 }
@@ -84,7 +93,7 @@ test "the zone's own mail changes exactly when a plain sender who asks both zone
     other = samples.linked_zone(edit rng, "ba.com", domains)
     before = samples.linked_zone(edit rng, "a.com", domains, "@ MX 1 {host}")
     after = samples.linked_zone(edit rng, "a.com", domains, "@ MX 1 {host}")
-    found = all_changes(before, after, [Frozen.of(other)])
+    found = mail_changes.between(before, after, [Frozen.of(other)])
     expect found.any(change => change.names.has(before.origin()))
       == (told(other, before, host) != told(other, after, host))
   }

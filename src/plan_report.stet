@@ -1,10 +1,9 @@
 // Words a plan.
 import ./expiry
 import ./interruptions { Steady }
-import ./mail
+import ./mail_changes { Change }
 import ./mail_report
 import ./move { Move }
-import ./other_mail
 import ./plan
 import ./views
 import ./warnings
@@ -45,7 +44,7 @@ pub fn describe(move: Move, others: [Frozen<Zone>]) -> List<Text> {
 
   lines.append(warnings.for_draft(move.live, move.draft))
   size = "{stages.size.with_noun("stage", "stages")} and {wording.span(total)} of waiting"
-  changes = other_mail.all_changes(move.live, move.draft, others)
+  changes = mail_changes.between(move.live, move.draft, others)
   lines + ["{size}; {mail_report.headline(move.live, move.draft, changes)}"]
 }
 
@@ -60,11 +59,11 @@ fn stage_lines(before: Zone, after: Zone, others: [Frozen<Zone>], is_next: Bool)
   spec listed = views.diff(before, after)
   claim listed.is_prefix_of(result)
   claim if is_next {
-    is_numbered(result[listed.size..], other_mail.all_changes(before, after, others))
+    is_numbered(result[listed.size..], mail_changes.between(before, after, others))
   }
 
   var lines = views.diff(before, after)
-  changes = other_mail.all_changes(before, after, others)
+  changes = mail_changes.between(before, after, others)
   for index, change in changes {
     invariant listed.is_prefix_of(lines)
     invariant if is_next { is_numbered(lines[listed.size..], changes[..index]) }
@@ -82,12 +81,12 @@ fn stage_lines(before: Zone, after: Zone, others: [Frozen<Zone>], is_next: Bool)
 }
 
 // Each change has three lines, under the number that `confirm mail` takes for it.
-spec fn is_numbered(lines: [Text], changes: [mail.Change]) -> Bool {
+spec fn is_numbered(lines: [Text], changes: [Change]) -> Bool {
   lines.size == 3 * changes.size and every at, change in changes {
     if numbered_lines(at, change) returns own { lines[3 * at..3 * at + 3] == own }
   }
 }
 
-fn numbered_lines(index: Int, change: mail.Change) -> List<Text> {
+fn numbered_lines(index: Int, change: Change) -> List<Text> {
   mail_report.change_lines("mail change {index + 1}", change)
 }

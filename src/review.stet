@@ -1,9 +1,8 @@
 // The stage that a designer was last shown, and which of its mail changes she has confirmed.
 import ./loops
-import ./mail
+import ./mail_changes { Change }
 import ./move { Move }
 import ./names { Name }
-import ./other_mail
 import ./plan
 import ./records { Record }
 import ./refusal { Refusal }
@@ -14,8 +13,8 @@ import ./zone { Zone }
 pub type Review {
   pub readonly live: Frozen<Zone>,  // What `plan` compared the stage with.
   pub readonly stage: Zone,
-  pub readonly changes: List<mail.Change>,
-  pub readonly confirmed: List<mail.Change> = [],
+  pub readonly changes: List<Change>,
+  pub readonly confirmed: List<Change> = [],
 }
   claim every method {
     identical(@live, old @live) and identical(@stage, old @stage) and @changes == old @changes
@@ -27,13 +26,13 @@ pub fn of_next_stage(move: Move, others: [Frozen<Zone>], earlier: Review?) -> Re
   claim result?.stage == plan.next_stage(move.live, move.draft)?.zone
   claim if result is some(shown) {
     identical(shown.live, move.live)
-      and shown.changes == other_mail.all_changes(move.live, shown.stage, others)
+      and shown.changes == mail_changes.between(move.live, shown.stage, others)
   }
 
   claim confirms_no_more(result, earlier)
 
   stage = (try plan.next_stage(move.live, move.draft)).zone
-  changes = other_mail.all_changes(move.live, stage, others)
+  changes = mail_changes.between(move.live, stage, others)
   if earlier is some(same) and same.stage == stage and same.changes == changes {
     return Review { live: move.live, stage, changes, confirmed: same.confirmed }
   }
@@ -59,7 +58,7 @@ pub spec fn confirms_one_more(now: Review?, earlier: Review?, number: Int) -> Bo
     }
 }
 
-pub fn Review.confirm_mail(edit self, number: Int) -> mail.Change {
+pub fn Review.confirm_mail(edit self, number: Int) -> Change {
   // It confirms the change with that number, and no other.
   claim succeeds == (1 <= number <= @changes.size)
   claim if fails { @confirmed == old @confirmed }
@@ -96,7 +95,7 @@ pub fn Review.confirm_stage(self, edit move: Move, saved: State, now: Moment) {
   }
 
   claim if succeeds and saved.mail_neighbors(old move) returns found {
-    every change in other_mail.all_changes(old move.live, @stage, found) { @confirmed.has(change) }
+    every change in mail_changes.between(old move.live, @stage, found) { @confirmed.has(change) }
   }
 
   // **No new loops.** Not even by way of the other zones.
@@ -119,12 +118,11 @@ pub fn Review.confirm_stage(self, edit move: Move, saved: State, now: Moment) {
   others = saved.mail_neighbors(move)
   move.advance(@stage, others, @confirmed, now) catch obstacle {
     reason = timing.obstacle_text(obstacle, now)
-    if obstacle is not :unconfirmed_mail { fail Refusal(reason) }
+    :unconfirmed_mail(needed) = obstacle else fail Refusal(reason)
 
     // Another zone may have come or changed since she looked.
-    unmarked = @changes.map(change => mail.Change { ..change, has_same_servers: false })
     is_shown = @changes.any(change => not @confirmed.has(change))
-      and other_mail.changes(move.live, @stage, others).all(change => unmarked.has(change))
+      and needed.all(change => change.other_zone is none or @changes.has(change))
     fail Refusal("{reason}; use: {if is_shown { @next_command() } else { "plan" }}")
   }
 }

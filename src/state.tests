@@ -34,8 +34,8 @@ test "the store finds every zone whose mail changes, as zones change and go" (se
       if round > 0 {
         live = state.move_of(next.origin()).live
         all = state.moves.all().values().map(move => move.live).filter(other => other != live)
-        expect other_mail.changes(live, next, state.mail_users(next.origin()))
-          == other_mail.changes(live, next, all)
+        expect other_mail.others_changes(live, next, state.mail_users(next.origin()))
+          == other_mail.others_changes(live, next, all)
       }
 
       state.put_move(next.origin(), Move(next))

@@ -20,7 +20,7 @@ pub fn obstacle_text(obstacle: Obstacle, now: Moment) -> Text {
   match obstacle {
     :unwritten => "the last stage is confirmed, but its zone file may not be written; use: write"
     :too_early(until) => "it's too early: old answers expire {deadline(until, now)}"
-    :unconfirmed_mail => "this stage changes where mail goes"
+    :unconfirmed_mail(_) => "this stage changes where mail goes"
   }
 }
 

@@ -2,6 +2,7 @@
 import ./commands { View }
 import ./lookup
 import ./mail
+import ./mail_changes
 import ./mail_report
 import ./merge
 import ./move { Move }
@@ -58,13 +59,13 @@ pub fn refreshed(earlier: Move, pasted: Zone) -> List<Text> {
 
 pub fn draft_summary(move: Move, others: [Frozen<Zone>]) -> Text {
   if move.is_finished() { return "the draft matches what's live" }
-  changes = other_mail.all_changes(move.live, move.draft, others)
+  changes = mail_changes.between(move.live, move.draft, others)
   "the draft has changes; {mail_report.headline(move.live, move.draft, changes)}"
 }
 
 fn all_mail(move: Move, others: [Frozen<Zone>]) -> Reply {
   origin = move.live.origin()
-  changes = other_mail.all_changes(move.live, move.draft, others)
+  changes = mail_changes.between(move.live, move.draft, others)
   current = mail_report.route_text(other_mail.own_route(move.live, origin, others))
   Reply {
     lines: ["mail for {origin} now goes to {current}"]

@@ -2,7 +2,7 @@ import ./model
 import ./samples { generated, Host, Line, nearby_names, Sketch, zone_of }
 
 fn flagged(before: [Str], after: [Str]) -> List<Text> {
-  changes(zone_of(before), zone_of(after))
+  between(zone_of(before), zone_of(after))
     .flat_map(change => change.names.map(name => name.plain()))
 }
 
@@ -64,7 +64,7 @@ test "the same goes for any record that's added around a mail host that doesn't 
 }
 
 fn expect_true_flags(before: Zone, after: Zone) {
-  found = changes(before, after)
+  found = between(before, after)
   for name in nearby_names() {
     routes = (route_for(before, name), route_for(after, name))
     expect found.any(change => (change.before, change.after) == routes)

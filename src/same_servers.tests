@@ -1,6 +1,6 @@
 import random
+import ./mail_report { change_lines, headline }
 import ./model
-import ./other_mail
 import ./records { Value }
 import ./samples { accepted, origin, pick, zone_at, zone_of }
 
@@ -9,7 +9,7 @@ const hosts = "a A 192.0.2.1\nb A 192.0.2.2\ntwin A 192.0.2.1\nout CNAME mx.host
 // Returns whether the domain's own change says "(same servers)", and whether the summary does.
 fn marks(before: Str, after: Str, others: [Frozen<Zone>] = []) -> (Bool, Bool) {
   (live, draft) = (zone_of([hosts, before]), zone_of([hosts, after]))
-  changes = other_mail.all_changes(live, draft, others)
+  changes = mail_changes.between(live, draft, others)
   own = changes.first_where(change => change.names.has(origin())) else panic("its mail changes")
   (
     change_lines("", own)[2].ends_with(" (same servers)"),
@@ -119,7 +119,7 @@ test "a zone inside counts for the mark exactly when it stays delegated to the s
   beside = zone_at("b.com", "a A 192.0.2.1")
   for _ in 0..20 {
     (live, draft, inner) = nested_change(edit rng, "")
-    changes = other_mail.all_changes(live, draft, [Frozen.of(inner), Frozen.of(beside)])
+    changes = mail_changes.between(live, draft, [Frozen.of(inner), Frozen.of(beside)])
     own = changes.first_where(change => change.names.has(origin())) else continue
 
     servers = referral(live, inner.origin())
@@ -140,7 +140,7 @@ test "no zone's mail has the mark if its host loses its delegation, or is delega
     route = "@ MX 1 {pick(edit rng, ["a", "b", "a.example.com."])}"
     (live, draft, inner) = nested_change(edit rng, route)
     beside = zone_at("b.com", "a A 192.0.2.1\n@ MX 1 a.sub.example.com.")
-    for change in other_mail.all_changes(live, draft, [Frozen.of(inner), Frozen.of(beside)]) {
+    for change in mail_changes.between(live, draft, [Frozen.of(inner), Frozen.of(beside)]) {
       (:exchangers(_, [was]), :exchangers(_, [now])) = (change.before, change.after) else continue
       servers = referral(live, was.host)
       if now.host == was.host and not servers.is_empty() and servers != referral(draft, was.host) {
