@@ -46,6 +46,12 @@ pub fn of_hosts(served: Zone, hosts: [Name]) -> Set<Destination> {
   found
 }
 
+// Whether a host that came to something no longer comes to just that.
+pub fn has_moved(host: Name, before: Zone, after: Zone) -> Bool {
+  was = of_hosts(before, [host])
+  not was.is_empty() and was != of_hosts(after, [host])
+}
+
 // Returns what a host comes to if its aliases may lead back and forth between two zones.
 pub fn of_host_across(other: Zone, served: Zone, host: Name) -> Set<Destination> {
   Set.of(of_addresses(host, other_mail.detour(other, served, host).addresses))

@@ -187,8 +187,7 @@ fn old_host(served: Zone, old_addresses: [Addr]) -> Name {
 fn check_nothing_is_lost(before: Zone, after: Zone) {
   hosts = before.records().filter_map(record => mail_host(record))
   for host in Set.of(hosts + mail_names.under(before.origin())) {
-    was = destinations.of_hosts(before, [host])
-    if not was.is_empty() and was != destinations.of_hosts(after, [host]) {
+    if destinations.has_moved(host, before, after) {
       fail Refusal(
         "the mail host {host} relies on a wildcard that this would hide; "
           + "give it addresses of its own first"

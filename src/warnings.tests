@@ -6,6 +6,10 @@ fn warned(live: [Str], draft: [Str]) -> Text {
   for_draft(zone_of(live), zone_of(draft)).join("\n").trim_prefix("WARNING: ")
 }
 
+fn setting_warning(name: Name) -> Text {
+  "a mail setting (SPF, DKIM, DMARC or the like) changes at {name}"
+}
+
 test "dead ends in the draft are pointed out" {
   expect warned([], ["@ MX 1 mail"])
     == "the mail host mail.example.com. has no address in the draft"
@@ -47,7 +51,7 @@ test "a setting has a warning exactly when a plain resolver is told something el
     ] {
       own = zone_of(["{setting} {host.word}"])
       (live, draft) = (own.with_records(own.records() + was), own.with_records(own.records() + now))
-      var expected = moved_mail_names(live.records(), draft.records())
+      var expected = plainly_moved_mail_names(live.records(), draft.records())
       if changes { expected.push(name_of(setting.cut(' ').0)) }
       expect Set.of(for_draft(live, draft).filter(warning => warning.contains("a mail setting")))
         == Set.of(expected.map(each => "WARNING: {setting_warning(each)}"))
@@ -55,7 +59,7 @@ test "a setting has a warning exactly when a plain resolver is told something el
   }
 }
 
-fn moved_mail_names(was: [Record], now: [Record]) -> List<Name> {
+fn plainly_moved_mail_names(was: [Record], now: [Record]) -> List<Name> {
   samples.mail_labels.map(label => name_of(label)).filter(name => {
     found = model.senders(was, "a", name)
     not found.is_empty() and found != model.senders(now, "a", name)
