@@ -9,7 +9,7 @@ import ./names { Name }
 import ./other_mail
 import ./probes
 import ./records { Lifetime }
-import ./refusal { Refusal }
+import ./refusal { Refusal, stale_export }
 import ./zone { Zone }
 
 // Where the live zone's file stands.
@@ -196,10 +196,7 @@ pub fn Move.refresh(edit self, pasted: Zone, now: Moment) {
 
   if @filing is :pending { fail Obstacle.unwritten }
   if pasted.soa.is_behind(@live.soa.serial) {
-    fail Refusal(
-      "this export's serial, {pasted.soa.serial}, is behind the live {@live.soa.serial}; "
-        + "paste a fresh export, or raise the serial if this one really is served"
-    )
+    fail stale_export(pasted.soa.serial, "the live {@live.soa.serial}")
   }
 
   if pasted == @live.value { return }

@@ -13,11 +13,6 @@ import ./timing
 import ./zone { Zone }
 import ./zone_file
 
-// With its suffix, a domain has to fit in a file's name.
-pub const max_domain_size = 250
-
-pub fn file_name(domain: Name) -> Text { "{domain.plain()}.zone" }
-
 // Saves what `prepare` does to the move, writes the live zone's file and starts the wait.
 pub fn run(
   folder: Path,
@@ -44,7 +39,7 @@ pub fn import_zone(folder: Path, imported: Zone) {
 
 // Returns none if the domain has no file, or it can't be read as a zone.
 fn serial_on_file(folder: Path, domain: Name) -> u32? {
-  contents = io.read("{folder}/{file_name(domain)}") catch failure {
+  contents = io.read("{folder}/{zone_file.file_name(domain)}") catch failure {
     if failure.reason is not :missing { Log.line("can't read a zone file: {failure}") }
     return none
   }
@@ -79,7 +74,7 @@ fn check_may_replace(move: Move, on_file: u32?) {
   if move.filing is not :pending and on_file is some(serial) and move.live.soa.is_behind(serial) {
     fail Refusal(
       "the live serial, {move.live.soa.serial}, is behind the {serial} in "
-        + "{file_name(move.live.origin())}; paste that file into: refresh"
+        + "{zone_file.file_name(move.live.origin())}; paste that file into: refresh"
     )
   }
 }
@@ -125,7 +120,8 @@ fn change(
 fn save_file(folder: Path, move: Move) {
   claim before io.save(_, contents, _) { contents == zone_file.render(move.live).bytes }
 
-  io.save("{folder}/{file_name(move.live.origin())}", zone_file.render(move.live)) catch failure {
+  name = zone_file.file_name(move.live.origin())
+  io.save("{folder}/{name}", zone_file.render(move.live)) catch failure {
     Log.line("can't write a zone file: {failure}")
     fail Refusal(timing.obstacle_text(:unwritten, Clock.now()))
   }

@@ -93,7 +93,7 @@ fn Session.open(edit self, domain: Name) -> Reply {
 pub fn Session.import_zone(edit self, arguments: [Str], file: Str, folder: Path) -> Reply {
   [domain] = arguments else fail Refusal("use: import DOMAIN")
   origin = names.parse_domain(domain)
-  if origin.plain().size > publish.max_domain_size {
+  if origin.plain().size > zone_file.max_domain_size {
     fail Refusal("that domain is too long to name a file")
   }
 
@@ -217,7 +217,7 @@ fn not_shown() -> Refusal { Refusal("look at the next stage first; use: plan") }
 
 fn written(move: Move) -> Reply {
   Reply {
-    lines: ["wrote {publish.file_name(move.live.origin())}, with serial {move.live.soa.serial}"],
+    lines: ["wrote {zone_file.file_name(move.live.origin())}, with serial {move.live.soa.serial}"],
     summary: timing.status(move, Clock.now()),
   }
 }

@@ -4,9 +4,10 @@ import server/store
 import ./move { Move }
 import ./names { Name }
 import ./other_mail
-import ./refusal { Refusal }
+import ./refusal { Refusal, stale_export }
 import ./timing
 import ./zone { Zone }
+import ./zone_file
 
 const max_zones = 10_000
 
@@ -58,9 +59,9 @@ pub fn State.add(edit self, imported: Zone, serial_on_file: u32?) {
   key = imported.origin().plain()
   if @moves.has(key) { fail Refusal("{key} is already here; use: open {key}") }
   if serial_on_file is some(latest) and imported.soa.is_behind(latest) {
-    fail Refusal(
-      "this export's serial, {imported.soa.serial}, is behind the {latest} in {key}.zone; "
-        + "paste a fresh export, or raise the serial if this one really is served"
+    fail stale_export(
+      imported.soa.serial,
+      "the {latest} in {zone_file.file_name(imported.origin())}",
     )
   }
 

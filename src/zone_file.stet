@@ -127,3 +127,8 @@ fn parse_contact(word: Str, spelling: Spelling) -> Text {
   full = "{spelling.name(unescaped)}"
   if unescaped == word { full } else { word + full.last_bytes(full.size - unescaped.size) }
 }
+
+// With its suffix, a domain has to fit in a file's name.
+pub const max_domain_size = 250
+
+pub fn file_name(domain: Name) -> Text { "{domain.plain()}.zone" }
