@@ -8,7 +8,7 @@ import server/slots
 import ./move { Move }
 import ./names { Name }
 import ./refusal { Refusal }
-import ./state { database, State }
+import ./state { change_move, database, State }
 import ./timing
 import ./zone { Zone }
 import ./zone_file
@@ -55,14 +55,15 @@ fn run_locked(
 ) -> Move {
   // No file is written for a stage that wasn't saved, and no wait starts before its file is on
   // disk.
-  claim before io.save(_, _, _) { change returned _ }
+  claim before io.save(_, _, _) { change_move returned _ }
   claim before start_wait(_) { io.save returned _ }
   claim if succeeds { start_wait returned _ }
 
   on_file = serial_on_file(folder, domain)
-  prepared = change(domain, (move, state, now) => {
+  prepared = change_move(domain, (move, state, now) => {
     check_may_replace(move, on_file)
     prepare(edit move, state, now)
+    move
   })
 
   save_file(folder, prepared)
@@ -81,10 +82,10 @@ fn check_may_replace(move: Move, on_file: u32?) {
 
 // The file is out, so this is recorded even if the server is shutting down.
 fn start_wait(domain: Name) -> Move {
-  tasks.uncanceled(
-    30s,
-    () => change(domain, (move, _, now) => move.mark_written(now)),
-  ) catch error.Error(failure) {
+  tasks.uncanceled(30s, () => change_move(domain, (move, _, now) => {
+    move.mark_written(now)
+    move
+  })) catch error.Error(failure) {
     Log.line("can't start a wait: {failure}")
     fail Refusal("the zone file is written, but its wait may not have started; use: write")
   }
@@ -103,18 +104,6 @@ pub fn resume(folder: Path) {
       Log.line("the zone file of {domain.plain()} is still to be written")
     }
   }
-}
-
-fn change(
-  domain: Name,
-  apply: pure fn(edit Move, State, Moment) fails Refusal uses nothing,
-) -> Move {
-  database.change(rules.no_caller(), (state, tx) => {
-    var move = state.move_of(domain)
-    apply(edit move, state, tx.now)
-    state.put_move(domain, move)
-    move
-  })
 }
 
 fn save_file(folder: Path, move: Move) {

@@ -14,7 +14,7 @@ import ./refusal { Refusal }
 import ./reply { Reply }
 import ./review { Review }
 import ./site_move
-import ./state { database, State }
+import ./state { change_move, database, State }
 import ./timing
 import ./views
 import ./zone { Zone }
@@ -108,24 +108,21 @@ pub fn Session.refresh(self, arguments: [Str], file: Str) -> Reply {
   if not arguments.is_empty() { fail Refusal("use: refresh") }
   domain = @domain()
   pasted = zone_file.parse(domain, file)
-  (earlier, saved, others) = database.change(rules.no_caller(), (state, tx) => {
-    replaced = state.move_of(domain)
-    var move = copy replaced
-    move.refresh(pasted, tx.now) catch Obstacle(obstacle) {
-      fail Refusal(timing.obstacle_text(obstacle, tx.now))
+  done = revise(domain, (move, _, now) => {
+    move.refresh(pasted, now) catch Obstacle(obstacle) {
+      fail Refusal(timing.obstacle_text(obstacle, now))
     }
 
-    loops.check(state, move.draft, [move.live, replaced.draft])
-    state.put_move(domain, move)
-    (replaced, move, state.mail_neighbors(move))
+    []
   })
 
-  // The refresh is saved by now, so it mustn't be refused as `worked_out` would.
-  summary = cores.compute(() => views.draft_summary(saved, others))
-    else "for the draft's changes, use: diff"
+  answer = once_saved(
+    () => Reply { summary: views.draft_summary(done.move, done.others) },
+    "for the draft's changes, use: diff",
+  )
   Reply {
-    lines: views.refreshed(earlier, pasted),
-    summary: "refreshed {domain.plain()}; {summary}",
+    lines: views.refreshed(done.earlier, pasted),
+    summary: "refreshed {domain.plain()}; {answer.summary}",
   }
 }
 
@@ -144,21 +141,39 @@ fn redraft(
   domain: Name,
   new_draft: pure fn(Move, State) -> Edited fails Refusal uses nothing,
 ) -> Reply {
-  (earlier, saved, others, notes) = database.change(rules.no_caller(), (state, _) => {
-    var move = state.move_of(domain)
-    replaced = copy move.draft
-    edited = new_draft(move, state)
+  done = revise(domain, (move, saved, _) => {
+    edited = new_draft(move, saved)
     move.set_draft(edited.draft)
-    loops.check(state, move.draft, [move.live, replaced])
-    state.put_move(domain, move)
-    (replaced, move, state.mail_neighbors(move), edited.notes)
+    edited.notes
   })
 
-  // The edit is saved by now, so it mustn't be refused as `worked_out` would.
-  var answer = cores.compute(() => views.edited(saved, others, earlier))
-    else Reply { summary: "the draft is saved; for its changes, use: diff" }
-  answer.lines.append(notes)
+  var answer = once_saved(
+    () => views.edited(done.move, done.others, done.earlier.draft),
+    "the draft is saved; for its changes, use: diff",
+  )
+  answer.lines.extend(done.notes)
   answer
+}
+
+// A move before and after an edit or a refresh, and the zones that now share mail hosts with it.
+data Revision { earlier: Move, move: Move, others: List<Frozen<Zone>>, notes: List<Text> }
+
+// Saves an edit or a refresh, unless it gives the draft a new loop. `apply` returns any notes.
+fn revise(
+  domain: Name,
+  apply: pure fn(edit Move, State, Moment) -> List<Text> fails Refusal uses nothing,
+) -> Revision {
+  change_move(domain, (move, saved, now) => {
+    earlier = copy move
+    notes = apply(edit move, saved, now)
+    loops.check(saved, move.draft, [move.live, earlier.draft])
+    Revision { earlier, move, others: saved.mail_neighbors(move), notes }
+  })
+}
+
+// Words a change that's saved by now, so it mustn't be refused as `worked_out` would.
+fn once_saved(word: pure fn() -> Reply uses nothing, if_busy: Str) -> Reply {
+  cores.compute(word) else Reply { summary: if_busy }
 }
 
 fn Session.show_plan(edit self) -> Reply {

@@ -1,4 +1,5 @@
 // What the server saves.
+import server/rules
 import server/saved_state
 import server/store
 import ./move { Move }
@@ -40,6 +41,19 @@ pub State is saved_state.Stored {
 }
 
 pub const database = saved_state.Database<State>.new()
+
+// Saves what `apply` does to a domain's move, unless it fails, and passes on its result.
+pub fn change_move<T: Copy + Owned>(
+  domain: Name,
+  apply: pure fn(edit Move, State, Moment) -> T fails Refusal uses nothing,
+) -> T {
+  database.change(rules.no_caller(), (state, tx) => {
+    var move = state.move_of(domain)
+    outcome = apply(edit move, state, tx.now)
+    state.put_move(domain, move)
+    outcome
+  })
+}
 
 pub fn State.new() -> State { State {} }
 
