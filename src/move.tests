@@ -134,7 +134,7 @@ fn varied(edit rng: random.Rng, served: Zone) -> Zone {
   samples.accepted(lines).with_soa(served.soa)
 }
 
-// A plain reading of README.md's rule for a refresh, a set at a time.
+// A plain reading of NOTES.md's rule for a refresh, a set at a time.
 fn plainly_refreshed(own: [Record], live: [Record], pasted: [Record]) -> Set<Record> {
   var found = Set<Record>()
   for met in own + pasted {

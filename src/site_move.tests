@@ -131,7 +131,7 @@ fn placed(listed: [Record], name: Name, values: [Value]) -> List<Record> {
     + values.map(value => Record { name, lifetime: 3_600, value })
 }
 
-// The four steps as README.md words them, for zones from `service_lines`.
+// The four steps as NOTES.md words them, for zones from `service_lines`.
 fn plain_move(live: [Record], draft: [Record], site: Name, given: Value) -> List<Record> {
   old_values = address_values(live, site)
   first = placed(draft, site, [given])
